@@ -1,0 +1,79 @@
+// Her pronunciation list, in the format of the CMU Pronouncing Dictionary:
+//
+//     read     R IY1 D
+//     read(2)  R EH1 D  # the past tense
+import ./lists
+import ./words
+
+// A phoneme of her list is its position there. A character that the list doesn't have gets a
+// negative number, and so sounds only like itself.
+pub type Phoneme = Int
+
+// One way to say a word.
+pub type Reading = List<Phoneme> where it.size > 0
+
+// The ways to say one word.
+pub data Spoken { readings: List<Reading> }
+
+pub type Pronunciations { by_word: Map<Text, Spoken> }
+
+// Turns "read(2)" into "read".
+fn without_variant(head: Str) -> Str {
+  inside = head.strip_suffix(")") else return head
+  (word, some(number)) = inside.cut_last('(') else return head
+  if number.parse_digits(10) is none { head } else { word }
+}
+
+// Stress is dropped, because a recognizer can't be relied on to hear it.
+fn without_stress(phoneme: Str) -> Str {
+  has_stress = phoneme.size > 1 and phoneme[phoneme.size - 1] is '0'..='2'
+  if has_stress { phoneme[..phoneme.size - 1] } else { phoneme }
+}
+
+pub fn parse(list: Str) -> Pronunciations {
+  var by_word = Map<Text, Spoken>(), numbers = Map<Text, Phoneme>()
+  for line in lists.item_lines(list) {
+    (head, rest) = line.cut_field()
+    var phonemes = List<Phoneme>()
+    for phoneme in rest.cut('#').0.words() {
+      unused_number = numbers.size
+      phonemes.push(numbers.get_or_insert(without_stress(phoneme), unused_number))
+    }
+
+    if phonemes.is_empty() { fail line.error("expected a word and then its phonemes") }
+    edit spoken = by_word.get_or_insert(words.key(without_variant(head)), Spoken { readings: [] })
+    spoken.readings.push_unique(phonemes)
+  }
+
+  Pronunciations { by_word }
+}
+
+pub fn Pronunciations.has(self, key: Str) -> Bool { @by_word.has(key) }
+
+// Says a word as her list does, or else spells it out.
+pub fn Pronunciations.say(self, key: Str) -> List<Spoken> {
+  if @by_word.get(key) is some(spoken) { return [spoken] }
+  key.char_list().map(char => @by_word.get("{char}") else Spoken { readings: [[-1 - Int(char)]] })
+}
+
+const below_twenty: List<Text> = [
+  "zero", "one", "two", "three", "four", "five", "six", "seven", "eight", "nine", "ten", "eleven",
+  "twelve", "thirteen", "fourteen", "fifteen", "sixteen", "seventeen", "eighteen", "nineteen",
+]
+
+const tens_from_twenty: List<Text> = [
+  "twenty", "thirty", "forty", "fifty", "sixty", "seventy", "eighty", "ninety",
+]
+
+// A number from 10 to 99 is said whole, and any other a digit at a time, unless her list has it.
+pub fn Pronunciations.say_number(self, digits: Str) -> List<Spoken> {
+  if @has(digits) { return @say(digits) }
+  if digits.size > 2 or (digits.size == 2 and digits[0] == '0') {
+    return digits.char_list().flat_map(digit => @say_number("{digit}"))
+  }
+
+  number = digits.to_int() else panic("a number has only digits")
+  if number < 20 { return @say(below_twenty[number]) }
+  tens = @say(tens_from_twenty[number / 10 - 2])
+  if number % 10 == 0 { tens } else { tens + @say(below_twenty[number % 10]) }
+}
