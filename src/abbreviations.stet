@@ -1,0 +1,61 @@
+// Her abbreviations, with a line for each:
+//
+//     cfg   config
+//     i18n  internationalization
+//     wip   work in progress
+import ./lists
+import ./words { Word }
+
+pub type Abbreviations { expansions: Map<Text, List<Word>>, longest_bytes: Size }
+
+// An abbreviation in a name. It may take up several of the name's words, as i18n does.
+pub data Found { word_count: Size, expansion: List<Word> }
+
+pub fn parse(list: Str) -> Abbreviations {
+  lines = lists.item_lines(list)
+  var expansions = Map<Text, List<Word>>(), longest_bytes: Size = 0
+  for line in lines {
+    (short, long) = line.cut_field()
+    key = words.key(short)
+    expansion = words.split(long).map(word => Word { ..word, gap: "", text: words.key(word.text) })
+    if expansion.is_empty() {
+      fail line.error("expected an abbreviation and then its words")
+    }
+
+    if words.split(key).map(word => word.text).join("") != key {
+      fail line.error("an abbreviation can't have punctuation in it")
+    }
+
+    // Numbers are what tells names apart, so they have to stay as they are.
+    if key.bytes.all(byte => byte.is_digit()) { fail line.error("a number isn't an abbreviation") }
+    if expansions.get(key) is some(earlier) and earlier != expansion {
+      fail line.error("{key} already stands for something else")
+    }
+
+    longest_bytes = max(longest_bytes, key.size)
+    expansions[key] = expansion
+  }
+
+  // Otherwise each run would expand the names that the last one made.
+  for line in lines {
+    for word in expansions[words.key(line.cut_field().0)] {
+      if expansions.has(word.text) { fail line.error("{word.text} is itself an abbreviation") }
+    }
+  }
+
+  Abbreviations { expansions, longest_bytes }
+}
+
+pub fn Abbreviations.get(self, key: Str) -> List<Word>? { @expansions.get(key) }
+
+// Returns the longest abbreviation that `name` begins with.
+pub fn Abbreviations.at_start(self, name: [Word]) -> Found? {
+  var key = "", found: Found? = none
+  for at, word in name {
+    if key.size >= @longest_bytes or (at > 0 and not word.gap.is_empty()) { break }
+    key.add(words.key(word.text))
+    if @get(key) is some(expansion) { found = Found { word_count: at + 1, expansion } }
+  }
+
+  found
+}
