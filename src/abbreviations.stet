@@ -6,7 +6,11 @@
 import ./lists
 import ./words { Word }
 
-pub type Abbreviations { expansions: Map<Text, List<Word>>, longest_bytes: Size }
+pub type Abbreviations {
+  expansions: Map<Text, List<Word>>,
+  expansion_words: Set<Text>,
+  longest_bytes: Size,
+}
 
 // An abbreviation in a name. It may take up several of the name's words, as i18n does.
 pub data Found { word_count: Size, expansion: List<Word> }
@@ -36,16 +40,20 @@ pub fn parse(list: Str) -> Abbreviations {
     expansions[key] = expansion
   }
 
-  // Otherwise each run would expand the names that the last one made.
+  var expansion_words = Set<Text>()
   for line in lines {
     for word in expansions[words.key(line.cut_field().0)] {
+      // Otherwise each run would expand the names that the last one made.
       if expansions.has(word.text) { fail line.error("{word.text} is itself an abbreviation") }
+      expansion_words.add(word.text)
     }
   }
 
-  Abbreviations { expansions, longest_bytes }
+  Abbreviations { expansions, expansion_words, longest_bytes }
 }
 
+pub fn Abbreviations.has(self, key: Str) -> Bool { @expansions.has(key) }
+pub fn Abbreviations.is_in_an_expansion(self, key: Str) -> Bool { @expansion_words.has(key) }
 pub fn Abbreviations.get(self, key: Str) -> List<Word>? { @expansions.get(key) }
 
 // Returns the longest abbreviation that `name` begins with.

@@ -1,0 +1,16 @@
+// The lists in example/, for tests to share.
+import ./abbreviations
+import ./pronunciations
+import ./vocabulary { Vocabulary }
+
+pub const sound_list: Str = embed "../example/sounds.txt"
+pub const abbreviation_list: Str = embed "../example/abbreviations.txt"
+pub const command_list: Str = embed "../example/commands.txt"
+
+pub fn her_vocabulary(more_abbreviations: Str = "") -> Vocabulary {
+  Vocabulary.new(
+    pronunciations.parse(sound_list),
+    abbreviations.parse(abbreviation_list + more_abbreviations),
+    command_list,
+  )
+}

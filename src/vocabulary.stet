@@ -1,0 +1,91 @@
+// What her three lists say about a name: how it sounds, what it abbreviates, and whether it would
+// be heard as a command.
+import ./abbreviations { Abbreviations, Found }
+import ./lists
+import ./pronunciations { Pronunciations }
+import ./sounds { Sound }
+import ./words { Word }
+
+pub type Vocabulary {
+  pronunciations: Pronunciations,
+  abbreviations: Abbreviations,
+  commands: sounds.Index,
+}
+
+// `commands` has a word or a phrase on each line.
+pub fn Vocabulary.new(
+  take pronunciations: Pronunciations,
+  take abbreviations: Abbreviations,
+  commands: Str,
+) -> Vocabulary {
+  var vocabulary = Vocabulary { pronunciations, abbreviations, commands: sounds.Index.new() }
+  for line in lists.item_lines(commands) {
+    sound = vocabulary.sound(line.text)
+    vocabulary.commands.add(line.text, sound)
+  }
+
+  vocabulary
+}
+
+// Divides a word such as "filename" into as few parts as it can, if it's all made of parts.
+fn divide(key: Str, is_part: fn(Str) -> Bool) -> List<Text>? {
+  var best = Map<Int, List<Text>>()  // for the text from each offset on
+  best[key.size] = []
+  for start in reverse 0..key.size {
+    for end in reverse start + 1..key.size + 1 {
+      rest = best.get(end) else continue
+      part = key.slice(start, end) else continue
+      is_fewer = best.get(start).map(parts => rest.size + 1 < parts.size) else true
+      if is_fewer and is_part(part) { best[start] = [Text(part)] + rest }
+    }
+  }
+
+  best.get(0)
+}
+
+// Punctuation is silent, apart from the dot that hides a name.
+pub fn Vocabulary.sound(self, name: Str) -> Sound {
+  said = words.split(name).flat_map(word => @say(word))
+  if name.starts_with(".") { @pronunciations.say("dot") + said } else { said }
+}
+
+fn Vocabulary.say(self, word: Word) -> Sound {
+  key = words.key(word.text)
+  if word.kind is :digits { return @pronunciations.say_number(key) }
+  if @pronunciations.has(key) { return @pronunciations.say(key) }
+  parts = divide(key, part => part.char_count() >= 2 and @pronunciations.has(part)) else [key]
+  parts.flat_map(part => @pronunciations.say(part))
+}
+
+// Returns the command that the name sounds like, with its extension or without.
+pub fn Vocabulary.command_like(self, name: Str) -> Text? {
+  @commands.find(@sound(name)) else @commands.find(@sound(words.cut_extension(name).0))
+}
+
+// Returns the abbreviation that `name` begins with. In a word that she hasn't listed, such as
+// "strutil", several may be run together, or run into listed words.
+pub fn Vocabulary.abbreviation_at_start(self, name: [Word]) -> Found? {
+  if @abbreviations.at_start(name) is some(found) { return found }
+  key = words.key((try name.first()).text)
+  if @pronunciations.has(key) or @abbreviations.is_in_an_expansion(key) { return none }
+
+  // A large list has so many short words that nearly anything could be divided into them.
+  parts = try divide(key, part => {
+    shortest = if @abbreviations.has(part) { 2 } else { 3 }
+    part.char_count() >= shortest and (@abbreviations.has(part) or @pronunciations.has(part))
+  })
+
+  if not parts.any(part => @abbreviations.has(part)) { return none }
+  expansion = parts.flat_map(part => @abbreviations.get(part) else words.split(part))
+  Found { word_count: 1, expansion }
+}
+
+// An extension is left alone, since it tells programs what the file is.
+pub fn Vocabulary.is_abbreviated(self, name: Str) -> Bool {
+  stem = words.split(words.cut_extension(name).0)
+  for at in 0..stem.size {
+    if @abbreviation_at_start(stem[at..]) is not none { return true }
+  }
+
+  false
+}

@@ -1,0 +1,41 @@
+import ./samples { her_vocabulary }
+
+fn sound_alike(first: Str, second: Str) -> Bool {
+  vocabulary = her_vocabulary()
+  var index = sounds.Index.new()
+  index.add(first, vocabulary.sound(first))
+  index.find(vocabulary.sound(second)) is not none
+}
+
+test "names that sound alike" {
+  expect sound_alike("right.txt", "Write.TXT")
+  expect sound_alike("ice-cream", "iScream")
+  expect sound_alike("notes_4", "notes for")
+  expect sound_alike("myfilename", "my_file_name")
+  expect sound_alike("xyz", "x.y.z")
+  expect sound_alike("read", "red") and sound_alike("read", "reed")
+}
+
+test "names that don't" {
+  expect not sound_alike("red", "reed")
+  expect not sound_alike("main.c", "main.h")
+  expect not sound_alike(".git", "git")
+  expect not sound_alike("c", "c++")
+}
+
+test "a command is recognized by its sound, with or without an extension" {
+  vocabulary = her_vocabulary()
+  expect vocabulary.command_like("Save.txt") == "save"
+  expect vocabulary.command_like("select.sell") == "select cell"
+  expect vocabulary.command_like("go2line") == "go to line"
+  expect vocabulary.command_like("save_file") is none
+}
+
+test "abbreviations are found in words that are run together" {
+  expect her_vocabulary().is_abbreviated(each("oldCfg.txt", "strutil", "cfgfile", "a&b"))
+}
+
+test "listed words, expansions and extensions aren't abbreviations" {
+  vocabulary = her_vocabulary("eam team\ndata information\nbase foundation")
+  expect not vocabulary.is_abbreviated(each("stream", "database", "filename", "strange", "a.cfg"))
+}
