@@ -1,0 +1,93 @@
+// Spells the names that could replace a name, in the style that it's written in.
+import unicode
+import ./vocabulary { Vocabulary }
+import ./words { Word }
+
+const max_name_bytes = 255  // Linux's limit
+
+// A name with its abbreviations expanded.
+pub type Expanded { words: List<Word>, tail: Text, extension: Text, separator: Text }
+
+fn capitalized(word: Str) -> Text {
+  first = word.char_list().first() else return ""
+  "{unicode.upper_char(first)}{word[first.utf8_size()..]}"
+}
+
+// Writes an expansion in the case of the abbreviation that it replaces.
+fn styled(expansion: [Word], short: Str, is_camel_case: Bool) -> List<Word> {
+  chars = short.char_list()
+  is_capitalized = unicode.is_upper(chars[0])
+  is_all_capitals = is_capitalized and chars.size > 1 and not chars.any(unicode.is_lower)
+  var long = copy expansion
+  for at, edit word in long {
+    if is_all_capitals and not is_camel_case {
+      word.text = unicode.upper(word.text)
+    } else if (at == 0 and is_capitalized) or (at > 0 and is_camel_case) {
+      word.text = capitalized(word.text)
+    }
+  }
+
+  long
+}
+
+fn separator_in(stem: Str) -> Text? {
+  stem.char_list().first_where(char => char is '_' | '-' | ' ').map(char => "{char}")
+}
+
+pub fn expand(name: Str, vocabulary: Vocabulary) -> Expanded {
+  (stem, extension) = words.cut_extension(name)
+  short = words.split(stem)
+  separator = separator_in(stem) else "_"
+  is_camel_case = separator_in(stem) is none
+    and stem.char_list().any(unicode.is_lower)
+    and stem.char_list()[1..].any(unicode.is_upper)
+
+  var long = List<Word>(), at = 0
+  while at < short.size {
+    found = vocabulary.abbreviation_at_start(short[at..]) else {
+      long.push(short[at])
+      at += 1
+      continue
+    }
+
+    abbreviation = short[at..at + found.word_count].map(word => word.text).join("")
+    var expansion = styled(found.expansion, abbreviation, is_camel_case)
+    expansion[0].gap = short[at].gap
+    long.append(expansion)
+    at += found.word_count
+  }
+
+  // Words are kept from running together, and from forming another abbreviation.
+  separate(edit long, separator, (left, right) => words.split(left + right).size < 2)
+  tail = stem[words.join(short).size..]
+  if vocabulary.is_abbreviated(words.join(long) + tail + extension) {
+    separate(edit long, separator, (_, _) => true)
+  }
+
+  Expanded { words: long, tail, extension, separator }
+}
+
+fn separate(edit name: List<Word>, separator: Str, is_needed: fn(Str, Str) -> Bool) {
+  for at in 1..name.size {
+    if name[at].gap.is_empty() and is_needed(name[at - 1].text, name[at].text) {
+      name[at].gap = separator
+    }
+  }
+}
+
+// Returns the name with nothing added, or none if it's too long for a name.
+pub fn Expanded.plain(self) -> Text? {
+  name = words.join(@words) + @tail + @extension
+  if name.size <= max_name_bytes { name } else { none }
+}
+
+// Returns the name with a number after its stem, which loses its last words if it has to.
+pub fn Expanded.numbered(self, number: Int) -> Text {
+  ending = "{@separator}{number}{@extension}"
+  for kept in reverse 1..@words.size + 1 {
+    name = words.join(@words[..kept]) + (if kept == @words.size { @tail } else { "" }) + ending
+    if name.size <= max_name_bytes { return name }
+  }
+
+  "{number}{@extension}"
+}
