@@ -1,0 +1,108 @@
+import ./samples { her_vocabulary }
+
+fn named(name: Str, uses: Int = 0, modified: Int = 0) -> Entry {
+  Entry { name, uses, modified: FileTime.from_seconds(modified) }
+}
+
+fn planned(entries: [Entry]) -> List<Text> {
+  for_folder(entries, her_vocabulary()).map(change => "{change.entry.name} > {change.new_name}")
+}
+
+test "abbreviations are expanded, and good names are left" {
+  expect planned([named("usr_cfg.txt"), named("notes.txt")]) == ["usr_cfg.txt > user_config.txt"]
+}
+
+test "the file that's used most gets the shortest name" {
+  expect planned([named("right", uses: 1), named("write", uses: 5), named("Right", uses: 3)])
+    == ["Right > Right_2", "right > right_3"]
+  expect planned([named("right_config"), named("write_cfg", uses: 1)])
+    == ["right_config > right_config_2", "write_cfg > write_config"]
+}
+
+test "among equals, a good name stays, and then the newest file's" {
+  expect planned([named("right_config"), named("write_cfg", modified: 9)])
+    == ["write_cfg > write_config_2"]
+  expect planned([named("right"), named("write", modified: 9)]) == ["right > right_2"]
+}
+
+test "no entry takes over another's name" {
+  expect planned([named("cfg", uses: 9), named("config")]) == ["cfg > config_2"]
+}
+
+test "a number is skipped if it would sound like another name" {
+  expect planned([named("right", uses: 9), named("write", uses: 5), named("right_too")])
+    == ["write > write_3"]
+}
+
+test "a command gets a number" {
+  expect planned([named("save.txt")]) == ["save.txt > save_2.txt"]
+}
+
+// The model knows how these few words are said, and uses none of the program's code to say them.
+table Piece | text: Str | readings: Str {
+  right     | "right"   | "rait"
+  write     | "write"   | "rait"
+  reads     | "read"    | "riid red"
+  red       | "red"     | "red"
+  reed      | "reed"    | "riid"
+  too       | "too"     | "<2>"
+  two       | "2"       | "<2>"
+  save      | "save"    | "seiv"
+  cfg       | "cfg"     | "cfg"
+  config    | "config"  | "config"
+}
+
+fn ways_to_say(name: Str) -> List<Text> {
+  var ways: List<Text> = [""]
+  for word in name.split('_') {
+    readings: Text = Piece.all.first_where(piece => piece.text == word)?.readings else "<{word}>"
+    ways = ways.flat_map(way => readings.words().map(reading => way + reading))
+  }
+
+  ways
+}
+
+fn can_be_said(name: Str, folder: [Entry]) -> Bool {
+  ways = ways_to_say(name)
+  alike = folder.count(other => ways_to_say(other.name).any(way => ways.has(way)))
+  alike == 1 and not ways.has("seiv") and not name.split('_').has("cfg")
+}
+
+data Drawn { first: Piece, second: Piece?, uses: u8 }
+type DrawnFolder = List<Drawn> where it.size <= 9
+
+fn folder_of(drawn: DrawnFolder) -> List<Entry> {
+  var folder = List<Entry>()
+  for each_one in drawn {
+    name = each_one.first.text + (each_one.second.map(piece => "_{piece.text}") else "")
+    if not folder.any(entry => entry.name == name) { folder.push(named(name, each_one.uses)) }
+  }
+
+  folder
+}
+
+fn after(folder: [Entry], changes: [Change]) -> List<Entry> {
+  var entries = copy folder
+  for change in changes {
+    expect not entries.any(entry => entry.name == change.new_name)
+    entries.retain(entry => entry.name != change.entry.name)
+    entries.push(named(change.new_name))
+  }
+
+  entries
+}
+
+test "every entry ends up with a name that can be said, for good" (drawn: DrawnFolder) {
+  folder = folder_of(drawn)
+  finished = after(folder, for_folder(folder, her_vocabulary()))
+  for entry in finished { expect can_be_said(entry.name, finished) }
+  expect planned(finished).is_empty()
+}
+
+test "a run that's cut short is finished with the same names" (drawn: DrawnFolder) {
+  folder = folder_of(drawn)
+  changes = for_folder(folder, her_vocabulary())
+  for done in 0..changes.size {
+    expect planned(after(folder, changes[..done])) == planned(folder)[done..]
+  }
+}
