@@ -4,11 +4,23 @@ import ./naming
 import ./sounds
 import ./vocabulary { Vocabulary }
 
-pub data Entry { name: Text, uses: Int = 0, modified: FileTime = FileTime.from_seconds(0) }
+pub type Standing =
+  | free               // It may be renamed.
+  | needed(why: Text)  // It has to keep its name, but may get a link.
+  | off_limits         // It gets neither.
+
+pub data Entry {
+  name: Text,
+  standing: Standing = :free,
+  alias_of: Text? = none,  // the entry of the same folder that this is a link to
+  uses: Int = 0,
+  modified: FileTime = FileTime.from_seconds(0),
+}
 
 // What's wrong with a name.
 pub type Problem = abbreviated | command(Text) | sounds_like(Text)
 
+// A free entry is renamed to `new_name`, and one that's needed gets a link of that name.
 pub data Change { entry: Entry, new_name: Text, problem: Problem }
 
 type Names {
@@ -21,7 +33,13 @@ type Names {
 fn Names.problem(self, name: Str, vocabulary: Vocabulary) -> Problem? {
   if vocabulary.is_abbreviated(name) { return :abbreviated }
   if vocabulary.command_like(name) is some(command) { return :command(command) }
-  if @settled.find(vocabulary.sound(name)) is some(other) { return :sounds_like(other) }
+  @settled.find(vocabulary.sound(name), except: name).map(other => Problem.sounds_like(other))
+}
+
+// Settles on the name that the entry has, or returns why that won't do.
+fn Names.try_own(edit self, entry: Entry, vocabulary: Vocabulary) -> Problem? {
+  if @problem(entry.name, vocabulary) is some(problem) { return problem }
+  if entry.standing is :free { @settled.add(entry.name, vocabulary.sound(entry.name)) }
   none
 }
 
@@ -63,14 +81,19 @@ pub fn for_folder(entries: [Entry], vocabulary: Vocabulary) -> List<Change> {
     settled: sounds.Index.new(),
   }
 
+  for entry in entries {
+    if entry.standing is not :free { names.settled.add(entry.name, vocabulary.sound(entry.name)) }
+  }
+
+  // An entry that has a link beside it needs no other, since that one is made speakable.
+  visible = entries.filter(entry => entry.standing is not :off_limits)
+  linked = Set.of(visible.filter_map(entry => entry.alias_of))
+
   // Every entry tries for its plain name before any gets a number.
   var winners = List<Change>(), losers = List<(Entry, Problem)>()
-  for entry in by_priority(entries, vocabulary) {
-    problem = names.problem(entry.name, vocabulary) else {
-      names.settled.add(entry.name, vocabulary.sound(entry.name))
-      continue
-    }
-
+  for entry in by_priority(visible, vocabulary) {
+    if entry.standing is :needed(_) and linked.has(entry.name) { continue }
+    problem = names.try_own(entry, vocabulary) else continue
     plain = naming.expand(entry.name, vocabulary).plain()
     if plain is some(new_name) and names.try_new(new_name, vocabulary) {
       winners.push(Change { entry, new_name, problem })

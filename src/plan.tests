@@ -4,8 +4,14 @@ fn named(name: Str, uses: Int = 0, modified: Int = 0) -> Entry {
   Entry { name, uses, modified: FileTime.from_seconds(modified) }
 }
 
+fn needed(name: Str) -> Entry { Entry { name, standing: :needed("mentioned") } }
+
+// "a > b" is a rename, and "a + b" adds the link b.
 fn planned(entries: [Entry]) -> List<Text> {
-  for_folder(entries, her_vocabulary()).map(change => "{change.entry.name} > {change.new_name}")
+  for_folder(entries, her_vocabulary()).map(change => {
+    sign = if change.entry.standing is :free { ">" } else { "+" }
+    "{change.entry.name} {sign} {change.new_name}"
+  })
 }
 
 test "abbreviations are expanded, and good names are left" {
@@ -38,6 +44,24 @@ test "a command gets a number" {
   expect planned([named("save.txt")]) == ["save.txt > save_2.txt"]
 }
 
+test "a name that's needed gets a link, unless it has one" {
+  expect planned([needed("cfg.h")]) == ["cfg.h + config.h"]
+  expect planned([needed("cfg.h"), Entry { name: "settings.h", alias_of: "cfg.h" }]).is_empty()
+  expect planned([needed("cfg"), Entry { name: "tmp", alias_of: "cfg" }]) == ["tmp > temporary"]
+  expect planned([needed("cfg"), Entry { name: ".hidden", alias_of: "cfg", standing: :off_limits }])
+    == ["cfg + config"]
+}
+
+test "a free name gives way to one that has to stay, however much it's used" {
+  expect planned([named("right", uses: 9), needed("write")]) == ["right > right_2"]
+  expect planned([named("right"), Entry { name: "write", standing: :off_limits }])
+    == ["right > right_2"]
+}
+
+test "two needed names that sound alike both get links" {
+  expect planned([needed("right"), needed("write")]) == ["right + right_2", "write + write_3"]
+}
+
 // The model knows how these few words are said, and uses none of the program's code to say them.
 table Piece | text: Str | readings: Str {
   right     | "right"   | "rait"
@@ -68,14 +92,27 @@ fn can_be_said(name: Str, folder: [Entry]) -> Bool {
   alike == 1 and not ways.has("seiv") and not name.split('_').has("cfg")
 }
 
-data Drawn { first: Piece, second: Piece?, uses: u8 }
+fn can_be_reached(name: Str, folder: [Entry]) -> Bool {
+  can_be_said(name, folder)
+    or folder.any(link => link.alias_of == name and can_be_reached(link.name, folder))
+}
+
+data Drawn { first: Piece, second: Piece?, uses: u8, is_needed: Bool, links_to_previous: Bool }
 type DrawnFolder = List<Drawn> where it.size <= 9
 
 fn folder_of(drawn: DrawnFolder) -> List<Entry> {
   var folder = List<Entry>()
-  for each_one in drawn {
-    name = each_one.first.text + (each_one.second.map(piece => "_{piece.text}") else "")
-    if not folder.any(entry => entry.name == name) { folder.push(named(name, each_one.uses)) }
+  for item in drawn {
+    name = item.first.text + (item.second.map(piece => "_{piece.text}") else "")
+    if folder.any(entry => entry.name == name) { continue }
+    var entry = named(name, item.uses)
+    if item.is_needed { entry.standing = :needed("mentioned") }
+    if item.links_to_previous and not folder.is_empty() {
+      folder[folder.size - 1].standing = :needed("linked")
+      entry.alias_of = folder[folder.size - 1].name
+    }
+
+    folder.push(entry)
   }
 
   folder
@@ -85,8 +122,12 @@ fn after(folder: [Entry], changes: [Change]) -> List<Entry> {
   var entries = copy folder
   for change in changes {
     expect not entries.any(entry => entry.name == change.new_name)
-    entries.retain(entry => entry.name != change.entry.name)
-    entries.push(named(change.new_name))
+    if change.entry.standing is :free {
+      entries.retain(entry => entry.name != change.entry.name)
+      entries.push(Entry { name: change.new_name, alias_of: change.entry.alias_of })
+    } else {
+      entries.push(Entry { name: change.new_name, alias_of: change.entry.name })
+    }
   }
 
   entries
@@ -94,8 +135,10 @@ fn after(folder: [Entry], changes: [Change]) -> List<Entry> {
 
 test "every entry ends up with a name that can be said, for good" (drawn: DrawnFolder) {
   folder = folder_of(drawn)
-  finished = after(folder, for_folder(folder, her_vocabulary()))
-  for entry in finished { expect can_be_said(entry.name, finished) }
+  changes = for_folder(folder, her_vocabulary())
+  finished = after(folder, changes)
+  for change in changes { expect can_be_said(change.new_name, finished) }
+  for entry in finished { expect can_be_reached(entry.name, finished) }
   expect planned(finished).is_empty()
 }
 
