@@ -1,0 +1,73 @@
+// Finds which of many phrases a file has, where they aren't just part of a longer word.
+
+pub type Phrase = List<u8>
+
+pub type Search {
+  phrases: Set<Phrase>,
+  // Each phrase, cut at every place where a match could end. So one lookup rules out most words.
+  beginnings: Set<Phrase>,
+  longest: Size,
+}
+
+fn is_word_byte(byte: u8) -> Bool { byte.is_letter() or byte.is_digit() or byte == '_' }
+
+const context_bytes = 3  // how far back `can_start` looks
+
+// A name may also come straight after an escape or an option, as in "\nname", %2Fname and -Iname.
+fn can_start(text: [u8], at: Size) -> Bool {
+  at == 0
+    or not is_word_byte(text[at - 1])
+    or (at >= 2 and text[at - 2] is '\\' | '-')
+    or (at >= 3 and text[at - 3] == '%')
+}
+
+fn can_end(text: [u8], at: Size) -> Bool {
+  at == text.size or not is_word_byte(text[at]) or not is_word_byte(text[at - 1])
+}
+
+pub fn Search.new() -> Search { Search { phrases: Set(), beginnings: Set(), longest: 0 } }
+
+pub fn Search.add(edit self, phrase: [u8]) {
+  for end in 1..phrase.size + 1 {
+    if can_end(phrase, end) { @beginnings.add(phrase[..end]) }
+  }
+
+  @phrases.add(phrase)
+  @longest = max(@longest, phrase.size)
+}
+
+fn Search.find_at(self, text: [u8], start: Size, edit found: Set<Phrase>) {
+  for end in start + 1..min(start + @longest, text.size) + 1 {
+    if not can_end(text, end) { continue }
+    if not @beginnings.has(text[start..end]) { return }
+    if @phrases.has(text[start..end]) { found.add(text[start..end]) }
+  }
+}
+
+// Finds the phrases that start between `from` and `to`.
+fn Search.find_between(self, text: [u8], from: Size, to: Size, edit found: Set<Phrase>) {
+  for start in from..to {
+    if can_start(text, start) { @find_at(text, start, edit found) }
+  }
+}
+
+// A search of one file, which comes in pieces, so that a large one needn't fit in memory.
+pub type Scan { held: List<u8>, next_start: Size, found: Set<Phrase> }
+
+pub fn Scan.new() -> Scan { Scan { held: [], next_start: 0, found: Set() } }
+
+pub fn Scan.add(edit self, search: Search, piece: [u8]) {
+  @held.extend(piece)
+
+  // A match that starts any later may depend on what hasn't arrived.
+  ready = @held.size - search.longest
+  if ready <= @next_start { return }
+  search.find_between(@held, @next_start, ready, edit @found)
+  @next_start = min(ready, context_bytes)
+  @held.remove_range(0, ready - @next_start)
+}
+
+pub fn Scan.finish(take self, search: Search) -> Set<Phrase> {
+  search.find_between(@held, @next_start, @held.size, edit @found)
+  @found
+}
