@@ -1,0 +1,73 @@
+// Finds the names that other files depend on. A mention counts for every entry of that name,
+// wherever it is, since a build or a script may search any folder for it.
+import io
+import system
+import ./search { Phrase, Scan, Search }
+import ./tree { Listing, Node }
+import ./words
+
+// Two files are kept for each, since one of them may be the entry that's asked about.
+pub type Mentions { files_by_phrase: Map<Phrase, List<Text>>, links_by_name: Map<Text, List<Text>> }
+
+fn note(edit paths: List<Text>, path: Str) {
+  if paths.size < 2 { paths.push_unique(path) }
+}
+
+const shell_specials = ascii_set(" !\"#$&'()*,;<=>?[\\]^`\{|}~")
+
+// The ways that a file may write a name. The extension is left off, as it is in `import usr_cfg`.
+fn spellings(name: Str) -> List<Phrase> {
+  stem = system.raw_name_bytes(words.cut_extension(name).0)
+  var escaped = List<u8>()
+  for byte in stem {
+    if shell_specials.has(byte) { escaped.push('\\') }
+    escaped.push(byte)
+  }
+
+  var all: List<Phrase> = [stem]
+  all.push_unique(escaped)
+  all.push_unique(stem.replace(" ", "\\ "))
+  all.push_unique(stem.replace(" ", "%20"))
+  all.push_unique(stem.percent_encode().into_bytes())
+  if stem.strip_prefix("lib") is some(library) { all.push(concat(["-l", library])) }
+  all
+}
+
+// Reads every file and link. It fails if one can't be read, since that one might mention anything.
+pub fn gather(top: io.Folder, listings: [Listing]) -> Mentions {
+  var search = Search.new()
+  for listing in listings {
+    for node in listing.nodes {
+      for phrase in spellings(node.name) { search.add(phrase) }
+    }
+  }
+
+  var mentions = Mentions { files_by_phrase: Map(), links_by_name: Map() }
+  for listing in listings {
+    for node in listing.nodes { mentions.add(top, node, search) }
+  }
+
+  mentions
+}
+
+fn Mentions.add(edit self, top: io.Folder, node: Node, search: Search) {
+  if node.target is some(target) {
+    for name in tree.names_in(target) {
+      note(edit @links_by_name.get_or_insert(name, []), node.path)
+    }
+  }
+
+  if node.stat.kind is not :file { return }
+  var scan = Scan.new()
+  top.open(node.path).read_with(piece => scan.add(search, piece))
+  for phrase in scan.finish(search) {
+    note(edit @files_by_phrase.get_or_insert(phrase, []), node.path)
+  }
+}
+
+// Returns the path of another file, or of a link, that mentions this entry.
+pub fn Mentions.of(self, node: Node) -> Text? {
+  files = spellings(node.name).flat_map(phrase => @files_by_phrase.get(phrase) else [])
+  links: List<Text> = @links_by_name.get(node.name) else []
+  (files + links).first_where(path => path != node.path)
+}

@@ -1,0 +1,61 @@
+import file_details
+import system { FakeDisk }
+
+with Fs, Disk, FileInfo, FileControl = FakeDisk.new()
+
+fn write(path: Str, text: [u8] = []) { Fs.files["top/{path}"] = text }
+
+fn link(path: Str, target: Str) {
+  file_details.make_symlink_below(io.Folder.open_or_create("top"), path, target)
+}
+
+fn mentioned() -> List<Text> {
+  top = io.Folder.open_to_read("top")
+  listings = tree.list(top)
+  mentions = gather(top, listings)
+  nodes = listings.flat_map(listing => listing.nodes)
+  nodes.filter_map(node => mentions.of(node).map(other => "{node.path} in {other}"))
+}
+
+test "a name is mentioned with its extension or without, from any folder" {
+  write("a/usr_cfg.py")
+  write("a/cfg.py")
+  write("b/.run", each("import usr_cfg", "python ../x/usr_cfg.py", "\0usr_cfg.pyc\0"))
+  expect mentioned() == ["a/usr_cfg.py in b/.run"]
+}
+
+test "a file's mention of itself doesn't count, and doesn't hide another's" {
+  write("cfg.sh", "# cfg.sh")
+  expect mentioned().is_empty()
+  write("run", "sh cfg.sh")
+  expect mentioned() == ["cfg.sh in run"]
+}
+
+test "a folder is mentioned by a file inside it" {
+  write("img/list", "img/cat.png")
+  expect mentioned() == ["img in img/list"]
+}
+
+test "a name may be escaped for a URL or a shell" {
+  write("my cfg (1).txt")
+  write("run", each("my%20cfg%20(1).txt", "my%20cfg%20%281%29", `my\ cfg\ \(1\)`, `my\ cfg\ (1)`))
+  expect mentioned() == ["my cfg (1).txt in run"]
+}
+
+test "a library is mentioned by the linker's option" {
+  write("libdb.a")
+  write("run", "cc -ldb")
+  expect mentioned() == ["libdb.a in run"]
+}
+
+test "a link mentions each name on its way" {
+  write("img/tmp/cat")
+  link("pet", "img/tmp/cat")
+  expect mentioned() == ["img/tmp/cat in pet", "img/tmp in pet", "img in pet"]
+}
+
+test "a file that can't be read isn't taken to mention nothing" {
+  write("secret")
+  file_details.chmod("top/secret", 0)
+  expect mentioned() fails io.Error { reason: :denied, .. }
+}

@@ -1,0 +1,49 @@
+// Lists a tree, without following its links.
+import file_details
+import io
+import system
+
+// `path` is relative to the top of the tree, and `target` is what a link holds.
+pub data Node { name: Text, path: Text, stat: io.Stat, target: Text? }
+pub data Listing { path: Text, nodes: List<Node> }
+
+pub fn join(folder: Str, name: Str) -> Text {
+  if folder == "" { name } else { "{folder}/{name}" }
+}
+
+// Returns the names that a path goes through.
+pub fn names_in(path: Str) -> List<Text> {
+  path.split('/').filter(name => name != "" and name != ".").map(name => Text(name))
+}
+
+// Returns the name in its own folder that a link leads to, if it leads to one.
+pub fn Node.alias_of(self) -> Text? {
+  target = try @target
+  [name] = names_in(target) else return none
+  if target.starts_with("/") { none } else { name }
+}
+
+// Each folder comes after the ones inside it, so a path is still good when its turn comes to be
+// renamed.
+pub fn list(top: io.Folder) -> List<Listing> {
+  var listings = List<Listing>()
+  list_below(top, "", edit listings)
+  listings
+}
+
+fn list_below(top: io.Folder, folder: Str, edit listings: List<Listing>) {
+  var nodes = List<Node>()
+  for entry in top.list(folder) {
+    path = join(folder, entry.name)
+    if entry.stat.kind is :folder { list_below(top, path, edit listings) }
+    target: Text? = if entry.stat.kind is :link {
+      system.decode_file_name(file_details.link_target_in(top, path))
+    } else {
+      none
+    }
+
+    nodes.push(Node { name: entry.name, path, stat: entry.stat, target })
+  }
+
+  listings.push(Listing { path: folder, nodes })
+}
