@@ -1,8 +1,9 @@
-// sayable TREE --sounds FILE [--abbreviations FILE] [--commands FILE]
+// sayable TREE --sounds FILE [--abbreviations FILE] [--commands FILE] [--dry-run]
 import cli
 import io
 import system
 import ./abbreviations
+import ./changes
 import ./lists
 import ./pronunciations
 import ./report
@@ -15,9 +16,10 @@ data Options {
   sounds: cli.File,          // the pronunciation list, with lines such as "write R AY1 T"
   abbreviations: cli.File?,  // lines such as "cfg config"
   commands: cli.File?,       // the reserved command words, with a word or a phrase on each line
+  dry_run: Bool,             // print the changes, and don't make them
 }
 
-Options is cli.Cli { tree as "TREE" }
+Options is cli.Cli { tree as "TREE", dry_run as "-n --dry-run" }
 
 type BadList { message: Text }
 
@@ -37,22 +39,39 @@ fn read_vocabulary(options: Options) -> Vocabulary {
   )
 }
 
-fn run(options: Options) {
-  vocabulary = read_vocabulary(options)
+fn preview(options: Options, vocabulary: Vocabulary) {
   top = io.Folder.open_to_read(options.tree.path())
+  _lock = top.lock(shared: true)
   for folder in survey.plan_tree(top, vocabulary) {
     for change in folder.changes { io.write_stdout(report.line(folder.path, change)) }
   }
 }
 
+// Returns 1 if it couldn't make every change. If it fails, it has made none.
+fn change_tree(options: Options, vocabulary: Vocabulary) -> u8 {
+  top = io.Folder.open_to_edit(options.tree.path())
+  _lock = top.lock()
+  plans = survey.plan_tree(top, vocabulary)
+  is_complete = changes.make_all(top, plans) catch e {
+    return io.report(1, "sayable: stopped partway: {e}")
+  }
+
+  if is_complete { 0 } else { 1 }
+}
+
+fn run(options: Options) -> u8 {
+  vocabulary = read_vocabulary(options)
+  if not options.dry_run { return change_tree(options, vocabulary) }
+  preview(options, vocabulary)
+  0
+}
+
 fn main() -> u8 {
   options = cli.read<Options>("sayable") catch e { return cli.report(e) }
   run(options) catch e {
-    return match e {
+    match e {
       BadList(list) => io.report(2, "sayable: {system.unquoted_line(list.message)}")
       io.Error(error) => io.report(2, "sayable: {error}")
     }
   }
-
-  0
 }

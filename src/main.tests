@@ -1,5 +1,6 @@
 // These tests run the real main on a simulated machine.
-import server/scenarios { CommandResult, run_command, write_file }
+import file_details
+import server/scenarios { CommandResult, check_concurrent, main_host, run_command, write_file }
 import ./samples
 
 const command = "top --sounds sounds --abbreviations short --commands commands"
@@ -32,9 +33,83 @@ const project_report = """
 
   """
 
-test "it says what each change is, and why" with scenarios {
+// Each file with what it holds, and each link with its target.
+fn contents() -> List<Text> {
+  main_host().run_function(() => {
+    top = io.Folder.open_to_read("top")
+    nodes = top.walk(enter: _ => true).filter(node => node.stat.kind is not :folder)
+    nodes.map(node => if node.stat.kind is :link {
+      "{node.name} -> {file_details.link_target_in(top, node.name).utf8_lossy()}"
+    } else {
+      "{node.name}: {top.read_text(node.name)}"
+    })
+  })
+}
+
+const finished_project: List<Text> = [
+  "images/save_2.png: picture",
+  "main.py: import usr_cfg",
+  "right_2.txt: first",
+  "user_config.py -> usr_cfg.py",
+  "usr_cfg.py: settings",
+  "write.txt: second",
+]
+
+test "it renames what's safe and links the rest, and a second run changes nothing" with scenarios {
   with_tree(project, () => {
     expect run_command(command) == CommandResult { stdout: project_report }
+    expect contents() == finished_project
+    expect run_command(command) == CommandResult {}
+    expect contents() == finished_project
+  })
+}
+
+test "a dry run prints the same, and changes nothing" with scenarios {
+  with_tree(project, () => {
+    before = contents()
+    expect run_command("{command} --dry-run") == CommandResult { stdout: project_report }
+    expect contents() == before
+  })
+}
+
+test "two runs at once act as if one ran after the other" with scenarios {
+  with_tree(project, () => check_concurrent(command, command + each("", " --dry-run")))
+}
+
+test "whatever fails, nothing is lost, and the next run finishes the job" with scenarios {
+  with_tree(project, () => {
+    simulate(() => { _ = run_command(command) })
+    expect contents().has("usr_cfg.py: settings")
+    expect run_command(command).exit_code == 0
+    expect contents() == finished_project
+  })
+}
+
+test "a finished run survives a power cut" with scenarios {
+  with_tree(project, () => {
+    expect run_command(command).exit_code == 0
+    scenarios.power_loss()
+    expect contents() == finished_project
+  })
+}
+
+test "a folder that can't be changed is reported, and the others are done" with scenarios {
+  with_tree([("a/db", ""), ("b/db", "")], () => {
+    main_host().run_function(() => file_details.chmod("top/a", 0o555))
+    expect run_command(command) == CommandResult {
+      exit_code: 1,
+      stdout: "rename b/db to database (abbreviated)\n",
+      stderr: "sayable: \"top/a/db\": access is denied, so the rest of that folder was left as it is\n",
+    }
+  })
+}
+
+test "nothing changes if a file can't be read" with scenarios {
+  with_tree([("db", ""), ("secret", "db")], () => {
+    main_host().run_function(() => file_details.chmod("top/secret", 0))
+    expect run_command(command)
+      == CommandResult { exit_code: 2, stderr: "sayable: \"top/secret\": access is denied\n" }
+    expect scenarios.read_file("top/db") == ""
   })
 }
 

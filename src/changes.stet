@@ -1,0 +1,45 @@
+// Makes the planned changes. Each is one system call that refuses a name that's taken, so a run
+// that's cut short needs no journal: the next one plans what's left.
+import file_details
+import io
+import ./plan { Change }
+import ./report
+import ./survey { FolderPlan }
+import ./tree
+
+fn make(top: io.Folder, folder: Str, change: Change) {
+  new_path = tree.join(folder, change.new_name)
+  match change.entry.standing {
+    :free => top.rename_new(tree.join(folder, change.entry.name), new_path, durable: false)
+    :needed(_) => file_details.make_symlink_below(top, new_path, change.entry.name)
+    :off_limits => panic("no change is planned for an entry that's off limits")
+  }
+}
+
+// Returns false if a change failed. The rest of that folder is then left, since its new names
+// count on the earlier changes.
+fn make_in_folder(top: io.Folder, folder: FolderPlan) -> Bool {
+  for change in folder.changes {
+    make(top, folder.path, change) catch e {
+      Log.line("sayable: {e}, so the rest of that folder was left as it is")
+      return false
+    }
+
+    // This is her only record of the old name, so it isn't left in a buffer.
+    io.write_stdout(report.line(folder.path, change))
+  }
+
+  true
+}
+
+// Returns whether every change was made.
+pub fn make_all(top: io.Folder, plans: [FolderPlan]) -> Bool {
+  var is_complete = true
+  for folder in plans {
+    if not make_in_folder(top, folder) { is_complete = false }
+  }
+
+  // Even with nothing to do, since an earlier run may have been cut short before it synced.
+  top.sync_tree()
+  is_complete
+}
