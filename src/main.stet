@@ -1,4 +1,4 @@
-// sayable TREE --sounds FILE [--abbreviations FILE] [--commands FILE] [--dry-run]
+// sayable TREE --sounds FILE [--abbreviations FILE] [--commands FILE] [--usage FILE] [--dry-run]
 import cli
 import io
 import system
@@ -7,7 +7,8 @@ import ./changes
 import ./lists
 import ./pronunciations
 import ./report
-import ./survey
+import ./survey { Wishes }
+import ./usage
 import ./vocabulary { Vocabulary }
 
 // Gives every entry of a tree a name that can be dictated.
@@ -16,6 +17,7 @@ data Options {
   sounds: cli.File,          // the pronunciation list, with lines such as "write R AY1 T"
   abbreviations: cli.File?,  // lines such as "cfg config"
   commands: cli.File?,       // the reserved command words, with a word or a phrase on each line
+  usage: cli.File?,          // how often each file is used, with lines such as "41 src/main.py"
   dry_run: Bool,             // print the changes, and don't make them
 }
 
@@ -31,27 +33,29 @@ fn read_list<T: Owned>(file: cli.File?, parse: fn(Str) -> T fails lists.BadLine)
   }
 }
 
-fn read_vocabulary(options: Options) -> Vocabulary {
-  Vocabulary.new(
+fn read_wishes(options: Options) -> Wishes {
+  vocabulary = Vocabulary.new(
     read_list(options.sounds, pronunciations.parse),
     read_list(options.abbreviations, abbreviations.parse),
     read_list(options.commands, text => Text(text)),
   )
+  top = io.real_path(options.tree.path())
+  Wishes { vocabulary, usage: read_list(options.usage, text => usage.parse(text, top)) }
 }
 
-fn preview(options: Options, vocabulary: Vocabulary) {
+fn preview(options: Options, wishes: Wishes) {
   top = io.Folder.open_to_read(options.tree.path())
   _lock = top.lock(shared: true)
-  for folder in survey.plan_tree(top, vocabulary) {
+  for folder in survey.plan_tree(top, wishes) {
     for change in folder.changes { io.write_stdout(report.line(folder.path, change)) }
   }
 }
 
 // Returns 1 if it couldn't make every change. If it fails, it has made none.
-fn change_tree(options: Options, vocabulary: Vocabulary) -> u8 {
+fn change_tree(options: Options, wishes: Wishes) -> u8 {
   top = io.Folder.open_to_edit(options.tree.path())
   _lock = top.lock()
-  plans = survey.plan_tree(top, vocabulary)
+  plans = survey.plan_tree(top, wishes)
   is_complete = changes.make_all(top, plans) catch e {
     return io.report(1, "sayable: stopped partway: {e}")
   }
@@ -60,9 +64,9 @@ fn change_tree(options: Options, vocabulary: Vocabulary) -> u8 {
 }
 
 fn run(options: Options) -> u8 {
-  vocabulary = read_vocabulary(options)
-  if not options.dry_run { return change_tree(options, vocabulary) }
-  preview(options, vocabulary)
+  wishes = read_wishes(options)
+  if not options.dry_run { return change_tree(options, wishes) }
+  preview(options, wishes)
   0
 }
 

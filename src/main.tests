@@ -113,6 +113,17 @@ test "nothing changes if a file can't be read" with scenarios {
   })
 }
 
+test "the folder that she uses most keeps its name, or else the one with the newest file"
+    with scenarios {
+  with_tree([("right/a", ""), ("write/a", "")], () => {
+    write_file("usage", "3 write/a\n2 right/a\n2 /here/top/right/a")
+    expect run_command("{command} -n --usage usage").stdout.starts_with("rename write to write_2")
+    expect run_command("{command} -n").stdout.starts_with("rename right to right_2")
+    write_file("top/right/a", "edited")
+    expect run_command("{command} -n").stdout.starts_with("rename write to write_2")
+  })
+}
+
 test "hidden entries are read but left alone" with scenarios {
   with_tree([(".cfg/tmp", "db"), ("db", "")], () => {
     expect run_command(command).stdout

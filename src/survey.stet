@@ -1,9 +1,14 @@
 // Looks at the whole tree, and plans each folder's changes. Nothing here changes anything.
 import io
+import system { FileTime }
 import ./mentions { Mentions }
 import ./plan { Change, Entry, Standing }
-import ./tree { Node }
+import ./tree { Listing, Node }
+import ./usage { Usage }
 import ./vocabulary { Vocabulary }
+
+// What she has told the program.
+pub data Wishes { vocabulary: Vocabulary, usage: Usage }
 
 pub data FolderPlan { path: Text, changes: List<Change> }
 
@@ -13,20 +18,36 @@ fn standing(node: Node, mentions: Mentions) -> Standing {
   :free
 }
 
+// Returns when a file below each folder was last changed. A folder's own time says less, and this
+// program's renames would move it.
+fn newest_files(listings: [Listing]) -> Map<Text, FileTime> {
+  var times = Map<Text, FileTime>()
+  for listing in listings {
+    below = listing.nodes
+      .filter(node => node.stat.kind is :file | :folder)
+      .map(node => times.get(node.path) else node.stat.modified)
+    if below.max() is some(newest) { times[listing.path] = newest }
+  }
+
+  times
+}
+
 // Returns the folders that need changes, each after the ones inside it.
-pub fn plan_tree(top: io.Folder, vocabulary: Vocabulary) -> List<FolderPlan> {
+pub fn plan_tree(top: io.Folder, wishes: Wishes) -> List<FolderPlan> {
   listings = tree.list(top)
   found = mentions.gather(top, listings)
+  folder_times = newest_files(listings)
   var plans = List<FolderPlan>()
   for listing in listings {
     entries = listing.nodes.map(node => Entry {
       name: node.name,
       standing: standing(node, found),
       alias_of: node.alias_of(),
-      modified: node.stat.modified,
+      uses: wishes.usage.of(node.path),
+      modified: folder_times.get(node.path) else node.stat.modified,
     })
 
-    changes = plan.for_folder(entries, vocabulary)
+    changes = plan.for_folder(entries, wishes.vocabulary)
     if not changes.is_empty() { plans.push(FolderPlan { path: listing.path, changes }) }
   }
 
