@@ -1,4 +1,4 @@
-// sayable TREE --sounds FILE [--abbreviations FILE] [--commands FILE] [--usage FILE] [--dry-run]
+// sayable TREE --sounds FILE [OPTIONS]
 import cli
 import io
 import system
@@ -14,14 +14,20 @@ import ./vocabulary { Vocabulary }
 // Gives every entry of a tree a name that can be dictated.
 data Options {
   tree: cli.File,
-  sounds: cli.File,          // the pronunciation list, with lines such as "write R AY1 T"
+  sounds: cli.File,  // the pronunciation list, with lines such as "write R AY1 T"
   abbreviations: cli.File?,  // lines such as "cfg config"
-  commands: cli.File?,       // the reserved command words, with a word or a phrase on each line
-  usage: cli.File?,          // how often each file is used, with lines such as "41 src/main.py"
-  dry_run: Bool,             // print the changes, and don't make them
+  commands: cli.File?,  // the reserved command words, with a word or a phrase on each line
+  usage: cli.File?,  // how often each file is used, with lines such as "41 src/main.py"
+  keep: List<Name>,  // never rename an entry of this name, and give it a link if it needs one
+  ignore: List<Name>,  // don't read, rename or link an entry of this name, or anything in it
+  dry_run: Bool,  // print the changes, and don't make them
 }
 
-Options is cli.Cli { tree as "TREE", dry_run as "-n --dry-run" }
+type Name = Text where not it.contains("/"), "takes a name, with no slash"
+
+Options is cli.Cli {
+  tree as "TREE", keep as "--keep NAME", ignore as "--ignore NAME", dry_run as "-n --dry-run"
+}
 
 type BadList { message: Text }
 
@@ -40,7 +46,12 @@ fn read_wishes(options: Options) -> Wishes {
     read_list(options.commands, text => Text(text)),
   )
   top = io.real_path(options.tree.path())
-  Wishes { vocabulary, usage: read_list(options.usage, text => usage.parse(text, top)) }
+  Wishes {
+    vocabulary,
+    usage: read_list(options.usage, text => usage.parse(text, top)),
+    kept: Set.of(options.keep),
+    ignored: Set.of(options.ignore),
+  }
 }
 
 fn preview(options: Options, wishes: Wishes) {

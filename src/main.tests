@@ -131,6 +131,47 @@ test "hidden entries are read but left alone" with scenarios {
   })
 }
 
+test "what tools name is left alone" with scenarios {
+  path = each("node_modules/db", "Db.java", "0123-4567-89ab-01db.bin", "__pycache__/db.pyc")
+  with_tree([(path, "")], () => { expect run_command(command) == CommandResult {} })
+}
+
+test "a name that tools look for, or that she keeps, gets a link" with scenarios {
+  with_tree([("src/__db__.py", ""), ("tmp", "")], () => {
+    expect run_command("{command} --keep tmp").stdout == """
+      link src/__db__.py as __database__.py (abbreviated; tools look for it)
+      link tmp as temporary (abbreviated; kept by --keep)
+      link src as source (abbreviated; tools look for it)
+
+      """
+    expect run_command("{command} --keep top/tmp").exit_code == 2
+  })
+}
+
+test "version control's hooks count as mentions, and its records don't" with scenarios {
+  git = [(".git/index", "db tmp"), (".git/hooks/a.sample", "db"), (".git/hooks/pre-push", "tmp")]
+  with_tree(git + [("db", ""), ("tmp", "")], () => {
+    expect run_command(command).stdout == """
+      link tmp as temporary (abbreviated; mentioned in .git/hooks/pre-push)
+      rename db to database (abbreviated)
+
+      """
+  })
+}
+
+test "a Go file is mentioned only by its whole name" with scenarios {
+  with_tree([("db.go", ""), ("main.go", "var db")], () => {
+    expect run_command(command).stdout == "rename db.go to database.go (abbreviated)\n"
+  })
+}
+
+test "what she ignores isn't read or changed, but its sound is taken" with scenarios {
+  with_tree([("write/cfg", "right"), ("right", "")], () => {
+    expect run_command("{command} --ignore write").stdout
+      == "rename right to right_2 (sounds like write)\n"
+  })
+}
+
 test "a name can't put control characters in the report" with scenarios {
   with_tree([("db\n\u{1b}", "")], () => {
     expect run_command(command).stdout == "rename db�� to database�� (abbreviated)\n"

@@ -2,9 +2,9 @@
 // wherever it is, since a build or a script may search any folder for it.
 import io
 import system
+import ./conventions
 import ./search { Phrase, Scan, Search }
 import ./tree { Listing, Node }
-import ./words
 
 // Two files are kept for each, since one of them may be the entry that's asked about.
 pub type Mentions { files_by_phrase: Map<Phrase, List<Text>>, links_by_name: Map<Text, List<Text>> }
@@ -15,9 +15,9 @@ fn note(edit paths: List<Text>, path: Str) {
 
 const shell_specials = ascii_set(" !\"#$&'()*,;<=>?[\\]^`\{|}~")
 
-// The ways that a file may write a name. The extension is left off, as it is in `import usr_cfg`.
+// The ways that a file may write a name.
 fn spellings(name: Str) -> List<Phrase> {
-  stem = system.raw_name_bytes(words.cut_extension(name).0)
+  stem = system.raw_name_bytes(conventions.mentioned_part(name))
   var escaped = List<u8>()
   for byte in stem {
     if shell_specials.has(byte) { escaped.push('\\') }
@@ -44,7 +44,9 @@ pub fn gather(top: io.Folder, listings: [Listing]) -> Mentions {
 
   var mentions = Mentions { files_by_phrase: Map(), links_by_name: Map() }
   for listing in listings {
-    for node in listing.nodes { mentions.add(top, node, search) }
+    for node in listing.nodes {
+      if not node.is_skipped { mentions.add(top, node, search) }
+    }
   }
 
   mentions

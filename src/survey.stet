@@ -1,6 +1,7 @@
 // Looks at the whole tree, and plans each folder's changes. Nothing here changes anything.
 import io
 import system { FileTime }
+import ./conventions
 import ./mentions { Mentions }
 import ./plan { Change, Entry, Standing }
 import ./tree { Listing, Node }
@@ -8,13 +9,22 @@ import ./usage { Usage }
 import ./vocabulary { Vocabulary }
 
 // What she has told the program.
-pub data Wishes { vocabulary: Vocabulary, usage: Usage }
+pub data Wishes { vocabulary: Vocabulary, usage: Usage, kept: Set<Text>, ignored: Set<Text> }
 
 pub data FolderPlan { path: Text, changes: List<Change> }
 
-fn standing(node: Node, mentions: Mentions) -> Standing {
-  if tree.names_in(node.path).any(name => name.starts_with(".")) { return :off_limits }
+fn Wishes.skips(self, path: Str) -> Bool {
+  conventions.is_never_read(path) or tree.names_in(path).any(name => @ignored.has(name))
+}
+
+fn standing(node: Node, wishes: Wishes, mentions: Mentions) -> Standing {
+  if node.is_skipped or tree.names_in(node.path).any(name => conventions.belongs_to_tools(name)) {
+    return :off_limits
+  }
+
   if mentions.of(node) is some(other) { return :needed("mentioned in {other}") }
+  if wishes.kept.has(node.name) { return :needed("kept by --keep") }
+  if conventions.is_looked_for(node.name) { return :needed("tools look for it") }
   :free
 }
 
@@ -34,14 +44,14 @@ fn newest_files(listings: [Listing]) -> Map<Text, FileTime> {
 
 // Returns the folders that need changes, each after the ones inside it.
 pub fn plan_tree(top: io.Folder, wishes: Wishes) -> List<FolderPlan> {
-  listings = tree.list(top)
+  listings = tree.list(top, path => wishes.skips(path))
   found = mentions.gather(top, listings)
   folder_times = newest_files(listings)
   var plans = List<FolderPlan>()
   for listing in listings {
     entries = listing.nodes.map(node => Entry {
       name: node.name,
-      standing: standing(node, found),
+      standing: standing(node, wishes, found),
       alias_of: node.alias_of(),
       uses: wishes.usage.of(node.path),
       modified: folder_times.get(node.path) else node.stat.modified,

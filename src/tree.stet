@@ -4,7 +4,7 @@ import io
 import system
 
 // `path` is relative to the top of the tree, and `target` is what a link holds.
-pub data Node { name: Text, path: Text, stat: io.Stat, target: Text? }
+pub data Node { name: Text, path: Text, stat: io.Stat, target: Text?, is_skipped: Bool }
 pub data Listing { path: Text, nodes: List<Node> }
 
 pub fn join(folder: Str, name: Str) -> Text {
@@ -24,25 +24,26 @@ pub fn Node.alias_of(self) -> Text? {
 }
 
 // Each folder comes after the ones inside it, so a path is still good when its turn comes to be
-// renamed.
-pub fn list(top: io.Folder) -> List<Listing> {
+// renamed. A path that `skips` is listed, but isn't entered.
+pub fn list(top: io.Folder, skips: fn(Str) -> Bool) -> List<Listing> {
   var listings = List<Listing>()
-  list_below(top, "", edit listings)
+  list_below(top, "", skips, edit listings)
   listings
 }
 
-fn list_below(top: io.Folder, folder: Str, edit listings: List<Listing>) {
+fn list_below(top: io.Folder, folder: Str, skips: fn(Str) -> Bool, edit listings: List<Listing>) {
   var nodes = List<Node>()
   for entry in top.list(folder) {
     path = join(folder, entry.name)
-    if entry.stat.kind is :folder { list_below(top, path, edit listings) }
+    is_skipped = skips(path)
+    if entry.stat.kind is :folder and not is_skipped { list_below(top, path, skips, edit listings) }
     target: Text? = if entry.stat.kind is :link {
       system.decode_file_name(file_details.link_target_in(top, path))
     } else {
       none
     }
 
-    nodes.push(Node { name: entry.name, path, stat: entry.stat, target })
+    nodes.push(Node { name: entry.name, path, stat: entry.stat, target, is_skipped })
   }
 
   listings.push(Listing { path: folder, nodes })

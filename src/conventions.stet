@@ -1,0 +1,50 @@
+// Names that tools depend on, though no file mentions them.
+import ./tree
+import ./words
+
+const looked_for: List<Text> = [
+  "src", "lib", "bin", "Makefile", "Dockerfile", "CMakeLists.txt", "README", "README.md",
+  "Cargo.toml", "Cargo.lock", "build.rs", "lib.rs", "main.rs", "mod.rs", "go.mod", "go.sum",
+  "package.json", "tsconfig.json", "index.html", "index.js", "index.ts", "pom.xml",
+  "pyproject.toml", "setup.py", "setup.cfg", "conf.py", "conftest.py",
+]
+
+// Whether tools look for this very name, as Python does for __init__.py.
+pub fn is_looked_for(name: Str) -> Bool {
+  stem = words.cut_extension(name).0
+  looked_for.has(name) or (stem.starts_with("__") and stem.ends_with("__"))
+}
+
+// A hash or a UUID may have "db" in it, which stands for nothing.
+fn is_identifier(name: Str) -> Bool {
+  digits = words.cut_extension(name).0.replace("-", "")
+  digits.size >= 16
+    and digits.bytes.all(byte => byte.to_digit(16) is not none)
+    and digits.bytes.any(byte => byte.is_letter())
+}
+
+// Whether this entry, and all that's in it, is named by a tool and not by her. Java's compiler
+// refuses a class under any other file name, even a link's.
+pub fn belongs_to_tools(name: Str) -> Bool {
+  name.starts_with(".")
+    or name is "node_modules" | "__pycache__" | "lost+found"
+    or name.ends_with(".java")
+    or name.ends_with(".class")
+    or is_identifier(name)
+}
+
+// Version control's records name every file, and don't break when one is renamed. Its hooks and
+// settings may.
+pub fn is_never_read(path: Str) -> Bool {
+  names = tree.names_in(path)
+  if names == ["lost+found"] { return true }
+  at = names.find_where(name => name is ".git" | ".hg" | ".svn") else return false
+  inside = names.get(at + 1) else return false
+  inside is not "hooks" | "config" | "hgrc" or path.ends_with(".sample")
+}
+
+// The part of a name that another file needs to write. `import usr_cfg` leaves off the extension,
+// but Go imports only folders, and there a needless link would declare everything twice.
+pub fn mentioned_part(name: Str) -> Str {
+  if name.ends_with(".go") { name } else { words.cut_extension(name).0 }
+}
