@@ -4,6 +4,7 @@ import io
 import system
 import ./abbreviations
 import ./changes
+import ./list_files
 import ./lists
 import ./pronunciations
 import ./report
@@ -51,6 +52,12 @@ fn read_wishes(options: Options) -> Wishes {
     usage: read_list(options.usage, text => usage.parse(text, top)),
     kept: Set.of(options.keep),
     ignored: Set.of(options.ignore),
+    list_files: list_files.identify([
+      options.sounds,
+      options.abbreviations,
+      options.commands,
+      options.usage,
+    ]),
   }
 }
 

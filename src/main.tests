@@ -172,6 +172,23 @@ test "what she ignores isn't read or changed, but its sound is taken" with scena
   })
 }
 
+test "her lists may be in the tree, where they keep their names and mention nothing"
+    with scenarios {
+  with_tree([("cfg/db.txt", samples.abbreviation_list), ("img", "")], () => {
+    scenarios.wait(1s)  // The link is the newest, and not tied with img.
+    main_host().run_function(() => file_details.make_symlink("../sounds", "top/tmp"))
+    inside = "top --sounds top/tmp --abbreviations top/cfg/db.txt"
+    expect run_command(inside).stdout == """
+      link cfg/db.txt as database.txt (abbreviated; leads to one of the lists)
+      link tmp as temporary (abbreviated; leads to one of the lists)
+      rename img to images (abbreviated)
+      link cfg as config (abbreviated; leads to one of the lists)
+
+      """
+    expect run_command(inside) == CommandResult {}
+  })
+}
+
 test "a name can't put control characters in the report" with scenarios {
   with_tree([("db\n\u{1b}", "")], () => {
     expect run_command(command).stdout == "rename db�� to database�� (abbreviated)\n"

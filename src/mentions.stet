@@ -33,8 +33,9 @@ fn spellings(name: Str) -> List<Phrase> {
   all
 }
 
-// Reads every file and link. It fails if one can't be read, since that one might mention anything.
-pub fn gather(top: io.Folder, listings: [Listing]) -> Mentions {
+// Reads each file and link that `counts`. It fails if one can't be read, since that one might
+// mention anything.
+pub fn gather(top: io.Folder, listings: [Listing], counts: fn(Node) -> Bool) -> Mentions {
   var search = Search.new()
   for listing in listings {
     for node in listing.nodes {
@@ -45,7 +46,7 @@ pub fn gather(top: io.Folder, listings: [Listing]) -> Mentions {
   var mentions = Mentions { files_by_phrase: Map(), links_by_name: Map() }
   for listing in listings {
     for node in listing.nodes {
-      if not node.is_skipped { mentions.add(top, node, search) }
+      if counts(node) { mentions.add(top, node, search) }
     }
   }
 

@@ -2,6 +2,7 @@
 import io
 import system { FileTime }
 import ./conventions
+import ./list_files { ListFiles }
 import ./mentions { Mentions }
 import ./plan { Change, Entry, Standing }
 import ./tree { Listing, Node }
@@ -9,7 +10,13 @@ import ./usage { Usage }
 import ./vocabulary { Vocabulary }
 
 // What she has told the program.
-pub data Wishes { vocabulary: Vocabulary, usage: Usage, kept: Set<Text>, ignored: Set<Text> }
+pub data Wishes {
+  vocabulary: Vocabulary,
+  usage: Usage,
+  kept: Set<Text>,
+  ignored: Set<Text>,
+  list_files: ListFiles,
+}
 
 pub data FolderPlan { path: Text, changes: List<Change> }
 
@@ -17,12 +24,13 @@ fn Wishes.skips(self, path: Str) -> Bool {
   conventions.is_never_read(path) or tree.names_in(path).any(name => @ignored.has(name))
 }
 
-fn standing(node: Node, wishes: Wishes, mentions: Mentions) -> Standing {
+fn standing(node: Node, wishes: Wishes, mentions: Mentions, list_paths: Set<Text>) -> Standing {
   if node.is_skipped or tree.names_in(node.path).any(name => conventions.belongs_to_tools(name)) {
     return :off_limits
   }
 
   if mentions.of(node) is some(other) { return :needed("mentioned in {other}") }
+  if list_paths.has(node.path) { return :needed("leads to one of the lists") }
   if wishes.kept.has(node.name) { return :needed("kept by --keep") }
   if conventions.is_looked_for(node.name) { return :needed("tools look for it") }
   :free
@@ -45,13 +53,15 @@ fn newest_files(listings: [Listing]) -> Map<Text, FileTime> {
 // Returns the folders that need changes, each after the ones inside it.
 pub fn plan_tree(top: io.Folder, wishes: Wishes) -> List<FolderPlan> {
   listings = tree.list(top, path => wishes.skips(path))
-  found = mentions.gather(top, listings)
+  list_paths = wishes.list_files.paths_in(listings)
+  found =
+    mentions.gather(top, listings, node => not node.is_skipped and not wishes.list_files.has(node))
   folder_times = newest_files(listings)
   var plans = List<FolderPlan>()
   for listing in listings {
     entries = listing.nodes.map(node => Entry {
       name: node.name,
-      standing: standing(node, wishes, found),
+      standing: standing(node, wishes, found, list_paths),
       alias_of: node.alias_of(),
       uses: wishes.usage.of(node.path),
       modified: folder_times.get(node.path) else node.stat.modified,
