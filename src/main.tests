@@ -189,6 +189,37 @@ test "her lists may be in the tree, where they keep their names and mention noth
   })
 }
 
+test "a new name doesn't capture a mention of something else" with scenarios {
+  script = "import string\nremove('temporary.txt')\nopen('/srv/images/a')\n# the user's notes"
+  with_tree(
+    [("main.py", script), ("str.py", ""), ("tmp.txt", ""), ("img", ""), ("usr", "")],
+    () => {
+      expect run_command(command).stdout == """
+        rename img to images_2 (abbreviated)
+        rename tmp.txt to temporary_2.txt (abbreviated)
+        rename str.py to string_2.py (abbreviated)
+        rename usr to user (abbreviated)
+
+        """
+    },
+  )
+}
+
+test "a new name isn't one that she ignores" with scenarios {
+  with_tree([("img", "")], () => {
+    expect run_command("{command} --ignore images").stdout
+      == "rename img to images_2 (abbreviated)\n"
+  })
+}
+
+test "a link whose name happens to look like a hash isn't made again" with scenarios {
+  with_tree([("facade-decade-bad", ""), ("run", "facade-decade-bad")], () => {
+    write_file("commands", "facade decade bad")
+    expect run_command(command).stdout.starts_with("link facade-decade-bad as facade-decade-bad-2")
+    expect run_command(command) == CommandResult {}
+  })
+}
+
 test "a name can't put control characters in the report" with scenarios {
   with_tree([("db\n\u{1b}", "")], () => {
     expect run_command(command).stdout == "rename db�� to database�� (abbreviated)\n"

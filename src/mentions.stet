@@ -5,6 +5,7 @@ import system
 import ./conventions
 import ./search { Phrase, Scan, Search }
 import ./tree { Listing, Node }
+import ./words
 
 // Two files are kept for each, since one of them may be the entry that's asked about.
 pub type Mentions { files_by_phrase: Map<Phrase, List<Text>>, links_by_name: Map<Text, List<Text>> }
@@ -33,14 +34,32 @@ fn spellings(name: Str) -> List<Phrase> {
   all
 }
 
+// The ways that a file may ask for a name that no entry has yet. These are stricter, since a new
+// name is made of everyday words.
+fn requests(name: Str) -> List<Phrase> {
+  (stem, extension) = words.cut_extension(name)
+  var all: List<Text> = [if extension == "" { "{name}/" } else { name }]
+  if extension is "" | ".py" { all.append(["import {stem}", "from {stem} import"]) }
+  all.map(request => system.raw_name_bytes(request))
+}
+
 // Reads each file and link that `counts`. It fails if one can't be read, since that one might
-// mention anything.
-pub fn gather(top: io.Folder, listings: [Listing], counts: fn(Node) -> Bool) -> Mentions {
+// mention anything. `new_names` are those that `asks_for` will be asked about.
+pub fn gather(
+  top: io.Folder,
+  listings: [Listing],
+  new_names: [Text],
+  counts: fn(Node) -> Bool,
+) -> Mentions {
   var search = Search.new()
   for listing in listings {
     for node in listing.nodes {
       for phrase in spellings(node.name) { search.add(phrase) }
     }
+  }
+
+  for name in new_names {
+    for phrase in requests(name) { search.add(phrase) }
   }
 
   var mentions = Mentions { files_by_phrase: Map(), links_by_name: Map() }
@@ -73,4 +92,10 @@ pub fn Mentions.of(self, node: Node) -> Text? {
   files = spellings(node.name).flat_map(phrase => @files_by_phrase.get(phrase) else [])
   links: List<Text> = @links_by_name.get(node.name) else []
   (files + links).first_where(path => path != node.path)
+}
+
+// Whether some file means something else by this name. If str.py became string.py, it would be
+// what `import string` found.
+pub fn Mentions.asks_for(self, new_name: Str) -> Bool {
+  requests(new_name).any(phrase => @files_by_phrase.has(phrase))
 }

@@ -12,7 +12,7 @@ fn link(path: Str, target: Str) {
 fn mentioned() -> List<Text> {
   top = io.Folder.open_to_read("top")
   listings = tree.list(top, _ => false)
-  mentions = gather(top, listings, _ => true)
+  mentions = gather(top, listings, [], _ => true)
   nodes = listings.flat_map(listing => listing.nodes)
   nodes.filter_map(node => mentions.of(node).map(other => "{node.path} in {other}"))
 }

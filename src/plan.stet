@@ -24,6 +24,7 @@ pub type Problem = abbreviated | command(Text) | sounds_like(Text)
 pub data Change { entry: Entry, new_name: Text, problem: Problem }
 
 type Names {
+  reserved: read Set<Text>,
   // Every name that the folder has had or will have. An old name is never given to another entry,
   // since she would then open the wrong file out of habit.
   spellings: Set<Text>,
@@ -43,9 +44,10 @@ fn Names.try_own(edit self, entry: Entry, vocabulary: Vocabulary) -> Problem? {
   none
 }
 
-// Settles on `name`, unless it's been used or would be a problem.
+// Settles on `name`, unless it's spoken for or would be a problem.
 fn Names.try_new(edit self, name: Str, vocabulary: Vocabulary) -> Bool {
-  if @spellings.has(name) or @problem(name, vocabulary) is not none { return false }
+  if @spellings.has(name) or @reserved.has(name) { return false }
+  if @problem(name, vocabulary) is not none { return false }
   @spellings.add(name)
   @settled.add(name, vocabulary.sound(name))
   true
@@ -56,6 +58,13 @@ fn Names.add_numbered(edit self, name: Str, vocabulary: Vocabulary) -> Text {
   var number = 2
   while not @try_new(expanded.numbered(number), vocabulary) { number += 1 }
   expanded.numbered(number)
+}
+
+// Whether this is a link that she can say, or that will be given a name that she can. What it leads
+// to then needs no other.
+fn Names.is_useful_link(self, entry: Entry, vocabulary: Vocabulary) -> Bool {
+  if entry.alias_of is none or entry.name.starts_with(".") { return false }
+  entry.standing is not :off_limits or @problem(entry.name, vocabulary) is none
 }
 
 // The most used go first. Among equals, a name that needs no expanding goes first, and then the
@@ -74,9 +83,10 @@ fn by_priority(entries: [Entry], vocabulary: Vocabulary) -> List<Entry> {
 
 // Returns the changes in the order to make them. The entries that lost a clash go first, so that a
 // run that's cut short has no winner sounding like a loser, and the next run chooses the same
-// names.
-pub fn for_folder(entries: [Entry], vocabulary: Vocabulary) -> List<Change> {
+// names. No new name is one of the `reserved`.
+pub fn for_folder(entries: [Entry], vocabulary: Vocabulary, reserved: Set<Text>) -> List<Change> {
   var names = Names {
+    reserved,
     spellings: Set.of(entries.map(entry => entry.name)),
     settled: sounds.Index.new(),
   }
@@ -85,13 +95,13 @@ pub fn for_folder(entries: [Entry], vocabulary: Vocabulary) -> List<Change> {
     if entry.standing is not :free { names.settled.add(entry.name, vocabulary.sound(entry.name)) }
   }
 
-  // An entry that has a link beside it needs no other, since that one is made speakable.
-  visible = entries.filter(entry => entry.standing is not :off_limits)
-  linked = Set.of(visible.filter_map(entry => entry.alias_of))
+  links = entries.filter(entry => names.is_useful_link(entry, vocabulary))
+  linked = Set.of(links.filter_map(link => link.alias_of))
 
   // Every entry tries for its plain name before any gets a number.
   var winners = List<Change>(), losers = List<(Entry, Problem)>()
-  for entry in by_priority(visible, vocabulary) {
+  for entry in by_priority(entries, vocabulary) {
+    if entry.standing is :off_limits { continue }
     if entry.standing is :needed(_) and linked.has(entry.name) { continue }
     problem = names.try_own(entry, vocabulary) else continue
     plain = naming.expand(entry.name, vocabulary).plain()

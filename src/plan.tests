@@ -8,7 +8,7 @@ fn needed(name: Str) -> Entry { Entry { name, standing: :needed("mentioned") } }
 
 // "a > b" is a rename, and "a + b" adds the link b.
 fn planned(entries: [Entry]) -> List<Text> {
-  for_folder(entries, her_vocabulary()).map(change => {
+  for_folder(entries, her_vocabulary(), Set()).map(change => {
     sign = if change.entry.standing is :free { ">" } else { "+" }
     "{change.entry.name} {sign} {change.new_name}"
   })
@@ -135,7 +135,7 @@ fn after(folder: [Entry], changes: [Change]) -> List<Entry> {
 
 test "every entry ends up with a name that can be said, for good" (drawn: DrawnFolder) {
   folder = folder_of(drawn)
-  changes = for_folder(folder, her_vocabulary())
+  changes = for_folder(folder, her_vocabulary(), Set())
   finished = after(folder, changes)
   for change in changes { expect can_be_said(change.new_name, finished) }
   for entry in finished { expect can_be_reached(entry.name, finished) }
@@ -144,7 +144,7 @@ test "every entry ends up with a name that can be said, for good" (drawn: DrawnF
 
 test "a run that's cut short is finished with the same names" (drawn: DrawnFolder) {
   folder = folder_of(drawn)
-  changes = for_folder(folder, her_vocabulary())
+  changes = for_folder(folder, her_vocabulary(), Set())
   for done in 0..changes.size {
     expect planned(after(folder, changes[..done])) == planned(folder)[done..]
   }

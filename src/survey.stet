@@ -4,6 +4,7 @@ import system { FileTime }
 import ./conventions
 import ./list_files { ListFiles }
 import ./mentions { Mentions }
+import ./naming
 import ./plan { Change, Entry, Standing }
 import ./tree { Listing, Node }
 import ./usage { Usage }
@@ -23,6 +24,8 @@ pub data FolderPlan { path: Text, changes: List<Change> }
 fn Wishes.skips(self, path: Str) -> Bool {
   conventions.is_never_read(path) or tree.names_in(path).any(name => @ignored.has(name))
 }
+
+fn Wishes.reads(self, node: Node) -> Bool { not node.is_skipped and not @list_files.has(node) }
 
 fn standing(node: Node, wishes: Wishes, mentions: Mentions, list_paths: Set<Text>) -> Standing {
   if node.is_skipped or tree.names_in(node.path).any(name => conventions.belongs_to_tools(name)) {
@@ -50,12 +53,22 @@ fn newest_files(listings: [Listing]) -> Map<Text, FileTime> {
   times
 }
 
+fn expanded_names(listings: [Listing], vocabulary: Vocabulary) -> List<Text> {
+  names = Set.of(listings.flat_map(listing => listing.nodes.map(node => node.name)))
+  names
+    .filter(name => vocabulary.is_abbreviated(name))
+    .filter_map(name => naming.expand(name, vocabulary).plain())
+}
+
 // Returns the folders that need changes, each after the ones inside it.
 pub fn plan_tree(top: io.Folder, wishes: Wishes) -> List<FolderPlan> {
   listings = tree.list(top, path => wishes.skips(path))
   list_paths = wishes.list_files.paths_in(listings)
-  found =
-    mentions.gather(top, listings, node => not node.is_skipped and not wishes.list_files.has(node))
+  expansions = expanded_names(listings, wishes.vocabulary)
+  found = mentions.gather(top, listings, expansions, node => wishes.reads(node))
+
+  // An entry that took an ignored name would be missing from what the next run sees.
+  reserved = Set.of(expansions.filter(name => found.asks_for(name))).union(wishes.ignored)
   folder_times = newest_files(listings)
   var plans = List<FolderPlan>()
   for listing in listings {
@@ -67,7 +80,7 @@ pub fn plan_tree(top: io.Folder, wishes: Wishes) -> List<FolderPlan> {
       modified: folder_times.get(node.path) else node.stat.modified,
     })
 
-    changes = plan.for_folder(entries, wishes.vocabulary)
+    changes = plan.for_folder(entries, wishes.vocabulary, reserved)
     if not changes.is_empty() { plans.push(FolderPlan { path: listing.path, changes }) }
   }
 
