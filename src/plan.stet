@@ -23,12 +23,16 @@ pub type Problem = abbreviated | command(Text) | sounds_like(Text)
 // A free entry is renamed to `new_name`, and one that's needed gets a link of that name.
 pub data Change { entry: Entry, new_name: Text, problem: Problem }
 
+const first_number = 2
+
 type Names {
   reserved: read Set<Text>,
   // Every name that the folder has had or will have. An old name is never given to another entry,
   // since she would then open the wrong file out of habit.
   spellings: Set<Text>,
   settled: sounds.Index,  // the names that the finished folder is known to have
+  // Names that sound the same carry on from each other's numbers, and don't try them all again.
+  next_numbers: Map<sounds.Sound, Int> = Map(),
 }
 
 fn Names.problem(self, name: Str, vocabulary: Vocabulary) -> Problem? {
@@ -55,8 +59,10 @@ fn Names.try_new(edit self, name: Str, vocabulary: Vocabulary) -> Bool {
 
 fn Names.add_numbered(edit self, name: Str, vocabulary: Vocabulary) -> Text {
   expanded = naming.expand(name, vocabulary)
-  var number = 2
+  family = vocabulary.sound(expanded.numbered(first_number))
+  var number = @next_numbers.get(family) else first_number
   while not @try_new(expanded.numbered(number), vocabulary) { number += 1 }
+  @next_numbers[family] = number + 1
   expanded.numbered(number)
 }
 

@@ -40,6 +40,14 @@ test "a number is skipped if it would sound like another name" {
     == ["write > write_3"]
 }
 
+test "a thousand names may sound the same" {
+  entries = List.filled_by(
+    1000,
+    n => named("write" + n.to_radix(2, 10).replace("0", "-").replace("1", ",")),
+  )
+  expect planned(entries).size == 999
+}
+
 test "a command gets a number" {
   expect planned([named("save.txt")]) == ["save.txt > save_2.txt"]
 }
