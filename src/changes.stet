@@ -8,6 +8,10 @@ import ./survey { FolderPlan }
 import ./tree
 
 fn make(top: io.Folder, folder: Str, change: Change) {
+  claim before io.Folder.rename_new(_, from, _, _, _) {
+    change.entry.standing is :free and from == tree.join(folder, change.entry.name)
+  }
+
   new_path = tree.join(folder, change.new_name)
   match change.entry.standing {
     :free => top.rename_new(tree.join(folder, change.entry.name), new_path, durable: false)

@@ -1,5 +1,6 @@
 // sayable TREE --sounds FILE [OPTIONS]
 import cli
+import file_details
 import io
 import system
 import ./abbreviations
@@ -11,6 +12,20 @@ import ./report
 import ./survey { Wishes }
 import ./usage
 import ./vocabulary { Vocabulary }
+
+// Nothing is removed, replaced or written to. The renames and links here refuse a name that's
+// taken.
+claim never uses files except [
+  files.read,
+  io.Folder.open_to_edit,
+  io.Folder.lock,
+  io.Folder.sync_tree,
+  io.Folder.rename_new,
+  file_details.make_symlink_below,
+]
+
+// Every rename goes through the function that checks the entry's standing.
+claim never uses io.Folder.rename_new except [changes.make]
 
 // Gives every entry of a tree a name that can be dictated.
 data Options {
@@ -82,6 +97,8 @@ fn change_tree(options: Options, wishes: Wishes) -> u8 {
 }
 
 fn run(options: Options) -> u8 {
+  claim if options.dry_run { changes.make never called }
+
   wishes = read_wishes(options)
   if not options.dry_run { return change_tree(options, wishes) }
   preview(options, wishes)

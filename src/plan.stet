@@ -35,7 +35,13 @@ type Names {
   next_numbers: Map<sounds.Sound, Int> = Map(),
 }
 
+spec fn is_sayable(name: Str, vocabulary: Vocabulary) -> Bool {
+  not vocabulary.is_abbreviated(name) and vocabulary.command_like(name) is none
+}
+
 fn Names.problem(self, name: Str, vocabulary: Vocabulary) -> Problem? {
+  claim if result is none { is_sayable(name, vocabulary) }
+
   if vocabulary.is_abbreviated(name) { return :abbreviated }
   if vocabulary.command_like(name) is some(command) { return :command(command) }
   @settled.find(vocabulary.sound(name), except: name).map(other => Problem.sounds_like(other))
@@ -50,6 +56,12 @@ fn Names.try_own(edit self, entry: Entry, vocabulary: Vocabulary) -> Problem? {
 
 // Settles on `name`, unless it's spoken for or would be a problem.
 fn Names.try_new(edit self, name: Str, vocabulary: Vocabulary) -> Bool {
+  claim if result {
+    is_sayable(name, vocabulary) and not (old @spellings).has(name)
+  }
+
+  claim every earlier in old @spellings { @spellings.has(earlier) }
+
   if @spellings.has(name) or @reserved.has(name) { return false }
   if @problem(name, vocabulary) is not none { return false }
   @spellings.add(name)
@@ -58,6 +70,9 @@ fn Names.try_new(edit self, name: Str, vocabulary: Vocabulary) -> Bool {
 }
 
 fn Names.add_numbered(edit self, name: Str, vocabulary: Vocabulary) -> Text {
+  claim is_sayable(result, vocabulary) and not (old @spellings).has(result)
+  claim every earlier in old @spellings { @spellings.has(earlier) }
+
   expanded = naming.expand(name, vocabulary)
   family = vocabulary.sound(expanded.numbered(first_number))
   var number = @next_numbers.get(family) else first_number
@@ -76,6 +91,8 @@ fn Names.is_useful_link(self, entry: Entry, vocabulary: Vocabulary) -> Bool {
 // The most used go first. Among equals, a name that needs no expanding goes first, and then the
 // file that was changed last.
 fn by_priority(entries: [Entry], vocabulary: Vocabulary) -> List<Entry> {
+  claim every entry in result { entries.has(entry) }
+
   entries.sorted_by(
     entry => (
       -entry.uses,
@@ -87,10 +104,22 @@ fn by_priority(entries: [Entry], vocabulary: Vocabulary) -> List<Entry> {
   )
 }
 
+spec fn may_change(entry: Entry, entries: [Entry]) -> Bool {
+  entries.has(entry) and entry.standing is not :off_limits
+}
+
+spec fn is_allowed(change: Change, entries: [Entry], vocabulary: Vocabulary) -> Bool {
+  may_change(change.entry, entries)
+    and is_sayable(change.new_name, vocabulary)
+    and every entry in entries { change.new_name != entry.name }
+}
+
 // Returns the changes in the order to make them. The entries that lost a clash go first, so that a
 // run that's cut short has no winner sounding like a loser, and the next run chooses the same
 // names. No new name is one of the `reserved`.
 pub fn for_folder(entries: [Entry], vocabulary: Vocabulary, reserved: Set<Text>) -> List<Change> {
+  claim every change in result { is_allowed(change, entries, vocabulary) }
+
   var names = Names {
     reserved,
     spellings: Set.of(entries.map(entry => entry.name)),
@@ -107,6 +136,10 @@ pub fn for_folder(entries: [Entry], vocabulary: Vocabulary, reserved: Set<Text>)
   // Every entry tries for its plain name before any gets a number.
   var winners = List<Change>(), losers = List<(Entry, Problem)>()
   for entry in by_priority(entries, vocabulary) {
+    invariant every other in entries { names.spellings.has(other.name) }
+    invariant every change in winners { is_allowed(change, entries, vocabulary) }
+    invariant every loser in losers { may_change(loser.0, entries) }
+
     if entry.standing is :off_limits { continue }
     if entry.standing is :needed(_) and linked.has(entry.name) { continue }
     problem = names.try_own(entry, vocabulary) else continue
@@ -120,6 +153,9 @@ pub fn for_folder(entries: [Entry], vocabulary: Vocabulary, reserved: Set<Text>)
 
   var changes = List<Change>()
   for (entry, problem) in losers {
+    invariant every other in entries { names.spellings.has(other.name) }
+    invariant every change in changes { is_allowed(change, entries, vocabulary) }
+
     changes.push(Change { entry, new_name: names.add_numbered(entry.name, vocabulary), problem })
   }
 

@@ -8,6 +8,15 @@ pub type Search {
   beginnings: Set<Phrase>,
   longest: Size,
 }
+  claim every phrase in @phrases {
+    phrase.size <= @longest and has_beginnings(@beginnings, phrase)
+  }
+
+spec fn has_beginnings(beginnings: Set<Phrase>, phrase: [u8]) -> Bool {
+  every end in 1..phrase.size + 1 {
+    if can_end(phrase, end) { beginnings.has(phrase[..end]) }
+  }
+}
 
 fn is_word_byte(byte: u8) -> Bool { byte.is_letter() or byte.is_digit() or byte == '_' }
 
@@ -27,16 +36,29 @@ fn can_end(text: [u8], at: Size) -> Bool {
 
 pub fn Search.new() -> Search { Search { phrases: Set(), beginnings: Set(), longest: 0 } }
 
-pub fn Search.add(edit self, phrase: [u8]) {
-  for end in 1..phrase.size + 1 {
-    if can_end(phrase, end) { @beginnings.add(phrase[..end]) }
-  }
+fn add_beginnings(edit beginnings: Set<Phrase>, phrase: [u8]) {
+  claim has_beginnings(beginnings, phrase)
+  claim every earlier in old beginnings { beginnings.has(earlier) }
 
+  for end in 1..phrase.size + 1 {
+    if can_end(phrase, end) { beginnings.add(phrase[..end]) }
+  }
+}
+
+pub fn Search.add(edit self, phrase: [u8]) {
+  claim @phrases.has(phrase) and every earlier in old @phrases { @phrases.has(earlier) }
+
+  add_beginnings(edit @beginnings, phrase)
   @phrases.add(phrase)
   @longest = max(@longest, phrase.size)
 }
 
 fn Search.find_at(self, text: [u8], start: Size, edit found: Set<Phrase>) {
+  // The shortcuts miss no phrase.
+  claim every end in start + 1..text.size + 1 {
+    if can_end(text, end) and @phrases.has(text[start..end]) { found.has(text[start..end]) }
+  }
+
   for end in start + 1..min(start + @longest, text.size) + 1 {
     if not can_end(text, end) { continue }
     if not @beginnings.has(text[start..end]) { return }

@@ -28,6 +28,8 @@ fn Wishes.skips(self, path: Str) -> Bool {
 fn Wishes.reads(self, node: Node) -> Bool { not node.is_skipped and not @list_files.has(node) }
 
 fn standing(node: Node, wishes: Wishes, mentions: Mentions, list_paths: Set<Text>) -> Standing {
+  claim if result is :free { mentions.of(node) is none and not wishes.kept.has(node.name) }
+
   if node.is_skipped or tree.names_in(node.path).any(name => conventions.belongs_to_tools(name)) {
     return :off_limits
   }
