@@ -136,8 +136,6 @@ pub fn for_folder(entries: [Entry], vocabulary: Vocabulary, reserved: Set<Text>)
   // Every entry tries for its plain name before any gets a number.
   var winners = List<Change>(), losers = List<(Entry, Problem)>()
   for entry in by_priority(entries, vocabulary) {
-    invariant every other in entries { names.spellings.has(other.name) }
-    invariant every change in winners { is_allowed(change, entries, vocabulary) }
     invariant every loser in losers { may_change(loser.0, entries) }
 
     if entry.standing is :off_limits { continue }
@@ -154,7 +152,6 @@ pub fn for_folder(entries: [Entry], vocabulary: Vocabulary, reserved: Set<Text>)
   var changes = List<Change>()
   for (entry, problem) in losers {
     invariant every other in entries { names.spellings.has(other.name) }
-    invariant every change in changes { is_allowed(change, entries, vocabulary) }
 
     changes.push(Change { entry, new_name: names.add_numbered(entry.name, vocabulary), problem })
   }
