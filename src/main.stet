@@ -24,8 +24,9 @@ claim never uses files except [
   file_details.make_symlink_below,
 ]
 
-// Every rename goes through the function that checks the entry's standing.
+// Every change goes through the function that checks the entry's standing.
 claim never uses io.Folder.rename_new except [changes.make]
+claim never uses file_details.make_symlink_below except [changes.make]
 
 // Gives every entry of a tree a name that can be dictated.
 data Options {
