@@ -18,3 +18,47 @@
 4. Running it again on the finished tree changes nothing.
 5. No file of mine is ever lost, replaced or edited, even if the run is cut short.
 6. A dry run changes nothing, and shows just what a real run would do.
+
+## Other rules
+Sound
+- Names sound alike if any way of saying one has the phonemes of any way of saying the other,
+  wherever the words divide. Stress, case and the punctuation `_-.,'()[]` make no difference.
+- The extension is said, so main.c and main.h don't clash. A hidden name starts with "dot".
+- A word that isn't in her list is said as the listed words that it's made of, or else spelled out.
+- A number from 10 to 99 is said whole, in English, and any other a digit at a time, unless her list
+  has that number.
+- A name counts as a command if it sounds like one, with its extension or without.
+
+New names
+- A new name keeps the old one's case, separators and extension. An extension is never expanded.
+- Abbreviations are also found in an unlisted word that's all made of them and of listed words of
+  three letters or more, such as strutil.
+- A list is refused if an abbreviation has two meanings, is a number, has punctuation in it, or is
+  used in an expansion.
+- A name that would clash gets the next free number, from 2. One that would then pass 255 bytes
+  loses its last words. One that's too long once it's expanded gets a number too.
+- In a clash, a name that has to stay comes first. Then comes the most used, then one that needs no
+  expanding, and then the one that was changed last. A folder has the uses and the newest time of
+  what's in it.
+- An entry never takes over another's name, however much it's used. Beside config, cfg becomes
+  config_2.
+- An expanded name gets a number if a file already asks for it, as `import string`, `config.h` and
+  `images/` do. Numbered names aren't checked for that.
+- An entry that has a visible link beside it gets no other. That link is renamed if it needs to be.
+
+Mentions
+- A mention counts for every entry of that name, in any folder. A file's mention of itself doesn't
+  count. Each name in a link's target is a mention.
+- A name may be escaped as in a URL or a shell, and `-ldb` mentions libdb.a. A Go file is mentioned
+  only by its whole name.
+- Of .git, .hg and .svn, only the hooks and the settings are read.
+- Her lists mention nothing. If they're in the tree, their paths keep working.
+- If a file or a folder can't be read, nothing is changed, since it might mention anything.
+
+What's left alone
+- Hidden entries, node_modules, `__pycache__`, lost+found, Java's files, and names that are a hash or
+  a UUID get neither a new name nor a link, and nor does anything inside them.
+- Names that tools look for, such as src, Makefile and `__init__.py`, are treated as mentioned.
+  src/conventions.stet lists them.
+- The top of the tree keeps its name, and no link in the tree is followed.
+- If a change fails, the rest of that folder is left for the next run, and other folders are done.
