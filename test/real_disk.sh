@@ -1,5 +1,5 @@
 #!/bin/sh
-# Runs the built program, $PROGRAM, on what a simulated disk can't show. It starts in an empty folder.
+# Runs the built program, $PROGRAM, in an empty folder, on what a simulated disk can't show.
 set -eu
 
 printf 'right R AY1 T\nwrite R AY1 T\n' > sounds
