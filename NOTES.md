@@ -1,16 +1,5 @@
 # Notes
 
-## Open questions
-- **What counts as a mention?** The spec doesn't say. Here it's a name without its extension,
-  standing apart from other letters and digits, in any other file of the tree. That catches
-  `import usr_cfg`, and also the word "cfg" in prose. A needless link seemed better than a broken
-  build.
-- **How does the program know which files she uses most?** The spec gives her no list for that.
-  Access times won't do, since looking for mentions reads every file. So she may give a list of
-  counts, and otherwise the file that was changed last goes first.
-- **Two mentioned names that sound alike both have to stay,** so those two entries still sound
-  alike. Each gets a link that sounds like nothing else.
-
 ## Rules that must always hold
 1. When I say a new name, nothing else in its folder sounds the same.
 2. When I say a new name, it's never one of my command words.
@@ -39,7 +28,8 @@ New names
   loses its last words. One that's too long once it's expanded gets a number too.
 - In a clash, a name that has to stay comes first. Then comes the most used, then one that needs no
   expanding, and then the one that was changed last. A folder has the uses and the newest time of
-  what's in it.
+  what's in it. Uses come from her optional list of counts, and never from access times.
+- Two mentioned names that sound alike both stay, and each gets a link that sounds like nothing else.
 - An entry never takes over another's name, however much it's used. Beside config, cfg becomes
   config_2.
 - An expanded name gets a number if a file already asks for it, as `import string`, `config.h` and
@@ -47,6 +37,8 @@ New names
 - An entry that has a visible link beside it gets no other. That link is renamed if it needs to be.
 
 Mentions
+- A mention is a name without its extension, standing apart from other letters and digits, in any
+  other file of the tree. That's `import usr_cfg`, and also the word "cfg" in prose.
 - A mention counts for every entry of that name, in any folder. A file's mention of itself doesn't
   count. Each name in a link's target is a mention.
 - A name may be escaped as in a URL or a shell, and `-ldb` mentions libdb.a. A Go file is mentioned
