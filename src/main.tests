@@ -165,6 +165,23 @@ test "a Go file is mentioned only by its whole name" with scenarios {
   })
 }
 
+test "a link beside a Go file is one that Go passes over" with scenarios {
+  package = [
+    ("go.mod", "module demo\n"),
+    ("cfg.go", "package demo\nfunc A() int \{ return 1 }\n"),
+    ("README.md", "See cfg.go for settings.\n"),
+  ]
+
+  with_tree(package, () => {
+    expect run_command(command) == CommandResult {
+      stdout: "link cfg.go as _config.go (abbreviated; mentioned in README.md)\n",
+    }
+
+    expect contents().has("_config.go -> cfg.go")
+    expect run_command(command) == CommandResult {}
+  })
+}
+
 test "what she ignores isn't read or changed, but its sound is taken" with scenarios {
   with_tree([("write/cfg", "right"), ("right", "")], () => {
     expect run_command("{command} --ignore write").stdout
