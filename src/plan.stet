@@ -1,5 +1,6 @@
 // Chooses the new names for one folder.
 import system { FileTime }
+import ./go
 import ./naming
 import ./sounds
 import ./vocabulary { Vocabulary }
@@ -119,6 +120,11 @@ spec fn is_allowed(change: Change, entries: [Entry], vocabulary: Vocabulary) -> 
 // names. No new name is one of the `reserved`.
 pub fn for_folder(entries: [Entry], vocabulary: Vocabulary, reserved: Set<Text>) -> List<Change> {
   claim every change in result { is_allowed(change, entries, vocabulary) }
+
+  // No link adds a file to a Go package, where it would declare everything twice.
+  claim every change in result {
+    if change.entry.standing is :needed(_) { not go.is_read(change.new_name) }
+  }
 
   var names = Names {
     reserved,
