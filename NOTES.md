@@ -7,6 +7,7 @@
 4. Running it again on the finished tree changes nothing.
 5. No file of mine is ever lost, replaced or edited, even if the run is cut short.
 6. A dry run changes nothing, and shows just what a real run would do.
+7. On every system, Go builds and tests just the same .go files after a run as before it.
 
 ## Other rules
 Sound
@@ -46,6 +47,12 @@ Mentions
 - Of .git, .hg and .svn, only the hooks and the settings are read.
 - Her lists mention nothing. If they're in the tree, their paths keep working.
 - If a file or a folder can't be read, nothing is changed, since it might mention anything.
+
+Go
+- A link beside a .go file gets the name that it would otherwise get, with an underscore in front
+  unless it has one. The underscore counts toward the 255 bytes. The name has to be free both with
+  it and without, so beside config.go, the link to cfg.go is `_config_2.go`.
+- A link that's already in the tree gets no underscore, even if it's renamed.
 
 What's left alone
 - Hidden entries, node_modules, `__pycache__`, lost+found, Java's files, and names that are a hash or

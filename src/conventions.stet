@@ -1,4 +1,5 @@
 // Names that tools depend on, though no file mentions them.
+import ./go
 import ./tree
 import ./words
 
@@ -44,7 +45,7 @@ pub fn is_never_read(path: Str) -> Bool {
 }
 
 // The part of a name that another file needs to write. `import usr_cfg` leaves off the extension,
-// but Go imports only folders, and there a needless link would declare everything twice.
+// but Go imports only folders.
 pub fn mentioned_part(name: Str) -> Str {
-  if name.ends_with(".go") { name } else { words.cut_extension(name).0 }
+  if go.is_source(name) { name } else { words.cut_extension(name).0 }
 }

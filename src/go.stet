@@ -7,3 +7,6 @@ pub fn is_source(name: Str) -> Bool { name.ends_with(".go") }
 pub fn is_read(name: Str) -> Bool {
   is_source(name) and not name.starts_with("_") and not name.starts_with(".")
 }
+
+// Returns a name that Go passes over, and that's said the same way.
+pub fn with_underscore(name: Str) -> Text { "_" + name.trim_prefix("_") }

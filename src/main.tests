@@ -182,6 +182,13 @@ test "a link beside a Go file is one that Go passes over" with scenarios {
   })
 }
 
+test "a Go file's link doesn't capture a mention, with its underscore or without" with scenarios {
+  with_tree([("cfg.go", ""), ("run", "cp cfg.go " + each("config.go", "_config.go"))], () => {
+    expect run_command(command).stdout
+      == "link cfg.go as _config_2.go (abbreviated; mentioned in run)\n"
+  })
+}
+
 test "what she ignores isn't read or changed, but its sound is taken" with scenarios {
   with_tree([("write/cfg", "right"), ("right", "")], () => {
     expect run_command("{command} --ignore write").stdout

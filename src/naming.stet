@@ -1,12 +1,19 @@
 // Spells the names that could replace a name, in the style that it's written in.
 import unicode
+import ./go
 import ./vocabulary { Vocabulary }
 import ./words { Word }
 
 const max_name_bytes = 255  // Linux's limit
 
 // A name with its abbreviations expanded.
-pub type Expanded { words: List<Word>, tail: Text, extension: Text, separator: Text }
+pub type Expanded {
+  words: List<Word>,
+  tail: Text,
+  extension: Text,
+  separator: Text,
+  needs_underscore: Bool,  // in front, so that Go passes over it
+}
 
 fn capitalized(word: Str) -> Text {
   first = word.char_list().first() else return ""
@@ -34,7 +41,7 @@ fn separator_in(stem: Str) -> Text? {
   stem.char_list().first_where(char => char is '_' | '-' | ' ').map(char => "{char}")
 }
 
-pub fn expand(name: Str, vocabulary: Vocabulary) -> Expanded {
+pub fn expand(name: Str, vocabulary: Vocabulary, needs_underscore: Bool = false) -> Expanded {
   (stem, extension) = words.cut_extension(name)
   short = words.split(stem)
   separator = separator_in(stem) else "_"
@@ -64,7 +71,7 @@ pub fn expand(name: Str, vocabulary: Vocabulary) -> Expanded {
     separate(edit long, separator, (_, _) => true)
   }
 
-  Expanded { words: long, tail, extension, separator }
+  Expanded { words: long, tail, extension, separator, needs_underscore }
 }
 
 fn separate(edit name: List<Word>, separator: Str, is_needed: fn(Str, Str) -> Bool) {
@@ -75,19 +82,23 @@ fn separate(edit name: List<Word>, separator: Str, is_needed: fn(Str, Str) -> Bo
   }
 }
 
-// Returns the name with nothing added, or none if it's too long for a name.
+fn Expanded.spell(self, stem: Str) -> Text {
+  (if @needs_underscore { go.with_underscore(stem) } else { Text(stem) }) + @extension
+}
+
+// Returns the name with no number, or none if it's too long for a name.
 pub fn Expanded.plain(self) -> Text? {
-  name = words.join(@words) + @tail + @extension
+  name = @spell(words.join(@words) + @tail)
   if name.size <= max_name_bytes { name } else { none }
 }
 
 // Returns the name with a number after its stem, which loses its last words if it has to.
 pub fn Expanded.numbered(self, number: Int) -> Text {
-  ending = "{@separator}{number}{@extension}"
   for kept in reverse 1..@words.size + 1 {
-    name = words.join(@words[..kept]) + (if kept == @words.size { @tail } else { "" }) + ending
+    stem = words.join(@words[..kept]) + (if kept == @words.size { @tail } else { "" })
+    name = @spell("{stem}{@separator}{number}")
     if name.size <= max_name_bytes { return name }
   }
 
-  "{number}{@extension}"
+  @spell("{number}")
 }

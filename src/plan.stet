@@ -55,29 +55,42 @@ fn Names.try_own(edit self, entry: Entry, vocabulary: Vocabulary) -> Problem? {
   none
 }
 
-// Settles on `name`, unless it's spoken for or would be a problem.
-fn Names.try_new(edit self, name: Str, vocabulary: Vocabulary) -> Bool {
+fn Entry.expanded(self, vocabulary: Vocabulary) -> naming.Expanded {
+  naming.expand(@name, vocabulary, needs_underscore: go.is_source(@name) and @standing is not :free)
+}
+
+// Whether Go builds the same files once the entry has this name, or a link of this name. A link
+// that Go read would declare everything twice.
+fn Entry.suits_go(self, new_name: Str) -> Bool { @standing is :free or not go.is_read(new_name) }
+
+fn Names.is_spoken_for(self, name: Str) -> Bool { @spellings.has(name) or @reserved.has(name) }
+
+// Settles on `name` for the entry, unless it's spoken for or would be a problem.
+fn Names.try_new(edit self, entry: Entry, name: Str, vocabulary: Vocabulary) -> Bool {
   claim if result {
-    is_sayable(name, vocabulary) and not (old @spellings).has(name)
+    is_sayable(name, vocabulary) and entry.suits_go(name) and not (old @spellings).has(name)
   }
 
   claim every earlier in old @spellings { @spellings.has(earlier) }
 
-  if @spellings.has(name) or @reserved.has(name) { return false }
+  // She doesn't say an underscore that was added for Go, so it can't make a name available.
+  bare = if entry.name.starts_with("_") { name } else { name.trim_prefix("_") }
+  if @is_spoken_for(name) or @is_spoken_for(bare) or not entry.suits_go(name) { return false }
   if @problem(name, vocabulary) is not none { return false }
   @spellings.add(name)
   @settled.add(name, vocabulary.sound(name))
   true
 }
 
-fn Names.add_numbered(edit self, name: Str, vocabulary: Vocabulary) -> Text {
-  claim is_sayable(result, vocabulary) and not (old @spellings).has(result)
+fn Names.add_numbered(edit self, entry: Entry, vocabulary: Vocabulary) -> Text {
+  claim is_sayable(result, vocabulary) and entry.suits_go(result)
+  claim not (old @spellings).has(result)
   claim every earlier in old @spellings { @spellings.has(earlier) }
 
-  expanded = naming.expand(name, vocabulary)
+  expanded = entry.expanded(vocabulary)
   family = vocabulary.sound(expanded.numbered(first_number))
   var number = @next_numbers.get(family) else first_number
-  while not @try_new(expanded.numbered(number), vocabulary) { number += 1 }
+  while not @try_new(entry, expanded.numbered(number), vocabulary) { number += 1 }
   @next_numbers[family] = number + 1
   expanded.numbered(number)
 }
@@ -147,8 +160,8 @@ pub fn for_folder(entries: [Entry], vocabulary: Vocabulary, reserved: Set<Text>)
     if entry.standing is :off_limits { continue }
     if entry.standing is :needed(_) and linked.has(entry.name) { continue }
     problem = names.try_own(entry, vocabulary) else continue
-    plain = naming.expand(entry.name, vocabulary).plain()
-    if plain is some(new_name) and names.try_new(new_name, vocabulary) {
+    plain = entry.expanded(vocabulary).plain()
+    if plain is some(new_name) and names.try_new(entry, new_name, vocabulary) {
       winners.push(Change { entry, new_name, problem })
     } else {
       losers.push((entry, problem))
@@ -159,7 +172,7 @@ pub fn for_folder(entries: [Entry], vocabulary: Vocabulary, reserved: Set<Text>)
   for (entry, problem) in losers {
     invariant every other in entries { names.spellings.has(other.name) }
 
-    changes.push(Change { entry, new_name: names.add_numbered(entry.name, vocabulary), problem })
+    changes.push(Change { entry, new_name: names.add_numbered(entry, vocabulary), problem })
   }
 
   changes + winners

@@ -70,6 +70,28 @@ test "two needed names that sound alike both get links" {
   expect planned([needed("right"), needed("write")]) == ["right + right_2", "write + write_3"]
 }
 
+test "a link beside a Go file has the name that it would otherwise get, after an underscore" {
+  expect planned([needed("cfg.pb.go")]) == ["cfg.pb.go + _config.pb.go"]
+  expect planned([needed("_cfg.go")]) == ["_cfg.go + _config.go"]
+  expect planned([needed("save.go")]) == ["save.go + _save_2.go"]
+  expect planned([Entry { ..needed("cfg.go"), uses: 9 }, named(each("config.go", "_config.go"))])
+    == ["cfg.go + _config_2.go"]
+}
+
+test "a link's underscore counts toward the limit on a name" {
+  long = "x".repeat(244)
+  expect planned([needed("{long}_cfg.go")]) == ["{long}_cfg.go + _{long}_config.go"]
+  expect planned([needed("x{long}_cfg.go")]) == ["x{long}_cfg.go + _x{long}_2.go"]
+  expect planned([needed("cfg_{long}xxxx.go")]) == ["cfg_{long}xxxx.go + _config_2.go"]
+  expect planned([needed("{long}xxxxxx&.go")]) == ["{long}xxxxxx&.go + _2.go"]
+}
+
+test "a link that's already beside a Go file gets no underscore" {
+  expect planned([needed("cfg.go"), Entry { name: "config.go", alias_of: "cfg.go" }]).is_empty()
+  expect planned([needed("cfg.go"), Entry { name: "tmp.go", alias_of: "cfg.go" }])
+    == ["tmp.go > temporary.go"]
+}
+
 // The model knows how these few words are said, and uses none of the program's code to say them.
 table Piece | text: Str | readings: Str {
   right     | "right"   | "rait"

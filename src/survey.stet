@@ -2,6 +2,7 @@
 import io
 import system { FileTime }
 import ./conventions
+import ./go
 import ./list_files { ListFiles }
 import ./mentions { Mentions }
 import ./naming
@@ -60,6 +61,7 @@ fn expanded_names(listings: [Listing], vocabulary: Vocabulary) -> List<Text> {
   names
     .filter(name => vocabulary.is_abbreviated(name))
     .filter_map(name => naming.expand(name, vocabulary).plain())
+    .flat_map(name => if go.is_source(name) { [name, go.with_underscore(name)] } else { [name] })
 }
 
 // Returns the folders that need changes, each after the ones inside it.
