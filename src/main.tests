@@ -189,6 +189,82 @@ test "a Go file's link doesn't capture a mention, with its underscore or without
   })
 }
 
+// Expects a run on a Go module with these files to print `report`, and a second to print nothing.
+fn check_go_module(files: [(Str, Str)], usage: Str, report: Str) {
+  with_tree([("go.mod", "module demo\n")] + files, () => {
+    write_file("sounds", "right R AY1 T\nwrite R AY1 T\ntest T EH1 S T\ntwo T UW1\n")
+    write_file("short", "cfg config\ndb database\njs javascript\nusr user\nwin windows\n")
+    write_file("usage", usage)
+    expect run_command("{command} --usage usage") == CommandResult { stdout: report }
+    expect run_command("{command} --usage usage") == CommandResult {}
+  })
+}
+
+fn go_files(names: Str) -> List<(Str, Str)> { names.words().map(name => (name, "package demo\n")) }
+
+test "a number goes before a Go file's ending" with scenarios {
+  check_go_module(
+    go_files("right_test.go write_test.go"),
+    usage: "5 right_test.go\n",
+    report: "rename write_test.go to write_2_test.go (sounds like right_test.go)\n",
+  )
+}
+
+test "a Go file's ending isn't expanded" with scenarios {
+  check_go_module(
+    go_files("cfg_js.go js.go main_js.go usr_cfg.go"),
+    usage: "3 cfg_js.go\n2 js.go\n1 usr_cfg.go\n",
+    report: """
+      rename cfg_js.go to config_js.go (abbreviated)
+      rename js.go to javascript.go (abbreviated)
+      rename usr_cfg.go to user_config.go (abbreviated)
+
+      """,
+  )
+}
+
+test "a Go file that would gain an ending gets a number" with scenarios {
+  check_go_module(
+    go_files("cfg_win.go dbtest.go"),
+    usage: "2 cfg_win.go\n1 dbtest.go\n",
+    report: """
+      rename cfg_win.go to config_windows_2.go (abbreviated)
+      rename dbtest.go to database_test_2.go (abbreviated)
+
+      """,
+  )
+}
+
+test "a link keeps a Go file's ending, as a rename does" with scenarios {
+  check_go_module(
+    go_files("cfg_linux_amd64_test.go config_linux_amd64_test.go cfg_windows.go config_windows.go")
+      + [("README.md", "See cfg_linux_amd64_test.go.\n")],
+    usage: "1 cfg_windows.go\n",
+    report: """
+      rename cfg_windows.go to config_2_windows.go (abbreviated)
+      link cfg_linux_amd64_test.go as _config_2_linux_amd64_test.go (abbreviated; mentioned in README.md)
+
+      """,
+  )
+}
+
+test "a name with another extension has no ending, and its link no underscore" with scenarios {
+  check_go_module(
+    [
+      ("right_test.txt", ""),
+      ("write_test.txt", ""),
+      ("usr_js.py", ""),
+      ("main.py", "import usr_js\n"),
+    ],
+    usage: "5 right_test.txt\n",
+    report: """
+      rename write_test.txt to write_test_2.txt (sounds like right_test.txt)
+      link usr_js.py as user_javascript.py (abbreviated; mentioned in main.py)
+
+      """,
+  )
+}
+
 test "what she ignores isn't read or changed, but its sound is taken" with scenarios {
   with_tree([("write/cfg", "right"), ("right", "")], () => {
     expect run_command("{command} --ignore write").stdout
