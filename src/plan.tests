@@ -179,3 +179,71 @@ test "a run that's cut short is finished with the same names" (drawn: DrawnFolde
     expect planned(after(folder, changes[..done])) == planned(folder)[done..]
   }
 }
+
+table GoWord | text: Str {
+  short      | "cfg"
+  right      | "right"
+  write      | "write"
+  js         | "js"   // a system, and an abbreviation
+  win        | "win"  // expands to a system
+  linux      | "linux"
+  amd64      | "amd64"
+  x64        | "x64"  // expands to a processor
+  i386       | "386"
+  tests      | "test"
+  dbtest     | "dbtest"
+  long       | "long"  // expands until the name has to be shortened
+  empty      | ""
+}
+
+table GoGap  | text: Str {
+  underscore | "_"
+  another    | "_"  // since most gaps are
+  dot        | "."
+  dash       | "-"
+}
+
+data GoFile { first: GoWord, rest: GoWords, is_needed: Bool }
+type GoWords = List<(GoGap, GoWord)> where it.size <= 4
+type GoFolder = List<GoFile> where it.size <= 5
+
+fn go_vocabulary() -> Vocabulary {
+  her_vocabulary("js javascript\nwin windows\nx64 amd 64\nlong " + "y".repeat(238))
+}
+
+// When Go builds a file, as its package go/build decides, or none if it never does.
+fn go_constraints(name: Str) -> List<Text>? {
+  if not name.ends_with(".go") or name[0] is '_' | '.' { return none }
+  var parts = name.cut('.').0.split('_').map(part => Text(part)).split_off(1)
+  if parts.last() == "test" { _ = parts.pop() }
+  platform: List<Text> = match parts.last_items(2) {
+    ["js" | "linux" | "windows", "amd64" | "386"] => copy parts.last_items(2)
+    [.., "js" | "linux" | "windows" | "amd64" | "386"] => copy parts.last_items(1)
+    else => []
+  }
+
+  if name.ends_with("_test.go") { platform + ["test"] } else { platform }
+}
+
+fn check_go_folder(folder: [Entry]) {
+  vocabulary = go_vocabulary()
+  changes = for_folder(folder, vocabulary, Set())
+  for change in changes {
+    before = if change.entry.standing is :free { go_constraints(change.entry.name) } else { none }
+    expect go_constraints(change.new_name) == before
+    expect change.new_name.size <= 255
+  }
+
+  expect for_folder(after(folder, changes), vocabulary, Set()).is_empty()
+}
+
+test "Go builds and tests the same files after a run, on every system" (drawn: GoFolder) {
+  var folder = List<Entry>()
+  for file in drawn {
+    name = file.first.text + file.rest.map(((gap, word)) => gap.text + word.text).join("") + ".go"
+    if name.starts_with(".") or folder.any(entry => entry.name == name) { continue }
+    folder.push(if file.is_needed { needed(name) } else { named(name) })
+  }
+
+  check_go_folder(folder)
+}

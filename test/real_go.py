@@ -1,0 +1,83 @@
+#!/usr/bin/env python3
+"""Runs the built program on a random Go module, and asks Go itself what it builds."""
+import json
+import os
+import random
+import re
+import shutil
+import subprocess
+import sys
+
+if not shutil.which("go"):
+    with open(os.environ["SKIP_FILE"], "w") as out:
+        out.write("Go isn't installed")
+    sys.exit()
+
+os.environ.update(GOCACHE=os.path.abspath("cache"), GOTOOLCHAIN="local", GOWORK="off")
+rng = random.Random(1)
+
+
+def write(path, text):
+    os.makedirs(os.path.dirname(path) or ".", exist_ok=True)
+    with open(path, "w") as out:
+        out.write(text)
+
+
+def known(table):
+    root = subprocess.check_output(["go", "env", "GOROOT"], text=True).strip()
+    with open(f"{root}/src/internal/syslist/syslist.go") as source:
+        return re.findall(r'"(\w+)":', source.read().split(f"var {table} ")[1].split("}")[0])
+
+
+systems, processors = known("KnownOS"), known("KnownArch")
+write("sounds", "right R AY1 T\nwrite R AY1 T\n")
+write("short", "cfg config\ndb database\njs javascript\nwin windows\nx64 amd 64\nlong " + "y" * 240)
+
+# Every ending is on a file that needs a number.
+paths = {
+    f"endings/{word}_{ending}{test}.go"
+    for word in ["right", "write"]
+    for ending in systems + processors
+    for test in ["", "_test"]
+}
+words = "cfg right write js win linux amd64 x64 386 test dbtest long".split() + [""]
+for number in range(3000):
+    name = "".join(rng.choice(words) + rng.choice("____.-") for _ in range(rng.randint(1, 4)))
+    paths.add(f"p{number % 30}/{name[:-1]}.go")
+
+# So many names sound alike here that one would get the number 386, which is a processor.
+paths.update("many/a" + f"{n:09b}".replace("0", "_").replace("1", "-") + "b.go" for n in range(400))
+
+paths = sorted(paths)
+for path in paths:
+    write(f"tree/{path}", "package demo\n")
+write("tree/go.mod", "module demo\n")
+write("tree/README.md", "\n".join(rng.sample([path for path in paths if path[0] == "p"], 300)))
+
+
+def built_files(system, processor):
+    """Returns the inodes of the files that Go builds, and of those that it tests."""
+    command = ["go", "list", "-e", "-json=Dir,GoFiles,TestGoFiles", "./..."]
+    variables = {**os.environ, "GOOS": system, "GOARCH": processor}
+    listing = subprocess.check_output(command, cwd="tree", env=variables, text=True)
+    packages = json.loads("[" + listing.replace("}\n{", "},{") + "]")
+    return [
+        sorted(os.stat(f"{p['Dir']}/{name}").st_ino for p in packages for name in p.get(kind, []))
+        for kind in ["GoFiles", "TestGoFiles"]
+    ]
+
+
+def sayable():
+    lists = ["--sounds", "sounds", "--abbreviations", "short"]
+    return subprocess.check_output([os.environ["PROGRAM"], "tree", *lists])
+
+
+platforms = [("linux", "amd64"), ("linux", "386"), ("windows", "amd64"), ("js", "wasm")]
+before = {platform: built_files(*platform) for platform in platforms}
+report = sayable()
+assert report.count(b"rename ") > 1000 and report.count(b"link ") > 100
+for platform, files in before.items():
+    assert all(files), f"Go found nothing to build or to test on {platform}"
+    assert built_files(*platform) == files, f"Go builds other files on {platform}"
+
+assert sayable() == b"", "the second run found more to do"
