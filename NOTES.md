@@ -53,6 +53,16 @@ Go
   unless it has one. The underscore counts toward the 255 bytes. The name has to be free both with
   it and without, so beside config.go, the link to cfg.go is `_config_2.go`.
 - A link that's already in the tree gets no underscore, even if it's renamed.
+- The ending of a .go name is a system, a processor and `_test`, just before the extension, each
+  optional and after an underscore. Any that Go 1.26 knows counts, but never a name's first word.
+- The ending stays at the end of a new name or a link's, even one that's shortened, and a number
+  goes before it. It's said, but it's never expanded and doesn't count as an abbreviation.
+- A new name never gains an ending or a longer one, and gets a number if it would. So 386 is skipped
+  where Go would take it for the processor.
+- A .go name that starts with an underscore keeps it, even if it's shortened.
+- Go also reads a system or a processor before a name's first dot. So a_js.v2_test.go stays as it is
+  from `_js` on, and cfg_win.v2_test.go becomes config_windows_2.v2_test.go. If such a name can't be
+  shortened safely, it's left with just a number and what Go reads.
 
 What's left alone
 - Hidden entries, node_modules, `__pycache__`, lost+found, Java's files, and names that are a hash or

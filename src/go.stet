@@ -1,5 +1,18 @@
 // What Go makes of a name. It builds every .go file in a package's folder, though nothing mentions
 // them, and goes by their names to tell when.
+import ./words
+
+// These are all that Go 1.26 knows, in its package internal/syslist.
+const systems: List<Text> = [
+  "aix", "android", "darwin", "dragonfly", "freebsd", "hurd", "illumos", "ios", "js", "linux",
+  "nacl", "netbsd", "openbsd", "plan9", "solaris", "wasip1", "windows", "zos",
+]
+
+const processors: List<Text> = [
+  "386", "amd64", "amd64p32", "arm", "armbe", "arm64", "arm64be", "loong64", "mips", "mipsle",
+  "mips64", "mips64le", "mips64p32", "mips64p32le", "ppc", "ppc64", "ppc64le", "riscv", "riscv64",
+  "s390", "s390x", "sparc", "sparc64", "wasm",
+]
 
 pub fn is_source(name: Str) -> Bool { name.ends_with(".go") }
 
@@ -10,3 +23,46 @@ pub fn is_read(name: Str) -> Bool {
 
 // Returns a name that Go passes over, and that's said the same way.
 pub fn with_underscore(name: Str) -> Text { "_" + name.trim_prefix("_") }
+
+fn without_last(stem: Str, choices: [Text]) -> Str {
+  from stem
+
+  (before, some(last)) = stem.cut_last('_') else return stem
+  is_first_word = before.trim_chars("_").is_empty()
+  if choices.has(last) and not is_first_word { before } else { stem }
+}
+
+// Returns the "_linux_amd64_test" of "cfg_linux_amd64_test". Each of the three is optional.
+fn ending(stem: Str) -> Str {
+  rest = without_last(without_last(without_last(stem, ["test"]), processors), systems)
+  stem[rest.size..]
+}
+
+// Returns the system and the processor that a name is built for. Go looks for them before the first
+// dot, which needn't be the extension's: a_linux.v2_test.go is a test for Linux.
+pub fn platform(name: Str) -> Str { ending(name.cut('.').0).trim_suffix("_test") }
+
+// Returns the part of a name that may change, and the suffix that may not. That's the extension,
+// and in a Go file's name also the ending, or all that's from its platform on.
+pub fn cut_suffix(name: Str) -> (Str, Str) {
+  (stem, extension) = words.cut_extension(name)
+  if not is_source(name) { return (stem, extension) }
+  part = if platform(name).is_empty() { stem } else { name.cut('.').0 }
+  at = part.size - ending(part).size
+  (name[..at], name[at..])
+}
+
+// Returns a suffix that tells Go as much as the name does, and always leaves room for a number.
+pub fn short_suffix(name: Str) -> Text {
+  (stem, extension) = words.cut_extension(name)
+  if not is_source(name) { return extension }
+  needs_dot = stem.contains(".") and platform(name) + ending(stem) != ""
+  (if needs_dot { "{platform(name)}." } else { "" }) + ending(stem) + extension
+}
+
+// Whether two names have the same ending and platform, or neither is a Go file's.
+pub fn ends_alike(first: Str, second: Str) -> Bool {
+  if not is_source(first) or not is_source(second) { return is_source(first) == is_source(second) }
+  platform(first) == platform(second)
+    and ending(words.cut_extension(first).0) == ending(words.cut_extension(second).0)
+}

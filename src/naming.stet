@@ -8,9 +8,10 @@ const max_name_bytes = 255  // Linux's limit
 
 // A name with its abbreviations expanded.
 pub type Expanded {
+  old_name: Text,
   words: List<Word>,
   tail: Text,
-  extension: Text,
+  suffix: Text,  // what comes after a number
   separator: Text,
   needs_underscore: Bool,  // in front, so that Go passes over it
 }
@@ -42,13 +43,14 @@ fn separator_in(stem: Str) -> Text? {
 }
 
 pub fn expand(name: Str, vocabulary: Vocabulary, needs_underscore: Bool = false) -> Expanded {
-  (stem, extension) = words.cut_extension(name)
-  short = words.split(stem)
+  stem = words.cut_extension(name).0
   separator = separator_in(stem) else "_"
   is_camel_case = separator_in(stem) is none
     and stem.char_list().any(unicode.is_lower)
     and stem.char_list()[1..].any(unicode.is_upper)
 
+  (body, suffix) = go.cut_suffix(name)
+  short = words.split(body)
   var long = List<Word>(), at = 0
   while at < short.size {
     found = vocabulary.abbreviation_at_start(short[at..]) else {
@@ -66,12 +68,20 @@ pub fn expand(name: Str, vocabulary: Vocabulary, needs_underscore: Bool = false)
 
   // Words are kept from running together, and from forming another abbreviation.
   separate(edit long, separator, (left, right) => words.split(left + right).size < 2)
-  tail = stem[words.join(short).size..]
-  if vocabulary.is_abbreviated(words.join(long) + tail + extension) {
+  if vocabulary.has_abbreviation(words.join(long)) {
     separate(edit long, separator, (_, _) => true)
   }
 
-  Expanded { words: long, tail, extension, separator, needs_underscore }
+  tail = body[words.join(short).size..]
+  expanded = Expanded { old_name: name, words: long, tail, suffix, separator, needs_underscore }
+
+  // If the words before a dot now name a platform, only a number before that dot hides it from Go.
+  text = words.join(long) + tail
+  if go.is_source(name) and text.cut('.') is (head, some(rest)) and go.platform(head) != "" {
+    return Expanded { ..expanded, words: words.split(head), tail: "", suffix: ".{rest}{suffix}" }
+  }
+
+  expanded
 }
 
 fn separate(edit name: List<Word>, separator: Str, is_needed: fn(Str, Str) -> Bool) {
@@ -82,23 +92,26 @@ fn separate(edit name: List<Word>, separator: Str, is_needed: fn(Str, Str) -> Bo
   }
 }
 
-fn Expanded.spell(self, stem: Str) -> Text {
-  (if @needs_underscore { go.with_underscore(stem) } else { Text(stem) }) + @extension
+fn Expanded.spell(self, name: Str) -> Text {
+  if @needs_underscore { go.with_underscore(name) } else { name }
 }
 
 // Returns the name with no number, or none if it's too long for a name.
 pub fn Expanded.plain(self) -> Text? {
-  name = @spell(words.join(@words) + @tail)
+  name = @spell(words.join(@words) + @tail + @suffix)
   if name.size <= max_name_bytes { name } else { none }
 }
 
-// Returns the name with a number after its stem, which loses its last words if it has to.
+// Returns the name with a number before its suffix. It loses its last words if it has to.
 pub fn Expanded.numbered(self, number: Int) -> Text {
   for kept in reverse 1..@words.size + 1 {
     stem = words.join(@words[..kept]) + (if kept == @words.size { @tail } else { "" })
-    name = @spell("{stem}{@separator}{number}")
-    if name.size <= max_name_bytes { return name }
+    name = @spell("{stem}{@separator}{number}{@suffix}")
+
+    // Losing a dot with those words could bring out a platform that Go hadn't read.
+    keeps_ending = go.ends_alike(@old_name, "{stem}-{@suffix}")
+    if name.size <= max_name_bytes and keeps_ending { return name }
   }
 
-  @spell("{number}")
+  @spell("{number}{go.short_suffix(@old_name)}")
 }

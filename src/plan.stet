@@ -56,12 +56,16 @@ fn Names.try_own(edit self, entry: Entry, vocabulary: Vocabulary) -> Problem? {
 }
 
 fn Entry.expanded(self, vocabulary: Vocabulary) -> naming.Expanded {
-  naming.expand(@name, vocabulary, needs_underscore: go.is_source(@name) and @standing is not :free)
+  needs_underscore = go.is_source(@name) and (@standing is not :free or @name.starts_with("_"))
+  naming.expand(@name, vocabulary, needs_underscore)
 }
 
 // Whether Go builds the same files once the entry has this name, or a link of this name. A link
 // that Go read would declare everything twice.
-fn Entry.suits_go(self, new_name: Str) -> Bool { @standing is :free or not go.is_read(new_name) }
+fn Entry.suits_go(self, new_name: Str) -> Bool {
+  go.ends_alike(@name, new_name)
+    and go.is_read(new_name) == (@standing is :free and go.is_read(@name))
+}
 
 fn Names.is_spoken_for(self, name: Str) -> Bool { @spellings.has(name) or @reserved.has(name) }
 
@@ -137,6 +141,14 @@ pub fn for_folder(entries: [Entry], vocabulary: Vocabulary, reserved: Set<Text>)
   // No link adds a file to a Go package, where it would declare everything twice.
   claim every change in result {
     if change.entry.standing is :needed(_) { not go.is_read(change.new_name) }
+  }
+
+  // No rename changes whether Go builds a file, or when.
+  claim every change in result {
+    go.ends_alike(change.entry.name, change.new_name)
+      and if change.entry.standing is :free {
+        go.is_read(change.new_name) == go.is_read(change.entry.name)
+      }
   }
 
   var names = Names {

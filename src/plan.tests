@@ -208,7 +208,9 @@ type GoWords = List<(GoGap, GoWord)> where it.size <= 4
 type GoFolder = List<GoFile> where it.size <= 5
 
 fn go_vocabulary() -> Vocabulary {
-  her_vocabulary("js javascript\nwin windows\nx64 amd 64\nlong " + "y".repeat(238))
+  her_vocabulary(
+    "js javascript\nwin windows\nx64 amd 64\ndbtest database test\nlong " + "y".repeat(238)
+  )
 }
 
 // When Go builds a file, as its package go/build decides, or none if it never does.
@@ -225,7 +227,8 @@ fn go_constraints(name: Str) -> List<Text>? {
   if name.ends_with("_test.go") { platform + ["test"] } else { platform }
 }
 
-fn check_go_folder(folder: [Entry]) {
+// Returns the new names, once it has checked them against Go's rules.
+fn check_go_folder(folder: [Entry]) -> List<Text> {
   vocabulary = go_vocabulary()
   changes = for_folder(folder, vocabulary, Set())
   for change in changes {
@@ -235,6 +238,7 @@ fn check_go_folder(folder: [Entry]) {
   }
 
   expect for_folder(after(folder, changes), vocabulary, Set()).is_empty()
+  changes.map(change => change.new_name)
 }
 
 test "Go builds and tests the same files after a run, on every system" (drawn: GoFolder) {
@@ -245,5 +249,48 @@ test "Go builds and tests the same files after a run, on every system" (drawn: G
     folder.push(if file.is_needed { needed(name) } else { named(name) })
   }
 
-  check_go_folder(folder)
+  _ = check_go_folder(folder)
+}
+
+fn renamed(name: Str) -> Text? { check_go_folder([named(name)]).first() }
+
+test "an ending isn't lost, gained or lengthened" {
+  expect renamed("cfg_js_wasm_test.pb.go") == "config_js_wasm_test.pb.go"
+  expect renamed("my-cfg_js_js.go") == "my-config_javascript_js.go"
+  expect renamed("js_test.go") == "javascript_test.go"
+  expect renamed("cfg_win_amd64.go") == "config_windows_2_amd64.go"
+  expect renamed("a_linux_x64.go") == "a_linux_amd64_2.go"
+  expect renamed("_cfg_win.go") == "_config_windows_2.go"
+  expect check_go_folder([needed("dbtest.go")]) == ["_database_test_2.go"]
+  expect check_go_folder([needed("win.go")]) == ["_windows.go"]
+}
+
+test "an ending is said" {
+  expect check_go_folder([named("a_js.go"), named("a.go"), named("a-j-s.go", uses: 1)])
+    == ["a_2_js.go"]
+}
+
+test "a Go name that's shortened keeps its ending, and its underscore" {
+  expect renamed("cfg_long_linux_test.go") == "config_2_linux_test.go"
+  expect renamed("long_linux_amd64_test.go") == "2_linux_amd64_test.go"
+  expect renamed("_long_linux_amd64_test.go") == "_2_linux_amd64_test.go"
+}
+
+test "Go reads a platform before the first dot, and nowhere else" {
+  expect renamed("cfg_js.v2_test.go") == "config_js.v2_test.go"
+  expect renamed("a.cfg_win.go") == "a.config_windows_2.go"
+  expect renamed("cfg_win.v2_test.go") == "config_windows_2.v2_test.go"
+  expect renamed("cfg.long_long_js.go") == "config.{"y".repeat(238)}_2_js.go"
+  expect renamed("cfg_cfg.long_js.go") == "2._js.go"
+  expect renamed("&_js.{"x".repeat(242)}_test.go") == "2_js._test.go"
+}
+
+test "the number 386 is skipped where it would be a processor" {
+  gaps = List.filled_by(386, n => n.to_radix(2, 9).replace("0", "_").replace("1", ","))
+  new_names = check_go_folder(gaps.map(gap => named("a_{gap}b_test.go")))
+  expect new_names[383].ends_with("b_385_test.go") and new_names[384].ends_with("b_387_test.go")
+}
+
+test "a name doesn't become a Go file's by expanding" {
+  expect for_folder([named("main.é")], her_vocabulary("é go"), Set())[0].new_name == "main.go_2"
 }

@@ -1,6 +1,7 @@
 // What her three lists say about a name: how it sounds, what it abbreviates, and whether it would
 // be heard as a command.
 import ./abbreviations { Abbreviations, Found }
+import ./go
 import ./lists
 import ./pronunciations { Pronunciations }
 import ./sounds { Sound }
@@ -80,9 +81,13 @@ pub fn Vocabulary.abbreviation_at_start(self, name: [Word]) -> Found? {
   Found { word_count: 1, expansion }
 }
 
-// An extension is left alone, since it tells programs what the file is.
+// An extension or a Go file's ending is left alone, since it tells programs what the file is.
 pub fn Vocabulary.is_abbreviated(self, name: Str) -> Bool {
-  stem = words.split(words.cut_extension(name).0)
+  @has_abbreviation(go.cut_suffix(name).0)
+}
+
+pub fn Vocabulary.has_abbreviation(self, text: Str) -> Bool {
+  stem = words.split(text)
   for at in 0..stem.size {
     if @abbreviation_at_start(stem[at..]) is not none { return true }
   }
