@@ -265,6 +265,34 @@ test "a name with another extension has no ending, and its link no underscore" w
   )
 }
 
+test "a folder of Go files that Go passes over keeps its name" with scenarios {
+  name = each("testdata", "vendor")
+  with_tree([("{name}/a/broken.go", "")], () => {
+    write_file("commands", name)
+    expect run_command(command).stdout
+      == "link {name} as {name}_2 (sounds like the command {name}; tools look for it)\n"
+  })
+}
+
+test "in a tree with Go files, no new name is one that Go passes over" with scenarios {
+  name = each("testdata", "vendor")
+  with_tree([("ext/a.txt", "")], () => {
+    write_file("short", "ext {name}")
+    expect run_command("{command} -n").stdout == "rename ext to {name} (abbreviated)\n"
+    write_file("top/ext/a.go", "")
+    expect run_command(command).stdout == "rename ext to {name}_2 (abbreviated)\n"
+  })
+}
+
+test "a folder of Go files keeps its underscore, even if it's shortened" with scenarios {
+  with_tree([("_cfg/a.txt", "")], () => {
+    write_file("short", "cfg " + "y".repeat(255))
+    expect run_command("{command} -n").stdout == "rename _cfg to 2 (abbreviated)\n"
+    write_file("top/_cfg/a.go", "")
+    expect run_command(command).stdout == "rename _cfg to _2 (abbreviated)\n"
+  })
+}
+
 test "what she ignores isn't read or changed, but its sound is taken" with scenarios {
   with_tree([("write/cfg", "right"), ("right", "")], () => {
     expect run_command("{command} --ignore write").stdout
