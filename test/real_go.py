@@ -31,7 +31,8 @@ def known(table):
 
 systems, processors = known("KnownOS"), known("KnownArch")
 write("sounds", "right R AY1 T\nwrite R AY1 T\n")
-write("short", "cfg config\ndb database\njs javascript\nwin windows\nx64 amd 64\nlong " + "y" * 240)
+short = "cfg config, db database, js javascript, win windows, x64 amd 64, td testdata, vnd vendor"
+write("short", short.replace(", ", "\n") + f"\nlong {'y' * 240}\nhuge {'y' * 255}")
 
 # Every ending is on a file that needs a number.
 paths = {
@@ -47,6 +48,11 @@ for number in range(3000):
 
 # So many names sound alike here that one would get the number 386, which is a processor.
 paths.update("many/a" + f"{n:09b}".replace("0", "_").replace("1", "-") + "b.go" for n in range(400))
+
+# Some folders are passed over, and some are abbreviations of those or sound like them.
+folders = "testdata test_data td vendor Vendor vnd _cfg cfg _huge huge".split()
+for number in range(400):
+    paths.add(f"folders/{number % 100}/" + "/".join(rng.choices(folders, k=2)) + "/a.go")
 
 paths = sorted(paths)
 for path in paths:
