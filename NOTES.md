@@ -59,7 +59,10 @@ Go
   goes before it. It's said, but it's never expanded and doesn't count as an abbreviation.
 - A new name never gains an ending or a longer one, and gets a number if it would. So 386 is skipped
   where Go would take it for the processor.
-- A .go name that starts with an underscore keeps it, even if it's shortened.
+- A .go name that starts with an underscore keeps it, even if it's shortened. So does a folder with
+  a .go file inside.
+- A testdata or vendor folder with a .go file inside is treated as mentioned. In a tree with any .go
+  file, neither of those is given as a new name.
 - Go also reads a system or a processor before a name's first dot. So a_js.v2_test.go stays as it is
   from `_js` on, and cfg_win.v2_test.go becomes config_windows_2.v2_test.go. If such a name can't be
   shortened safely, it's left with just a number and what Go reads.

@@ -14,6 +14,9 @@ const processors: List<Text> = [
   "s390", "s390x", "sparc", "sparc64", "wasm",
 ]
 
+// Go's ./... passes over these, and takes other modules from vendor if there is one.
+pub const special_folders: List<Text> = ["testdata", "vendor"]
+
 pub fn is_source(name: Str) -> Bool { name.ends_with(".go") }
 
 // Whether Go takes an entry of this name, even a link, for part of its folder's package.

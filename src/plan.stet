@@ -14,6 +14,7 @@ pub data Entry {
   name: Text,
   standing: Standing = :free,
   alias_of: Text? = none,  // the entry of the same folder that this is a link to
+  holds_go: Bool = false,  // whether it's a folder with a Go file somewhere inside
   uses: Int = 0,
   modified: FileTime = FileTime.from_seconds(0),
 }
@@ -56,8 +57,9 @@ fn Names.try_own(edit self, entry: Entry, vocabulary: Vocabulary) -> Problem? {
 }
 
 fn Entry.expanded(self, vocabulary: Vocabulary) -> naming.Expanded {
-  needs_underscore = go.is_source(@name) and (@standing is not :free or @name.starts_with("_"))
-  naming.expand(@name, vocabulary, needs_underscore)
+  is_go_link = go.is_source(@name) and @standing is not :free
+  is_passed_over = (go.is_source(@name) or @holds_go) and @name.starts_with("_")
+  naming.expand(@name, vocabulary, needs_underscore: is_go_link or is_passed_over)
 }
 
 // Whether Go builds the same files once the entry has this name, or a link of this name. A link

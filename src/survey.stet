@@ -28,7 +28,13 @@ fn Wishes.skips(self, path: Str) -> Bool {
 
 fn Wishes.reads(self, node: Node) -> Bool { not node.is_skipped and not @list_files.has(node) }
 
-fn standing(node: Node, wishes: Wishes, mentions: Mentions, list_paths: Set<Text>) -> Standing {
+fn standing(
+  node: Node,
+  wishes: Wishes,
+  mentions: Mentions,
+  list_paths: Set<Text>,
+  holds_go: Bool,
+) -> Standing {
   claim if result is :free { mentions.of(node) is none and not wishes.kept.has(node.name) }
 
   if node.is_skipped or tree.names_in(node.path).any(name => conventions.belongs_to_tools(name)) {
@@ -38,7 +44,8 @@ fn standing(node: Node, wishes: Wishes, mentions: Mentions, list_paths: Set<Text
   if mentions.of(node) is some(other) { return :needed("mentioned in {other}") }
   if list_paths.has(node.path) { return :needed("leads to one of the lists") }
   if wishes.kept.has(node.name) { return :needed("kept by --keep") }
-  if conventions.is_looked_for(node.name) { return :needed("tools look for it") }
+  is_go_folder = holds_go and go.special_folders.has(node.name)
+  if conventions.is_looked_for(node.name) or is_go_folder { return :needed("tools look for it") }
   :free
 }
 
@@ -54,6 +61,18 @@ fn newest_files(listings: [Listing]) -> Map<Text, FileTime> {
   }
 
   times
+}
+
+// Returns the paths of the folders that have a Go file somewhere inside.
+fn folders_with_go(listings: [Listing]) -> Set<Text> {
+  var paths = Set<Text>()
+  for listing in listings {
+    if listing.nodes.any(node => go.is_source(node.name) or paths.has(node.path)) {
+      paths.add(listing.path)
+    }
+  }
+
+  paths
 }
 
 fn expanded_names(listings: [Listing], vocabulary: Vocabulary) -> List<Text> {
@@ -72,14 +91,17 @@ pub fn plan_tree(top: io.Folder, wishes: Wishes) -> List<FolderPlan> {
   found = mentions.gather(top, listings, expansions, node => wishes.reads(node))
 
   // An entry that took an ignored name would be missing from what the next run sees.
-  reserved = Set.of(expansions.filter(name => found.asks_for(name))).union(wishes.ignored)
+  var reserved = Set.of(expansions.filter(name => found.asks_for(name))).union(wishes.ignored)
+  go_folders = folders_with_go(listings)
+  if not go_folders.is_empty() { reserved.extend(go.special_folders) }
   folder_times = newest_files(listings)
   var plans = List<FolderPlan>()
   for listing in listings {
     entries = listing.nodes.map(node => Entry {
       name: node.name,
-      standing: standing(node, wishes, found, list_paths),
+      standing: standing(node, wishes, found, list_paths, holds_go: go_folders.has(node.path)),
       alias_of: node.alias_of(),
+      holds_go: go_folders.has(node.path),
       uses: wishes.usage.of(node.path),
       modified: folder_times.get(node.path) else node.stat.modified,
     })
