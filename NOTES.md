@@ -1,5 +1,10 @@
 # Notes
 
+## Open questions
+- **Should go.work and vendor/modules.txt keep their names?** They decide what Go builds, but names
+  with other extensions get no Go rules. So the command word "go" renames a go.work that nothing
+  mentions, unless she gives `--keep go.work`.
+
 ## Rules that must always hold
 1. When I say a new name, nothing else in its folder sounds the same.
 2. When I say a new name, it's never one of my command words.
@@ -52,6 +57,7 @@ Go
 - A link beside a .go file gets the name that it would otherwise get, with an underscore in front
   unless it has one. The underscore counts toward the 255 bytes. The name has to be free both with
   it and without, so beside config.go, the link to cfg.go is `_config_2.go`.
+- These rules go by the name, so a folder or a link whose name ends in .go follows them too.
 - A link that's already in the tree gets no underscore, even if it's renamed.
 - The ending of a .go name is a system, a processor and `_test`, just before the extension, each
   optional and after an underscore. Any that Go 1.26 knows counts, but never a name's first word.

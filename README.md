@@ -40,6 +40,16 @@ It can't see a mention that's outside the tree, compressed, in UTF-16, or put to
 wildcards, so use `--keep` for those. And a wildcard such as `*.c` matches a link as well as its
 file, so use `--ignore` for a folder that's built that way. NOTES.md has the finer rules.
 
+## Go
+Go builds and tests the same .go files after a run as before it. A link beside a .go file starts
+with an underscore, which you don't say and Go passes over, as in `_config.go`. An ending such as
+`_linux_amd64_test` stays, so write_test.go becomes write_2_test.go, and no name gains one. Folders
+stay in or out of `./...`, as testdata and vendor do.
+
+**This covers only .go files, and not the assembly or C files of a Go package.** Use `--ignore` for
+those, and `--keep go.work` if you have a workspace. A link that's already in the tree gets no
+underscore, so if one makes Go say "redeclared", remove it and run the program again.
+
 ## What's proved, and what's tested
 Proved:
 - The program never removes or writes to a file. Its only changes are links and renames, by the
@@ -47,6 +57,9 @@ Proved:
 - The plan for a folder never gives out a name that one of its entries has.
 - Each name in that plan passes the checks for abbreviations and command words. That those checks
   recognize every abbreviation and command is only tested.
+- Each name in that plan has passed the check of Go's rules, which runs on every name: no link is a
+  file that Go reads, and a renamed file is read or passed over as it was, with the same ending. That
+  the check agrees with Go, and that a name which passes it is always found, is only tested.
 - An entry for which a mention was found isn't marked as free, and only one that's marked as free is
   renamed. Carrying the mark from one step to the next is only tested.
 - At a given place in a text, the search's shortcuts miss no name. The rest of finding mentions is
@@ -55,6 +68,9 @@ Proved:
 Only tested:
 - No new name sounds like another entry of its folder, and a second run changes nothing. Generated
   folders, and a real tree of 20,000 files, are checked by models that list every pronunciation.
+- Go builds and tests the same files. Generated folders are checked by a model of Go's rules, and a
+  random module by Go itself for four platforms, if it's installed. Only that module and a few
+  examples check the names of folders.
 - Every mentioned path still leads to the same file, and a dry run prints what a real run does.
 - After a kill, a power cut or a failing disk, the next run finishes the job. Two runs at once take
   turns.
