@@ -35,7 +35,7 @@ New names
 - In a clash, a name that has to stay comes first. Then comes the most used, then one that needs no
   expanding, and then the one that was changed last. A folder has the uses and the newest time of
   what's in it. Uses come from her optional list of counts, and never from access times.
-- Two mentioned names that sound alike both stay, and each gets a link that sounds like nothing else.
+- Two mentioned names that sound alike both stay. Each gets a link that sounds like nothing else.
 - An entry never takes over another's name, however much it's used. Beside config, cfg becomes
   config_2.
 - An expanded name gets a number if a file already asks for it, as `import string`, `config.h` and

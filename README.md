@@ -57,9 +57,9 @@ Proved:
 - The plan for a folder never gives out a name that one of its entries has.
 - Each name in that plan passes the checks for abbreviations and command words. That those checks
   recognize every abbreviation and command is only tested.
-- Each name in that plan has passed the check of Go's rules, which runs on every name: no link is a
-  file that Go reads, and a renamed file is read or passed over as it was, with the same ending. That
-  the check agrees with Go, and that a name which passes it is always found, is only tested.
+- Each name in that plan is checked against Go's rules as the program runs: no link is a file that
+  Go reads, and a renamed file is read or passed over as it was, with the same ending. That the
+  check agrees with Go, and that a name which passes it is always found, is only tested.
 - An entry for which a mention was found isn't marked as free, and only one that's marked as free is
   renamed. Carrying the mark from one step to the next is only tested.
 - At a given place in a text, the search's shortcuts miss no name. The rest of finding mentions is
