@@ -1,3 +1,5 @@
+import ./drawn as drawing { Family }
+import ./model
 import ./samples { her_vocabulary }
 
 fn named(name: Str, uses: Int = 0, modified: Int = 0) -> Entry {
@@ -178,6 +180,50 @@ test "a run that's cut short is finished with the same names" (drawn: DrawnFolde
   for done in 0..changes.size {
     expect planned(after(folder, changes[..done])) == planned(folder)[done..]
   }
+}
+
+data Details { uses: u8, is_needed: Bool, links_to_previous: Bool }
+type Families = List<Family<Details>> where it.size <= 4
+
+fn varied_folder(families: Families) -> List<Entry> {
+  var folder = List<Entry>()
+  for (name, details) in drawing.members(families) {
+    if folder.any(entry => entry.name == name) { continue }
+    if details.links_to_previous and edit folder.last() is some(target) {
+      if target.standing is :free { target.standing = :needed("linked") }
+    }
+
+    var entry = if details.is_needed { needed(name) } else { named(name, details.uses) }
+    if details.links_to_previous { entry.alias_of = folder.last()?.name }
+    if name.starts_with(".") { entry.standing = :off_limits }
+    folder.push(entry)
+  }
+
+  folder
+}
+
+fn has_a_sayable_name(name: Str, folder: [Entry]) -> Bool {
+  model.can_be_said(name, folder.map(entry => entry.name))
+    or folder.any(link => link.alias_of == name and has_a_sayable_name(link.name, folder))
+}
+
+test "names of every style end up distinct by sound, for good" (families: Families) {
+  vocabulary = her_vocabulary(sounds: model.sound_list)
+  folder = varied_folder(families)
+  changes = for_folder(folder, vocabulary, Set())
+  finished = after(folder, changes)
+  names = finished.map(entry => entry.name)
+  for change in changes {
+    expect model.can_be_said(change.new_name, names)
+    if change.problem is :command(_) { expect model.is_command(change.entry.name) }
+    if change.problem is :sounds_like(other) { expect model.sound_alike(change.entry.name, other) }
+  }
+
+  for name in names {
+    expect name.starts_with(".") or has_a_sayable_name(name, finished)
+  }
+
+  expect for_folder(finished, vocabulary, Set()).is_empty()
 }
 
 table GoWord | text: Str {

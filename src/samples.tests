@@ -7,9 +7,9 @@ pub const sound_list: Str = embed "../example/sounds.txt"
 pub const abbreviation_list: Str = embed "../example/abbreviations.txt"
 pub const command_list: Str = embed "../example/commands.txt"
 
-pub fn her_vocabulary(more_abbreviations: Str = "") -> Vocabulary {
+pub fn her_vocabulary(more_abbreviations: Str = "", sounds: Str = sound_list) -> Vocabulary {
   Vocabulary.new(
-    pronunciations.parse(sound_list),
+    pronunciations.parse(sounds),
     abbreviations.parse(abbreviation_list + more_abbreviations),
     command_list,
   )
