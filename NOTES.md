@@ -20,6 +20,7 @@ Sound
   wherever the words divide. Stress, case and the punctuation `_-.,'()[]` make no difference.
 - The extension is said, so main.c and main.h don't clash. A hidden name starts with "dot".
 - A word that isn't in her list is said as the listed words that it's made of, or else spelled out.
+  Its apostrophes are dropped first, so "we'll" differs from "well" only if her list has it.
 - A number from 10 to 99 is said whole, in English, and any other a digit at a time, unless her list
   has that number.
 - A name counts as a command if it sounds like one, with its extension or without.

@@ -43,6 +43,7 @@ table Gap    | text: Str {
   closed     | ""
   dot        | "."
   comma      | ", "
+  apostrophe | "'"
 }
 
 type Case = lower | capitalized | upper

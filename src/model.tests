@@ -33,8 +33,8 @@ fn words_in(name: Str) -> List<Text> {
     before = name.get(at - 1) else ' '
     after = name.get(at + 1) else ' '
     is_inside = byte == '\'' and before.is_letter() and after.is_letter()
-    is_hump = byte is 'A'..='Z'
-      and (before is 'a'..='z' or (before is 'A'..='Z' and after is 'a'..='z'))
+    is_hump =
+      byte is 'A'..='Z' and (before is 'a'..='z' or (before is 'A'..='Z' and after is 'a'..='z'))
     if is_hump or before.is_digit() != byte.is_digit() { spaced.add(" ") }
     if byte.is_letter() or byte.is_digit() or is_inside {
       spaced.push_char(Char(byte))
@@ -61,7 +61,10 @@ fn parts_of(word: Str) -> List<Text>? {
 
 // No drawn name spells out a number that her list lacks, so one of those is just marked.
 fn number_words(digits: Str) -> List<Text> {
-  if digits.size > 2 { return digits.char_list().flat_map(digit => number_words("{digit}")) }
+  if digits.size > 2 {
+    return digits.char_list().flat_map(digit => number_words("{digit}"))
+  }
+
   match digits {
     "2" => ["two"]
     "3" => ["three"]
@@ -74,7 +77,8 @@ fn number_words(digits: Str) -> List<Text> {
 
 fn spoken_words(word: Str) -> List<Text> {
   if word[0].is_digit() { return number_words(word) }
-  parts_of(word) else word.char_list().map(letter => "{letter}")
+  letters = word.replace("'", "")  // No word of her list has one.
+  parts_of(letters) else letters.char_list().map(letter => "{letter}")
 }
 
 pub fn ways_to_say(name: Str) -> List<Text> {

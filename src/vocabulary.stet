@@ -54,7 +54,9 @@ fn Vocabulary.say(self, word: Word) -> Sound {
   key = words.key(word.text)
   if word.kind is :digits { return @pronunciations.say_number(key) }
   if @pronunciations.has(key) { return @pronunciations.say(key) }
-  parts = divide(key, part => part.char_count() >= 2 and @pronunciations.has(part)) else [key]
+  letters = key.replace("'", "")
+  parts =
+    divide(letters, part => part.char_count() >= 2 and @pronunciations.has(part)) else [letters]
   parts.flat_map(part => @pronunciations.say(part))
 }
 

@@ -16,6 +16,12 @@ test "names that sound alike" {
   expect sound_alike("read", "red") and sound_alike("read", "reed")
 }
 
+test "an apostrophe makes no difference, unless her list has the word with it" {
+  expect sound_alike("zork's", "zorks") and sound_alike("note’s", "notes")
+  listed = her_vocabulary(sounds: "well W EH1 L\nwe'll W IY1 L")
+  expect listed.sound("we'll") != listed.sound("well")
+}
+
 test "names that don't" {
   expect not sound_alike("red", "reed")
   expect not sound_alike("main.c", "main.h")
