@@ -27,10 +27,11 @@ Sound
 
 New names
 - A new name keeps the old one's case, separators and extension. An extension is never expanded.
+  A word stays in lower case if its capitals would spell another, as with the Turkish ı.
 - Abbreviations are also found in an unlisted word that's all made of them and of listed words of
   three letters or more, such as strutil.
 - A list is refused if an abbreviation has two meanings, is a number, has punctuation in it, or is
-  used in an expansion.
+  used in an expansion. A slash in an expansion only divides its words.
 - A name that would clash gets the next free number, from 2. One that would then pass 255 bytes
   loses its last words. One that's too long once it's expanded gets a number too.
 - In a clash, a name that has to stay comes first. Then comes the most used, then one that needs no

@@ -15,13 +15,20 @@ pub type Abbreviations {
 // An abbreviation in a name. It may take up several of the name's words, as i18n does.
 pub data Found { word_count: Size, expansion: List<Word> }
 
+// A slash can't be in a name, so it only divides words, as in "input/output".
+fn words_of(expansion: Str) -> List<Word> {
+  words.split(expansion)
+    .filter(word => word.text is not "/" | "\0")
+    .map(word => Word { ..word, gap: "", text: words.key(word.text) })
+}
+
 pub fn parse(list: Str) -> Abbreviations {
   lines = lists.item_lines(list)
   var expansions = Map<Text, List<Word>>(), longest_bytes: Size = 0
   for line in lines {
     (short, long) = line.cut_field()
     key = words.key(short)
-    expansion = words.split(long).map(word => Word { ..word, gap: "", text: words.key(word.text) })
+    expansion = words_of(long)
     if expansion.is_empty() {
       fail line.error("expected an abbreviation and then its words")
     }

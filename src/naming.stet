@@ -28,11 +28,16 @@ fn styled(expansion: [Word], short: Str, is_camel_case: Bool) -> List<Word> {
   is_all_capitals = is_capitalized and chars.size > 1 and not chars.any(unicode.is_lower)
   var long = copy expansion
   for at, edit word in long {
-    if is_all_capitals and not is_camel_case {
-      word.text = unicode.upper(word.text)
+    cased = if is_all_capitals and not is_camel_case {
+      unicode.upper(word.text)
     } else if (at == 0 and is_capitalized) or (at > 0 and is_camel_case) {
-      word.text = capitalized(word.text)
+      capitalized(word.text)
+    } else {
+      continue
     }
+
+    // The capital of ı is I, which makes another word, and that could be an abbreviation.
+    if words.key(cased) == words.key(word.text) { word.text = cased }
   }
 
   long

@@ -340,3 +340,69 @@ test "the number 386 is skipped where it would be a processor" {
 test "a name doesn't become a Go file's by expanding" {
   expect for_folder([named("main.é")], her_vocabulary("é go"), Set())[0].new_name == "main.go_2"
 }
+
+// Pieces that change how their neighbors are split, change with their case, or can't be in a name.
+table Odd    | text: Str {
+  letter     | "i"
+  capital    | "K"
+  digit      | "8"
+  doubled    | "ss"
+  sharp      | "ß"  // whose capital is SS
+  dotless    | "ı"  // whose capital is I
+  accented   | "É"
+  accent     | "\u{301}"
+  symbol     | "&"
+  listed     | "file"
+  clipped    | "em"  // Her list has 'em.
+  apostrophe | "'"
+  underscore | "_"
+  dot        | "."
+  go         | "go"
+  system     | "js"
+  slash      | "/"
+  null       | "\0"
+}
+
+type OddText = List<Odd> where 1 <= it.size <= 4
+type OddList = List<(Odd, Odd?, OddText)> where it.size <= 4
+type OddFolder = List<(OddText, OddText, Bool)> where it.size <= 6
+
+fn odd_text(pieces: [Odd]) -> Text { pieces.map(piece => piece.text).join("") }
+
+test "any list that's accepted gives names that last" (lines: OddList, drawn: OddFolder) {
+  var list = ""
+  for (first, second, long) in lines {
+    longer = "{list}{first.text}{second?.text else ""} {odd_text(long)}\n"
+    if samples.is_accepted(longer) { list = longer }
+  }
+
+  var folder = List<Entry>()
+  for (start, end, is_needed) in drawn {
+    name = odd_text((start + end).filter(piece => piece is not :slash | :null))
+    if name == "" or name.starts_with(".") or folder.any(entry => entry.name == name) { continue }
+    folder.push(if is_needed { needed(name) } else { named(name) })
+  }
+
+  vocabulary = her_vocabulary(list, sounds: samples.sound_list + "'em AH0 M\n")
+  changes = for_folder(folder, vocabulary, Set())
+  for change in changes {
+    name = change.new_name
+    expect name != "" and not name.starts_with(".") and not name.has('/') and not name.has('\0')
+  }
+
+  expect for_folder(after(folder, changes), vocabulary, Set()).is_empty()
+}
+
+fn new_name_by(list: Str, name: Str, sounds: Str = "") -> Text? {
+  for_folder([named(name)], her_vocabulary(list, sounds), Set()).first()?.new_name
+}
+
+test "an expansion with a slash doesn't move an entry to another folder" {
+  expect new_name_by("io input/output", "io.c") == "input_output.c"
+  expect new_name_by("io input\0output", "io.c") == "input_output.c"
+}
+
+test "expanding never makes an abbreviation that no number would get rid of" {
+  expect new_name_by("kir country\nkr kır", "KR") == "kır"
+  expect new_name_by("em email", "cfg'em", sounds: "'em AH0 M") is none
+}

@@ -14,3 +14,8 @@ pub fn her_vocabulary(more_abbreviations: Str = "", sounds: Str = sound_list) ->
     command_list,
   )
 }
+
+pub fn is_accepted(more_abbreviations: Str) -> Bool {
+  _ = abbreviations.parse(abbreviation_list + more_abbreviations) catch _ { return false }
+  true
+}

@@ -74,6 +74,8 @@ pub fn Vocabulary.abbreviation_at_start(self, name: [Word]) -> Found? {
 
   // A large list has so many short words that nearly anything could be divided into them.
   parts = try divide(key, part => {
+    // In a name, the listed 'em would be the word em, which could be an abbreviation.
+    if part.starts_with("'") or part.ends_with("'") { return false }
     shortest = if @abbreviations.has(part) { 2 } else { 3 }
     part.char_count() >= shortest and (@abbreviations.has(part) or @pronunciations.has(part))
   })
