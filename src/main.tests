@@ -1,7 +1,9 @@
 // These tests run the real main on a simulated machine.
 import file_details
 import server/scenarios { CommandResult, check_concurrent, main_host, run_command, write_file }
+import ./model
 import ./samples
+import ./trees { Seen, Tree }
 
 const command = "top --sounds sounds --abbreviations short --commands commands"
 
@@ -364,5 +366,85 @@ test "a mistake in the arguments or a list is reported" with scenarios {
       exit_code: 2,
       stderr: "sayable: short:2: expected an abbreviation and then its words\n",
     }
+  })
+}
+
+// An entry that a run renamed or made, and how the line that reports it begins.
+data Made { entry: Seen, line: Text }
+
+// Works out what a run did from the disk alone, and expects that it lost and edited nothing.
+fn differences(before: [Seen], after: [Seen]) -> List<Made> {
+  expect before.all(was => after.any(now => now.inode == was.inode and now.content == was.content))
+  var made = List<Made>()
+  for entry in after {
+    if before.first_where(was => was.inode == entry.inode) is some(was) {
+      if was.name == entry.name { continue }
+      made.push(Made { entry, line: "rename {was.path()} to {entry.name} (" })
+    } else {
+      expect entry.is_link
+      was = before.first_where(was => was.inode == inode_at(entry.folder, entry.content, after))
+      made.push(Made { entry, line: "link {was?.path() else "nothing"} as {entry.name} (" })
+    }
+  }
+
+  made
+}
+
+fn inode_at(folder: Str, name: Str, tree: [Seen]) -> Int? {
+  tree.first_where(entry => entry.path() == trees.joined(folder, name))?.inode
+}
+
+// Runs `scene` on a machine that has a drawn tree, and passes it what the tree's files depend on.
+fn with_drawn_tree(tree: Tree, scene: fn(trees.Needs)) {
+  with_tree([], () => {
+    write_file("sounds", model.sound_list)
+    scene(trees.plant(tree))
+  })
+}
+
+test "a dry run shows just what a real run does to a drawn tree" (tree: Tree) with scenarios {
+  with_drawn_tree(tree, _ => {
+    before = trees.look()
+    preview = run_command("{command} --dry-run")
+    expect trees.look() == before
+    expect run_command(command) == preview and preview.exit_code == 0
+
+    made = differences(before, trees.look())
+    lines = preview.stdout.lines()
+    expect lines.size == made.size
+    for change in made { expect lines.any(line => line.starts_with(change.line)) }
+  })
+}
+
+test "a drawn tree's new names can be said, and a second run does nothing" (tree: Tree)
+    with scenarios {
+  with_drawn_tree(tree, _ => {
+    before = trees.look()
+    expect run_command(command).exit_code == 0
+    after = trees.look()
+    for change in differences(before, after) {
+      beside = after.filter(other => other.folder == change.entry.folder)
+      expect model.can_be_said(change.entry.name, beside.map(other => other.name))
+    }
+
+    expect run_command(command) == CommandResult {}
+    expect trees.look() == after
+  })
+}
+
+test "what a drawn tree's files mention leads to the same thing" (tree: Tree) with scenarios {
+  with_drawn_tree(tree, needs => {
+    before = trees.look()
+    expect run_command(command).exit_code == 0
+    after = trees.look()
+    for path in needs.paths {
+      expect inode_at("", path, after) == inode_at("", path, before)
+    }
+
+    for was in before.filter(entry => needs.names.has(entry.path())) {
+      expect after.any(now => now.inode == was.inode and now.name == was.name)
+    }
+
+    for change in differences(before, after) { expect not needs.requests.has(change.entry.name) }
   })
 }

@@ -1,0 +1,150 @@
+// Drawn trees, whose files mention each other, for tests that run the real main.
+import file_details
+import io
+import server/scenarios { main_host }
+import ./drawn { Family }
+import ./model
+
+type Kind = file | folder | link
+
+// What a file or a link has in it: an entry's path, its name or its stem, or a name that no entry
+// has yet.
+type Form = nothing | path | name | import_line | request
+
+// Each keeps these characters as they are, besides letters and digits.
+table Escape   | keeps: Str {
+  plain        | " &'()+,-._"
+  url          | "-._"
+  url_spaces   | "&'()+,-._"
+  shell        | "+-._"
+  shell_spaces | "&'()+,-._"
+}
+
+// `parent` and `other` choose among the folders and the entries.
+pub data Details { kind: Kind, parent: u8, other: u8, form: Form, escape: Escape }
+pub type Tree = List<Family<Details>> where it.size <= 4
+
+fn Escape.written(self, name: Str) -> Text {
+  pieces = name.bytes.map(byte => {
+    if byte.is_letter() or byte.is_digit() or @keeps.bytes.has(byte) { return "{Char(byte)}" }
+    match self {
+      :plain => "{Char(byte)}"
+      :url | :url_spaces => "%{Int(byte).hex(2).upper_ascii()}"
+      :shell | :shell_spaces => "\\{Char(byte)}"
+    }
+  })
+
+  pieces.join("")
+}
+
+pub fn joined(folder: Str, name: Str) -> Text {
+  if folder == "" { name } else { "{folder}/{name}" }
+}
+
+data Planted { folder: Text, name: Text, details: Details }
+
+fn Planted.path(self) -> Text { joined(@folder, @name) }
+
+fn arranged(tree: Tree) -> List<Planted> {
+  var entries = List<Planted>(), folders: List<Text> = [""]
+  for (name, details) in drawn.members(tree) {
+    entry = Planted { folder: folders[Int(details.parent) % folders.size], name, details }
+    if entries.any(other => other.path() == entry.path()) { continue }
+    if details.kind is :folder { folders.push(entry.path()) }
+    entries.push(entry)
+  }
+
+  entries
+}
+
+// The name that a run would most likely give an entry, unless it could be taken for a numbered one.
+fn likely_name(name: Str) -> Text? {
+  var long = Text(name)
+  for (short, word) in [("cfg", "config"), ("Cfg", "Config"), ("db", "database"), ("&", "and")] {
+    long = long.replace(short, word)
+  }
+
+  if long.bytes.any(byte => byte.is_digit()) { none } else { long }
+}
+
+// What the tree's files and links depend on.
+pub data Needs {
+  paths: List<Text> = [],     // Each has to lead to the same entry.
+  names: List<Text> = [],     // The entry at each of these paths has to keep its name.
+  requests: List<Text> = [],  // No entry may get one of these names.
+}
+
+// Returns the text of a file, or the target of a link.
+fn content(entry: Planted, other: Planted, edit needs: Needs) -> Text {
+  is_link = entry.details.kind is :link
+  escape: Escape = if is_link { :plain } else { entry.details.escape }
+  if other.path() == entry.path() { return "nothing" }
+  match entry.details.form {
+    :nothing => "nothing"
+    :path => {
+      needs.paths.push(other.path())
+      up = "../".repeat(entry.path().count("/"))
+      up + other.path().split('/').map(name => escape.written(name)).join("/")
+    }
+    :name => {
+      needs.names.push(other.path())
+      escape.written(other.name)
+    }
+    :import_line => {
+      if is_link or other.name.ends_with(".go") { return "nothing" }
+      needs.names.push(other.path())
+      "import {model.stem(other.name)}\n"
+    }
+    :request => {
+      name = likely_name(other.name) else return "nothing"
+      if is_link { return "nothing" }
+      needs.requests.push(name)
+      name + if model.stem(name) == name { "/index" } else { "" }
+    }
+  }
+}
+
+// Makes the tree in the folder top.
+pub fn plant(tree: Tree) -> Needs {
+  main_host().run_function(() => {
+    top = io.Folder.open_or_create("top")
+    entries = arranged(tree)
+    var needs = Needs {}
+    for entry in entries {
+      other = entries[Int(entry.details.other) % entries.size]
+      match entry.details.kind {
+        :folder => top.make_folders(entry.path())
+        :file => top.save(entry.path(), content(entry, other, edit needs))
+        :link =>
+          file_details.make_symlink_below(top, entry.path(), content(entry, other, edit needs))
+      }
+    }
+
+    needs
+  })
+}
+
+// `content` is the text of a file, or the target of a link.
+pub data Seen { folder: Text, name: Text, inode: Int, is_link: Bool, content: Text }
+
+pub fn Seen.path(self) -> Text { joined(@folder, @name) }
+
+pub fn look() -> List<Seen> {
+  main_host().run_function(() => {
+    top = io.Folder.open_to_read("top")
+    top.walk(enter: _ => true).map(node => {
+      (folder, name) = match node.name.cut_last('/') {
+        (above, some(last)) => (above, last)
+        (whole, none) => ("", whole)
+      }
+
+      content: Text = match node.stat.kind {
+        :link => file_details.link_target_in(top, node.name).utf8_lossy()
+        :file => top.read_text(node.name)
+        else => ""
+      }
+
+      Seen { folder, name, inode: node.stat.inode, is_link: node.stat.kind is :link, content }
+    })
+  })
+}
