@@ -41,7 +41,7 @@ New names
 - An entry never takes over another's name, however much it's used. Beside config, cfg becomes
   config_2.
 - An expanded name gets a number if a file already asks for it, as `import string`, `config.h` and
-  `images/` do. Numbered names aren't checked for that.
+  `images/` do, or if a link's target has it. Numbered names aren't checked for that.
 - An entry that has a visible link beside it gets no other. That link is renamed if it needs to be.
 
 Mentions

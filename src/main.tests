@@ -335,6 +335,24 @@ test "a new name doesn't capture a mention of something else" with scenarios {
   )
 }
 
+test "a broken link doesn't come to lead to another file, or to itself" with scenarios {
+  with_tree([("cfg", "")], () => {
+    main_host().run_function(() => {
+      file_details.make_symlink("config", "top/output")
+      file_details.make_symlink("database", "top/db")
+    })
+
+    expect run_command(command).stdout.lines().sorted()
+      == ["rename cfg to config_2 (abbreviated)", "rename db to database_2 (abbreviated)"]
+  })
+}
+
+test "a new name doesn't capture a mention that's escaped" with scenarios {
+  with_tree([("my img.png", ""), ("page", each("my%20images.png", `my\ images.png`))], () => {
+    expect run_command(command).stdout == "rename my img.png to my images 2.png (abbreviated)\n"
+  })
+}
+
 test "a new name isn't one that she ignores" with scenarios {
   with_tree([("img", "")], () => {
     expect run_command("{command} --ignore images").stdout

@@ -16,31 +16,41 @@ fn note(edit paths: List<Text>, path: Str) {
 
 const shell_specials = ascii_set(" !\"#$&'()*,;<=>?[\\]^`\{|}~")
 
-// The ways that a file may write a name.
-fn spellings(name: Str) -> List<Phrase> {
-  stem = system.raw_name_bytes(conventions.mentioned_part(name))
+// The text as it is, and as it may be escaped for a shell or a URL.
+fn escapes(text: Str) -> List<Phrase> {
+  plain = system.raw_name_bytes(text)
   var escaped = List<u8>()
-  for byte in stem {
+  for byte in plain {
     if shell_specials.has(byte) { escaped.push('\\') }
     escaped.push(byte)
   }
 
-  var all: List<Phrase> = [stem]
+  var all: List<Phrase> = [plain]
   all.push_unique(escaped)
-  all.push_unique(stem.replace(" ", "\\ "))
-  all.push_unique(stem.replace(" ", "%20"))
-  all.push_unique(stem.percent_encode().into_bytes())
-  if stem.strip_prefix("lib") is some(library) { all.push(concat(["-l", library])) }
+  all.push_unique(plain.replace(" ", "\\ "))
+  all.push_unique(plain.replace(" ", "%20"))
+  all.push_unique(plain.percent_encode().into_bytes())
   all
+}
+
+// The ways that a file may write a name.
+fn spellings(name: Str) -> List<Phrase> {
+  stem = conventions.mentioned_part(name)
+  library = stem.strip_prefix("lib") else return escapes(stem)
+  escapes(stem) + [system.raw_name_bytes("-l{library}")]
 }
 
 // The ways that a file may ask for a name that no entry has yet. These are stricter, since a new
 // name is made of everyday words.
 fn requests(name: Str) -> List<Phrase> {
   (stem, extension) = words.cut_extension(name)
-  var all: List<Text> = [if extension == "" { "{name}/" } else { name }]
-  if extension is "" | ".py" { all.append(["import {stem}", "from {stem} import"]) }
-  all.map(request => system.raw_name_bytes(request))
+  var all = escapes(name).map(written => concat([written, if extension == "" { "/" } else { "" }]))
+  if extension is "" | ".py" {
+    all.push(system.raw_name_bytes("import {stem}"))
+    all.push(system.raw_name_bytes("from {stem} import"))
+  }
+
+  all
 }
 
 // Reads each file and link that `counts`. It fails if one can't be read, since that one might
@@ -94,8 +104,8 @@ pub fn Mentions.of(self, node: Node) -> Text? {
   (files + links).first_where(path => path != node.path)
 }
 
-// Whether some file means something else by this name. If str.py became string.py, it would be
-// what `import string` found.
+// Whether some file or link means something else by this name. If str.py became string.py, it
+// would be what `import string` found.
 pub fn Mentions.asks_for(self, new_name: Str) -> Bool {
-  requests(new_name).any(phrase => @files_by_phrase.has(phrase))
+  @links_by_name.has(new_name) or requests(new_name).any(phrase => @files_by_phrase.has(phrase))
 }

@@ -97,9 +97,8 @@ fn content(entry: Planted, other: Planted, edit needs: Needs) -> Text {
     }
     :request => {
       name = likely_name(other.name) else return "nothing"
-      if is_link { return "nothing" }
       needs.requests.push(name)
-      name + if model.stem(name) == name { "/index" } else { "" }
+      escape.written(name) + if model.stem(name) == name { "/index" } else { "" }
     }
   }
 }
