@@ -16,20 +16,52 @@ fn note(edit paths: List<Text>, path: Str) {
 
 const shell_specials = ascii_set(" !\"#$&'()*,;<=>?[\\]^`\{|}~")
 
+const never_escaped =
+  ascii_set_where(byte => byte.is_letter() or byte.is_digit() or byte is '-' | '.' | '_')
+
+// The punctuation that's left in a URL by most tools, by JavaScript's encodeURIComponent, by Go's
+// url.PathEscape, and by those that escape only what they have to.
+const left_in_urls: [Str] = ["~", "~!'()*", "~$&+:=@", "~!$&'()*+,:;=@"]
+
+fn escaped_for_shell(text: [u8]) -> Phrase {
+  var written = List<u8>()
+  for byte in text {
+    if shell_specials.has(byte) { written.push('\\') }
+    written.push(byte)
+  }
+
+  written
+}
+
+fn escaped_for_url(text: [u8], left: [u8], digits: [u8]) -> Phrase {
+  var written = List<u8>()
+  for byte in text {
+    if never_escaped.has(byte) or left.has(byte) {
+      written.push(byte)
+    } else {
+      written.extend(['%', digits[byte / 16], digits[byte % 16]])
+    }
+  }
+
+  written
+}
+
 // The text as it is, and as it may be escaped for a shell or a URL.
 fn escapes(text: Str) -> List<Phrase> {
   plain = system.raw_name_bytes(text)
-  var escaped = List<u8>()
-  for byte in plain {
-    if shell_specials.has(byte) { escaped.push('\\') }
-    escaped.push(byte)
+  var all: List<Phrase> = [plain]
+  if plain.all(byte => never_escaped.has(byte)) { return all }
+
+  all.push_unique(escaped_for_shell(plain))
+  all.push_unique(plain.replace(" ", "\\ "))
+  all.push_unique(plain.replace("'", `'\''`))
+  all.push_unique(plain.replace("'", `'"'"'`))
+  all.push_unique(plain.replace(" ", "%20"))
+  for left in left_in_urls {
+    all.push_unique(escaped_for_url(plain, left, "0123456789ABCDEF"))
+    all.push_unique(escaped_for_url(plain, left, "0123456789abcdef"))
   }
 
-  var all: List<Phrase> = [plain]
-  all.push_unique(escaped)
-  all.push_unique(plain.replace(" ", "\\ "))
-  all.push_unique(plain.replace(" ", "%20"))
-  all.push_unique(plain.percent_encode().into_bytes())
   all
 }
 

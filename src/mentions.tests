@@ -42,6 +42,18 @@ test "a name may be escaped for a URL or a shell" {
   expect mentioned() == ["my cfg (1).txt in run"]
 }
 
+test "each tool that writes a URL escapes its own choice of characters" {
+  write("é (a&b).txt")
+  write("page", each("%C3%A9%20(a&b)", "%C3%A9%20(a%26b)", "%C3%A9%20%28a&b%29", "%c3%a9%20(a&b)"))
+  expect mentioned() == ["é (a&b).txt in page"]
+}
+
+test "an apostrophe may be escaped between a shell's quotes" {
+  write("ann's cfg")
+  write("run", each(`cat 'ann'\''s cfg'`, `cat 'ann'"'"'s cfg'`))
+  expect mentioned() == ["ann's cfg in run"]
+}
+
 test "a library is mentioned by the linker's option" {
   write("libdb.a")
   write("run", "cc -ldb")

@@ -12,12 +12,16 @@ type Kind = file | folder | link
 type Form = nothing | path | name | import_line | request
 
 // Each keeps these characters as they are, besides letters and digits.
-table Escape   | keeps: Str {
-  plain        | " &'()+,-._"
-  url          | "-._"
-  url_spaces   | "&'()+,-._"
-  shell        | "+-._"
-  shell_spaces | "&'()+,-._"
+table Escape     | keeps: Str {
+  plain          | " &'()+,-._"
+  url            | "-._"
+  url_lower_case | "-._"
+  url_spaces     | "&'()+,-._"
+  url_component  | "'()-._"  // as JavaScript's encodeURIComponent does
+  url_segment    | "&+-._"   // as Go's url.PathEscape does
+  shell          | "+-._"
+  shell_spaces   | "&'()+,-._"
+  shell_quoted   | " &()+,-._"
 }
 
 // `parent` and `other` choose among the folders and the entries.
@@ -29,7 +33,9 @@ fn Escape.written(self, name: Str) -> Text {
     if byte.is_letter() or byte.is_digit() or @keeps.bytes.has(byte) { return "{Char(byte)}" }
     match self {
       :plain => "{Char(byte)}"
-      :url | :url_spaces => "%{Int(byte).hex(2).upper_ascii()}"
+      :url_lower_case => "%{Int(byte).hex(2).lower_ascii()}"
+      :url | :url_spaces | :url_component | :url_segment => "%{Int(byte).hex(2).upper_ascii()}"
+      :shell_quoted => `'\''`
       :shell | :shell_spaces => "\\{Char(byte)}"
     }
   })
