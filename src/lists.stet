@@ -5,6 +5,12 @@ pub data BadLine { number: Int, problem: Text }
 
 // Comments start with #, or with ;;; as in the CMU Pronouncing Dictionary.
 pub fn item_lines(list: Str) -> List<Line> {
+  claim every line in list.trim_prefix("\u{feff}").lines() {
+    text = line.trim()
+    is_comment = text.starts_with("#") or text.starts_with(";;;")
+    text.is_empty() or is_comment or any item in result { item.text == text }
+  }
+
   var items = List<Line>()
   for index, line in list.trim_prefix("\u{feff}").lines() {
     text = line.trim()

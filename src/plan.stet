@@ -38,7 +38,7 @@ type Names {
 }
 
 spec fn is_sayable(name: Str, vocabulary: Vocabulary) -> Bool {
-  not vocabulary.is_abbreviated(name) and vocabulary.command_like(name) is none
+  not vocabulary.is_abbreviated(name) and not vocabulary.is_heard_as_command(name)
 }
 
 fn Names.problem(self, name: Str, vocabulary: Vocabulary) -> Problem? {

@@ -13,7 +13,7 @@ pub type Phoneme = Int
 pub type Reading = List<Phoneme> where it.size > 0
 
 // The ways to say one word.
-pub data Spoken { readings: List<Reading> }
+pub data Spoken { readings: List<Reading> } where readings.size > 0
 
 pub type Pronunciations { by_word: Map<Text, Spoken> }
 
@@ -41,7 +41,8 @@ pub fn parse(list: Str) -> Pronunciations {
     }
 
     if phonemes.is_empty() { fail line.error("expected a word and then its phonemes") }
-    edit spoken = by_word.get_or_insert(words.key(without_variant(head)), Spoken { readings: [] })
+    key = words.key(without_variant(head))
+    edit spoken = by_word.get_or_insert(key, Spoken { readings: [phonemes] })
     spoken.readings.push_unique(phonemes)
   }
 

@@ -26,6 +26,14 @@ pub spec fn are_alike(first: [Spoken], second: [Spoken]) -> Bool {
   }
 }
 
+// So a name that's spelled as a command is always taken for it, whatever her list has.
+pub proof fn is_like_itself(sound: [Spoken]) {
+  claim are_alike(sound, sound)
+
+  spec said = Said { phonemes: first_way(sound, []) }
+  prove can_say(sound, [], said.phonemes)
+}
+
 pub spec data Named { name: Text, sound: List<Spoken> }
 
 type State = Int

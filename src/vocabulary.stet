@@ -12,6 +12,22 @@ pub type Vocabulary {
   abbreviations: Abbreviations,
   commands: sounds.Index,
 }
+  claim every item in @commands.added { item.sound == sound_by(@pronunciations, item.name) }
+
+pub spec fn Vocabulary.sounds_alike(self, first: Str, second: Str) -> Bool {
+  sounds.are_alike(@sound(first), @sound(second))
+}
+
+pub spec fn Vocabulary.has_command(self, command: Str) -> Bool {
+  any item in @commands.added { item.name == command }
+}
+
+// Whether the name sounds like one of her commands, with its extension or without.
+pub spec fn Vocabulary.is_heard_as_command(self, name: Str) -> Bool {
+  any item in @commands.added {
+    @sounds_alike(name, item.name) or @sounds_alike(words.cut_extension(name).0, item.name)
+  }
+}
 
 // `commands` has a word or a phrase on each line.
 pub fn Vocabulary.new(
@@ -19,13 +35,14 @@ pub fn Vocabulary.new(
   take abbreviations: Abbreviations,
   commands: Str,
 ) -> Vocabulary {
-  var vocabulary = Vocabulary { pronunciations, abbreviations, commands: sounds.Index.new() }
+  claim every line in lists.item_lines(commands) { result.has_command(line.text) }
+
+  var index = sounds.Index.new()
   for line in lists.item_lines(commands) {
-    sound = vocabulary.sound(line.text)
-    vocabulary.commands.add(line.text, sound)
+    index.add(line.text, sound_by(pronunciations, line.text))
   }
 
-  vocabulary
+  Vocabulary { pronunciations, abbreviations, commands: index }
 }
 
 // Divides a word such as "filename" into as few parts as it can, if it's all made of parts.
@@ -44,24 +61,29 @@ fn divide(key: Str, is_part: fn(Str) -> Bool) -> List<Text>? {
   best.get(0)
 }
 
+pub fn Vocabulary.sound(self, name: Str) -> Sound { sound_by(@pronunciations, name) }
+
 // Punctuation is silent, apart from the dot that hides a name.
-pub fn Vocabulary.sound(self, name: Str) -> Sound {
-  said = words.split(name).flat_map(word => @say(word))
-  if name.starts_with(".") { @pronunciations.say("dot") + said } else { said }
+fn sound_by(list: Pronunciations, name: Str) -> Sound {
+  said = words.split(name).flat_map(word => say(list, word))
+  if name.starts_with(".") { list.say("dot") + said } else { said }
 }
 
-fn Vocabulary.say(self, word: Word) -> Sound {
+fn say(list: Pronunciations, word: Word) -> Sound {
   key = words.key(word.text)
-  if word.kind is :digits { return @pronunciations.say_number(key) }
-  if @pronunciations.has(key) { return @pronunciations.say(key) }
+  if word.kind is :digits { return list.say_number(key) }
+  if list.has(key) { return list.say(key) }
   letters = key.replace("'", "")
-  parts =
-    divide(letters, part => part.char_count() >= 2 and @pronunciations.has(part)) else [letters]
-  parts.flat_map(part => @pronunciations.say(part))
+  parts = divide(letters, part => part.char_count() >= 2 and list.has(part)) else [letters]
+  parts.flat_map(part => list.say(part))
 }
 
 // Returns the command that the name sounds like, with its extension or without.
 pub fn Vocabulary.command_like(self, name: Str) -> Text? {
+  claim (result is not none) == @is_heard_as_command(name)
+  claim if @has_command(name) { result is not none }
+
+  proof sounds.is_like_itself(@sound(name))
   @commands.find(@sound(name)) else @commands.find(@sound(words.cut_extension(name).0))
 }
 

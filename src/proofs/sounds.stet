@@ -11,6 +11,15 @@ spec fn Place.then(self, phoneme: Phoneme) -> Place {
 
 spec fn Place.is_said(self, said: [Phoneme]) -> Bool { can_say(@words, @rest, said) }
 
+spec fn first_way(words: [Spoken], rest: [Phoneme]) -> [Phoneme] {
+  decreases (words.size, rest.size)
+  claim can_say(words, rest, result)
+
+  if rest.last() is some(phoneme) { return first_way(words, rest[..rest.size - 1]) + [phoneme] }
+  word = words.last() else return []
+  first_way(words[..words.size - 1], word.readings[0])
+}
+
 spec fn meet(first: Place, second: Place) -> Bool {
   any said: Said {
     first.is_said(said.phonemes) and second.is_said(said.phonemes)
