@@ -11,6 +11,7 @@ pub type Abbreviations {
   expansion_words: Set<Text>,
   longest_bytes: Size,
 }
+  claim every key, _ in @expansions { 0 < key.size <= @longest_bytes }
 
 // An abbreviation in a name. It may take up several of the name's words, as i18n does.
 pub data Found { word_count: Size, expansion: List<Word> }
@@ -23,6 +24,10 @@ fn words_of(expansion: Str) -> List<Word> {
 }
 
 pub fn parse(list: Str) -> Abbreviations {
+  claim if succeeds {
+    every line in lists.item_lines(list) { result.has(words.key(line.cut_field().0)) }
+  }
+
   lines = lists.item_lines(list)
   var expansions = Map<Text, List<Word>>(), longest_bytes: Size = 0
   for line in lines {
@@ -65,8 +70,16 @@ pub fn Abbreviations.get(self, key: Str) -> List<Word>? { @expansions.get(key) }
 
 // Returns the longest abbreviation that `name` begins with.
 pub fn Abbreviations.at_start(self, name: [Word]) -> Found? {
+  claim if name.first() is some(first) and @has(words.key(first.text)) { result is not none }
+
   var key = "", found: Found? = none
   for at, word in name {
+    invariant if at == 0 {
+      key == ""
+    } else {
+      found is not none or not @has(words.key(name[0].text))
+    }
+
     if key.size >= @longest_bytes or (at > 0 and not word.gap.is_empty()) { break }
     key.add(words.key(word.text))
     if @get(key) is some(expansion) { found = Found { word_count: at + 1, expansion } }

@@ -48,6 +48,9 @@ pub fn platform(name: Str) -> Str { ending(name.cut('.').0).trim_suffix("_test")
 // Returns the part of a name that may change, and the suffix that may not. That's the extension,
 // and in a Go file's name also the ending, or all that's from its platform on.
 pub fn cut_suffix(name: Str) -> (Str, Str) {
+  claim result.0.bytes + result.1.bytes == name.bytes
+  claim name.ends_with(".go") or result.0 == words.cut_extension(name).0
+
   (stem, extension) = words.cut_extension(name)
   if not is_source(name) { return (stem, extension) }
   part = if platform(name).is_empty() { stem } else { name.cut('.').0 }

@@ -38,7 +38,9 @@ type Names {
 }
 
 spec fn is_sayable(name: Str, vocabulary: Vocabulary) -> Bool {
-  not vocabulary.is_abbreviated(name) and not vocabulary.is_heard_as_command(name)
+  not vocabulary.is_abbreviated(name)
+    and not vocabulary.has_short_word(go.cut_suffix(name).0)
+    and not vocabulary.is_heard_as_command(name)
 }
 
 fn Names.problem(self, name: Str, vocabulary: Vocabulary) -> Problem? {

@@ -29,6 +29,12 @@ pub spec fn Vocabulary.is_heard_as_command(self, name: Str) -> Bool {
   }
 }
 
+// Whether one of the text's words is in her list of abbreviations. That leaves out those that are
+// run into another word, and those that take up several.
+pub spec fn Vocabulary.has_short_word(self, text: Str) -> Bool {
+  any word in words.split(text) { @abbreviations.has(words.key(word.text)) }
+}
+
 // `commands` has a word or a phrase on each line.
 pub fn Vocabulary.new(
   take pronunciations: Pronunciations,
@@ -36,6 +42,8 @@ pub fn Vocabulary.new(
   commands: Str,
 ) -> Vocabulary {
   claim every line in lists.item_lines(commands) { result.has_command(line.text) }
+  claim identical(result.pronunciations, pronunciations)
+  claim identical(result.abbreviations, abbreviations)
 
   var index = sounds.Index.new()
   for line in lists.item_lines(commands) {
@@ -90,6 +98,10 @@ pub fn Vocabulary.command_like(self, name: Str) -> Text? {
 // Returns the abbreviation that `name` begins with. In a word that she hasn't listed, such as
 // "strutil", several may be run together, or run into listed words.
 pub fn Vocabulary.abbreviation_at_start(self, name: [Word]) -> Found? {
+  claim if name.first() is some(first) and @abbreviations.has(words.key(first.text)) {
+    result is not none
+  }
+
   if @abbreviations.at_start(name) is some(found) { return found }
   key = words.key((try name.first()).text)
   if @pronunciations.has(key) or @abbreviations.is_in_an_expansion(key) { return none }
@@ -109,10 +121,14 @@ pub fn Vocabulary.abbreviation_at_start(self, name: [Word]) -> Found? {
 
 // An extension or a Go file's ending is left alone, since it tells programs what the file is.
 pub fn Vocabulary.is_abbreviated(self, name: Str) -> Bool {
+  claim if @has_short_word(go.cut_suffix(name).0) { result }
+
   @has_abbreviation(go.cut_suffix(name).0)
 }
 
 pub fn Vocabulary.has_abbreviation(self, text: Str) -> Bool {
+  claim if @has_short_word(text) { result }
+
   stem = words.split(text)
   for at in 0..stem.size {
     if @abbreviation_at_start(stem[at..]) is not none { return true }

@@ -14,8 +14,20 @@ const max_extension_bytes = 64
 
 // Returns the stem and the extension, which has its dots, as in ("backup", ".tar.gz").
 pub fn cut_extension(name: Str) -> (Str, Str) {
+  claim result.0.bytes + result.1.bytes == name.bytes
+  claim result.1 == "" or (result.1[0] == '.' and result.0 != "")
+  claim every byte in result.1.bytes { byte == '.' or byte.is_letter() or byte.is_digit() }
+
   var stem = name, rest = name
   while rest.cut_last('.') is (before, some(part)) and not before.is_empty() {
+    invariant rest.size <= stem.size <= name.size
+    invariant rest.bytes == name.bytes[..rest.size] and stem.bytes == name.bytes[..stem.size]
+    invariant rest.size == name.size or name[rest.size] == '.'
+    invariant stem.size == name.size or (name[stem.size] == '.' and stem.size > 0)
+    invariant every at in rest.size..name.size {
+      name[at] == '.' or name[at].is_letter() or name[at].is_digit()
+    }
+
     is_plain = not part.is_empty() and part.bytes.all(byte => byte.is_letter() or byte.is_digit())
     if not is_plain or name.size - before.size > max_extension_bytes { break }
 
