@@ -43,6 +43,14 @@ spec fn is_sayable(name: Str, vocabulary: Vocabulary) -> Bool {
     and not vocabulary.is_heard_as_command(name)
 }
 
+// No link adds a file to a Go package, and no rename changes whether Go builds a file, or when.
+// Go also passes over a folder that starts with an underscore.
+spec fn leaves_go_as_it_is(entry: Entry, new_name: Str) -> Bool {
+  if entry.standing is not :free { return not go.is_in_package(new_name) }
+  go.are_built_alike(entry.name, new_name)
+    and (not entry.holds_go or new_name.starts_with("_") == entry.name.starts_with("_"))
+}
+
 fn Names.problem(self, name: Str, vocabulary: Vocabulary) -> Problem? {
   claim if result is none { is_sayable(name, vocabulary) }
 
@@ -67,8 +75,14 @@ fn Entry.expanded(self, vocabulary: Vocabulary) -> naming.Expanded {
 // Whether Go builds the same files once the entry has this name, or a link of this name. A link
 // that Go read would declare everything twice.
 fn Entry.suits_go(self, new_name: Str) -> Bool {
-  go.ends_alike(@name, new_name)
-    and go.is_read(new_name) == (@standing is :free and go.is_read(@name))
+  claim if result { leaves_go_as_it_is(self, new_name) }
+
+  is_renamed = @standing is :free
+  if is_renamed and @holds_go and new_name.starts_with("_") != @name.starts_with("_") {
+    return false
+  }
+
+  go.ends_alike(@name, new_name) and go.is_read(new_name) == (is_renamed and go.is_read(@name))
 }
 
 fn Names.is_spoken_for(self, name: Str) -> Bool { @spellings.has(name) or @reserved.has(name) }
@@ -76,7 +90,9 @@ fn Names.is_spoken_for(self, name: Str) -> Bool { @spellings.has(name) or @reser
 // Settles on `name` for the entry, unless it's spoken for or would be a problem.
 fn Names.try_new(edit self, entry: Entry, name: Str, vocabulary: Vocabulary) -> Bool {
   claim if result {
-    is_sayable(name, vocabulary) and entry.suits_go(name) and not (old @spellings).has(name)
+    is_sayable(name, vocabulary)
+      and leaves_go_as_it_is(entry, name)
+      and not (old @spellings).has(name)
   }
 
   claim every earlier in old @spellings { @spellings.has(earlier) }
@@ -91,7 +107,7 @@ fn Names.try_new(edit self, entry: Entry, name: Str, vocabulary: Vocabulary) -> 
 }
 
 fn Names.add_numbered(edit self, entry: Entry, vocabulary: Vocabulary) -> Text {
-  claim is_sayable(result, vocabulary) and entry.suits_go(result)
+  claim is_sayable(result, vocabulary) and leaves_go_as_it_is(entry, result)
   claim not (old @spellings).has(result)
   claim every earlier in old @spellings { @spellings.has(earlier) }
 
@@ -142,18 +158,7 @@ spec fn is_allowed(change: Change, entries: [Entry], vocabulary: Vocabulary) -> 
 pub fn for_folder(entries: [Entry], vocabulary: Vocabulary, reserved: Set<Text>) -> List<Change> {
   claim every change in result { is_allowed(change, entries, vocabulary) }
 
-  // No link adds a file to a Go package, where it would declare everything twice.
-  claim every change in result {
-    if change.entry.standing is :needed(_) { not go.is_read(change.new_name) }
-  }
-
-  // No rename changes whether Go builds a file, or when.
-  claim every change in result {
-    go.ends_alike(change.entry.name, change.new_name)
-      and if change.entry.standing is :free {
-        go.is_read(change.new_name) == go.is_read(change.entry.name)
-      }
-  }
+  claim every change in result { leaves_go_as_it_is(change.entry, change.new_name) }
 
   var names = Names {
     reserved,

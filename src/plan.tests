@@ -311,6 +311,10 @@ test "an ending isn't lost, gained or lengthened" {
   expect check_go_folder([needed("win.go")]) == ["_windows.go"]
 }
 
+test "a name's first word isn't an ending, even after an underscore" {
+  expect check_go_folder([named("_test.go"), named("test.go", uses: 1)]) == ["_test_2.go"]
+}
+
 test "an ending is said" {
   expect check_go_folder([named("a_js.go"), named("a.go"), named("a-j-s.go", uses: 1)])
     == ["a_2_js.go"]
