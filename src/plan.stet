@@ -5,6 +5,8 @@ import ./naming
 import ./sounds
 import ./vocabulary { Vocabulary }
 
+part proofs/plan
+
 pub type Standing =
   | free               // It may be renamed.
   | needed(why: Text)  // It has to keep its name, but may get a link.
@@ -28,6 +30,7 @@ pub data Change { entry: Entry, new_name: Text, problem: Problem }
 const first_number = 2
 
 type Names {
+  vocabulary: read Vocabulary,
   reserved: read Set<Text>,
   // Every name that the folder has had or will have. An old name is never given to another entry,
   // since she would then open the wrong file out of habit.
@@ -36,8 +39,11 @@ type Names {
   // Names that sound the same carry on from each other's numbers, and don't try them all again.
   next_numbers: Map<sounds.Sound, Int> = Map(),
 }
+  claim every item in @settled.added { item.sound == @vocabulary.sound(item.name) }
 
 spec fn is_sayable(name: Str, vocabulary: Vocabulary) -> Bool {
+  opaque
+
   not vocabulary.is_abbreviated(name)
     and not vocabulary.has_short_word(go.cut_suffix(name).0)
     and not vocabulary.is_heard_as_command(name)
@@ -46,23 +52,51 @@ spec fn is_sayable(name: Str, vocabulary: Vocabulary) -> Bool {
 // No link adds a file to a Go package, and no rename changes whether Go builds a file, or when.
 // Go also passes over a folder that starts with an underscore.
 spec fn leaves_go_as_it_is(entry: Entry, new_name: Str) -> Bool {
+  opaque
+
   if entry.standing is not :free { return not go.is_in_package(new_name) }
   go.are_built_alike(entry.name, new_name)
     and (not entry.holds_go or new_name.starts_with("_") == entry.name.starts_with("_"))
 }
 
-fn Names.problem(self, name: Str, vocabulary: Vocabulary) -> Problem? {
-  claim if result is none { is_sayable(name, vocabulary) }
+fn Names.new(entries: [Entry], vocabulary: Vocabulary, reserved: Set<Text>) -> Names {
+  claim identical(result.vocabulary, vocabulary) and identical(result.reserved, reserved)
+  claim every entry in entries {
+    result.spellings.has(entry.name) and (entry.standing is :free or result.has(entry.name))
+  }
 
-  if vocabulary.is_abbreviated(name) { return :abbreviated }
-  if vocabulary.command_like(name) is some(command) { return :command(command) }
-  @settled.find(vocabulary.sound(name), except: name).map(other => Problem.sounds_like(other))
+  var settled = sounds.Index.new()
+  for entry in entries {
+    if entry.standing is not :free { settled.add(entry.name, vocabulary.sound(entry.name)) }
+  }
+
+  Names { vocabulary, reserved, spellings: Set.of(entries.map(entry => entry.name)), settled }
+}
+
+fn Names.problem(self, name: Str) -> Problem? {
+  claim (result is none) == (is_sayable(name, @vocabulary) and @is_apart(name))
+
+  if @vocabulary.is_abbreviated(name) { return :abbreviated }
+  if @vocabulary.command_like(name) is some(command) { return :command(command) }
+  @settled.find(@vocabulary.sound(name), except: name).map(other => Problem.sounds_like(other))
+}
+
+fn Names.settle(edit self, name: Str) {
+  proved require is_sayable(name, @vocabulary) and @is_apart(name)
+  claim @follows(old self) and @is_clear(name) and @spellings.has(name)
+
+  @spellings.add(name)
+  @settled.add(name, @vocabulary.sound(name))
 }
 
 // Settles on the name that the entry has, or returns why that won't do.
-fn Names.try_own(edit self, entry: Entry, vocabulary: Vocabulary) -> Problem? {
-  if @problem(entry.name, vocabulary) is some(problem) { return problem }
-  if entry.standing is :free { @settled.add(entry.name, vocabulary.sound(entry.name)) }
+fn Names.try_own(edit self, entry: Entry) -> Problem? {
+  proved require entry.standing is :free or @has(entry.name)
+  claim @follows(old self)
+  claim if result is none { @is_clear(entry.name) }
+
+  if @problem(entry.name) is some(problem) { return problem }
+  if entry.standing is :free { @settle(entry.name) }
   none
 }
 
@@ -88,48 +122,47 @@ fn Entry.suits_go(self, new_name: Str) -> Bool {
 fn Names.is_spoken_for(self, name: Str) -> Bool { @spellings.has(name) or @reserved.has(name) }
 
 // Settles on `name` for the entry, unless it's spoken for or would be a problem.
-fn Names.try_new(edit self, entry: Entry, name: Str, vocabulary: Vocabulary) -> Bool {
-  claim if result {
-    is_sayable(name, vocabulary)
-      and leaves_go_as_it_is(entry, name)
-      and not (old @spellings).has(name)
-  }
-
-  claim every earlier in old @spellings { @spellings.has(earlier) }
+fn Names.try_new(edit self, entry: Entry, name: Str) -> Bool {
+  claim @follows(old self)
+  claim if result { @gave(entry, name) and not (old @spellings).has(name) }
 
   // She doesn't say an underscore that was added for Go, so it can't make a name available.
   bare = if entry.name.starts_with("_") { name } else { name.trim_prefix("_") }
   if @is_spoken_for(name) or @is_spoken_for(bare) or not entry.suits_go(name) { return false }
-  if @problem(name, vocabulary) is not none { return false }
-  @spellings.add(name)
-  @settled.add(name, vocabulary.sound(name))
+  if @problem(name) is not none { return false }
+  @settle(name)
   true
 }
 
-fn Names.add_numbered(edit self, entry: Entry, vocabulary: Vocabulary) -> Text {
-  claim is_sayable(result, vocabulary) and leaves_go_as_it_is(entry, result)
-  claim not (old @spellings).has(result)
-  claim every earlier in old @spellings { @spellings.has(earlier) }
+fn Names.add_numbered(edit self, entry: Entry) -> Text {
+  claim @follows(old self) and @gave(entry, result) and not (old @spellings).has(result)
 
-  expanded = entry.expanded(vocabulary)
-  family = vocabulary.sound(expanded.numbered(first_number))
+  expanded = entry.expanded(@vocabulary)
+  family = @vocabulary.sound(expanded.numbered(first_number))
   var number = @next_numbers.get(family) else first_number
-  while not @try_new(entry, expanded.numbered(number), vocabulary) { number += 1 }
-  @next_numbers[family] = number + 1
-  expanded.numbered(number)
+  loop {
+    invariant @follows(old self)
+
+    name = expanded.numbered(number)
+    number += 1
+    if @try_new(entry, name) {
+      @next_numbers[family] = number
+      return name
+    }
+  }
 }
 
 // Whether this is a link that she can say, or that will be given a name that she can. What it leads
 // to then needs no other.
-fn Names.is_useful_link(self, entry: Entry, vocabulary: Vocabulary) -> Bool {
+fn Names.is_useful_link(self, entry: Entry) -> Bool {
   if entry.alias_of is none or entry.name.starts_with(".") { return false }
-  entry.standing is not :off_limits or @problem(entry.name, vocabulary) is none
+  entry.standing is not :off_limits or @problem(entry.name) is none
 }
 
 // The most used go first. Among equals, a name that needs no expanding goes first, and then the
 // file that was changed last.
 fn by_priority(entries: [Entry], vocabulary: Vocabulary) -> List<Entry> {
-  claim every entry in result { entries.has(entry) }
+  claim is_permutation(result, entries)
 
   entries.sorted_by(
     entry => (
@@ -142,59 +175,102 @@ fn by_priority(entries: [Entry], vocabulary: Vocabulary) -> List<Entry> {
   )
 }
 
-spec fn may_change(entry: Entry, entries: [Entry]) -> Bool {
-  entries.has(entry) and entry.standing is not :off_limits
-}
+type Loser = (Entry, Problem)
 
-spec fn is_allowed(change: Change, entries: [Entry], vocabulary: Vocabulary) -> Bool {
-  may_change(change.entry, entries)
-    and is_sayable(change.new_name, vocabulary)
-    and every entry in entries { change.new_name != entry.name }
-}
+// Returns the changes to a name with no number, and the entries that need a number.
+fn Names.try_plain(edit self, entries: [Entry]) -> (List<Change>, List<Loser>) {
+  proved require every entry in entries { entry.standing is :free or @has(entry.name) }
+  claim @follows(old self) and @gave_all(result.0, old self)
+  claim every change in result.0 { entries.has(change.entry) }
+  claim every loser in result.1 { entries.has(loser.0) }
+  claim every entry in entries { @has_dealt_with(entry, result.0, result.1) }
 
-// Returns the changes in the order to make them. The entries that lost a clash go first, so that a
-// run that's cut short has no winner sounding like a loser, and the next run chooses the same
-// names. No new name is one of the `reserved`.
-pub fn for_folder(entries: [Entry], vocabulary: Vocabulary, reserved: Set<Text>) -> List<Change> {
-  claim every change in result { is_allowed(change, entries, vocabulary) }
+  var winners = List<Change>(), losers = List<Loser>()
+  for at, entry in entries {
+    invariant @follows(old self) and @gave_all(winners, old self)
+    invariant every change in winners { entries.has(change.entry) }
+    invariant every loser in losers { entries.has(loser.0) }
+    invariant every done in entries[..at] { @has_dealt_with(done, winners, losers) }
 
-  claim every change in result { leaves_go_as_it_is(change.entry, change.new_name) }
-
-  var names = Names {
-    reserved,
-    spellings: Set.of(entries.map(entry => entry.name)),
-    settled: sounds.Index.new(),
-  }
-
-  for entry in entries {
-    if entry.standing is not :free { names.settled.add(entry.name, vocabulary.sound(entry.name)) }
-  }
-
-  links = entries.filter(entry => names.is_useful_link(entry, vocabulary))
-  linked = Set.of(links.filter_map(link => link.alias_of))
-
-  // Every entry tries for its plain name before any gets a number.
-  var winners = List<Change>(), losers = List<(Entry, Problem)>()
-  for entry in by_priority(entries, vocabulary) {
-    invariant every loser in losers { may_change(loser.0, entries) }
-
-    if entry.standing is :off_limits { continue }
-    if entry.standing is :needed(_) and linked.has(entry.name) { continue }
-    problem = names.try_own(entry, vocabulary) else continue
-    plain = entry.expanded(vocabulary).plain()
-    if plain is some(new_name) and names.try_new(entry, new_name, vocabulary) {
+    problem = @try_own(entry) else continue
+    if entry.expanded(@vocabulary).plain() is some(new_name) and @try_new(entry, new_name) {
       winners.push(Change { entry, new_name, problem })
     } else {
       losers.push((entry, problem))
     }
   }
 
-  var changes = List<Change>()
-  for (entry, problem) in losers {
-    invariant every other in entries { names.spellings.has(other.name) }
+  (winners, losers)
+}
 
-    changes.push(Change { entry, new_name: names.add_numbered(entry, vocabulary), problem })
+fn Names.give_numbers(edit self, losers: [Loser]) -> List<Change> {
+  claim @follows(old self) and @gave_all(result, old self)
+  claim result.size == losers.size and every at, loser in losers { result[at].entry == loser.0 }
+
+  var changes = List<Change>()
+  for at, (entry, problem) in losers {
+    invariant @follows(old self) and @gave_all(changes, old self)
+    invariant changes.size == at and every i in 0..at { changes[i].entry == losers[i].0 }
+
+    changes.push(Change { entry, new_name: @add_numbered(entry), problem })
   }
 
-  changes + winners
+  changes
+}
+
+spec fn is_changed(entry: Entry, changes: [Change]) -> Bool {
+  any change in changes { change.entry == entry }
+}
+
+// Whether the folder has this name once the changes are made.
+spec fn is_there_after(name: Str, entries: [Entry], changes: [Change]) -> Bool {
+  (any change in changes { change.new_name == name }) or any entry in entries {
+    entry.name == name and (entry.standing is not :free or not is_changed(entry, changes))
+  }
+}
+
+// Returns the changes in the order to make them. The entries that lost a clash go first, so that a
+// run that's cut short has no winner sounding like a loser, and the next run chooses the same
+// names.
+pub fn for_folder(entries: [Entry], vocabulary: Vocabulary, reserved: Set<Text>) -> List<Change> {
+  claim every change in result {
+    entries.has(change.entry) and change.entry.standing is not :off_limits
+  }
+
+  // No name is given twice, or is one that's taken or reserved.
+  claim result.all_distinct(change => change.new_name)
+  claim every change in result {
+    not reserved.has(change.new_name) and every entry in entries { change.new_name != entry.name }
+  }
+
+  // No new name sounds like another name of the finished folder.
+  claim every change in result {
+    every other: Text {
+      if other != change.new_name and is_there_after(other, entries, result) {
+        not vocabulary.sounds_alike(change.new_name, other)
+      }
+    }
+  }
+
+  claim every change in result { is_sayable(change.new_name, vocabulary) }
+  claim every change in result { leaves_go_as_it_is(change.entry, change.new_name) }
+
+  var names = Names.new(entries, vocabulary, reserved)
+  links = entries.filter(entry => names.is_useful_link(entry))
+  linked = Set.of(links.filter_map(link => link.alias_of))
+  candidates = entries.filter(
+    entry => entry.standing is :free
+      or (entry.standing is :needed(_) and not linked.has(entry.name))
+  )
+
+  // Every entry tries for its plain name before any gets a number.
+  (winners, losers) = names.try_plain(by_priority(candidates, vocabulary))
+  changes = names.give_numbers(losers) + winners
+  prove every change in changes { names.gave(change.entry, change.new_name) }
+  prove every entry in candidates { names.is_clear(entry.name) or is_changed(entry, changes) }
+  prove every other: Text {
+    if is_there_after(other, entries, changes) { names.has(other) }
+  }
+
+  changes
 }

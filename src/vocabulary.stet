@@ -15,6 +15,8 @@ pub type Vocabulary {
   claim every item in @commands.added { item.sound == sound_by(@pronunciations, item.name) }
 
 pub spec fn Vocabulary.sounds_alike(self, first: Str, second: Str) -> Bool {
+  opaque
+
   sounds.are_alike(@sound(first), @sound(second))
 }
 
