@@ -5,7 +5,7 @@ import ./naming
 import ./sounds
 import ./vocabulary { Vocabulary }
 
-part proofs/plan
+part plan_terms, proofs/plan
 
 pub type Standing =
   | free               // It may be renamed.
@@ -24,8 +24,11 @@ pub data Entry {
 // What's wrong with a name.
 pub type Problem = abbreviated | command(Text) | sounds_like(Text)
 
+// A new name is visible, and leaves its entry in the same folder.
+type NewName = Text where not it.starts_with(".") and not it.has('/')
+
 // A free entry is renamed to `new_name`, and one that's needed gets a link of that name.
-pub data Change { entry: Entry, new_name: Text, problem: Problem }
+pub data Change { entry: Entry, new_name: NewName, problem: Problem }
 
 const first_number = 2
 
@@ -41,28 +44,16 @@ type Names {
 }
   claim every item in @settled.added { item.sound == @vocabulary.sound(item.name) }
 
-spec fn is_sayable(name: Str, vocabulary: Vocabulary) -> Bool {
-  opaque
-
-  not vocabulary.is_abbreviated(name)
-    and not vocabulary.has_short_word(go.cut_suffix(name).0)
-    and not vocabulary.is_heard_as_command(name)
-}
-
-// No link adds a file to a Go package, and no rename changes whether Go builds a file, or when.
-// Go also passes over a folder that starts with an underscore.
-spec fn leaves_go_as_it_is(entry: Entry, new_name: Str) -> Bool {
-  opaque
-
-  if entry.standing is not :free { return not go.is_in_package(new_name) }
-  go.are_built_alike(entry.name, new_name)
-    and (not entry.holds_go or new_name.starts_with("_") == entry.name.starts_with("_"))
-}
-
 fn Names.new(entries: [Entry], vocabulary: Vocabulary, reserved: Set<Text>) -> Names {
   claim identical(result.vocabulary, vocabulary) and identical(result.reserved, reserved)
   claim every entry in entries {
     result.spellings.has(entry.name) and (entry.standing is :free or result.has(entry.name))
+  }
+
+  claim every name: Text {
+    if result.has(name) {
+      any entry in entries { entry.name == name }
+    }
   }
 
   var settled = sounds.Index.new()
@@ -84,6 +75,7 @@ fn Names.problem(self, name: Str) -> Problem? {
 fn Names.settle(edit self, name: Str) {
   proved require is_sayable(name, @vocabulary) and @is_apart(name)
   claim @follows(old self) and @is_clear(name) and @spellings.has(name)
+  claim @adds_only(name, old self)
 
   @spellings.add(name)
   @settled.add(name, @vocabulary.sound(name))
@@ -92,7 +84,9 @@ fn Names.settle(edit self, name: Str) {
 // Settles on the name that the entry has, or returns why that won't do.
 fn Names.try_own(edit self, entry: Entry) -> Problem? {
   proved require entry.standing is :free or @has(entry.name)
-  claim @follows(old self)
+  claim @follows(old self) and @adds_only(entry.name, old self)
+  claim (result is none)
+    == (is_sayable(entry.name, @vocabulary) and (old self).is_apart(entry.name))
   claim if result is none { @is_clear(entry.name) }
 
   if @problem(entry.name) is some(problem) { return problem }
@@ -159,6 +153,18 @@ fn Names.is_useful_link(self, entry: Entry) -> Bool {
   entry.standing is not :off_limits or @problem(entry.name) is none
 }
 
+// Returns the entries that get a new name or a link, if there's a problem with their names.
+fn Names.candidates(self, entries: [Entry]) -> List<Entry> {
+  claim @has_candidates(entries, result)
+
+  links = entries.filter(entry => @is_useful_link(entry))
+  linked = Set.of(links.filter_map(link => link.alias_of))
+  entries.filter(
+    entry => entry.standing is :free
+      or (entry.standing is :needed(_) and not linked.has(entry.name))
+  )
+}
+
 // The most used go first. Among equals, a name that needs no expanding goes first, and then the
 // file that was changed last.
 fn by_priority(entries: [Entry], vocabulary: Vocabulary) -> List<Entry> {
@@ -184,6 +190,7 @@ fn Names.try_plain(edit self, entries: [Entry]) -> (List<Change>, List<Loser>) {
   claim every change in result.0 { entries.has(change.entry) }
   claim every loser in result.1 { entries.has(loser.0) }
   claim every entry in entries { @has_dealt_with(entry, result.0, result.1) }
+  claim if (old self).can_keep(entries) { result.0.is_empty() and result.1.is_empty() }
 
   var winners = List<Change>(), losers = List<Loser>()
   for at, entry in entries {
@@ -191,6 +198,9 @@ fn Names.try_plain(edit self, entries: [Entry]) -> (List<Change>, List<Loser>) {
     invariant every change in winners { entries.has(change.entry) }
     invariant every loser in losers { entries.has(loser.0) }
     invariant every done in entries[..at] { @has_dealt_with(done, winners, losers) }
+    invariant if (old self).can_keep(entries) {
+      winners.is_empty() and losers.is_empty() and @can_keep(entries)
+    }
 
     problem = @try_own(entry) else continue
     if entry.expanded(@vocabulary).plain() is some(new_name) and @try_new(entry, new_name) {
@@ -216,17 +226,6 @@ fn Names.give_numbers(edit self, losers: [Loser]) -> List<Change> {
   }
 
   changes
-}
-
-spec fn is_changed(entry: Entry, changes: [Change]) -> Bool {
-  any change in changes { change.entry == entry }
-}
-
-// Whether the folder has this name once the changes are made.
-spec fn is_there_after(name: Str, entries: [Entry], changes: [Change]) -> Bool {
-  (any change in changes { change.new_name == name }) or any entry in entries {
-    entry.name == name and (entry.standing is not :free or not is_changed(entry, changes))
-  }
 }
 
 // Returns the changes in the order to make them. The entries that lost a clash go first, so that a
@@ -255,22 +254,37 @@ pub fn for_folder(entries: [Entry], vocabulary: Vocabulary, reserved: Set<Text>)
   claim every change in result { is_sayable(change.new_name, vocabulary) }
   claim every change in result { leaves_go_as_it_is(change.entry, change.new_name) }
 
-  var names = Names.new(entries, vocabulary, reserved)
-  links = entries.filter(entry => names.is_useful_link(entry))
-  linked = Set.of(links.filter_map(link => link.alias_of))
-  candidates = entries.filter(
-    entry => entry.standing is :free
-      or (entry.standing is :needed(_) and not linked.has(entry.name))
-  )
-
-  // Every entry tries for its plain name before any gets a number.
-  (winners, losers) = names.try_plain(by_priority(candidates, vocabulary))
-  changes = names.give_numbers(losers) + winners
-  prove every change in changes { names.gave(change.entry, change.new_name) }
-  prove every entry in candidates { names.is_clear(entry.name) or is_changed(entry, changes) }
-  prove every other: Text {
-    if is_there_after(other, entries, changes) { names.has(other) }
+  // The changes finish the folder, and a finished folder gets none. So a second run does nothing.
+  claim every later: List<Entry> {
+    if is_outcome(later, entries, result) { is_finished(later, vocabulary) }
   }
 
+  claim if is_finished(entries, vocabulary) { result.is_empty() }
+
+  var names = Names.new(entries, vocabulary, reserved)
+  candidates = by_priority(names.candidates(entries), vocabulary)
+  proof if is_finished(entries, vocabulary) { keeps_a_finished_folder(names, entries, candidates) }
+  spec at_first = names
+
+  // Every entry tries for its plain name before any gets a number.
+  (winners, losers) = names.try_plain(candidates)
+  changes = names.give_numbers(losers) + winners
+  prove every change in changes { candidates.has(change.entry) }
+  prove every change in changes { names.gave(change.entry, change.new_name) }
+  prove every entry in candidates { names.is_clear(entry.name) or is_changed(entry, changes) }
+  proof settles_the_folder(at_first, names, entries, candidates, changes)
   changes
+}
+
+pub proof fn second_run_does_nothing(
+  entries: [Entry],
+  later: List<Entry>,
+  vocabulary: Vocabulary,
+  reserved: Set<Text>,
+  reserved_later: Set<Text>,
+) {
+  claim if for_folder(entries, vocabulary, reserved) returns changes
+      and is_outcome(later, entries, changes) {
+    if for_folder(later, vocabulary, reserved_later) returns more { more.is_empty() }
+  }
 }

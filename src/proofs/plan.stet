@@ -44,3 +44,149 @@ spec fn Names.gave_all(self, changes: [Change], earlier: Names) -> Bool {
 spec fn Names.has_dealt_with(self, entry: Entry, winners: [Change], losers: [Loser]) -> Bool {
   @is_clear(entry.name) or is_changed(entry, winners) or any loser in losers { loser.0 == entry }
 }
+
+spec fn Names.adds_only(self, name: Str, earlier: Names) -> Bool {
+  every other: Text {
+    if @has(other) { other == name or earlier.has(other) }
+  }
+}
+
+spec fn Names.can_keep(self, entries: [Entry]) -> Bool {
+  every entry in entries {
+    @is_apart(entry.name) and is_good(entry.name, entries, @vocabulary)
+  }
+}
+
+spec fn Names.has_useful_link(self, entry: Entry, entries: [Entry]) -> Bool {
+  any link in entries {
+    is_visible_link(link, entry)
+      and (link.standing is not :off_limits
+        or (is_sayable(link.name, @vocabulary) and @is_apart(link.name)))
+  }
+}
+
+spec fn Names.has_candidates(self, entries: [Entry], candidates: [Entry]) -> Bool {
+  (every entry in candidates { entries.has(entry) }) and every entry in entries {
+    candidates.has(entry)
+      == (entry.standing is :free
+        or (entry.standing is :needed(_) and not @has_useful_link(entry, entries)))
+  }
+}
+
+proof fn keeps_a_finished_folder(names: Names, entries: [Entry], candidates: [Entry]) {
+  require is_finished(entries, names.vocabulary), names.has_candidates(entries, candidates)
+  require every name: Text {
+    if names.has(name) {
+      any entry in entries { entry.name == name }
+    }
+  }
+
+  claim names.can_keep(candidates)
+
+  prove every item in names.settled.added { names.has(item.name) }
+  prove every entry in entries {
+    if is_good(entry.name, entries, names.vocabulary) { names.is_apart(entry.name) }
+  }
+
+  prove every entry in candidates { is_good(entry.name, entries, names.vocabulary) } by {
+    prove is_done(entry, entries, names.vocabulary)
+  }
+}
+
+spec fn Names.leaves_done(self, entry: Entry, entries: [Entry], changes: [Change]) -> Bool {
+  entry.standing is :off_limits
+    or @is_clear(entry.name)
+    or is_changed(entry, changes)
+    or (entry.standing is :needed(_) and any link in entries {
+      is_visible_link(link, entry) and (link.standing is not :off_limits or @is_clear(link.name))
+    })
+}
+
+proof fn settles_the_folder(
+  at_first: Names,
+  names: Names,
+  entries: [Entry],
+  candidates: [Entry],
+  changes: [Change],
+) {
+  require names.follows(at_first), at_first.has_candidates(entries, candidates)
+  require every entry in entries { entry.standing is :free or at_first.has(entry.name) }
+  require every change in changes { names.is_clear(change.new_name) }
+  require every entry in candidates { names.is_clear(entry.name) or is_changed(entry, changes) }
+  claim every other: Text {
+    if is_there_after(other, entries, changes) { names.has(other) }
+  }
+
+  claim every later: List<Entry> {
+    if is_outcome(later, entries, changes) { is_finished(later, names.vocabulary) }
+  }
+
+  prove every other: Text {
+    if is_there_after(other, entries, changes) { names.has(other) }
+  }
+
+  prove every link in entries {
+    if link.standing is :off_limits
+        and is_sayable(link.name, at_first.vocabulary)
+        and at_first.is_apart(link.name) {
+      names.is_clear(link.name)
+    }
+  } by {
+    prove at_first.is_clear(link.name)
+  }
+
+  prove every entry in entries { names.leaves_done(entry, entries, changes) }
+  prove every later: List<Entry> {
+    if is_outcome(later, entries, changes) { is_finished(later, names.vocabulary) }
+  } by {
+    finishes_the_folder(names, entries, changes, later)
+  }
+}
+
+proof fn finishes_the_folder(names: Names, entries: [Entry], changes: [Change], later: [Entry]) {
+  require is_outcome(later, entries, changes)
+  require every change in changes { names.is_clear(change.new_name) }
+  require every entry in entries { names.leaves_done(entry, entries, changes) }
+  require every other: Text {
+    if is_there_after(other, entries, changes) { names.has(other) }
+  }
+
+  claim is_finished(later, names.vocabulary)
+
+  spec vocabulary = names.vocabulary
+  prove every now in later { is_there_after(now.name, entries, changes) }
+  prove every now in later { names.has(now.name) }
+  prove every now in later {
+    if names.is_clear(now.name) { is_good(now.name, later, vocabulary) }
+  }
+
+  prove every change in changes { not change.new_name.starts_with(".") }
+  prove every now in later { is_done(now, later, vocabulary) } by {
+    if entries.first_where(was => stays(was, changes) and is_still(now, was)) is some(was) {
+      prove names.leaves_done(was, entries, changes)
+      prove every change in changes {
+        if change.entry == was { is_done(now, later, vocabulary) }
+      } by {
+        prove any made in later { is_made_by(made, change) }
+      }
+
+      prove every link in entries {
+        if was.standing is :needed(_)
+            and is_visible_link(link, was)
+            and (link.standing is not :off_limits or names.is_clear(link.name)) {
+          is_done(now, later, vocabulary)
+        }
+      } by {
+        if stays(link, changes) {
+          prove any kept in later { is_still(kept, link) }
+        } else {
+          prove every change in changes {
+            if change.entry == link { is_done(now, later, vocabulary) }
+          } by {
+            prove any made in later { is_made_by(made, change) }
+          }
+        }
+      }
+    }
+  }
+}

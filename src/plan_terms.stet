@@ -1,0 +1,92 @@
+// The terms that the claims on `for_folder` are written in.
+part of plan
+
+spec fn is_sayable(name: Str, vocabulary: Vocabulary) -> Bool {
+  opaque
+
+  not vocabulary.is_abbreviated(name)
+    and not vocabulary.has_short_word(go.cut_suffix(name).0)
+    and not vocabulary.is_heard_as_command(name)
+}
+
+// No link adds a file to a Go package, and no rename changes whether Go builds a file, or when.
+// Go also passes over a folder that starts with an underscore.
+spec fn leaves_go_as_it_is(entry: Entry, new_name: Str) -> Bool {
+  opaque
+
+  if entry.standing is not :free { return not go.is_in_package(new_name) }
+  go.are_built_alike(entry.name, new_name)
+    and (not entry.holds_go or new_name.starts_with("_") == entry.name.starts_with("_"))
+}
+
+spec fn is_changed(entry: Entry, changes: [Change]) -> Bool {
+  any change in changes { change.entry == entry }
+}
+
+spec fn stays(entry: Entry, changes: [Change]) -> Bool {
+  entry.standing is not :free or not is_changed(entry, changes)
+}
+
+// Whether the folder has this name once the changes are made.
+spec fn is_there_after(name: Str, entries: [Entry], changes: [Change]) -> Bool {
+  (any change in changes { change.new_name == name })
+    or any entry in entries { entry.name == name and stays(entry, changes) }
+}
+
+// Whether `later` is the folder once the changes are made. An entry may have become needed.
+spec fn is_outcome(later: [Entry], entries: [Entry], changes: [Change]) -> Bool {
+  opaque
+
+  (every change in changes {
+    any now in later { is_made_by(now, change) }
+  })
+    and (every was in entries {
+      not stays(was, changes) or any now in later { is_still(now, was) }
+    })
+    and every now in later {
+      (any change in changes { is_made_by(now, change) })
+        or any was in entries { stays(was, changes) and is_still(now, was) }
+    }
+}
+
+spec fn is_made_by(now: Entry, change: Change) -> Bool {
+  now.name == change.new_name
+    and if change.entry.standing is :free {
+      now.alias_of == change.entry.alias_of
+    } else {
+      now.alias_of == change.entry.name
+    }
+}
+
+spec fn is_still(now: Entry, was: Entry) -> Bool {
+  now.name == was.name
+    and now.alias_of == was.alias_of
+    and (now.standing is :off_limits) == (was.standing is :off_limits)
+    and (now.standing is not :free or was.standing is :free)
+}
+
+// Whether she can say each entry's name, or it has to stay and has a link, or it's off limits.
+spec fn is_finished(entries: [Entry], vocabulary: Vocabulary) -> Bool {
+  opaque
+
+  every entry in entries { is_done(entry, entries, vocabulary) }
+}
+
+spec fn is_done(entry: Entry, entries: [Entry], vocabulary: Vocabulary) -> Bool {
+  entry.standing is :off_limits
+    or is_good(entry.name, entries, vocabulary)
+    or (entry.standing is :needed(_) and any link in entries {
+      is_visible_link(link, entry)
+        and (link.standing is not :off_limits or is_good(link.name, entries, vocabulary))
+    })
+}
+
+spec fn is_visible_link(link: Entry, target: Entry) -> Bool {
+  link.alias_of == target.name and not link.name.starts_with(".")
+}
+
+spec fn is_good(name: Str, entries: [Entry], vocabulary: Vocabulary) -> Bool {
+  is_sayable(name, vocabulary) and every other in entries {
+    other.name == name or not vocabulary.sounds_alike(name, other.name)
+  }
+}
