@@ -122,9 +122,9 @@ fn Mentions.add(edit self, top: io.Folder, node: Node, search: Search) {
   }
 
   if node.stat.kind is not :file { return }
-  var scan = Scan.new()
-  top.open(node.path).read_with(piece => scan.add(search, piece))
-  for phrase in scan.finish(search) {
+  var scan = Scan.new(search)
+  top.open(node.path).read_with(piece => scan.add(piece))
+  for phrase in scan.finish() {
     note(edit @files_by_phrase.get_or_insert(phrase, []), node.path)
   }
 }

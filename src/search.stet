@@ -1,9 +1,27 @@
 // Finds which of many phrases a file has, where they aren't just part of a longer word.
 
+part proofs/search
+
 pub type Phrase = List<u8>
 
+spec fn is_apart(text: [u8], at: Int) -> Bool {
+  not (text.get(at) is some('a'..='z' | 'A'..='Z' | '0'..='9' | '_'))
+}
+
+spec fn stands_at(text: [u8], phrase: [u8], start: Int) -> Bool {
+  0 <= start < start + phrase.size <= text.size
+    and text[start..start + phrase.size] == phrase
+    and is_apart(text, start - 1)
+    and is_apart(text, start + phrase.size)
+}
+
+// Whether the text has the phrase, with no letter, digit or underscore on either side.
+pub spec fn stands_in(text: [u8], phrase: [u8]) -> Bool {
+  any start in 0..text.size { stands_at(text, phrase, start) }
+}
+
 pub type Search {
-  phrases: Set<Phrase>,
+  pub readonly phrases: Set<Phrase>,
   // Each phrase, cut at every place where a match could end. So one lookup rules out most words.
   beginnings: Set<Phrase>,
   longest: Size,
@@ -54,6 +72,8 @@ pub fn Search.add(edit self, phrase: [u8]) {
 }
 
 fn Search.find_at(self, text: [u8], start: Size, edit found: Set<Phrase>) {
+  claim every earlier in old found { found.has(earlier) }
+
   // The shortcuts miss no phrase.
   claim every end in start + 1..text.size + 1 {
     if can_end(text, end) and @phrases.has(text[start..end]) { found.has(text[start..end]) }
@@ -68,28 +88,59 @@ fn Search.find_at(self, text: [u8], start: Size, edit found: Set<Phrase>) {
 
 // Finds the phrases that start between `from` and `to`.
 fn Search.find_between(self, text: [u8], from: Size, to: Size, edit found: Set<Phrase>) {
+  claim every earlier in old found { found.has(earlier) }
+  claim @has_found(text, from, to, found)
+
   for start in from..to {
+    invariant @has_found(text, from, start, found)
+
     if can_start(text, start) { @find_at(text, start, edit found) }
   }
 }
 
 // A search of one file, which comes in pieces, so that a large one needn't fit in memory.
-pub type Scan { held: List<u8>, next_start: Size, found: Set<Phrase> }
+pub type Scan {
+  pub readonly search: read Search,
+  held: List<u8> = [],
+  next_start: Size = 0,
+  found: Set<Phrase> = Set(),
+  pub readonly text: ProofOnly<List<u8>> = proof_only([]),  // all of the pieces so far
+}
+  claim @next_start <= @held.size <= @text.size and @held == @text[@text.size - @held.size..]
+  claim @next_start > 0 or @held.size == @text.size
+  claim @next_start == 0 or @next_start + @search.longest <= @held.size
+  claim @search.has_found(@text, 0, @text.size - @held.size + @next_start, @found)
 
-pub fn Scan.new() -> Scan { Scan { held: [], next_start: 0, found: Set() } }
+pub fn Scan.new(search: Search) -> Scan {
+  claim identical(result.search, search) and result.text.is_empty()
 
-pub fn Scan.add(edit self, search: Search, piece: [u8]) {
+  Scan { search }
+}
+
+pub fn Scan.add(edit self, piece: [u8]) {
+  claim identical(@search, old @search) and @text == old @text + piece
+
+  spec dropped = @text.size - @held.size
+  proof finds_no_more(@search, @text, piece, dropped + @next_start, @found)
   @held.extend(piece)
+  @text = proof_only(@text + piece)
 
   // A match that starts any later may depend on what hasn't arrived.
-  ready = @held.size - search.longest
+  ready = @held.size - @search.longest
   if ready <= @next_start { return }
-  search.find_between(@held, @next_start, ready, edit @found)
+  @search.find_between(@held, @next_start, ready, edit @found)
+  proof finds_the_same(@search, @text, dropped, @next_start, ready, @found)
   @next_start = min(ready, context_bytes)
   @held.remove_range(0, ready - @next_start)
 }
 
-pub fn Scan.finish(take self, search: Search) -> Set<Phrase> {
-  search.find_between(@held, @next_start, @held.size, edit @found)
+pub fn Scan.finish(take self) -> Set<Phrase> {
+  // However the text was cut, no phrase is missed.
+  claim every phrase in old @search.phrases {
+    if stands_in(old @text, phrase) { result.has(phrase) }
+  }
+
+  @search.find_between(@held, @next_start, @held.size, edit @found)
+  proof finds_the_same(@search, @text, @text.size - @held.size, @next_start, @held.size, @found)
   @found
 }

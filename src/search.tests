@@ -1,8 +1,9 @@
 fn found_in(pieces: [Text], phrases: [Text]) -> List<Text> {
-  var search = Search.new(), scan = Scan.new()
+  var search = Search.new()
   for phrase in phrases { search.add(phrase) }
-  for piece in pieces { scan.add(search, piece) }
-  scan.finish(search).map(phrase => phrase.utf8_lossy()).sorted()
+  var scan = Scan.new(search)
+  for piece in pieces { scan.add(piece) }
+  scan.finish().map(phrase => phrase.utf8_lossy()).sorted()
 }
 
 test "a phrase is found between punctuation, and after an escape or an option" {
