@@ -3,15 +3,63 @@
 import io
 import system
 import ./conventions
-import ./search { Phrase, Scan, Search }
+import ./search { Phrase, Scan, Search, stands_in }
 import ./tree { Listing, Node }
 import ./words
 
 // Two files are kept for each, since one of them may be the entry that's asked about.
-pub type Mentions { files_by_phrase: Map<Phrase, List<Text>>, links_by_name: Map<Text, List<Text>> }
+pub type Mentions { files_by_phrase: Map<Phrase, Paths>, links_by_name: Map<Text, Paths> }
 
-fn note(edit paths: List<Text>, path: Str) {
-  if paths.size < 2 { paths.push_unique(path) }
+// Whether the text of a file has the name, in any of its spellings.
+pub spec fn is_mentioned_in(text: [u8], name: Str) -> Bool {
+  opaque
+
+  any phrase in spellings(name) { stands_in(text, phrase) }
+}
+
+// Whether a mention of the name by the file or link at `path` has been noted.
+pub spec fn Mentions.has(self, name: Str, path: Text) -> Bool {
+  opaque
+
+  is_noted(@links_by_name.get(name), path)
+    or any phrase in spellings(name) { is_noted(@files_by_phrase.get(phrase), path) }
+}
+
+// Whether each mention that this file or link makes, of an entry of the tree, has been noted. That
+// supposes that the file stayed the same while it was read.
+pub spec fn Mentions.has_all_by(self, top: io.Folder, node: Node, listings: [Listing]) -> Bool {
+  (if node.target is some(target) {
+    every name in tree.names_in(target) { @has(name, node.path) }
+  })
+    and every text: List<u8> {
+      if node.stat.kind is :file and io.holds(top.name_of(node.path), text) {
+        every listing in listings {
+          every entry in listing.nodes {
+            if is_mentioned_in(text, entry.name) { @has(entry.name, node.path) }
+          }
+        }
+      }
+    }
+}
+
+spec fn is_noted(noted: List<Text>?, path: Text) -> Bool {
+  noted is some(paths) and (paths.has(path) or (paths.size >= 2 and paths[0] != paths[1]))
+}
+
+type Paths = List<Text> where it.size < 2 or it[0] != it[1]
+
+fn note<K: Key + Copy + Owned>(edit noted: Map<K, Paths>, keys: [K], path: Text) {
+  claim every key in keys { is_noted(noted.get(key), path) }
+  claim every key: K {
+    every other: Text {
+      if is_noted((old noted).get(key), other) { is_noted(noted.get(key), other) }
+    }
+  }
+
+  for key in keys {
+    edit paths = noted.get_or_insert(key, [])
+    if paths.size < 2 and not paths.has(path) { paths.push(path) }
+  }
 }
 
 const shell_specials = ascii_set(" !\"#$&'()*,;<=>?[\\]^`\{|}~")
@@ -67,6 +115,8 @@ fn escapes(text: Str) -> List<Phrase> {
 
 // The ways that a file may write a name.
 fn spellings(name: Str) -> List<Phrase> {
+  claim result.has(system.raw_name_bytes(conventions.mentioned_part(name)))
+
   stem = conventions.mentioned_part(name)
   library = stem.strip_prefix("lib") else return escapes(stem)
   escapes(stem) + [system.raw_name_bytes("-l{library}")]
@@ -85,6 +135,57 @@ fn requests(name: Str) -> List<Phrase> {
   all
 }
 
+fn search_for(listings: [Listing], new_names: [Text]) -> Search {
+  claim every listing in listings {
+    every node in listing.nodes { is_sought(node.name, result) }
+  }
+
+  var search = Search.new()
+  for name in new_names { add_all(edit search, requests(name)) }
+  for at, listing in listings {
+    invariant every done in listings[..at] {
+      every node in done.nodes { is_sought(node.name, search) }
+    }
+
+    for index, node in listing.nodes {
+      invariant every done in listings[..at] {
+        every other in done.nodes { is_sought(other.name, search) }
+      }
+
+      invariant every other in listing.nodes[..index] { is_sought(other.name, search) }
+
+      add_all(edit search, spellings(node.name))
+    }
+  }
+
+  search
+}
+
+fn add_all(edit search: Search, phrases: [Phrase]) {
+  claim every phrase in phrases { search.phrases.has(phrase) }
+  claim every earlier in old search.phrases { search.phrases.has(earlier) }
+
+  for phrase in phrases { search.add(phrase) }
+}
+
+// Whether the mentions that this file or link makes have been noted, of each name that's `sought`.
+spec fn Mentions.has_read(self, top: io.Folder, node: Node, search: Search) -> Bool {
+  (if node.target is some(target) {
+    every name in tree.names_in(target) { @has(name, node.path) }
+  })
+    and every text: List<u8> {
+      if node.stat.kind is :file and io.holds(top.name_of(node.path), text) {
+        every name: Text {
+          if is_sought(name, search) and is_mentioned_in(text, name) { @has(name, node.path) }
+        }
+      }
+    }
+}
+
+spec fn is_sought(name: Str, search: Search) -> Bool {
+  every phrase in spellings(name) { search.phrases.has(phrase) }
+}
+
 // Reads each file and link that `counts`. It fails if one can't be read, since that one might
 // mention anything. `new_names` are those that `asks_for` will be asked about.
 pub fn gather(
@@ -93,20 +194,35 @@ pub fn gather(
   new_names: [Text],
   counts: fn(Node) -> Bool,
 ) -> Mentions {
-  var search = Search.new()
-  for listing in listings {
-    for node in listing.nodes {
-      for phrase in spellings(node.name) { search.add(phrase) }
+  claim never uses files except [files.read]
+  claim if succeeds {
+    every listing in listings {
+      every node in listing.nodes {
+        if counts(node) { result.has_all_by(top, node, listings) }
+      }
     }
   }
 
-  for name in new_names {
-    for phrase in requests(name) { search.add(phrase) }
-  }
-
+  search = search_for(listings, new_names)
   var mentions = Mentions { files_by_phrase: Map(), links_by_name: Map() }
-  for listing in listings {
-    for node in listing.nodes {
+  for at, listing in listings {
+    invariant every done in listings[..at] {
+      every node in done.nodes {
+        if counts(node) { mentions.has_read(top, node, search) }
+      }
+    }
+
+    for index, node in listing.nodes {
+      invariant every done in listings[..at] {
+        every other in done.nodes {
+          if counts(other) { mentions.has_read(top, other, search) }
+        }
+      }
+
+      invariant every other in listing.nodes[..index] {
+        if counts(other) { mentions.has_read(top, other, search) }
+      }
+
       if counts(node) { mentions.add(top, node, search) }
     }
   }
@@ -114,26 +230,67 @@ pub fn gather(
   mentions
 }
 
-fn Mentions.add(edit self, top: io.Folder, node: Node, search: Search) {
-  if node.target is some(target) {
-    for name in tree.names_in(target) {
-      note(edit @links_by_name.get_or_insert(name, []), node.path)
+fn phrases_in(top: io.Folder, path: Str, search: Search) -> List<Phrase> {
+  claim every text: List<u8> {
+    if succeeds and io.holds(top.name_of(path), text) {
+      every phrase in search.phrases {
+        if stands_in(text, phrase) { result.has(phrase) }
+      }
     }
   }
 
-  if node.stat.kind is not :file { return }
-  var scan = Scan.new(search)
-  top.open(node.path).read_with(piece => scan.add(piece))
-  for phrase in scan.finish() {
-    note(edit @files_by_phrase.get_or_insert(phrase, []), node.path)
+  file = top.open(path)
+  var input = file.reader(), scan = Scan.new(search)
+  while input.fill(1) > 0 {
+    invariant input.name == top.name_of(path) and input.end == system.no_limit
+    invariant identical(scan.search, search)
+    invariant every text: List<u8> {
+      if io.holds(top.name_of(path), text) {
+        input.position() <= text.size and scan.text == text[..input.position()]
+      }
+    }
+
+    scan.add(input.buffered())
+    input.skip(input.buffered().size)
+  }
+
+  scan.finish().keys()
+}
+
+fn Mentions.add(edit self, top: io.Folder, node: Node, search: Search) {
+  claim every name: Text {
+    every path: Text {
+      if (old self).has(name, path) { @has(name, path) }
+    }
+  }
+
+  claim if succeeds { @has_read(top, node, search) }
+
+  if node.target is some(target) { note(edit @links_by_name, tree.names_in(target), node.path) }
+  if node.stat.kind is :file {
+    note(edit @files_by_phrase, phrases_in(top, node.path, search), node.path)
   }
 }
 
 // Returns the path of another file, or of a link, that mentions this entry.
 pub fn Mentions.of(self, node: Node) -> Text? {
-  files = spellings(node.name).flat_map(phrase => @files_by_phrase.get(phrase) else [])
-  links: List<Text> = @links_by_name.get(node.name) else []
-  (files + links).first_where(path => path != node.path)
+  claim every path: Text {
+    if path != node.path and @has(node.name, path) { result is not none }
+  }
+
+  for phrase in spellings(node.name) {
+    if other_than(node.path, @files_by_phrase.get(phrase)) is some(path) { return path }
+  }
+
+  other_than(node.path, @links_by_name.get(node.name))
+}
+
+fn other_than(path: Str, noted: read Paths?) -> Text? {
+  claim every other: Text {
+    if other != path and is_noted(noted, other) { result is not none }
+  }
+
+  (try noted).first_where(other => other != path)
 }
 
 // Whether some file or link means something else by this name. If str.py became string.py, it
