@@ -7,10 +7,20 @@ import ./report
 import ./survey { FolderPlan }
 import ./tree
 
-fn make(top: io.Folder, folder: Str, change: Change) {
-  claim before io.Folder.rename_new(_, from, _, _, _) {
-    change.entry.standing is :free and from == tree.join(folder, change.entry.name)
+spec fn is_rename(folder: Str, change: Change, from: Str, to: Str) -> Bool {
+  change.entry.standing is :free
+    and from == tree.join(folder, change.entry.name)
+    and to == tree.join(folder, change.new_name)
+}
+
+pub spec fn has_rename(plans: [FolderPlan], from: Str, to: Str) -> Bool {
+  any folder in plans {
+    any change in folder.changes { is_rename(folder.path, change, from, to) }
   }
+}
+
+fn make(top: io.Folder, folder: Str, change: Change) {
+  claim before io.Folder.rename_new(_, from, to, _, _) { is_rename(folder, change, from, to) }
 
   new_path = tree.join(folder, change.new_name)
   match change.entry.standing {
@@ -38,6 +48,8 @@ fn make_in_folder(top: io.Folder, folder: FolderPlan) -> Bool {
 
 // Returns whether every change was made.
 pub fn make_all(top: io.Folder, plans: [FolderPlan]) -> Bool {
+  claim before io.Folder.rename_new(_, from, to, _, _) { has_rename(plans, from, to) }
+
   var is_complete = true
   for folder in plans {
     if not make_in_folder(top, folder) { is_complete = false }

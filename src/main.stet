@@ -28,6 +28,11 @@ claim never uses files except [
 claim never uses io.Folder.rename_new except [changes.make]
 claim never uses file_details.make_symlink_below except [changes.make]
 
+// Each rename is in the plan, whose claims say that nothing mentions what it renames.
+claim before io.Folder.rename_new(_, from, to, _, _) {
+  last survey.plan_tree returned plans and changes.has_rename(plans, from, to)
+}
+
 // Gives every entry of a tree a name that can be dictated.
 data Options {
   tree: cli.File,

@@ -28,6 +28,11 @@ fn Wishes.skips(self, path: Str) -> Bool {
 
 fn Wishes.reads(self, node: Node) -> Bool { not node.is_skipped and not @list_files.has(node) }
 
+spec fn may_rename(node: Node, wishes: Wishes, found: Mentions) -> Bool {
+  not wishes.kept.has(node.name)
+    and every path: Text { path == node.path or not found.has(node.name, path) }
+}
+
 fn standing(
   node: Node,
   wishes: Wishes,
@@ -35,7 +40,7 @@ fn standing(
   list_paths: Set<Text>,
   holds_go: Bool,
 ) -> Standing {
-  claim if result is :free { mentions.of(node) is none and not wishes.kept.has(node.name) }
+  claim if result is :free { may_rename(node, wishes, mentions) }
 
   if node.is_skipped or tree.names_in(node.path).any(name => conventions.belongs_to_tools(name)) {
     return :off_limits
@@ -83,31 +88,144 @@ fn expanded_names(listings: [Listing], vocabulary: Vocabulary) -> List<Text> {
     .flat_map(name => if go.is_source(name) { [name, go.with_underscore(name)] } else { [name] })
 }
 
-// Returns the folders that need changes, each after the ones inside it.
-pub fn plan_tree(top: io.Folder, wishes: Wishes) -> List<FolderPlan> {
-  listings = tree.list(top, path => wishes.skips(path))
-  list_paths = wishes.list_files.paths_in(listings)
-  expansions = expanded_names(listings, wishes.vocabulary)
-  found = mentions.gather(top, listings, expansions, node => wishes.reads(node))
+// What's known of the whole tree, which a folder's plan depends on.
+type Findings {
+  mentions: Mentions,
+  list_paths: Set<Text>,
+  go_folders: Set<Text>,
+  folder_times: Map<Text, FileTime>,
+  reserved: Set<Text>,  // names that no entry may be given
+}
+
+fn Findings.new(
+  listings: [Listing],
+  wishes: Wishes,
+  take mentions: Mentions,
+  expansions: [Text],
+) -> Findings {
+  claim identical(result.mentions, mentions)
 
   // An entry that took an ignored name would be missing from what the next run sees.
-  var reserved = Set.of(expansions.filter(name => found.asks_for(name))).union(wishes.ignored)
+  var reserved = Set.of(expansions.filter(name => mentions.asks_for(name))).union(wishes.ignored)
   go_folders = folders_with_go(listings)
   if not go_folders.is_empty() { reserved.extend(go.special_folders) }
-  folder_times = newest_files(listings)
+  list_paths = wishes.list_files.paths_in(listings)
+  Findings { mentions, list_paths, go_folders, folder_times: newest_files(listings), reserved }
+}
+
+fn Findings.entry(self, node: Node, wishes: Wishes) -> Entry {
+  claim result.name == node.name
+  claim if result.standing is :free { may_rename(node, wishes, @mentions) }
+
+  holds_go = @go_folders.has(node.path)
+  Entry {
+    name: node.name,
+    standing: standing(node, wishes, @mentions, @list_paths, holds_go),
+    alias_of: node.alias_of(),
+    holds_go,
+    uses: wishes.usage.of(node.path),
+    modified: @folder_times.get(node.path) else node.stat.modified,
+  }
+}
+
+fn Findings.plan_folder(self, listing: Listing, wishes: Wishes) -> FolderPlan {
+  claim result.is_for(listing, wishes, @mentions)
+
+  entries = listing.nodes.map(node => @entry(node, wishes))
+  changes = plan.for_folder(entries, wishes.vocabulary, @reserved)
+  prove every at, node in listing.nodes { entries[at].name == node.name }
+  FolderPlan { path: listing.path, changes }
+}
+
+spec fn FolderPlan.is_for(self, listing: Listing, wishes: Wishes, mentions: Mentions) -> Bool {
+  @path == listing.path and @tells_apart(listing, wishes.vocabulary) and every change in @changes {
+    any node in listing.nodes {
+      node.name == change.entry.name
+        and (change.entry.standing is not :free or may_rename(node, wishes, mentions))
+    }
+  }
+}
+
+spec fn FolderPlan.renames(self, name: Str) -> Bool {
+  any change in @changes { change.entry.name == name and change.entry.standing is :free }
+}
+
+// Whether no new name sounds like one that stays in the folder.
+spec fn FolderPlan.tells_apart(self, listing: Listing, vocabulary: Vocabulary) -> Bool {
+  opaque
+
+  every change in @changes {
+    every node in listing.nodes {
+      @renames(node.name) or not vocabulary.sounds_alike(change.new_name, node.name)
+    }
+  }
+}
+
+// Whether a file or a link is free of the name. That supposes that a file stayed the same while it
+// was read.
+spec fn lacks(top: io.Folder, node: Node, name: Str) -> Bool {
+  (if node.target is some(target) { not tree.names_in(target).has(name) })
+    and every text: List<u8> {
+      if node.stat.kind is :file and io.holds(top.name_of(node.path), text) {
+        not mentions.is_mentioned_in(text, name)
+      }
+    }
+}
+
+spec fn FolderPlan.keeps_what_is_mentioned(
+  self,
+  top: io.Folder,
+  listings: [Listing],
+  wishes: Wishes,
+) -> Bool {
+  every change in @changes {
+    if change.entry.standing is :free {
+      name = change.entry.name
+      not wishes.kept.has(name) and every listing in listings {
+        every other in listing.nodes {
+          if wishes.reads(other) and other.path != tree.join(@path, name) {
+            lacks(top, other, name)
+          }
+        }
+      }
+    }
+  }
+}
+
+// Returns the folders that need changes, each after the ones inside it.
+pub fn plan_tree(top: io.Folder, wishes: Wishes) -> List<FolderPlan> {
+  claim never uses files except [files.read]
+
+  // No entry is renamed if she keeps it, or if another file or a link mentions it.
+  claim if succeeds {
+    any tree.list returned listings {
+      every folder in result { folder.keeps_what_is_mentioned(top, listings, wishes) }
+    }
+  }
+
+  // Each folder's plan has taken all of its entries into account.
+  claim if succeeds {
+    any tree.list returned listings {
+      every folder in result {
+        any listing in listings {
+          listing.path == folder.path and folder.tells_apart(listing, wishes.vocabulary)
+        }
+      }
+    }
+  }
+
+  listings = tree.list(top, path => wishes.skips(path))
+  expansions = expanded_names(listings, wishes.vocabulary)
+  found = mentions.gather(top, listings, expansions, node => wishes.reads(node))
+  findings = Findings.new(listings, wishes, found, expansions)
   var plans = List<FolderPlan>()
   for listing in listings {
-    entries = listing.nodes.map(node => Entry {
-      name: node.name,
-      standing: standing(node, wishes, found, list_paths, holds_go: go_folders.has(node.path)),
-      alias_of: node.alias_of(),
-      holds_go: go_folders.has(node.path),
-      uses: wishes.usage.of(node.path),
-      modified: folder_times.get(node.path) else node.stat.modified,
-    })
+    invariant every folder in plans {
+      any done in listings { folder.is_for(done, wishes, findings.mentions) }
+    }
 
-    changes = plan.for_folder(entries, wishes.vocabulary, reserved)
-    if not changes.is_empty() { plans.push(FolderPlan { path: listing.path, changes }) }
+    folder = findings.plan_folder(listing, wishes)
+    if not folder.changes.is_empty() { plans.push(folder) }
   }
 
   plans

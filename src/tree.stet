@@ -5,7 +5,9 @@ import system
 
 // `path` is relative to the top of the tree, and `target` is what a link holds.
 pub data Node { name: Text, path: Text, stat: io.Stat, target: Text?, is_skipped: Bool }
-pub data Listing { path: Text, nodes: List<Node> }
+
+pub type Listing { pub readonly path: Text, pub readonly nodes: List<Node> }
+  claim every node in @nodes { node.path == join(@path, node.name) }
 
 pub fn join(folder: Str, name: Str) -> Text {
   if folder == "" { name } else { "{folder}/{name}" }
