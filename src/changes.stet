@@ -19,8 +19,20 @@ pub spec fn has_rename(plans: [FolderPlan], from: Str, to: Str) -> Bool {
   }
 }
 
+// Whether the call that makes this change has succeeded.
+spec fn was_made(folder: Str, change: Change) -> Bool {
+  if change.entry.standing is :free {
+    any io.Folder.rename_new(_, from, to, _, _) returned _ { is_rename(folder, change, from, to) }
+  } else {
+    any file_details.make_symlink_below(_, at, target) returned _ {
+      at == tree.join(folder, change.new_name) and target == change.entry.name
+    }
+  }
+}
+
 fn make(top: io.Folder, folder: Str, change: Change) {
   claim before io.Folder.rename_new(_, from, to, _, _) { is_rename(folder, change, from, to) }
+  claim if succeeds { was_made(folder, change) }
 
   new_path = tree.join(folder, change.new_name)
   match change.entry.standing {
@@ -33,7 +45,17 @@ fn make(top: io.Folder, folder: Str, change: Change) {
 // Returns false if a change failed. The rest of that folder is then left, since its new names
 // count on the earlier changes.
 fn make_in_folder(top: io.Folder, folder: FolderPlan) -> Bool {
-  for change in folder.changes {
+  claim if succeeds and result {
+    io.printed() == report.of_folder(folder.path, folder.changes)
+  }
+
+  claim if succeeds and result {
+    every change in folder.changes { was_made(folder.path, change) }
+  }
+
+  for at, change in folder.changes {
+    invariant io.printed() == report.of_folder(folder.path, folder.changes[..at])
+
     make(top, folder.path, change) catch e {
       Log.line("sayable: {e}, so the rest of that folder was left as it is")
       return false
@@ -49,9 +71,17 @@ fn make_in_folder(top: io.Folder, folder: FolderPlan) -> Bool {
 // Returns whether every change was made.
 pub fn make_all(top: io.Folder, plans: [FolderPlan]) -> Bool {
   claim before io.Folder.rename_new(_, from, to, _, _) { has_rename(plans, from, to) }
+  claim if succeeds and result { io.printed() == report.of_tree(plans) }
+  claim if succeeds and result {
+    every folder in plans {
+      every change in folder.changes { was_made(folder.path, change) }
+    }
+  }
 
   var is_complete = true
-  for folder in plans {
+  for at, folder in plans {
+    invariant if is_complete { io.printed() == report.of_tree(plans[..at]) }
+
     if not make_in_folder(top, folder) { is_complete = false }
   }
 

@@ -85,8 +85,16 @@ fn read_wishes(options: Options) -> Wishes {
 fn preview(options: Options, wishes: Wishes) {
   top = io.Folder.open_to_read(options.tree.path())
   _lock = top.lock(shared: true)
-  for folder in survey.plan_tree(top, wishes) {
-    for change in folder.changes { io.write_stdout(report.line(folder.path, change)) }
+  plans = survey.plan_tree(top, wishes)
+  for at, folder in plans {
+    invariant io.printed() == report.of_tree(plans[..at])
+
+    for index, change in folder.changes {
+      invariant io.printed()
+        == report.of_tree(plans[..at]) + report.of_folder(folder.path, folder.changes[..index])
+
+      io.write_stdout(report.line(folder.path, change))
+    }
   }
 }
 
@@ -104,6 +112,15 @@ fn change_tree(options: Options, wishes: Wishes) -> u8 {
 
 fn run(options: Options) -> u8 {
   claim if options.dry_run { changes.make never called }
+
+  // Dry or not, a run prints the plan for her wishes, and nothing else.
+  claim before survey.plan_tree(_, given) {
+    last read_wishes returned wishes and identical(given, wishes)
+  }
+
+  claim if succeeds and result == 0 {
+    last survey.plan_tree returned plans and io.printed() == report.of_tree(plans)
+  }
 
   wishes = read_wishes(options)
   if not options.dry_run { return change_tree(options, wishes) }

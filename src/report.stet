@@ -1,6 +1,7 @@
 // Words each change as one line.
 import printf
 import ./plan { Change, Problem }
+import ./survey { FolderPlan }
 import ./tree
 
 fn reason(problem: Problem) -> Text {
@@ -20,4 +21,12 @@ pub fn line(folder: Str, change: Change) -> Text {
   }
 
   printf.replace_control_chars(text) + "\n"
+}
+
+pub spec fn of_folder(folder: Str, changes: [Change]) -> [u8] {
+  changes.flat_map(change => line(folder, change).bytes)
+}
+
+pub spec fn of_tree(plans: [FolderPlan]) -> [u8] {
+  plans.flat_map(folder => of_folder(folder.path, folder.changes))
 }
