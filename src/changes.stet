@@ -42,6 +42,10 @@ fn make(top: io.Folder, folder: Str, change: Change) {
   }
 }
 
+fn report_refusal(error: io.Error) {
+  Log.line("sayable: {error}, so the rest of that folder was left as it is")
+}
+
 // Returns false if a change failed. The rest of that folder is then left, since its new names
 // count on the earlier changes.
 fn make_in_folder(top: io.Folder, folder: FolderPlan) -> Bool {
@@ -57,7 +61,7 @@ fn make_in_folder(top: io.Folder, folder: FolderPlan) -> Bool {
     invariant io.printed() == report.of_folder(folder.path, folder.changes[..at])
 
     make(top, folder.path, change) catch e {
-      Log.line("sayable: {e}, so the rest of that folder was left as it is")
+      report_refusal(e)
       return false
     }
 
@@ -87,5 +91,44 @@ pub fn make_all(top: io.Folder, plans: [FolderPlan]) -> Bool {
 
   // Even with nothing to do, since an earlier run may have been cut short before it synced.
   top.sync_tree()
+  is_complete
+}
+
+// Returns the error that the folder's first change would get, if she may not write there. `place`
+// is where the top of the tree is.
+fn foreseen_error(top: io.Folder, place: Path, folder: FolderPlan) -> io.Error? {
+  first = try folder.changes.first()
+  path = if folder.path == "" { place } else { try place.inside(folder.path) }
+  :failed(reason) = FileInfo.check_access(path, :write) else return none
+  if reason is not :denied | :read_only { return none }
+  name = if first.entry.standing is :free { first.entry.name } else { first.new_name }
+  top.error(tree.join(folder.path, name), reason)
+}
+
+// Prints and returns what `make_all` would.
+pub fn preview_all(top: io.Folder, place: Path, plans: [FolderPlan]) -> Bool {
+  claim never uses files except [files.read]
+  claim if succeeds and result { io.printed() == report.of_tree(plans) }
+
+  var is_complete = true
+  for at, folder in plans {
+    invariant if is_complete { io.printed() == report.of_tree(plans[..at]) }
+
+    if foreseen_error(top, place, folder) is some(error) {
+      report_refusal(error)
+      is_complete = false
+      continue
+    }
+
+    for index, change in folder.changes {
+      invariant if is_complete {
+        io.printed()
+          == report.of_tree(plans[..at]) + report.of_folder(folder.path, folder.changes[..index])
+      }
+
+      io.write_stdout(report.line(folder.path, change))
+    }
+  }
+
   is_complete
 }

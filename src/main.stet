@@ -82,20 +82,11 @@ fn read_wishes(options: Options) -> Wishes {
   }
 }
 
-fn preview(options: Options, wishes: Wishes) {
+fn preview(options: Options, wishes: Wishes) -> u8 {
   top = io.Folder.open_to_read(options.tree.path())
   _lock = top.lock(shared: true)
   plans = survey.plan_tree(top, wishes)
-  for at, folder in plans {
-    invariant io.printed() == report.of_tree(plans[..at])
-
-    for index, change in folder.changes {
-      invariant io.printed()
-        == report.of_tree(plans[..at]) + report.of_folder(folder.path, folder.changes[..index])
-
-      io.write_stdout(report.line(folder.path, change))
-    }
-  }
+  if changes.preview_all(top, options.tree.path(), plans) { 0 } else { 1 }
 }
 
 // Returns 1 if it couldn't make every change. If it fails, it has made none.
@@ -123,9 +114,7 @@ fn run(options: Options) -> u8 {
   }
 
   wishes = read_wishes(options)
-  if not options.dry_run { return change_tree(options, wishes) }
-  preview(options, wishes)
-  0
+  if options.dry_run { preview(options, wishes) } else { change_tree(options, wishes) }
 }
 
 fn main() -> u8 {

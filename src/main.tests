@@ -106,6 +106,15 @@ test "a folder that can't be changed is reported, and the others are done" with 
   })
 }
 
+test "a dry run foresees a folder that can't be changed" with scenarios {
+  with_tree([("a/db", ""), ("b/db", ""), ("tmp", ""), ("run", each("", "db tmp"))], () => {
+    folder: Path = each("top", "top/a")
+    main_host().run_function(() => file_details.chmod(folder, 0o555))
+    preview = run_command("{command} --dry-run")
+    expect preview == run_command(command) and preview.exit_code == 1
+  })
+}
+
 test "nothing changes if a file can't be read" with scenarios {
   with_tree([("db", ""), ("secret", "db")], () => {
     main_host().run_function(() => file_details.chmod("top/secret", 0))

@@ -75,9 +75,9 @@ def inodes():
     return sorted(os.stat(path).st_ino for path in paths if not os.path.islink(path))
 
 
-def sayable():
+def sayable(*options):
     lists = ["--sounds", "sounds", "--abbreviations", "short", "--commands", "commands"]
-    return subprocess.check_output([os.environ["PROGRAM"], "tree", *lists])
+    return subprocess.check_output([os.environ["PROGRAM"], "tree", *lists, *options])
 
 
 def ways_to_say(name):
@@ -86,7 +86,11 @@ def ways_to_say(name):
 
 
 before = inodes()
+listing = entries()
+preview = sayable("--dry-run")
+assert entries() == listing, "the dry run changed something"
 report = sayable()
+assert preview == report, "the dry run showed something else"
 assert report.count(b"rename ") > FILES // 10 and report.count(b"link ") > FILES // 100
 assert inodes() == before, "a file was lost or replaced"
 for path, inode in mentioned.items():

@@ -52,6 +52,9 @@ echo '5 right' | sayable pair --usage /dev/stdin > report
 
 # A path may be longer than the system's limit of 4,096 bytes.
 mkdir -p "deep/$(yes cfg_folder | head -n 500 | tr '\n' /)"
-[ "$(sayable deep | wc -l)" = 500 ] || fail "the deep tree wasn't finished"
+sayable deep --dry-run > preview
+sayable deep > report
+cmp preview report || fail "the dry run of the deep tree showed something else"
+[ "$(wc -l < report)" = 500 ] || fail "the deep tree wasn't finished"
 [ "$(find deep -name config_folder | wc -l)" = 500 ] || fail "the deep tree wasn't renamed"
 rm -r deep
