@@ -70,7 +70,7 @@ Go
 - A .go name that starts with an underscore keeps it, even if it's shortened. So does a folder with
   a .go file inside.
 - A testdata or vendor folder with a .go file inside is treated as mentioned. In a tree with any .go
-  file, neither of those is given as a new name.
+  file, neither of those is given as a new name, and nor is go.mod or go.work.
 - Go also reads a system or a processor before a name's first dot. So a_js.v2_test.go stays as it is
   from `_js` on, and cfg_win.v2_test.go becomes config_windows_2.v2_test.go. If such a name can't be
   shortened safely, it's left with just a number and what Go reads.

@@ -295,6 +295,15 @@ test "in a tree with Go files, no new name is one that Go passes over" with scen
   })
 }
 
+test "in a tree with Go files, no new name starts a module or a workspace" with scenarios {
+  extension = each("mod", "work")
+  with_tree([("a/g.{extension}", ""), ("a/a.go", "")], () => {
+    write_file("short", "g go")
+    expect run_command(command).stdout
+      == "rename a/g.{extension} to go_2.{extension} (abbreviated)\n"
+  })
+}
+
 test "a folder of Go files keeps its underscore, even if it's shortened" with scenarios {
   with_tree([("_cfg/a.txt", "")], () => {
     write_file("short", "cfg " + "y".repeat(255))
