@@ -98,13 +98,13 @@ fn escaped_for_url(text: [u8], left: [u8], digits: [u8]) -> Phrase {
 fn escapes(text: Str) -> List<Phrase> {
   plain = system.raw_name_bytes(text)
   var all: List<Phrase> = [plain]
-  if plain.all(byte => never_escaped.has(byte)) { return all }
+  all.push_unique(plain.replace(" ", "\\ "))
+  all.push_unique(plain.replace(" ", "%20"))
+  if plain.all(byte => never_escaped.has(byte) or byte == ' ') { return all }
 
   all.push_unique(escaped_for_shell(plain))
-  all.push_unique(plain.replace(" ", "\\ "))
   all.push_unique(plain.replace("'", `'\''`))
   all.push_unique(plain.replace("'", `'"'"'`))
-  all.push_unique(plain.replace(" ", "%20"))
   for left in left_in_urls {
     all.push_unique(escaped_for_url(plain, left, "0123456789ABCDEF"))
     all.push_unique(escaped_for_url(plain, left, "0123456789abcdef"))
