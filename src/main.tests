@@ -438,12 +438,19 @@ fn with_drawn_tree(tree: Tree, scene: fn(trees.Needs)) {
   })
 }
 
-test "a dry run shows just what a real run does to a drawn tree" (tree: Tree) with scenarios {
+table Wish | options: Str {
+  nothing  | ""
+  keep     | "--keep cfg --keep right --keep save.txt"
+  ignore   | "--ignore config --ignore read --ignore right --ignore save_2"
+}
+
+test "a dry run shows just what a real run does to a drawn tree" (tree: Tree, wish: Wish)
+    with scenarios {
   with_drawn_tree(tree, _ => {
     before = trees.look()
-    preview = run_command("{command} --dry-run")
+    preview = run_command("{command} {wish.options} --dry-run")
     expect trees.look() == before
-    expect run_command(command) == preview and preview.exit_code == 0
+    expect run_command("{command} {wish.options}") == preview and preview.exit_code == 0
 
     made = differences(before, trees.look())
     lines = preview.stdout.lines()
@@ -452,18 +459,18 @@ test "a dry run shows just what a real run does to a drawn tree" (tree: Tree) wi
   })
 }
 
-test "a drawn tree's new names can be said, and a second run does nothing" (tree: Tree)
+test "a drawn tree's new names can be said, and a second run does nothing" (tree: Tree, wish: Wish)
     with scenarios {
   with_drawn_tree(tree, _ => {
     before = trees.look()
-    expect run_command(command).exit_code == 0
+    expect run_command("{command} {wish.options}").exit_code == 0
     after = trees.look()
     for change in differences(before, after) {
       beside = after.filter(other => other.folder == change.entry.folder)
       expect model.can_be_said(change.entry.name, beside.map(other => other.name))
     }
 
-    expect run_command(command) == CommandResult {}
+    expect run_command("{command} {wish.options}") == CommandResult {}
     expect trees.look() == after
   })
 }
