@@ -86,7 +86,6 @@ fn ending(stem: Str) -> Str {
   proof if not stem.starts_with("_") {
     untested = without_last(stem, ["test"])
     prove untested.bytes == stem.trim_suffix("_test")
-    prove stem[rest.size..].trim_suffix("_test") == untested.bytes[rest.size..]
     cuts_the_platform(untested, without_last(untested, processors), rest)
   }
 

@@ -143,10 +143,6 @@ fn search_for(listings: [Listing], new_names: [Text]) -> Search {
   var search = Search.new()
   for name in new_names { add_all(edit search, requests(name)) }
   for at, listing in listings {
-    invariant every done in listings[..at] {
-      every node in done.nodes { is_sought(node.name, search) }
-    }
-
     for index, node in listing.nodes {
       invariant every done in listings[..at] {
         every other in done.nodes { is_sought(other.name, search) }

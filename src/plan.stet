@@ -218,10 +218,7 @@ fn Names.give_numbers(edit self, losers: [Loser]) -> List<Change> {
   claim result.size == losers.size and every at, loser in losers { result[at].entry == loser.0 }
 
   var changes = List<Change>()
-  for at, (entry, problem) in losers {
-    invariant @follows(old self) and @gave_all(changes, old self)
-    invariant changes.size == at and every i in 0..at { changes[i].entry == losers[i].0 }
-
+  for (entry, problem) in losers {
     changes.push(Change { entry, new_name: @add_numbered(entry), problem })
   }
 

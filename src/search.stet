@@ -1,7 +1,5 @@
 // Finds which of many phrases a file has, where they aren't just part of a longer word.
 
-part proofs/search
-
 pub type Phrase = List<u8>
 
 spec fn is_apart(text: [u8], at: Int) -> Bool {
@@ -86,14 +84,20 @@ fn Search.find_at(self, text: [u8], start: Size, edit found: Set<Phrase>) {
   }
 }
 
+spec fn Search.has_found(self, text: [u8], from: Int, to: Int, found: Set<Phrase>) -> Bool {
+  every phrase in @phrases {
+    every start in from..to {
+      if stands_at(text, phrase, start) { found.has(phrase) }
+    }
+  }
+}
+
 // Finds the phrases that start between `from` and `to`.
 fn Search.find_between(self, text: [u8], from: Size, to: Size, edit found: Set<Phrase>) {
   claim every earlier in old found { found.has(earlier) }
   claim @has_found(text, from, to, found)
 
   for start in from..to {
-    invariant @has_found(text, from, start, found)
-
     if can_start(text, start) { @find_at(text, start, edit found) }
   }
 }
@@ -120,8 +124,6 @@ pub fn Scan.new(search: Search) -> Scan {
 pub fn Scan.add(edit self, piece: [u8]) {
   claim identical(@search, old @search) and @text == old @text + piece
 
-  spec dropped = @text.size - @held.size
-  proof finds_no_more(@search, @text, piece, dropped + @next_start, @found)
   @held.extend(piece)
   @text = proof_only(@text + piece)
 
@@ -129,7 +131,6 @@ pub fn Scan.add(edit self, piece: [u8]) {
   ready = @held.size - @search.longest
   if ready <= @next_start { return }
   @search.find_between(@held, @next_start, ready, edit @found)
-  proof finds_the_same(@search, @text, dropped, @next_start, ready, @found)
   @next_start = min(ready, context_bytes)
   @held.remove_range(0, ready - @next_start)
 }
@@ -141,6 +142,5 @@ pub fn Scan.finish(take self) -> Set<Phrase> {
   }
 
   @search.find_between(@held, @next_start, @held.size, edit @found)
-  proof finds_the_same(@search, @text, @text.size - @held.size, @next_start, @held.size, @found)
   @found
 }

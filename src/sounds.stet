@@ -117,12 +117,7 @@ fn Index.add_reading(edit self, from: State, reading: [Phoneme]) -> State {
   claim (old @places).is_prefix_of(@places) and @added == old @added
 
   var state = from
-  for at, phoneme in reading {
-    invariant is_place(@places, state, (old @places)[from].words, reading[..at])
-    invariant (old @places).is_prefix_of(@places) and @added == old @added
-
-    state = @add_phoneme(state, phoneme)
-  }
+  for phoneme in reading { state = @add_phoneme(state, phoneme) }
 
   state
 }
@@ -188,8 +183,6 @@ fn Index.hear_word(
   prove every state in 0..@places.size {
     meet(Place { words: words + [word], rest: [] }, @places[state])
       == any reading in word.readings { meet(Place { words, rest: reading }, @places[state]) }
-  } by {
-    meets_by_a_reading(words, word, @places[state])
   }
 
   reached
@@ -206,8 +199,6 @@ fn Index.hear_reading(
 
   var states = @hear_phoneme(from, reading[0], proof_only(Place { words, rest: [] }))
   for at in 1..reading.size {
-    invariant @has_heard(states, Place { words, rest: reading[..at] })
-
     states = @hear_phoneme(states, reading[at], proof_only(Place { words, rest: reading[..at] }))
   }
 

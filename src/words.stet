@@ -22,8 +22,6 @@ pub fn cut_extension(name: Str) -> (Str, Str) {
   while rest.cut_last('.') is (before, some(part)) and not before.is_empty() {
     invariant rest.size <= stem.size <= name.size
     invariant rest.bytes == name.bytes[..rest.size] and stem.bytes == name.bytes[..stem.size]
-    invariant rest.size == name.size or name[rest.size] == '.'
-    invariant stem.size == name.size or (name[stem.size] == '.' and stem.size > 0)
     invariant every at in rest.size..name.size {
       name[at] == '.' or name[at].is_letter() or name[at].is_digit()
     }

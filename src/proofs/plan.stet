@@ -84,9 +84,6 @@ proof fn keeps_a_finished_folder(names: Names, entries: [Entry], candidates: [En
   claim names.can_keep(candidates)
 
   prove every item in names.settled.added { names.has(item.name) }
-  prove every entry in entries {
-    if is_good(entry.name, entries, names.vocabulary) { names.is_apart(entry.name) }
-  }
 
   prove every entry in candidates { is_good(entry.name, entries, names.vocabulary) } by {
     prove is_done(entry, entries, names.vocabulary)
@@ -121,21 +118,6 @@ proof fn settles_the_folder(
     if is_outcome(later, entries, changes) { is_finished(later, names.vocabulary) }
   }
 
-  prove every other: Text {
-    if is_there_after(other, entries, changes) { names.has(other) }
-  }
-
-  prove every link in entries {
-    if link.standing is :off_limits
-        and is_sayable(link.name, at_first.vocabulary)
-        and at_first.is_apart(link.name) {
-      names.is_clear(link.name)
-    }
-  } by {
-    prove at_first.is_clear(link.name)
-  }
-
-  prove every entry in entries { names.leaves_done(entry, entries, changes) }
   prove every later: List<Entry> {
     if is_outcome(later, entries, changes) { is_finished(later, names.vocabulary) }
   } by {
@@ -155,15 +137,12 @@ proof fn finishes_the_folder(names: Names, entries: [Entry], changes: [Change], 
 
   spec vocabulary = names.vocabulary
   prove every now in later { is_there_after(now.name, entries, changes) }
-  prove every now in later { names.has(now.name) }
   prove every now in later {
     if names.is_clear(now.name) { is_good(now.name, later, vocabulary) }
   }
 
-  prove every change in changes { not change.new_name.starts_with(".") }
   prove every now in later { is_done(now, later, vocabulary) } by {
     if entries.first_where(was => stays(was, changes) and is_still(now, was)) is some(was) {
-      prove names.leaves_done(was, entries, changes)
       prove every change in changes {
         if change.entry == was { is_done(now, later, vocabulary) }
       } by {

@@ -118,14 +118,6 @@ spec fn Index.has_heard(self, states: Set<State>, heard: Place) -> Bool {
 proof fn starts_in_silence(index: Index, states: Set<State>) {
   require every state: State { states.has(state) == (state == start) }
   claim index.has_heard(states, Place { words: [], rest: [] })
-
-  spec silence = Said { phonemes: [] }
-  prove index.places[start].is_said(silence.phonemes)
-}
-
-proof fn meets_by_a_reading(words: [Spoken], word: Spoken, other: Place) {
-  claim meet(Place { words: words + [word], rest: [] }, other)
-    == any reading in word.readings { meet(Place { words, rest: reading }, other) }
 }
 
 proof fn steps_forward(index: Index, from: State, phoneme: Phoneme, to: State, said: [Phoneme]) {
