@@ -115,7 +115,9 @@ fn escapes(text: Str) -> List<Phrase> {
 
 // The ways that a file may write a name.
 fn spellings(name: Str) -> List<Phrase> {
-  claim result.has(system.raw_name_bytes(conventions.mentioned_part(name)))
+  claim result.has(
+    system.raw_name_bytes(if name.ends_with(".go") { name } else { words.cut_extension(name).0 })
+  )
 
   stem = conventions.mentioned_part(name)
   library = stem.strip_prefix("lib") else return escapes(stem)
