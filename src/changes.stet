@@ -19,14 +19,29 @@ pub spec fn has_rename(plans: [FolderPlan], from: Str, to: Str) -> Bool {
   }
 }
 
+spec fn is_link(folder: Str, change: Change, at: Str, target: Str) -> Bool {
+  change.entry.standing is :needed(_)
+    and at == tree.join(folder, change.new_name)
+    and target == change.entry.name
+}
+
+pub spec fn has_link(plans: [FolderPlan], at: Str, target: Str) -> Bool {
+  any folder in plans {
+    any change in folder.changes { is_link(folder.path, change, at, target) }
+  }
+}
+
 // Whether the call that makes this change has succeeded.
 spec fn was_made(folder: Str, change: Change) -> Bool {
-  if change.entry.standing is :free {
-    any io.Folder.rename_new(_, from, to, _, _) returned _ { is_rename(folder, change, from, to) }
-  } else {
-    any file_details.make_symlink_below(_, at, target) returned _ {
-      at == tree.join(folder, change.new_name) and target == change.entry.name
+  (any io.Folder.rename_new(_, from, to, _, _) returned _ { is_rename(folder, change, from, to) })
+    or any file_details.make_symlink_below(_, at, target) returned _ {
+      is_link(folder, change, at, target)
     }
+}
+
+pub spec fn were_made(plans: [FolderPlan]) -> Bool {
+  every folder in plans {
+    every change in folder.changes { was_made(folder.path, change) }
   }
 }
 
@@ -75,12 +90,9 @@ fn make_in_folder(top: io.Folder, folder: FolderPlan) -> Bool {
 // Returns whether every change was made.
 pub fn make_all(top: io.Folder, plans: [FolderPlan]) -> Bool {
   claim before io.Folder.rename_new(_, from, to, _, _) { has_rename(plans, from, to) }
+  claim before file_details.make_symlink_below(_, at, target) { has_link(plans, at, target) }
   claim if succeeds and result { io.printed() == report.of_tree(plans) }
-  claim if succeeds and result {
-    every folder in plans {
-      every change in folder.changes { was_made(folder.path, change) }
-    }
-  }
+  claim if succeeds and result { were_made(plans) }
 
   var is_complete = true
   for at, folder in plans {

@@ -28,9 +28,13 @@ claim never uses files except [
 claim never uses io.Folder.rename_new except [changes.make]
 claim never uses file_details.make_symlink_below except [changes.make]
 
-// Each rename is in the plan, whose claims say that nothing mentions what it renames.
+// Each change is in the plan, whose claims say that nothing mentions what it renames.
 claim before io.Folder.rename_new(_, from, to, _, _) {
   last survey.plan_tree returned plans and changes.has_rename(plans, from, to)
+}
+
+claim before file_details.make_symlink_below(_, at, target) {
+  last survey.plan_tree returned plans and changes.has_link(plans, at, target)
 }
 
 // Gives every entry of a tree a name that can be dictated.
@@ -111,6 +115,10 @@ fn run(options: Options) -> u8 {
 
   claim if succeeds and result == 0 {
     last survey.plan_tree returned plans and io.printed() == report.of_tree(plans)
+  }
+
+  claim if succeeds and result == 0 and not options.dry_run {
+    last survey.plan_tree returned plans and changes.were_made(plans)
   }
 
   wishes = read_wishes(options)
