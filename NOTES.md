@@ -4,6 +4,9 @@
 - **Should go.work and vendor/modules.txt keep their names?** They decide what Go builds, but names
   with other extensions get no Go rules. So the command word "go" renames a go.work that nothing
   mentions, unless she gives `--keep go.work`.
+- **Should a numbered name avoid what files ask for, as an expanded one does?** If a script writes
+  to write_2.txt, which isn't there yet, write.txt may still get that name. That strains rule 3.
+  Ruling it out would take a second read of every file, after the numbers are chosen.
 
 ## Rules that must always hold
 1. When I say a new name, nothing else in its folder sounds the same.
@@ -29,7 +32,8 @@ New names
 - A new name keeps the old one's case, separators and extension. An extension is never expanded.
   A word stays in lower case if its capitals would spell another, as with the Turkish ı.
 - Abbreviations are also found in an unlisted word that's all made of them and of listed words of
-  three letters or more, such as strutil.
+  three letters or more, such as strutil. A listed word that starts or ends with an apostrophe
+  doesn't count.
 - A list is refused if an abbreviation has two meanings, is a number, has punctuation in it, or is
   used in an expansion. A slash in an expansion only divides its words.
 - A name that would clash gets the next free number, from 2. One that would then pass 255 bytes
@@ -50,7 +54,7 @@ Mentions
 - A mention counts for every entry of that name, in any folder. A file's mention of itself doesn't
   count. Each name in a link's target is a mention.
 - A name may be escaped as in a URL or a shell, and `-ldb` mentions libdb.a. A Go file is mentioned
-  only by its whole name.
+  only by its whole name. One name has to be escaped in one way, as the usual tools do it.
 - Of .git, .hg and .svn, only the hooks and the settings are read.
 - Her lists mention nothing. If they're in the tree, their paths keep working.
 - If a file or a folder can't be read, nothing is changed, since it might mention anything.
@@ -82,3 +86,5 @@ What's left alone
   src/conventions.stet lists them.
 - The top of the tree keeps its name, and no link in the tree is followed.
 - If a change fails, the rest of that folder is left for the next run, and other folders are done.
+- A dry run reports a folder that she may not write in, and exits with 1, as a real run would. It
+  can't foresee other failures, such as a full disk.

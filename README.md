@@ -36,9 +36,10 @@ In a list, a line that starts with `#` is a comment. The exit code is 0 if the t
 mistake or a file can't be read. If a run is cut short, run it again.
 
 **Start with a dry run, at the top of the whole project.** There's no undo but the printed record.
-It can't see a mention that's outside the tree, compressed, in UTF-16, or put together from pieces or
-wildcards, so use `--keep` for those. And a wildcard such as `*.c` matches a link as well as its
-file, so use `--ignore` for a folder that's built that way. NOTES.md has the finer rules.
+It can't see a mention that's outside the tree, compressed, in UTF-16, escaped as HTML or JSON does,
+or put together from pieces or wildcards, so use `--keep` for those. And a wildcard such as `*.c`
+matches a link as well as its file, so use `--ignore` for a folder that's built that way. NOTES.md
+has the finer rules.
 
 ## Go
 Go builds and tests the same .go files after a run as before it. A link beside a .go file starts
@@ -51,28 +52,47 @@ those, and `--keep go.work` if you have a workspace. A link that's already in th
 underscore, so if one makes Go say "redeclared", remove it and run the program again.
 
 ## What's proved, and what's tested
-Proved:
-- The program never removes or writes to a file. Its only changes are links and renames, by the
-  library calls that refuse a name that's taken. A dry run makes neither.
-- The plan for a folder never gives out a name that one of its entries has.
-- Each name in that plan passes the checks for abbreviations and command words. That those checks
-  recognize every abbreviation and command is only tested.
-- Each name in that plan is checked against Go's rules as the program runs: no link is a file that
-  Go reads, and a renamed file is read or passed over as it was, with the same ending. That the
-  check agrees with Go, and that a name which passes it is always found, is only tested.
-- An entry for which a mention was found isn't marked as free, and only one that's marked as free is
-  renamed. Carrying the mark from one step to the next is only tested.
-- At a given place in a text, the search's shortcuts miss no name. The rest of finding mentions is
-  only tested.
+The numbers are those of the rules in NOTES.md. Each line says what's proved, and then where that
+stops. The proofs are about runs that end, and it's only tested that a usable name is always found.
 
-Only tested:
-- No new name sounds like another entry of its folder, and a second run changes nothing. Generated
-  folders, and a real tree of 20,000 files, are checked by models that list every pronunciation.
-- Go builds and tests the same files. Generated folders are checked by a model of Go's rules, and a
-  random module by Go itself for four platforms, if it's installed. Only that module and a few
-  examples check the names of folders.
-- Every mentioned path still leads to the same file, and a dry run prints what a real run does.
-- After a kill, a power cut or a failing disk, the next run finishes the job. Two runs at once take
-  turns.
+1. **Sound.** Once a folder's plan is carried out, no way of saying a new name has the same phonemes
+   as any way of saying another name there. Listing the folder, dividing a name into words and
+   looking those up in her list are only tested.
+2. **Commands.** No new name sounds like a line of her commands, with its extension or without, and
+   none is spelled like one. This stops where rule 1 does. Also, no word of a new name is in her
+   abbreviations, apart from its extension and a Go ending. Finding an abbreviation that's run into
+   another word, or that has several words as i18n does, is only tested, and so is finding the
+   ending.
+3. **Mentions.** An entry isn't renamed if she keeps it, if the target of another link that's read
+   has its name, or if another file that's read has it with no letter, digit or underscore on either
+   side. The name needs no extension, unless it's a Go file's. This supposes that no file changes
+   while it's read. Only tested are listing the tree, choosing the files to read, escaped names, and
+   that a new name doesn't capture a mention of something else.
+4. **A second run.** If a folder is seen as its plan left it, the next plan for it is empty. That
+   the next run sees it so, with each link and with each needed name still needed, is only tested.
+5. **No loss.** The program never removes or writes to a file. Its only changes are the links and
+   renames in its plan, by the library calls that refuse a name that's taken. No plan gives out a
+   name twice, or one that its folder has. That the next run finishes the job after a kill, a power
+   cut or a failing disk is only tested, and so is that two runs at once take turns.
+6. **A dry run** makes no link and no rename. Any run that exits with 0 after planning has printed
+   its plan and nothing else, and a real one has made every change in it. That the two make the same
+   plan is only tested, and so are the wording of a line, and foreseeing a folder that she may not
+   change.
+7. **Go.** No link is a file that Go reads. A renamed file is passed over, built or tested as it
+   was, on the same systems and processors. That's by Go's rules as src/go.stet states them, and
+   it's only tested that those and its lists are Go's own. A folder that's known to hold Go files
+   neither gains nor loses a leading underscore. Finding those folders, and the rules for testdata,
+   vendor and go.mod, are only tested.
 
-As the program runs, it's denied any change outside the tree.
+The plan gets these by checking each name as it's chosen, and trying the next number if it fails.
+What's proved is that the checks are right, and that no name gets past them. Rules 2, 4 and 7 are
+proved of the function that plans one folder, and it's only tested that it's given her lists and the
+right facts about each entry.
+
+The tests draw folders and whole trees, with names of every style, links, escaped mentions and odd
+lists. They judge the results by a separate model that lists every pronunciation, and by comparing
+the disk before and after. Scripts run the built program on a real tree of 20,000 files, and on a
+random module that Go itself checks for four platforms, if it's installed.
+
+As the program runs, it checks that no new name is hidden or has a slash, and it's denied any change
+outside the tree.
