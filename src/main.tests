@@ -371,6 +371,19 @@ test "a new name doesn't capture a mention that's escaped" with scenarios {
   })
 }
 
+test "a numbered name doesn't capture a mention of something else" with scenarios {
+  with_tree([("save.txt", "her work")], () => {
+    if each(true, false) {
+      write_file("top/run", "echo log > save_2.txt")
+    } else {
+      main_host().run_function(() => file_details.make_symlink("save_2.txt", "top/output"))
+    }
+
+    expect run_command(command).stdout
+      == "rename save.txt to save_3.txt (sounds like the command save)\n"
+  })
+}
+
 test "a new name isn't one that she ignores" with scenarios {
   with_tree([("img", "")], () => {
     expect run_command("{command} --ignore images").stdout
