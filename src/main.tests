@@ -504,3 +504,19 @@ test "what a drawn tree's files mention leads to the same thing" (tree: Tree) wi
     for change in differences(before, after) { expect not needs.requests.has(change.entry.name) }
   })
 }
+
+test "no name is given out once a file or a link asks for it" (tree: Tree, by_link: Bool)
+    with scenarios {
+  // Each run is on a fresh tree, which asks for every name that the runs before it gave out.
+  var asked = List<Text>()
+  for _ in 0..3 {
+    with_drawn_tree(tree, _ => {
+      trees.ask_for(asked, by_link)
+      before = trees.look()
+      expect run_command(command).exit_code == 0
+      given = differences(before, trees.look()).map(change => change.entry.name)
+      expect not given.any(name => asked.has(name))
+      asked.extend(given)
+    })
+  }
+}

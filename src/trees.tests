@@ -129,6 +129,20 @@ pub fn plant(tree: Tree) -> Needs {
   })
 }
 
+// Adds hidden files or links that ask for these names, which needn't be in the tree.
+pub fn ask_for(names: [Text], by_link: Bool) {
+  main_host().run_function(() => {
+    top = io.Folder.open_to_edit("top")
+    for at, name in names {
+      if by_link {
+        file_details.make_symlink_below(top, ".asks{at}", name)
+      } else {
+        top.save(".asks{at}", "{name}/")
+      }
+    }
+  })
+}
+
 // `content` is the text of a file, or the target of a link.
 pub data Seen { folder: Text, name: Text, inode: Int, is_link: Bool, content: Text }
 
