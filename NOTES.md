@@ -4,9 +4,6 @@
 - **Should go.work and vendor/modules.txt keep their names?** They decide what Go builds, but names
   with other extensions get no Go rules. So the command word "go" renames a go.work that nothing
   mentions, unless she gives `--keep go.work`.
-- **Should a numbered name avoid what files ask for, as an expanded one does?** If a script writes
-  to write_2.txt, which isn't there yet, write.txt may still get that name. That strains rule 3.
-  Ruling it out would take a second read of every file, after the numbers are chosen.
 
 ## Rules that must always hold
 1. When I say a new name, nothing else in its folder sounds the same.
@@ -44,8 +41,8 @@ New names
 - Two mentioned names that sound alike both stay. Each gets a link that sounds like nothing else.
 - An entry never takes over another's name, however much it's used. Beside config, cfg becomes
   config_2.
-- An expanded name gets a number if a file already asks for it, as `import string`, `config.h` and
-  `images/` do, or if a link's target has it. Numbered names aren't checked for that.
+- A name isn't free if a file already asks for it, as `import string`, `config_2.h` and `images/`
+  do, or if a link's target has it. So a run that gives out a number reads the files again.
 - An entry that has a visible link beside it gets no other. That link is renamed if it needs to be.
 
 Mentions

@@ -384,6 +384,13 @@ test "a numbered name doesn't capture a mention of something else" with scenario
   })
 }
 
+test "a file may ask for thousands of numbered names" with scenarios {
+  frames = List.filled_by(3000, at => "frames/save_{at}.go").join("\n")
+  with_tree([("save.go", ""), ("list", "save.go {frames}")], () => {
+    expect run_command(command).stdout.starts_with("link save.go as _save_3000.go (")
+  })
+}
+
 test "a new name isn't one that she ignores" with scenarios {
   with_tree([("img", "")], () => {
     expect run_command("{command} --ignore images").stdout

@@ -8,7 +8,10 @@ import ./tree { Listing, Node }
 import ./words
 
 // Two files are kept for each, since one of them may be the entry that's asked about.
-pub type Mentions { files_by_phrase: Map<Phrase, Paths>, links_by_name: Map<Text, Paths> }
+pub type Mentions {
+  files_by_phrase: Map<Phrase, Paths> = Map(),
+  links_by_name: Map<Text, Paths> = Map(),
+}
 
 // Whether the text of a file has the name, in any of its spellings.
 pub spec fn is_mentioned_in(text: [u8], name: Str) -> Bool {
@@ -202,7 +205,7 @@ pub fn gather(
   }
 
   search = search_for(listings, new_names)
-  var mentions = Mentions { files_by_phrase: Map(), links_by_name: Map() }
+  var mentions = Mentions {}
   for at, listing in listings {
     invariant every done in listings[..at] {
       every node in done.nodes {
@@ -226,6 +229,24 @@ pub fn gather(
   }
 
   mentions
+}
+
+// Reads each file and link that `counts`, and returns those of the names that one asks for.
+pub fn asked_for(
+  top: io.Folder,
+  listings: [Listing],
+  new_names: [Text],
+  counts: fn(Node) -> Bool,
+) -> List<Text> {
+  search = search_for([], new_names)
+  var mentions = Mentions {}
+  for listing in listings {
+    for node in listing.nodes {
+      if counts(node) { mentions.add(top, node, search) }
+    }
+  }
+
+  new_names.filter(name => mentions.asks_for(name))
 }
 
 fn phrases_in(top: io.Folder, path: Str, search: Search) -> List<Phrase> {

@@ -100,6 +100,12 @@ fn Entry.expanded(self, vocabulary: Vocabulary) -> naming.Expanded {
   naming.expand(@name, vocabulary, needs_underscore: is_go_link or is_passed_over)
 }
 
+// Returns the names that the entry could be given with a number below `end`.
+pub fn Entry.numbered_names(self, vocabulary: Vocabulary, end: Int) -> List<Text> {
+  expanded = @expanded(vocabulary)
+  List.filled_by(max(end - first_number, 0), at => expanded.numbered(first_number + at))
+}
+
 // Whether Go builds the same files once the entry has this name, or a link of this name. A link
 // that Go read would declare everything twice.
 fn Entry.suits_go(self, new_name: Str) -> Bool {

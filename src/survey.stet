@@ -137,6 +137,46 @@ fn Findings.plan_folder(self, listing: Listing, wishes: Wishes) -> FolderPlan {
   FolderPlan { path: listing.path, changes }
 }
 
+fn Findings.plan_folders(self, listings: [Listing], wishes: Wishes) -> List<FolderPlan> {
+  claim every folder in result {
+    any listing in listings { folder.is_for(listing, wishes, @mentions) }
+  }
+
+  var plans = List<FolderPlan>()
+  for listing in listings {
+    invariant every folder in plans {
+      any done in listings { folder.is_for(done, wishes, @mentions) }
+    }
+
+    folder = @plan_folder(listing, wishes)
+    if not folder.changes.is_empty() { plans.push(folder) }
+  }
+
+  plans
+}
+
+// Returns each planned name that hasn't been checked, with those that its entry could get instead.
+// A Go file's link also needs its name to be free without the underscore.
+fn names_to_check(
+  plans: [FolderPlan],
+  checked: Set<Text>,
+  vocabulary: Vocabulary,
+  numbers_end: Int,
+) -> List<Text> {
+  var names = Set<Text>()
+  for folder in plans {
+    for change in folder.changes {
+      if checked.has(change.new_name) { continue }
+      for name in [Text(change.new_name)] + change.entry.numbered_names(vocabulary, numbers_end) {
+        names.add(name)
+        if go.is_source(name) { names.add(name.trim_prefix("_")) }
+      }
+    }
+  }
+
+  names.keys()
+}
+
 spec fn FolderPlan.is_for(self, listing: Listing, wishes: Wishes, mentions: Mentions) -> Bool {
   @path == listing.path and @tells_apart(listing, wishes.vocabulary) and every change in @changes {
     any node in listing.nodes {
@@ -217,16 +257,22 @@ pub fn plan_tree(top: io.Folder, wishes: Wishes) -> List<FolderPlan> {
   listings = tree.list(top, path => wishes.skips(path))
   expansions = expanded_names(listings, wishes.vocabulary)
   found = mentions.gather(top, listings, expansions, node => wishes.reads(node))
-  findings = Findings.new(listings, wishes, found, expansions)
-  var plans = List<FolderPlan>()
-  for listing in listings {
-    invariant every folder in plans {
-      any done in listings { folder.is_for(done, wishes, findings.mentions) }
-    }
+  spec noted = found
+  var findings = Findings.new(listings, wishes, found, expansions)
 
-    folder = findings.plan_folder(listing, wishes)
-    if not folder.changes.is_empty() { plans.push(folder) }
+  // A numbered name isn't known until it's planned, so the files are read again to see if one asks
+  // for it. If so, more numbers are checked each time, since a file may list thousands.
+  var checked = Set.of(expansions), numbers_end = 1
+  loop {
+    invariant identical(findings.mentions, noted)
+
+    plans = findings.plan_folders(listings, wishes)
+    names = names_to_check(plans, checked, wishes.vocabulary, numbers_end)
+    if names.is_empty() { return plans }
+    refused = mentions.asked_for(top, listings, names, node => wishes.reads(node))
+    if refused.is_empty() { return plans }
+    findings.reserved.extend(refused)
+    checked.extend(names)
+    numbers_end *= 8
   }
-
-  plans
 }
