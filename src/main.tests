@@ -353,6 +353,18 @@ test "a new name doesn't capture a mention of something else" with scenarios {
   )
 }
 
+test "a new name doesn't capture one of several imports on a line" with scenarios {
+  with_tree([("str.py", ""), ("main.py", "import os, string")], () => {
+    expect run_command(command).stdout == "rename str.py to string_2.py (abbreviated)\n"
+  })
+}
+
+test "a new name doesn't capture a JavaScript import that has no extension" with scenarios {
+  with_tree([("cfg.js", ""), ("config.json", ""), ("main.js", "require('./config')")], () => {
+    expect run_command(command).stdout == "rename cfg.js to config_2.js (abbreviated)\n"
+  })
+}
+
 test "a broken link doesn't come to lead to another file, or to itself" with scenarios {
   with_tree([("cfg", "")], () => {
     main_host().run_function(() => {
