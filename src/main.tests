@@ -365,6 +365,27 @@ test "a new name doesn't capture a JavaScript import that has no extension" with
   })
 }
 
+// Each way to import a module, by the name of the file that has it and those that it would load.
+table Import   | file: Str | text: Str                                | endings: Str {
+  plain        | "main.py" | "import NAME"                            | ".py /"
+  submodule    | "main.py" | "import NAME.part as part"               | ".py /"
+  later        | "main.py" | "if 1:\n\timport os as o,NAME.part, re"  | ".py /"
+  continued    | "main.py" | "x = 1; import os, \\\r\n  NAME  # a, b" | ".py /"
+  member       | "main.py" | "from NAME import part"                  | ".py /"
+  inner_member | "main.py" | "from NAME.part import piece"            | ".py /"
+  required     | "main.js" | "require('./NAME')"                      | ".js .json /"
+  imported     | "main.ts" | "import x from \"../own/NAME\""          | ".js .jsx .ts .tsx .mjs /"
+}
+
+test "no import comes to load an entry that it didn't" with scenarios {
+  style = each(Import.all)
+  ending = each(style.endings.words().list()).replace("/", "/file")
+  with_tree([("own/cfg{ending}", ""), (style.file, style.text.replace("NAME", "config"))], () => {
+    expect run_command(command).exit_code == 0
+    expect scenarios.read_file("top/own/config_2{ending}") == ""
+  })
+}
+
 test "a broken link doesn't come to lead to another file, or to itself" with scenarios {
   with_tree([("cfg", "")], () => {
     main_host().run_function(() => {
