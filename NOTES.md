@@ -41,8 +41,9 @@ New names
 - Two mentioned names that sound alike both stay. Each gets a link that sounds like nothing else.
 - An entry never takes over another's name, however much it's used. Beside config, cfg becomes
   config_2.
-- A name isn't free if a file already asks for it, as `import string`, `config_2.h` and `images/`
-  do, or if a link's target has it. So a run that gives out a number reads the files again.
+- A name isn't free if a file already asks for it, as `import os, string`, `config_2.h` and
+  `images/` do, or if a link's target has it. `'./config'` asks for config, and for config.js and
+  the other files that JavaScript would try. A run that gives out a number reads the files again.
 - An entry that has a visible link beside it gets no other. That link is renamed if it needs to be.
 
 Mentions

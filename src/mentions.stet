@@ -3,6 +3,7 @@
 import io
 import system
 import ./conventions
+import ./imports
 import ./search { Phrase, Scan, Search, stands_in }
 import ./tree { Listing, Node }
 import ./words
@@ -11,6 +12,7 @@ import ./words
 pub type Mentions {
   files_by_phrase: Map<Phrase, Paths> = Map(),
   links_by_name: Map<Text, Paths> = Map(),
+  python_modules: Set<Text> = Set(),
 }
 
 // Whether the text of a file has the name, in any of its spellings.
@@ -135,6 +137,14 @@ fn requests(name: Str) -> List<Phrase> {
   if extension is "" | ".py" {
     all.push(system.raw_name_bytes("import {stem}"))
     all.push(system.raw_name_bytes("from {stem} import"))
+    all.push(system.raw_name_bytes("from {stem}."))
+  }
+
+  // JavaScript tries each of these extensions on a quoted path, as in require('./config').
+  (module, last) = name.cut_last('.')
+  if last is none or last is some("js" | "jsx" | "mjs" | "cjs" | "ts" | "tsx" | "json") {
+    all.push(system.raw_name_bytes("/{module}'"))
+    all.push(system.raw_name_bytes("/{module}\""))
   }
 
   all
@@ -288,6 +298,9 @@ fn Mentions.add(edit self, top: io.Folder, node: Node, search: Search) {
   if node.target is some(target) { note(edit @links_by_name, tree.names_in(target), node.path) }
   if node.stat.kind is :file {
     note(edit @files_by_phrase, phrases_in(top, node.path, search), node.path)
+    if node.name.ends_with(".py") {
+      @python_modules.extend(imports.python_modules(top.read(node.path).utf8_lossy()))
+    }
   }
 }
 
@@ -315,5 +328,7 @@ fn other_than(path: Str, noted: read Paths?) -> Text? {
 // Whether some file or link means something else by this name. If str.py became string.py, it
 // would be what `import string` found.
 pub fn Mentions.asks_for(self, new_name: Str) -> Bool {
-  @links_by_name.has(new_name) or requests(new_name).any(phrase => @files_by_phrase.has(phrase))
+  @links_by_name.has(new_name)
+    or @python_modules.has(new_name.trim_suffix(".py"))
+    or requests(new_name).any(phrase => @files_by_phrase.has(phrase))
 }
