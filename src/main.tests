@@ -304,6 +304,14 @@ test "in a tree with Go files, no new name starts a module or a workspace" with 
   })
 }
 
+test "the files that say which modules Go builds keep their names" with scenarios {
+  path = each("go.work", "go.work.sum", "vendor/modules.txt")
+  with_tree([(path, ""), ("vendor/a/a.go", "")], () => {
+    write_file("commands", "go\nmodules")
+    expect run_command(command).stdout.starts_with("link {path} as ")
+  })
+}
+
 test "a folder of Go files keeps its underscore, even if it's shortened" with scenarios {
   with_tree([("_cfg/a.txt", "")], () => {
     write_file("short", "cfg " + "y".repeat(255))
