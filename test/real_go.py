@@ -73,9 +73,9 @@ def built_files(system, processor):
     ]
 
 
-def sayable():
+def sayable(tree="tree", *options):
     lists = ["--sounds", "sounds", "--abbreviations", "short"]
-    return subprocess.check_output([os.environ["PROGRAM"], "tree", *lists])
+    return subprocess.check_output([os.environ["PROGRAM"], tree, *lists, *options])
 
 
 platforms = [("linux", "amd64"), ("linux", "386"), ("windows", "amd64"), ("js", "wasm")]
@@ -87,3 +87,19 @@ for platform, files in before.items():
     assert built_files(*platform) == files, f"Go builds other files on {platform}"
 
 assert sayable() == b"", "the second run found more to do"
+
+# Go itself lays out a workspace and a vendor folder, and every name in them is a command.
+for layout in [["mod", "vendor"], ["work", "init", ".", "own"]]:
+    tree = layout[0]
+    write(f"{tree}/a.go", 'package a\nimport _ "example.com/b"\n')
+    write(f"{tree}/own/b.go", "package b\n")
+    write(f"{tree}/own/go.mod", "module example.com/b\n")
+    needs = "go 1.21\nrequire example.com/b v0.0.0\nreplace example.com/b => ./own\n"
+    write(f"{tree}/go.mod", "module a\n" + (needs if tree == "mod" else ""))
+    os.environ.update(GOWORK="", GOPROXY="off")
+    subprocess.check_call(["go", *layout], cwd=tree)
+    write("commands", "\n".join(name for _, a, b in os.walk(tree) for name in a + b))
+    command = ["go", "list", "-deps", "-f", "{{.Dir}} {{len .GoFiles}}", "."]
+    packages = subprocess.check_output(command, cwd=tree)
+    sayable(tree, "--commands", "commands")
+    assert subprocess.check_output(command, cwd=tree) == packages, "Go builds other packages"
