@@ -1,9 +1,7 @@
 # Notes
 
 ## Open questions
-- **Should go.work and vendor/modules.txt keep their names?** They decide what Go builds, but names
-  with other extensions get no Go rules. So the command word "go" renames a go.work that nothing
-  mentions, unless she gives `--keep go.work`.
+None.
 
 ## Rules that must always hold
 1. When I say a new name, nothing else in its folder sounds the same.

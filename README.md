@@ -48,8 +48,8 @@ with an underscore, which you don't say and Go passes over, as in `_config.go`. 
 stay in or out of `./...`, as testdata and vendor do.
 
 **This covers only .go files, and not the assembly or C files of a Go package.** Use `--ignore` for
-those, and `--keep go.work` if you have a workspace. A link that's already in the tree gets no
-underscore, so if one makes Go say "redeclared", remove it and run the program again.
+those. A link that's already in the tree gets no underscore, so if one makes Go say "redeclared",
+remove it and run the program again.
 
 ## What's proved, and what's tested
 The numbers are those of the rules in NOTES.md. Each line says what's proved, and then where that

@@ -5,7 +5,8 @@ import ./words
 
 const looked_for: List<Text> = [
   "src", "lib", "bin", "Makefile", "Dockerfile", "CMakeLists.txt", "README", "README.md",
-  "Cargo.toml", "Cargo.lock", "build.rs", "lib.rs", "main.rs", "mod.rs", "go.mod", "go.sum",
+  "Cargo.toml", "Cargo.lock", "build.rs", "lib.rs", "main.rs", "mod.rs",
+  "go.mod", "go.sum", "go.work", "go.work.sum", "modules.txt",
   "package.json", "tsconfig.json", "index.html", "index.js", "index.ts", "pom.xml",
   "pyproject.toml", "setup.py", "setup.cfg", "conf.py", "conftest.py",
 ]
