@@ -159,6 +159,13 @@ test "a name that tools look for, or that she keeps, gets a link" with scenarios
   })
 }
 
+test "a file doesn't become Cargo's build script" with scenarios {
+  with_tree([("Cargo.toml", ""), ("bld.rs", "")], () => {
+    write_file("short", "bld build")
+    expect run_command(command).stdout == "rename bld.rs to build_2.rs (abbreviated)\n"
+  })
+}
+
 test "version control's hooks count as mentions, and its records don't" with scenarios {
   git = [(".git/index", "db tmp"), (".git/hooks/a.sample", "db"), (".git/hooks/pre-push", "tmp")]
   with_tree(git + [("db", ""), ("tmp", "")], () => {
