@@ -3,7 +3,7 @@ import ./go
 import ./tree
 import ./words
 
-const looked_for: List<Text> = [
+pub const looked_for: List<Text> = [
   "src", "lib", "bin", "Makefile", "Dockerfile", "CMakeLists.txt", "README", "README.md",
   "Cargo.toml", "Cargo.lock", "build.rs", "lib.rs", "main.rs", "mod.rs",
   "go.mod", "go.sum", "go.work", "go.work.sum", "modules.txt",

@@ -1,6 +1,7 @@
 // These tests run the real main on a simulated machine.
 import file_details
 import server/scenarios { CommandResult, check_concurrent, main_host, run_command, write_file }
+import ./conventions
 import ./model
 import ./samples
 import ./trees { Seen, Tree }
@@ -163,6 +164,17 @@ test "a file doesn't become Cargo's build script" with scenarios {
   with_tree([("Cargo.toml", ""), ("bld.rs", "")], () => {
     write_file("short", "bld build")
     expect run_command(command).stdout == "rename bld.rs to build_2.rs (abbreviated)\n"
+  })
+}
+
+test "no entry is given a name that tools look for" with scenarios {
+  name = each(conventions.looked_for)
+  (stem, extension) = name.cut('.')
+  short = if stem == stem.upper_ascii() { "ZQ" } else if name[0] is 'A'..='Z' { "Zq" } else { "zq" }
+  with_tree([(short + (extension.map(rest => ".{rest}") else ""), "")], () => {
+    write_file("short", "zq {stem}")
+    expect run_command(command).stdout.starts_with("rename ")
+    expect scenarios.read_file("top/{name}") is none
   })
 }
 
