@@ -70,7 +70,7 @@ Go
 - A .go name that starts with an underscore keeps it, even if it's shortened. So does a folder with
   a .go file inside.
 - A testdata or vendor folder with a .go file inside is treated as mentioned. In a tree with any .go
-  file, neither of those is given as a new name, and nor is go.mod or go.work.
+  file, neither of those is given as a new name.
 - Go also reads a system or a processor before a name's first dot. So a_js.v2_test.go stays as it is
   from `_js` on, and cfg_win.v2_test.go becomes config_windows_2.v2_test.go. If such a name can't be
   shortened safely, it's left with just a number and what Go reads.
@@ -79,7 +79,7 @@ What's left alone
 - Hidden entries, node_modules, `__pycache__`, lost+found, Java's files, and names that are a hash or
   a UUID get neither a new name nor a link, and nor does anything inside them.
 - Names that tools look for, such as src, Makefile and `__init__.py`, are treated as mentioned.
-  src/conventions.stet lists them.
+  src/conventions.stet lists them. No entry is given one of those, so idx.html becomes index_2.html.
 - The top of the tree keeps its name, and no link in the tree is followed.
 - If a change fails, the rest of that folder is left for the next run, and other folders are done.
 - A dry run reports a folder that she may not write in, and exits with 1, as a real run would. It

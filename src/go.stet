@@ -19,9 +19,6 @@ const processors: List<Text> = [
 // Go's ./... passes over these, and takes other modules from vendor if there is one.
 pub const special_folders: List<Text> = ["testdata", "vendor"]
 
-// With one of these in it, a folder is the top of a module or a workspace.
-pub const module_files: List<Text> = ["go.mod", "go.work"]
-
 // The spec functions here are the rules of Go's package go/build, and use none of the code below.
 pub spec fn is_in_package(name: Str) -> Bool {
   name.ends_with(".go") and name[0] != '_' and name[0] != '.'

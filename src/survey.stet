@@ -107,8 +107,9 @@ fn Findings.new(
 
   // An entry that took an ignored name would be missing from what the next run sees.
   var reserved = Set.of(expansions.filter(name => mentions.asks_for(name))).union(wishes.ignored)
+  reserved.extend(conventions.looked_for)
   go_folders = folders_with_go(listings)
-  if not go_folders.is_empty() { reserved.extend(go.special_folders + go.module_files) }
+  if not go_folders.is_empty() { reserved.extend(go.special_folders) }
   list_paths = wishes.list_files.paths_in(listings)
   Findings { mentions, list_paths, go_folders, folder_times: newest_files(listings), reserved }
 }
