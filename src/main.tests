@@ -189,6 +189,22 @@ test "version control's hooks count as mentions, and its records don't" with sce
   })
 }
 
+test "a bare Git repository is left alone, even if it's the top" with scenarios {
+  at = each("backup.git/", "")
+  records = ["HEAD", "refs/heads/wip", "objects/db/" + "a".repeat(38)]
+  with_tree([], () => {
+    for path in records { write_file("top/{at}{path}", "") }
+    expect run_command(command) == CommandResult {}
+  })
+}
+
+test "a file that Git is told to exclude keeps its name" with scenarios {
+  with_tree([(".git/info/exclude", "db.key"), ("db.key", "")], () => {
+    expect run_command(command).stdout
+      == "link db.key as database.key (abbreviated; mentioned in .git/info/exclude)\n"
+  })
+}
+
 test "a Go file is mentioned only by its whole name" with scenarios {
   with_tree([("db.go", ""), ("main.go", "var db")], () => {
     expect run_command(command).stdout == "rename db.go to database.go (abbreviated)\n"
