@@ -51,7 +51,8 @@ Mentions
   count. Each name in a link's target is a mention.
 - A name may be escaped as in a URL or a shell, and `-ldb` mentions libdb.a. A Go file is mentioned
   only by its whole name. One name has to be escaped in one way, as the usual tools do it.
-- Of .git, .hg and .svn, only the hooks and the settings are read.
+- Of .git, .hg and .svn, only the hooks and the settings are read. Git's include info/exclude, and
+  those of each submodule and worktree.
 - Her lists mention nothing. If they're in the tree, their paths keep working.
 - If a file or a folder can't be read, nothing is changed, since it might mention anything.
 
@@ -77,7 +78,8 @@ Go
 
 What's left alone
 - Hidden entries, node_modules, `__pycache__`, lost+found, Java's files, and names that are a hash or
-  a UUID get neither a new name nor a link, and nor does anything inside them.
+  a UUID get neither a new name nor a link, and nor does anything inside them. Nor does anything
+  in a bare Git repository, which is a folder with HEAD, objects and refs in it.
 - Names that tools look for, such as src, Makefile and `__init__.py`, are treated as mentioned.
   src/conventions.stet lists them. No entry is given one of those, so idx.html becomes index_2.html.
 - The top of the tree keeps its name, and no link in the tree is followed.

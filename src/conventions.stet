@@ -35,14 +35,27 @@ pub fn belongs_to_tools(name: Str) -> Bool {
     or is_identifier(name)
 }
 
+const git_records: List<Text> = ["objects", "refs", "logs", "lfs", "index", "COMMIT_EDITMSG"]
+
 // Version control's records name every file, and don't break when one is renamed. Its hooks and
 // settings may.
 pub fn is_never_read(path: Str) -> Bool {
   names = tree.names_in(path)
   if names == ["lost+found"] { return true }
   at = names.find_where(name => name is ".git" | ".hg" | ".svn") else return false
-  inside = names.get(at + 1) else return false
-  inside is not "hooks" | "config" | "hgrc" or path.ends_with(".sample")
+  inside = names[at + 1..]
+  if path.ends_with(".sample") { return true }
+  match (inside.first() else return false) {
+    "hooks" | "config" | "config.worktree" | "info" | "hgrc" => false
+    // These have a folder like .git for each submodule or worktree, under a name of any depth.
+    "modules" | "worktrees" => inside.any(name => git_records.has(name))
+    else => true
+  }
+}
+
+// Whether a folder with these names in it holds Git's records. A bare repository may have any name.
+pub fn is_repository(names: [Text]) -> Bool {
+  ["HEAD", "objects", "refs"].all(name => names.has(name))
 }
 
 // The part of a name that another file needs to write. `import usr_cfg` leaves off the extension,

@@ -33,25 +33,30 @@ spec fn may_rename(node: Node, wishes: Wishes, found: Mentions) -> Bool {
     and every path: Text { path == node.path or not found.has(node.name, path) }
 }
 
-fn standing(
-  node: Node,
-  wishes: Wishes,
-  mentions: Mentions,
-  list_paths: Set<Text>,
-  holds_go: Bool,
-) -> Standing {
-  claim if result is :free { may_rename(node, wishes, mentions) }
+fn Findings.standing(self, node: Node, wishes: Wishes) -> Standing {
+  claim if result is :free { may_rename(node, wishes, @mentions) }
 
-  if node.is_skipped or tree.names_in(node.path).any(name => conventions.belongs_to_tools(name)) {
-    return :off_limits
-  }
-
-  if mentions.of(node) is some(other) { return :needed("mentioned in {other}") }
-  if list_paths.has(node.path) { return :needed("leads to one of the lists") }
+  if node.is_skipped or @tools_paths.has(node.path) { return :off_limits }
+  if @mentions.of(node) is some(other) { return :needed("mentioned in {other}") }
+  if @list_paths.has(node.path) { return :needed("leads to one of the lists") }
   if wishes.kept.has(node.name) { return :needed("kept by --keep") }
-  is_go_folder = holds_go and go.special_folders.has(node.name)
+  is_go_folder = @go_folders.has(node.path) and go.special_folders.has(node.name)
   if conventions.is_looked_for(node.name) or is_go_folder { return :needed("tools look for it") }
   :free
+}
+
+// Returns the paths of the entries that a tool has named, and of all that's in them.
+fn named_by_tools(listings: [Listing]) -> Set<Text> {
+  var paths = Set<Text>()
+  for listing in reverse listings {
+    is_all_theirs =
+      paths.has(listing.path) or conventions.is_repository(listing.nodes.map(node => node.name))
+    for node in listing.nodes {
+      if is_all_theirs or conventions.belongs_to_tools(node.name) { paths.add(node.path) }
+    }
+  }
+
+  paths
 }
 
 // Returns when a file below each folder was last changed. A folder's own time says less, and this
@@ -92,6 +97,7 @@ fn expanded_names(listings: [Listing], vocabulary: Vocabulary) -> List<Text> {
 type Findings {
   mentions: Mentions,
   list_paths: Set<Text>,
+  tools_paths: Set<Text>,
   go_folders: Set<Text>,
   folder_times: Map<Text, FileTime>,
   reserved: Set<Text>,  // names that no entry may be given
@@ -110,20 +116,25 @@ fn Findings.new(
   reserved.extend(conventions.looked_for)
   go_folders = folders_with_go(listings)
   if not go_folders.is_empty() { reserved.extend(go.special_folders) }
-  list_paths = wishes.list_files.paths_in(listings)
-  Findings { mentions, list_paths, go_folders, folder_times: newest_files(listings), reserved }
+  Findings {
+    mentions,
+    list_paths: wishes.list_files.paths_in(listings),
+    tools_paths: named_by_tools(listings),
+    go_folders,
+    folder_times: newest_files(listings),
+    reserved,
+  }
 }
 
 fn Findings.entry(self, node: Node, wishes: Wishes) -> Entry {
   claim result.name == node.name
   claim if result.standing is :free { may_rename(node, wishes, @mentions) }
 
-  holds_go = @go_folders.has(node.path)
   Entry {
     name: node.name,
-    standing: standing(node, wishes, @mentions, @list_paths, holds_go),
+    standing: @standing(node, wishes),
     alias_of: node.alias_of(),
-    holds_go,
+    holds_go: @go_folders.has(node.path),
     uses: wishes.usage.of(node.path),
     modified: @folder_times.get(node.path) else node.stat.modified,
   }
