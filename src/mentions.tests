@@ -54,6 +54,24 @@ test "an apostrophe may be escaped between a shell's quotes" {
   expect mentioned() == ["ann's cfg in run"]
 }
 
+test "a name may be escaped for HTML, even once it's escaped for a URL" {
+  write("Ann's R&D")
+  write("page", each("Ann's R&amp;D", "Ann&#39;s R&amp;D", "Ann&#x27;s%20R&amp;D"))
+  expect mentioned() == ["Ann's R&D in page"]
+}
+
+test "a name may be escaped for JSON" {
+  write(`café "R&D" 🙂`)
+  write("list", each(`caf\u00e9 \"R&D\" \ud83d\ude42`, `café \"R\u0026D\" 🙂`))
+  expect mentioned() == [`café "R&D" 🙂 in list`]
+}
+
+test "a file may be in UTF-16" {
+  write("cfg.h")
+  write("app.rc", [0xff, 0xfe, '"', 0, 'c', 0, 'f', 0, 'g', 0, '.', 0, 'h', 0, '"', 0])
+  expect mentioned() == ["cfg.h in app.rc"]
+}
+
 test "a library is mentioned by the linker's option" {
   write("libdb.a")
   write("run", "cc -ldb")
