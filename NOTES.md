@@ -49,8 +49,10 @@ Mentions
   other file of the tree. That's `import usr_cfg`, and also the word "cfg" in prose.
 - A mention counts for every entry of that name, in any folder. A file's mention of itself doesn't
   count. Each name in a link's target is a mention.
-- A name may be escaped as in a URL or a shell, and `-ldb` mentions libdb.a. A Go file is mentioned
-  only by its whole name. One name has to be escaped in one way, as the usual tools do it.
+- `-ldb` mentions libdb.a. A Go file is mentioned only by its whole name.
+- A name may be escaped as the usual tools do it for a shell, a URL, HTML, a URL in HTML, or JSON.
+  That leaves out an accent that's written as `&eacute;` or `&#233;`.
+- A file is also read as UTF-16 if it starts with a byte-order mark.
 - Of .git, .hg and .svn, only the hooks and the settings are read. Git's include info/exclude, and
   those of each submodule and worktree.
 - Her lists mention nothing. If they're in the tree, their paths keep working.

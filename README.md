@@ -36,8 +36,8 @@ In a list, a line that starts with `#` is a comment. The exit code is 0 if the t
 mistake or a file can't be read. If a run is cut short, run it again.
 
 **Start with a dry run, at the top of the whole project.** There's no undo but the printed record.
-It can't see a mention that's outside the tree, compressed, in UTF-16, escaped as HTML or JSON does,
-or put together from pieces or wildcards, so use `--keep` for those. And a wildcard such as `*.c`
+It can't see a mention that's outside the tree, compressed, escaped in an unusual way, or put
+together from pieces or wildcards, so use `--keep` for those. And a wildcard such as `*.c`
 matches a link as well as its file, so use `--ignore` for a folder that's built that way. NOTES.md
 has the finer rules.
 

@@ -3,6 +3,7 @@
 import io
 import system
 import ./conventions
+import ./escapes
 import ./imports
 import ./search { Phrase, Scan, Search, stands_in }
 import ./tree { Listing, Node }
@@ -67,57 +68,6 @@ fn note<K: Key + Copy + Owned>(edit noted: Map<K, Paths>, keys: [K], path: Text)
   }
 }
 
-const shell_specials = ascii_set(" !\"#$&'()*,;<=>?[\\]^`\{|}~")
-
-const never_escaped =
-  ascii_set_where(byte => byte.is_letter() or byte.is_digit() or byte is '-' | '.' | '_')
-
-// The punctuation that's left in a URL by most tools, by JavaScript's encodeURIComponent, by Go's
-// url.PathEscape, and by those that escape only what they have to.
-const left_in_urls: [Str] = ["~", "~!'()*", "~$&+:=@", "~!$&'()*+,:;=@"]
-
-fn escaped_for_shell(text: [u8]) -> Phrase {
-  var written = List<u8>()
-  for byte in text {
-    if shell_specials.has(byte) { written.push('\\') }
-    written.push(byte)
-  }
-
-  written
-}
-
-fn escaped_for_url(text: [u8], left: [u8], digits: [u8]) -> Phrase {
-  var written = List<u8>()
-  for byte in text {
-    if never_escaped.has(byte) or left.has(byte) {
-      written.push(byte)
-    } else {
-      written.extend(['%', digits[byte / 16], digits[byte % 16]])
-    }
-  }
-
-  written
-}
-
-// The text as it is, and as it may be escaped for a shell or a URL.
-fn escapes(text: Str) -> List<Phrase> {
-  plain = system.raw_name_bytes(text)
-  var all: List<Phrase> = [plain]
-  all.push_unique(plain.replace(" ", "\\ "))
-  all.push_unique(plain.replace(" ", "%20"))
-  if plain.all(byte => never_escaped.has(byte) or byte == ' ') { return all }
-
-  all.push_unique(escaped_for_shell(plain))
-  all.push_unique(plain.replace("'", `'\''`))
-  all.push_unique(plain.replace("'", `'"'"'`))
-  for left in left_in_urls {
-    all.push_unique(escaped_for_url(plain, left, "0123456789ABCDEF"))
-    all.push_unique(escaped_for_url(plain, left, "0123456789abcdef"))
-  }
-
-  all
-}
-
 // The ways that a file may write a name.
 fn spellings(name: Str) -> List<Phrase> {
   claim result.has(
@@ -125,15 +75,16 @@ fn spellings(name: Str) -> List<Phrase> {
   )
 
   stem = conventions.mentioned_part(name)
-  library = stem.strip_prefix("lib") else return escapes(stem)
-  escapes(stem) + [system.raw_name_bytes("-l{library}")]
+  library = stem.strip_prefix("lib") else return escapes.of(stem)
+  escapes.of(stem) + [system.raw_name_bytes("-l{library}")]
 }
 
 // The ways that a file may ask for a name that no entry has yet. These are stricter, since a new
 // name is made of everyday words.
 fn requests(name: Str) -> List<Phrase> {
   (stem, extension) = words.cut_extension(name)
-  var all = escapes(name).map(written => concat([written, if extension == "" { "/" } else { "" }]))
+  var all =
+    escapes.of(name).map(written => concat([written, if extension == "" { "/" } else { "" }]))
   if extension is "" | ".py" {
     all.push(system.raw_name_bytes("import {stem}"))
     all.push(system.raw_name_bytes("from {stem} import"))
@@ -281,6 +232,25 @@ fn phrases_in(top: io.Folder, path: Str, search: Search) -> List<Phrase> {
 
     scan.add(input.buffered())
     input.skip(input.buffered().size)
+  }
+
+  scan.finish().keys() + phrases_in_utf16(file, search)
+}
+
+// Finds nothing unless the file starts with a byte-order mark, as Windows writes it.
+fn phrases_in_utf16(file: io.File, search: Search) -> List<Phrase> {
+  mark = file.read_exact(0, 2)?.be16(0) else return []
+  if mark is not 0xfeff | 0xfffe { return [] }
+  var input = file.reader(), scan = Scan.new(search)
+  while input.fill(4) >= 2 {
+    var units = input.buffered()
+      .chunks(2)
+      .filter_map(pair => if mark == 0xfeff { pair.be16(0) } else { pair.le16(0) })
+
+    // The first half of a character waits for its second.
+    if units.size > 1 and units.last() is some(0xd800..=0xdbff) { _ = units.pop() }
+    scan.add(Text.from_utf16(units))
+    input.skip(2 * units.size)
   }
 
   scan.finish().keys()

@@ -72,6 +72,14 @@ test "a file may be in UTF-16" {
   expect mentioned() == ["cfg.h in app.rc"]
 }
 
+test "a character of UTF-16 may be cut in two by a read" {
+  write("🙂.txt")
+  var units = List<u16>()
+  units.extend_utf16("\u{feff}" + " ".repeat(each(2044..2050)) + "🙂")
+  write("list", units.flat_map(unit => unit.be_bytes()) + [0])
+  expect mentioned() == ["🙂.txt in list"]
+}
+
 test "a library is mentioned by the linker's option" {
   write("libdb.a")
   write("run", "cc -ldb")
