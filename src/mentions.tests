@@ -86,6 +86,12 @@ test "a library is mentioned by the linker's option" {
   expect mentioned() == ["libdb.a in run"]
 }
 
+test "a compiled Python module is mentioned without its tag" {
+  write("usr_cfg.cpython-311-x86_64-linux-gnu.so")
+  write("main.py", "import usr_cfg")
+  expect mentioned() == ["usr_cfg.cpython-311-x86_64-linux-gnu.so in main.py"]
+}
+
 test "a link mentions each name on its way" {
   write("img/tmp/cat")
   link("pet", "img/tmp/cat")
