@@ -92,6 +92,25 @@ test "a compiled Python module is mentioned without its tag" {
   expect mentioned() == ["usr_cfg.cpython-311-x86_64-linux-gnu.so in main.py"]
 }
 
+// What a tool adds to a name that it's given, to find the file.
+table Lookup | file: Str                                 | mention: Str {
+  cpython    | "NAME.cpython-313t-aarch64-linux-musl.so" | "from NAME import part"
+  pypy       | "NAME.pypy310-pp73-x86_64-linux-gnu.so"   | "import NAME"
+  stable_abi | "NAME.abi3.so"                            | "import NAME"
+  linker     | "libNAME.so.1.2"                          | "cc -lNAME"
+  sass       | "_NAME.scss"                              | "@use 'parts/NAME';"
+  indented   | "_NAME.sass"                              | "@import NAME"
+  typescript | "NAME.d.ts"                               | "import './NAME'"
+}
+
+test "a file is mentioned by the name that its tool is given" {
+  lookup = each(Lookup.all)
+  name = each("cfg", "usr_cfg2")
+  write(lookup.file.replace("NAME", name))
+  write("run", lookup.mention.replace("NAME", name))
+  expect mentioned().size == 1
+}
+
 test "a link mentions each name on its way" {
   write("img/tmp/cat")
   link("pet", "img/tmp/cat")
