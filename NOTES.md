@@ -49,7 +49,8 @@ Mentions
   other file of the tree. That's `import usr_cfg`, and also the word "cfg" in prose.
 - A mention counts for every entry of that name, in any folder. A file's mention of itself doesn't
   count. Each name in a link's target is a mention.
-- `-ldb` mentions libdb.a. A Go file is mentioned only by its whole name.
+- `-ldb` mentions libdb.a, and `db` mentions `_db.scss` and db.cpython-311-x86_64-linux-gnu.so. A Go
+  file is mentioned only by its whole name.
 - A name may be escaped as the usual tools do it for a shell, a URL, HTML, a URL in HTML, or JSON.
   That leaves out an accent that's written as `&eacute;` or `&#233;`.
 - A file is also read as UTF-16 if it starts with a byte-order mark.

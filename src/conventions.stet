@@ -63,3 +63,14 @@ pub fn is_repository(names: [Text]) -> Bool {
 pub fn mentioned_part(name: Str) -> Str {
   if go.is_source(name) { name } else { words.cut_extension(name).0 }
 }
+
+// The other ways that a tool is told of this file: the linker's -ldb for libdb.a, Python's db for
+// db.cpython-311-x86_64-linux-gnu.so, and Sass's db for _db.scss.
+pub fn short_forms(name: Str) -> List<Text> {
+  stem = mentioned_part(name)
+  var forms = List<Text>()
+  if stem.strip_prefix("lib") is some(library) { forms.push("-l{library}") }
+  if name.ends_with(".so") { forms.push(name.cut('.').0) }
+  if name.ends_with(".scss") or name.ends_with(".sass") { forms.push(stem.trim_prefix("_")) }
+  forms
+}

@@ -74,9 +74,8 @@ fn spellings(name: Str) -> List<Phrase> {
     system.raw_name_bytes(if name.ends_with(".go") { name } else { words.cut_extension(name).0 })
   )
 
-  stem = conventions.mentioned_part(name)
-  library = stem.strip_prefix("lib") else return escapes.of(stem)
-  escapes.of(stem) + [system.raw_name_bytes("-l{library}")]
+  escapes.of(conventions.mentioned_part(name))
+    + conventions.short_forms(name).map(form => system.raw_name_bytes(form))
 }
 
 // The ways that a file may ask for a name that no entry has yet. These are stricter, since a new
