@@ -16,6 +16,16 @@ test "names that sound alike" {
   expect sound_alike("read", "red") and sound_alike("read", "reed")
 }
 
+test "a word that isn't listed sounds like the same letters written apart" {
+  expect sound_alike("userconfig.py", each("UserConfig.py", "user_config.py"))
+}
+
+test "a command is recognized in a word that can be divided in two ways" {
+  list = pronunciations.parse("file F AY L\nfiles F AY L Z\nsave S EY V\nave AA V EY")
+  vocabulary = Vocabulary.new(list, abbreviations.parse(""), "file save")
+  expect vocabulary.command_like("filesave.txt") == "file save"
+}
+
 test "an apostrophe makes no difference, unless her list has the word with it" {
   expect sound_alike("zork's", "zorks") and sound_alike("note’s", "notes")
   listed = her_vocabulary(sounds: "well W EH1 L\nwe'll W IY1 L")
