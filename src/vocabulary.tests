@@ -26,6 +26,35 @@ test "a command is recognized in a word that can be divided in two ways" {
   expect vocabulary.command_like("filesave.txt") == "file save"
 }
 
+table Part | text: Str {
+  listed   | "file"
+  clipped  | "re"  // With the next, it makes a listed word.
+  letter   | "d"
+  article  | "a"
+  unlisted | "config"
+  accented | "é"
+}
+
+table Joint  | text: Str {
+  closed     | ""
+  underscore | "_"
+  space      | " "
+  dot        | "."
+}
+
+type Parts = List<(Part, [Joint; 2], [Bool; 2])> where it.size <= 6
+
+test "case and punctuation make no difference, whichever words are listed" (parts: Parts) {
+  var names: List<Text> = ["", ""]
+  for (part, joints, is_upper) in parts {
+    for at, edit name in names {
+      name.add((if is_upper[at] { part.text.upper_ascii() } else { part.text }) + joints[at].text)
+    }
+  }
+
+  expect sound_alike(names[0], names[1])
+}
+
 test "an apostrophe makes no difference, unless her list has the word with it" {
   expect sound_alike("zork's", "zorks") and sound_alike("note’s", "notes")
   listed = her_vocabulary(sounds: "well W EH1 L\nwe'll W IY1 L")
