@@ -16,6 +16,8 @@ None.
 Sound
 - Names sound alike if any way of saying one has the phonemes of any way of saying the other,
   wherever the words divide. Stress, case and the punctuation `_-.,'()[]` make no difference.
+- Any word may also be said as its letters. So names with the same letters always clash, as
+  userconfig and UserConfig do, and so do nowhere and now_here, whatever her list says.
 - The extension is said, so main.c and main.h don't clash. A hidden name starts with "dot".
 - A word that isn't in her list is said as the listed words that it's made of, or else spelled out.
   Its apostrophes are dropped first, so "we'll" differs from "well" only if her list has it.

@@ -84,7 +84,8 @@ fn spoken_words(word: Str) -> List<Text> {
 pub fn ways_to_say(name: Str) -> List<Text> {
   var ways: List<Text> = [if name.starts_with(".") { "D AA T " } else { "" }]
   for word in words_in(name).flat_map(word => spoken_words(word)) {
-    readings: List<Text> = listed.get(word) else ["<{word}> "]
+    letters = word.char_list().map(letter => "<{letter}> ").join("")
+    readings: List<Text> = (listed.get(word) else []) + [letters]
     ways = ways.flat_map(way => readings.map(reading => way + reading))
   }
 

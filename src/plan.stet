@@ -138,7 +138,7 @@ fn Names.add_numbered(edit self, entry: Entry) -> Text {
   claim @follows(old self) and @gave(entry, result) and not (old @spellings).has(result)
 
   expanded = entry.expanded(@vocabulary)
-  family = @vocabulary.sound(expanded.numbered(first_number))
+  family = @vocabulary.sound(expanded.numbered(first_number)).map(word => word.without_letters())
   var number = @next_numbers.get(family) else first_number
   loop {
     invariant @follows(old self)

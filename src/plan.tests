@@ -50,6 +50,12 @@ test "a thousand names may sound the same" {
   expect planned(entries).size == 999
 }
 
+test "hundreds of spellings may sound the same" {
+  entries =
+    List.filled_by(256, n => named(n.to_radix(2, 8).replace("0", "right_").replace("1", "write_")))
+  expect planned(entries).size == 255
+}
+
 test "a command gets a number" {
   expect planned([named("save.txt")]) == ["save.txt > save_2.txt"]
 }

@@ -5,8 +5,8 @@
 import ./lists
 import ./words
 
-// A phoneme of her list is its position there. A character that the list doesn't have gets a
-// negative number, and so sounds only like itself.
+// A phoneme of her list is its position there. A bare character gets a negative number, and so
+// sounds only like itself.
 pub type Phoneme = Int
 
 // One way to say a word.
@@ -51,10 +51,29 @@ pub fn parse(list: Str) -> Pronunciations {
 
 pub fn Pronunciations.has(self, key: Str) -> Bool { @by_word.has(key) }
 
+fn letter(char: Char) -> Phoneme { -1 - Int(char) }
+
 // Says a word as her list does, or else spells it out.
 pub fn Pronunciations.say(self, key: Str) -> List<Spoken> {
   if @by_word.get(key) is some(spoken) { return [spoken] }
-  key.char_list().map(char => @by_word.get("{char}") else Spoken { readings: [[-1 - Int(char)]] })
+  key.char_list().map(char => @by_word.get("{char}") else Spoken { readings: [[letter(char)]] })
+}
+
+// Like `say`, but the word's bare letters are one more reading. So two names with the same letters
+// sound alike, however each was divided into words.
+pub fn Pronunciations.say_or_spell(self, key: Str) -> List<Spoken> {
+  letters = key.char_list().map(letter)
+  var said = @say(key)
+  for at, edit spoken in said {
+    spoken.readings.push_unique(if @has(key) { letters } else { [letters[at]] })
+  }
+
+  said
+}
+
+// Leaves out the reading that `say_or_spell` added, so that "right" and "write" are equal again.
+pub fn Spoken.without_letters(self) -> Spoken {
+  Spoken { readings: copy @readings[..max(@readings.size - 1, 1)] }
 }
 
 const below_twenty: List<Text> = [
@@ -74,7 +93,7 @@ pub fn Pronunciations.say_number(self, digits: Str) -> List<Spoken> {
   }
 
   number = digits.to_int() else panic("a number has only digits")
-  if number < 20 { return @say(below_twenty[number]) }
-  tens = @say(tens_from_twenty[number / 10 - 2])
-  if number % 10 == 0 { tens } else { tens + @say(below_twenty[number % 10]) }
+  if number < 20 { return @say_or_spell(below_twenty[number]) }
+  tens = @say_or_spell(tens_from_twenty[number / 10 - 2])
+  if number % 10 == 0 { tens } else { tens + @say_or_spell(below_twenty[number % 10]) }
 }

@@ -12,11 +12,12 @@ test "a word that isn't listed is spelled out" {
 
 test "numbers are said in words" {
   list = parse("two T UW\nto T UW\n100 H AH N")
-  expect list.say_number("2") == list.say("to")
-  expect list.say_number("12") == list.say("twelve")
-  expect list.say_number("90") == list.say("ninety")
-  expect list.say_number("42") == list.say("forty") + list.say("two")
-  expect list.say_number("02") == list.say("zero") + list.say("two")
+  expect list.say_number("2") == list.say_or_spell("two")
+  expect list.say_number("2")[0].readings.has(list.say("to")[0].readings[0])
+  expect list.say_number("12") == list.say_or_spell("twelve")
+  expect list.say_number("90") == list.say_or_spell("ninety")
+  expect list.say_number("42") == list.say_or_spell("forty") + list.say_or_spell("two")
+  expect list.say_number("02") == list.say_or_spell("zero") + list.say_or_spell("two")
   expect list.say_number("2".repeat(30)).size == 30
   expect list.say_number("100") == list.say("100")
 }

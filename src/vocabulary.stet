@@ -82,10 +82,10 @@ fn sound_by(list: Pronunciations, name: Str) -> Sound {
 fn say(list: Pronunciations, word: Word) -> Sound {
   key = words.key(word.text)
   if word.kind is :digits { return list.say_number(key) }
-  if list.has(key) { return list.say(key) }
+  if list.has(key) { return list.say_or_spell(key) }
   letters = key.replace("'", "")
   parts = divide(letters, part => part.char_count() >= 2 and list.has(part)) else [letters]
-  parts.flat_map(part => list.say(part))
+  parts.flat_map(part => list.say_or_spell(part))
 }
 
 // Returns the command that the name sounds like, with its extension or without.

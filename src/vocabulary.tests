@@ -18,6 +18,7 @@ test "names that sound alike" {
 
 test "a word that isn't listed sounds like the same letters written apart" {
   expect sound_alike("userconfig.py", each("UserConfig.py", "user_config.py"))
+  expect sound_alike("twoconfig", "2_config")
 }
 
 test "a command is recognized in a word that can be divided in two ways" {
