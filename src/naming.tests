@@ -18,6 +18,10 @@ test "an expansion doesn't form another abbreviation with its neighbors" {
   expect plain("kk8s", more: "kk k\nk8s kubernetes") == "k_8_s"
 }
 
+test "an acronym's plural isn't taken for an abbreviation" {
+  expect plain("PDFs", more: "fs file system") == "PDFs"
+}
+
 test "a number goes before the extension" {
   expect second("write.tar.gz") == "write_2.tar.gz"
   expect second("my cfg (old).txt") == "my config (old) 2.txt"
