@@ -7,6 +7,13 @@ test "punctuation, capitals and digits divide words" {
   expect texts("__") == ""
 }
 
+test "an s after a word of any case is part of that word" {
+  word = each("url", "Url", "URL", "ID", "A", "CAFÉ")
+  start = each("", "my_", "2")
+  end = each("", ".txt", " old", "2", "List")
+  expect split("{start}{word}s{end}").any(found => found.text == "{word}s")
+}
+
 test "a symbol is a word of its own" { expect texts("c++&r") == "c + + & r" }
 
 test "accents and apostrophes stay inside a word" {
