@@ -31,6 +31,7 @@ New names
 - Abbreviations are also found in an unlisted word that's all made of them and of listed words of
   three letters or more, such as strutil. A listed word that starts or ends with an apostrophe
   doesn't count.
+- Capitals and then a lone s are one word, so PDFs has no abbreviation fs in it.
 - A list is refused if an abbreviation has two meanings, is a number, has punctuation in it, or is
   used in an expansion. A slash in an expansion only divides its words.
 - A name that would clash gets the next free number, from 2. One that would then pass 255 bytes

@@ -58,11 +58,17 @@ fn kind_at(chars: [Char], at: Size) -> Kind? {
   if is_silent(char) { none } else { :symbol }
 }
 
-// Whether a capital begins a new word, as the C of userConfig and the S of HTTPServer do.
+fn is_lower_at(chars: [Char], at: Int) -> Bool {
+  chars.get(at) is some(char) and unicode.is_lower(char)
+}
+
+// Whether a capital begins a new word, as the C of userConfig and the S of HTTPServer do. The F of
+// the plural PDFs doesn't.
 fn is_hump(chars: [Char], at: Size) -> Bool {
   if at == 0 or not unicode.is_upper(chars[at]) { return false }
   if unicode.is_lower(chars[at - 1]) { return true }
-  unicode.is_upper(chars[at - 1]) and at + 1 < chars.size and unicode.is_lower(chars[at + 1])
+  is_plural = chars.get(at + 1) == 's' and not is_lower_at(chars, at + 2)
+  unicode.is_upper(chars[at - 1]) and is_lower_at(chars, at + 1) and not is_plural
 }
 
 pub fn split(text: Str) -> List<Word> {
