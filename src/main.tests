@@ -136,6 +136,16 @@ test "the folder that she uses most keeps its name, or else the one with the new
   })
 }
 
+test "a file's uses count if she reached it by a link that a run made" with scenarios {
+  with_tree([("src/notes", "")], () => {
+    expect run_command(command).stdout.starts_with("link src as source")
+    write_file("top/src/right", "")
+    write_file("top/src/write", "")
+    write_file("usage", "9 source/right")
+    expect run_command("{command} --usage usage").stdout.starts_with("rename src/write to write_2")
+  })
+}
+
 test "hidden entries are read but left alone" with scenarios {
   with_tree([(".cfg/tmp", "db"), ("db", "")], () => {
     expect run_command(command).stdout
