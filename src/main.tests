@@ -146,6 +146,23 @@ test "a file's uses count if she reached it by a link that a run made" with scen
   })
 }
 
+test "a use counts once, by whichever path leads to the file" with scenarios {
+  path = each("", "./", "../shortcut/", "/here/top/", "/here/shortcut/")
+    + each("a/right/notes", "to_a/right/notes", "to_a/../a/right/notes", "deep/../right/notes")
+  other_uses = each(2, 4)
+  with_tree([("a/right/notes", ""), ("a/write/notes", ""), ("a/b/notes", "")], () => {
+    main_host().run_function(() => {
+      file_details.make_symlink("top", "shortcut")
+      file_details.make_symlink("a", "top/to_a")
+      file_details.make_symlink("a/b", "top/deep")
+    })
+
+    write_file("usage", "3 {path}\n{other_uses} a/write/notes\n9 gone/a\n9 a/b/notes/a")
+    loser = if other_uses < 3 { "write" } else { "right" }
+    expect run_command("{command} --usage usage").stdout.starts_with("rename a/{loser} to")
+  })
+}
+
 test "hidden entries are read but left alone" with scenarios {
   with_tree([(".cfg/tmp", "db"), ("db", "")], () => {
     expect run_command(command).stdout
