@@ -39,6 +39,7 @@ New names
 - In a clash, a name that has to stay comes first. Then comes the most used, then one that needs no
   expanding, and then the one that was changed last. A folder has the uses and the newest time of
   what's in it. Uses come from her optional list of counts, and never from access times.
+- A use by way of a link counts for what it leads to. A path that can't be followed counts as written.
 - Two mentioned names that sound alike both stay. Each gets a link that sounds like nothing else.
 - An entry never takes over another's name, however much it's used. Beside config, cfg becomes
   config_2.

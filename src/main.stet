@@ -74,7 +74,10 @@ fn read_wishes(options: Options) -> Wishes {
   top = io.real_path(options.tree.path())
   Wishes {
     vocabulary,
-    usage: read_list(options.usage, text => usage.parse(text, top)),
+    usage: read_list(
+      options.usage,
+      text => usage.parse(text, top, path => usage.follow_links(path)),
+    ),
     kept: Set.of(options.keep),
     ignored: Set.of(options.ignore),
     list_files: list_files.identify([

@@ -2,33 +2,48 @@
 //
 //     41 src/main.py
 //      7 /home/ann/project/notes.txt
+import io
+import system
 import ./lists
 import ./tree
 
 pub type Usage { counts: Map<Text, Size> }
 
 // A path is absolute, or else relative to the tree, whose own absolute path is `top`. One that
-// isn't in the tree is passed over, since a history has many of those.
-pub fn parse(list: Str, top: Str) -> Usage {
-  top_names = tree.names_in(top)
+// isn't in the tree is passed over, since a history has many of those. `follow` returns where a
+// path leads, if it leads anywhere.
+pub fn parse(list: Str, top: Str, follow: fn(Str) -> Text?) -> Usage {
   var counts = Map<Text, Size>()
   for line in lists.item_lines(list) {
     (digits, file) = line.cut_field()
     count = digits.parse_digits(10) else fail line.error("expected a count and then a path")
     if file.is_empty() { fail line.error("expected a count and then a path") }
-    names = resolved(if file.starts_with("/") { file } else { "{top}/{file}" })
-    if names.first_items(top_names.size) != top_names { continue }
+    written: Text = if file.starts_with("/") { file } else { "{top}/{file}" }
 
-    // Using a file is also using each folder above it.
-    var path = ""
-    for name in names[top_names.size..] {
-      path = tree.join(path, name)
+    // Using a link is also using what it leads to.
+    var used = Set.of(paths_to(written, top))
+    if follow(written) is some(real) { used.extend(paths_to(real, top)) }
+    for path in used {
       edit total = counts.get_or_insert(path, 0)
       total = Size.of(i128(total) + count) else fail line.error("the count is too large")
     }
   }
 
   Usage { counts }
+}
+
+// Returns the file's path in the tree and those of the folders above it, which are used with it.
+fn paths_to(file: Str, top: Str) -> List<Text> {
+  names = resolved(file)
+  top_names = tree.names_in(top)
+  if names.first_items(top_names.size) != top_names { return [] }
+  below = names[top_names.size..]
+  List.filled_by(below.size, at => below[..at + 1].join("/"))
+}
+
+// A history has paths that no longer lead anywhere, or that she may not follow.
+pub fn follow_links(path: Str) -> Text? {
+  io.real_path(system.any_path(path)) catch _ { none }
 }
 
 fn resolved(path: Str) -> List<Text> {
