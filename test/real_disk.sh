@@ -50,6 +50,12 @@ touch pair/right pair/write
 echo '5 right' | sayable pair --usage /dev/stdin > report
 [ -f pair/write_2 ] || fail "the usage list wasn't followed"
 
+# A change that can't be printed is still on record.
+mkdir unprinted
+touch unprinted/cfg
+sayable unprinted > /dev/full 2> errors && fail "the lost output went unnoticed"
+grep -q 'rename cfg to config' errors || fail "the old name is on no record"
+
 # A path may be longer than the system's limit of 4,096 bytes.
 mkdir -p "deep/$(yes cfg_folder | head -n 500 | tr '\n' /)"
 sayable deep --dry-run > preview
