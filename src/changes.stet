@@ -64,6 +64,13 @@ fn report_refusal(error: io.Error) {
 // Returns false if a change failed. The rest of that folder is then left, since its new names
 // count on the earlier changes.
 fn make_in_folder(top: io.Folder, folder: FolderPlan) -> Bool {
+  // Each change that's made is put on record, one way or the other.
+  claim after make(_, path, change) returned _ {
+    line = report.line(path, change)
+    (any io.write_stdout(text) returned _ { text == line.bytes })
+      or any io.print_error(text) returned _ { text.ends_with(line.trim_end()) }
+  }
+
   claim if succeeds and result {
     io.printed() == report.of_folder(folder.path, folder.changes)
   }
