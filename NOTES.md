@@ -91,5 +91,6 @@ What's left alone
   src/conventions.stet lists them. No entry is given one of those, so idx.html becomes index_2.html.
 - The top of the tree keeps its name, and no link in the tree is followed.
 - If a change fails, the rest of that folder is left for the next run, and other folders are done.
+- If a change can't be printed, it's reported on standard error, and the run stops with 1.
 - A dry run reports a folder that she may not write in, and exits with 1, as a real run would. It
   can't foresee other failures, such as a full disk.

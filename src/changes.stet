@@ -88,7 +88,11 @@ fn make_in_folder(top: io.Folder, folder: FolderPlan) -> Bool {
     }
 
     // This is her only record of the old name, so it isn't left in a buffer.
-    io.write_stdout(report.line(folder.path, change))
+    line = report.line(folder.path, change)
+    io.write_stdout(line) catch e {
+      io.print_error("sayable: made, but not printed: " + line.trim_end())
+      fail e
+    }
   }
 
   true
