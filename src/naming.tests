@@ -1,3 +1,4 @@
+import system
 import ./samples { her_vocabulary }
 
 fn plain(name: Str, more: Str = "") -> Text? { expand(name, her_vocabulary(more)).plain() }
@@ -33,6 +34,13 @@ test "a name that would be too long loses its last words" {
   expect plain(long) is none
   expect second(long) == "config_".repeat(35) + "2.txt"
   expect second("x".repeat(251) + ".txt") == "2.txt"
+}
+
+test "a byte that isn't UTF-8 counts as one toward the limit" {
+  odd = system.decode_file_name(List.filled(244, u8(0xe9)))
+  expect plain("{odd} cfg.txt") == "{odd} config.txt"
+  expect plain("{odd}x cfg.txt") is none
+  expect second("{odd[8..]} cfg.txt") == "{odd[8..]} config 2.txt"
 }
 
 table Piece  | text: Str {
