@@ -1,10 +1,13 @@
 // Spells the names that could replace a name, in the style that it's written in.
+import system
 import unicode
 import ./go
 import ./vocabulary { Vocabulary }
 import ./words { Word }
 
 const max_name_bytes = 255  // Linux's limit
+
+fn fits(name: Str) -> Bool { system.raw_name_bytes(name).size <= max_name_bytes }
 
 // A name with its abbreviations expanded.
 pub type Expanded {
@@ -104,7 +107,7 @@ fn Expanded.spell(self, name: Str) -> Text {
 // Returns the name with no number, or none if it's too long for a name.
 pub fn Expanded.plain(self) -> Text? {
   name = @spell(words.join(@words) + @tail + @suffix)
-  if name.size <= max_name_bytes { name } else { none }
+  if fits(name) { name } else { none }
 }
 
 // Returns the name with a number before its suffix. It loses its last words if it has to.
@@ -115,7 +118,7 @@ pub fn Expanded.numbered(self, number: Int) -> Text {
 
     // Losing a dot with those words could bring out a platform that Go hadn't read.
     keeps_ending = go.ends_alike(@old_name, "{stem}-{@suffix}")
-    if name.size <= max_name_bytes and keeps_ending { return name }
+    if fits(name) and keeps_ending { return name }
   }
 
   @spell("{number}{go.short_suffix(@old_name)}")
