@@ -26,4 +26,9 @@ test "a list that can't be followed is refused" {
   expect problem("& and") == "none"
 }
 
+test "an expansion has an abbreviation if its usual spelling does" {
+  // U+2ADC is looked up as U+2ADD and then U+0338.
+  expect problem("\u{338} not\nfork \u{2adc}") == "2: \u{338} is itself an abbreviation"
+}
+
 test "no list makes the parser panic" (list: Text) { _ = problem(list) }
