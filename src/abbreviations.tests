@@ -31,4 +31,13 @@ test "an expansion has an abbreviation if its usual spelling does" {
   expect problem("\u{338} not\nfork \u{2adc}") == "2: \u{338} is itself an abbreviation"
 }
 
+test "whatever character an expansion has, its words are the ones that a name would have" {
+  for code in u32(0)..0x20000 {
+    char = Char.of(code) else continue
+    for word in words_of("{char}") {
+      expect words.split(word.text).map(found => words.key(found.text)) == [word.text]
+    }
+  }
+}
+
 test "no list makes the parser panic" (list: Text) { _ = problem(list) }
