@@ -16,11 +16,13 @@ pub type Abbreviations {
 // An abbreviation in a name. It may take up several of the name's words, as i18n does.
 pub data Found { word_count: Size, expansion: List<Word> }
 
-// A slash can't be in a name, so it only divides words, as in "input/output".
+// A slash can't be in a name, so it only divides words, as in "input/output". A word's key is
+// split again, since a few symbols have keys of two characters.
 fn words_of(expansion: Str) -> List<Word> {
   words.split(expansion)
+    .flat_map(word => words.split(words.key(word.text)))
     .filter(word => word.text is not "/" | "\0")
-    .map(word => Word { ..word, gap: "", text: words.key(word.text) })
+    .map(word => Word { ..word, gap: "" })
 }
 
 pub fn parse(list: Str) -> Abbreviations {
