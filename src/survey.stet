@@ -189,6 +189,36 @@ fn names_to_check(
   names.keys()
 }
 
+// Plans the folders with names that no file asks for. A numbered name isn't known until it's
+// planned, so the files are read again for each name that isn't `checked` yet.
+fn Findings.plan_unasked(
+  take self,
+  top: io.Folder,
+  listings: [Listing],
+  wishes: Wishes,
+  take checked: Set<Text>,
+) -> List<FolderPlan> {
+  claim if succeeds {
+    every folder in result {
+      any listing in listings { folder.is_for(listing, wishes, old @mentions) }
+    }
+  }
+
+  var numbers_end = 1
+  loop {
+    invariant identical(@mentions, old @mentions)
+
+    plans = @plan_folders(listings, wishes)
+    names = names_to_check(plans, checked, wishes.vocabulary, numbers_end)
+    if names.is_empty() { return plans }
+    refused = mentions.asked_for(top, listings, names, node => wishes.reads(node))
+    if refused.is_empty() { return plans }
+    @reserved.extend(refused)
+    checked.extend(names)
+    numbers_end *= 8  // A file may ask for thousands of numbers, so each read checks more.
+  }
+}
+
 spec fn FolderPlan.is_for(self, listing: Listing, wishes: Wishes, mentions: Mentions) -> Bool {
   @path == listing.path and @tells_apart(listing, wishes.vocabulary) and every change in @changes {
     any node in listing.nodes {
@@ -269,22 +299,21 @@ pub fn plan_tree(top: io.Folder, wishes: Wishes) -> List<FolderPlan> {
   listings = tree.list(top, path => wishes.skips(path))
   expansions = expanded_names(listings, wishes.vocabulary)
   found = mentions.gather(top, listings, expansions, node => wishes.reads(node))
-  spec noted = found
-  var findings = Findings.new(listings, wishes, found, expansions)
-
-  // A numbered name isn't known until it's planned, so the files are read again to see if one asks
-  // for it. If so, more numbers are checked each time, since a file may list thousands.
-  var checked = Set.of(expansions), numbers_end = 1
-  loop {
-    invariant identical(findings.mentions, noted)
-
-    plans = findings.plan_folders(listings, wishes)
-    names = names_to_check(plans, checked, wishes.vocabulary, numbers_end)
-    if names.is_empty() { return plans }
-    refused = mentions.asked_for(top, listings, names, node => wishes.reads(node))
-    if refused.is_empty() { return plans }
-    findings.reserved.extend(refused)
-    checked.extend(names)
-    numbers_end *= 8
+  findings = Findings.new(listings, wishes, found, expansions)
+  spec noted = findings.mentions
+  plans = findings.plan_unasked(top, listings, wishes, Set.of(expansions))
+  prove every home in listings {
+    every node in home.nodes {
+      every listing in listings {
+        every other in listing.nodes {
+          if may_rename(node, wishes, noted) and wishes.reads(other) and other.path != node.path {
+            lacks(top, other, node.name)
+          }
+        }
+      }
+    }
   }
+
+  prove every folder in plans { folder.keeps_what_is_mentioned(top, listings, wishes) }
+  plans
 }
