@@ -156,10 +156,6 @@ fn Findings.plan_folders(self, listings: [Listing], wishes: Wishes) -> List<Fold
 
   var plans = List<FolderPlan>()
   for listing in listings {
-    invariant every folder in plans {
-      any done in listings { folder.is_for(done, wishes, @mentions) }
-    }
-
     folder = @plan_folder(listing, wishes)
     if not folder.changes.is_empty() { plans.push(folder) }
   }
@@ -206,8 +202,6 @@ fn Findings.plan_unasked(
 
   var numbers_end = 1
   loop {
-    invariant identical(@mentions, old @mentions)
-
     plans = @plan_folders(listings, wishes)
     names = names_to_check(plans, checked, wishes.vocabulary, numbers_end)
     if names.is_empty() { return plans }

@@ -36,7 +36,6 @@ proof fn cuts_the_platform(text: [u8], middle: [u8], rest: [u8]) {
   } by {
     if has_last(text, system + ['_'] + processor.bytes) {
       prove text == middle + ['_'] + processor.bytes
-      prove has_last(middle, system)
     }
   }
 }

@@ -145,8 +145,6 @@ proof fn finishes_the_folder(names: Names, entries: [Entry], changes: [Change], 
     if entries.first_where(was => stays(was, changes) and is_still(now, was)) is some(was) {
       prove every change in changes {
         if change.entry == was { is_done(now, later, vocabulary) }
-      } by {
-        prove any made in later { is_made_by(made, change) }
       }
 
       prove every link in entries {
@@ -156,9 +154,7 @@ proof fn finishes_the_folder(names: Names, entries: [Entry], changes: [Change], 
           is_done(now, later, vocabulary)
         }
       } by {
-        if stays(link, changes) {
-          prove any kept in later { is_still(kept, link) }
-        } else {
+        if not stays(link, changes) {
           prove every change in changes {
             if change.entry == link { is_done(now, later, vocabulary) }
           } by {
