@@ -1,7 +1,21 @@
 # Notes
 
 ## Open questions
-None.
+Each of these was tried, and can break something of hers with no warning.
+- **Should a bare word keep an entry from getting that name?** If a script has `echo x > config`,
+  cfg still becomes config, and the script then overwrites it. Counting the word would give a number
+  to most names that have no extension, since prose is full of such words.
+- **Should `--ignore` still read what it ignores?** It doesn't, so a header that only an ignored C
+  file includes is renamed. Reading would fix that, but then she'd need another option for a folder
+  that's huge or that she can't read.
+- **Should a new name avoid Python's own modules?** rand.py becomes random.py if nothing in the tree
+  imports random, and that breaks `import tempfile` beside it. Otherwise it would be random_2.py.
+- **Should a Go package's assembly and C files get the rules of its .go files?** They don't, so
+  write_arm64.s may become write_arm64_2.s, which Go builds for every processor.
+- **Should a wildcard count?** A link config.c beside cfg.c makes `cc *.c` fail. The alternative is
+  no link where some file's wildcard would match it, which leaves her a name that she can't say.
+- **Should other tools' stores be left alone, as Git's is?** The db of cache/db/0123456789abcdef0123
+  is renamed. Any folder that holds only hashes could be left instead.
 
 ## Rules that must always hold
 1. When I say a new name, nothing else in its folder sounds the same.
@@ -39,7 +53,7 @@ New names
 - In a clash, a name that has to stay comes first. Then comes the most used, then one that needs no
   expanding, and then the one that was changed last. A folder has the uses and the newest time of
   what's in it. Uses come from her optional list of counts, and never from access times.
-- A use by way of a link counts for what it leads to. A path that can't be followed counts as written.
+- A use by way of a link counts for what it leads to. A path that's gone counts as it's written.
 - Two mentioned names that sound alike both stay. Each gets a link that sounds like nothing else.
 - An entry never takes over another's name, however much it's used. Beside config, cfg becomes
   config_2.
@@ -88,7 +102,7 @@ What's left alone
   a UUID get neither a new name nor a link, and nor does anything inside them. Nor does anything
   in a bare Git repository, which is a folder with HEAD, objects and refs in it.
 - Names that tools look for, such as src, Makefile and `__init__.py`, are treated as mentioned.
-  src/conventions.stet lists them. No entry is given one of those, so idx.html becomes index_2.html.
+  src/conventions.stet lists them. None on that list is given out, so idx.js becomes index_2.js.
 - The top of the tree keeps its name, and no link in the tree is followed.
 - If a change fails, the rest of that folder is left for the next run, and other folders are done.
 - If a change can't be printed, it's reported on standard error, and the run stops with 1.

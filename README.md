@@ -37,9 +37,9 @@ mistake or a file can't be read. If a run is cut short, run it again.
 
 **Start with a dry run, at the top of the whole project.** There's no undo but the printed record.
 It can't see a mention that's outside the tree, compressed, escaped in an unusual way, or put
-together from pieces or wildcards, so use `--keep` for those. And a wildcard such as `*.c`
-matches a link as well as its file, so use `--ignore` for a folder that's built that way. NOTES.md
-has the finer rules.
+together from pieces or wildcards, so use `--keep` for those. And a wildcard such as `*.c` matches a
+link as well as its file, so use `--ignore` for a folder that's built that way. What's ignored isn't
+read, so `--keep` whatever only it mentions. NOTES.md has the finer rules, and the open questions.
 
 ## Go
 Go builds and tests the same .go files after a run as before it. A link beside a .go file starts
@@ -66,8 +66,8 @@ stops. The proofs are about runs that end, and it's only tested that a usable na
 3. **Mentions.** An entry isn't renamed if she keeps it, if the target of another link that's read
    has its name, or if another file that's read has it with no letter, digit or underscore on either
    side. The name needs no extension, unless it's a Go file's. This supposes that no file changes
-   while it's read. Only tested are listing the tree, choosing the files to read, escaped names, and
-   that a new name doesn't capture a mention of something else.
+   while it's read. Only tested are listing the tree, choosing the files to read, escaped names,
+   UTF-16, and that a new name doesn't capture a mention of something else.
 4. **A second run.** If a folder is seen as its plan left it, the next plan for it is empty. That
    the next run sees it so, with each link and with each needed name still needed, is only tested.
 5. **No loss.** The program never removes or writes to a file. Its only changes are the links and
@@ -75,9 +75,9 @@ stops. The proofs are about runs that end, and it's only tested that a usable na
    name twice, or one that its folder has. That the next run finishes the job after a kill, a power
    cut or a failing disk is only tested, and so is that two runs at once take turns.
 6. **A dry run** makes no link and no rename. Any run that exits with 0 after planning has printed
-   its plan and nothing else, and a real one has made every change in it. That the two make the same
-   plan is only tested, and so are the wording of a line, and foreseeing a folder that she may not
-   change.
+   its plan and nothing else, and a real one has made every change in it. A change that can't be
+   printed is sent to standard error. That the two make the same plan is only tested, and so are the
+   wording of a line, and foreseeing a folder that she may not change.
 7. **Go.** No link is a file that Go reads. A renamed file is passed over, built or tested as it
    was, on the same systems and processors. That's by Go's rules as src/go.stet states them, and
    it's only tested that those and its lists are Go's own. A folder that's known to hold Go files
@@ -91,8 +91,9 @@ right facts about each entry.
 
 The tests draw folders and whole trees, with names of every style, links, escaped mentions and odd
 lists. They judge the results by a separate model that lists every pronunciation, and by comparing
-the disk before and after. Scripts run the built program on a real tree of 20,000 files, and on a
-random module that Go itself checks for four platforms, if it's installed.
+the disk before and after. Scripts run the built program on a real tree of 20,000 files, and on
+names that real libraries have escaped. If they're installed, Go checks a random module for four
+platforms, and Git checks repositories of each layout.
 
 As the program runs, it checks that no new name is hidden or has a slash, and it's denied any change
 outside the tree.
