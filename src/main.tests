@@ -423,6 +423,38 @@ test "a new name doesn't capture a mention of something else" with scenarios {
   )
 }
 
+// Expects a run on these files to print `report`, and a second to print nothing.
+fn check_project(files: [(Str, Str)], usage: Str, report: Str, options: Str = "") {
+  with_tree(files, () => {
+    write_file("sounds", "right R AY1 T\nwrite R AY1 T\ntwo T UW1\n")
+    write_file("short", samples.abbreviation_list + "cc carbon copy\nrand random\n")
+    write_file("usage", usage)
+    expect run_command("{command} --usage usage {options}") == CommandResult { stdout: report }
+    expect run_command("{command} --usage usage {options}") == CommandResult {}
+  })
+}
+
+test "a name with no extension isn't free if a script has it, or if a file has it in quotes"
+    with scenarios {
+  check_project(
+    [
+      ("cfg", "precious\n"),
+      ("tmp/a.txt", ""),
+      ("img/a.png", ""),
+      ("run.sh", "echo x > config\n"),
+      ("clean.py", "import shutil\nshutil.rmtree(\"temporary\")\n"),
+      ("README.md", "The images are small.\n"),
+    ],
+    usage: "3 img/a.png\n2 cfg\n1 tmp/a.txt\n",
+    report: """
+      rename cfg to config_2 (abbreviated)
+      rename tmp to temporary_2 (abbreviated)
+      rename img to images (abbreviated)
+
+      """,
+  )
+}
+
 test "a new name doesn't capture one of several imports on a line" with scenarios {
   with_tree([("str.py", ""), ("main.py", "import os, string")], () => {
     expect run_command(command).stdout == "rename str.py to string_2.py (abbreviated)\n"
