@@ -647,13 +647,13 @@ test "what a drawn tree's files mention leads to the same thing" (tree: Tree) wi
   })
 }
 
-test "no name is given out once a file or a link asks for it" (tree: Tree, by_link: Bool)
+test "no name is given out once a file or a link asks for it" (tree: Tree, request: trees.Request)
     with scenarios {
   // Each run is on a fresh tree, which asks for every name that the runs before it gave out.
   var asked = List<Text>()
   for _ in 0..3 {
     with_drawn_tree(tree, _ => {
-      trees.ask_for(asked, by_link)
+      trees.ask_for(asked, request)
       before = trees.look()
       expect run_command(command).exit_code == 0
       given = differences(before, trees.look()).map(change => change.entry.name)

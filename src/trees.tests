@@ -129,15 +129,35 @@ pub fn plant(tree: Tree) -> Needs {
   })
 }
 
-// Adds hidden files or links that ask for these names, which needn't be in the tree.
-pub fn ask_for(names: [Text], by_link: Bool) {
+// Each way to ask for a name: a file, and what's around the name in it.
+pub table Request | file: Str        | text: Str {
+  link            | "link"           | "NAME"
+  path            | "notes"          | "NAME/"
+  shebang         | "run"            | "#!/bin/sh\necho x >NAME"
+  comment         | "run.sh"         | "# NAME, at last"
+  included        | "rules.mk"       | "NAME: all"
+  makefile        | "Makefile"       | "clean:\n\trm -r NAME"
+  lower_makefile  | "makefile"       | "OUT=NAME\n"
+  gnu_makefile    | "GNUmakefile"    | "FLAGS = -oNAME"
+  cmake           | "CMakeLists.txt" | "file(REMOVE NAME)"
+  double_quotes   | "clean.py"       | `rmtree("NAME")`
+  single_quotes   | "notes"          | "'NAME'"
+  raw_string      | "clean.py"       | "rmtree(r'NAME')"
+  wide_string     | "main.c"         | `DeleteFileW(L"NAME");`
+}
+
+// Adds hidden folders that ask for these names, which needn't be in the tree.
+pub fn ask_for(names: [Text], request: Request) {
   main_host().run_function(() => {
     top = io.Folder.open_to_edit("top")
     for at, name in names {
-      if by_link {
-        file_details.make_symlink_below(top, ".asks{at}", name)
+      top.make_folders(".asks{at}")
+      path = ".asks{at}/{request.file}"
+      text = request.text.replace("NAME", name)
+      if request is :link {
+        file_details.make_symlink_below(top, path, text)
       } else {
-        top.save(".asks{at}", "{name}/")
+        top.save(path, text)
       }
     }
   })
