@@ -2,9 +2,6 @@
 
 ## Open questions
 Each of these was tried, and can break something of hers with no warning.
-- **Should a bare word keep an entry from getting that name?** If a script has `echo x > config`,
-  cfg still becomes config, and the script then overwrites it. Counting the word would give a number
-  to most names that have no extension, since prose is full of such words.
 - **Should `--ignore` still read what it ignores?** It doesn't, so a header that only an ignored C
   file includes is renamed. Reading would fix that, but then she'd need another option for a folder
   that's huge or that she can't read.

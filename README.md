@@ -41,6 +41,17 @@ together from pieces or wildcards, so use `--keep` for those. And a wildcard suc
 link as well as its file, so use `--ignore` for a folder that's built that way. What's ignored isn't
 read, so `--keep` whatever only it mentions. NOTES.md has the finer rules, and the open questions.
 
+## Names that aren't given out
+An entry gets a number if its new name would catch something that's meant for another.
+
+A *script* is a file that's read, and that starts with `#!`, ends in .sh or .mk, or is named
+Makefile, makefile, GNUmakefile or CMakeLists.txt. All of its text counts, comments too.
+
+- **A name with no extension** isn't free if a script has it standing apart, as in `echo x > config`,
+  or if any file has just that name in single or double quotes, as in `rmtree("temporary")`. It's
+  still free if it's only a bare word in prose, in a Dockerfile or in YAML, one word of a longer
+  string, or in quotes that are themselves escaped.
+
 ## Go
 Go builds and tests the same .go files after a run as before it. A link beside a .go file starts
 with an underscore, which you don't say and Go passes over, as in `_config.go`. An ending such as

@@ -58,6 +58,14 @@ pub fn is_repository(names: [Text]) -> Bool {
   ["HEAD", "objects", "refs"].all(name => names.has(name))
 }
 
+// Whether a file with this name and these first bytes has commands, where any word may be a path.
+pub fn is_script(name: Str, start: [u8]) -> Bool {
+  start.starts_with("#!")
+    or name.ends_with(".sh")
+    or name.ends_with(".mk")
+    or name is "Makefile" | "makefile" | "GNUmakefile" | "CMakeLists.txt"
+}
+
 // The part of a name that another file needs to write. `import usr_cfg` leaves off the extension,
 // but Go imports only folders.
 pub fn mentioned_part(name: Str) -> Str {

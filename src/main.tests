@@ -455,6 +455,32 @@ test "a name with no extension isn't free if a script has it, or if a file has i
   )
 }
 
+test "a word in prose, in a longer string or in a longer word leaves a name free" with scenarios {
+  file = each(
+    ("notes.shtml", " #! the config"),
+    ("Makefile.txt", "config"),
+    ("main.py", `"the config" 'config" "config.h"`),
+    ("run.sh", "configure my_config Config"),
+  )
+  check_project([("cfg", ""), file], usage: "", report: "rename cfg to config (abbreviated)\n")
+}
+
+test "a link with no extension doesn't take a script's word either" with scenarios {
+  check_project(
+    [("cfg", ""), ("run.sh", "cp cfg config; cp cfg config_2")],
+    usage: "",
+    report: "link cfg as config_3 (abbreviated; mentioned in run.sh)\n",
+  )
+}
+
+test "a script's word leaves that name free with an extension" with scenarios {
+  check_project(
+    [("cfg.txt", ""), ("run.sh", "echo x > 'config'")],
+    usage: "",
+    report: "rename cfg.txt to config.txt (abbreviated)\n",
+  )
+}
+
 test "a new name doesn't capture one of several imports on a line" with scenarios {
   with_tree([("str.py", ""), ("main.py", "import os, string")], () => {
     expect run_command(command).stdout == "rename str.py to string_2.py (abbreviated)\n"

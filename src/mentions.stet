@@ -14,6 +14,7 @@ pub type Mentions {
   files_by_phrase: Map<Phrase, Paths> = Map(),
   links_by_name: Map<Text, Paths> = Map(),
   python_modules: Set<Text> = Set(),
+  script_phrases: Set<Phrase> = Set(),
 }
 
 // Whether the text of a file has the name, in any of its spellings.
@@ -82,8 +83,12 @@ fn spellings(name: Str) -> List<Phrase> {
 // name is made of everyday words.
 fn requests(name: Str) -> List<Phrase> {
   (stem, extension) = words.cut_extension(name)
-  var all =
-    escapes.of(name).map(written => concat([written, if extension == "" { "/" } else { "" }]))
+  var all = escapes.of(name).flat_map(written => if extension == "" {
+    [concat([written, "/"]), concat(["'", written, "'"]), concat([`"`, written, `"`])]
+  } else {
+    [written]
+  })
+
   if extension is "" | ".py" {
     all.push(system.raw_name_bytes("import {stem}"))
     all.push(system.raw_name_bytes("from {stem} import"))
@@ -106,7 +111,7 @@ fn search_for(listings: [Listing], new_names: [Text]) -> Search {
   }
 
   var search = Search.new()
-  for name in new_names { add_all(edit search, requests(name)) }
+  for name in new_names { add_all(edit search, requests(name) + escapes.of(name)) }
   for at, listing in listings {
     for index, node in listing.nodes {
       invariant every done in listings[..at] {
@@ -209,22 +214,21 @@ pub fn asked_for(
   new_names.filter(name => mentions.asks_for(name))
 }
 
-fn phrases_in(top: io.Folder, path: Str, search: Search) -> List<Phrase> {
+fn phrases_in(file: io.File, search: Search) -> List<Phrase> {
   claim every text: List<u8> {
-    if succeeds and io.holds(top.name_of(path), text) {
+    if succeeds and io.holds(file.name, text) {
       every phrase in search.phrases {
         if stands_in(text, phrase) { result.has(phrase) }
       }
     }
   }
 
-  file = top.open(path)
   var input = file.reader(), scan = Scan.new(search)
   while input.fill(1) > 0 {
-    invariant input.name == top.name_of(path) and input.end == system.no_limit
+    invariant input.name == file.name and input.end == system.no_limit
     invariant identical(scan.search, search)
     invariant every text: List<u8> {
-      if io.holds(top.name_of(path), text) {
+      if io.holds(file.name, text) {
         input.position() <= text.size and scan.text == text[..input.position()]
       }
     }
@@ -266,7 +270,13 @@ fn Mentions.add(edit self, top: io.Folder, node: Node, search: Search) {
 
   if node.target is some(target) { note(edit @links_by_name, tree.names_in(target), node.path) }
   if node.stat.kind is :file {
-    note(edit @files_by_phrase, phrases_in(top, node.path, search), node.path)
+    file = top.open(node.path)
+    phrases = phrases_in(file, search)
+    note(edit @files_by_phrase, phrases, node.path)
+    if conventions.is_script(node.name, file.read_exact(0, 2) else []) {
+      @script_phrases.extend(phrases)
+    }
+
     if node.name.ends_with(".py") {
       @python_modules.extend(imports.python_modules(top.read(node.path).utf8_lossy()))
     }
@@ -300,4 +310,5 @@ pub fn Mentions.asks_for(self, new_name: Str) -> Bool {
   @links_by_name.has(new_name)
     or @python_modules.has(new_name.trim_suffix(".py"))
     or requests(new_name).any(phrase => @files_by_phrase.has(phrase))
+    or escapes.of(new_name).any(phrase => @script_phrases.has(phrase))
 }

@@ -39,11 +39,11 @@ fn is_word_byte(byte: u8) -> Bool { byte.is_letter() or byte.is_digit() or byte 
 const context_bytes = 3  // how far back `can_start` looks
 
 // A name may also come straight after an escape or an option, as in "\nname", %2Fname and -Iname.
-// A phrase that starts with a slash may come after anything.
+// A phrase that starts with a slash or a quote may come after anything, as in r'name'.
 fn can_start(text: [u8], at: Size) -> Bool {
   at == 0
     or not is_word_byte(text[at - 1])
-    or text[at] == '/'
+    or text[at] is '/' | '"' | '\''
     or (at >= 2 and text[at - 2] is '\\' | '-')
     or (at >= 3 and text[at - 3] == '%')
 }
