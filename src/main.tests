@@ -383,6 +383,21 @@ test "a folder of Go files keeps its underscore, even if it's shortened" with sc
   })
 }
 
+const native: [(Str, Str)] = [
+  ("cfg.h", ""),
+  ("native/main.c", "#include \"../cfg.h\"\n"),
+  ("native/usr.txt", ""),
+]
+
+test "what an ignored file mentions keeps its name" with scenarios {
+  check_project(
+    native,
+    usage: "",
+    report: "link cfg.h as config.h (abbreviated; mentioned in native/main.c)\n",
+    options: "--ignore native",
+  )
+}
+
 test "what she ignores isn't read or changed, but its sound is taken" with scenarios {
   with_tree([("write/cfg", "right"), ("right", "")], () => {
     expect run_command("{command} --ignore write").stdout
