@@ -1,5 +1,6 @@
 // These tests run the real main on a simulated machine.
 import file_details
+import shlex
 import server/scenarios { CommandResult, check_concurrent, main_host, run_command, write_file }
 import ./conventions
 import ./model
@@ -601,8 +602,8 @@ test "a mistake in the arguments or a list is reported" with scenarios {
   })
 }
 
-// An entry that a run renamed or made, and how the line that reports it begins.
-data Made { entry: Seen, line: Text }
+// An entry that a run renamed or made, what it's for, and how the line that reports it begins.
+data Made { entry: Seen, old_path: Text, line: Text }
 
 // Works out what a run did from the disk alone, and expects that it lost and edited nothing.
 fn differences(before: [Seen], after: [Seen]) -> List<Made> {
@@ -611,11 +612,13 @@ fn differences(before: [Seen], after: [Seen]) -> List<Made> {
   for entry in after {
     if before.first_where(was => was.inode == entry.inode) is some(was) {
       if was.name == entry.name { continue }
-      made.push(Made { entry, line: "rename {was.path()} to {entry.name} (" })
+      old_path = was.path()
+      made.push(Made { entry, old_path, line: "rename {old_path} to {entry.name} (" })
     } else {
       expect entry.is_link
       was = before.first_where(was => was.inode == inode_at(entry.folder, entry.content, after))
-      made.push(Made { entry, line: "link {was?.path() else "nothing"} as {entry.name} (" })
+      old_path = was?.path() else "nothing"
+      made.push(Made { entry, old_path, line: "link {old_path} as {entry.name} (" })
     }
   }
 
@@ -671,10 +674,15 @@ test "a drawn tree's new names can be said, and a second run does nothing" (tree
   })
 }
 
-test "what a drawn tree's files mention leads to the same thing" (tree: Tree) with scenarios {
+test "what a drawn tree's files mention leads to the same thing, whichever she ignores" (
+  tree: Tree,
+  choices: List<u8>,
+) with scenarios {
   with_drawn_tree(tree, needs => {
     before = trees.look()
-    expect run_command(command).exit_code == 0
+    ignored = choices.filter_map(at => before.get(at % 16)?.name)
+    options = ignored.map(name => shlex.join(["--ignore", name])).join(" ")
+    expect run_command("{command} {options}").exit_code == 0
     after = trees.look()
     for path in needs.paths {
       expect inode_at("", path, after) == inode_at("", path, before)
@@ -684,7 +692,10 @@ test "what a drawn tree's files mention leads to the same thing" (tree: Tree) wi
       expect after.any(now => now.inode == was.inode and now.name == was.name)
     }
 
-    for change in differences(before, after) { expect not needs.requests.has(change.entry.name) }
+    for change in differences(before, after) {
+      expect not needs.requests.has(change.entry.name)
+      expect not change.old_path.split('/').any(name => ignored.has(name))
+    }
   })
 }
 
