@@ -2,9 +2,6 @@
 
 ## Open questions
 Each of these was tried, and can break something of hers with no warning.
-- **Should `--ignore` still read what it ignores?** It doesn't, so a header that only an ignored C
-  file includes is renamed. Reading would fix that, but then she'd need another option for a folder
-  that's huge or that she can't read.
 - **Should a new name avoid Python's own modules?** rand.py becomes random.py if nothing in the tree
   imports random, and that breaks `import tempfile` beside it. Otherwise it would be random_2.py.
 - **Should a Go package's assembly and C files get the rules of its .go files?** They don't, so
@@ -17,7 +14,8 @@ Each of these was tried, and can break something of hers with no warning.
 ## Rules that must always hold
 1. When I say a new name, nothing else in its folder sounds the same.
 2. When I say a new name, it's never one of my command words.
-3. A name that another file mentions keeps working, and leads to the same thing.
+3. A name that another file mentions keeps working and leads to the same thing, even if I ignore
+   that file.
 4. Running it again on the finished tree changes nothing.
 5. No file of mine is ever lost, replaced or edited, even if the run is cut short.
 6. A dry run changes nothing, and shows just what a real run would do.
@@ -100,6 +98,7 @@ What's left alone
   in a bare Git repository, which is a folder with HEAD, objects and refs in it.
 - Names that tools look for, such as src, Makefile and `__init__.py`, are treated as mentioned.
   src/conventions.stet lists them. None on that list is given out, so idx.js becomes index_2.js.
+- A name that she ignores or skips is never given out, and its entry's sound is still taken.
 - The top of the tree keeps its name, and no link in the tree is followed.
 - If a change fails, the rest of that folder is left for the next run, and other folders are done.
 - If a change can't be printed, it's reported on standard error, and the run stops with 1.

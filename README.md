@@ -28,7 +28,8 @@ It prints each change as it makes it:
 | `--commands FILE` | A command word or phrase on each line. |
 | `--usage FILE` | Lines such as `41 src/main.py`, as `sort \| uniq -c` prints them. A path is absolute, or relative to the tree. In a clash, the entry that's used most goes without a number. |
 | `--keep NAME` | Never rename an entry of this name. It may get a link. |
-| `--ignore NAME` | Don't read, rename or link an entry of this name, or anything in it. |
+| `--ignore NAME` | Don't rename or link an entry of this name, or anything in it. It's still read, so what it mentions keeps working, and the run stops if it can't be read. |
+| `--skip NAME` | The same, but don't read it either, as for a folder that's huge or unreadable. A name that's given to both is skipped. |
 | `-n`, `--dry-run` | Print the changes, and don't make them. |
 
 In a list, a line that starts with `#` is a comment. The exit code is 0 if the tree is finished, and
@@ -38,7 +39,7 @@ mistake or a file can't be read. If a run is cut short, run it again.
 **Start with a dry run, at the top of the whole project.** There's no undo but the printed record.
 It can't see a mention that's outside the tree, compressed, escaped in an unusual way, or put
 together from pieces or wildcards, so use `--keep` for those. And a wildcard such as `*.c` matches a
-link as well as its file, so use `--ignore` for a folder that's built that way. What's ignored isn't
+link as well as its file, so use `--ignore` for a folder that's built that way. What's skipped isn't
 read, so `--keep` whatever only it mentions. NOTES.md has the finer rules, and the open questions.
 
 ## Names that aren't given out

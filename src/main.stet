@@ -45,14 +45,19 @@ data Options {
   commands: cli.File?,  // the reserved command words, with a word or a phrase on each line
   usage: cli.File?,  // how often each file is used, with lines such as "41 src/main.py"
   keep: List<Name>,  // never rename an entry of this name, and give it a link if it needs one
-  ignore: List<Name>,  // don't read, rename or link an entry of this name, or anything in it
+  ignore: List<Name>,  // don't rename or link an entry of this name, or anything in it
+  skip: List<Name>,  // the same, and don't read it either, so what it mentions may be renamed
   dry_run: Bool,  // print the changes, and don't make them
 }
 
 type Name = Text where not it.contains("/"), "takes a name, with no slash"
 
 Options is cli.Cli {
-  tree as "TREE", keep as "--keep NAME", ignore as "--ignore NAME", dry_run as "-n --dry-run"
+  tree as "TREE"
+  keep as "--keep NAME"
+  ignore as "--ignore NAME"
+  skip as "--skip NAME"
+  dry_run as "-n --dry-run"
 }
 
 type BadList { message: Text }
@@ -80,6 +85,7 @@ fn read_wishes(options: Options) -> Wishes {
     ),
     kept: Set.of(options.keep),
     ignored: Set.of(options.ignore),
+    skipped: Set.of(options.skip),
     list_files: list_files.identify([
       options.sounds,
       options.abbreviations,

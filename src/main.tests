@@ -399,9 +399,40 @@ test "what an ignored file mentions keeps its name" with scenarios {
   )
 }
 
-test "what she ignores isn't read or changed, but its sound is taken" with scenarios {
-  with_tree([("write/cfg", "right"), ("right", "")], () => {
+test "what she skips mentions nothing, even if she also ignores it" with scenarios {
+  check_project(
+    native,
+    usage: "",
+    report: "rename cfg.h to config.h (abbreviated)\n",
+    options: each(
+      "--skip native",
+      "--skip native --ignore native",
+      "--ignore native --skip main.c",
+    ),
+  )
+}
+
+test "what can't be read stops the run if she ignores it, and not if she skips it" with scenarios {
+  with_tree(native, () => {
+    path: Path = each("top/native", "top/native/main.c")
+    main_host().run_function(() => file_details.chmod(path, 0))
+    expect run_command("{command} --ignore native")
+      == CommandResult { exit_code: 2, stderr: "sayable: \"{path}\": access is denied\n" }
+    expect run_command("{command} --skip native")
+      == CommandResult { stdout: "rename cfg.h to config.h (abbreviated)\n" }
+  })
+}
+
+test "what she ignores isn't changed, but its sound is taken" with scenarios {
+  with_tree([("write/a/cfg", ""), ("right", "")], () => {
     expect run_command("{command} --ignore write").stdout
+      == "rename right to right_2 (sounds like write)\n"
+  })
+}
+
+test "what she skips isn't read or changed, but its sound is taken" with scenarios {
+  with_tree([("write/cfg", "right"), ("right", "")], () => {
+    expect run_command("{command} --skip write").stdout
       == "rename right to right_2 (sounds like write)\n"
   })
 }
@@ -568,9 +599,9 @@ test "a file may ask for thousands of numbered names" with scenarios {
   })
 }
 
-test "a new name isn't one that she ignores" with scenarios {
+test "a new name isn't one that she ignores or skips" with scenarios {
   with_tree([("img", "")], () => {
-    expect run_command("{command} --ignore images").stdout
+    expect run_command("{command} {each("--ignore", "--skip")} images").stdout
       == "rename img to images_2 (abbreviated)\n"
   })
 }
@@ -641,6 +672,7 @@ table Wish | options: Str {
   nothing  | ""
   keep     | "--keep cfg --keep right --keep save.txt"
   ignore   | "--ignore config --ignore read --ignore right --ignore save_2"
+  skip     | "--skip config --skip read --skip right --skip save_2"
 }
 
 test "a dry run shows just what a real run does to a drawn tree" (tree: Tree, wish: Wish)

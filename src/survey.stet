@@ -17,13 +17,14 @@ pub data Wishes {
   usage: Usage,
   kept: Set<Text>,
   ignored: Set<Text>,
+  skipped: Set<Text>,
   list_files: ListFiles,
 }
 
 pub data FolderPlan { path: Text, changes: List<Change> }
 
 fn Wishes.skips(self, path: Str) -> Bool {
-  conventions.is_never_read(path) or tree.names_in(path).any(name => @ignored.has(name))
+  conventions.is_never_read(path) or tree.names_in(path).any(name => @skipped.has(name))
 }
 
 fn Wishes.reads(self, node: Node) -> Bool { not node.is_skipped and not @list_files.has(node) }
@@ -36,7 +37,7 @@ spec fn may_rename(node: Node, wishes: Wishes, found: Mentions) -> Bool {
 fn Findings.standing(self, node: Node, wishes: Wishes) -> Standing {
   claim if result is :free { may_rename(node, wishes, @mentions) }
 
-  if node.is_skipped or @tools_paths.has(node.path) { return :off_limits }
+  if node.is_skipped or @left_alone.has(node.path) { return :off_limits }
   if @mentions.of(node) is some(other) { return :needed("mentioned in {other}") }
   if @list_paths.has(node.path) { return :needed("leads to one of the lists") }
   if wishes.kept.has(node.name) { return :needed("kept by --keep") }
@@ -45,14 +46,16 @@ fn Findings.standing(self, node: Node, wishes: Wishes) -> Standing {
   :free
 }
 
-// Returns the paths of the entries that a tool has named, and of all that's in them.
-fn named_by_tools(listings: [Listing]) -> Set<Text> {
+// Returns the paths of the entries that she ignores or a tool has named, and of all that's in them.
+fn paths_left_alone(listings: [Listing], ignored: Set<Text>) -> Set<Text> {
   var paths = Set<Text>()
   for listing in reverse listings {
-    is_all_theirs =
+    is_all_left =
       paths.has(listing.path) or conventions.is_repository(listing.nodes.map(node => node.name))
     for node in listing.nodes {
-      if is_all_theirs or conventions.belongs_to_tools(node.name) { paths.add(node.path) }
+      if is_all_left or ignored.has(node.name) or conventions.belongs_to_tools(node.name) {
+        paths.add(node.path)
+      }
     }
   }
 
@@ -97,7 +100,7 @@ fn expanded_names(listings: [Listing], vocabulary: Vocabulary) -> List<Text> {
 type Findings {
   mentions: Mentions,
   list_paths: Set<Text>,
-  tools_paths: Set<Text>,
+  left_alone: Set<Text>,
   go_folders: Set<Text>,
   folder_times: Map<Text, FileTime>,
   reserved: Set<Text>,  // names that no entry may be given
@@ -111,15 +114,16 @@ fn Findings.new(
 ) -> Findings {
   claim identical(result.mentions, mentions)
 
-  // An entry that took an ignored name would be missing from what the next run sees.
-  var reserved = Set.of(expansions.filter(name => mentions.asks_for(name))).union(wishes.ignored)
+  // An entry that took an ignored or a skipped name would be left out of every later run.
+  var reserved = wishes.ignored.union(wishes.skipped)
+  reserved.extend(expansions.filter(name => mentions.asks_for(name)))
   reserved.extend(conventions.looked_for)
   go_folders = folders_with_go(listings)
   if not go_folders.is_empty() { reserved.extend(go.special_folders) }
   Findings {
     mentions,
     list_paths: wishes.list_files.paths_in(listings),
-    tools_paths: named_by_tools(listings),
+    left_alone: paths_left_alone(listings, wishes.ignored),
     go_folders,
     folder_times: newest_files(listings),
     reserved,
