@@ -540,6 +540,25 @@ test "a new name doesn't capture a JavaScript import that has no extension" with
   })
 }
 
+test "a new name doesn't hide one of Python's own modules" with scenarios {
+  check_project(
+    [
+      ("main.py", "import tempfile\n"),
+      ("rand.txt", ""),
+      ("rand.py", ""),
+      ("str/__init__.py", ""),
+      ("json.py", ""),
+    ],
+    usage: "3 rand.txt\n2 rand.py\n1 str/__init__.py\n",
+    report: """
+      rename rand.py to random_2.py (abbreviated)
+      rename str to string_2 (abbreviated)
+      rename rand.txt to random.txt (abbreviated)
+
+      """,
+  )
+}
+
 // Each way to import a module, by the name of the file that has it and those that it would load.
 table Import   | file: Str | text: Str                                | endings: Str {
   plain        | "main.py" | "import NAME"                            | ".py /"
