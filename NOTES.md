@@ -2,8 +2,6 @@
 
 ## Open questions
 Each of these was tried, and can break something of hers with no warning.
-- **Should a new name avoid Python's own modules?** rand.py becomes random.py if nothing in the tree
-  imports random, and that breaks `import tempfile` beside it. Otherwise it would be random_2.py.
 - **Should a Go package's assembly and C files get the rules of its .go files?** They don't, so
   write_arm64.s may become write_arm64_2.s, which Go builds for every processor.
 - **Should a wildcard count?** A link config.c beside cfg.c makes `cc *.c` fail. The alternative is

@@ -52,6 +52,10 @@ Makefile, makefile, GNUmakefile or CMakeLists.txt. All of its text counts, comme
   or if any file has just that name in single or double quotes, as in `rmtree("temporary")`. It's
   still free if it's only a bare word in prose, in a Dockerfile or in YAML, one word of a longer
   string, or in quotes that are themselves escaped.
+- **The name of one of Python's own modules** is never free with .py after it, or alone for a folder
+  that has `__init__.py` in it, or for a link beside such a folder. So rand.py becomes random_2.py.
+  Case matters, and a name that's already there stays. The modules are those in Python 3.11's
+  `sys.stdlib_module_names`, which leaves out `test`, later versions' and any that you've installed.
 
 ## Go
 Go builds and tests the same .go files after a run as before it. A link beside a .go file starts

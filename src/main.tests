@@ -559,6 +559,17 @@ test "a new name doesn't hide one of Python's own modules" with scenarios {
   )
 }
 
+test "a name hides one of Python's modules only in the same case" with scenarios {
+  check_project([("Rand.py", "")], usage: "", report: "rename Rand.py to Random.py (abbreviated)\n")
+}
+
+test "a link beside a package isn't renamed to one of Python's modules" with scenarios {
+  with_tree([("words/__init__.py", "")], () => {
+    main_host().run_function(() => file_details.make_symlink("words", "top/str"))
+    expect run_command(command).stdout == "rename str to string_2 (abbreviated)\n"
+  })
+}
+
 // Each way to import a module, by the name of the file that has it and those that it would load.
 table Import   | file: Str | text: Str                                | endings: Str {
   plain        | "main.py" | "import NAME"                            | ".py /"

@@ -2,6 +2,7 @@
 import system { FileTime }
 import ./go
 import ./naming
+import ./python
 import ./sounds
 import ./vocabulary { Vocabulary }
 
@@ -17,6 +18,7 @@ pub data Entry {
   standing: Standing = :free,
   alias_of: Text? = none,  // the entry of the same folder that this is a link to
   holds_go: Bool = false,  // whether it's a folder with a Go file somewhere inside
+  is_python_package: Bool = false,
   uses: Int = 0,
   modified: FileTime = FileTime.from_seconds(0),
 }
@@ -129,6 +131,7 @@ fn Names.try_new(edit self, entry: Entry, name: Str) -> Bool {
   // She doesn't say an underscore that was added for Go, so it can't make a name available.
   bare = if entry.name.starts_with("_") { name } else { name.trim_prefix("_") }
   if @is_spoken_for(name) or @is_spoken_for(bare) or not entry.suits_go(name) { return false }
+  if python.hides_module(name, entry.is_python_package) { return false }
   if @problem(name) is not none { return false }
   @settle(name)
   true

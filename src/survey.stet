@@ -7,6 +7,7 @@ import ./list_files { ListFiles }
 import ./mentions { Mentions }
 import ./naming
 import ./plan { Change, Entry, Standing }
+import ./python
 import ./tree { Listing, Node }
 import ./usage { Usage }
 import ./vocabulary { Vocabulary }
@@ -88,6 +89,20 @@ fn folders_with_go(listings: [Listing]) -> Set<Text> {
   paths
 }
 
+// Returns the paths of the folders that Python can import, and of the links beside them.
+fn python_packages(listings: [Listing]) -> Set<Text> {
+  var folders = Set<Text>(), links = Set<Text>()
+  for listing in listings {
+    for node in listing.nodes {
+      if node.name == python.package_file { folders.add(listing.path) }
+      target = node.alias_of() else continue
+      if folders.has(tree.join(listing.path, target)) { links.add(node.path) }
+    }
+  }
+
+  folders.union(links)
+}
+
 fn expanded_names(listings: [Listing], vocabulary: Vocabulary) -> List<Text> {
   names = Set.of(listings.flat_map(listing => listing.nodes.map(node => node.name)))
   names
@@ -102,6 +117,7 @@ type Findings {
   list_paths: Set<Text>,
   left_alone: Set<Text>,
   go_folders: Set<Text>,
+  python_packages: Set<Text>,
   folder_times: Map<Text, FileTime>,
   reserved: Set<Text>,  // names that no entry may be given
 }
@@ -125,6 +141,7 @@ fn Findings.new(
     list_paths: wishes.list_files.paths_in(listings),
     left_alone: paths_left_alone(listings, wishes.ignored),
     go_folders,
+    python_packages: python_packages(listings),
     folder_times: newest_files(listings),
     reserved,
   }
@@ -139,6 +156,7 @@ fn Findings.entry(self, node: Node, wishes: Wishes) -> Entry {
     standing: @standing(node, wishes),
     alias_of: node.alias_of(),
     holds_go: @go_folders.has(node.path),
+    is_python_package: @python_packages.has(node.path),
     uses: wishes.usage.of(node.path),
     modified: @folder_times.get(node.path) else node.stat.modified,
   }
