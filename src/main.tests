@@ -339,6 +339,28 @@ test "a name with another extension has no ending, and its link no underscore" w
   )
 }
 
+test "assembly beside a Go file follows the rules of Go's names" with scenarios {
+  check_project(
+    [
+      ("go.mod", "module demo\n"),
+      ("main.go", "package demo\n"),
+      ("cfg_amd64.s", ""),
+      ("right_arm64.s", ""),
+      ("write_arm64.s", ""),
+      ("README.md", "See cfg_amd64.\n"),
+      ("other/right_arm64.s", ""),
+      ("other/write_arm64.s", ""),
+    ],
+    usage: "3 cfg_amd64.s\n2 right_arm64.s\n2 other/right_arm64.s\n",
+    report: """
+      rename other/write_arm64.s to write_arm64_2.s (sounds like right_arm64.s)
+      rename write_arm64.s to write_2_arm64.s (sounds like right_arm64.s)
+      link cfg_amd64.s as _config_amd64.s (abbreviated; mentioned in README.md)
+
+      """,
+  )
+}
+
 test "a folder of Go files that Go passes over keeps its name" with scenarios {
   name = each("testdata", "vendor")
   with_tree([("{name}/a/broken.go", "")], () => {
