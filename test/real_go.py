@@ -23,13 +23,16 @@ def write(path, text):
         out.write(text)
 
 
-def known(table):
+def known(file, declaration):
+    """Returns the strings in a declaration of Go's own source."""
     root = subprocess.check_output(["go", "env", "GOROOT"], text=True).strip()
-    with open(f"{root}/src/internal/syslist/syslist.go") as source:
-        return re.findall(r'"(\w+)":', source.read().split(f"var {table} ")[1].split("}")[0])
+    with open(f"{root}/src/{file}") as source:
+        return re.findall(r'"([.\w]+)"', source.read().split(declaration)[1].split("}")[0])
 
 
-systems, processors = known("KnownOS"), known("KnownArch")
+systems = known("internal/syslist/syslist.go", "var KnownOS ")
+processors = known("internal/syslist/syslist.go", "var KnownArch ")
+other_extensions = known("go/build/build.go", "func fileListForExt(")
 write("sounds", "right R AY1 T\nwrite R AY1 T\n")
 short = "cfg config, db database, js javascript, win windows, x64 amd 64, td testdata, vnd vendor"
 write("short", short.replace(", ", "\n") + f"\nlong {'y' * 240}\nhuge {'y' * 255}")
@@ -42,9 +45,9 @@ paths = {
     for test in ["", "_test"]
 }
 words = "cfg right write js win linux amd64 x64 386 test dbtest long".split() + [""]
-for number in range(3000):
+for number, extension in enumerate([".go"] * 3000 + other_extensions * 100):
     name = "".join(rng.choice(words) + rng.choice("____.-") for _ in range(rng.randint(1, 4)))
-    paths.add(f"p{number % 30}/{name[:-1]}.go")
+    paths.add(f"p{number % 30}/{name[:-1]}{extension}")
 
 # So many names sound alike here that one would get the number 386, which is a processor.
 paths.update("many/a" + f"{n:09b}".replace("0", "_").replace("1", "-") + "b.go" for n in range(400))
@@ -57,19 +60,22 @@ for number in range(400):
 paths = sorted(paths)
 for path in paths:
     write(f"tree/{path}", "package demo\n")
+for number in range(30):  # Go takes C files, and some assembly, only into a package that uses cgo.
+    write(f"tree/p{number}/cgo.go", 'package demo\nimport "C"\n')
 write("tree/go.mod", "module demo\n")
 write("tree/README.md", "\n".join(rng.sample([path for path in paths if path[0] == "p"], 300)))
 
 
 def built_files(system, processor):
-    """Returns the inodes of the files that Go builds, and of those that it tests."""
-    command = ["go", "list", "-e", "-json=Dir,GoFiles,TestGoFiles", "./..."]
-    variables = {**os.environ, "GOOS": system, "GOARCH": processor}
+    """Returns the inodes of each kind of file that Go builds, and of those that it tests."""
+    kinds = [f"{kind}Files" for kind in "Go TestGo Cgo C CXX M H F S Swig SwigCXX Syso".split()]
+    command = ["go", "list", "-e", "-json=Dir," + ",".join(kinds), "./..."]
+    variables = {**os.environ, "GOOS": system, "GOARCH": processor, "CGO_ENABLED": "1"}
     listing = subprocess.check_output(command, cwd="tree", env=variables, text=True)
     packages = json.loads("[" + listing.replace("}\n{", "},{") + "]")
     return [
         sorted(os.stat(f"{p['Dir']}/{name}").st_ino for p in packages for name in p.get(kind, []))
-        for kind in ["GoFiles", "TestGoFiles"]
+        for kind in kinds
     ]
 
 
