@@ -2,8 +2,6 @@
 
 ## Open questions
 Each of these was tried, and can break something of hers with no warning.
-- **Should a Go package's assembly and C files get the rules of its .go files?** They don't, so
-  write_arm64.s may become write_arm64_2.s, which Go builds for every processor.
 - **Should a wildcard count?** A link config.c beside cfg.c makes `cc *.c` fail. The alternative is
   no link where some file's wildcard would match it, which leaves her a name that she can't say.
 - **Should other tools' stores be left alone, as Git's is?** The db of cache/db/0123456789abcdef0123
@@ -17,7 +15,7 @@ Each of these was tried, and can break something of hers with no warning.
 4. Running it again on the finished tree changes nothing.
 5. No file of mine is ever lost, replaced or edited, even if the run is cut short.
 6. A dry run changes nothing, and shows just what a real run would do.
-7. On every system, Go builds and tests just the same .go files after a run as before it.
+7. On every system, Go builds and tests just the same files after a run as before it.
 
 ## Other rules
 Sound
@@ -74,7 +72,10 @@ Go
 - A link beside a .go file gets the name that it would otherwise get, with an underscore in front
   unless it has one. The underscore counts toward the 255 bytes. The name has to be free both with
   it and without, so beside config.go, the link to cfg.go is `_config_2.go`.
-- These rules go by the name, so a folder or a link whose name ends in .go follows them too.
+- In a folder with a .go file directly in it, even one that Go passes over, the other files that Go
+  takes into a package follow these rules too. They're still mentioned without their extension.
+- These rules go by the name, so a folder or a link whose name ends in .go follows them too, and
+  counts as a .go file of its folder.
 - A link that's already in the tree gets no underscore, even if it's renamed.
 - The ending of a .go name is a system, a processor and `_test`, just before the extension, each
   optional and after an underscore. Any that Go 1.26 knows counts, but never a name's first word.

@@ -58,14 +58,16 @@ Makefile, makefile, GNUmakefile or CMakeLists.txt. All of its text counts, comme
   `sys.stdlib_module_names`, which leaves out `test`, later versions' and any that you've installed.
 
 ## Go
-Go builds and tests the same .go files after a run as before it. A link beside a .go file starts
+Go builds and tests the same files after a run as before it. A link beside a .go file starts
 with an underscore, which you don't say and Go passes over, as in `_config.go`. An ending such as
 `_linux_amd64_test` stays, so write_test.go becomes write_2_test.go, and no name gains one. Folders
 stay in or out of `./...`, as testdata and vendor do.
 
-**This covers only .go files, and not the assembly or C files of a Go package.** Use `--ignore` for
-those. A link that's already in the tree gets no underscore, so if one makes Go say "redeclared",
-remove it and run the program again.
+In a folder with a .go file directly in it, the same goes for every file that Go 1.26 takes into a
+package: .c, .cc, .cpp, .cxx, .m, .h, .hh, .hpp, .hxx, .f, .F, .for, .f90, .s, .S, .sx, .swig,
+.swigcxx and .syso. It doesn't go for those in other folders, even ones below, or for what a
+`//go:embed` wildcard matches. A link that's already in the tree gets no underscore, so if one makes
+Go say "redeclared", remove it and run the program again.
 
 ## What's proved, and what's tested
 The numbers are those of the rules in NOTES.md. Each line says what's proved, and then where that
@@ -94,8 +96,8 @@ stops. The proofs are about runs that end, and it's only tested that a usable na
    its plan and nothing else, and a real one has made every change in it. A change that can't be
    printed is sent to standard error. That the two make the same plan is only tested, and so are the
    wording of a line, and foreseeing a folder that she may not change.
-7. **Go.** No link is a file that Go reads. A renamed file is passed over, built or tested as it
-   was, on the same systems and processors. That's by Go's rules as src/go.stet states them, and
+7. **Go.** No new link is a file that Go takes into a package. A renamed file is passed over, built
+   or tested as it was, in the same language and on the same systems and processors. That's by Go's rules as src/go.stet states them, and
    it's only tested that those and its lists are Go's own. A folder that's known to hold Go files
    neither gains nor loses a leading underscore. Finding those folders, and the rules for testdata,
    vendor and go.mod, are only tested.

@@ -23,6 +23,7 @@ table Suffix | text: Str {
   go         | ".go"
   go_test    | "_test.go"
   go_system  | "_linux_amd64.go"
+  assembly   | "_arm64.s"
   python     | ".py"
   archive    | ".tar.gz"
   said       | "_txt"

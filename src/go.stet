@@ -1,5 +1,7 @@
-// What Go makes of a name. It builds every .go file in a package's folder, though nothing mentions
-// them, and goes by their names to tell when.
+// What Go makes of a name. It builds every .go file in a package's folder, and the assembly and C
+// files beside them, though nothing mentions them. It goes by their names to tell when.
+//
+// `beside_go` says whether a name's folder has a .go file directly in it.
 import ./words
 
 part proofs/go
@@ -16,12 +18,19 @@ const processors: List<Text> = [
   "s390", "s390x", "sparc", "sparc64", "wasm",
 ]
 
+// Go 1.26 takes these into a package too, as its package go/build lists them.
+const other_extensions: List<Text> = [
+  ".c", ".cc", ".cpp", ".cxx", ".m", ".h", ".hh", ".hpp", ".hxx", ".f", ".F", ".for", ".f90",
+  ".s", ".S", ".sx", ".swig", ".swigcxx", ".syso",
+]
+
 // Go's ./... passes over these, and takes other modules from vendor if there is one.
 pub const special_folders: List<Text> = ["testdata", "vendor"]
 
 // The spec functions here are the rules of Go's package go/build, and use none of the code below.
-pub spec fn is_in_package(name: Str) -> Bool {
-  name.ends_with(".go") and name[0] != '_' and name[0] != '.'
+pub spec fn is_in_package(name: Str, beside_go: Bool) -> Bool {
+  is_other = any extension in other_extensions { name.ends_with(extension) }
+  (name.ends_with(".go") or (beside_go and is_other)) and name.get(0) is not some('_' | '.')
 }
 
 spec fn has_last(text: [u8], word: [u8]) -> Bool { text.ends_with(['_'] + word) }
@@ -34,13 +43,17 @@ spec fn names_system(text: [u8], system: [u8]) -> Bool {
 // The part of a name at whose end Go looks for a platform.
 spec fn head(name: Str) -> [u8] { name.cut('.').0.trim_suffix("_test") }
 
-// Whether Go passes over both files, or else builds or tests both on just the same platforms.
-pub spec fn are_built_alike(first: Str, second: Str) -> Bool {
-  if not is_in_package(first) or not is_in_package(second) {
-    return is_in_package(first) == is_in_package(second)
+// Whether Go passes over both files, or else builds or tests both in the same way, on just the same
+// platforms.
+pub spec fn are_built_alike(first: Str, second: Str, beside_go: Bool) -> Bool {
+  if not is_in_package(first, beside_go) or not is_in_package(second, beside_go) {
+    return is_in_package(first, beside_go) == is_in_package(second, beside_go)
   }
 
   first.ends_with("_test.go") == second.ends_with("_test.go")
+    and (every extension in other_extensions {
+      first.ends_with(extension) == second.ends_with(extension)
+    })
     and (every system in systems {
       names_system(head(first), system) == names_system(head(second), system)
     })
@@ -51,14 +64,23 @@ pub spec fn are_built_alike(first: Str, second: Str) -> Bool {
 
 pub fn is_source(name: Str) -> Bool { name.ends_with(".go") }
 
-// Whether Go takes an entry of this name, even a link, for part of its folder's package.
-pub fn is_read(name: Str) -> Bool {
-  claim result == is_in_package(name)
-
-  is_source(name) and not name.starts_with("_") and not name.starts_with(".")
+// Whether Go's rules for names apply to this one.
+pub fn applies_to(name: Str, beside_go: Bool) -> Bool {
+  is_source(name) or (beside_go and other_extensions.any(extension => name.ends_with(extension)))
 }
 
-fn is_test(name: Str) -> Bool { name.ends_with("_test.go") }
+// Whether Go takes an entry of this name, even a link, for part of its folder's package.
+pub fn is_read(name: Str, beside_go: Bool) -> Bool {
+  claim result == is_in_package(name, beside_go)
+
+  applies_to(name, beside_go) and not name.starts_with("_") and not name.starts_with(".")
+}
+
+// Whether both are tests or neither is, and they're in the same language.
+fn are_same_kind(first: Str, second: Str) -> Bool {
+  first.ends_with("_test.go") == second.ends_with("_test.go")
+    and other_extensions.all(extension => first.ends_with(extension) == second.ends_with(extension))
+}
 
 // Returns a name that Go passes over, and that's said the same way.
 pub fn with_underscore(name: Str) -> Text { "_" + name.trim_prefix("_") }
@@ -92,40 +114,46 @@ fn ending(stem: Str) -> Str {
 // Returns the system and the processor that a name is built for. Go looks for them before the first
 // dot, which needn't be the extension's: a_linux.v2_test.go is a test for Linux.
 pub fn platform(name: Str) -> Str {
-  claim if is_in_package(name) { has_platform_of(result, head(name)) }
+  claim if not name.starts_with("_") { has_platform_of(result, head(name)) }
 
   ending(name.cut('.').0).trim_suffix("_test")
 }
 
 // Returns the part of a name that may change, and the suffix that may not. That's the extension,
-// and in a Go file's name also the ending, or all that's from its platform on.
-pub fn cut_suffix(name: Str) -> (Str, Str) {
+// and where Go's rules apply also the ending, or all that's from its platform on.
+pub fn cut_suffix(name: Str, beside_go: Bool) -> (Str, Str) {
   claim result.0.bytes + result.1.bytes == name.bytes
-  claim name.ends_with(".go") or result.0 == words.cut_extension(name).0
+  claim applies_to(name, beside_go) or result.0 == words.cut_extension(name).0
 
   (stem, extension) = words.cut_extension(name)
-  if not is_source(name) { return (stem, extension) }
+  if not applies_to(name, beside_go) { return (stem, extension) }
   part = if platform(name).is_empty() { stem } else { name.cut('.').0 }
   at = part.size - ending(part).size
   (name[..at], name[at..])
 }
 
 // Returns a suffix that tells Go as much as the name does, and always leaves room for a number.
-pub fn short_suffix(name: Str) -> Text {
+pub fn short_suffix(name: Str, beside_go: Bool) -> Text {
   (stem, extension) = words.cut_extension(name)
-  if not is_source(name) { return extension }
+  if not applies_to(name, beside_go) { return extension }
   needs_dot = stem.contains(".") and platform(name) + ending(stem) != ""
   (if needs_dot { "{platform(name)}." } else { "" }) + ending(stem) + extension
 }
 
-// Whether two names have the same ending and platform, or neither is a Go file's.
-pub fn ends_alike(first: Str, second: Str) -> Bool {
-  claim if result and is_in_package(first) == is_in_package(second) {
-    are_built_alike(first, second)
+// Whether two names have the same ending and platform, or Go's rules apply to neither.
+pub fn ends_alike(first: Str, second: Str, beside_go: Bool) -> Bool {
+  claim if result { is_source(first) == is_source(second) }
+  claim if result and is_in_package(first, beside_go) == is_in_package(second, beside_go) {
+    are_built_alike(first, second, beside_go)
   }
 
-  if not is_source(first) or not is_source(second) { return is_source(first) == is_source(second) }
-  platform(first) == platform(second)
-    and (not is_read(first) or not is_read(second) or is_test(first) == is_test(second))
+  if not applies_to(first, beside_go) or not applies_to(second, beside_go) {
+    return applies_to(first, beside_go) == applies_to(second, beside_go)
+  }
+
+  are_both_read = is_read(first, beside_go) and is_read(second, beside_go)
+  is_source(first) == is_source(second)
+    and platform(first) == platform(second)
+    and (not are_both_read or are_same_kind(first, second))
     and ending(words.cut_extension(first).0) == ending(words.cut_extension(second).0)
 }

@@ -361,6 +361,15 @@ test "assembly beside a Go file follows the rules of Go's names" with scenarios 
   )
 }
 
+test "a link to a Go package's header doesn't capture a mention" with scenarios {
+  asked = each("", "_") + "config.h " + each("", "_") + "config_2.h"
+  check_project(
+    [("main.go", ""), ("cfg.h", ""), ("run", "cfg {asked}")],
+    usage: "",
+    report: "link cfg.h as _config_3.h (abbreviated; mentioned in run)\n",
+  )
+}
+
 test "a folder of Go files that Go passes over keeps its name" with scenarios {
   name = each("testdata", "vendor")
   with_tree([("{name}/a/broken.go", "")], () => {

@@ -16,6 +16,7 @@ pub type Expanded {
   tail: Text,
   suffix: Text,  // what comes after a number
   separator: Text,
+  beside_go: Bool,
   needs_underscore: Bool,  // in front, so that Go passes over it
 }
 
@@ -50,14 +51,19 @@ fn separator_in(stem: Str) -> Text? {
   stem.char_list().first_where(char => char is '_' | '-' | ' ').map(char => "{char}")
 }
 
-pub fn expand(name: Str, vocabulary: Vocabulary, needs_underscore: Bool = false) -> Expanded {
+pub fn expand(
+  name: Str,
+  vocabulary: Vocabulary,
+  beside_go: Bool = false,
+  needs_underscore: Bool = false,
+) -> Expanded {
   stem = words.cut_extension(name).0
   separator = separator_in(stem) else "_"
   is_camel_case = separator_in(stem) is none
     and stem.char_list().any(unicode.is_lower)
     and stem.char_list()[1..].any(unicode.is_upper)
 
-  (body, suffix) = go.cut_suffix(name)
+  (body, suffix) = go.cut_suffix(name, beside_go)
   short = words.split(body)
   var long = List<Word>(), at = 0
   while at < short.size {
@@ -81,11 +87,21 @@ pub fn expand(name: Str, vocabulary: Vocabulary, needs_underscore: Bool = false)
   }
 
   tail = body[words.join(short).size..]
-  expanded = Expanded { old_name: name, words: long, tail, suffix, separator, needs_underscore }
+  expanded = Expanded {
+    old_name: name,
+    words: long,
+    tail,
+    suffix,
+    separator,
+    beside_go,
+    needs_underscore,
+  }
 
   // If the words before a dot now name a platform, only a number before that dot hides it from Go.
   text = words.join(long) + tail
-  if go.is_source(name) and text.cut('.') is (head, some(rest)) and go.platform(head) != "" {
+  if go.applies_to(name, beside_go)
+      and text.cut('.') is (head, some(rest))
+      and go.platform(head) != "" {
     return Expanded { ..expanded, words: words.split(head), tail: "", suffix: ".{rest}{suffix}" }
   }
 
@@ -117,9 +133,9 @@ pub fn Expanded.numbered(self, number: Int) -> Text {
     name = @spell("{stem}{@separator}{number}{@suffix}")
 
     // Losing a dot with those words could bring out a platform that Go hadn't read.
-    keeps_ending = go.ends_alike(@old_name, "{stem}-{@suffix}")
+    keeps_ending = go.ends_alike(@old_name, "{stem}-{@suffix}", @beside_go)
     if fits(name) and keeps_ending { return name }
   }
 
-  @spell("{number}{go.short_suffix(@old_name)}")
+  @spell("{number}{go.short_suffix(@old_name, @beside_go)}")
 }

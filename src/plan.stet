@@ -37,6 +37,7 @@ const first_number = 2
 type Names {
   vocabulary: read Vocabulary,
   reserved: read Set<Text>,
+  beside_go: Bool,
   // Every name that the folder has had or will have. An old name is never given to another entry,
   // since she would then open the wrong file out of habit.
   spellings: Set<Text>,
@@ -48,6 +49,7 @@ type Names {
 
 fn Names.new(entries: [Entry], vocabulary: Vocabulary, reserved: Set<Text>) -> Names {
   claim identical(result.vocabulary, vocabulary) and identical(result.reserved, reserved)
+  claim result.beside_go == has_go(entries)
   claim every entry in entries {
     result.spellings.has(entry.name) and (entry.standing is :free or result.has(entry.name))
   }
@@ -63,19 +65,26 @@ fn Names.new(entries: [Entry], vocabulary: Vocabulary, reserved: Set<Text>) -> N
     if entry.standing is not :free { settled.add(entry.name, vocabulary.sound(entry.name)) }
   }
 
-  Names { vocabulary, reserved, spellings: Set.of(entries.map(entry => entry.name)), settled }
+  beside_go = entries.any(entry => go.is_source(entry.name))
+  Names {
+    vocabulary,
+    reserved,
+    beside_go,
+    spellings: Set.of(entries.map(entry => entry.name)),
+    settled,
+  }
 }
 
 fn Names.problem(self, name: Str) -> Problem? {
-  claim (result is none) == (is_sayable(name, @vocabulary) and @is_apart(name))
+  claim (result is none) == (is_sayable(name, @vocabulary, @beside_go) and @is_apart(name))
 
-  if @vocabulary.is_abbreviated(name) { return :abbreviated }
+  if @vocabulary.is_abbreviated(name, @beside_go) { return :abbreviated }
   if @vocabulary.command_like(name) is some(command) { return :command(command) }
   @settled.find(@vocabulary.sound(name), except: name).map(other => Problem.sounds_like(other))
 }
 
 fn Names.settle(edit self, name: Str) {
-  proved require is_sayable(name, @vocabulary) and @is_apart(name)
+  proved require is_sayable(name, @vocabulary, @beside_go) and @is_apart(name)
   claim @follows(old self) and @is_clear(name) and @spellings.has(name)
   claim @adds_only(name, old self)
 
@@ -88,7 +97,7 @@ fn Names.try_own(edit self, entry: Entry) -> Problem? {
   proved require entry.standing is :free or @has(entry.name)
   claim @follows(old self) and @adds_only(entry.name, old self)
   claim (result is none)
-    == (is_sayable(entry.name, @vocabulary) and (old self).is_apart(entry.name))
+    == (is_sayable(entry.name, @vocabulary, @beside_go) and (old self).is_apart(entry.name))
   claim if result is none { @is_clear(entry.name) }
 
   if @problem(entry.name) is some(problem) { return problem }
@@ -96,29 +105,30 @@ fn Names.try_own(edit self, entry: Entry) -> Problem? {
   none
 }
 
-fn Entry.expanded(self, vocabulary: Vocabulary) -> naming.Expanded {
-  is_go_link = go.is_source(@name) and @standing is not :free
-  is_passed_over = (go.is_source(@name) or @holds_go) and @name.starts_with("_")
-  naming.expand(@name, vocabulary, needs_underscore: is_go_link or is_passed_over)
+fn Entry.expanded(self, vocabulary: Vocabulary, beside_go: Bool) -> naming.Expanded {
+  is_go_link = go.applies_to(@name, beside_go) and @standing is not :free
+  is_passed_over = (go.applies_to(@name, beside_go) or @holds_go) and @name.starts_with("_")
+  naming.expand(@name, vocabulary, beside_go, needs_underscore: is_go_link or is_passed_over)
 }
 
 // Returns the names that the entry could be given with a number below `end`.
-pub fn Entry.numbered_names(self, vocabulary: Vocabulary, end: Int) -> List<Text> {
-  expanded = @expanded(vocabulary)
+pub fn Entry.numbered_names(self, vocabulary: Vocabulary, beside_go: Bool, end: Int) -> List<Text> {
+  expanded = @expanded(vocabulary, beside_go)
   List.filled_by(max(end - first_number, 0), at => expanded.numbered(first_number + at))
 }
 
 // Whether Go builds the same files once the entry has this name, or a link of this name. A link
 // that Go read would declare everything twice.
-fn Entry.suits_go(self, new_name: Str) -> Bool {
-  claim if result { leaves_go_as_it_is(self, new_name) }
+fn Entry.suits_go(self, new_name: Str, beside_go: Bool) -> Bool {
+  claim if result { leaves_go_as_it_is(self, new_name, beside_go) }
 
   is_renamed = @standing is :free
   if is_renamed and @holds_go and new_name.starts_with("_") != @name.starts_with("_") {
     return false
   }
 
-  go.ends_alike(@name, new_name) and go.is_read(new_name) == (is_renamed and go.is_read(@name))
+  go.ends_alike(@name, new_name, beside_go)
+    and go.is_read(new_name, beside_go) == (is_renamed and go.is_read(@name, beside_go))
 }
 
 fn Names.is_spoken_for(self, name: Str) -> Bool { @spellings.has(name) or @reserved.has(name) }
@@ -130,7 +140,8 @@ fn Names.try_new(edit self, entry: Entry, name: Str) -> Bool {
 
   // She doesn't say an underscore that was added for Go, so it can't make a name available.
   bare = if entry.name.starts_with("_") { name } else { name.trim_prefix("_") }
-  if @is_spoken_for(name) or @is_spoken_for(bare) or not entry.suits_go(name) { return false }
+  if @is_spoken_for(name) or @is_spoken_for(bare) { return false }
+  if not entry.suits_go(name, @beside_go) { return false }
   if python.hides_module(name, entry.is_python_package) { return false }
   if @problem(name) is not none { return false }
   @settle(name)
@@ -140,7 +151,7 @@ fn Names.try_new(edit self, entry: Entry, name: Str) -> Bool {
 fn Names.add_numbered(edit self, entry: Entry) -> Text {
   claim @follows(old self) and @gave(entry, result) and not (old @spellings).has(result)
 
-  expanded = entry.expanded(@vocabulary)
+  expanded = entry.expanded(@vocabulary, @beside_go)
   family = @vocabulary.sound(expanded.numbered(first_number)).map(word => word.without_letters())
   var number = @next_numbers.get(family) else first_number
   loop {
@@ -176,13 +187,13 @@ fn Names.candidates(self, entries: [Entry]) -> List<Entry> {
 
 // The most used go first. Among equals, a name that needs no expanding goes first, and then the
 // file that was changed last.
-fn by_priority(entries: [Entry], vocabulary: Vocabulary) -> List<Entry> {
+fn Names.by_priority(self, entries: [Entry]) -> List<Entry> {
   claim is_permutation(result, entries)
 
   entries.sorted_by(
     entry => (
       -entry.uses,
-      vocabulary.is_abbreviated(entry.name),
+      @vocabulary.is_abbreviated(entry.name, @beside_go),
       -i128(entry.modified.seconds),
       -entry.modified.subsecond_nanos,
       entry.name[..],
@@ -212,7 +223,8 @@ fn Names.try_plain(edit self, entries: [Entry]) -> (List<Change>, List<Loser>) {
     }
 
     problem = @try_own(entry) else continue
-    if entry.expanded(@vocabulary).plain() is some(new_name) and @try_new(entry, new_name) {
+    if entry.expanded(@vocabulary, @beside_go).plain() is some(new_name)
+        and @try_new(entry, new_name) {
       winners.push(Change { entry, new_name, problem })
     } else {
       losers.push((entry, problem))
@@ -257,8 +269,10 @@ pub fn for_folder(entries: [Entry], vocabulary: Vocabulary, reserved: Set<Text>)
     }
   }
 
-  claim every change in result { is_sayable(change.new_name, vocabulary) }
-  claim every change in result { leaves_go_as_it_is(change.entry, change.new_name) }
+  claim every change in result { is_sayable(change.new_name, vocabulary, has_go(entries)) }
+  claim every change in result {
+    leaves_go_as_it_is(change.entry, change.new_name, has_go(entries))
+  }
 
   // The changes finish the folder, and a finished folder gets none. So a second run does nothing.
   claim every later: List<Entry> {
@@ -268,7 +282,7 @@ pub fn for_folder(entries: [Entry], vocabulary: Vocabulary, reserved: Set<Text>)
   claim if is_finished(entries, vocabulary) { result.is_empty() }
 
   var names = Names.new(entries, vocabulary, reserved)
-  candidates = by_priority(names.candidates(entries), vocabulary)
+  candidates = names.by_priority(names.candidates(entries))
   proof if is_finished(entries, vocabulary) { keeps_a_finished_folder(names, entries, candidates) }
   spec at_first = names
 

@@ -255,7 +255,16 @@ table GoGap  | text: Str {
   dash       | "-"
 }
 
-data GoFile { first: GoWord, rest: GoWords, is_needed: Bool }
+table GoExtension | text: Str {
+  source          | ".go"
+  another         | ".go"  // since most files have it
+  assembly        | ".s"
+  c               | ".c"
+  header          | ".pb.h"
+  unread          | ".txt"
+}
+
+data GoFile { first: GoWord, rest: GoWords, extension: GoExtension, is_needed: Bool }
 type GoWords = List<(GoGap, GoWord)> where it.size <= 4
 type GoFolder = List<GoFile> where it.size <= 5
 
@@ -266,8 +275,12 @@ fn go_vocabulary() -> Vocabulary {
 }
 
 // When Go builds a file, as its package go/build decides, or none if it never does.
-fn go_constraints(name: Str) -> List<Text>? {
-  if not name.ends_with(".go") or name[0] is '_' | '.' { return none }
+fn go_constraints(name: Str, folder: [Entry]) -> List<Text>? {
+  if not folder.any(entry => entry.name.ends_with(".go")) { return none }
+  if name.cut_last('.').1 is not some("go" | "s" | "c" | "h") or name[0] is '_' | '.' {
+    return none
+  }
+
   var parts = name.cut('.').0.split('_').map(part => Text(part)).split_off(1)
   if parts.last() == "test" { _ = parts.pop() }
   platform: List<Text> = match parts.last_items(2) {
@@ -284,8 +297,9 @@ fn check_go_folder(folder: [Entry]) -> List<Text> {
   vocabulary = go_vocabulary()
   changes = for_folder(folder, vocabulary, Set())
   for change in changes {
-    before = if change.entry.standing is :free { go_constraints(change.entry.name) } else { none }
-    expect go_constraints(change.new_name) == before
+    is_renamed = change.entry.standing is :free
+    before = if is_renamed { go_constraints(change.entry.name, folder) } else { none }
+    expect go_constraints(change.new_name, folder) == before
     expect change.new_name.size <= 255
   }
 
@@ -296,7 +310,8 @@ fn check_go_folder(folder: [Entry]) -> List<Text> {
 test "Go builds and tests the same files after a run, on every system" (drawn: GoFolder) {
   var folder = List<Entry>()
   for file in drawn {
-    name = file.first.text + file.rest.map(((gap, word)) => gap.text + word.text).join("") + ".go"
+    rest = file.rest.map(((gap, word)) => gap.text + word.text).join("")
+    name = file.first.text + rest + file.extension.text
     if name.starts_with(".") or folder.any(entry => entry.name == name) { continue }
     folder.push(if file.is_needed { needed(name) } else { named(name) })
   }
@@ -349,6 +364,22 @@ test "the number 386 is skipped where it would be a processor" {
 
 test "a name doesn't become a Go file's by expanding" {
   expect for_folder([named("main.é")], her_vocabulary("é go"), Set())[0].new_name == "main.go_2"
+}
+
+fn beside_go(entry: Entry) -> Text? { check_go_folder([entry, named("main.go")]).first() }
+
+test "beside a Go file, assembly and C follow the rules of its name" {
+  expect beside_go(named("cfg_js_test.c")) == "config_js_test.c"
+  expect beside_go(named("cfg_win.s")) == "config_windows_2.s"
+  expect beside_go(named("_long_linux_amd64_test.syso")) == "_2_linux_amd64_test.syso"
+  expect beside_go(needed("cfg_js.h")) == "_config_js.h"
+  expect beside_go(needed("cfg_js.C")) == "config_javascript.C"
+  expect check_go_folder([needed("cfg_js.h")]) == ["config_javascript.h"]
+}
+
+test "a name doesn't become one of a Go package's other files by expanding" {
+  folder = [named("main.é"), named("main.go")]
+  expect for_folder(folder, her_vocabulary("é s"), Set())[0].new_name == "main.s_2"
 }
 
 // Pieces that change how their neighbors are split, change with their case, or can't be in a name.

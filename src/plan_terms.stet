@@ -1,21 +1,26 @@
 // The terms that the claims on `for_folder` are written in.
 part of plan
 
-spec fn is_sayable(name: Str, vocabulary: Vocabulary) -> Bool {
+spec fn has_go(entries: [Entry]) -> Bool {
+  any entry in entries { entry.name.ends_with(".go") }
+}
+
+spec fn is_sayable(name: Str, vocabulary: Vocabulary, beside_go: Bool) -> Bool {
   opaque
 
-  not vocabulary.is_abbreviated(name)
-    and not vocabulary.has_short_word(go.cut_suffix(name).0)
+  not vocabulary.is_abbreviated(name, beside_go)
+    and not vocabulary.has_short_word(go.cut_suffix(name, beside_go).0)
     and not vocabulary.is_heard_as_command(name)
 }
 
 // No link adds a file to a Go package, and no rename changes whether Go builds a file, or when.
-// Go also passes over a folder that starts with an underscore.
-spec fn leaves_go_as_it_is(entry: Entry, new_name: Str) -> Bool {
+// Go also passes over a folder that starts with an underscore, or that has no .go file.
+spec fn leaves_go_as_it_is(entry: Entry, new_name: Str, beside_go: Bool) -> Bool {
   opaque
 
-  if entry.standing is not :free { return not go.is_in_package(new_name) }
-  go.are_built_alike(entry.name, new_name)
+  if new_name.ends_with(".go") != entry.name.ends_with(".go") { return false }
+  if entry.standing is not :free { return not go.is_in_package(new_name, beside_go) }
+  go.are_built_alike(entry.name, new_name, beside_go)
     and (not entry.holds_go or new_name.starts_with("_") == entry.name.starts_with("_"))
 }
 
@@ -86,7 +91,7 @@ spec fn is_visible_link(link: Entry, target: Entry) -> Bool {
 }
 
 spec fn is_good(name: Str, entries: [Entry], vocabulary: Vocabulary) -> Bool {
-  is_sayable(name, vocabulary) and every other in entries {
+  is_sayable(name, vocabulary, has_go(entries)) and every other in entries {
     other.name == name or not vocabulary.sounds_alike(name, other.name)
   }
 }

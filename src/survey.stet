@@ -22,7 +22,7 @@ pub data Wishes {
   list_files: ListFiles,
 }
 
-pub data FolderPlan { path: Text, changes: List<Change> }
+pub data FolderPlan { path: Text, has_go: Bool, changes: List<Change> }
 
 fn Wishes.skips(self, path: Str) -> Bool {
   conventions.is_never_read(path) or tree.names_in(path).any(name => @skipped.has(name))
@@ -77,11 +77,13 @@ fn newest_files(listings: [Listing]) -> Map<Text, FileTime> {
   times
 }
 
+fn has_go(listing: Listing) -> Bool { listing.nodes.any(node => go.is_source(node.name)) }
+
 // Returns the paths of the folders that have a Go file somewhere inside.
 fn folders_with_go(listings: [Listing]) -> Set<Text> {
   var paths = Set<Text>()
   for listing in listings {
-    if listing.nodes.any(node => go.is_source(node.name) or paths.has(node.path)) {
+    if has_go(listing) or listing.nodes.any(node => paths.has(node.path)) {
       paths.add(listing.path)
     }
   }
@@ -104,11 +106,21 @@ fn python_packages(listings: [Listing]) -> Set<Text> {
 }
 
 fn expanded_names(listings: [Listing], vocabulary: Vocabulary) -> List<Text> {
-  names = Set.of(listings.flat_map(listing => listing.nodes.map(node => node.name)))
-  names
-    .filter(name => vocabulary.is_abbreviated(name))
-    .filter_map(name => naming.expand(name, vocabulary).plain())
-    .flat_map(name => if go.is_source(name) { [name, go.with_underscore(name)] } else { [name] })
+  var names = Set<(Text, Bool)>()
+  for listing in listings {
+    beside_go = has_go(listing)
+    for node in listing.nodes { names.add((node.name, go.applies_to(node.name, beside_go))) }
+  }
+
+  var expansions = List<Text>()
+  for (name, is_go_name) in names {
+    if not vocabulary.is_abbreviated(name, is_go_name) { continue }
+    expansion = naming.expand(name, vocabulary, is_go_name).plain() else continue
+    expansions.push(expansion)
+    if is_go_name { expansions.push(go.with_underscore(expansion)) }
+  }
+
+  expansions
 }
 
 // What's known of the whole tree, which a folder's plan depends on.
@@ -168,7 +180,7 @@ fn Findings.plan_folder(self, listing: Listing, wishes: Wishes) -> FolderPlan {
   entries = listing.nodes.map(node => @entry(node, wishes))
   changes = plan.for_folder(entries, wishes.vocabulary, @reserved)
   prove every at, node in listing.nodes { entries[at].name == node.name }
-  FolderPlan { path: listing.path, changes }
+  FolderPlan { path: listing.path, has_go: has_go(listing), changes }
 }
 
 fn Findings.plan_folders(self, listings: [Listing], wishes: Wishes) -> List<FolderPlan> {
@@ -197,9 +209,10 @@ fn names_to_check(
   for folder in plans {
     for change in folder.changes {
       if checked.has(change.new_name) { continue }
-      for name in [Text(change.new_name)] + change.entry.numbered_names(vocabulary, numbers_end) {
+      numbered = change.entry.numbered_names(vocabulary, folder.has_go, numbers_end)
+      for name in [Text(change.new_name)] + numbered {
         names.add(name)
-        if go.is_source(name) { names.add(name.trim_prefix("_")) }
+        if go.applies_to(name, folder.has_go) { names.add(name.trim_prefix("_")) }
       }
     }
   }

@@ -122,10 +122,10 @@ pub fn Vocabulary.abbreviation_at_start(self, name: [Word]) -> Found? {
 }
 
 // An extension or a Go file's ending is left alone, since it tells programs what the file is.
-pub fn Vocabulary.is_abbreviated(self, name: Str) -> Bool {
-  claim if @has_short_word(go.cut_suffix(name).0) { result }
+pub fn Vocabulary.is_abbreviated(self, name: Str, beside_go: Bool = false) -> Bool {
+  claim if @has_short_word(go.cut_suffix(name, beside_go).0) { result }
 
-  @has_abbreviation(go.cut_suffix(name).0)
+  @has_abbreviation(go.cut_suffix(name, beside_go).0)
 }
 
 pub fn Vocabulary.has_abbreviation(self, text: Str) -> Bool {

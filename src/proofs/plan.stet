@@ -13,12 +13,13 @@ spec fn Names.is_apart(self, name: Str) -> Bool {
 }
 
 spec fn Names.is_clear(self, name: Str) -> Bool {
-  @has(name) and @is_apart(name) and is_sayable(name, @vocabulary)
+  @has(name) and @is_apart(name) and is_sayable(name, @vocabulary, @beside_go)
 }
 
 spec fn Names.follows(self, earlier: Names) -> Bool {
   identical(@vocabulary, earlier.vocabulary)
     and identical(@reserved, earlier.reserved)
+    and @beside_go == earlier.beside_go
     and (every name in earlier.spellings { @spellings.has(name) })
     and (every name: Text {
       if earlier.has(name) { @has(name) }
@@ -32,7 +33,7 @@ spec fn Names.gave(self, entry: Entry, name: Str) -> Bool {
   @is_clear(name)
     and @spellings.has(name)
     and not @reserved.has(name)
-    and leaves_go_as_it_is(entry, name)
+    and leaves_go_as_it_is(entry, name, @beside_go)
 }
 
 spec fn Names.gave_all(self, changes: [Change], earlier: Names) -> Bool {
@@ -53,7 +54,11 @@ spec fn Names.adds_only(self, name: Str, earlier: Names) -> Bool {
 
 spec fn Names.can_keep(self, entries: [Entry]) -> Bool {
   every entry in entries {
-    @is_apart(entry.name) and is_good(entry.name, entries, @vocabulary)
+    @is_apart(entry.name)
+      and is_sayable(entry.name, @vocabulary, @beside_go)
+      and every other in entries {
+        other.name == entry.name or not @vocabulary.sounds_alike(entry.name, other.name)
+      }
   }
 }
 
@@ -61,7 +66,7 @@ spec fn Names.has_useful_link(self, entry: Entry, entries: [Entry]) -> Bool {
   any link in entries {
     is_visible_link(link, entry)
       and (link.standing is not :off_limits
-        or (is_sayable(link.name, @vocabulary) and @is_apart(link.name)))
+        or (is_sayable(link.name, @vocabulary, @beside_go) and @is_apart(link.name)))
   }
 }
 
@@ -75,6 +80,7 @@ spec fn Names.has_candidates(self, entries: [Entry], candidates: [Entry]) -> Boo
 
 proof fn keeps_a_finished_folder(names: Names, entries: [Entry], candidates: [Entry]) {
   require is_finished(entries, names.vocabulary), names.has_candidates(entries, candidates)
+  require names.beside_go == has_go(entries)
   require every name: Text {
     if names.has(name) {
       any entry in entries { entry.name == name }
@@ -108,7 +114,11 @@ proof fn settles_the_folder(
 ) {
   require names.follows(at_first), at_first.has_candidates(entries, candidates)
   require every entry in entries { entry.standing is :free or at_first.has(entry.name) }
-  require every change in changes { names.is_clear(change.new_name) }
+  require names.beside_go == has_go(entries)
+  require every change in changes {
+    entries.has(change.entry) and names.gave(change.entry, change.new_name)
+  }
+
   require every entry in candidates { names.is_clear(entry.name) or is_changed(entry, changes) }
   claim every other: Text {
     if is_there_after(other, entries, changes) { names.has(other) }
@@ -127,7 +137,11 @@ proof fn settles_the_folder(
 
 proof fn finishes_the_folder(names: Names, entries: [Entry], changes: [Change], later: [Entry]) {
   require is_outcome(later, entries, changes)
-  require every change in changes { names.is_clear(change.new_name) }
+  require names.beside_go == has_go(entries)
+  require every change in changes {
+    entries.has(change.entry) and names.gave(change.entry, change.new_name)
+  }
+
   require every entry in entries { names.leaves_done(entry, entries, changes) }
   require every other: Text {
     if is_there_after(other, entries, changes) { names.has(other) }
@@ -136,6 +150,7 @@ proof fn finishes_the_folder(names: Names, entries: [Entry], changes: [Change], 
   claim is_finished(later, names.vocabulary)
 
   spec vocabulary = names.vocabulary
+  prove has_go(later) == has_go(entries)
   prove every now in later { is_there_after(now.name, entries, changes) }
   prove every now in later {
     if names.is_clear(now.name) { is_good(now.name, later, vocabulary) }
