@@ -601,6 +601,30 @@ test "a link beside a package isn't renamed to one of Python's modules" with sce
   })
 }
 
+test "a link isn't one that a script's wildcard for C files would match" with scenarios {
+  check_project(
+    [
+      ("Makefile", "all:\n\tc++ *.c *.cc\n"),
+      ("main.c", "#include \"cfg.h\"\n"),
+      ("cfg.c", ""),
+      ("cfg.h", ""),
+      ("db.cc", ""),
+      ("usr.cpp", ""),
+      ("tmp.c", ""),
+      ("README.md", "See db.cc and usr.cpp. Not built: *.cpp\n"),
+    ],
+    usage: "5 cfg.c\n4 cfg.h\n3 db.cc\n2 usr.cpp\n1 tmp.c\n",
+    report: """
+      link cfg.c as config.c_ (abbreviated; mentioned in main.c)
+      link cfg.h as config.h (abbreviated; mentioned in main.c)
+      link db.cc as database.cc_ (abbreviated; mentioned in README.md)
+      link usr.cpp as user.cpp (abbreviated; mentioned in README.md)
+      rename tmp.c to temporary.c (abbreviated)
+
+      """,
+  )
+}
+
 // Each way to import a module, by the name of the file that has it and those that it would load.
 table Import   | file: Str | text: Str                                | endings: Str {
   plain        | "main.py" | "import NAME"                            | ".py /"
