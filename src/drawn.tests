@@ -24,6 +24,8 @@ table Suffix | text: Str {
   go_test    | "_test.go"
   go_system  | "_linux_amd64.go"
   assembly   | "_arm64.s"
+  c          | ".c"
+  c_plus     | ".cc"
   python     | ".py"
   archive    | ".tar.gz"
   said       | "_txt"

@@ -831,3 +831,29 @@ test "no name is given out once a file or a link asks for it" (tree: Tree, reque
     })
   }
 }
+
+test "a script's wildcards match the same files after a run" (tree: Tree, beside_go: Bool)
+    with scenarios {
+  with_drawn_tree(tree, _ => {
+    write_file("top/.all", trees.look().map(entry => entry.name).join("\n"))
+    write_file("top/.build.sh", "cc *.c */*.cc")
+    if beside_go { write_file("top/main.go", "") }
+    before = trees.look()
+    expect run_command(command).exit_code == 0
+    after = trees.look()
+    for extension in [".c", ".cc"] {
+      expect inodes_ending(extension, after) == inodes_ending(extension, before)
+    }
+
+    for change in differences(before, after) {
+      beside = after.filter(other => other.folder == change.entry.folder)
+      expect model.can_be_said(change.entry.name, beside.map(other => other.name))
+    }
+
+    expect run_command(command) == CommandResult {}
+  })
+}
+
+fn inodes_ending(extension: Str, tree: [Seen]) -> Set<Int> {
+  Set.of(tree.filter(entry => entry.name.ends_with(extension)).map(entry => entry.inode))
+}

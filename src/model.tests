@@ -102,8 +102,9 @@ fn is_plain(part: Str) -> Bool {
 
 // Returns the name without its extension.
 pub fn stem(name: Str) -> Str {
+  is_marked = name.cut_last('.').1 is some("c_" | "cc_" | "cpp_" | "cxx_")
   for at in 1..name.size {
-    parts = name[at + 1..].split('.').list()
+    parts = name[at + 1..].trim_suffix(if is_marked { "_" } else { "" }).split('.').list()
     if name[at] == '.' and parts.all(is_plain) and parts[0].to_u64() is none { return name[..at] }
   }
 
