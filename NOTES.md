@@ -2,8 +2,6 @@
 
 ## Open questions
 Each of these was tried, and can break something of hers with no warning.
-- **Should a wildcard count?** A link config.c beside cfg.c makes `cc *.c` fail. The alternative is
-  no link where some file's wildcard would match it, which leaves her a name that she can't say.
 - **Should other tools' stores be left alone, as Git's is?** The db of cache/db/0123456789abcdef0123
   is renamed. Any folder that holds only hashes could be left instead.
 
@@ -51,6 +49,9 @@ New names
 - A name isn't free if a file already asks for it, as `import os, string`, `config_2.h` and
   `images/` do, or if a link's target has it. `'./config'` asks for config, and for config.js and
   the other files that JavaScript would try. A run that gives out a number reads the files again.
+- A link that a script's `*.c` would match gets the name that it would otherwise get, with an
+  underscore at the end, which counts toward the 255 bytes. The name has to be free both with it and
+  without. Any entry's `.c_`, `.cc_`, `.cpp_` or `.cxx_` is an extension, and keeps a Go ending.
 - An entry that has a visible link beside it gets no other. That link is renamed if it needs to be.
 
 Mentions

@@ -38,12 +38,12 @@ mistake or a file can't be read. If a run is cut short, run it again.
 
 **Start with a dry run, at the top of the whole project.** There's no undo but the printed record.
 It can't see a mention that's outside the tree, compressed, escaped in an unusual way, or put
-together from pieces or wildcards, so use `--keep` for those. And a wildcard such as `*.c` matches a
-link as well as its file, so use `--ignore` for a folder that's built that way. What's skipped isn't
-read, so `--keep` whatever only it mentions. NOTES.md has the finer rules, and the open questions.
+together from pieces or wildcards, so use `--keep` for those. Most wildcards match a link as well as
+its file, so use `--ignore` for a folder that's built by one that isn't listed below. What's skipped
+isn't read, so `--keep` whatever only it mentions. NOTES.md has the finer rules.
 
 ## Names that aren't given out
-An entry gets a number if its new name would catch something that's meant for another.
+A new name mustn't catch something that's meant for another.
 
 A *script* is a file that's read, and that starts with `#!`, ends in .sh or .mk, or is named
 Makefile, makefile, GNUmakefile or CMakeLists.txt. All of its text counts, comments too.
@@ -56,6 +56,11 @@ Makefile, makefile, GNUmakefile or CMakeLists.txt. All of its text counts, comme
   that has `__init__.py` in it, or for a link beside such a folder. So rand.py becomes random_2.py.
   Case matters, and a name that's already there stays. The modules are those in Python 3.11's
   `sys.stdlib_module_names`, which leaves out `test`, later versions' and any that you've installed.
+- **A link that `*.c` would match** ends in an underscore, which you don't say, if any script has
+  `*.c` with no letter or digit after it. So cfg.c gets the link `config.c_`, or `_config.c_` beside
+  Go files. The same goes for .cc, .cpp and .cxx, each by its own wildcard. It doesn't go for
+  renames, links that are already there, other wildcards such as `*.h` and `*.[ch]`, or a wildcard
+  that's only typed, or in a file that isn't a script.
 
 ## Go
 Go builds and tests the same files after a run as before it. A link beside a .go file starts

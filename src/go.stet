@@ -2,6 +2,7 @@
 // files beside them, though nothing mentions them. It goes by their names to tell when.
 //
 // `beside_go` says whether a name's folder has a .go file directly in it.
+import ./wildcards
 import ./words
 
 part proofs/go
@@ -64,16 +65,23 @@ pub spec fn are_built_alike(first: Str, second: Str, beside_go: Bool) -> Bool {
 
 pub fn is_source(name: Str) -> Bool { name.ends_with(".go") }
 
-// Whether Go's rules for names apply to this one.
-pub fn applies_to(name: Str, beside_go: Bool) -> Bool {
+fn has_known_extension(name: Str, beside_go: Bool) -> Bool {
   is_source(name) or (beside_go and other_extensions.any(extension => name.ends_with(extension)))
+}
+
+// Whether Go's rules for names apply to this one. A marked link keeps the ending that it was given,
+// or the next run would expand the js of _config_js.c_.
+pub fn applies_to(name: Str, beside_go: Bool) -> Bool {
+  claim if is_in_package(name, beside_go) or name.ends_with(".go") { result }
+
+  has_known_extension(wildcards.unmarked(name), beside_go)
 }
 
 // Whether Go takes an entry of this name, even a link, for part of its folder's package.
 pub fn is_read(name: Str, beside_go: Bool) -> Bool {
   claim result == is_in_package(name, beside_go)
 
-  applies_to(name, beside_go) and not name.starts_with("_") and not name.starts_with(".")
+  has_known_extension(name, beside_go) and not name.starts_with("_") and not name.starts_with(".")
 }
 
 // Whether both are tests or neither is, and they're in the same language.

@@ -625,6 +625,25 @@ test "a link isn't one that a script's wildcard for C files would match" with sc
   )
 }
 
+test "a marked link's name has to be free with each underscore and without" with scenarios {
+  (front, back) = (each("", "_"), each("", "_"))
+  script = "cc *.c # cfg {front}config.c{back} {front}config_2.c{back}"
+  check_project(
+    [("main.go", ""), ("cfg.c", ""), ("run.sh", script)],
+    usage: "",
+    report: "link cfg.c as _config_3.c_ (abbreviated; mentioned in run.sh)\n",
+  )
+}
+
+test "a wildcard counts in a script that's ignored, or in UTF-16" with scenarios {
+  with_tree([("cfg.c", "")], () => {
+    var units = List<u16>()
+    units.extend_utf16("\u{feff}cfg *.c")
+    write_file("top/native/CMakeLists.txt", units.flat_map(unit => unit.le_bytes()))
+    expect run_command("{command} --ignore native").stdout.starts_with("link cfg.c as config.c_ (")
+  })
+}
+
 // Each way to import a module, by the name of the file that has it and those that it would load.
 table Import   | file: Str | text: Str                                | endings: Str {
   plain        | "main.py" | "import NAME"                            | ".py /"

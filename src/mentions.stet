@@ -7,6 +7,7 @@ import ./escapes
 import ./imports
 import ./search { Phrase, Scan, Search, stands_in }
 import ./tree { Listing, Node }
+import ./wildcards
 import ./words
 
 // Two files are kept for each, since one of them may be the entry that's asked about.
@@ -15,6 +16,7 @@ pub type Mentions {
   links_by_name: Map<Text, Paths> = Map(),
   python_modules: Set<Text> = Set(),
   script_phrases: Set<Phrase> = Set(),
+  wildcard_extensions: Set<Text> = Set(),
 }
 
 // Whether the text of a file has the name, in any of its spellings.
@@ -240,11 +242,24 @@ fn phrases_in(file: io.File, search: Search) -> List<Phrase> {
   scan.finish().keys() + phrases_in_utf16(file, search)
 }
 
-// Finds nothing unless the file starts with a byte-order mark, as Windows writes it.
 fn phrases_in_utf16(file: io.File, search: Search) -> List<Phrase> {
-  mark = file.read_exact(0, 2)?.be16(0) else return []
-  if mark is not 0xfeff | 0xfffe { return [] }
-  var input = file.reader(), scan = Scan.new(search)
+  var scan = Scan.new(search)
+  read_utf16(file, piece => scan.add(piece))
+  scan.finish().keys()
+}
+
+fn wildcards_in(file: io.File) -> Set<Text> {
+  var scan = wildcards.Scan.new()
+  file.read_with(piece => scan.add(piece))
+  read_utf16(file, piece => scan.add(piece))
+  scan.finish()
+}
+
+// Passes on nothing unless the file starts with a byte-order mark, as Windows writes it.
+fn read_utf16(file: io.File, add: fn(Str)) {
+  mark = file.read_exact(0, 2)?.be16(0) else return
+  if mark is not 0xfeff | 0xfffe { return }
+  var input = file.reader()
   while input.fill(4) >= 2 {
     var units = input.buffered()
       .chunks(2)
@@ -252,11 +267,9 @@ fn phrases_in_utf16(file: io.File, search: Search) -> List<Phrase> {
 
     // The first half of a character waits for its second.
     if units.size > 1 and units.last() is some(0xd800..=0xdbff) { _ = units.pop() }
-    scan.add(Text.from_utf16(units))
+    add(Text.from_utf16(units))
     input.skip(2 * units.size)
   }
-
-  scan.finish().keys()
 }
 
 fn Mentions.add(edit self, top: io.Folder, node: Node, search: Search) {
@@ -275,6 +288,7 @@ fn Mentions.add(edit self, top: io.Folder, node: Node, search: Search) {
     note(edit @files_by_phrase, phrases, node.path)
     if conventions.is_script(node.name, file.read_exact(0, 2) else []) {
       @script_phrases.extend(phrases)
+      @wildcard_extensions.add_all(wildcards_in(file))
     }
 
     if node.name.ends_with(".py") {
@@ -311,4 +325,9 @@ pub fn Mentions.asks_for(self, new_name: Str) -> Bool {
     or @python_modules.has(new_name.trim_suffix(".py"))
     or requests(new_name).any(phrase => @files_by_phrase.has(phrase))
     or escapes.of(new_name).any(phrase => @script_phrases.has(phrase))
+}
+
+// Whether some script has the wildcard for this name's extension, such as *.c.
+pub fn Mentions.has_wildcard_for(self, name: Str) -> Bool {
+  wildcards.extension_of(name) is some(extension) and @wildcard_extensions.has(extension)
 }

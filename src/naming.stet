@@ -3,6 +3,7 @@ import system
 import unicode
 import ./go
 import ./vocabulary { Vocabulary }
+import ./wildcards
 import ./words { Word }
 
 const max_name_bytes = 255  // Linux's limit
@@ -18,6 +19,7 @@ pub type Expanded {
   separator: Text,
   beside_go: Bool,
   needs_underscore: Bool,  // in front, so that Go passes over it
+  needs_mark: Bool,        // at the end, so that no wildcard matches it
 }
 
 fn capitalized(word: Str) -> Text {
@@ -56,6 +58,7 @@ pub fn expand(
   vocabulary: Vocabulary,
   beside_go: Bool = false,
   needs_underscore: Bool = false,
+  needs_mark: Bool = false,
 ) -> Expanded {
   stem = words.cut_extension(name).0
   separator = separator_in(stem) else "_"
@@ -95,6 +98,7 @@ pub fn expand(
     separator,
     beside_go,
     needs_underscore,
+    needs_mark,
   }
 
   // If the words before a dot now name a platform, only a number before that dot hides it from Go.
@@ -117,7 +121,8 @@ fn separate(edit name: List<Word>, separator: Str, is_needed: fn(Str, Str) -> Bo
 }
 
 fn Expanded.spell(self, name: Str) -> Text {
-  if @needs_underscore { go.with_underscore(name) } else { name }
+  spelled: Text = if @needs_underscore { go.with_underscore(name) } else { name }
+  if @needs_mark { wildcards.marked(spelled) } else { spelled }
 }
 
 // Returns the name with no number, or none if it's too long for a name.

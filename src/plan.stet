@@ -5,6 +5,7 @@ import ./naming
 import ./python
 import ./sounds
 import ./vocabulary { Vocabulary }
+import ./wildcards
 
 part plan_terms, proofs/plan
 
@@ -19,6 +20,7 @@ pub data Entry {
   alias_of: Text? = none,  // the entry of the same folder that this is a link to
   holds_go: Bool = false,  // whether it's a folder with a Go file somewhere inside
   is_python_package: Bool = false,
+  is_in_wildcard: Bool = false,  // whether a script has *.c or the like for its extension
   uses: Int = 0,
   modified: FileTime = FileTime.from_seconds(0),
 }
@@ -105,16 +107,29 @@ fn Names.try_own(edit self, entry: Entry) -> Problem? {
   none
 }
 
+fn Entry.needs_mark(self) -> Bool { @is_in_wildcard and @standing is not :free }
+
 fn Entry.expanded(self, vocabulary: Vocabulary, beside_go: Bool) -> naming.Expanded {
   is_go_link = go.applies_to(@name, beside_go) and @standing is not :free
   is_passed_over = (go.applies_to(@name, beside_go) or @holds_go) and @name.starts_with("_")
-  naming.expand(@name, vocabulary, beside_go, needs_underscore: is_go_link or is_passed_over)
+  needs_underscore = is_go_link or is_passed_over
+  naming.expand(@name, vocabulary, beside_go, needs_underscore, needs_mark: @needs_mark())
 }
 
 // Returns the names that the entry could be given with a number below `end`.
 pub fn Entry.numbered_names(self, vocabulary: Vocabulary, beside_go: Bool, end: Int) -> List<Text> {
   expanded = @expanded(vocabulary, beside_go)
   List.filled_by(max(end - first_number, 0), at => expanded.numbered(first_number + at))
+}
+
+// Returns the names that all have to be free for the entry to get this one. She doesn't say an
+// underscore that was added at either end, so it can't make a name available.
+pub fn Entry.forms_of(self, new_name: Str) -> List<Text> {
+  claim result.has(new_name)
+
+  var forms: List<Text> = [new_name]
+  if not @name.starts_with("_") { forms.push_unique(new_name.trim_prefix("_")) }
+  if @needs_mark() { forms + forms.map(form => Text(wildcards.unmarked(form))) } else { forms }
 }
 
 // Whether Go builds the same files once the entry has this name, or a link of this name. A link
@@ -138,9 +153,7 @@ fn Names.try_new(edit self, entry: Entry, name: Str) -> Bool {
   claim @follows(old self)
   claim if result { @gave(entry, name) and not (old @spellings).has(name) }
 
-  // She doesn't say an underscore that was added for Go, so it can't make a name available.
-  bare = if entry.name.starts_with("_") { name } else { name.trim_prefix("_") }
-  if @is_spoken_for(name) or @is_spoken_for(bare) { return false }
+  if entry.forms_of(name).any(form => @is_spoken_for(form)) { return false }
   if not entry.suits_go(name, @beside_go) { return false }
   if python.hides_module(name, entry.is_python_package) { return false }
   if @problem(name) is not none { return false }

@@ -100,6 +100,28 @@ test "a link that's already beside a Go file gets no underscore" {
     == ["tmp.go > temporary.go"]
 }
 
+fn in_wildcard(name: Str) -> Entry { Entry { ..needed(name), is_in_wildcard: true } }
+
+test "a link that a wildcard would match has the name that it would otherwise get, and a mark" {
+  expect planned([in_wildcard("cfg.pb.cc")]) == ["cfg.pb.cc + config.pb.cc_"]
+  expect planned([in_wildcard("save.c")]) == ["save.c + save_2.c_"]
+  expect planned([Entry { ..in_wildcard("cfg.c"), uses: 9 }, named(each("config.c", "config.c_"))])
+    == ["cfg.c + config_2.c_"]
+}
+
+test "a link's mark counts toward the limit on a name" {
+  long = "x".repeat(245)
+  expect planned([in_wildcard("{long}_cfg.c")]) == ["{long}_cfg.c + {long}_config.c_"]
+  expect planned([in_wildcard("x{long}_cfg.c")]) == ["x{long}_cfg.c + x{long}_2.c_"]
+}
+
+test "a link that's already there gets no mark, and keeps one that it has" {
+  link = Entry { name: "tmp.c", alias_of: "cfg.c", is_in_wildcard: true }
+  expect planned([in_wildcard("cfg.c"), link]) == ["tmp.c > temporary.c"]
+  expect planned([needed("cfg.c"), Entry { name: "save.c_", alias_of: "cfg.c" }])
+    == ["save.c_ > save_2.c_"]
+}
+
 // The model knows how these few words are said, and uses none of the program's code to say them.
 table Piece | text: Str | readings: Str {
   right     | "right"   | "rait"
@@ -307,13 +329,17 @@ fn check_go_folder(folder: [Entry]) -> List<Text> {
   changes.map(change => change.new_name)
 }
 
-test "Go builds and tests the same files after a run, on every system" (drawn: GoFolder) {
+test "Go builds and tests the same files after a run, on every system" (
+  drawn: GoFolder,
+  has_wildcard: Bool,
+) {
   var folder = List<Entry>()
   for file in drawn {
     rest = file.rest.map(((gap, word)) => gap.text + word.text).join("")
     name = file.first.text + rest + file.extension.text
     if name.starts_with(".") or folder.any(entry => entry.name == name) { continue }
-    folder.push(if file.is_needed { needed(name) } else { named(name) })
+    entry = if file.is_needed { needed(name) } else { named(name) }
+    folder.push(Entry { ..entry, is_in_wildcard: has_wildcard and file.extension is :c })
   }
 
   _ = check_go_folder(folder)
@@ -373,6 +399,7 @@ test "beside a Go file, assembly and C follow the rules of its name" {
   expect beside_go(named("cfg_win.s")) == "config_windows_2.s"
   expect beside_go(named("_long_linux_amd64_test.syso")) == "_2_linux_amd64_test.syso"
   expect beside_go(needed("cfg_js.h")) == "_config_js.h"
+  expect beside_go(in_wildcard("cfg_js.c")) == "_config_js.c_"
   expect beside_go(needed("cfg_js.C")) == "config_javascript.C"
   expect check_go_folder([needed("cfg_js.h")]) == ["config_javascript.h"]
 }
@@ -399,6 +426,7 @@ table Odd    | text: Str {
   underscore | "_"
   dot        | "."
   go         | "go"
+  c          | ".c"
   system     | "js"
   slash      | "/"
   null       | "\0"

@@ -11,6 +11,7 @@ import ./python
 import ./tree { Listing, Node }
 import ./usage { Usage }
 import ./vocabulary { Vocabulary }
+import ./wildcards
 
 // What she has told the program.
 pub data Wishes {
@@ -120,7 +121,8 @@ fn expanded_names(listings: [Listing], vocabulary: Vocabulary) -> List<Text> {
     if is_go_name { expansions.push(go.with_underscore(expansion)) }
   }
 
-  expansions
+  sources = expansions.filter(name => wildcards.extension_of(name) is not none)
+  expansions + sources.map(name => wildcards.marked(name))
 }
 
 // What's known of the whole tree, which a folder's plan depends on.
@@ -169,6 +171,7 @@ fn Findings.entry(self, node: Node, wishes: Wishes) -> Entry {
     alias_of: node.alias_of(),
     holds_go: @go_folders.has(node.path),
     is_python_package: @python_packages.has(node.path),
+    is_in_wildcard: @mentions.has_wildcard_for(node.name),
     uses: wishes.usage.of(node.path),
     modified: @folder_times.get(node.path) else node.stat.modified,
   }
@@ -198,7 +201,6 @@ fn Findings.plan_folders(self, listings: [Listing], wishes: Wishes) -> List<Fold
 }
 
 // Returns each planned name that hasn't been checked, with those that its entry could get instead.
-// A Go file's link also needs its name to be free without the underscore.
 fn names_to_check(
   plans: [FolderPlan],
   checked: Set<Text>,
@@ -208,12 +210,9 @@ fn names_to_check(
   var names = Set<Text>()
   for folder in plans {
     for change in folder.changes {
-      if checked.has(change.new_name) { continue }
+      if change.entry.forms_of(change.new_name).all(form => checked.has(form)) { continue }
       numbered = change.entry.numbered_names(vocabulary, folder.has_go, numbers_end)
-      for name in [Text(change.new_name)] + numbered {
-        names.add(name)
-        if go.applies_to(name, folder.has_go) { names.add(name.trim_prefix("_")) }
-      }
+      for name in [Text(change.new_name)] + numbered { names.extend(change.entry.forms_of(name)) }
     }
   }
 

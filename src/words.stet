@@ -1,5 +1,6 @@
 // Takes a name apart into the words that a person would say.
 import unicode
+import ./wildcards
 
 pub type Kind = letters | digits | symbol
 
@@ -12,22 +13,26 @@ pub fn key(word: Str) -> Text { unicode.name_key(word).replace("’", "'") }
 // A longer tail is taken for part of the stem, so that a new name always has room for a number.
 const max_extension_bytes = 64
 
-// Returns the stem and the extension, which has its dots, as in ("backup", ".tar.gz").
+// Returns the stem and the extension, which has its dots, as in ("backup", ".tar.gz"). A link's
+// mark goes with the extension, as in ("config", ".c_").
 pub fn cut_extension(name: Str) -> (Str, Str) {
   claim result.0.bytes + result.1.bytes == name.bytes
   claim result.1 == "" or (result.1[0] == '.' and result.0 != "")
-  claim every byte in result.1.bytes { byte == '.' or byte.is_letter() or byte.is_digit() }
+  claim every byte in result.1.trim_suffix("_").bytes {
+    byte == '.' or byte.is_letter() or byte.is_digit()
+  }
 
-  var stem = name, rest = name
+  unmarked = wildcards.unmarked(name)
+  var stem = name, rest = unmarked
   while rest.cut_last('.') is (before, some(part)) and not before.is_empty() {
     invariant rest.size <= stem.size <= name.size
     invariant rest.bytes == name.bytes[..rest.size] and stem.bytes == name.bytes[..stem.size]
-    invariant every at in rest.size..name.size {
+    invariant every at in rest.size..unmarked.size {
       name[at] == '.' or name[at].is_letter() or name[at].is_digit()
     }
 
     is_plain = not part.is_empty() and part.bytes.all(byte => byte.is_letter() or byte.is_digit())
-    if not is_plain or name.size - before.size > max_extension_bytes { break }
+    if not is_plain or unmarked.size - before.size > max_extension_bytes { break }
 
     // Digits alone don't start an extension, so "notes 1.2.txt" keeps its version in its stem.
     if part.bytes.any(byte => byte.is_letter()) { stem = before }
