@@ -176,6 +176,20 @@ test "what tools name is left alone" with scenarios {
   with_tree([(path, "")], () => { expect run_command(command) == CommandResult {} })
 }
 
+test "a tool's store of hashes is left alone" with scenarios {
+  check_project(
+    [
+      ("cache/db/0123456789abcdef0123", ""),
+      ("store/db/3a/0123456789abcdef0123", ""),
+      ("db/0123456789abcdef0123", ""),
+      ("db/notes.txt", ""),
+      ("img/123e4567-e89b-12d3-a456-426614174000.png", ""),
+    ],
+    usage: "2 db/notes.txt\n",
+    report: "rename db to database (abbreviated)\nrename img to images (abbreviated)\n",
+  )
+}
+
 test "a name that tools look for, or that she keeps, gets a link" with scenarios {
   with_tree([("src/__db__.py", ""), ("tmp", "")], () => {
     expect run_command("{command} --keep tmp").stdout == """
