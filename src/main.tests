@@ -890,3 +890,52 @@ test "a script's wildcards match the same files after a run" (tree: Tree, beside
 fn inodes_ending(extension: Str, tree: [Seen]) -> Set<Int> {
   Set.of(tree.filter(entry => entry.name.ends_with(extension)).map(entry => entry.inode))
 }
+
+// Every name here but the hashes would be changed, if nothing kept it.
+table Part | text: Str                                  | is_hex: Bool | is_hash: Bool {
+  shard    | "db"                                       | true         | false
+  capitals | "3DB"                                      | true         | false
+  dashed   | "db-1"                                     | false        | false
+  photos   | "img"                                      | false        | false
+  hash     | "0123456789abcdef01db"                     | true         | true
+  uuid     | "123e4567-e89b-12d3-a456-4266141740db.png" | false        | true
+}
+
+type Route = List<Part> where 1 <= it.size <= 4
+type Routes = List<(Route, Bool)> where it.size <= 5  // each to a folder, or else to a file
+
+fn part_named(name: Str) -> Part {
+  Part.all.first_where(part => part.text == name) else panic("only parts are planted")
+}
+
+fn is_hash_or_store(entry: Seen, tree: [Seen]) -> Bool {
+  inside = tree.filter(other => other.folder == entry.path())
+  is_store = not inside.is_empty() and inside.all(other => is_hash_or_store(other, tree))
+  part_named(entry.name).is_hash or (part_named(entry.name).is_hex and is_store)
+}
+
+test "just the hashes, the stores of them and what's in those keep their names" (routes: Routes)
+    with scenarios {
+  with_tree([], () => {
+    main_host().run_function(() => {
+      top = io.Folder.open_or_create("top")
+      for (route, is_folder) in routes.sorted_by(((route, _)) => -route.size) {
+        names = route.map(part => part.text)
+        if top.exists(names.join("/")) { continue }
+        top.make_folders(names[..if is_folder { names.size } else { names.size - 1 }].join("/"))
+        if not is_folder { top.save(names.join("/"), "") }
+      }
+    })
+
+    before = trees.look()
+    expect run_command(command).exit_code == 0
+    changed = differences(before, trees.look()).map(change => change.old_path)
+    kept = before.filter(entry => is_hash_or_store(entry, before))
+    for entry in before {
+      is_kept = kept.any(above => "{entry.path()}/".starts_with("{above.path()}/"))
+      expect changed.has(entry.path()) != is_kept
+    }
+
+    expect run_command(command) == CommandResult {}
+  })
+}
