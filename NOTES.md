@@ -1,9 +1,7 @@
 # Notes
 
 ## Open questions
-Each of these was tried, and can break something of hers with no warning.
-- **Should other tools' stores be left alone, as Git's is?** The db of cache/db/0123456789abcdef0123
-  is renamed. Any folder that holds only hashes could be left instead.
+None.
 
 ## Rules that must always hold
 1. When I say a new name, nothing else in its folder sounds the same.
@@ -96,6 +94,8 @@ What's left alone
 - Hidden entries, node_modules, `__pycache__`, lost+found, Java's files, and names that are a hash or
   a UUID get neither a new name nor a link, and nor does anything inside them. Nor does anything
   in a bare Git repository, which is a folder with HEAD, objects and refs in it.
+- A hash has at least 16 hexadecimal digits, one of them a letter. It may have dashes and an
+  extension.
 - Names that tools look for, such as src, Makefile and `__init__.py`, are treated as mentioned.
   src/conventions.stet lists them. None on that list is given out, so idx.js becomes index_2.js.
 - A name that she ignores or skips is never given out, and its entry's sound is still taken.

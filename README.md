@@ -62,6 +62,12 @@ Makefile, makefile, GNUmakefile or CMakeLists.txt. All of its text counts, comme
   renames, links that are already there, other wildcards such as `*.h` and `*.[ch]`, or a wildcard
   that's only typed, or in a file that isn't a script.
 
+## Tools' caches
+A folder is left alone, as a hash is, if its name is all hexadecimal digits, it isn't empty, and it
+holds only hashes, UUIDs or other such folders. So the db of cache/db/0123456789abcdef0123 stays,
+while a folder img of UUID-named photos becomes images. Anything else in it ends that, even a hidden
+file, an empty folder or a folder that's skipped, so use `--ignore` for such a cache.
+
 ## Go
 Go builds and tests the same files after a run as before it. A link beside a .go file starts
 with an underscore, which you don't say and Go passes over, as in `_config.go`. An ending such as

@@ -17,12 +17,12 @@ pub fn is_looked_for(name: Str) -> Bool {
   looked_for.has(name) or (stem.starts_with("__") and stem.ends_with("__"))
 }
 
+pub fn is_hexadecimal(text: Str) -> Bool { text.bytes.all(byte => byte.to_digit(16) is not none) }
+
 // A hash or a UUID may have "db" in it, which stands for nothing.
-fn is_identifier(name: Str) -> Bool {
+pub fn is_identifier(name: Str) -> Bool {
   digits = words.cut_extension(name).0.replace("-", "")
-  digits.size >= 16
-    and digits.bytes.all(byte => byte.to_digit(16) is not none)
-    and digits.bytes.any(byte => byte.is_letter())
+  digits.size >= 16 and is_hexadecimal(digits) and digits.bytes.any(byte => byte.is_letter())
 }
 
 // Whether this entry, and all that's in it, is named by a tool and not by her. Java's compiler

@@ -922,7 +922,8 @@ test "just the hashes, the stores of them and what's in those keep their names" 
       for (route, is_folder) in routes.sorted_by(((route, _)) => -route.size) {
         names = route.map(part => part.text)
         if top.exists(names.join("/")) { continue }
-        top.make_folders(names[..if is_folder { names.size } else { names.size - 1 }].join("/"))
+        folders = if is_folder { names[..] } else { names[..names.size - 1] }
+        if not folders.is_empty() { top.make_folders(folders.join("/")) }
         if not is_folder { top.save(names.join("/"), "") }
       }
     })

@@ -48,9 +48,23 @@ fn Findings.standing(self, node: Node, wishes: Wishes) -> Standing {
   :free
 }
 
+// Returns the paths of the folders that a tool sorts its hashes into, such as cache/db and db/3a.
+fn hash_folders(listings: [Listing]) -> Set<Text> {
+  var paths = Set<Text>()
+  for listing in listings {
+    name = tree.names_in(listing.path).last() else continue
+    if not conventions.is_hexadecimal(name) or listing.nodes.is_empty() { continue }
+    if listing.nodes.all(node => conventions.is_identifier(node.name) or paths.has(node.path)) {
+      paths.add(listing.path)
+    }
+  }
+
+  paths
+}
+
 // Returns the paths of the entries that she ignores or a tool has named, and of all that's in them.
 fn paths_left_alone(listings: [Listing], ignored: Set<Text>) -> Set<Text> {
-  var paths = Set<Text>()
+  var paths = hash_folders(listings)
   for listing in reverse listings {
     is_all_left =
       paths.has(listing.path) or conventions.is_repository(listing.nodes.map(node => node.name))
