@@ -48,10 +48,10 @@ A new name mustn't catch something that's meant for another.
 A *script* is a file that's read, and that starts with `#!`, ends in .sh or .mk, or is named
 Makefile, makefile, GNUmakefile or CMakeLists.txt. All of its text counts, comments too.
 
-- **A name with no extension** isn't free if a script has it standing apart, as in `echo x > config`,
-  or if any file has just that name in single or double quotes, as in `rmtree("temporary")`. It's
-  still free if it's only a bare word in prose, in a Dockerfile or in YAML, one word of a longer
-  string, or in quotes that are themselves escaped.
+- **A name with no extension** isn't free if a script has it standing apart (`echo x > config`), or
+  if any file has just that name in single or double quotes (`rmtree("temporary")`). Outside a
+  script it's still free if it's a bare word, as in prose, a Dockerfile or YAML, if it's one word of
+  a longer string, or if its quotes are themselves escaped.
 - **The name of one of Python's own modules** is never free with .py after it, or alone for a folder
   that has `__init__.py` in it, or for a link beside such a folder. So rand.py becomes random_2.py.
   Case matters, and a name that's already there stays. The modules are those in Python 3.11's
@@ -96,7 +96,9 @@ stops. The proofs are about runs that end, and it's only tested that a usable na
    has its name, or if another file that's read has it with no letter, digit or underscore on either
    side. The name needs no extension, unless it's a Go file's. This supposes that no file changes
    while it's read. Only tested are listing the tree, choosing the files to read, escaped names,
-   UTF-16, and that a new name doesn't capture a mention of something else.
+   UTF-16, and that a new name doesn't capture something else: a mention, a script's word, one of
+   Python's modules or a wildcard. It's also only tested that what's ignored, or is a tool's cache,
+   is left alone.
 4. **A second run.** If a folder is seen as its plan left it, the next plan for it is empty. That
    the next run sees it so, with each link and with each needed name still needed, is only tested.
 5. **No loss.** The program never removes or writes to a file. Its only changes are the links and
@@ -108,10 +110,10 @@ stops. The proofs are about runs that end, and it's only tested that a usable na
    printed is sent to standard error. That the two make the same plan is only tested, and so are the
    wording of a line, and foreseeing a folder that she may not change.
 7. **Go.** No new link is a file that Go takes into a package. A renamed file is passed over, built
-   or tested as it was, in the same language and on the same systems and processors. That's by Go's rules as src/go.stet states them, and
-   it's only tested that those and its lists are Go's own. A folder that's known to hold Go files
-   neither gains nor loses a leading underscore. Finding those folders, and the rules for testdata,
-   vendor and go.mod, are only tested.
+   or tested as it was, in the same language and on the same systems and processors. That's by Go's
+   rules as src/go.stet states them, and it's only tested that those and its lists are Go's own. A
+   folder that's known to hold Go files neither gains nor loses a leading underscore. Finding those
+   folders, and the rules for testdata, vendor and go.mod, are only tested.
 
 The plan gets these by checking each name as it's chosen, and trying the next number if it fails.
 What's proved is that the checks are right, and that no name gets past them. Rules 2, 4 and 7 are
@@ -122,7 +124,7 @@ The tests draw folders and whole trees, with names of every style, links, escape
 lists. They judge the results by a separate model that lists every pronunciation, and by comparing
 the disk before and after. Scripts run the built program on a real tree of 20,000 files, and on
 names that real libraries have escaped. If they're installed, Go checks a random module for four
-platforms, and Git checks repositories of each layout.
+platforms, Git checks repositories of each layout, and Python 3.11 checks each of its own modules.
 
 As the program runs, it checks that no new name is hidden or has a slash, and it's denied any change
 outside the tree.
