@@ -1,7 +1,10 @@
 # Notes
 
 ## Open questions
-None.
+- Should an undo remember which files were her lists? It doesn't. If a list is in the tree and she
+  has corrected it, it counts as a mention unless she gives it to `--undo` too.
+- If she renames a folder back by hand, should an undo follow it? It doesn't. That change and those
+  inside the folder are forgotten, as they are if she moves it anywhere else.
 
 ## Rules that must always hold
 1. When I say a new name, nothing else in its folder sounds the same.
@@ -9,9 +12,14 @@ None.
 3. A name that another file mentions keeps working and leads to the same thing, even if I ignore
    that file.
 4. Running it again on the finished tree changes nothing.
-5. No file of mine is ever lost, replaced or edited, even if the run is cut short.
-6. A dry run changes nothing, and shows just what a real run would do.
+5. No file of mine is ever lost, replaced or edited, even if a run or an undo is cut short. The
+   program removes only its own links and record.
+6. A dry run changes nothing, not even the record, and shows just what a real run or undo would do.
 7. On every system, Go builds and tests just the same files after a run as before it.
+8. Just the changes that were made are on record, even after a kill or a power cut.
+9. If I've touched nothing since, an undo puts every name back as it was before that run, even if a
+   run or an undo was cut short.
+10. A new name that a file has come to mention keeps working after an undo.
 
 ## Other rules
 Sound
@@ -96,11 +104,35 @@ What's left alone
   in a bare Git repository, which is a folder with HEAD, objects and refs in it.
 - A hash has at least 16 hexadecimal digits, one of them a letter. It may have dashes and an
   extension.
-- Names that tools look for, such as src, Makefile and `__init__.py`, are treated as mentioned.
-  src/conventions.stet lists them. None on that list is given out, so idx.js becomes index_2.js.
+- Names that tools look for, such as src, Makefile, makefile, GNUmakefile and `__init__.py`, are
+  treated as mentioned. src/conventions.stet lists them. None on that list is given out, so idx.js
+  becomes index_2.js.
 - A name that she ignores or skips is never given out, and its entry's sound is still taken.
 - The top of the tree keeps its name, and no link in the tree is followed.
 - If a change fails, the rest of that folder is left for the next run, and other folders are done.
 - If a change can't be printed, it's reported on standard error, and the run stops with 1.
 - A dry run reports a folder that she may not write in, and exits with 1, as a real run would. It
   can't foresee other failures, such as a full disk.
+
+The record
+- A record in any folder isn't part of the tree: it mentions nothing, and doesn't make its folder
+  newer. Below the top, a `.sayable` that isn't a record is an ordinary hidden entry.
+- No new name sounds like `.sayable`, in any folder. One that's already there stays.
+- The record is needed if a run has a change to make, if an undo has one to take off it, or if the
+  last run or undo was cut short. A damaged one stops every command, needed or not.
+- After a cut, the tree shows which changes were made. If she has since left an entry with both of
+  its names in use or neither, its inode decides, or else whether a later change is in effect.
+- The next real run or undo removes the hidden file that a cut may leave beside the record.
+
+Undo
+- A link that a run made is an entry of its own. While it's left, it mentions its target to earlier
+  runs, and not to the run that made it.
+- Like PATH, the FILE of "mentioned in FILE" is where that file is by then.
+- An entry that's gone is forgotten once for each of its changes, by the last name that it had.
+- An entry is also gone once a later run has given its name to another.
+- A file that a run skipped counts as changed since then if its status has changed (its ctime).
+- A folder isn't renamed to or from testdata, vendor or a name with a leading underscore if that
+  would hide or show a Go file that's new or changed since its run.
+- After a change fails, the rest of its folder's renames and unlinks stay on record with no line.
+- An undo that finishes one that was cut short goes by the names that entries have by then.
+- With nothing to undo, the tree isn't read.
