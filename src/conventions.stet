@@ -4,7 +4,8 @@ import ./tree
 import ./words
 
 pub const looked_for: List<Text> = [
-  "src", "lib", "bin", "Makefile", "Dockerfile", "CMakeLists.txt", "README", "README.md",
+  "src", "lib", "bin", "README", "README.md",
+  "Makefile", "makefile", "GNUmakefile", "Dockerfile", "CMakeLists.txt",
   "Cargo.toml", "Cargo.lock", "build.rs", "lib.rs", "main.rs", "mod.rs",
   "go.mod", "go.sum", "go.work", "go.work.sum", "modules.txt",
   "package.json", "tsconfig.json", "index.html", "index.js", "index.ts", "pom.xml",

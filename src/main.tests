@@ -202,6 +202,15 @@ test "a name that tools look for, or that she keeps, gets a link" with scenarios
   })
 }
 
+test "each name that make looks for stays" with scenarios {
+  name = each("Makefile", "makefile", "GNUmakefile")
+  with_tree([(name, "")], () => {
+    write_file("commands", name)
+    expect run_command(command).stdout
+      == "link {name} as {name}_2 (sounds like the command {name}; tools look for it)\n"
+  })
+}
+
 test "a file doesn't become Cargo's build script" with scenarios {
   with_tree([("Cargo.toml", ""), ("bld.rs", "")], () => {
     write_file("short", "bld build")
