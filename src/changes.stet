@@ -1,5 +1,5 @@
-// Makes the planned changes. Each is one system call that refuses a name that's taken, so a run
-// that's cut short needs no journal: the next one plans what's left.
+// Makes the planned changes. Each is one system call that refuses a name that's taken, so after a
+// run that's cut short, the next one just plans what's left.
 import file_details
 import io
 import ./plan { Change }
@@ -63,8 +63,8 @@ fn report_refusal(error: io.Error) {
 
 // Returns false if a change failed. The rest of that folder is then left, since its new names
 // count on the earlier changes.
-fn make_in_folder(top: io.Folder, folder: FolderPlan) -> Bool {
-  // Each change that's made is put on record, one way or the other.
+fn make_in_folder(top: io.Folder, folder: FolderPlan, edit made: Set<Text>) -> Bool {
+  // Each change that's made is printed, one way or the other.
   claim after make(_, path, change) returned _ {
     line = report.line(path, change)
     (any io.write_stdout(text) returned _ { text == line.bytes })
@@ -87,7 +87,9 @@ fn make_in_folder(top: io.Folder, folder: FolderPlan) -> Bool {
       return false
     }
 
-    // This is her only record of the old name, so it isn't left in a buffer.
+    made.add(tree.join(folder.path, change.entry.name))
+
+    // She's told of each change as it's made, so the line isn't left in a buffer.
     line = report.line(folder.path, change)
     io.write_stdout(line) catch e {
       io.print_error("sayable: made, but not printed: " + line.trim_end())
@@ -98,8 +100,8 @@ fn make_in_folder(top: io.Folder, folder: FolderPlan) -> Bool {
   true
 }
 
-// Returns whether every change was made.
-pub fn make_all(top: io.Folder, plans: [FolderPlan]) -> Bool {
+// Returns whether every change was made. `made` gets the path of each entry whose change was.
+pub fn make_all(top: io.Folder, plans: [FolderPlan], edit made: Set<Text>) -> Bool {
   claim before io.Folder.rename_new(_, from, to, _, _) { has_rename(plans, from, to) }
   claim before file_details.make_symlink_below(_, at, target) { has_link(plans, at, target) }
   claim if succeeds and result { io.printed() == report.of_tree(plans) }
@@ -109,11 +111,9 @@ pub fn make_all(top: io.Folder, plans: [FolderPlan]) -> Bool {
   for at, folder in plans {
     invariant if is_complete { io.printed() == report.of_tree(plans[..at]) }
 
-    if not make_in_folder(top, folder) { is_complete = false }
+    if not make_in_folder(top, folder, edit made) { is_complete = false }
   }
 
-  // Even with nothing to do, since an earlier run may have been cut short before it synced.
-  top.sync_tree()
   is_complete
 }
 

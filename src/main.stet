@@ -1,20 +1,23 @@
 // sayable TREE --sounds FILE [OPTIONS]
+// sayable TREE --history
 import cli
 import file_details
 import io
 import system
 import ./abbreviations
 import ./changes
+import ./journal { Journal }
 import ./list_files
 import ./lists
 import ./pronunciations
+import ./record_file
 import ./report
 import ./survey { Wishes }
 import ./usage
 import ./vocabulary { Vocabulary }
 
-// Nothing is removed, replaced or written to. The renames and links here refuse a name that's
-// taken.
+// Nothing but the record is removed, replaced or written to. The renames and links here refuse a
+// name that's taken.
 claim never uses files except [
   files.read,
   io.Folder.open_to_edit,
@@ -22,7 +25,21 @@ claim never uses files except [
   io.Folder.sync_tree,
   io.Folder.rename_new,
   file_details.make_symlink_below,
+  io.Folder.save,
+  io.Folder.save_new,
+  io.Folder.remove,
 ]
+
+claim before io.Folder.save_new(_, path, _, _, _) { path == ".sayable" }
+
+claim before io.Folder.save(_, path, _, _, _) {
+  path == ".sayable" and last record_file.is_record(_, path) returned true
+}
+
+claim before io.Folder.remove(_, path, _) {
+  record_file.is_draft(path)
+    or (path == ".sayable" and last record_file.is_record(_, path) returned true)
+}
 
 // Every change goes through the function that checks the entry's standing.
 claim never uses io.Folder.rename_new except [changes.make]
@@ -30,17 +47,17 @@ claim never uses file_details.make_symlink_below except [changes.make]
 
 // Each change is in the plan, whose claims say that nothing mentions what it renames.
 claim before io.Folder.rename_new(_, from, to, _, _) {
-  last survey.plan_tree returned plans and changes.has_rename(plans, from, to)
+  last survey.plan_tree returned found and changes.has_rename(found.plans, from, to)
 }
 
 claim before file_details.make_symlink_below(_, at, target) {
-  last survey.plan_tree returned plans and changes.has_link(plans, at, target)
+  last survey.plan_tree returned found and changes.has_link(found.plans, at, target)
 }
 
 // Gives every entry of a tree a name that can be dictated.
 data Options {
   tree: cli.File,
-  sounds: cli.File,  // the pronunciation list, with lines such as "write R AY1 T"
+  sounds: cli.File?,  // the pronunciation list, with lines such as "write R AY1 T"
   abbreviations: cli.File?,  // lines such as "cfg config"
   commands: cli.File?,  // the reserved command words, with a word or a phrase on each line
   usage: cli.File?,  // how often each file is used, with lines such as "41 src/main.py"
@@ -48,7 +65,8 @@ data Options {
   ignore: List<Name>,  // don't rename or link an entry of this name, or anything in it
   skip: List<Name>,  // the same, and don't read it either, so what it mentions may be renamed
   dry_run: Bool,  // print the changes, and don't make them
-}
+  history: Bool,  // print the changes that are on record
+} where sounds is not none or history, "--sounds is needed"
 
 type Name = Text where not it.contains("/"), "takes a name, with no slash"
 
@@ -98,7 +116,9 @@ fn read_wishes(options: Options) -> Wishes {
 fn preview(options: Options, wishes: Wishes) -> u8 {
   top = io.Folder.open_to_read(options.tree.path())
   _lock = top.lock(shared: true)
-  plans = survey.plan_tree(top, wishes)
+  journal = Journal.open(top)
+  plans = survey.plan_tree(top, wishes).plans
+  journal.check_access(top, options.tree.path(), has_changes: not plans.is_empty())
   if changes.preview_all(top, options.tree.path(), plans) { 0 } else { 1 }
 }
 
@@ -106,13 +126,24 @@ fn preview(options: Options, wishes: Wishes) -> u8 {
 fn change_tree(options: Options, wishes: Wishes) -> u8 {
   top = io.Folder.open_to_edit(options.tree.path())
   _lock = top.lock()
-  plans = survey.plan_tree(top, wishes)
-  is_complete = changes.make_all(top, plans) catch e {
-    return io.report(1, "sayable: stopped partway: {e}")
+  var journal = Journal.open(top), made = Set<Text>()
+  found = survey.plan_tree(top, wishes)
+  journal.check_access(top, options.tree.path(), has_changes: not found.plans.is_empty())
+  journal.begin_run(top, found)
+  is_complete = changes.make_all(top, found.plans, edit made) catch e {
+    report_stop("{e}")
+    false
+  }
+
+  journal.end_run(top, found.plans, made) catch e {
+    report_stop("{e}")
+    return 1
   }
 
   if is_complete { 0 } else { 1 }
 }
+
+fn report_stop(reason: LogLine) { Log.line("sayable: stopped partway: {reason}") }
 
 fn run(options: Options) -> u8 {
   claim if options.dry_run { changes.make never called }
@@ -123,22 +154,32 @@ fn run(options: Options) -> u8 {
   }
 
   claim if succeeds and result == 0 {
-    last survey.plan_tree returned plans and io.printed() == report.of_tree(plans)
+    last survey.plan_tree returned found and io.printed() == report.of_tree(found.plans)
   }
 
   claim if succeeds and result == 0 and not options.dry_run {
-    last survey.plan_tree returned plans and changes.were_made(plans)
+    last survey.plan_tree returned found and changes.were_made(found.plans)
   }
 
   wishes = read_wishes(options)
   if options.dry_run { preview(options, wishes) } else { change_tree(options, wishes) }
 }
 
+fn print_history(options: Options) -> u8 {
+  claim never uses files except [files.read, io.Folder.lock]
+
+  top = io.Folder.open_to_read(options.tree.path())
+  _lock = top.lock(shared: true)
+  io.write_stdout(Journal.open(top).record.history())
+  0
+}
+
 fn main() -> u8 {
   options = cli.read<Options>("sayable") catch e { return cli.report(e) }
-  run(options) catch e {
+  (if options.history { print_history(options) } else { run(options) }) catch e {
     match e {
       BadList(list) => io.report(2, "sayable: {system.unquoted_line(list.message)}")
+      record_file.NotARecord(other) => io.report(2, "sayable: {other}")
       io.Error(error) => io.report(2, "sayable: {error}")
     }
   }

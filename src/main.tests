@@ -37,18 +37,22 @@ const project_report = """
 
   """
 
-// Each file with what it holds, and each link with its target.
+// Each file but the record with what it holds, and each link with its target.
 fn contents() -> List<Text> {
   main_host().run_function(() => {
     top = io.Folder.open_to_read("top")
-    nodes = top.walk(enter: _ => true).filter(node => node.stat.kind is not :folder)
+    nodes = top
+      .walk(enter: _ => true)
+      .filter(node => node.stat.kind is not :folder and node.name != ".sayable")
     nodes.map(node => if node.stat.kind is :link {
       "{node.name} -> {file_details.link_target_in(top, node.name).utf8_lossy()}"
     } else {
-      "{node.name}: {top.read_text(node.name)}"
+      "{node.name}: {top.read(node.name).utf8_lossy()}"
     })
   })
 }
+
+fn saved_record() -> List<u8>? { scenarios.read_file_bytes("top/.sayable") }
 
 const finished_project: List<Text> = [
   "images/save_2.png: picture",
@@ -72,7 +76,7 @@ test "a dry run prints the same, and changes nothing" with scenarios {
   with_tree(project, () => {
     before = contents()
     expect run_command("{command} --dry-run") == CommandResult { stdout: project_report }
-    expect contents() == before
+    expect contents() == before and saved_record() is none
   })
 }
 
@@ -113,7 +117,10 @@ test "a dry run foresees a folder that can't be changed" with scenarios {
     folder: Path = each("top", "top/a")
     main_host().run_function(() => file_details.chmod(folder, 0o555))
     preview = run_command("{command} --dry-run")
-    expect preview == run_command(command) and preview.exit_code == 1
+    expect preview == run_command(command)
+
+    // The record is at the top.
+    expect preview.exit_code == if "{folder}" == "top" { 2 } else { 1 }
   })
 }
 
@@ -807,7 +814,7 @@ test "a dry run shows just what a real run does to a drawn tree" (tree: Tree, wi
   with_drawn_tree(tree, _ => {
     before = trees.look()
     preview = run_command("{command} {wish.options} --dry-run")
-    expect trees.look() == before
+    expect trees.look() == before and saved_record() is none
     expect run_command("{command} {wish.options}") == preview and preview.exit_code == 0
 
     made = differences(before, trees.look())
@@ -947,5 +954,110 @@ test "just the hashes, the stores of them and what's in those keep their names" 
     }
 
     expect run_command(command) == CommandResult {}
+  })
+}
+
+fn history() -> Text {
+  printed = run_command("top --history")
+  expect printed.exit_code == 0 and printed.stderr == ""
+  printed.stdout
+}
+
+fn numbered(run: Int, report: Str) -> Text {
+  report.lines().map(line => "{run}: {line}\n").join("")
+}
+
+test "each run that changes something goes on record under the next number" with scenarios {
+  with_tree(project, () => {
+    expect history() == ""
+    expect run_command(command).stdout == project_report
+    first = saved_record()
+    expect run_command(command) == CommandResult {} and saved_record() == first
+
+    // The record has every name in the tree, and mentions none of them.
+    write_file("short", "main principal")
+    second = run_command(command).stdout
+    expect second == "rename main.py to principal.py (abbreviated)\n"
+    expect history() == numbered(1, project_report) + numbered(2, second)
+  })
+}
+
+test "a change that failed isn't on record, and there's no record of nothing" with scenarios {
+  with_tree([("a/db", "")], () => {
+    main_host().run_function(() => file_details.chmod("top/a", 0o555))
+    expect run_command(command).exit_code == 1 and saved_record() is none
+    write_file("top/b/db", "")
+    expect run_command(command).exit_code == 1
+    expect history() == "1: rename b/db to database (abbreviated)\n"
+  })
+}
+
+test "nothing changes if the record is needed and can't be written" with scenarios {
+  with_tree([("a/db", "")], () => {
+    expect run_command(command).exit_code == 0
+    path: Path = each("top", "top/.sayable")
+    main_host().run_function(() => file_details.chmod(path, 0o555))
+    expect run_command(command) == CommandResult {}
+    write_file("top/a/cfg", "")
+    before = contents()
+    expect run_command(command + each("", " -n"))
+      == CommandResult { exit_code: 2, stderr: "sayable: \"top/.sayable\": access is denied\n" }
+    expect contents() == before
+  })
+}
+
+test "nothing changes if the disk has no room for the record" with scenarios {
+  with_tree(project, () => {
+    before = trees.look()
+    main_host().edit_disk(disk => { disk.free_bytes = 0 })
+    refusal = run_command(command)
+    expect refusal.exit_code == 2 and refusal.stdout == "" and refusal.stderr.contains(".sayable")
+    expect trees.look() == before and saved_record() is none
+  })
+}
+
+const not_a_record = CommandResult {
+  exit_code: 2,
+  stderr: "sayable: \"top/.sayable\" is damaged, or isn't a record of this program's changes\n",
+}
+
+fn expect_not_a_record() {
+  before = (trees.look(), saved_record())
+  for arguments in [command, "{command} -n", "top --history"] {
+    expect run_command(arguments) == not_a_record
+  }
+
+  expect (trees.look(), saved_record()) == before
+}
+
+test "nothing changes if something else has the record's name" with scenarios {
+  with_tree([(each("db.txt", "notes.txt"), "")], () => {
+    match each(0..4) {
+      0 => write_file("top/.sayable", each("my own notes\n", ""))
+      1 => write_file("top/.sayable/notes", "")
+      2 => main_host().run_function(() => io.make_folders("top/.sayable"))
+      else => main_host().run_function(() => file_details.make_symlink("gone", "top/.sayable"))
+    }
+
+    expect_not_a_record()
+  })
+}
+
+type Damage = cut | changed | grown
+
+test "nothing changes if the record is damaged" (damage: Damage, place: u16) with scenarios {
+  with_tree(project, () => {
+    expect run_command(command).exit_code == 0
+    var saved = saved_record() else panic("the run made changes")
+    at = Int(place) % saved.size
+    match damage {
+      :cut => saved.truncate(at)
+      :changed => saved[at] ^= 1
+      :grown => saved.push(saved[at])
+    }
+
+    write_file("top/.sayable", saved)
+    write_file("top/db", "")
+    expect_not_a_record()
   })
 }

@@ -25,6 +25,9 @@ pub data Wishes {
 
 pub data FolderPlan { path: Text, has_go: Bool, changes: List<Change> }
 
+// The tree as it was listed, and the folders that need changes, each after the ones inside it.
+pub data Survey { listings: List<Listing>, plans: List<FolderPlan> }
+
 fn Wishes.skips(self, path: Str) -> Bool {
   conventions.is_never_read(path) or tree.names_in(path).any(name => @skipped.has(name))
 }
@@ -316,21 +319,20 @@ spec fn FolderPlan.keeps_what_is_mentioned(
   }
 }
 
-// Returns the folders that need changes, each after the ones inside it.
-pub fn plan_tree(top: io.Folder, wishes: Wishes) -> List<FolderPlan> {
+pub fn plan_tree(top: io.Folder, wishes: Wishes) -> Survey {
   claim never uses files except [files.read]
 
   // No entry is renamed if she keeps it, or if another file or a link mentions it.
   claim if succeeds {
     any tree.list returned listings {
-      every folder in result { folder.keeps_what_is_mentioned(top, listings, wishes) }
+      every folder in result.plans { folder.keeps_what_is_mentioned(top, listings, wishes) }
     }
   }
 
   // Each folder's plan has taken all of its entries into account.
   claim if succeeds {
     any tree.list returned listings {
-      every folder in result {
+      every folder in result.plans {
         any listing in listings {
           listing.path == folder.path and folder.tells_apart(listing, wishes.vocabulary)
         }
@@ -357,5 +359,5 @@ pub fn plan_tree(top: io.Folder, wishes: Wishes) -> List<FolderPlan> {
   }
 
   prove every folder in plans { folder.keeps_what_is_mentioned(top, listings, wishes) }
-  plans
+  Survey { listings, plans }
 }

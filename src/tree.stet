@@ -2,6 +2,7 @@
 import file_details
 import io
 import system
+import ./record_file
 
 // `path` is relative to the top of the tree, and `target` is what a link holds.
 pub data Node { name: Text, path: Text, stat: io.Stat, target: Text?, is_skipped: Bool }
@@ -26,7 +27,7 @@ pub fn Node.alias_of(self) -> Text? {
 }
 
 // Each folder comes after the ones inside it, so a path is still good when its turn comes to be
-// renamed. A path that `skips` is listed, but isn't entered.
+// renamed. A path that `skips` is listed, but isn't entered. The record is left out.
 pub fn list(top: io.Folder, skips: fn(Str) -> Bool) -> List<Listing> {
   var listings = List<Listing>()
   list_below(top, "", skips, edit listings)
@@ -38,6 +39,7 @@ fn list_below(top: io.Folder, folder: Str, skips: fn(Str) -> Bool, edit listings
   for entry in top.list(folder) {
     path = join(folder, entry.name)
     is_skipped = skips(path)
+    if path == record_file.name or record_file.is_draft(entry.name) { continue }
     if entry.stat.kind is :folder and not is_skipped { list_below(top, path, skips, edit listings) }
     target: Text? = if entry.stat.kind is :link {
       system.decode_file_name(file_details.link_target_in(top, path))

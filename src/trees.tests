@@ -168,10 +168,11 @@ pub data Seen { folder: Text, name: Text, inode: Int, is_link: Bool, content: Te
 
 pub fn Seen.path(self) -> Text { joined(@folder, @name) }
 
+// Returns every entry but the record.
 pub fn look() -> List<Seen> {
   main_host().run_function(() => {
     top = io.Folder.open_to_read("top")
-    top.walk(enter: _ => true).map(node => {
+    top.walk(enter: _ => true).filter(node => node.name != ".sayable").map(node => {
       (folder, name) = match node.name.cut_last('/') {
         (above, some(last)) => (above, last)
         (whole, none) => ("", whole)

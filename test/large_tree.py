@@ -72,7 +72,8 @@ def entries():
 
 def inodes():
     paths = (f"{folder}/{name}" for folder, names in entries() for name in names)
-    return sorted(os.stat(path).st_ino for path in paths if not os.path.islink(path))
+    hers = (path for path in paths if not os.path.islink(path) and path != "tree/.sayable")
+    return sorted(os.stat(path).st_ino for path in hers)
 
 
 def sayable(*options):

@@ -1,0 +1,116 @@
+// The changes that are on record, and the entries of the tree as the program last saw them.
+//
+// A change refers to its entry by an id, and an entry to its folder. So renaming a folder moves all
+// that's on record inside it, and nothing depends on where the tree is.
+import bytes { Bytes }
+import system { FileKind }
+import ./report
+import ./survey { FolderPlan }
+import ./tree { Listing }
+
+pub type Id = Size  // a position in a Record's entries
+
+// What tells an entry from any other, even after she has saved it anew or copied the tree. `folder`
+// is none at the top, and `target` is what a link holds.
+pub data Identity { folder: Id?, name: Text, kind: FileKind, target: Text? }
+
+pub data Entry { identity: Identity, is_missing: Bool = false }
+
+pub data Change {
+  run: Size,
+  entry: Id,
+  old_name: Text?,  // none for a link that the run made, which is then the entry
+  line: Text,       // as the run printed it
+}
+
+// The changes are oldest first, and an entry comes after its folder.
+pub type Record { pub readonly entries: List<Entry> = [], pub readonly changes: List<Change> = [] }
+
+pub Record is Bytes { is_saved = true }
+
+pub fn Record.new() -> Record { Record {} }
+
+fn is_name(text: Str) -> Bool { tree.names_in(text) == [text] and text != ".." }
+
+// Whether this program could have written it. A record may arrive with someone else's tree.
+pub fn Record.is_sound(self) -> Bool {
+  for id, entry in @entries {
+    if entry.identity.folder is some(folder) and folder >= id { return false }
+    if not is_name(entry.identity.name) { return false }
+  }
+
+  @changes.map(change => change.run).is_sorted() and @changes.all(change => {
+    identity = @entries.get(change.entry)?.identity else return false
+    if change.old_name is some(name) { is_name(name) } else { identity.kind is :link }
+  })
+}
+
+pub fn Record.next_run(self) -> Size { (@changes.last()?.run else 0) + 1 }
+
+// Brings the entries up to date with the tree, and returns the id of each path in it.
+pub fn Record.take_in(edit self, listings: [Listing]) -> Map<Text, Id> {
+  // If an entry took the name of one that was missing, the name is its own from then on.
+  var known = Map<Identity, Id>()
+  for id, edit entry in @entries {
+    if not entry.is_missing or not known.has(entry.identity) { known[entry.identity] = id }
+    entry.is_missing = true
+  }
+
+  var ids = Map<Text, Id>()
+  for listing in reverse listings {
+    folder = ids.get(listing.path)
+    for node in listing.nodes {
+      identity = Identity { folder, name: node.name, kind: node.stat.kind, target: node.target }
+      id = known.get(identity) else @add_entry(identity)
+      @entries[id].is_missing = false
+      ids[node.path] = id
+    }
+  }
+
+  ids
+}
+
+fn Record.add_entry(edit self, take identity: Identity) -> Id {
+  @entries.push(Entry { identity })
+  @entries.size - 1
+}
+
+// Adds every change in the plans as the next run's. `ids` is what `take_in` returned.
+pub fn Record.add_run(edit self, plans: [FolderPlan], ids: Map<Text, Id>) {
+  run = @next_run()
+  for plan in plans {
+    for change in plan.changes {
+      (name, line) = (change.entry.name, report.line(plan.path, change))
+      if change.entry.standing is :free {
+        entry = ids.get(tree.join(plan.path, name)) else panic("only what's listed is planned")
+        @entries[entry].identity.name = change.new_name
+        @changes.push(Change { run, entry, old_name: name, line })
+      } else {
+        folder = ids.get(plan.path)
+        entry = @add_entry(Identity { folder, name: change.new_name, kind: :link, target: name })
+        @changes.push(Change { run, entry, old_name: none, line })
+      }
+    }
+  }
+}
+
+// Puts the change's entry as it was before the change, which stays on record until it's removed.
+pub fn Record.revert(edit self, at: Size) {
+  change = @changes[at]
+  edit entry = @entries[change.entry]
+  if change.old_name is some(name) { entry.identity.name = name } else { entry.is_missing = true }
+}
+
+// Takes the changes at these positions off the record.
+pub fn Record.remove(edit self, positions: Set<Size>) {
+  var kept = List<Change>()
+  for at, change in @changes {
+    if not positions.has(at) { kept.push(change) }
+  }
+
+  @changes = kept
+}
+
+pub fn Record.history(self) -> Text {
+  @changes.map(change => "{change.run}: {change.line}").join("")
+}

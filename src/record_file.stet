@@ -1,0 +1,76 @@
+// Reads and writes .sayable, which has a header, a checksum and then the record. It's only ever
+// replaced whole, so a cut can't damage it, and any damage can be told.
+import bytes
+import file_trees
+import io
+import xxh
+import ./record { Record }
+
+pub const name = ".sayable"
+const header = "sayable's record of its changes\n"
+
+// What has the record's name is damaged, or is something else.
+pub data NotARecord { path: Text }
+
+pub NotARecord is Shown {
+  fn text(self) -> LogLine {
+    "{@path} is damaged, or isn't a record of this program's changes"
+  }
+}
+
+// Whether there's a file at `path` that starts as a record does.
+pub fn is_record(top: io.Folder, path: Str) -> Bool {
+  top.stat(path)?.kind is some(:file)
+    and top.open(path).read_exact(0, header.size) is some(start)
+    and start == header.bytes
+}
+
+// Whether this is the hidden file that a save of the record leaves if it's cut short.
+pub fn is_draft(file_name: Str) -> Bool {
+  file_name.starts_with("..sayable.") and file_trees.is_unfinished(file_name)
+}
+
+pub fn drafts(top: io.Folder) -> List<Text> { top.list_names().filter(found => is_draft(found)) }
+
+fn encode(record: Record) -> List<u8> {
+  body = bytes.encode(record)
+  concat([header, xxh.xxh64(body).be_bytes(), body])
+}
+
+fn decode(contents: [u8]) -> Record? {
+  checked = try contents.strip_prefix(header)
+  body = try checked.slice(8, checked.size)
+  if checked.be64(0) != xxh.xxh64(body) { return none }
+  record = try bytes.try_decode<Record>(body)
+  if record.is_sound() { record } else { none }
+}
+
+// Returns whether the tree has a record, and fails if anything else has its name.
+fn exists(top: io.Folder) -> Bool {
+  if is_record(top, name) { return true }
+  if top.exists(name) { fail NotARecord { path: top.name_of(name) } }
+  false
+}
+
+pub fn load(top: io.Folder) -> Record {
+  if not exists(top) { return Record.new() }
+  decode(top.read(name)) else fail NotARecord { path: top.name_of(name) }
+}
+
+// Fails if she may not write the record. `place` is where the top of the tree is.
+pub fn check_access(top: io.Folder, place: Path) {
+  for path in [place, place.inside(name) else place] {
+    :failed(reason) = FileInfo.check_access(path, :write) else continue
+    if reason is :denied | :read_only { fail top.error(name, reason) }
+  }
+}
+
+pub fn save(top: io.Folder, record: Record) {
+  for draft in drafts(top) { top.remove(draft) }
+  match (exists(top), record.changes.is_empty()) {
+    (true, true) => top.remove(name)
+    (true, false) => top.save(name, encode(record))
+    (false, true) => {}
+    (false, false) => top.save_new(name, encode(record))
+  }
+}
