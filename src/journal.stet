@@ -1,6 +1,8 @@
-// Keeps the record in step with the tree.
+// Keeps the record in step with the tree. Changes are saved as in doubt before they're made, and
+// saved again once they're known to last. So a cut needs no sync for each change: the next command
+// settles the doubts by looking at the tree.
 import io
-import ./record { Record }
+import ./record { Change, Record }
 import ./record_file
 import ./survey { FolderPlan, Survey }
 import ./tree
@@ -8,7 +10,45 @@ import ./tree
 pub type Journal { pub record: Record, was_cut_short: Bool }
 
 pub fn Journal.open(top: io.Folder) -> Journal {
-  Journal { record: record_file.load(top), was_cut_short: not record_file.drafts(top).is_empty() }
+  record = record_file.load(top)
+  was_cut_short =
+    record.changes.any(change => change.is_in_doubt) or not record_file.drafts(top).is_empty()
+  var journal = Journal { record, was_cut_short }
+  journal.settle(top)
+  journal
+}
+
+// Returns whether the tree shows the change, or none if what she has done since hides that.
+fn Journal.is_in_effect(self, top: io.Folder, change: Change) -> Bool? {
+  entry = @record.entries[change.entry]
+  path = @record.path(change.entry)
+  old_name = change.old_name else return tree.link_target(top, path) == entry.identity.target
+  old_path = tree.join(@record.path(entry.identity.folder), old_name)
+  match (tree.stat(top, old_path), tree.stat(top, path)) {
+    (none, some(_)) => true
+    (some(_), none) => false
+    (some(_), some(renamed)) if renamed.inode == entry.inode => true
+    (some(original), some(_)) if original.inode == entry.inode => false
+    else => none
+  }
+}
+
+// Takes off the record each change in doubt that isn't in effect. The newest go first, so a folder
+// is settled before what's in it is looked for.
+fn Journal.settle(edit self, top: io.Folder) {
+  var absent = Set<Size>(), has_later = false
+  for at in reverse 0..@record.changes.size {
+    if not @record.changes[at].is_in_doubt { continue }
+    @record.set_doubt(at, false)
+    if @is_in_effect(top, @record.changes[at]) else has_later {
+      has_later = true
+    } else {
+      @record.revert(at)
+      absent.add(at)
+    }
+  }
+
+  @record.remove(absent)
 }
 
 // Fails if the record is needed and she may not write it. `place` is where the top of the tree is.
@@ -16,14 +56,16 @@ pub fn Journal.check_access(self, top: io.Folder, place: Path, has_changes: Bool
   if has_changes or @was_cut_short { record_file.check_access(top, place) }
 }
 
-// Clears up after a command that was cut short.
-fn Journal.recover(self, top: io.Folder) {
-  if @was_cut_short { record_file.save(top, @record) }
+// Makes the tree last, and only then saves the record as certain.
+fn Journal.commit(edit self, top: io.Folder) {
+  top.sync_tree()
+  @settle(top)
+  record_file.save(top, @record)
 }
 
 // Puts the planned changes on record, before any is made.
 pub fn Journal.begin_run(edit self, top: io.Folder, found: Survey) {
-  @recover(top)
+  if @was_cut_short { @commit(top) }
   if found.plans.is_empty() { return }
   ids = @record.take_in(found.listings)
   @record.add_run(found.plans, ids)
@@ -32,20 +74,12 @@ pub fn Journal.begin_run(edit self, top: io.Folder, found: Survey) {
 
 // `made` has the path of each entry whose change was made.
 pub fn Journal.end_run(edit self, top: io.Folder, plans: [FolderPlan], made: Set<Text>) {
-  // Even with nothing to do, since an earlier run may have been cut short before it synced.
-  top.sync_tree()
-  if plans.is_empty() { return }
+  // An earlier command may have been cut short before its last sync.
+  if plans.is_empty() { return top.sync_tree() }
 
   paths =
     plans.flat_map(plan => plan.changes.map(change => tree.join(plan.path, change.entry.name)))
   first = @record.changes.size - paths.size
-  var unmade = Set<Size>()
-  for at, path in paths {
-    if made.has(path) { continue }
-    @record.revert(first + at)
-    unmade.add(first + at)
-  }
-
-  @record.remove(unmade)
-  record_file.save(top, @record)
+  for at, path in paths { @record.set_doubt(first + at, not made.has(path)) }
+  @commit(top)
 }

@@ -1061,3 +1061,57 @@ test "nothing changes if the record is damaged" (damage: Damage, place: u16) wit
     expect_not_a_record()
   })
 }
+
+// Expects that run 1 is on record with just the changes that the disk shows.
+fn expect_history_shows(made: [Made]) {
+  lines = history().lines().map(line => Text(line))
+  expect lines.size == made.size
+  for change in made {
+    expect lines.any(line => line.starts_with("1: {change.line}"))
+  }
+}
+
+fn hers(tree: [Seen]) -> List<Seen> { tree.filter(entry => not entry.name.contains(".sayable")) }
+
+test "whatever fails, just the changes that were made are on record" with scenarios {
+  set_time_limit(120s)
+  with_tree(project, () => {
+    before = trees.look()
+    simulate(() => { _ = run_command(command) })
+    expect_history_shows(differences(before, hers(trees.look())))
+
+    // The next run settles the record, though it has nothing to change.
+    write_file("nothing", "")
+    expect run_command("top --sounds nothing") == CommandResult {}
+    scenarios.power_loss()
+    made = differences(before, trees.look())
+    expect_history_shows(made)
+    expect (saved_record() is none) == made.is_empty()
+  })
+}
+
+// Runs the command, and kills it once it has printed this many lines.
+fn kill_after(lines: Int, arguments: Str) -> Text {
+  killed =
+    simulate(replay: "crash(FileControl.rename_new_in, {lines + 1})", () => run_command(arguments))
+  expect killed.exit_code == 137 and killed.stdout.lines().size == lines
+  killed.stdout
+}
+
+test "what she does after a kill doesn't change what's on record" with scenarios {
+  with_tree([("a/cfg", ""), ("b/db", ""), ("c/tmp", ""), ("d/usr", "")], () => {
+    printed = kill_after(2, command)
+    match each(0..5) {
+      0 => write_file("top/b/db", "an old name")
+      1 => write_file("top/c/temporary", "a new name")
+      2 => scenarios.remove_file("top/a/config")
+      3 => scenarios.remove_file("top/c/tmp")
+      else => main_host().run_function(() => {
+        io.rename("top/d", "top/moved")
+        file_details.make_symlink("moved", "top/d")
+      })
+    }
+
+    expect history() == numbered(1, printed)
+  })
+}

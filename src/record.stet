@@ -14,13 +14,16 @@ pub type Id = Size  // a position in a Record's entries
 // is none at the top, and `target` is what a link holds.
 pub data Identity { folder: Id?, name: Text, kind: FileKind, target: Text? }
 
-pub data Entry { identity: Identity, is_missing: Bool = false }
+pub data Entry { identity: Identity, inode: Int? = none, is_missing: Bool = false }
 
 pub data Change {
   run: Size,
   entry: Id,
   old_name: Text?,  // none for a link that the run made, which is then the entry
   line: Text,       // as the run printed it
+  // It was about to be made, and only the tree can tell whether it's in effect. Until that's
+  // settled, its entry is on record as if it were.
+  is_in_doubt: Bool = true,
 }
 
 // The changes are oldest first, and an entry comes after its folder.
@@ -47,6 +50,21 @@ pub fn Record.is_sound(self) -> Bool {
 
 pub fn Record.next_run(self) -> Size { (@changes.last()?.run else 0) + 1 }
 
+pub fn Record.identity(self, change: Change) -> read Identity { @entries[change.entry].identity }
+
+// Returns the names that lead to an entry, or to the top for none.
+pub fn Record.names_to(self, entry: Id?) -> List<Text> {
+  var names = List<Text>(), next = entry
+  while next is some(id) {
+    names.push(@entries[id].identity.name)
+    next = @entries[id].identity.folder
+  }
+
+  names.reversed()
+}
+
+pub fn Record.path(self, entry: Id?) -> Text { @names_to(entry).join("/") }
+
 // Brings the entries up to date with the tree, and returns the id of each path in it.
 pub fn Record.take_in(edit self, listings: [Listing]) -> Map<Text, Id> {
   // If an entry took the name of one that was missing, the name is its own from then on.
@@ -63,6 +81,7 @@ pub fn Record.take_in(edit self, listings: [Listing]) -> Map<Text, Id> {
       identity = Identity { folder, name: node.name, kind: node.stat.kind, target: node.target }
       id = known.get(identity) else @add_entry(identity)
       @entries[id].is_missing = false
+      @entries[id].inode = node.stat.inode
       ids[node.path] = id
     }
   }
@@ -75,7 +94,7 @@ fn Record.add_entry(edit self, take identity: Identity) -> Id {
   @entries.size - 1
 }
 
-// Adds every change in the plans as the next run's. `ids` is what `take_in` returned.
+// Adds every change in the plans as the next run's, and in doubt. `ids` is what `take_in` returned.
 pub fn Record.add_run(edit self, plans: [FolderPlan], ids: Map<Text, Id>) {
   run = @next_run()
   for plan in plans {
@@ -92,6 +111,10 @@ pub fn Record.add_run(edit self, plans: [FolderPlan], ids: Map<Text, Id>) {
       }
     }
   }
+}
+
+pub fn Record.set_doubt(edit self, at: Size, is_in_doubt: Bool) {
+  @changes[at].is_in_doubt = is_in_doubt
 }
 
 // Puts the change's entry as it was before the change, which stays on record until it's removed.

@@ -41,14 +41,23 @@ fn list_below(top: io.Folder, folder: Str, skips: fn(Str) -> Bool, edit listings
     is_skipped = skips(path)
     if path == record_file.name or record_file.is_draft(entry.name) { continue }
     if entry.stat.kind is :folder and not is_skipped { list_below(top, path, skips, edit listings) }
-    target: Text? = if entry.stat.kind is :link {
-      system.decode_file_name(file_details.link_target_in(top, path))
-    } else {
-      none
-    }
-
+    target: Text? = if entry.stat.kind is :link { read_link(top, path) } else { none }
     nodes.push(Node { name: entry.name, path, stat: entry.stat, target, is_skipped })
   }
 
   listings.push(Listing { path: folder, nodes })
+}
+
+fn read_link(top: io.Folder, path: Str) -> Text {
+  system.decode_file_name(file_details.link_target_in(top, path))
+}
+
+// Returns none if nothing is at `path`, as when a link has taken the place of a folder above it.
+pub fn stat(top: io.Folder, path: Str) -> io.Stat? {
+  top.stat(path) catch io.Error { reason: :link, .. } { none }
+}
+
+// Returns none unless there's a link at `path`.
+pub fn link_target(top: io.Folder, path: Str) -> Text? {
+  if stat(top, path)?.kind is some(:link) { read_link(top, path) } else { none }
 }

@@ -180,7 +180,7 @@ pub fn look() -> List<Seen> {
 
       content: Text = match node.stat.kind {
         :link => file_details.link_target_in(top, node.name).utf8_lossy()
-        :file => top.read_text(node.name)
+        :file => top.read(node.name).utf8_lossy()
         else => ""
       }
 
