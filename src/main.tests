@@ -1115,3 +1115,33 @@ test "what she does after a kill doesn't change what's on record" with scenarios
     expect history() == numbered(1, printed)
   })
 }
+
+test "the record of a run on a folder inside mentions nothing, and isn't a new file"
+    with scenarios {
+  with_tree([("right/db", ""), ("write/a", ""), ("db", "")], () => {
+    expect run_command("top/right --sounds sounds --abbreviations short").exit_code == 0
+    expect run_command(command).stdout == """
+      rename right to right_2 (sounds like write)
+      rename db to database (abbreviated)
+
+      """
+    expect run_command("top/right_2 --history").stdout == "1: rename db to database (abbreviated)\n"
+  })
+}
+
+test "below the top, a file of hers that has the record's name is read" with scenarios {
+  check_project(
+    [("a/.sayable", "db"), ("db", "")],
+    usage: "",
+    report: "link db as database (abbreviated; mentioned in a/.sayable)\n",
+  )
+}
+
+test "no new name sounds like the record's, and an old one that does stays" with scenarios {
+  with_tree([("dt_sayable", ""), ("a/dot_sayable", "")], () => {
+    write_file("short", "dt dot")
+    expect run_command(command).stdout == "rename dt_sayable to dot_sayable_2 (abbreviated)\n"
+    write_file("top/dot_sayable", "")
+    expect run_command(command) == CommandResult {}
+  })
+}

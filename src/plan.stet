@@ -156,7 +156,7 @@ fn Names.try_new(edit self, entry: Entry, name: Str) -> Bool {
   if entry.forms_of(name).any(form => @is_spoken_for(form)) { return false }
   if not entry.suits_go(name, @beside_go) { return false }
   if python.hides_module(name, entry.is_python_package) { return false }
-  if @problem(name) is not none { return false }
+  if @problem(name) is not none or @vocabulary.sounds_like_record(name) { return false }
   @settle(name)
   true
 }

@@ -27,7 +27,8 @@ pub fn Node.alias_of(self) -> Text? {
 }
 
 // Each folder comes after the ones inside it, so a path is still good when its turn comes to be
-// renamed. A path that `skips` is listed, but isn't entered. The record is left out.
+// renamed. A path that `skips` is listed, but isn't entered. The record is left out, and so is
+// that of a run on a folder inside.
 pub fn list(top: io.Folder, skips: fn(Str) -> Bool) -> List<Listing> {
   var listings = List<Listing>()
   list_below(top, "", skips, edit listings)
@@ -39,7 +40,11 @@ fn list_below(top: io.Folder, folder: Str, skips: fn(Str) -> Bool, edit listings
   for entry in top.list(folder) {
     path = join(folder, entry.name)
     is_skipped = skips(path)
-    if path == record_file.name or record_file.is_draft(entry.name) { continue }
+    if record_file.is_draft(entry.name) { continue }
+    if entry.name == record_file.name and not is_skipped and record_file.is_record(top, path) {
+      continue
+    }
+
     if entry.stat.kind is :folder and not is_skipped { list_below(top, path, skips, edit listings) }
     target: Text? = if entry.stat.kind is :link { read_link(top, path) } else { none }
     nodes.push(Node { name: entry.name, path, stat: entry.stat, target, is_skipped })

@@ -4,6 +4,7 @@ import ./abbreviations { Abbreviations, Found }
 import ./go
 import ./lists
 import ./pronunciations { Pronunciations }
+import ./record_file
 import ./sounds { Sound }
 import ./words { Word }
 
@@ -11,6 +12,7 @@ pub type Vocabulary {
   pronunciations: Pronunciations,
   abbreviations: Abbreviations,
   commands: sounds.Index,
+  record_name: sounds.Index,
 }
   claim every item in @commands.added { item.sound == sound_by(@pronunciations, item.name) }
 
@@ -52,7 +54,9 @@ pub fn Vocabulary.new(
     index.add(line.text, sound_by(pronunciations, line.text))
   }
 
-  Vocabulary { pronunciations, abbreviations, commands: index }
+  var record_name = sounds.Index.new()
+  record_name.add(record_file.name, sound_by(pronunciations, record_file.name))
+  Vocabulary { pronunciations, abbreviations, commands: index, record_name }
 }
 
 // Divides a word such as "filename" into as few parts as it can, if it's all made of parts.
@@ -72,6 +76,11 @@ fn divide(key: Str, is_part: fn(Str) -> Bool) -> List<Text>? {
 }
 
 pub fn Vocabulary.sound(self, name: Str) -> Sound { sound_by(@pronunciations, name) }
+
+// The record isn't among a folder's entries, but any folder may come to have one.
+pub fn Vocabulary.sounds_like_record(self, name: Str) -> Bool {
+  @record_name.find(@sound(name)) is not none
+}
 
 // Punctuation is silent, apart from the dot that hides a name.
 fn sound_by(list: Pronunciations, name: Str) -> Sound {
