@@ -57,8 +57,16 @@ fn make(top: io.Folder, folder: Str, change: Change) {
   }
 }
 
-fn report_refusal(error: io.Error) {
+pub fn report_refusal(error: io.Error) {
   Log.line("sayable: {error}, so the rest of that folder was left as it is")
+}
+
+// She's told of each change as it's made, so the line isn't left in a buffer.
+pub fn print_made(line: Str) {
+  io.write_stdout(line) catch e {
+    io.print_error("sayable: made, but not printed: " + line.trim_end())
+    fail e
+  }
 }
 
 // Returns false if a change failed. The rest of that folder is then left, since its new names
@@ -88,13 +96,7 @@ fn make_in_folder(top: io.Folder, folder: FolderPlan, edit made: Set<Text>) -> B
     }
 
     made.add(tree.join(folder.path, change.entry.name))
-
-    // She's told of each change as it's made, so the line isn't left in a buffer.
-    line = report.line(folder.path, change)
-    io.write_stdout(line) catch e {
-      io.print_error("sayable: made, but not printed: " + line.trim_end())
-      fail e
-    }
+    print_made(report.line(folder.path, change))
   }
 
   true
@@ -121,9 +123,7 @@ pub fn make_all(top: io.Folder, plans: [FolderPlan], edit made: Set<Text>) -> Bo
 // is where the top of the tree is.
 fn foreseen_error(top: io.Folder, place: Path, folder: FolderPlan) -> io.Error? {
   first = try folder.changes.first()
-  path = if folder.path == "" { place } else { try place.inside(folder.path) }
-  :failed(reason) = FileInfo.check_access(path, :write) else return none
-  if reason is not :denied | :read_only { return none }
+  reason = try tree.write_refusal(place, folder.path)
   name = if first.entry.standing is :free { first.entry.name } else { first.new_name }
   top.error(tree.join(folder.path, name), reason)
 }

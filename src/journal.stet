@@ -2,12 +2,18 @@
 // saved again once they're known to last. So a cut needs no sync for each change: the next command
 // settles the doubts by looking at the tree.
 import io
-import ./record { Change, Record }
+import ./record { Change, Id, Record }
 import ./record_file
 import ./survey { FolderPlan, Survey }
 import ./tree
 
-pub type Journal { pub record: Record, was_cut_short: Bool }
+pub type Journal {
+  pub record: Record,
+  was_cut_short: Bool,
+  finished: Set<Size> = Set(),  // the changes that come off the record when it's next settled
+  unsynced_folders: Set<Id?> = Set(),
+  is_undoing: Bool = false,  // whether an undo has changes to take off the record
+}
 
 pub fn Journal.open(top: io.Folder) -> Journal {
   record = record_file.load(top)
@@ -36,7 +42,7 @@ fn Journal.is_in_effect(self, top: io.Folder, change: Change) -> Bool? {
 // Takes off the record each change in doubt that isn't in effect. The newest go first, so a folder
 // is settled before what's in it is looked for.
 fn Journal.settle(edit self, top: io.Folder) {
-  var absent = Set<Size>(), has_later = false
+  var has_later = false
   for at in reverse 0..@record.changes.size {
     if not @record.changes[at].is_in_doubt { continue }
     @record.set_doubt(at, false)
@@ -44,11 +50,12 @@ fn Journal.settle(edit self, top: io.Folder) {
       has_later = true
     } else {
       @record.revert(at)
-      absent.add(at)
+      @finished.add(at)
     }
   }
 
-  @record.remove(absent)
+  @record.remove(@finished)
+  @finished = Set()
 }
 
 // Fails if the record is needed and she may not write it. `place` is where the top of the tree is.
@@ -82,4 +89,35 @@ pub fn Journal.end_run(edit self, top: io.Folder, plans: [FolderPlan], made: Set
   first = @record.changes.size - paths.size
   for at, path in paths { @record.set_doubt(first + at, not made.has(path)) }
   @commit(top)
+}
+
+// Saves the record if it will be needed, so that an undo that can't has printed and changed
+// nothing.
+pub fn Journal.begin_undo(edit self, top: io.Folder, has_changes: Bool) {
+  @is_undoing = has_changes
+  if has_changes or @was_cut_short { @commit(top) } else { top.sync() }
+}
+
+// Call this before the changes at these positions are taken back. They have to be of one run, and
+// an earlier one than any that has come off.
+pub fn Journal.put_in_doubt(edit self, top: io.Folder, positions: [Size]) {
+  if positions.is_empty() { return }
+  top.sync_all(@unsynced_folders.map(folder => @record.path(folder)))
+  @unsynced_folders = Set()
+  @settle(top)
+  for at in positions { @record.set_doubt(at, true) }
+  record_file.save(top, @record)
+}
+
+pub fn Journal.note_reversed(edit self, at: Size) {
+  @unsynced_folders.add(@record.identity(@record.changes[at]).folder)
+  @record.revert(at)
+  @record.set_doubt(at, false)
+  @finished.add(at)
+}
+
+pub fn Journal.forget(edit self, at: Size) { @finished.add(at) }
+
+pub fn Journal.end_undo(edit self, top: io.Folder) {
+  if @is_undoing { @commit(top) }
 }

@@ -1,5 +1,6 @@
 // sayable TREE --sounds FILE [OPTIONS]
 // sayable TREE --history
+// sayable TREE --undo N [OPTIONS]
 import cli
 import file_details
 import io
@@ -13,6 +14,7 @@ import ./pronunciations
 import ./record_file
 import ./report
 import ./survey { Wishes }
+import ./undo { Undo }
 import ./usage
 import ./vocabulary { Vocabulary }
 
@@ -22,6 +24,8 @@ claim never uses files except [
   files.read,
   io.Folder.open_to_edit,
   io.Folder.lock,
+  io.Folder.sync,
+  io.Folder.sync_all,
   io.Folder.sync_tree,
   io.Folder.rename_new,
   file_details.make_symlink_below,
@@ -36,18 +40,21 @@ claim before io.Folder.save(_, path, _, _, _) {
   path == ".sayable" and last record_file.is_record(_, path) returned true
 }
 
-claim before io.Folder.remove(_, path, _) {
+claim never uses io.Folder.remove except [record_file.save, undo.remove_link]
+
+claim before io.Folder.remove(_, path, _) inside record_file.save {
   record_file.is_draft(path)
     or (path == ".sayable" and last record_file.is_record(_, path) returned true)
 }
 
-// Every change goes through the function that checks the entry's standing.
-claim never uses io.Folder.rename_new except [changes.make]
+// Every change goes through the function that checks the entry's standing, or takes one back.
+claim never uses io.Folder.rename_new except [changes.make, undo.reverse_change]
 claim never uses file_details.make_symlink_below except [changes.make]
 
 // Each change is in the plan, whose claims say that nothing mentions what it renames.
 claim before io.Folder.rename_new(_, from, to, _, _) {
-  last survey.plan_tree returned found and changes.has_rename(found.plans, from, to)
+  Undo.begin called
+    or (last survey.plan_tree returned found and changes.has_rename(found.plans, from, to))
 }
 
 claim before file_details.make_symlink_below(_, at, target) {
@@ -66,7 +73,14 @@ data Options {
   skip: List<Name>,  // the same, and don't read it either, so what it mentions may be renamed
   dry_run: Bool,  // print the changes, and don't make them
   history: Bool,  // print the changes that are on record
-} where sounds is not none or history, "--sounds is needed"
+  undo: RunNumber?,  // take back the changes of run N and later ones, newest first
+}
+  where sounds is not none or history or undo is not none, "--sounds is needed",
+    not history or undo is none, "--history and --undo can't be used together"
+
+type RunNumber = Text
+  where it.bytes.all(byte => byte.is_digit()) and not it.trim_chars("0").is_empty(),
+    "takes a whole number from 1"
 
 type Name = Text where not it.contains("/"), "takes a name, with no slash"
 
@@ -76,6 +90,7 @@ Options is cli.Cli {
   ignore as "--ignore NAME"
   skip as "--skip NAME"
   dry_run as "-n --dry-run"
+  undo as "--undo N"
 }
 
 type BadList { message: Text }
@@ -174,9 +189,40 @@ fn print_history(options: Options) -> u8 {
   0
 }
 
+// Returns 1 if a change was left or failed. If it fails, it has changed nothing.
+fn take_back(options: Options, first_run: Int) -> u8 {
+  top = if options.dry_run {
+    io.Folder.open_to_read(options.tree.path())
+  } else {
+    io.Folder.open_to_edit(options.tree.path())
+  }
+
+  _lock = top.lock(shared: options.dry_run)
+  var undoing = Undo.begin(top, options.tree.path(), first_run, options.dry_run) else return 0
+  is_complete = undoing.carry_out(top) catch e {
+    report_stop("{e}")
+    false
+  }
+
+  undoing.end(top) catch e {
+    report_stop("{e}")
+    return 1
+  }
+
+  if is_complete { 0 } else { 1 }
+}
+
+fn obey(options: Options) -> u8 {
+  if options.history { return print_history(options) }
+  number = options.undo else return run(options)
+
+  // A number that's too large to read is also above any run's.
+  take_back(options, first_run: number.to_int() else Int.max_value())
+}
+
 fn main() -> u8 {
   options = cli.read<Options>("sayable") catch e { return cli.report(e) }
-  (if options.history { print_history(options) } else { run(options) }) catch e {
+  obey(options) catch e {
     match e {
       BadList(list) => io.report(2, "sayable: {system.unquoted_line(list.message)}")
       record_file.NotARecord(other) => io.report(2, "sayable: {other}")

@@ -1023,7 +1023,7 @@ const not_a_record = CommandResult {
 
 fn expect_not_a_record() {
   before = (trees.look(), saved_record())
-  for arguments in [command, "{command} -n", "top --history"] {
+  for arguments in [command, "{command} -n", "top --history", "top --undo 1", "top --undo 9 -n"] {
     expect run_command(arguments) == not_a_record
   }
 
@@ -1090,6 +1090,8 @@ test "whatever fails, just the changes that were made are on record" with scenar
   })
 }
 
+fn remove(path: Path) { main_host().run_function(() => io.remove(path)) }
+
 // Runs the command, and kills it once it has printed this many lines.
 fn kill_after(lines: Int, arguments: Str) -> Text {
   killed =
@@ -1104,8 +1106,8 @@ test "what she does after a kill doesn't change what's on record" with scenarios
     match each(0..5) {
       0 => write_file("top/b/db", "an old name")
       1 => write_file("top/c/temporary", "a new name")
-      2 => scenarios.remove_file("top/a/config")
-      3 => scenarios.remove_file("top/c/tmp")
+      2 => remove("top/a/config")
+      3 => remove("top/c/tmp")
       else => main_host().run_function(() => {
         io.rename("top/d", "top/moved")
         file_details.make_symlink("moved", "top/d")
@@ -1143,5 +1145,143 @@ test "no new name sounds like the record's, and an old one that does stays" with
     expect run_command(command).stdout == "rename dt_sayable to dot_sayable_2 (abbreviated)\n"
     write_file("top/dot_sayable", "")
     expect run_command(command) == CommandResult {}
+  })
+}
+
+const project_undone = """
+  rename images back to img
+  unlink user_config.py
+  rename right_2.txt back to right.txt
+  rename img/save_2.png back to save.png
+
+  """
+
+// Expects a dry run to change nothing and to show what the undo then does, and returns that.
+fn check_undo(options: Str) -> CommandResult {
+  before = (trees.look(), saved_record())
+  preview = run_command("top --undo {options} -n")
+  expect (trees.look(), saved_record()) == before
+  expect run_command("top --undo {options}") == preview
+  preview
+}
+
+// Runs `scene` once a run has been made on these files.
+fn after_run(files: [(Str, Str)], scene: fn()) {
+  with_tree(files, () => {
+    expect run_command(command).exit_code == 0
+    scene()
+  })
+}
+
+fn move(from: Path, to: Path) { main_host().run_function(() => io.rename(from, to)) }
+
+test "an undo puts every name back, and removes the record" with scenarios {
+  with_tree(project, () => {
+    before = trees.look()
+    expect run_command(command).exit_code == 0
+    expect check_undo("2") == CommandResult {}
+    expect check_undo("9".repeat(30)) == CommandResult {}
+    expect check_undo("1") == CommandResult { stdout: project_undone }
+    scenarios.power_loss()
+    expect trees.look() == before and saved_record() is none
+    expect check_undo("1") == CommandResult {}
+    expect run_command(command).exit_code == 0 and history() == numbered(1, project_report)
+  })
+}
+
+test "an undo needs a whole number from 1, and doesn't go with --history" with scenarios {
+  after_run(project, () => {
+    options = each("", "0", "00", "-1", "1.5", "1x", "one", "''", "1 --history")
+    refusal = run_command("top --undo {options}")
+    expect refusal.exit_code == 2 and refusal.stdout == "" and contents() == finished_project
+  })
+}
+
+test "what's gone or replaced is forgotten, and what she saved anew isn't" with scenarios {
+  after_run(project, () => {
+    remove("top/right_2.txt")
+    remove("top/user_config.py")
+    if each(true, false) { write_file("top/right_2.txt/a", "") }
+    match each(0..3) {
+      0 => write_file("top/user_config.py", "her own")
+      1 => main_host()
+        .run_function(() => file_details.make_symlink("main.py", "top/user_config.py"))
+      else => {}
+    }
+
+    write_file("top/draft", "edited")
+    move("top/draft", "top/images/save_2.png")
+    before = trees.look()
+    expect check_undo("1") == CommandResult {
+      stdout: """
+        rename images back to img
+        forget user_config.py (gone or replaced)
+        forget right_2.txt (gone or replaced)
+        rename img/save_2.png back to save.png
+
+        """,
+    }
+
+    expect differences(before, trees.look()).size == 2 and saved_record() is none
+  })
+}
+
+test "a change that's left holds back its entry's earlier ones, and no others" with scenarios {
+  after_run([("img/db", "")], () => {
+    write_file("short", "images pictures")
+    expect run_command(command).stdout == "rename images to pictures (abbreviated)\n"
+    main_host().run_function(() => file_details.make_symlink("gone", "top/images"))
+    expect check_undo("1") == CommandResult {
+      exit_code: 1,
+      stdout: "leave pictures (images is taken)\nrename pictures/database back to db\n",
+    }
+
+    expect history() == """
+      1: rename img to images (abbreviated)
+      2: rename images to pictures (abbreviated)
+
+      """
+    remove("top/images")
+    expect check_undo("1")
+      == CommandResult { stdout: "rename pictures back to images\nrename images back to img\n" }
+  })
+}
+
+test "an entry that took the name of one that's gone isn't mistaken for it" with scenarios {
+  after_run([("db", "first")], () => {
+    remove("top/database")
+    write_file("short", "dbase database")
+    write_file("top/dbase", "second")
+    expect run_command(command).stdout == "rename dbase to database (abbreviated)\n"
+    write_file("top/dbase", "third")
+    expect check_undo("1") == CommandResult {
+      exit_code: 1,
+      stdout: "leave database (dbase is taken)\nforget database (gone or replaced)\n",
+    }
+  })
+}
+
+test "an undo reports a folder that can't be changed, and does the others" with scenarios {
+  after_run([("a/db", ""), ("img/cfg", ""), ("img/db", "")], () => {
+    main_host().run_function(() => file_details.chmod("top/images", 0o555))
+    undone = check_undo("1")
+    expect undone.exit_code == 1 and undone.stderr.lines().size == 1
+    expect undone.stderr.ends_with(
+      "access is denied, so the rest of that folder was left as it is\n"
+    )
+    expect undone.stdout == "rename images back to img\nrename a/database back to db\n"
+    main_host().run_function(() => file_details.chmod("top/img", 0o755))
+    expect check_undo("1").exit_code == 0 and contents() == ["a/db: ", "img/cfg: ", "img/db: "]
+  })
+}
+
+test "an undo changes nothing if it needs the record and can't write it" with scenarios {
+  after_run([("a/db", ""), ("a/cfg", "")], () => {
+    main_host().run_function(() => file_details.chmod("top", 0o555))
+    write_file("top/a/db", "")
+    expect check_undo("1")
+      == CommandResult { exit_code: 2, stderr: "sayable: \"top/.sayable\": access is denied\n" }
+    write_file("top/a/cfg", "")
+    expect check_undo("1").exit_code == 1
   })
 }

@@ -21,8 +21,8 @@ pub data Change {
   entry: Id,
   old_name: Text?,  // none for a link that the run made, which is then the entry
   line: Text,       // as the run printed it
-  // It was about to be made, and only the tree can tell whether it's in effect. Until that's
-  // settled, its entry is on record as if it were.
+  // It was about to be made or taken back, and only the tree can tell whether it's in effect. Until
+  // that's settled, its entry is on record as if it were.
   is_in_doubt: Bool = true,
 }
 
@@ -44,11 +44,18 @@ pub fn Record.is_sound(self) -> Bool {
 
   @changes.map(change => change.run).is_sorted() and @changes.all(change => {
     identity = @entries.get(change.entry)?.identity else return false
-    if change.old_name is some(name) { is_name(name) } else { identity.kind is :link }
+    if change.old_name is some(name) { is_name(name) } else { identity.target is not none }
   })
 }
 
 pub fn Record.next_run(self) -> Size { (@changes.last()?.run else 0) + 1 }
+
+// Returns where the changes of this run and later ones start.
+pub fn Record.position_of(self, run: Int) -> Size {
+  @changes.partition_point(change => change.run < run)
+}
+
+pub fn Record.changes_from(self, run: Int) -> [Change] { @changes[@position_of(run)..] }
 
 pub fn Record.identity(self, change: Change) -> read Identity { @entries[change.entry].identity }
 

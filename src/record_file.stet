@@ -5,6 +5,7 @@ import file_trees
 import io
 import xxh
 import ./record { Record }
+import ./tree
 
 pub const name = ".sayable"
 const header = "sayable's record of its changes\n"
@@ -59,10 +60,8 @@ pub fn load(top: io.Folder) -> Record {
 
 // Fails if she may not write the record. `place` is where the top of the tree is.
 pub fn check_access(top: io.Folder, place: Path) {
-  for path in [place, place.inside(name) else place] {
-    :failed(reason) = FileInfo.check_access(path, :write) else continue
-    if reason is :denied | :read_only { fail top.error(name, reason) }
-  }
+  reason = tree.write_refusal(place, "") else tree.write_refusal(place, name) else return
+  fail top.error(name, reason)
 }
 
 pub fn save(top: io.Folder, record: Record) {

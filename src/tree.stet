@@ -1,7 +1,7 @@
 // Lists a tree, without following its links.
 import file_details
 import io
-import system
+import system { FsError }
 import ./record_file
 
 // `path` is relative to the top of the tree, and `target` is what a link holds.
@@ -65,4 +65,11 @@ pub fn stat(top: io.Folder, path: Str) -> io.Stat? {
 // Returns none unless there's a link at `path`.
 pub fn link_target(top: io.Folder, path: Str) -> Text? {
   if stat(top, path)?.kind is some(:link) { read_link(top, path) } else { none }
+}
+
+// Returns why she may not write to `path`, if that can be foreseen. `place` is where the top is.
+pub fn write_refusal(place: Path, path: Str) -> FsError? {
+  whole = if path == "" { place } else { try place.inside(path) }
+  :failed(reason) = FileInfo.check_access(whole, :write) else return none
+  if reason is :denied | :read_only { reason } else { none }
 }
