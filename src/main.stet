@@ -7,6 +7,7 @@ import io
 import system
 import ./abbreviations
 import ./changes
+import ./exemptions { Exemptions }
 import ./journal { Journal }
 import ./list_files
 import ./lists
@@ -103,6 +104,20 @@ fn read_list<T: Owned>(file: cli.File?, parse: fn(Str) -> T fails lists.BadLine)
   }
 }
 
+fn read_exemptions(options: Options) -> Exemptions {
+  Exemptions {
+    kept: Set.of(options.keep),
+    ignored: Set.of(options.ignore),
+    skipped: Set.of(options.skip),
+    list_files: list_files.identify([
+      options.sounds,
+      options.abbreviations,
+      options.commands,
+      options.usage,
+    ]),
+  }
+}
+
 fn read_wishes(options: Options) -> Wishes {
   vocabulary = Vocabulary.new(
     read_list(options.sounds, pronunciations.parse),
@@ -116,15 +131,7 @@ fn read_wishes(options: Options) -> Wishes {
       options.usage,
       text => usage.parse(text, top, path => usage.follow_links(path)),
     ),
-    kept: Set.of(options.keep),
-    ignored: Set.of(options.ignore),
-    skipped: Set.of(options.skip),
-    list_files: list_files.identify([
-      options.sounds,
-      options.abbreviations,
-      options.commands,
-      options.usage,
-    ]),
+    exempt: read_exemptions(options),
   }
 }
 
@@ -198,7 +205,13 @@ fn take_back(options: Options, first_run: Int) -> u8 {
   }
 
   _lock = top.lock(shared: options.dry_run)
-  var undoing = Undo.begin(top, options.tree.path(), first_run, options.dry_run) else return 0
+  request = undo.Request {
+    first_run,
+    exempt: read_exemptions(options),
+    is_dry_run: options.dry_run,
+  }
+
+  var undoing = Undo.begin(top, options.tree.path(), request) else return 0
   is_complete = undoing.carry_out(top) catch e {
     report_stop("{e}")
     false

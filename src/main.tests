@@ -1285,3 +1285,42 @@ test "an undo changes nothing if it needs the record and can't write it" with sc
     expect check_undo("1").exit_code == 1
   })
 }
+
+test "an undo leaves what she ignores or skips, even if it's gone" with scenarios {
+  after_run([("img/db", ""), ("img/cfg", ""), ("tmp", "")], () => {
+    remove("top/images/config")
+    undone = check_undo("1 {each("--ignore", "--skip")} images --keep database")
+    expect undone.exit_code == 1
+      and Set.of(undone.stdout.lines()) == Set.of([
+        "leave images (ignored)",
+        "leave images/config (ignored)",
+        "leave images/database (ignored)",
+        "rename temporary back to tmp",
+      ])
+
+    expect check_undo("1").exit_code == 0 and contents() == ["img/db: ", "tmp: "]
+  })
+}
+
+test "an undo's options go by the names that entries have when it starts" with scenarios {
+  after_run([("img/db", "")], () => {
+    write_file("short", "images pictures")
+    expect run_command(command).exit_code == 0
+    expect check_undo("1 --keep images --ignore img --skip images --keep database").stdout == """
+      rename pictures back to images
+      rename images back to img
+      leave img/database (kept by --keep)
+
+      """
+  })
+}
+
+test "an undo keeps the path to a list that it's given" with scenarios {
+  after_run([("cfg/db.txt", "not a list"), ("run", "cfg"), ("cfg/img/a", "")], () => {
+    expect check_undo("1 --sounds top/config/database.txt").stdout.lines().sorted() == [
+      "leave cfg/database.txt (leads to one of the lists)",
+      "leave config (leads to one of the lists)",
+      "rename cfg/images back to img",
+    ]
+  })
+}

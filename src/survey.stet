@@ -2,8 +2,8 @@
 import io
 import system { FileTime }
 import ./conventions
+import ./exemptions { Exemptions }
 import ./go
-import ./list_files { ListFiles }
 import ./mentions { Mentions }
 import ./naming
 import ./plan { Change, Entry, Standing }
@@ -14,28 +14,15 @@ import ./vocabulary { Vocabulary }
 import ./wildcards
 
 // What she has told the program.
-pub data Wishes {
-  vocabulary: Vocabulary,
-  usage: Usage,
-  kept: Set<Text>,
-  ignored: Set<Text>,
-  skipped: Set<Text>,
-  list_files: ListFiles,
-}
+pub data Wishes { vocabulary: Vocabulary, usage: Usage, exempt: Exemptions }
 
 pub data FolderPlan { path: Text, has_go: Bool, changes: List<Change> }
 
 // The tree as it was listed, and the folders that need changes, each after the ones inside it.
 pub data Survey { listings: List<Listing>, plans: List<FolderPlan> }
 
-fn Wishes.skips(self, path: Str) -> Bool {
-  conventions.is_never_read(path) or tree.names_in(path).any(name => @skipped.has(name))
-}
-
-fn Wishes.reads(self, node: Node) -> Bool { not node.is_skipped and not @list_files.has(node) }
-
 spec fn may_rename(node: Node, wishes: Wishes, found: Mentions) -> Bool {
-  not wishes.kept.has(node.name)
+  not wishes.exempt.kept.has(node.name)
     and every path: Text { path == node.path or not found.has(node.name, path) }
 }
 
@@ -45,7 +32,7 @@ fn Findings.standing(self, node: Node, wishes: Wishes) -> Standing {
   if node.is_skipped or @left_alone.has(node.path) { return :off_limits }
   if @mentions.of(node) is some(other) { return :needed("mentioned in {other}") }
   if @list_paths.has(node.path) { return :needed("leads to one of the lists") }
-  if wishes.kept.has(node.name) { return :needed("kept by --keep") }
+  if wishes.exempt.kept.has(node.name) { return :needed("kept by --keep") }
   is_go_folder = @go_folders.has(node.path) and go.special_folders.has(node.name)
   if conventions.is_looked_for(node.name) or is_go_folder { return :needed("tools look for it") }
   :free
@@ -162,15 +149,15 @@ fn Findings.new(
   claim identical(result.mentions, mentions)
 
   // An entry that took an ignored or a skipped name would be left out of every later run.
-  var reserved = wishes.ignored.union(wishes.skipped)
+  var reserved = wishes.exempt.ignored.union(wishes.exempt.skipped)
   reserved.extend(expansions.filter(name => mentions.asks_for(name)))
   reserved.extend(conventions.looked_for)
   go_folders = folders_with_go(listings)
   if not go_folders.is_empty() { reserved.extend(go.special_folders) }
   Findings {
     mentions,
-    list_paths: wishes.list_files.paths_in(listings),
-    left_alone: paths_left_alone(listings, wishes.ignored),
+    list_paths: wishes.exempt.list_files.paths_in(listings),
+    left_alone: paths_left_alone(listings, wishes.exempt.ignored),
     go_folders,
     python_packages: python_packages(listings),
     folder_times: newest_files(listings),
@@ -256,7 +243,7 @@ fn Findings.plan_unasked(
     plans = @plan_folders(listings, wishes)
     names = names_to_check(plans, checked, wishes.vocabulary, numbers_end)
     if names.is_empty() { return plans }
-    refused = mentions.asked_for(top, listings, names, node => wishes.reads(node))
+    refused = mentions.asked_for(top, listings, names, node => wishes.exempt.reads(node))
     if refused.is_empty() { return plans }
     @reserved.extend(refused)
     checked.extend(names)
@@ -308,9 +295,9 @@ spec fn FolderPlan.keeps_what_is_mentioned(
   every change in @changes {
     if change.entry.standing is :free {
       name = change.entry.name
-      not wishes.kept.has(name) and every listing in listings {
+      not wishes.exempt.kept.has(name) and every listing in listings {
         every other in listing.nodes {
-          if wishes.reads(other) and other.path != tree.join(@path, name) {
+          if wishes.exempt.reads(other) and other.path != tree.join(@path, name) {
             lacks(top, other, name)
           }
         }
@@ -340,9 +327,9 @@ pub fn plan_tree(top: io.Folder, wishes: Wishes) -> Survey {
     }
   }
 
-  listings = tree.list(top, path => wishes.skips(path))
+  listings = tree.list(top, path => wishes.exempt.skips(path))
   expansions = expanded_names(listings, wishes.vocabulary)
-  found = mentions.gather(top, listings, expansions, node => wishes.reads(node))
+  found = mentions.gather(top, listings, expansions, node => wishes.exempt.reads(node))
   findings = Findings.new(listings, wishes, found, expansions)
   spec noted = findings.mentions
   plans = findings.plan_unasked(top, listings, wishes, Set.of(expansions))
@@ -350,7 +337,9 @@ pub fn plan_tree(top: io.Folder, wishes: Wishes) -> Survey {
     every node in home.nodes {
       every listing in listings {
         every other in listing.nodes {
-          if may_rename(node, wishes, noted) and wishes.reads(other) and other.path != node.path {
+          if may_rename(node, wishes, noted)
+              and wishes.exempt.reads(other)
+              and other.path != node.path {
             lacks(top, other, node.name)
           }
         }

@@ -3,10 +3,13 @@
 import io
 import system { FsError }
 import ./changes
+import ./exemptions { Exemptions }
 import ./journal { Journal }
 import ./record { Change, Id, Record }
 import ./tree
 import ./verdicts { Sight, Verdict }
+
+pub data Request { first_run: Int, exempt: Exemptions, is_dry_run: Bool }
 
 pub type Undo {
   journal: Journal,
@@ -20,7 +23,8 @@ pub type Undo {
 
 // Returns none if there's nothing to undo. If it fails, nothing has changed. `place` is where the
 // top of the tree is.
-pub fn Undo.begin(top: io.Folder, place: Path, first_run: Int, is_dry_run: Bool) -> Undo? {
+pub fn Undo.begin(top: io.Folder, place: Path, request: Request) -> Undo? {
+  (first_run, is_dry_run) = (request.first_run, request.is_dry_run)
   var journal = Journal.open(top)
   if journal.record.changes_from(first_run).is_empty() {
     journal.check_access(top, place, has_changes: false)
@@ -28,7 +32,7 @@ pub fn Undo.begin(top: io.Folder, place: Path, first_run: Int, is_dry_run: Bool)
     return none
   }
 
-  sight = Sight.new(top, edit journal.record)
+  sight = Sight.new(top, edit journal.record, request.exempt)
   var undo = Undo { journal, sight, first_run, is_dry_run }
   has_changes = undo.takes_any_off()
   undo.journal.check_access(top, place, has_changes)
