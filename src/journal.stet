@@ -6,6 +6,7 @@ import ./record { Change, Id, Record }
 import ./record_file
 import ./survey { FolderPlan, Survey }
 import ./tree
+import ./versions { Version }
 
 pub type Journal {
   pub record: Record,
@@ -16,10 +17,10 @@ pub type Journal {
 }
 
 pub fn Journal.open(top: io.Folder) -> Journal {
-  record = record_file.load(top)
+  saved = record_file.load(top)
   was_cut_short =
-    record.changes.any(change => change.is_in_doubt) or not record_file.drafts(top).is_empty()
-  var journal = Journal { record, was_cut_short }
+    saved.changes.any(change => change.is_in_doubt) or not record_file.drafts(top).is_empty()
+  var journal = Journal { record: saved, was_cut_short }
   journal.settle(top)
   journal
 }
@@ -75,6 +76,16 @@ pub fn Journal.begin_run(edit self, top: io.Folder, found: Survey) {
   if @was_cut_short { @commit(top) }
   if found.plans.is_empty() { return }
   ids = @record.take_in(found.listings)
+
+  // Her lists are read too, since an undo needn't be told which they are.
+  run = @record.next_run()
+  for listing in found.listings {
+    for node in listing.nodes {
+      if node.is_skipped { continue }
+      @record.note_version(ids.of(node.path), Version { run, digest: versions.digest(top, node) })
+    }
+  }
+
   @record.add_run(found.plans, ids)
   record_file.save(top, @record)
 }

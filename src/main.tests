@@ -1324,3 +1324,146 @@ test "an undo keeps the path to a list that it's given" with scenarios {
     ]
   })
 }
+
+test "the ticket's session: two runs, and undos that leave some of their changes" with scenarios {
+  files = [
+    ("img/usr.png", ""),
+    ("cfg.py", ""),
+    ("main.py", "import cfg\n"),
+    ("db.txt", ""),
+    ("makefile", ""),
+    ("README.md", "The database is small.\n"),
+  ]
+
+  with_tree(files, () => {
+    write_file("sounds", "right R AY1 T\nwrite R AY1 T\ntwo T UW1\n")
+    write_file("short", "cfg config\ndb database\nimg images\nusr user\n")
+    write_file("commands", "make file\n")
+    write_file("usage", "4 img/usr.png\n3 cfg.py\n2 db.txt\n1 makefile\n")
+    expect run_command("{command} --usage usage") == CommandResult {
+      stdout: """
+        rename img/usr.png to user.png (abbreviated)
+        link makefile as makefile_2 (sounds like the command make file; tools look for it)
+        rename img to images (abbreviated)
+        link cfg.py as config.py (abbreviated; mentioned in main.py)
+        rename db.txt to database.txt (abbreviated)
+
+        """,
+    }
+
+    write_file("top/images/db.png", "first\n")
+    expect run_command("{command} --usage usage")
+      == CommandResult { stdout: "rename images/db.png to database.png (abbreviated)\n" }
+    expect run_command("top --undo 1 -n") == CommandResult {
+      stdout: """
+        rename images/database.png back to db.png
+        rename database.txt back to db.txt
+        unlink config.py
+        rename images back to img
+        unlink makefile_2
+        rename img/user.png back to usr.png
+
+        """,
+    }
+
+    write_file("top/images/db.png", "second\n")
+    write_file("top/database.txt", "edited\n")
+    write_file("top/new.py", "from .config import *\nshow('images')\n")
+    expect check_undo("1") == CommandResult {
+      exit_code: 1,
+      stdout: """
+        leave images/database.png (db.png is taken)
+        rename database.txt back to db.txt
+        leave config.py (mentioned in new.py)
+        leave images (mentioned in new.py)
+        unlink makefile_2
+        rename images/user.png back to usr.png
+
+        """,
+    }
+
+    write_file("top/new.py", "from .cfg import *\nshow('img')\n")
+    expect check_undo("1 --keep config.py") == CommandResult {
+      exit_code: 1,
+      stdout: """
+        leave images/database.png (db.png is taken)
+        leave config.py (kept by --keep)
+        rename images back to img
+
+        """,
+    }
+
+    expect check_undo("2")
+      == CommandResult { exit_code: 1, stdout: "leave img/database.png (db.png is taken)\n" }
+    expect history() == """
+      1: link cfg.py as config.py (abbreviated; mentioned in main.py)
+      2: rename images/db.png to database.png (abbreviated)
+
+      """
+  })
+}
+
+const database_back = CommandResult { stdout: "rename database back to db\n" }
+
+fn database_left(file: Str) -> CommandResult {
+  CommandResult { exit_code: 1, stdout: "leave database (mentioned in {file})\n" }
+}
+
+test "a file counts by its bytes and not its date, and a copy of an old one is new" with scenarios {
+  after_run([("db", ""), ("notes", "a database")], () => {
+    write_file("top/database", "the database's mention of itself")
+    main_host().run_function(() => {
+      was = io.stat("top/notes")?.modified else panic("it was planted")
+      io.save("top/notes", "A database")
+      file_details.set_times("top/notes", was, was)
+    })
+
+    expect check_undo("1") == database_left("notes")
+    write_file("top/notes", "a database")
+    write_file("top/.copy", "a database")
+    expect check_undo("1") == database_left(".copy")
+    expect check_undo("1 --ignore .copy") == database_left(".copy")
+    expect check_undo("1 {each("--skip ", "--commands top/")}.copy") == database_back
+  })
+}
+
+test "a file that changed between two runs counts only for the first" with scenarios {
+  after_run([("db", "")], () => {
+    write_file("top/img/notes", "the database of images")
+    expect run_command(command).stdout == "rename img to images (abbreviated)\n"
+    expect check_undo("1").stdout
+      == "rename images back to img\nleave database (mentioned in img/notes)\n"
+
+    // The number 2 is used again, for a run that the file's new text is older than.
+    write_file("top/img/notes", "the images")
+    expect run_command(command).exit_code == 0
+    expect check_undo("1").stdout == "rename images back to img\nrename database back to db\n"
+  })
+}
+
+test "a later run's link counts until it's removed" with scenarios {
+  after_run([("db", "")], () => {
+    write_file("commands", "database")
+    expect run_command("{command} --keep database").stdout.starts_with("link database as ")
+    expect run_command("top --undo 1 -n").stdout == "unlink database_2\n{database_back.stdout}"
+    main_host().run_function(() => file_details.make_symlink("database_2", "top/hers"))
+    expect check_undo("1").stdout
+      == "leave database_2 (mentioned in hers)\nleave database (mentioned in database_2)\n"
+  })
+}
+
+test "a list in the tree that hasn't changed doesn't hold up an undo" with scenarios {
+  with_tree([("db", ""), ("words", "db database")], () => {
+    expect run_command("top --sounds sounds --abbreviations top/words").exit_code == 0
+    expect check_undo("1") == database_back
+  })
+}
+
+test "an undo changes nothing if a file can't be read, unless she skips it" with scenarios {
+  after_run([("db", ""), ("secret", "")], () => {
+    main_host().run_function(() => file_details.chmod("top/secret", 0))
+    expect run_command("top --undo 1" + each("", " -n"))
+      == CommandResult { exit_code: 2, stderr: "sayable: \"top/secret\": access is denied\n" }
+    expect run_command("top --undo 1 --skip secret") == database_back
+  })
+}

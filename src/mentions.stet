@@ -72,7 +72,7 @@ fn note<K: Key + Copy + Owned>(edit noted: Map<K, Paths>, keys: [K], path: Text)
 }
 
 // The ways that a file may write a name.
-fn spellings(name: Str) -> List<Phrase> {
+pub fn spellings(name: Str) -> List<Phrase> {
   claim result.has(
     system.raw_name_bytes(if name.ends_with(".go") { name } else { words.cut_extension(name).0 })
   )
@@ -129,7 +129,7 @@ fn search_for(listings: [Listing], new_names: [Text]) -> Search {
   search
 }
 
-fn add_all(edit search: Search, phrases: [Phrase]) {
+pub fn add_all(edit search: Search, phrases: [Phrase]) {
   claim every phrase in phrases { search.phrases.has(phrase) }
   claim every earlier in old search.phrases { search.phrases.has(earlier) }
 
@@ -216,7 +216,7 @@ pub fn asked_for(
   new_names.filter(name => mentions.asks_for(name))
 }
 
-fn phrases_in(file: io.File, search: Search) -> List<Phrase> {
+pub fn phrases_in(file: io.File, search: Search) -> List<Phrase> {
   claim every text: List<u8> {
     if succeeds and io.holds(file.name, text) {
       every phrase in search.phrases {

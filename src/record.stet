@@ -7,6 +7,7 @@ import system { FileKind }
 import ./report
 import ./survey { FolderPlan }
 import ./tree { Listing }
+import ./versions { Version }
 
 pub type Id = Size  // a position in a Record's entries
 
@@ -14,7 +15,12 @@ pub type Id = Size  // a position in a Record's entries
 // is none at the top, and `target` is what a link holds.
 pub data Identity { folder: Id?, name: Text, kind: FileKind, target: Text? }
 
-pub data Entry { identity: Identity, inode: Int? = none, is_missing: Bool = false }
+pub data Entry {
+  identity: Identity,
+  inode: Int? = none,
+  is_missing: Bool = false,
+  versions: List<Version> = [],
+}
 
 pub data Change {
   run: Size,
@@ -57,6 +63,13 @@ pub fn Record.position_of(self, run: Int) -> Size {
 
 pub fn Record.changes_from(self, run: Int) -> [Change] { @changes[@position_of(run)..] }
 
+// Returns the numbers of this run and the later ones that are on record.
+pub fn Record.runs_from(self, run: Int) -> List<Size> {
+  var runs = @changes_from(run).map(change => change.run)
+  runs.dedup()
+  runs
+}
+
 pub fn Record.identity(self, change: Change) -> read Identity { @entries[change.entry].identity }
 
 // Returns the names that lead to an entry, or to the top for none.
@@ -72,28 +85,50 @@ pub fn Record.names_to(self, entry: Id?) -> List<Text> {
 
 pub fn Record.path(self, entry: Id?) -> Text { @names_to(entry).join("/") }
 
-// Brings the entries up to date with the tree, and returns the id of each path in it.
-pub fn Record.take_in(edit self, listings: [Listing]) -> Map<Text, Id> {
+// The entries of the tree, by the paths that they had when it was listed.
+pub type Ids { by_path: Map<Text, Id> }
+
+pub fn Ids.of(self, path: Str) -> Id { @by_path.get(path) else panic("the path was listed") }
+
+pub fn Ids.of_folder(self, path: Str) -> Id? {
+  if path == "" { none } else { @of(path) }
+}
+
+// Brings the entries up to date with the tree.
+pub fn Record.take_in(edit self, listings: [Listing]) -> Ids {
   // If an entry took the name of one that was missing, the name is its own from then on.
   var known = Map<Identity, Id>()
-  for id, edit entry in @entries {
+  for id, entry in @entries {
     if not entry.is_missing or not known.has(entry.identity) { known[entry.identity] = id }
-    entry.is_missing = true
   }
 
-  var ids = Map<Text, Id>()
+  var ids = Map<Text, Id>(), unlisted = Set<Id?>()
   for listing in reverse listings {
     folder = ids.get(listing.path)
     for node in listing.nodes {
       identity = Identity { folder, name: node.name, kind: node.stat.kind, target: node.target }
       id = known.get(identity) else @add_entry(identity)
-      @entries[id].is_missing = false
+      if node.is_skipped { unlisted.add(id) }
       @entries[id].inode = node.stat.inode
       ids[node.path] = id
     }
   }
 
-  ids
+  present = Set.of(ids.values())
+  for id, edit entry in @entries {
+    if unlisted.has(entry.identity.folder) {
+      unlisted.add(id)
+    } else {
+      entry.is_missing = not present.has(id)
+      if entry.is_missing { entry.versions = [] }
+    }
+  }
+
+  Ids { by_path: ids }
+}
+
+pub fn Record.note_version(edit self, entry: Id, version: Version) {
+  versions.note(edit @entries[entry].versions, version)
 }
 
 fn Record.add_entry(edit self, take identity: Identity) -> Id {
@@ -101,19 +136,20 @@ fn Record.add_entry(edit self, take identity: Identity) -> Id {
   @entries.size - 1
 }
 
-// Adds every change in the plans as the next run's, and in doubt. `ids` is what `take_in` returned.
-pub fn Record.add_run(edit self, plans: [FolderPlan], ids: Map<Text, Id>) {
+// Adds every change in the plans as the next run's, and in doubt.
+pub fn Record.add_run(edit self, plans: [FolderPlan], ids: Ids) {
   run = @next_run()
   for plan in plans {
     for change in plan.changes {
       (name, line) = (change.entry.name, report.line(plan.path, change))
       if change.entry.standing is :free {
-        entry = ids.get(tree.join(plan.path, name)) else panic("only what's listed is planned")
+        entry = ids.of(tree.join(plan.path, name))
         @entries[entry].identity.name = change.new_name
         @changes.push(Change { run, entry, old_name: name, line })
       } else {
-        folder = ids.get(plan.path)
+        folder = ids.of_folder(plan.path)
         entry = @add_entry(Identity { folder, name: change.new_name, kind: :link, target: name })
+        @note_version(entry, Version { run, digest: versions.no_bytes })
         @changes.push(Change { run, entry, old_name: none, line })
       }
     }

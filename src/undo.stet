@@ -32,7 +32,7 @@ pub fn Undo.begin(top: io.Folder, place: Path, request: Request) -> Undo? {
     return none
   }
 
-  sight = Sight.new(top, edit journal.record, request.exempt)
+  sight = Sight.new(top, edit journal.record, first_run, request.exempt)
   var undo = Undo { journal, sight, first_run, is_dry_run }
   has_changes = undo.takes_any_off()
   undo.journal.check_access(top, place, has_changes)
@@ -58,9 +58,7 @@ fn Undo.foresee_refusals(edit self, place: Path) {
 
 // Returns whether no change was left or failed.
 pub fn Undo.carry_out(edit self, top: io.Folder) -> Bool {
-  var runs = @journal.record.changes_from(@first_run).map(change => change.run)
-  runs.dedup()
-  for run in runs.reversed() { @undo_run(top, run) }
+  for run in @journal.record.runs_from(@first_run).reversed() { @undo_run(top, run) }
   @left.is_empty()
 }
 

@@ -2,8 +2,10 @@
 import io
 import printf
 import ./exemptions { Exemptions }
+import ./mention_index { MentionIndex }
 import ./record { Change, Id, Record }
 import ./tree
+import ./versions
 
 // In the order of the rules. The first that fits is the one that counts.
 pub type Verdict =
@@ -12,6 +14,7 @@ pub type Verdict =
   | kept
   | leads_to_list
   | taken(old_name: Text)
+  | mentioned(file: Id)
   | free  // The change is taken back.
 
 pub fn Verdict.leaves(self) -> Bool { self is not :gone | :free }
@@ -23,17 +26,19 @@ pub type Sight {
   ignored: Set<Id>,
   kept: Set<Id>,
   list_paths: Set<Id>,
+  digests: Map<Id, u64> = Map(),  // of each entry that's read
+  mentions: MentionIndex,         // by those that have changed since a run that's to be undone
 }
 
 // Looks at the whole tree, and brings the record's entries up to date with it.
-pub fn Sight.new(top: io.Folder, edit record: Record, exempt: Exemptions) -> Sight {
+pub fn Sight.new(top: io.Folder, edit record: Record, first_run: Int, exempt: Exemptions) -> Sight {
   claim never uses files except [files.read]
 
   listings = tree.list(top, path => exempt.skips(path))
   ids = record.take_in(listings)
   var names = Set<(Id?, Text)>()
   for listing in listings {
-    for node in listing.nodes { names.add((ids.get(listing.path), node.name)) }
+    for node in listing.nodes { names.add((ids.of_folder(listing.path), node.name)) }
   }
 
   var ignored = Set<Id>(), kept = Set<Id>()
@@ -44,8 +49,33 @@ pub fn Sight.new(top: io.Folder, edit record: Record, exempt: Exemptions) -> Sig
     if exempt.kept.has(name) { kept.add(id) }
   }
 
-  list_paths = Set.of(exempt.list_files.paths_in(listings).filter_map(path => ids.get(path)))
-  Sight { names, ignored, kept, list_paths }
+  list_paths = Set.of(exempt.list_files.paths_in(listings).filter_map(path => ids.of_folder(path)))
+  mentions = MentionIndex.new(names_at_stake(record, first_run))
+  var sight = Sight { names, ignored, kept, list_paths, mentions }
+  runs = record.runs_from(first_run)
+  for listing in listings {
+    for node in listing.nodes {
+      if not exempt.reads(node) { continue }
+      id = ids.of(node.path)
+      sight.digests[id] = versions.digest(top, node)
+      if runs.any(run => sight.has_changed(record, id, run)) { sight.mentions.add(top, node, id) }
+    }
+  }
+
+  sight
+}
+
+// Returns each name that an entry has now, or may have by the time that a change is judged.
+fn names_at_stake(record: Record, first_run: Int) -> List<Text> {
+  changes = record.changes_from(first_run)
+  changes.map(change => record.identity(change).name)
+    + changes.filter_map(change => change.old_name)
+}
+
+// Whether the entry is still there, and is new or has other bytes than it had at that run.
+fn Sight.has_changed(self, record: Record, id: Id, run: Size) -> Bool {
+  entry = record.entries[id]
+  not entry.is_missing and versions.at_run(entry.versions, run) != @digests.get(id)
 }
 
 // Call this for a change that has been taken back, before the record is told.
@@ -62,6 +92,9 @@ pub fn Sight.verdict(self, record: Record, change: Change) -> Verdict {
   if @kept.has(change.entry) { return :kept }
   if @list_paths.has(change.entry) { return :leads_to_list }
   if change.old_name is some(name) and @names.has((identity.folder, name)) { return :taken(name) }
+  mention =
+    @mentions.find(identity.name, id => id != change.entry and @has_changed(record, id, change.run))
+  if mention is some(file) { return :mentioned(file) }
   :free
 }
 
@@ -74,6 +107,7 @@ pub fn line(record: Record, change: Change, verdict: Verdict) -> Text {
     :kept => "leave {path} (kept by --keep)"
     :leads_to_list => "leave {path} (leads to one of the lists)"
     :taken(name) => "leave {path} ({name} is taken)"
+    :mentioned(file) => "leave {path} (mentioned in {record.path(file)})"
     :free => change.old_name.map(name => "rename {path} back to {name}") else "unlink {path}"
   }
 

@@ -1,0 +1,41 @@
+// Every file and link that mentions one of some names, by the usual rules. A run only needs to know
+// that there is one, but which of them count for an undo depends on the change.
+import io
+import ./mentions
+import ./record { Id }
+import ./search { Phrase, Search }
+import ./tree { Node }
+
+pub type MentionIndex {
+  search: Search,
+  files_by_phrase: Map<Phrase, List<Id>> = Map(),
+  links_by_name: Map<Text, List<Id>> = Map(),
+}
+
+pub fn MentionIndex.new(names: [Text]) -> MentionIndex {
+  var search = Search.new()
+  for name in names { mentions.add_all(edit search, mentions.spellings(name)) }
+  MentionIndex { search }
+}
+
+pub fn MentionIndex.add(edit self, top: io.Folder, node: Node, id: Id) {
+  if node.target is some(target) {
+    for name in tree.names_in(target) { @links_by_name.get_or_insert(name, []).push(id) }
+  }
+
+  if node.stat.kind is :file {
+    for phrase in mentions.phrases_in(top.open(node.path), @search) {
+      @files_by_phrase.get_or_insert(phrase, []).push(id)
+    }
+  }
+}
+
+// Returns a file that `counts` and mentions the name, or else such a link.
+pub fn MentionIndex.find(self, name: Str, counts: fn(Id) -> Bool) -> Id? {
+  for phrase in mentions.spellings(name) {
+    files = @files_by_phrase.get(phrase) else continue
+    if files.first_where(id => counts(id)) is some(id) { return id }
+  }
+
+  (try @links_by_name.get(name)).first_where(id => counts(id))
+}
