@@ -6,7 +6,7 @@ import ./record { Change, Id, Record }
 import ./record_file
 import ./survey { FolderPlan, Survey }
 import ./tree
-import ./versions { Version }
+import ./versions
 
 pub type Journal {
   pub record: Record,
@@ -76,16 +76,7 @@ pub fn Journal.begin_run(edit self, top: io.Folder, found: Survey) {
   if @was_cut_short { @commit(top) }
   if found.plans.is_empty() { return }
   ids = @record.take_in(found.listings)
-
-  // Her lists are read too, since an undo needn't be told which they are.
-  run = @record.next_run()
-  for listing in found.listings {
-    for node in listing.nodes {
-      if node.is_skipped { continue }
-      @record.note_version(ids.of(node.path), Version { run, digest: versions.digest(top, node) })
-    }
-  }
-
+  versions.note_all(top, edit @record, found.listings, ids)
   @record.add_run(found.plans, ids)
   record_file.save(top, @record)
 }

@@ -1467,3 +1467,27 @@ test "an undo changes nothing if a file can't be read, unless she skips it" with
     expect run_command("top --undo 1 --skip secret") == database_back
   })
 }
+
+test "what a run skipped holds up an undo only if it has changed since" with scenarios {
+  with_tree([("db", ""), ("old/notes", "a database")], () => {
+    expect run_command("{command} --skip {each("old", "notes")}").exit_code == 0
+    expect run_command("top --undo 1 -n") == database_back
+    file = each("old/notes", "old/more")
+    write_file("top/{file}", "the database")
+    main_host().run_function(() => {
+      long_ago = system.FileTime.from_seconds(0)
+      file_details.set_metadata(io.Folder.open_to_edit("top"), file, modified: long_ago)
+    })
+
+    expect run_command("top --undo 1 -n").stdout.starts_with("leave database (mentioned in old/")
+  })
+}
+
+test "a later run's rename of what was skipped doesn't make it count" with scenarios {
+  with_tree([("db", ""), ("img/cfg", "a database")], () => {
+    expect run_command("{command} --skip img").exit_code == 0
+    expect run_command(command).stdout.lines().size == 2
+    expect check_undo("2").exit_code == 0
+    expect check_undo("1") == database_back
+  })
+}

@@ -7,7 +7,7 @@ import system { FileKind }
 import ./report
 import ./survey { FolderPlan }
 import ./tree { Listing }
-import ./versions { Version }
+import ./versions { Skip, Version }
 
 pub type Id = Size  // a position in a Record's entries
 
@@ -20,6 +20,7 @@ pub data Entry {
   inode: Int? = none,
   is_missing: Bool = false,
   versions: List<Version> = [],
+  skips: List<Skip> = [],
 }
 
 pub data Change {
@@ -72,18 +73,20 @@ pub fn Record.runs_from(self, run: Int) -> List<Size> {
 
 pub fn Record.identity(self, change: Change) -> read Identity { @entries[change.entry].identity }
 
-// Returns the names that lead to an entry, or to the top for none.
-pub fn Record.names_to(self, entry: Id?) -> List<Text> {
-  var names = List<Text>(), next = entry
+// Returns the entry and the folders above it, which is nothing for the top.
+pub fn Record.ids_up_from(self, entry: Id?) -> List<Id> {
+  var ids = List<Id>(), next = entry
   while next is some(id) {
-    names.push(@entries[id].identity.name)
+    ids.push(id)
     next = @entries[id].identity.folder
   }
 
-  names.reversed()
+  ids
 }
 
-pub fn Record.path(self, entry: Id?) -> Text { @names_to(entry).join("/") }
+pub fn Record.path(self, entry: Id?) -> Text {
+  @ids_up_from(entry).reversed().map(id => @entries[id].identity.name[..]).join("/")
+}
 
 // The entries of the tree, by the paths that they had when it was listed.
 pub type Ids { by_path: Map<Text, Id> }
@@ -129,6 +132,19 @@ pub fn Record.take_in(edit self, listings: [Listing]) -> Ids {
 
 pub fn Record.note_version(edit self, entry: Id, version: Version) {
   versions.note(edit @entries[entry].versions, version)
+}
+
+// Says which entries a run skips, in place of what was known of that run's number or a higher one.
+pub fn Record.note_skipped(edit self, skipped: Set<Id>, skip: Skip) {
+  for id, edit entry in @entries {
+    entry.skips.retain(earlier => earlier.run < skip.run)
+    if skipped.has(id) { entry.skips.push(skip) }
+  }
+}
+
+// Returns each time that a run skipped the entry, or a folder above it.
+pub fn Record.skips_of(self, entry: Id) -> List<Skip> {
+  @ids_up_from(entry).flat_map(id => @entries[id].skips)
 }
 
 fn Record.add_entry(edit self, take identity: Identity) -> Id {

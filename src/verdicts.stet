@@ -57,7 +57,7 @@ pub fn Sight.new(top: io.Folder, edit record: Record, first_run: Int, exempt: Ex
     for node in listing.nodes {
       if not exempt.reads(node) { continue }
       id = ids.of(node.path)
-      sight.digests[id] = versions.digest(top, node)
+      sight.digests[id] = versions.read_entry(top, edit record, node, id)
       if runs.any(run => sight.has_changed(record, id, run)) { sight.mentions.add(top, node, id) }
     }
   }
