@@ -165,3 +165,17 @@ pub fn ends_alike(first: Str, second: Str, beside_go: Bool) -> Bool {
     and (not are_both_read or are_same_kind(first, second))
     and ending(words.cut_extension(first).0) == ending(words.cut_extension(second).0)
 }
+
+// Whether Go treats a file in the same way under either name.
+pub fn builds_alike(first: Str, second: Str, beside_go: Bool) -> Bool {
+  claim if result { are_built_alike(first, second, beside_go) }
+
+  if not is_read(first, beside_go) or not is_read(second, beside_go) {
+    return is_read(first, beside_go) == is_read(second, beside_go)
+  }
+
+  are_same_kind(first, second) and platform(first) == platform(second)
+}
+
+// Whether Go's ./... passes over a folder of this name.
+pub fn passes_over(folder: Str) -> Bool { folder.starts_with("_") or special_folders.has(folder) }

@@ -1491,3 +1491,34 @@ test "a later run's rename of what was skipped doesn't make it count" with scena
     expect check_undo("1") == database_back
   })
 }
+
+// A file that's there for the run, a Go file that comes later, and what an undo then prints.
+table LaterGo | file: Str       | go_file: Str         | line: Str {
+  platform    | "save_arm64.s"  | "main.go"            | "leave save_arm64_2.s (Go would"
+  same_files  | "save_test.c"   | "main.go"            | "rename save_test_2.c back"
+  unread      | "_save_arm64.s" | "main.go"            | "rename _save_arm64_2.s back"
+  below       | "save_arm64.s"  | "a/main.go"          | "rename save_arm64_2.s back"
+  vendor      | "vendor/a"      | "vendor_2/b/main.go" | "leave vendor_2 (Go would"
+  testdata    | "td/a"          | "testdata/main.go"   | "leave testdata (Go would"
+  beside      | "vendor/a"      | "main.go"            | "rename vendor_2 back"
+  plain       | "img/a"         | "images/main.go"     | "rename images back"
+}
+
+test "an undo leaves a name if Go would build other files without it" with scenarios {
+  case = each(LaterGo.all)
+  with_tree([(case.file, "")], () => {
+    write_file("short", "td testdata\nimg images")
+    write_file("commands", "save arm64\nsave test\nvendor")
+    expect run_command(command).exit_code == 0
+    write_file("top/{case.go_file}", "")
+    expect check_undo(each("1", "1 --skip main.go")).stdout.starts_with(case.line)
+  })
+}
+
+test "a folder gets its name back if its only Go files were skipped by the run" with scenarios {
+  with_tree([("vendor/a/main.go", "")], () => {
+    write_file("commands", "vendor")
+    expect run_command("{command} --skip a").exit_code == 0
+    expect check_undo("1") == CommandResult { stdout: "rename vendor_2 back to vendor\n" }
+  })
+}

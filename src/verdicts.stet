@@ -2,6 +2,7 @@
 import io
 import printf
 import ./exemptions { Exemptions }
+import ./go
 import ./mention_index { MentionIndex }
 import ./record { Change, Id, Record }
 import ./tree
@@ -15,6 +16,7 @@ pub type Verdict =
   | leads_to_list
   | taken(old_name: Text)
   | mentioned(file: Id)
+  | matters_to_go
   | free  // The change is taken back.
 
 pub fn Verdict.leaves(self) -> Bool { self is not :gone | :free }
@@ -26,6 +28,8 @@ pub type Sight {
   ignored: Set<Id>,
   kept: Set<Id>,
   list_paths: Set<Id>,
+  go_files: List<Id>,
+  go_packages: Set<Id?>,          // the folders that have a Go file directly in them
   digests: Map<Id, u64> = Map(),  // of each entry that's read
   mentions: MentionIndex,         // by those that have changed since a run that's to be undone
 }
@@ -36,10 +40,15 @@ pub fn Sight.new(top: io.Folder, edit record: Record, first_run: Int, exempt: Ex
 
   listings = tree.list(top, path => exempt.skips(path))
   ids = record.take_in(listings)
-  var names = Set<(Id?, Text)>()
+  var names = Set<(Id?, Text)>(), go_files = List<Id>()
   for listing in listings {
-    for node in listing.nodes { names.add((ids.of_folder(listing.path), node.name)) }
+    for node in listing.nodes {
+      names.add((ids.of_folder(listing.path), node.name))
+      if go.is_source(node.name) { go_files.push(ids.of(node.path)) }
+    }
   }
+
+  go_packages = Set.of(go_files.map(id => record.entries[id].identity.folder))
 
   var ignored = Set<Id>(), kept = Set<Id>()
   for id, entry in record.entries {
@@ -51,7 +60,7 @@ pub fn Sight.new(top: io.Folder, edit record: Record, first_run: Int, exempt: Ex
 
   list_paths = Set.of(exempt.list_files.paths_in(listings).filter_map(path => ids.of_folder(path)))
   mentions = MentionIndex.new(names_at_stake(record, first_run))
-  var sight = Sight { names, ignored, kept, list_paths, mentions }
+  var sight = Sight { names, ignored, kept, list_paths, go_files, go_packages, mentions }
   runs = record.runs_from(first_run)
   for listing in listings {
     for node in listing.nodes {
@@ -72,10 +81,11 @@ fn names_at_stake(record: Record, first_run: Int) -> List<Text> {
     + changes.filter_map(change => change.old_name)
 }
 
-// Whether the entry is still there, and is new or has other bytes than it had at that run.
+// Whether the entry is still there, and isn't known to hold what it did at that run.
 fn Sight.has_changed(self, record: Record, id: Id, run: Size) -> Bool {
   entry = record.entries[id]
-  not entry.is_missing and versions.at_run(entry.versions, run) != @digests.get(id)
+  is_same = versions.at_run(entry.versions, run) is some(digest) and @digests.get(id) == digest
+  not entry.is_missing and not is_same
 }
 
 // Call this for a change that has been taken back, before the record is told.
@@ -83,6 +93,20 @@ pub fn Sight.follow(edit self, record: Record, change: Change) {
   identity = record.identity(change)
   _ = @names.swap_remove((identity.folder, identity.name))
   if change.old_name is some(name) { @names.add((identity.folder, name)) }
+}
+
+// Whether Go would build other files if the change's entry had its old name again. The run allowed
+// for the Go files that it saw, and a folder goes back to how it was with those that it skipped.
+fn Sight.matters_to_go(self, record: Record, change: Change, old_name: Str) -> Bool {
+  identity = record.identity(change)
+  if identity.kind is not :folder {
+    return not go.builds_alike(identity.name, old_name, @go_packages.has(identity.folder))
+  }
+
+  go.passes_over(identity.name) != go.passes_over(old_name)
+    and @go_files.any(
+      id => record.ids_up_from(id).has(change.entry) and @has_changed(record, id, change.run)
+    )
 }
 
 pub fn Sight.verdict(self, record: Record, change: Change) -> Verdict {
@@ -95,6 +119,10 @@ pub fn Sight.verdict(self, record: Record, change: Change) -> Verdict {
   mention =
     @mentions.find(identity.name, id => id != change.entry and @has_changed(record, id, change.run))
   if mention is some(file) { return :mentioned(file) }
+  if change.old_name is some(name) and @matters_to_go(record, change, name) {
+    return :matters_to_go
+  }
+
   :free
 }
 
@@ -108,6 +136,7 @@ pub fn line(record: Record, change: Change, verdict: Verdict) -> Text {
     :leads_to_list => "leave {path} (leads to one of the lists)"
     :taken(name) => "leave {path} ({name} is taken)"
     :mentioned(file) => "leave {path} (mentioned in {record.path(file)})"
+    :matters_to_go => "leave {path} (Go would build other files)"
     :free => change.old_name.map(name => "rename {path} back to {name}") else "unlink {path}"
   }
 
