@@ -22,6 +22,7 @@ pub fn Journal.open(top: io.Folder) -> Journal {
     saved.changes.any(change => change.is_in_doubt) or not record_file.drafts(top).is_empty()
   var journal = Journal { record: saved, was_cut_short }
   journal.settle(top)
+  journal.record.prune()
   journal
 }
 

@@ -1522,3 +1522,16 @@ test "a folder gets its name back if its only Go files were skipped by the run" 
     expect check_undo("1") == CommandResult { stdout: "rename vendor_2 back to vendor\n" }
   })
 }
+
+test "the record doesn't keep the names of files that have come and gone" with scenarios {
+  after_run([("a/passing/notes", ""), ("b/db", "")], () => {
+    main_host().run_function(() => io.remove_tree("top/a"))
+    for name in ["cfg", "tmp"] {
+      write_file("top/b/{name}", "")
+      expect run_command(command).exit_code == 0
+    }
+
+    expect saved_record() is some(saved) and not saved.contains("passing")
+    expect check_undo("1").exit_code == 0 and contents() == ["b/cfg: ", "b/db: ", "b/tmp: "]
+  })
+}

@@ -193,6 +193,28 @@ pub fn Record.remove(edit self, positions: Set<Size>) {
   @changes = kept
 }
 
+// Drops the missing entries that no change needs, so that the record doesn't keep every name that
+// the tree has ever had. This changes the ids.
+pub fn Record.prune(edit self) {
+  needed = Set.of(@changes.flat_map(change => @ids_up_from(change.entry)))
+  var kept = List<Entry>(), new_ids = Map<Id, Id>()
+  for id, entry in @entries {
+    if entry.is_missing and not needed.has(id) { continue }
+    var moved = copy entry
+    if entry.identity.folder is some(folder) {
+      moved.identity.folder = new_ids.get(folder) else continue
+    }
+
+    new_ids[id] = kept.size
+    kept.push(moved)
+  }
+
+  @entries = kept
+  for edit change in @changes {
+    change.entry = new_ids.get(change.entry) else panic("a change's entry is kept")
+  }
+}
+
 pub fn Record.history(self) -> Text {
   @changes.map(change => "{change.run}: {change.line}").join("")
 }
