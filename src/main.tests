@@ -1535,3 +1535,132 @@ test "the record doesn't keep the names of files that have come and gone" with s
     expect check_undo("1").exit_code == 0 and contents() == ["b/cfg: ", "b/db: ", "b/tmp: "]
   })
 }
+
+test "whatever fails in a run, an undo puts every name back" with scenarios {
+  set_time_limit(120s)
+  with_tree(project, () => {
+    before = trees.look()
+    simulate(() => { _ = run_command(command) })
+    expect run_command("top --undo 1").exit_code == 0
+    scenarios.power_loss()
+    expect trees.look() == before and saved_record() is none
+  })
+}
+
+// Passes `scene` the tree as it was before three runs. They rename a folder twice, and give the
+// name database to one entry and then to another.
+fn after_three_runs(scene: fn([Seen])) {
+  with_tree([("img/db", "first"), ("img/dbase", "second"), ("cfg", ""), ("run", "cfg")], () => {
+    before = trees.look()
+    for list in [
+      "db database\nimg images\ncfg config",
+      "database store\nimages pictures",
+      "dbase database",
+    ] {
+      write_file("short", list)
+      expect run_command(command).stdout != ""
+    }
+
+    scene(before)
+  })
+}
+
+test "whatever fails in an undo, the record is true, and the same command finishes it"
+    with scenarios {
+  set_time_limit(120s)
+  after_three_runs(before => {
+    simulate(() => { _ = run_command("top --undo 1") })
+    names = trees.look().map(entry => entry.name)
+    on_record = history()
+    expect on_record.contains("link cfg as config") == names.has("config")
+    expect on_record.contains("img to images") == not names.has("img")
+    expect on_record.contains("images to pictures") == names.has("pictures")
+    expect on_record.contains("db to database") == not names.has("db")
+    expect on_record.contains("database to store") == names.has("store")
+    expect on_record.contains("dbase to database") == not names.has("dbase")
+
+    expect run_command("top --undo 1").exit_code == 0
+    scenarios.power_loss()
+    expect trees.look() == before and saved_record() is none
+  })
+}
+
+test "a run after an undo that was killed can be taken back too" with scenarios {
+  after_three_runs(before => {
+    _ = kill_after(each(0, 1, 2), "top --undo 1")
+    write_file("short", "dbase database\nimages photos\npictures photos")
+    expect run_command(command).exit_code == 0
+    expect check_undo("1").exit_code == 0
+    expect trees.look() == before and saved_record() is none
+  })
+}
+
+test "an undo and another command at once act as if one ran after the other" with scenarios {
+  set_time_limit(120s)
+  after_run([("img/db", ""), ("cfg", ""), ("run", "cfg")], () => {
+    other = each("top --undo 1", "top --history", command)
+    check_concurrent("top --undo 1", other, reads: ["top --history", "{command} -n"])
+  })
+}
+
+// These change many of the names that a first run gives out.
+const second_thoughts = "config settings\ndatabase store\nprogress motion\nread scan\nwrite pen\n"
+
+// Makes two runs, and returns the tree as it was between them.
+fn run_twice(first: Wish, second: Wish) -> List<Seen> {
+  expect run_command("{command} {first.options}").exit_code == 0
+  between = trees.look()
+  write_file("short", second_thoughts)
+  expect run_command("{command} {second.options}").exit_code == 0
+  between
+}
+
+test "an undo puts a drawn tree back as it was before that run" (
+  tree: Tree,
+  wishes: (Wish, Wish),
+  is_stepwise: Bool,
+) with scenarios {
+  with_drawn_tree(tree, _ => {
+    before = trees.look()
+    between = run_twice(wishes.0, wishes.1)
+    if is_stepwise and between != before {
+      expect check_undo("2").exit_code == 0 and trees.look() == between
+    }
+
+    on_record = history().lines().size
+    undone = check_undo("1")
+    expect undone.exit_code == 0 and undone.stdout.lines().size == on_record
+    expect trees.look() == before and saved_record() is none
+  })
+}
+
+// Returns what the entry at `path` is, and what it leads to.
+fn meaning_of(path: Str) -> (Int?, Int?) {
+  main_host().run_function(() => {
+    whole = system.any_path("top/{path}")
+    target: Int? = io.stat(whole)?.inode catch io.Error { reason: :invalid, .. } { none }
+    (io.stat_no_follow(whole)?.inode, target)
+  })
+}
+
+test "what a new file mentions in a drawn tree leads to the same thing after an undo" (
+  tree: Tree,
+  wishes: (Wish, Wish),
+  choices: List<u8>,
+) with scenarios {
+  with_drawn_tree(tree, _ => {
+    before = trees.look()
+    _ = run_twice(wishes.0, wishes.1)
+    after = trees.look()
+    paths = choices.first_items(3).filter_map(at => after.get(at % 16)?.path())
+    write_file("top/.new", paths.join("\n"))
+    working = paths.map(path => (path, meaning_of(path))).filter(((_, was)) => was.1 is not none)
+    undone = check_undo("1")
+    expect undone.exit_code == if undone.stdout.contains("leave ") { 1 } else { 0 }
+    for (path, was) in working { expect meaning_of(path) == was }
+
+    // What was left comes back once nothing mentions it.
+    remove("top/.new")
+    expect check_undo("1").exit_code == 0 and trees.look() == before
+  })
+}
