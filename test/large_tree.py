@@ -70,15 +70,23 @@ def entries():
     return [(folder, subfolders + names) for folder, subfolders, names in os.walk("tree")]
 
 
+def all_names():
+    return sorted((folder, sorted(names)) for folder, names in entries())
+
+
 def inodes():
     paths = (f"{folder}/{name}" for folder, names in entries() for name in names)
     hers = (path for path in paths if not os.path.islink(path) and path != "tree/.sayable")
     return sorted(os.stat(path).st_ino for path in hers)
 
 
-def sayable(*options):
+def command(*options):
     lists = ["--sounds", "sounds", "--abbreviations", "short", "--commands", "commands"]
-    return subprocess.check_output([os.environ["PROGRAM"], "tree", *lists, *options])
+    return [os.environ["PROGRAM"], "tree", *lists, *options]
+
+
+def sayable(*options):
+    return subprocess.check_output(command(*options))
 
 
 def ways_to_say(name):
@@ -86,7 +94,7 @@ def ways_to_say(name):
     return {sum(way, ()) for way in itertools.product(*words)}
 
 
-before = inodes()
+before, original = inodes(), all_names()
 listing = entries()
 preview = sayable("--dry-run")
 assert entries() == listing, "the dry run changed something"
@@ -111,3 +119,33 @@ for folder, names in entries():
         assert not re.search(r"(^|_)z", name), f"{folder}/{name} is abbreviated"
 
 assert sayable() == b"", "the second run found more to do"
+
+
+def recorded():
+    return sayable("--history").replace(b"1: ", b"")
+
+
+def killed(lines, *options):
+    """Kills the program after it has printed some lines, and returns all that it printed."""
+    with subprocess.Popen(command(*options), stdout=subprocess.PIPE) as process:
+        printed = b"".join(process.stdout.readline() for _ in range(lines))
+        process.kill()
+        return printed + process.stdout.read()
+
+
+# Each change is made just before it's printed, so a kill can leave one that wasn't printed.
+lines = report.splitlines(keepends=True)
+assert recorded() == report, "the record has something else"
+preview = sayable("--undo", "1", "--dry-run")
+assert preview.count(b"\n") == len(lines) and recorded() == report
+printed = killed(100, "--undo", "1")
+left = len(lines) - printed.count(b"\n")
+assert recorded() in [b"".join(lines[:left]), b"".join(lines[: left - 1])]
+assert preview.startswith(printed) and preview.endswith(sayable("--undo", "1"))
+assert all_names() == original and inodes() == before, "the undo left something else"
+
+printed = killed(100)
+made = printed.count(b"\n")
+assert recorded() in [b"".join(lines[:made]), b"".join(lines[: made + 1])]
+sayable("--undo", "1")
+assert all_names() == original and inodes() == before, "the undo of a killed run left something else"

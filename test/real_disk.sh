@@ -6,6 +6,7 @@ printf 'right R AY1 T\nwrite R AY1 T\n' > sounds
 printf 'cfg config\nusr user\ninc include\ndb database\n' > short
 sayable() { "$PROGRAM" "$@" --sounds sounds --abbreviations short; }
 snapshot() { find "$1" -printf '%p %y %i %m %T@ %C@ %l\n' | sort; }
+names() { (cd "$1" && find . -printf '%p %y %l\n' | sort); }
 fail() { echo "$1"; exit 1; }
 
 # A script still runs, and a renamed file is the same file.
@@ -25,6 +26,7 @@ odd=$(printf '\377')
 touch "tree/$odd db" "tree/-$odd cfg"
 echo "-$odd cfg" > tree/list
 
+names tree > original
 snapshot tree > before
 sayable tree --dry-run > preview
 snapshot tree | cmp - before || fail "the dry run changed something"
@@ -44,6 +46,24 @@ snapshot tree > finished
 [ -z "$(sayable tree)" ] || fail "the second run found more to do"
 snapshot tree | cmp - finished || fail "the second run changed something"
 
+# The record goes with a copy of the tree, whose inodes and dates are all new.
+cp -R tree copy
+"$PROGRAM" copy --undo 1 > report
+"$PROGRAM" tree --undo 1 | cmp - report || fail "the copy was undone differently"
+names tree | cmp - original || fail "the undo left other names"
+names copy | cmp - original || fail "the undo left other names in the copy"
+
+# What a run skipped counts once it has changed, however soon and whatever its date.
+mkdir -p quick/old
+touch quick/db
+echo database > quick/old/notes
+sayable quick --skip old > report
+echo database > quick/old/more
+touch -d 2001-01-01 quick/old/more
+"$PROGRAM" quick --undo 1 > report && fail "the mention was missed"
+rm quick/old/more
+"$PROGRAM" quick --undo 1 > report || fail "a file that hadn't changed counted"
+
 # A list may come down a pipe.
 mkdir pair
 touch pair/right pair/write
@@ -55,6 +75,10 @@ mkdir unprinted
 touch unprinted/cfg
 sayable unprinted > /dev/full 2> errors && fail "the lost output went unnoticed"
 grep -q 'rename cfg to config' errors || fail "the old name is on no record"
+[ "$("$PROGRAM" unprinted --history)" = '1: rename cfg to config (abbreviated)' ] || fail "no history"
+"$PROGRAM" unprinted --undo 1 > /dev/full 2> errors && fail "the undo's lost output went unnoticed"
+grep -q 'rename config back to cfg' errors || fail "the undo wasn't reported"
+[ "$(ls -A unprinted)" = cfg ] || fail "the record outlived its last change"
 
 # A path may be longer than the system's limit of 4,096 bytes.
 mkdir -p "deep/$(yes cfg_folder | head -n 500 | tr '\n' /)"
@@ -63,4 +87,6 @@ sayable deep > report
 cmp preview report || fail "the dry run of the deep tree showed something else"
 [ "$(wc -l < report)" = 500 ] || fail "the deep tree wasn't finished"
 [ "$(find deep -name config_folder | wc -l)" = 500 ] || fail "the deep tree wasn't renamed"
+"$PROGRAM" deep --undo 1 > report
+[ "$(find deep -name cfg_folder | wc -l)" = 500 ] || fail "the deep tree wasn't put back"
 rm -r deep

@@ -93,6 +93,8 @@ for platform, files in before.items():
     assert built_files(*platform) == files, f"Go builds other files on {platform}"
 
 assert sayable() == b"", "the second run found more to do"
+assert sayable("tree", "--undo", "1").count(b"\n") == report.count(b"\n")
+assert all(os.path.isfile(f"tree/{path}") for path in paths), "a name didn't come back"
 
 # Go itself lays out a workspace and a vendor folder, and every name in them is a command.
 for layout in [["mod", "vendor"], ["work", "init", ".", "own"]]:
