@@ -19,8 +19,8 @@ import ./undo { Undo }
 import ./usage
 import ./vocabulary { Vocabulary }
 
-// Nothing but the record is removed, replaced or written to. The renames and links here refuse a
-// name that's taken.
+// Nothing but the record is replaced or written to, and only that and a run's links are removed.
+// The renames and links here refuse a name that's taken.
 claim never uses files except [
   files.read,
   io.Folder.open_to_edit,
@@ -35,28 +35,18 @@ claim never uses files except [
   io.Folder.remove,
 ]
 
-claim before io.Folder.save_new(_, path, _, _, _) { path == ".sayable" }
-
-claim before io.Folder.save(_, path, _, _, _) {
-  path == ".sayable" and last record_file.is_record(_, path) returned true
-}
-
+// The claims on these functions say what they may write and remove.
+claim never uses io.Folder.save except [record_file.save]
+claim never uses io.Folder.save_new except [record_file.save]
 claim never uses io.Folder.remove except [record_file.save, undo.remove_link]
-
-claim before io.Folder.remove(_, path, _) inside record_file.save {
-  record_file.is_draft(path)
-    or (path == ".sayable" and last record_file.is_record(_, path) returned true)
-}
+claim never uses undo.remove_link except [undo.reverse_change]
 
 // Every change goes through the function that checks the entry's standing, or takes one back.
 claim never uses io.Folder.rename_new except [changes.make, undo.reverse_change]
 claim never uses file_details.make_symlink_below except [changes.make]
 
-// Each change is in the plan, whose claims say that nothing mentions what it renames.
-claim before io.Folder.rename_new(_, from, to, _, _) {
-  Undo.begin called
-    or (last survey.plan_tree returned found and changes.has_rename(found.plans, from, to))
-}
+// Each of a run's links is in the plan, and `run` claims the same of its renames.
+claim never uses changes.make except [run]
 
 claim before file_details.make_symlink_below(_, at, target) {
   last survey.plan_tree returned found and changes.has_link(found.plans, at, target)
@@ -168,7 +158,12 @@ fn change_tree(options: Options, wishes: Wishes) -> u8 {
 fn report_stop(reason: LogLine) { Log.line("sayable: stopped partway: {reason}") }
 
 fn run(options: Options) -> u8 {
-  claim if options.dry_run { changes.make never called }
+  claim if options.dry_run { changes.make never called and record_file.save never called }
+
+  // Each rename is in the plan, whose claims say that nothing mentions what it renames.
+  claim before io.Folder.rename_new(_, from, to, _, _) {
+    last survey.plan_tree returned found and changes.has_rename(found.plans, from, to)
+  }
 
   // Dry or not, a run prints the plan for her wishes, and nothing else.
   claim before survey.plan_tree(_, given) {
@@ -198,6 +193,10 @@ fn print_history(options: Options) -> u8 {
 
 // Returns 1 if a change was left or failed. If it fails, it has changed nothing.
 fn take_back(options: Options, first_run: Int) -> u8 {
+  claim if options.dry_run {
+    undo.reverse_change never called and record_file.save never called
+  }
+
   top = if options.dry_run {
     io.Folder.open_to_read(options.tree.path())
   } else {

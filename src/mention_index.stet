@@ -12,6 +12,14 @@ pub type MentionIndex {
   links_by_name: Map<Text, List<Id>> = Map(),
 }
 
+spec fn is_listed(ids: List<Id>?, id: Id) -> Bool { ids is some(listed) and listed.has(id) }
+
+// Whether a mention of the name by this file or link has been noted.
+pub spec fn MentionIndex.has(self, name: Str, id: Id) -> Bool {
+  is_listed(@links_by_name.get(name), id)
+    or any phrase in mentions.spellings(name) { is_listed(@files_by_phrase.get(phrase), id) }
+}
+
 pub fn MentionIndex.new(names: [Text]) -> MentionIndex {
   var search = Search.new()
   for name in names { mentions.add_all(edit search, mentions.spellings(name)) }
@@ -32,6 +40,10 @@ pub fn MentionIndex.add(edit self, top: io.Folder, node: Node, id: Id) {
 
 // Returns a file that `counts` and mentions the name, or else such a link.
 pub fn MentionIndex.find(self, name: Str, counts: fn(Id) -> Bool) -> Id? {
+  claim every id: Id {
+    if @has(name, id) and counts(id) { result is not none }
+  }
+
   for phrase in mentions.spellings(name) {
     files = @files_by_phrase.get(phrase) else continue
     if files.first_where(id => counts(id)) is some(id) { return id }

@@ -64,7 +64,18 @@ pub fn check_access(top: io.Folder, place: Path) {
   fail top.error(name, reason)
 }
 
+// Removes the record if nothing is on it.
 pub fn save(top: io.Folder, record: Record) {
+  claim before io.Folder.save_new(_, path, _, _, _) { path == ".sayable" }
+  claim before io.Folder.save(_, path, _, _, _) {
+    path == ".sayable" and last is_record(_, path) returned true
+  }
+
+  claim before io.Folder.remove(_, path, _) {
+    (path.starts_with("..sayable.") and file_trees.is_unfinished(path))
+      or (path == ".sayable" and last is_record(_, path) returned true)
+  }
+
   for draft in drafts(top) { top.remove(draft) }
   match (exists(top), record.changes.is_empty()) {
     (true, true) => top.remove(name)

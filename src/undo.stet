@@ -115,6 +115,10 @@ fn Undo.try_reversing(edit self, top: io.Folder, change: Change) -> Bool {
 }
 
 fn reverse_change(top: io.Folder, record: Record, change: Change) {
+  claim before remove_link(_, _, target) {
+    change.old_name is none and record.identity(change).target == target
+  }
+
   identity = record.identity(change)
   path = record.path(change.entry)
   if change.old_name is some(name) {
@@ -126,6 +130,10 @@ fn reverse_change(top: io.Folder, record: Record, change: Change) {
 
 // She may have put something else there since the tree was listed.
 fn remove_link(top: io.Folder, path: Str, target: Str) {
+  claim before io.Folder.remove(_, removed, _) {
+    removed == path and last tree.link_target(_, removed) returned found and found == target
+  }
+
   if tree.link_target(top, path) != target { fail top.error(path, :changed) }
   top.remove(path, durable: false)
 }

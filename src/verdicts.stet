@@ -110,6 +110,20 @@ fn Sight.matters_to_go(self, record: Record, change: Change, old_name: Str) -> B
 }
 
 pub fn Sight.verdict(self, record: Record, change: Change) -> Verdict {
+  // No name that another entry has come to mention is taken away.
+  claim every id: Id {
+    if result is :free and id != change.entry and id < record.entries.size {
+      not (@mentions.has(record.identity(change).name, id) and @has_changed(record, id, change.run))
+    }
+  }
+
+  // Go treats a file that's renamed back as it did.
+  claim if result is :free and change.old_name is some(name) {
+    identity = record.identity(change)
+    identity.kind is :folder
+      or go.are_built_alike(identity.name, name, @go_packages.has(identity.folder))
+  }
+
   identity = record.identity(change)
   if @ignored.has(change.entry) { return :ignored }
   if record.entries[change.entry].is_missing { return :gone }
