@@ -130,9 +130,11 @@ Undo
 - Like PATH, the FILE of "mentioned in FILE" is where that file is by then.
 - An entry that's gone is forgotten once for each of its changes, by the last name that it had.
 - An entry is also gone once a later run has given its name to another.
+- A file that's only touched doesn't count as changed. Nor does one that's moved within the tree, as
+  by a run on another folder, unless the tree has been copied since. A copy of a file is new.
 - A file that a run skipped counts as changed since then if its status has changed (its ctime).
 - A folder isn't renamed to or from testdata, vendor or a name with a leading underscore if that
-  would hide or show a Go file that's new or changed since its run.
+  would hide or show a Go file, except one that its run skipped and that hasn't changed since.
 - After a change fails, the rest of its folder's renames and unlinks stay on record with no line.
 - An undo that finishes one that was cut short goes by the names that entries have by then.
 - With nothing to undo, the tree isn't read.

@@ -1664,3 +1664,20 @@ test "what a new file mentions in a drawn tree leads to the same thing after an 
     expect check_undo("1").exit_code == 0 and trees.look() == before
   })
 }
+
+test "a file that a run on a folder inside has renamed isn't new" with scenarios {
+  after_run([("db", ""), ("a/old/notes", "a database")], () => {
+    write_file("short", "old earlier\nnotes jottings")
+    expect run_command("top/a --sounds sounds --abbreviations short").stdout.lines().size == 2
+    expect check_undo("1") == database_back
+  })
+}
+
+test "a Go file that she has only moved keeps its new folder from becoming vendor" with scenarios {
+  with_tree([("vendor/a", ""), ("main.go", "")], () => {
+    write_file("commands", "vendor")
+    expect run_command(command).exit_code == 0
+    move("top/main.go", "top/vendor_2/main.go")
+    expect check_undo("1").stdout == "leave vendor_2 (Go would build other files)\n"
+  })
+}

@@ -117,17 +117,31 @@ pub fn Record.take_in(edit self, listings: [Listing]) -> Ids {
     }
   }
 
-  present = Set.of(ids.values())
+  @note_missing(Set.of(ids.values()), unlisted)
+  Ids { by_path: ids }
+}
+
+// Nothing is learned of what's inside an `unlisted` folder. An entry that has moved takes its
+// versions along, since a run on a folder above or below this tree may have renamed it.
+fn Record.note_missing(edit self, present: Set<Id>, take unlisted: Set<Id?>) {
+  var left_behind = Map<(Int?, Text?), List<Version>>()
   for id, edit entry in @entries {
     if unlisted.has(entry.identity.folder) {
       unlisted.add(id)
-    } else {
-      entry.is_missing = not present.has(id)
-      if entry.is_missing { entry.versions = [] }
+      continue
+    }
+
+    entry.is_missing = not present.has(id)
+    if entry.is_missing and not entry.versions.is_empty() {
+      left_behind[(entry.inode, entry.identity.target)] = replace(edit entry.versions, [])
     }
   }
 
-  Ids { by_path: ids }
+  for id in present {
+    edit entry = @entries[id]
+    if not entry.versions.is_empty() { continue }
+    entry.versions = left_behind.swap_remove((entry.inode, entry.identity.target)) else continue
+  }
 }
 
 pub fn Record.note_version(edit self, entry: Id, version: Version) {

@@ -95,18 +95,21 @@ pub fn Sight.follow(edit self, record: Record, change: Change) {
   if change.old_name is some(name) { @names.add((identity.folder, name)) }
 }
 
-// Whether Go would build other files if the change's entry had its old name again. The run allowed
-// for the Go files that it saw, and a folder goes back to how it was with those that it skipped.
+// Whether Go would build other files if the change's entry had its old name again. A Go file that
+// the run skipped doesn't count until it changes, so that an untouched tree goes back to how it
+// was.
 fn Sight.matters_to_go(self, record: Record, change: Change, old_name: Str) -> Bool {
   identity = record.identity(change)
   if identity.kind is not :folder {
     return not go.builds_alike(identity.name, old_name, @go_packages.has(identity.folder))
   }
 
-  go.passes_over(identity.name) != go.passes_over(old_name)
-    and @go_files.any(
-      id => record.ids_up_from(id).has(change.entry) and @has_changed(record, id, change.run)
-    )
+  if go.passes_over(identity.name) == go.passes_over(old_name) { return false }
+  @go_files.any(id => {
+    if not record.ids_up_from(id).has(change.entry) { return false }
+    was_skipped = record.skips_of(id).any(skip => skip.run == change.run)
+    not was_skipped or @has_changed(record, id, change.run)
+  })
 }
 
 pub fn Sight.verdict(self, record: Record, change: Change) -> Verdict {
