@@ -98,7 +98,10 @@ pub fn Journal.end_run(edit self, top: io.Folder, plans: [FolderPlan], made: Set
 // nothing.
 pub fn Journal.begin_undo(edit self, top: io.Folder, has_changes: Bool) {
   @is_undoing = has_changes
-  if has_changes or @was_cut_short { @commit(top) } else { top.sync() }
+  if @was_cut_short { return @commit(top) }
+
+  // An earlier undo may have been cut short just after it removed the record.
+  if has_changes { record_file.save(top, @record) } else { top.sync() }
 }
 
 // Call this before the changes at these positions are taken back. They have to be of one run, and

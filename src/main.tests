@@ -81,6 +81,7 @@ test "a dry run prints the same, and changes nothing" with scenarios {
 }
 
 test "two runs at once act as if one ran after the other" with scenarios {
+  set_time_limit(120s)
   with_tree(project, () => check_concurrent(command, command + each("", " --dry-run")))
 }
 

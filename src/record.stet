@@ -93,7 +93,8 @@ pub type Ids { by_path: Map<Text, Id> }
 
 pub fn Ids.of(self, path: Str) -> Id { @by_path.get(path) else panic("the path was listed") }
 
-pub fn Ids.of_folder(self, path: Str) -> Id? {
+// Returns none for the top of the tree, which isn't an entry.
+pub fn Ids.find(self, path: Str) -> Id? {
   if path == "" { none } else { @of(path) }
 }
 
@@ -177,7 +178,7 @@ pub fn Record.add_run(edit self, plans: [FolderPlan], ids: Ids) {
         @entries[entry].identity.name = change.new_name
         @changes.push(Change { run, entry, old_name: name, line })
       } else {
-        folder = ids.of_folder(plan.path)
+        folder = ids.find(plan.path)
         entry = @add_entry(Identity { folder, name: change.new_name, kind: :link, target: name })
         @note_version(entry, Version { run, digest: versions.no_bytes })
         @changes.push(Change { run, entry, old_name: none, line })

@@ -49,9 +49,8 @@ fn Undo.takes_any_off(self) -> Bool {
 
 fn Undo.foresee_refusals(edit self, place: Path) {
   record = @journal.record
-  for folder in Set.of(
-    record.changes_from(@first_run).map(change => record.identity(change).folder)
-  ) {
+  folders = record.changes_from(@first_run).map(change => record.identity(change).folder)
+  for folder in Set.of(folders) {
     if tree.write_refusal(place, record.path(folder)) is some(reason) { @refusals[folder] = reason }
   }
 }

@@ -23,15 +23,15 @@ pub fn Verdict.leaves(self) -> Bool { self is not :gone | :free }
 
 // What an undo knows of the tree, beside what the record does.
 pub type Sight {
-  names: Set<(Id?, Text)>,  // each name that's in use by now, with its folder
-  // These go by the names that entries had when the undo began.
-  ignored: Set<Id>,
-  kept: Set<Id>,
-  list_paths: Set<Id>,
-  go_files: List<Id>,
-  go_packages: Set<Id?>,          // the folders that have a Go file directly in them
+  names: Set<(Id?, Text)> = Set(),  // each name that's in use by now, with its folder
+  go_files: List<Id> = [],
+  go_packages: Set<Id?> = Set(),  // the folders that have a Go file directly in them
   digests: Map<Id, u64> = Map(),  // of each entry that's read
   mentions: MentionIndex,         // by those that have changed since a run that's to be undone
+  // These go by the names that entries had when the undo began.
+  ignored: Set<Id> = Set(),
+  kept: Set<Id> = Set(),
+  list_paths: Set<Id> = Set(),
 }
 
 // Looks at the whole tree, and brings the record's entries up to date with it.
@@ -40,38 +40,36 @@ pub fn Sight.new(top: io.Folder, edit record: Record, first_run: Int, exempt: Ex
 
   listings = tree.list(top, path => exempt.skips(path))
   ids = record.take_in(listings)
-  var names = Set<(Id?, Text)>(), go_files = List<Id>()
-  for listing in listings {
-    for node in listing.nodes {
-      names.add((ids.of_folder(listing.path), node.name))
-      if go.is_source(node.name) { go_files.push(ids.of(node.path)) }
-    }
-  }
-
-  go_packages = Set.of(go_files.map(id => record.entries[id].identity.folder))
-
-  var ignored = Set<Id>(), kept = Set<Id>()
-  for id, entry in record.entries {
-    (folder, name) = (entry.identity.folder, entry.identity.name)
-    is_inside = folder is some(above) and ignored.has(above)
-    if is_inside or exempt.ignored.has(name) or exempt.skipped.has(name) { ignored.add(id) }
-    if exempt.kept.has(name) { kept.add(id) }
-  }
-
-  list_paths = Set.of(exempt.list_files.paths_in(listings).filter_map(path => ids.of_folder(path)))
-  mentions = MentionIndex.new(names_at_stake(record, first_run))
-  var sight = Sight { names, ignored, kept, list_paths, go_files, go_packages, mentions }
+  var sight = Sight { mentions: MentionIndex.new(names_at_stake(record, first_run)) }
+  sight.note_exempt(record, exempt)
+  sight.list_paths.extend(exempt.list_files.paths_in(listings).filter_map(path => ids.find(path)))
   runs = record.runs_from(first_run)
   for listing in listings {
+    folder = ids.find(listing.path)
     for node in listing.nodes {
-      if not exempt.reads(node) { continue }
       id = ids.of(node.path)
+      sight.names.add((folder, node.name))
+      if go.is_source(node.name) {
+        sight.go_files.push(id)
+        sight.go_packages.add(folder)
+      }
+
+      if not exempt.reads(node) { continue }
       sight.digests[id] = versions.read_entry(top, edit record, node, id)
       if runs.any(run => sight.has_changed(record, id, run)) { sight.mentions.add(top, node, id) }
     }
   }
 
   sight
+}
+
+fn Sight.note_exempt(edit self, record: Record, exempt: Exemptions) {
+  for id, entry in record.entries {
+    name = entry.identity.name
+    is_inside = entry.identity.folder is some(folder) and @ignored.has(folder)
+    if is_inside or exempt.ignored.has(name) or exempt.skipped.has(name) { @ignored.add(id) }
+    if exempt.kept.has(name) { @kept.add(id) }
+  }
 }
 
 // Returns each name that an entry has now, or may have by the time that a change is judged.
