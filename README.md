@@ -2,7 +2,7 @@
 
 `sayable` renames a tree for someone who works by voice. It expands abbreviations, and tells apart
 names that sound like each other or like a command word. A name that another file mentions stays,
-and gets a speakable symbolic link beside it. It runs on Linux.
+and gets a speakable symbolic link beside it. A run can be taken back. It runs on Linux.
 
 ## Try it
 Build it with `stet build`, which writes tmp/main. Then, in this folder:
@@ -23,7 +23,7 @@ It prints each change as it makes it:
 
 | Option | What it gives |
 |-|-|
-| `--sounds FILE` | Pronunciations, such as `write R AY1 T`, in the format of the CMU Pronouncing Dictionary. A word may have several. This is the only list that's required. |
+| `--sounds FILE` | Pronunciations, such as `write R AY1 T`, in the format of the CMU Pronouncing Dictionary. A word may have several. This is the only list that a run needs. |
 | `--abbreviations FILE` | Lines such as `cfg config` or `wip work in progress`. |
 | `--commands FILE` | A command word or phrase on each line. |
 | `--usage FILE` | Lines such as `41 src/main.py`, as `sort \| uniq -c` prints them. A path is absolute, or relative to the tree. In a clash, the entry that's used most goes without a number. |
@@ -31,16 +31,65 @@ It prints each change as it makes it:
 | `--ignore NAME` | Don't rename or link an entry of this name, or anything in it. It's still read, so what it mentions keeps working, and the run stops if it can't be read. |
 | `--skip NAME` | The same, but don't read it either, as for a folder that's huge or unreadable. A name that's given to both is skipped. |
 | `-n`, `--dry-run` | Print the changes, and don't make them. |
+| `--history` | Print each change on record, oldest first, after its run's number. |
+| `--undo N` | Take back the changes of run N and later ones, newest first. |
 
 In a list, a line that starts with `#` is a comment. The exit code is 0 if the tree is finished, and
 1 if some changes couldn't be made or saved. It's 2 if nothing was changed, as when a list has a
-mistake or a file can't be read. If a run is cut short, run it again.
+mistake, a file can't be read, or the record is damaged or can't be written. If a run is cut
+short, run it again.
 
-**Start with a dry run, at the top of the whole project.** There's no undo but the printed record.
-It can't see a mention that's outside the tree, compressed, escaped in an unusual way, or put
-together from pieces or wildcards, so use `--keep` for those. Most wildcards match a link as well as
-its file, so use `--ignore` for a folder that's built by one that isn't listed below. What's skipped
-isn't read, so `--keep` whatever only it mentions. NOTES.md has the finer rules.
+**Start with a dry run, at the top of the whole project.** The program can't see a mention that's
+outside the tree, compressed, escaped in an unusual way, or put together from pieces or wildcards,
+so use `--keep` for those. Most wildcards match a link as well as its file, so use `--ignore` for a
+folder that's built by one that isn't listed below. What's skipped isn't read, so `--keep` whatever
+only it mentions. NOTES.md has the finer rules.
+
+## Taking a run back
+A run records its changes in the file `.sayable`, at the top of the tree. It moves with the tree,
+and is removed when nothing is left on it. It also has the name and a checksum of each file that
+was read, so you'll probably want to keep it out of version control.
+
+    tmp/main tmp/demo --history
+    tmp/main tmp/demo --undo 1
+
+Neither needs your lists, and `-n` shows what an undo would do. Each change gets the first line
+that fits:
+
+| Line | When |
+|-|-|
+| `leave PATH (ignored)` | `--ignore` or `--skip` names it, or a folder above it. |
+| `forget PATH (gone or replaced)` | It's missing, is another kind of entry, or is a link with another target. A file that you've edited or saved anew is still the same file. |
+| `leave PATH (kept by --keep)` | `--keep` names it. |
+| `leave PATH (leads to one of the lists)` | It's on the way to a list that you gave. |
+| `leave PATH (OLD is taken)` | Another entry has the old name. |
+| `leave PATH (mentioned in FILE)` | A file or a link that's new, or whose bytes have changed since that run, mentions the new name. |
+| `leave PATH (Go would build other files)` | The old name would change what Go builds. |
+| `rename PATH back to OLD`, `unlink PATH` | Otherwise. |
+
+The options go by the names that entries have when the undo starts. A change that's left stays on
+record, with any earlier change to that entry, so you can deal with the cause and undo again. The
+exit code is 1 if any was left or failed. If an undo is cut short, give the same command again.
+
+### Where undo stops
+- It restores names, and never what's in a file. An old name comes back however it sounds, and
+  whatever has come to mention it.
+- It knows only this tree's record. It can't take back a run on a folder above or below, one that
+  was made before there was a record, or any once `.sayable` is deleted or damaged. Move a damaged
+  one out of the tree to go on without it.
+- It doesn't follow your own moves. What you've renamed or moved is forgotten, with all the changes
+  inside it. A file that you've put in another's place gets that one's old name.
+- It misses the mentions that a run does, and those in what you skip. A file that had the new name
+  in it at the run doesn't count while its bytes are the same, even if you now rely on that.
+- Once a file has changed, all of its text counts, even a word that was there before. So does a
+  run's report that you saved in the tree. If your lists are in the tree and you've corrected them,
+  give them to the undo too, so that they mention nothing.
+- A run has no checksum of what it skipped. Such a file counts if its status has changed since, as
+  it does when you touch it or copy the tree. One that came in with a folder that you moved into
+  the skipped one may not count.
+- After a kill or a power cut, the tree shows which changes were made, until the next run or undo
+  saves that. If you remove a new link first, or leave both or neither of an entry's two names in
+  use, that change may be misjudged. Until then `.sayable` may also exist with nothing on it.
 
 ## Names that aren't given out
 A new name mustn't catch something that's meant for another.
@@ -101,19 +150,32 @@ stops. The proofs are about runs that end, and it's only tested that a usable na
    is left alone.
 4. **A second run.** If a folder is seen as its plan left it, the next plan for it is empty. That
    the next run sees it so, with each link and with each needed name still needed, is only tested.
-5. **No loss.** The program never removes or writes to a file. Its only changes are the links and
-   renames in its plan, by the library calls that refuse a name that's taken. No plan gives out a
-   name twice, or one that its folder has. That the next run finishes the job after a kill, a power
-   cut or a failing disk is only tested, and so is that two runs at once take turns.
-6. **A dry run** makes no link and no rename. Any run that exits with 0 after planning has printed
-   its plan and nothing else, and a real one has made every change in it. A change that can't be
-   printed is sent to standard error. That the two make the same plan is only tested, and so are the
-   wording of a line, and foreseeing a folder that she may not change.
+5. **No loss.** The program writes to no file but `.sayable`, and replaces or removes that only just
+   after checking that it starts as a record does. All else that it removes is a file with the name
+   that an unfinished save of the record has, or a link that it has just checked has the target of
+   one on record. Every link and rename is by a library call that refuses a name that's taken, and
+   a run's are all in its plan. No plan gives out a name twice, or one that its folder has. The two
+   checks themselves are only tested. So is that the same command finishes the job after a kill, a
+   power cut or a failing disk, and that two commands at once take turns.
+6. **A dry run** makes no link and no rename, removes nothing and doesn't save the record, and nor
+   does a dry undo. That a dry undo prints what a real one would is only tested. Any run that exits
+   with 0 after planning has printed its plan and nothing else, and a real one has made every change
+   in it. A change that can't be printed is sent to standard error. That the two make the same plan
+   is only tested, and so are the wording of a line, and foreseeing a folder that she may not
+   change.
 7. **Go.** No new link is a file that Go takes into a package. A renamed file is passed over, built
    or tested as it was, in the same language and on the same systems and processors. That's by Go's
    rules as src/go.stet states them, and it's only tested that those and its lists are Go's own. A
    folder that's known to hold Go files neither gains nor loses a leading underscore. Finding those
-   folders, and the rules for testdata, vendor and go.mod, are only tested.
+   folders, and the rules for testdata, vendor and go.mod, are only tested. An undo never decides to
+   rename a file back if Go would treat it differently, given whether its folder is known to hold
+   Go files. Its rule for folders is only tested.
+8. **The record.** It's only tested that it has just the changes that were made, with a kill, a
+   power cut or a failing disk at each file operation.
+9. **Undo.** It's only tested that every name comes back, under the same faults and on drawn trees.
+10. **New mentions.** An undo never decides to take away a name that it has found in another entry
+    which it knows to have changed since that run. Finding those mentions, telling what has changed,
+    and acting on the decision are only tested.
 
 The plan gets these by checking each name as it's chosen, and trying the next number if it fails.
 What's proved is that the checks are right, and that no name gets past them. Rules 2, 4 and 7 are
@@ -122,9 +184,10 @@ right facts about each entry.
 
 The tests draw folders and whole trees, with names of every style, links, escaped mentions and odd
 lists. They judge the results by a separate model that lists every pronunciation, and by comparing
-the disk before and after. Scripts run the built program on a real tree of 20,000 files, and on
-names that real libraries have escaped. If they're installed, Go checks a random module for four
-platforms, Git checks repositories of each layout, and Python 3.11 checks each of its own modules.
+the disk before and after. Scripts run the built program on a real tree of 20,000 files, which they
+also undo and kill partway, and on names that real libraries have escaped. If they're installed, Go
+checks a random module for four platforms, Git checks repositories of each layout, and Python 3.11
+checks each of its own modules.
 
 As the program runs, it checks that no new name is hidden or has a slash, and it's denied any change
 outside the tree.
