@@ -1,10 +1,7 @@
 # Notes
 
 ## Open questions
-- Should an undo remember which files were her lists? It doesn't. If a list is in the tree and she
-  has corrected it, it counts as a mention unless she gives it to `--undo` too.
-- If she renames a folder back by hand, should an undo follow it? It doesn't. That change and those
-  inside the folder are forgotten, as they are if she moves it anywhere else.
+None.
 
 ## Rules that must always hold
 1. When I say a new name, nothing else in its folder sounds the same.
@@ -20,6 +17,7 @@
 9. If I've touched nothing since, an undo puts every name back as it was before that run, even if a
    run or an undo was cut short.
 10. A new name that a file has come to mention keeps working after an undo.
+11. With `--only`, no entry outside what I chose is renamed or gets a link.
 
 ## Other rules
 Sound
@@ -114,6 +112,15 @@ What's left alone
 - A dry run reports a folder that she may not write in, and exits with 1, as a real run would. It
   can't foresee other failures, such as a full disk.
 
+Her part
+- An entry that isn't chosen has to stay, so its name and its sound are taken, however little it's
+  used. A chosen file's link goes beside it, though their folder isn't chosen.
+- A link is chosen only with its folder. If it isn't chosen and she can't say it, a chosen entry that
+  it leads to gets another, unless a link that she can say already leads there by way of it.
+- `..` in a PATH goes up from where a link leads, and may pass through folders outside the tree.
+- A PATH is looked up once it's the run's turn, and each one that's refused is named. One that she
+  may not follow is refused. One that leads to what's ignored, skipped or left alone isn't.
+
 The record
 - A record in any folder isn't part of the tree: it mentions nothing, and doesn't make its folder
   newer. Below the top, a `.sayable` that isn't a record is an ordinary hidden entry.
@@ -137,4 +144,5 @@ Undo
   would hide or show a Go file, except one that its run skipped and that hasn't changed since.
 - After a change fails, the rest of its folder's renames and unlinks stay on record with no line.
 - An undo that finishes one that was cut short goes by the names that entries have by then.
+- An undo doesn't remember her lists, and doesn't follow a folder that she has renamed back by hand.
 - With nothing to undo, the tree isn't read.
