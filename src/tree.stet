@@ -19,6 +19,16 @@ pub fn names_in(path: Str) -> List<Text> {
   path.split('/').filter(name => name != "" and name != ".").map(name => Text(name))
 }
 
+// Returns the rest of an absolute path's names, or none if they don't start with those of `top`.
+pub fn names_below(top: Str, names: [Text]) -> List<Text>? {
+  top_names = names_in(top)
+  if names.first_items(top_names.size) != top_names { return none }
+  copy names[top_names.size..]
+}
+
+// Returns where a path that she has given leads, as an absolute one with no link in it.
+pub fn real_path(path: Str) -> Text { io.real_path(system.any_path(path)) }
+
 // Returns the name in its own folder that a link leads to, if it leads to one.
 pub fn Node.alias_of(self) -> Text? {
   target = try @target

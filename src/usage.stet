@@ -2,8 +2,6 @@
 //
 //     41 src/main.py
 //      7 /home/ann/project/notes.txt
-import io
-import system
 import ./lists
 import ./tree
 
@@ -34,16 +32,13 @@ pub fn parse(list: Str, top: Str, follow: fn(Str) -> Text?) -> Usage {
 
 // Returns the file's path in the tree and those of the folders above it, which are used with it.
 fn paths_to(file: Str, top: Str) -> List<Text> {
-  names = resolved(file)
-  top_names = tree.names_in(top)
-  if names.first_items(top_names.size) != top_names { return [] }
-  below = names[top_names.size..]
+  below = tree.names_below(top, resolved(file)) else return []
   List.filled_by(below.size, at => below[..at + 1].join("/"))
 }
 
 // A history has paths that no longer lead anywhere, or that she may not follow.
 pub fn follow_links(path: Str) -> Text? {
-  io.real_path(system.any_path(path)) catch _ { none }
+  tree.real_path(path) catch _ { none }
 }
 
 fn resolved(path: Str) -> List<Text> {
