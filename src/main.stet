@@ -7,6 +7,7 @@ import io
 import system
 import ./abbreviations
 import ./changes
+import ./choice
 import ./exemptions { Exemptions }
 import ./journal { Journal }
 import ./list_files
@@ -59,6 +60,7 @@ data Options {
   abbreviations: cli.File?,  // lines such as "cfg config"
   commands: cli.File?,  // the reserved command words, with a word or a phrase on each line
   usage: cli.File?,  // how often each file is used, with lines such as "41 src/main.py"
+  only: List<Text>,  // change just this file or folder, whose path is absolute or relative to TREE
   keep: List<Name>,  // never rename an entry of this name, and give it a link if it needs one
   ignore: List<Name>,  // don't rename or link an entry of this name, or anything in it
   skip: List<Name>,  // the same, and don't read it either, so what it mentions may be renamed
@@ -67,7 +69,9 @@ data Options {
   undo: RunNumber?,  // take back the changes of run N and later ones, newest first
 }
   where sounds is not none or history or undo is not none, "--sounds is needed",
-    not history or undo is none, "--history and --undo can't be used together"
+    not history or undo is none, "--history and --undo can't be used together",
+    only.is_empty() or (not history and undo is none),
+    "--only can't be used with --history or --undo"
 
 type RunNumber = Text
   where it.bytes.all(byte => byte.is_digit()) and not it.trim_chars("0").is_empty(),
@@ -77,6 +81,7 @@ type Name = Text where not it.contains("/"), "takes a name, with no slash"
 
 Options is cli.Cli {
   tree as "TREE"
+  only as "--only PATH"
   keep as "--keep NAME"
   ignore as "--ignore NAME"
   skip as "--skip NAME"
@@ -129,7 +134,7 @@ fn preview(options: Options, wishes: Wishes) -> u8 {
   top = io.Folder.open_to_read(options.tree.path())
   _lock = top.lock(shared: true)
   journal = Journal.open(top)
-  plans = survey.plan_tree(top, wishes).plans
+  plans = survey.plan_tree(top, wishes, choice.resolve(options.only, options.tree.path())).plans
   journal.check_access(top, options.tree.path(), has_changes: not plans.is_empty())
   if changes.preview_all(top, options.tree.path(), plans) { 0 } else { 1 }
 }
@@ -139,7 +144,7 @@ fn change_tree(options: Options, wishes: Wishes) -> u8 {
   top = io.Folder.open_to_edit(options.tree.path())
   _lock = top.lock()
   var journal = Journal.open(top), made = Set<Text>()
-  found = survey.plan_tree(top, wishes)
+  found = survey.plan_tree(top, wishes, choice.resolve(options.only, options.tree.path()))
   journal.check_access(top, options.tree.path(), has_changes: not found.plans.is_empty())
   journal.begin_run(top, found)
   is_complete = changes.make_all(top, found.plans, edit made) catch e {
@@ -166,7 +171,7 @@ fn run(options: Options) -> u8 {
   }
 
   // Dry or not, a run prints the plan for her wishes, and nothing else.
-  claim before survey.plan_tree(_, given) {
+  claim before survey.plan_tree(_, given, _) {
     last read_wishes returned wishes and identical(given, wishes)
   }
 
@@ -237,6 +242,10 @@ fn main() -> u8 {
   obey(options) catch e {
     match e {
       BadList(list) => io.report(2, "sayable: {system.unquoted_line(list.message)}")
+      choice.BadPaths(refused) => {
+        for path in refused.paths { Log.line("sayable: {path}") }
+        2
+      }
       record_file.NotARecord(other) => io.report(2, "sayable: {other}")
       io.Error(error) => io.report(2, "sayable: {error}")
     }

@@ -1682,3 +1682,196 @@ test "a Go file that she has only moved keeps its new folder from becoming vendo
     expect check_undo("1").stdout == "leave vendor_2 (Go would build other files)\n"
   })
 }
+
+// Runs `scene` on these files, with the lists that the cases for --only have.
+fn with_shared_tree(files: [(Str, Str)], usage: Str, scene: fn()) {
+  with_tree(files, () => {
+    write_file("sounds", "right R AY1 T\nwrite R AY1 T\ntwo T UW1\n")
+    write_file("short", "cfg config\ndb database\nimg images\nusr user\nutil utility\n")
+    write_file("usage", usage)
+    scene()
+  })
+}
+
+fn run_part(options: Str) -> CommandResult {
+  run_command("top --sounds sounds --abbreviations short --usage usage {options}")
+}
+
+test "she changes her own parts of a project, and takes them back from its top" with scenarios {
+  files = [
+    ("main.py", "import cfg\n"),
+    ("db.txt", ""),
+    ("app/cfg.py", ""),
+    ("app/db.txt", ""),
+    ("app/img/usr.png", ""),
+    ("apple/db.txt", ""),
+    ("apple/img/usr.png", ""),
+  ]
+
+  usage = """
+    6 app/cfg.py
+    5 app/db.txt
+    4 app/img/usr.png
+    3 apple/db.txt
+    2 apple/img/usr.png
+    1 db.txt
+    """
+  with_shared_tree(files, usage, () => {
+    expect run_part("--only app/") == CommandResult {
+      stdout: """
+        rename app/img/usr.png to user.png (abbreviated)
+        link app/cfg.py as config.py (abbreviated; mentioned in main.py)
+        rename app/db.txt to database.txt (abbreviated)
+        rename app/img to images (abbreviated)
+
+        """,
+    }
+
+    expect run_part("--only db.txt --only ./apple/img/usr.png") == CommandResult {
+      stdout: """
+        rename apple/img/usr.png to user.png (abbreviated)
+        rename db.txt to database.txt (abbreviated)
+
+        """,
+    }
+
+    expect run_part("--only apple --only app/img")
+      == CommandResult { exit_code: 2, stderr: "sayable: --only app/img: no such file or folder\n" }
+    refusal = run_command("top --undo 1 --only app")
+    expect refusal.exit_code == 2 and refusal.stdout == "" and refusal.stderr.contains("--only")
+    expect run_part("--only apple --only . -n") == CommandResult {
+      stdout: """
+        rename apple/db.txt to database.txt (abbreviated)
+        rename apple/img to images (abbreviated)
+
+        """,
+    }
+
+    expect run_command("top --undo 1") == CommandResult {
+      stdout: """
+        rename database.txt back to db.txt
+        rename apple/img/user.png back to usr.png
+        rename app/images back to img
+        rename app/database.txt back to db.txt
+        unlink app/config.py
+        rename app/img/user.png back to usr.png
+
+        """,
+    }
+  })
+}
+
+test "she chooses a folder by its link, and what she ignores or keeps there still holds"
+    with scenarios {
+  files = [
+    ("main.py", "import util\n"),
+    ("db.txt", ""),
+    ("util/right.txt", ""),
+    ("util/write.txt", ""),
+    ("util/img/usr.png", ""),
+  ]
+
+  with_shared_tree(files, "3 util/write.txt\n2 util/right.txt\n1 util/img/usr.png\n", () => {
+    expect run_part("--only util --ignore img") == CommandResult {
+      stdout: """
+        rename util/right.txt to right_2.txt (sounds like write.txt)
+        link util as utility (abbreviated; mentioned in main.py)
+
+        """,
+    }
+
+    expect run_part("--only utility --keep img") == CommandResult {
+      stdout: """
+        rename util/img/usr.png to user.png (abbreviated)
+        link util/img as images (abbreviated; kept by --keep)
+
+        """,
+    }
+  })
+}
+
+// Runs `scene` on a tree with links that lead within it, into it, out of it and nowhere.
+fn with_links(scene: fn()) {
+  with_tree([("img/db", ""), ("img/inner/notes", ""), ("img/db2", ""), ("cfg", "")], () => {
+    write_file("topmost/db", "")
+    main_host().run_function(() => {
+      file_details.make_symlink("top", "shortcut")
+      file_details.make_symlink("top/img/db", "db_file")
+      file_details.make_symlink("img", "top/tmp")
+      file_details.make_symlink("img/inner", "top/deep")
+      file_details.make_symlink("../db_file", "top/usr")
+      file_details.make_symlink("../topmost", "top/out")
+      file_details.make_symlink("gone", "top/broken")
+      file_details.make_symlink("loop", "top/loop")
+    })
+
+    scene()
+  })
+}
+
+test "every path to a file chooses just that file" with scenarios {
+  path = each("", "./", "../shortcut/", "/here/top/", "/here/shortcut//")
+    + each("img/db", "img/./db/", "tmp/db", "deep/../db", "usr", "usr/")
+  with_links(() => {
+    expect run_command("{command} --only {path}")
+      == CommandResult { stdout: "rename img/db to database (abbreviated)\n" }
+  })
+}
+
+test "every path to the top chooses the whole tree, whichever way the tree is named"
+    with scenarios {
+  arguments = command.replace("top", each("top", "shortcut", "/here/top/"))
+  path = each(".", "./", "img/..", "/here/top", "../shortcut/")
+  with_links(() => {
+    whole = run_command("{command} -n")
+    expect run_command("{arguments} --only cfg --only {path}") == whole and whole.stdout != ""
+  })
+}
+
+table Misled | path: Str       | message: Str {
+  empty      | "''"            | `"": the path is empty`
+  missing    | "gone"          | "gone: no such file or folder"
+  by_missing | "gone/../cfg"   | "gone/../cfg: no such file or folder"
+  by_file    | "cfg/db"        | "cfg/db: it isn't a folder"
+  broken     | "broken"        | "broken: no such file or folder"
+  circular   | "loop"          | "loop: the path or the operation is invalid"
+  from_here  | "top/cfg"       | "top/cfg: no such file or folder"
+  above      | ".."            | "..: it leads out of the tree"
+  root       | "/"             | "/: it leads out of the tree"
+  beside     | "/here/topmost" | "/here/topmost: it leads out of the tree"
+  linked_out | "out"           | "out: it leads out of the tree"
+  by_link    | "out/db"        | "out/db: it leads out of the tree"
+}
+
+test "nothing changes if a path is empty, leads nowhere or leads out of the tree" with scenarios {
+  case = each(Misled.all)
+  with_links(() => {
+    before = trees.look()
+    expect run_command("{command} --only img --only {case.path}" + each("", " -n"))
+      == CommandResult { exit_code: 2, stderr: "sayable: --only {case.message}\n" }
+    expect trees.look() == before and saved_record() is none
+  })
+}
+
+test "each path that's refused is named, even one that she may not follow" with scenarios {
+  with_tree([("secret/db", "")], () => {
+    main_host().run_function(() => file_details.chmod("top/secret", 0))
+    expect run_command("{command} --skip secret --only gone --only secret/db") == CommandResult {
+      exit_code: 2,
+      stderr: """
+        sayable: --only gone: no such file or folder
+        sayable: --only secret/db: access is denied
+
+        """,
+    }
+  })
+}
+
+test "--only doesn't go with --undo or --history" with scenarios {
+  after_run(project, () => {
+    before = saved_record()
+    refusal = run_command("top {each("--undo 1", "--undo 1 -n", "--history")} --only .")
+    expect refusal.exit_code == 2 and refusal.stdout == "" and refusal.stderr.contains("--only")
+    expect contents() == finished_project and saved_record() == before
+  })
+}

@@ -1,6 +1,7 @@
 // Looks at the whole tree, and plans each folder's changes. Nothing here changes anything.
 import io
 import system { FileTime }
+import ./choice { Choice }
 import ./conventions
 import ./exemptions { Exemptions }
 import ./go
@@ -30,6 +31,7 @@ fn Findings.standing(self, node: Node, wishes: Wishes) -> Standing {
   claim if result is :free { may_rename(node, wishes, @mentions) }
 
   if node.is_skipped or @left_alone.has(node.path) { return :off_limits }
+  if not @chosen.has(node.path) { return :off_limits }
   if @mentions.of(node) is some(other) { return :needed("mentioned in {other}") }
   if @list_paths.has(node.path) { return :needed("leads to one of the lists") }
   if wishes.exempt.kept.has(node.name) { return :needed("kept by --keep") }
@@ -131,6 +133,7 @@ fn expanded_names(listings: [Listing], vocabulary: Vocabulary) -> List<Text> {
 
 // What's known of the whole tree, which a folder's plan depends on.
 type Findings {
+  chosen: Choice,
   mentions: Mentions,
   list_paths: Set<Text>,
   left_alone: Set<Text>,
@@ -143,6 +146,7 @@ type Findings {
 fn Findings.new(
   listings: [Listing],
   wishes: Wishes,
+  chosen: Choice,
   take mentions: Mentions,
   expansions: [Text],
 ) -> Findings {
@@ -155,6 +159,7 @@ fn Findings.new(
   go_folders = folders_with_go(listings)
   if not go_folders.is_empty() { reserved.extend(go.special_folders) }
   Findings {
+    chosen,
     mentions,
     list_paths: wishes.exempt.list_files.paths_in(listings),
     left_alone: paths_left_alone(listings, wishes.exempt.ignored),
@@ -306,7 +311,7 @@ spec fn FolderPlan.keeps_what_is_mentioned(
   }
 }
 
-pub fn plan_tree(top: io.Folder, wishes: Wishes) -> Survey {
+pub fn plan_tree(top: io.Folder, wishes: Wishes, chosen: Choice) -> Survey {
   claim never uses files except [files.read]
 
   // No entry is renamed if she keeps it, or if another file or a link mentions it.
@@ -330,7 +335,7 @@ pub fn plan_tree(top: io.Folder, wishes: Wishes) -> Survey {
   listings = tree.list(top, path => wishes.exempt.skips(path))
   expansions = expanded_names(listings, wishes.vocabulary)
   found = mentions.gather(top, listings, expansions, node => wishes.exempt.reads(node))
-  findings = Findings.new(listings, wishes, found, expansions)
+  findings = Findings.new(listings, wishes, chosen, found, expansions)
   spec noted = findings.mentions
   plans = findings.plan_unasked(top, listings, wishes, Set.of(expansions))
   prove every home in listings {
