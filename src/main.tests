@@ -1875,3 +1875,141 @@ test "--only doesn't go with --undo or --history" with scenarios {
     expect contents() == finished_project and saved_record() == before
   })
 }
+
+test "a chosen entry gives way to one that isn't, however much it's used" with scenarios {
+  with_shared_tree([("right", ""), ("write", ""), ("cfg", ""), ("config", "")], "9 write", () => {
+    expect run_part("--only write --only cfg").stdout == """
+      rename write to write_2 (sounds like right)
+      rename cfg to config_2 (abbreviated)
+
+      """
+  })
+}
+
+test "what's outside her part still asks for names, and stops a run if it can't be read"
+    with scenarios {
+  with_tree([("mine/cfg.txt", ""), ("theirs/run", "cp a config.txt")], () => {
+    expect run_command("{command} --only mine -n").stdout
+      == "rename mine/cfg.txt to config_2.txt (abbreviated)\n"
+    main_host().run_function(() => file_details.chmod("top/theirs/run", 0))
+    expect run_command("{command} --only mine")
+      == CommandResult { exit_code: 2, stderr: "sayable: \"top/theirs/run\": access is denied\n" }
+  })
+}
+
+test "choosing an entry doesn't change it if a folder above it is left alone" with scenarios {
+  (folder, options) =
+    each((".hidden", ""), ("node_modules", ""), ("a", "--ignore a"), ("a", "--skip a"))
+  with_tree([("{folder}/img/db", ""), ("cfg", "")], () => {
+    expect run_command("{command} {options} --only {folder}/{each("img", "img/db")}")
+      == CommandResult {}
+  })
+}
+
+test "a link is chosen only with its folder" with scenarios {
+  with_tree([("a/cfg", ""), ("b/db", "")], () => {
+    main_host().run_function(() => {
+      file_details.make_symlink("cfg", "top/a/tmp")
+      file_details.make_symlink("../b", "top/a/usr")
+    })
+
+    expect run_command("{command} -n --only a").stdout.lines().sorted()
+      == ["rename a/tmp to temporary (abbreviated)", "rename a/usr to user (abbreviated)"]
+    expect run_command("{command} --only a/tmp").stdout
+      == "link a/cfg as config (abbreviated; mentioned in a/tmp)\n"
+    expect run_command("{command} --only a/tmp") == CommandResult {}
+  })
+}
+
+test "a path that another run renames meanwhile is refused" with scenarios {
+  set_time_limit(120s)
+  with_tree([("img/db", ""), ("cfg", "")], () => {
+    check_concurrent("{command} --only img --only cfg" + each("", " -n"), "{command} --only img")
+  })
+}
+
+test "whatever fails, nothing outside her part changes" with scenarios {
+  set_time_limit(120s)
+  with_tree(project, () => {
+    before = trees.look()
+    simulate(() => {
+      _ = run_command("{command} --only img/save.png --only usr_cfg.py")
+    })
+
+    made = differences(before, hers(trees.look()))
+    expect made.all(change => change.old_path is "img/save.png" | "usr_cfg.py")
+    expect_history_shows(made)
+  })
+}
+
+// Returns the entries of a drawn tree that she picks, leaving out links that lead nowhere.
+fn picked(choices: [u8], tree: [Seen]) -> List<Text> {
+  paths = choices.first_items(3).filter_map(at => tree.get(at % 12)?.path())
+  paths.filter(path => meaning_of(path).1 is not none)
+}
+
+fn only(paths: [Text]) -> Text {
+  paths.map(path => shlex.join(["--only", "./{path}"])).join(" ")
+}
+
+// Returns the paths of what these lead to and of all that's inside, going by inodes.
+fn chosen_by(paths: [Text], tree: [Seen]) -> List<Text> {
+  inodes = paths.filter_map(path => meaning_of(path).1)
+  tops = tree.filter(entry => inodes.has(entry.inode)).map(entry => entry.path())
+  tree.map(entry => entry.path()).filter(path => tops.any(top => "{path}/".starts_with("{top}/")))
+}
+
+test "just the chosen part of a drawn tree changes, and can be taken back" (
+  tree: Tree,
+  wish: Wish,
+  choices: List<u8>,
+) with scenarios {
+  with_drawn_tree(tree, needs => {
+    before = trees.look()
+    paths = picked(choices, before)
+    if paths.is_empty() { return }
+    chosen = chosen_by(paths, before)
+    preview = run_command("{command} {wish.options} -n {only(paths.reversed() + paths)}")
+    expect run_command("{command} {wish.options} {only(paths)}") == preview
+    expect preview.exit_code == 0
+    after = trees.look()
+    made = differences(before, after)
+    expect_history_shows(made)
+    for change in made {
+      expect chosen.has(change.old_path)
+      beside = after.filter(other => other.folder == change.entry.folder)
+      expect model.can_be_said(change.entry.name, beside.map(other => other.name))
+    }
+
+    if wish is not :skip {
+      for path in needs.paths {
+        expect inode_at("", path, after) == inode_at("", path, before)
+      }
+    }
+
+    expect check_undo("1").exit_code == 0 and trees.look() == before
+  })
+}
+
+test "a chosen folder of a drawn tree gets what a whole run gives it, and a second run nothing" (
+  tree: Tree,
+  choices: List<u8>,
+) with scenarios {
+  with_drawn_tree(tree, _ => {
+    before = trees.look()
+    paths = picked(choices, before)
+    if paths.is_empty() { return }
+    chosen = chosen_by(paths, before)
+    whole = run_command("{command} -n").stdout
+    part = run_command("{command} {only(paths)}").stdout
+    for line in whole.lines() {
+      if chosen.any(path => line.cut(' ').1?.starts_with("{path}/") else false) {
+        expect part.lines().has(line)
+      }
+    }
+
+    inodes = chosen.filter_map(path => inode_at("", path, before))
+    renamed = trees.look().filter(entry => inodes.has(entry.inode) and not entry.is_link)
+    expect run_command("{command} {only(renamed.map(entry => entry.path()))}") == CommandResult {}
+  })
+}
