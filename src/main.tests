@@ -2013,3 +2013,43 @@ test "a chosen folder of a drawn tree gets what a whole run gives it, and a seco
     expect run_command("{command} {only(renamed.map(entry => entry.path()))}") == CommandResult {}
   })
 }
+
+// Runs `scene` once a run has finished a tree where temporary leads to cfg by way of tmp and db.
+fn with_chain_of_links(scene: fn()) {
+  with_tree([("cfg", ""), ("run", "tmp")], () => {
+    main_host().run_function(() => {
+      file_details.make_symlink("cfg", "top/db")
+      file_details.make_symlink("db", "top/tmp")
+    })
+
+    expect run_command(command).stdout == "link tmp as temporary (abbreviated; mentioned in run)\n"
+    scene()
+  })
+}
+
+test "a chosen entry needs no link if she can say one that leads to it through others"
+    with scenarios {
+  with_chain_of_links(() => {
+    expect run_command("{command} --only {each("cfg", "temporary")}") == CommandResult {}
+  })
+}
+
+test "a link that she ignores ends such a chain, as it does in a whole run" with scenarios {
+  with_chain_of_links(() => {
+    expect run_command("{command} --ignore db" + each("", " --only cfg")).stdout
+      == "link cfg as config (abbreviated; mentioned in db)\n"
+  })
+}
+
+test "once a drawn tree is finished, a run on any part of it changes nothing" (
+  tree: Tree,
+  wish: Wish,
+) with scenarios {
+  with_drawn_tree(tree, _ => {
+    expect run_command("{command} {wish.options}").exit_code == 0
+    paths = trees.look().map(entry => entry.path()).filter(path => meaning_of(path).1 is not none)
+    for path in paths {
+      expect run_command("{command} {wish.options} -n {only([path])}") == CommandResult {}
+    }
+  })
+}

@@ -112,6 +112,31 @@ fn python_packages(listings: [Listing]) -> Set<Text> {
   folders.union(links)
 }
 
+const max_links_in_a_row = 40  // Linux's limit
+
+// Returns the name that each link outside her part comes to, by way of the other links beside it.
+// A whole run gives a name that she can say to just the first link of such a chain, so the entry at
+// its end is finished, and mustn't get another when she chooses it.
+fn chain_ends(listings: [Listing], chosen: Choice, left_alone: Set<Text>) -> Map<Text, Text> {
+  var ends = Map<Text, Text>()
+  for listing in listings {
+    if chosen.has(listing.path) { continue }
+    var steps = Map<Text, Text>()
+    for node in listing.nodes {
+      if node.is_skipped or left_alone.has(node.path) { continue }
+      if node.alias_of() is some(name) { steps[node.name] = name }
+    }
+
+    for node in listing.nodes {
+      var end = node.alias_of() else continue
+      for _ in 1..max_links_in_a_row { end = steps.get(end) else break }
+      ends[node.path] = end
+    }
+  }
+
+  ends
+}
+
 fn expanded_names(listings: [Listing], vocabulary: Vocabulary) -> List<Text> {
   var names = Set<(Text, Bool)>()
   for listing in listings {
@@ -136,6 +161,7 @@ type Findings {
   chosen: Choice,
   mentions: Mentions,
   list_paths: Set<Text>,
+  chain_ends: Map<Text, Text>,
   left_alone: Set<Text>,
   go_folders: Set<Text>,
   python_packages: Set<Text>,
@@ -158,11 +184,13 @@ fn Findings.new(
   reserved.extend(conventions.looked_for)
   go_folders = folders_with_go(listings)
   if not go_folders.is_empty() { reserved.extend(go.special_folders) }
+  left_alone = paths_left_alone(listings, wishes.exempt.ignored)
   Findings {
     chosen,
     mentions,
     list_paths: wishes.exempt.list_files.paths_in(listings),
-    left_alone: paths_left_alone(listings, wishes.exempt.ignored),
+    chain_ends: chain_ends(listings, chosen, left_alone),
+    left_alone,
     go_folders,
     python_packages: python_packages(listings),
     folder_times: newest_files(listings),
@@ -177,7 +205,7 @@ fn Findings.entry(self, node: Node, wishes: Wishes) -> Entry {
   Entry {
     name: node.name,
     standing: @standing(node, wishes),
-    alias_of: node.alias_of(),
+    alias_of: @chain_ends.get(node.path) else node.alias_of(),
     holds_go: @go_folders.has(node.path),
     is_python_package: @python_packages.has(node.path),
     is_in_wildcard: @mentions.has_wildcard_for(node.name),
