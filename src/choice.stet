@@ -9,7 +9,17 @@ pub data Choice { paths: Set<Text> }
 pub fn Choice.whole_tree() -> Choice { Choice { paths: Set.of([Text("")]) } }
 
 // Whether the entry at `path` is chosen, or is inside a folder that is.
+pub spec fn Choice.covers(self, path: Str) -> Bool {
+  opaque
+
+  any chosen in @paths {
+    chosen == "" or path == chosen or path.starts_with(chosen + "/")
+  }
+}
+
 pub fn Choice.has(self, path: Str) -> Bool {
+  claim result == @covers(path)
+
   if @paths.has("") or @paths.has(path) { return true }
   for end in 0..path.size {
     if path[end] == '/' and @paths.has(path[..end]) { return true }
@@ -47,6 +57,21 @@ fn locate(typed: Str, top: Str) -> Text {
 // Returns what she chose by these paths. `place` is where the top of the tree is. Call this with
 // the tree locked, since another run may rename what they lead to.
 pub fn resolve(typed_paths: [Text], place: Path) -> Choice {
+  // Without --only, every entry is chosen.
+  claim if typed_paths.is_empty() {
+    succeeds and every path: Text { result.covers(path) }
+  }
+
+  // With it, just what the paths lead to is chosen, and nothing is unless they all lead somewhere.
+  claim if succeeds and not typed_paths.is_empty() {
+    (every path in result.paths {
+      any locate(typed, _) returned found { found == path and typed_paths.has(typed) }
+    })
+      and every given in typed_paths {
+        any locate(typed, _) returned found { typed == given and result.paths.has(found) }
+      }
+  }
+
   if typed_paths.is_empty() { return Choice.whole_tree() }
   top = io.real_path(place)
   var paths = Set<Text>(), refused = List<BadPath>()

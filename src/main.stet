@@ -16,6 +16,7 @@ import ./pronunciations
 import ./record_file
 import ./report
 import ./survey { Wishes }
+import ./tree
 import ./undo { Undo }
 import ./usage
 import ./vocabulary { Vocabulary }
@@ -168,6 +169,13 @@ fn run(options: Options) -> u8 {
   // Each rename is in the plan, whose claims say that nothing mentions what it renames.
   claim before io.Folder.rename_new(_, from, to, _, _) {
     last survey.plan_tree returned found and changes.has_rename(found.plans, from, to)
+  }
+
+  // No entry outside what she chose is renamed or gets a link.
+  claim before changes.make(_, folder, change) {
+    last choice.resolve(typed, _) returned chosen
+      and typed == options.only
+      and chosen.covers(tree.join(folder, change.entry.name))
   }
 
   // Dry or not, a run prints the plan for her wishes, and nothing else.

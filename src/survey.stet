@@ -29,6 +29,7 @@ spec fn may_rename(node: Node, wishes: Wishes, found: Mentions) -> Bool {
 
 fn Findings.standing(self, node: Node, wishes: Wishes) -> Standing {
   claim if result is :free { may_rename(node, wishes, @mentions) }
+  claim result is :off_limits or @chosen.covers(node.path)
 
   if node.is_skipped or @left_alone.has(node.path) { return :off_limits }
   if not @chosen.has(node.path) { return :off_limits }
@@ -176,7 +177,7 @@ fn Findings.new(
   take mentions: Mentions,
   expansions: [Text],
 ) -> Findings {
-  claim identical(result.mentions, mentions)
+  claim identical(result.mentions, mentions) and identical(result.chosen, chosen)
 
   // An entry that took an ignored or a skipped name would be left out of every later run.
   var reserved = wishes.exempt.ignored.union(wishes.exempt.skipped)
@@ -201,6 +202,7 @@ fn Findings.new(
 fn Findings.entry(self, node: Node, wishes: Wishes) -> Entry {
   claim result.name == node.name
   claim if result.standing is :free { may_rename(node, wishes, @mentions) }
+  claim result.standing is :off_limits or @chosen.covers(node.path)
 
   Entry {
     name: node.name,
@@ -215,7 +217,7 @@ fn Findings.entry(self, node: Node, wishes: Wishes) -> Entry {
 }
 
 fn Findings.plan_folder(self, listing: Listing, wishes: Wishes) -> FolderPlan {
-  claim result.is_for(listing, wishes, @mentions)
+  claim result.is_for(listing, wishes, @mentions) and result.stays_within(@chosen)
 
   entries = listing.nodes.map(node => @entry(node, wishes))
   changes = plan.for_folder(entries, wishes.vocabulary, @reserved)
@@ -227,6 +229,8 @@ fn Findings.plan_folders(self, listings: [Listing], wishes: Wishes) -> List<Fold
   claim every folder in result {
     any listing in listings { folder.is_for(listing, wishes, @mentions) }
   }
+
+  claim every folder in result { folder.stays_within(@chosen) }
 
   var plans = List<FolderPlan>()
   for listing in listings {
@@ -271,6 +275,10 @@ fn Findings.plan_unasked(
     }
   }
 
+  claim if succeeds {
+    every folder in result { folder.stays_within(old @chosen) }
+  }
+
   var numbers_end = 1
   loop {
     plans = @plan_folders(listings, wishes)
@@ -291,6 +299,13 @@ spec fn FolderPlan.is_for(self, listing: Listing, wishes: Wishes, mentions: Ment
         and (change.entry.standing is not :free or may_rename(node, wishes, mentions))
     }
   }
+}
+
+// Whether she has chosen each entry that's renamed or gets a link.
+pub spec fn FolderPlan.stays_within(self, chosen: Choice) -> Bool {
+  opaque
+
+  every change in @changes { chosen.covers(tree.join(@path, change.entry.name)) }
 }
 
 spec fn FolderPlan.renames(self, name: Str) -> Bool {
@@ -347,6 +362,10 @@ pub fn plan_tree(top: io.Folder, wishes: Wishes, chosen: Choice) -> Survey {
     any tree.list returned listings {
       every folder in result.plans { folder.keeps_what_is_mentioned(top, listings, wishes) }
     }
+  }
+
+  claim if succeeds {
+    every folder in result.plans { folder.stays_within(chosen) }
   }
 
   // Each folder's plan has taken all of its entries into account.
