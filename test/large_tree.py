@@ -149,3 +149,22 @@ made = printed.count(b"\n")
 assert recorded() in [b"".join(lines[:made]), b"".join(lines[: made + 1])]
 sayable("--undo", "1")
 assert all_names() == original and inodes() == before, "the undo of a killed run left something else"
+
+# She chooses a few folders and a tenth of the files. Every other entry keeps its name.
+part = set(rng.sample(folders[1:], 5) + rng.sample(files, FILES // 10))
+
+
+def is_chosen(path):
+    return path in part or (path != "tree" and is_chosen(os.path.dirname(path)))
+
+
+only = [f"--only={os.path.relpath(path, 'tree')}" for path in part]
+preview = sayable("--dry-run", *only)
+report = sayable(*only)
+assert preview == report == recorded() and report.count(b"\n") > FILES // 100
+assert all(is_chosen(f"tree/{line.split()[1]}") for line in report.decode().splitlines())
+assert all(os.path.lexists(path) for path in folders + files if not is_chosen(path))
+for path, inode in mentioned.items():
+    assert os.stat(path).st_ino == inode, f"{path} leads somewhere else after a run on a part"
+sayable("--undo", "1")
+assert all_names() == original and inodes() == before, "the undo of a part left something else"

@@ -64,6 +64,15 @@ touch -d 2001-01-01 quick/old/more
 rm quick/old/more
 "$PROGRAM" quick --undo 1 > report || fail "a file that hadn't changed counted"
 
+# She may choose a pipe, or a name that isn't UTF-8, and a file may have a slash after it.
+ln -s "$PWD/tree/$odd db" shortcut
+sayable tree --only db_pipe/ --only "./-$odd cfg" --only "$PWD/shortcut" > report
+[ "$(wc -l < report)" = 3 ] && [ -f tree/old_db ] || fail "more than her part was changed"
+[ -p tree/database_pipe ] && [ -f "tree/$odd database" ] && [ -L "tree/-$odd config" ] ||
+  fail "her part wasn't finished"
+sayable tree --only db_elsewhere > report 2> errors && fail "a path out of the tree was taken"
+grep -q db_elsewhere errors || fail "the path wasn't named"
+
 # A list may come down a pipe.
 mkdir pair
 touch pair/right pair/write
