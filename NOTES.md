@@ -119,7 +119,8 @@ Her part
   it leads to gets another, unless a link that she can say already leads there by way of it.
 - `..` in a PATH goes up from where a link leads, and may pass through folders outside the tree.
 - A PATH is looked up once it's the run's turn, and each one that's refused is named. One that she
-  may not follow is refused. One that leads to what's ignored, skipped or left alone isn't.
+  may not follow is refused, and so is one whose absolute form passes Linux's 4,096 bytes. One that
+  leads to what's ignored, skipped or left alone isn't.
 
 The record
 - A record in any folder isn't part of the tree: it mentions nothing, and doesn't make its folder

@@ -27,6 +27,7 @@ It prints each change as it makes it:
 | `--abbreviations FILE` | Lines such as `cfg config` or `wip work in progress`. |
 | `--commands FILE` | A command word or phrase on each line. |
 | `--usage FILE` | Lines such as `41 src/main.py`, as `sort \| uniq -c` prints them. A path is absolute, or relative to the tree. In a clash, the entry that's used most goes without a number. |
+| `--only PATH` | Change just this file or folder, and all that's inside it. It can be repeated. |
 | `--keep NAME` | Never rename an entry of this name. It may get a link. |
 | `--ignore NAME` | Don't rename or link an entry of this name, or anything in it. It's still read, so what it mentions keeps working, and the run stops if it can't be read. |
 | `--skip NAME` | The same, but don't read it either, as for a folder that's huge or unreadable. A name that's given to both is skipped. |
@@ -36,14 +37,32 @@ It prints each change as it makes it:
 
 In a list, a line that starts with `#` is a comment. The exit code is 0 if the tree is finished, and
 1 if some changes couldn't be made or saved. It's 2 if nothing was changed, as when a list has a
-mistake, a file can't be read, or the record is damaged or can't be written. If a run is cut
-short, run it again.
+mistake, a PATH is refused, a file can't be read, or the record is damaged or can't be written. If a
+run is cut short, run it again.
 
 **Start with a dry run, at the top of the whole project.** The program can't see a mention that's
 outside the tree, compressed, escaped in an unusual way, or put together from pieces or wildcards,
 so use `--keep` for those. Most wildcards match a link as well as its file, so use `--ignore` for a
 folder that's built by one that isn't listed below. What's skipped isn't read, so `--keep` whatever
 only it mentions. NOTES.md has the finer rules.
+
+## Changing just your part
+**Run it at the top of the project with `--only`, and not on a subfolder.** A run on a subfolder
+can't see what the rest of the project mentions, so it may rename a file that's needed there.
+
+    tmp/main PROJECT --sounds example/sounds.txt --only lib/commands --only notes.txt
+
+The whole tree is still read, and the run goes on record at its top. The chosen entries are renamed
+or linked by the usual rules, and `--keep`, `--ignore` and `--skip` still hold for them. No other
+entry is renamed or gets a link, not even a folder above a chosen one.
+
+- PATH is absolute, or relative to the tree. `./` and a slash at the end make no difference, and `.`
+  is the whole tree. Paths may overlap, and come in any order.
+- A link in PATH, even at its end, counts for what it leads to.
+- If a PATH is empty, leads nowhere or leads out of the tree, it's named and nothing is changed.
+  That includes one that a run has renamed, so give its new name, even to finish a run that was cut
+  short. `--history` shows it.
+- `--only` can't be used with `--undo` or `--history`.
 
 ## Taking a run back
 A run records its changes in the file `.sayable`, at the top of the tree. It moves with the tree,
@@ -156,7 +175,8 @@ stops. The proofs are about runs that end, and it's only tested that a usable na
    one on record. Every link and rename is by a library call that refuses a name that's taken, and
    a run's are all in its plan. No plan gives out a name twice, or one that its folder has. The two
    checks themselves are only tested. So is that the same command finishes the job after a kill, a
-   power cut or a failing disk, and that two commands at once take turns.
+   power cut or a failing disk, unless it has renamed a PATH, and that two commands at once take
+   turns.
 6. **A dry run** makes no link and no rename, removes nothing and doesn't save the record, and nor
    does a dry undo. That a dry undo prints what a real one would is only tested. Any run that exits
    with 0 after planning has printed its plan and nothing else, and a real one has made every change
@@ -176,6 +196,9 @@ stops. The proofs are about runs that end, and it's only tested that a usable na
 10. **New mentions.** An undo never decides to take away a name that it has found in another entry
     which it knows to have changed since that run. Finding those mentions, telling what has changed,
     and acting on the decision are only tested.
+11. **Your part.** With `--only`, a run renames or links an entry only if it's what one of the paths
+    was found to lead to, or is inside that. Without it, every entry is chosen. Finding where a path
+    leads, refusing a bad one, and that each chosen entry gets its change are only tested.
 
 The plan gets these by checking each name as it's chosen, and trying the next number if it fails.
 What's proved is that the checks are right, and that no name gets past them. Rules 2, 4 and 7 are
@@ -185,9 +208,9 @@ right facts about each entry.
 The tests draw folders and whole trees, with names of every style, links, escaped mentions and odd
 lists. They judge the results by a separate model that lists every pronunciation, and by comparing
 the disk before and after. Scripts run the built program on a real tree of 20,000 files, which they
-also undo and kill partway, and on names that real libraries have escaped. If they're installed, Go
-checks a random module for four platforms, Git checks repositories of each layout, and Python 3.11
-checks each of its own modules.
+also undo, kill partway and change a part of, and on names that real libraries have escaped. If
+they're installed, Go checks a random module for four platforms, Git checks repositories of each
+layout, and Python 3.11 checks each of its own modules.
 
 As the program runs, it checks that no new name is hidden or has a slash, and it's denied any change
 outside the tree.
