@@ -149,61 +149,66 @@ package: .c, .cc, .cpp, .cxx, .m, .h, .hh, .hpp, .hxx, .f, .F, .for, .f90, .s, .
 Go say "redeclared", remove it and run the program again.
 
 ## What's proved, and what's tested
-The numbers are those of the rules in NOTES.md. Each line says what's proved, and then where that
-stops. The proofs are about runs that end, and it's only tested that a usable name is always found.
+The numbers are those of the rules in NOTES.md. Each says which part of its rule is proved, and
+which is only tested. REVIEWS.md has the cases where a rule is known to fail.
 
-1. **Sound.** Once a folder's plan is carried out, no way of saying a new name has the same phonemes
-   as any way of saying another name there. Listing the folder, dividing a name into words and
-   looking those up in her list are only tested.
-2. **Commands.** No new name sounds like a line of her commands, with its extension or without, and
-   none is spelled like one. This stops where rule 1 does. Also, no word of a new name is in her
-   abbreviations, apart from its extension and a Go ending. Finding an abbreviation that's run into
-   another word, or that has several words as i18n does, is only tested, and so is finding the
-   ending.
-3. **Mentions.** An entry isn't renamed if she keeps it, if the target of another link that's read
-   has its name, or if another file that's read has it with no letter, digit or underscore on either
-   side. The name needs no extension, unless it's a Go file's. This supposes that no file changes
-   while it's read. Only tested are listing the tree, choosing the files to read, escaped names,
-   UTF-16, and that a new name doesn't capture something else: a mention, a script's word, one of
-   Python's modules or a wildcard. It's also only tested that what's ignored, or is a tool's cache,
-   is left alone.
-4. **A second run.** If a folder is seen as its plan left it, the next plan for it is empty. That
-   the next run sees it so, with each link and with each needed name still needed, is only tested.
-5. **No loss.** The program writes to no file but `.sayable`, and replaces or removes that only just
-   after checking that it starts as a record does. All else that it removes is a file with the name
-   that an unfinished save of the record has, or a link that it has just checked has the target of
-   one on record. Every link and rename is by a library call that refuses a name that's taken, and
-   a run's are all in its plan. No plan gives out a name twice, or one that its folder has. The two
-   checks themselves are only tested. So is that the same command finishes the job after a kill, a
-   power cut or a failing disk, unless it has renamed a PATH, and that two commands at once take
-   turns.
-6. **A dry run** makes no link and no rename, removes nothing and doesn't save the record, and nor
-   does a dry undo. That a dry undo prints what a real one would is only tested. Any run that exits
-   with 0 after planning has printed its plan and nothing else, and a real one has made every change
-   in it. A change that can't be printed is sent to standard error. That the two make the same plan
-   is only tested, and so are the wording of a line, and foreseeing a folder that she may not
-   change.
+A run first makes a plan of each folder's changes. The proofs rely on some steps that are only
+tested: reading your options, listing the tree, dividing a name into its words and its extension,
+and giving the plan your lists and the right facts about each entry. It's also only tested that a
+usable name is always found, so that a run ends.
+
+1. **Sound.** Once a folder's changes are made, no new name sounds like another name there, in any
+   of the ways that the program knows to say them. Getting those ways from your list is only tested.
+   A listed word goes unused where the program divides it, as it does 2nd, wi-fi and McCain.
+2. **Commands.** No new name is spelled like one of your commands. None sounds like one, with its
+   extension or without, in the sense of rule 1. Also, no word of a new name is one of your
+   abbreviations, apart from its extension and a Go ending. Only tested are finding that ending, and
+   finding an abbreviation that's run into another word or has several, as i18n does.
+3. **Mentions.** A run doesn't rename an entry that you keep, or whose name is in another file or
+   link that it reads. In a file, that means the name with no letter, digit or underscore on either
+   side, and it needs its extension only if that's .go. This supposes that no file changes while
+   it's read. Only tested are choosing the files to read, escaped names, UTF-16, and leaving alone
+   what's ignored or is a tool's cache.
+
+   **It isn't proved that a mentioned name keeps working.** A new name can catch what's meant for
+   another entry, as a link called database catches `from app.database import x`. The program avoids
+   just the cases under "Names that aren't given out" and in NOTES.md, and those are only tested.
+4. **A second run.** A folder whose changes have been made needs no more, if the next run sees its
+   links and still finds the same names mentioned. That it does is only tested.
+5. **No loss.** The program never replaces an entry by a rename or a link, and a run makes only
+   those in its plan. No plan gives out a name twice, or one that its folder has. The only file that
+   the program writes is `.sayable`, and it checks that this is a record before it replaces or
+   removes it. It removes nothing else but an unfinished save of the record, or a link whose target
+   it has just checked against the record. Those checks are only tested. So is that two commands at
+   once take turns, and that the same command finishes the job after a kill, a power cut or a
+   failing disk, unless it has renamed a PATH.
+
+   **It isn't proved that other programs still find their data.** SQLite loses its latest rows if
+   app.db-wal is renamed, so use `--ignore` for a folder that has a database.
+6. **A dry run** or a dry undo renames, links and removes nothing, and doesn't save the record. A
+   run that exits with 0 has printed its plan and nothing else, and a real one has made every change
+   in it. If a run can't print a change that it has made, it sends that to standard error. Only
+   tested are that a dry run or undo prints what the real one would, the wording of each line,
+   foreseeing a folder that you may not change, and all that an undo prints.
 7. **Go.** No new link is a file that Go takes into a package. A renamed file is passed over, built
-   or tested as it was, in the same language and on the same systems and processors. That's by Go's
-   rules as src/go.stet states them, and it's only tested that those and its lists are Go's own. A
-   folder that's known to hold Go files neither gains nor loses a leading underscore. Finding those
-   folders, and the rules for testdata, vendor and go.mod, are only tested. An undo never decides to
-   rename a file back if Go would treat it differently, given whether its folder is known to hold
-   Go files. Its rule for folders is only tested.
+   or tested as it was, in the same language and on the same systems and processors. An undo never
+   decides to rename a file back if Go would then treat it differently. A run neither gives nor
+   takes away the leading underscore of a folder of Go files. Only tested are that src/go.stet has
+   Go's real rules, finding the folders with Go files, the rules for testdata, vendor and go.mod,
+   and an undo's rule for folders. None of this covers `//go:embed`, whose wildcard stops the build
+   if it matches a new link.
 8. **The record.** It's only tested that it has just the changes that were made, with a kill, a
    power cut or a failing disk at each file operation.
 9. **Undo.** It's only tested that every name comes back, under the same faults and on drawn trees.
-10. **New mentions.** An undo never decides to take away a name that it has found in another entry
-    which it knows to have changed since that run. Finding those mentions, telling what has changed,
-    and acting on the decision are only tested.
-11. **Your part.** With `--only`, a run renames or links an entry only if it's what one of the paths
-    was found to lead to, or is inside that. Without it, every entry is chosen. Finding where a path
-    leads, refusing a bad one, and that each chosen entry gets its change are only tested.
+10. **New mentions.** Once an undo has found a new name in a file or a link that has changed since
+    that run, it decides to leave that name. Finding the mention, telling what has changed, and
+    acting on the decision are only tested.
+11. **Your part.** With `--only`, a run renames or links only the entries that your paths lead to,
+    and what's inside them. Without it, every entry is chosen. Finding where a path leads, refusing
+    a bad one, and that each chosen entry gets its change are only tested.
 
-The plan gets these by checking each name as it's chosen, and trying the next number if it fails.
-What's proved is that the checks are right, and that no name gets past them. Rules 2, 4 and 7 are
-proved of the function that plans one folder, and it's only tested that it's given her lists and the
-right facts about each entry.
+A run keeps the rules for new names by checking each as it's chosen, and trying the next number if
+it fails. What's proved is that those checks are right, and that no name gets past them.
 
 The tests draw folders and whole trees, with names of every style, links, escaped mentions and odd
 lists. They judge the results by a separate model that lists every pronunciation, and by comparing
