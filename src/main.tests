@@ -532,11 +532,13 @@ test "a new name doesn't capture a mention of something else" with scenarios {
   )
 }
 
+const more_abbreviations = "cc carbon copy\njrnl journal\nrand random\n"
+
 // Expects a run on these files to print `report`, and a second to print nothing.
 fn check_project(files: [(Str, Str)], usage: Str, report: Str, options: Str = "") {
   with_tree(files, () => {
     write_file("sounds", "right R AY1 T\nwrite R AY1 T\ntwo T UW1\n")
-    write_file("short", samples.abbreviation_list + "cc carbon copy\nrand random\n")
+    write_file("short", samples.abbreviation_list + more_abbreviations)
     write_file("usage", usage)
     expect run_command("{command} --usage usage {options}") == CommandResult { stdout: report }
     expect run_command("{command} --usage usage {options}") == CommandResult {}
@@ -2050,6 +2052,36 @@ test "once a drawn tree is finished, a run on any part of it changes nothing" (
     paths = trees.look().map(entry => entry.path()).filter(path => meaning_of(path).1 is not none)
     for path in paths {
       expect run_command("{command} {wish.options} -n {only([path])}") == CommandResult {}
+    }
+  })
+}
+
+fn empty_files(paths: Str) -> List<(Str, Str)> { paths.words().map(path => (path, "")) }
+
+test "a database and its side files keep their names, and nothing takes theirs" with scenarios {
+  check_project(
+    empty_files("save.db cfg.db notes-jrnl usr.sqlite db-wal.txt app.db app.db-wal app.db-shm")
+      + empty_files("save.db-wal config.db-wal usr.sqlite-journal"),
+    usage: "5 save.db\n4 cfg.db\n3 notes-jrnl\n2 usr.sqlite\n1 db-wal.txt\n",
+    report: """
+      link save.db as save_2.db (sounds like the command save; mentioned in save.db-wal)
+      rename cfg.db to config_2.db (abbreviated)
+      rename notes-jrnl to notes-journal-2 (abbreviated)
+      link usr.sqlite as user.sqlite (abbreviated; mentioned in usr.sqlite-journal)
+      rename db-wal.txt to database-wal.txt (abbreviated)
+
+      """,
+  )
+}
+
+test "an undo leaves a database that has gained a side file" with scenarios {
+  with_shared_tree(empty_files("cfg.db usr.db"), "2 cfg.db\n1 usr.db\n", () => {
+    expect run_part("").stdout
+      == "rename cfg.db to config.db (abbreviated)\nrename usr.db to user.db (abbreviated)\n"
+    write_file("top/config.db-wal", "")
+    expect check_undo("1") == CommandResult {
+      exit_code: 1,
+      stdout: "rename user.db back to usr.db\nleave config.db (mentioned in config.db-wal)\n",
     }
   })
 }

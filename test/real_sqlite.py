@@ -1,0 +1,61 @@
+#!/usr/bin/env python3
+"""Leaves databases as a killed program does, and asks SQLite for their rows after a run or an undo."""
+import os
+import sqlite3
+import subprocess
+import sys
+
+WRITER = """
+import os, sqlite3, sys
+database = sqlite3.connect(sys.argv[1])
+database.executescript(sys.argv[2])
+os._exit(0)
+"""
+
+# In the first, the committed row is only in the -wal. In the second, the database has been
+# overwritten by a change that wasn't committed, and only the -journal has the row.
+UNFINISHED = [
+    "pragma journal_mode=wal; create table n(x); pragma wal_checkpoint; insert into n values (1)",
+    """create table n(x); insert into n values (1); create table filler(x); pragma cache_size=1;
+    begin; update n set x = 2; insert into filler values (zeroblob(1000000))""",
+]
+
+
+def write_and_die(path, script):
+    subprocess.check_call([sys.executable, "-c", WRITER, path, script])
+    assert os.path.exists(f"{path}-wal") or os.path.exists(f"{path}-journal")
+
+
+def expect_row(tree, inode):
+    """Opens the database by the name that it has by now, or by its link if it has one."""
+    paths = [f"{tree}/{name}" for name in os.listdir(tree)]
+    path = max((path for path in paths if os.stat(path).st_ino == inode), key=os.path.islink)
+    assert sqlite3.connect(path).execute("select x from n").fetchall() == [(1,)], path
+
+
+def sayable(tree, *options):
+    lists = ["--sounds", "sounds", "--abbreviations", "short", "--commands", "commands"]
+    return subprocess.run([os.environ["PROGRAM"], tree, *lists, *options]).returncode
+
+
+for name, text in [("sounds", ""), ("short", "cfg config\ndb database\n"), ("commands", "save\n")]:
+    with open(name, "w") as out:
+        out.write(text)
+
+for number, script in enumerate(UNFINISHED):
+    for name in ["app.db", "save.db", "cfg.sqlite", "db"]:
+        tree = f"run{number}{name}"
+        os.mkdir(tree)
+        write_and_die(f"{tree}/{name}", script)
+        inode = os.stat(f"{tree}/{name}").st_ino
+        assert sayable(tree) == 0
+        expect_row(tree, inode)
+
+    tree = f"undo{number}"
+    os.mkdir(tree)
+    open(f"{tree}/cfg.db", "w").close()
+    assert sayable(tree) == 0
+    write_and_die(f"{tree}/config.db", script)
+    inode = os.stat(f"{tree}/config.db").st_ino
+    assert sayable(tree, "--undo", "1") == 1
+    expect_row(tree, inode)
