@@ -2085,3 +2085,113 @@ test "an undo leaves a database that has gained a side file" with scenarios {
     }
   })
 }
+
+// A run would give each of these the next one's name, or a number.
+table Database | text: Str {
+  short        | "cfg.db"
+  long         | "config.db"
+  bare         | "db"
+  expanded     | "database"
+  spoken       | "save"
+  numbered     | "save_2"
+}
+
+table Ending | text: Str {
+  bare       | ""
+  another    | ""  // since most names have none
+  log        | "-wal"
+  memory     | "-shm"
+  journal    | "-journal"
+  short      | "-jrnl"
+}
+
+// A moved file is one that has been in the tree all along, under a hidden name.
+type Sort = file | moved_file | folder | link_to_file | link_to_folder
+
+table Exempt | option: Str {
+  kept       | "--keep"
+  ignored    | "--ignore"
+  skipped    | "--skip"
+}
+
+data Stored { database: Database, ending: Ending, sort: Sort, exempt: Exempt? }
+type Store = List<Stored> where it.size <= 8
+
+fn with_store(scene: fn()) {
+  with_tree([(".file", "rows"), (".folder/a", "rows")], () => {
+    write_file("short", samples.abbreviation_list + more_abbreviations)
+    for at in 0..16 { write_file("top/.spare/{at}", "rows") }
+    scene()
+  })
+}
+
+// Adds the entries whose names are free, and returns the options that name them.
+fn plant_store(store: Store) -> Text {
+  main_host().run_function(() => {
+    top = io.Folder.open_to_edit("top")
+    var options = ""
+    for stored in store {
+      name = stored.database.text + stored.ending.text
+      if top.exists(name) { continue }
+      match stored.sort {
+        :file => top.save(name, "rows")
+        :moved_file => top.rename(".spare/{top.list_names(".spare")[0]}", name)
+        :folder => top.make_folders(name)
+        :link_to_file => file_details.make_symlink_below(top, name, ".folder/a")
+        :link_to_folder => file_details.make_symlink_below(top, name, ".folder")
+      }
+
+      if stored.exempt is some(exempt) { options.add(" {exempt.option} {name}") }
+    }
+
+    options
+  })
+}
+
+// Returns the name that SQLite would open this one along with.
+fn opened_with(name: Str) -> Text? {
+  (rest, some("wal" | "shm" | "journal")) = name.cut_last('-') else return none
+  rest
+}
+
+// Returns the inode of each side file, with that of the entry that it's opened along with.
+fn side_files_in(tree: [Seen]) -> List<(Int, Int?)> {
+  files = tree.filter(entry => entry.content == "rows")
+  files.filter_map(file => (file.inode, inode_at(file.folder, try opened_with(file.name), tree)))
+}
+
+test "a run leaves each side file with the database that it had, and makes no other" (store: Store)
+    with scenarios {
+  with_store(() => {
+    options = plant_store(store)
+    before = trees.look()
+    expect run_command(command + options).exit_code == 0
+    after = trees.look()
+    expect Set.of(side_files_in(after)) == Set.of(side_files_in(before))
+    for change in differences(before, after) {
+      target = meaning_of(change.entry.path()).1
+      expect not side_files_in(before).any(((inode, _)) => inode == target)
+      is_file = before.any(entry => entry.inode == target and entry.content == "rows")
+      expect not is_file or opened_with(change.entry.name) is none
+    }
+
+    expect run_command(command + options) == CommandResult {}
+    expect check_undo("1").exit_code == 0 and trees.look() == before
+  })
+}
+
+test "an undo leaves each database with its side files" (first: Store, later: Store)
+    with scenarios {
+  with_store(() => {
+    _ = plant_store(first)
+    expect run_command(command).exit_code == 0
+    options = plant_store(later)
+    together = side_files_in(trees.look()).filter(((_, database)) => database is not none)
+
+    // The first undo may save the record, and the second has to know as much.
+    for _ in 0..2 {
+      _ = check_undo("1{options}")
+      expect Set.of(side_files_in(trees.look())).has_all(Set.of(together))
+    }
+  })
+}
