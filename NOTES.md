@@ -18,6 +18,7 @@ None.
    run or an undo was cut short.
 10. A new name that a file has come to mention keeps working after an undo.
 11. With `--only`, no entry outside what I chose is renamed or gets a link.
+12. Neither a run nor an undo parts a database from its side files.
 
 ## Other rules
 Sound
@@ -106,7 +107,8 @@ What's left alone
   treated as mentioned. src/conventions.stet lists them. None on that list is given out, so idx.js
   becomes index_2.js.
 - A name that she ignores or skips is never given out, and its entry's sound is still taken.
-- The top of the tree keeps its name, and no link in the tree is followed.
+- The top of the tree keeps its name. No link in the tree is followed, except to see whether one that
+  would get a side file's name leads to a file. If that can't be told, it gets a number.
 - If a change fails, the rest of that folder is left for the next run, and other folders are done.
 - If a change can't be printed, it's reported on standard error, and the run stops with 1.
 - A dry run reports a folder that she may not write in, and exits with 1, as a real run would. It
@@ -139,7 +141,8 @@ Undo
 - An entry that's gone is forgotten once for each of its changes, by the last name that it had.
 - An entry is also gone once a later run has given its name to another.
 - A file that's only touched doesn't count as changed. Nor does one that's moved within the tree, as
-  by a run on another folder, unless the tree has been copied since. A copy of a file is new.
+  by a run on another folder, unless the tree has been copied since. A copy of a file is new, and
+  so is a side file that has moved into a folder with a change on record.
 - A file that a run skipped counts as changed since then if its status has changed (its ctime).
 - A folder isn't renamed to or from testdata, vendor or a name with a leading underscore if that
   would hide or show a Go file, except one that its run skipped and that hasn't changed since.

@@ -130,6 +130,21 @@ Makefile, makefile, GNUmakefile or CMakeLists.txt. All of its text counts, comme
   renames, links that are already there, other wildcards such as `*.h` and `*.[ch]`, or a wildcard
   that's only typed, or in a file that isn't a script.
 
+## Databases
+A *side file* is a regular file whose name ends in -wal, -shm or -journal, as SQLite's do.
+
+- A run never renames or links one, though its sound is taken. It never gives such a name to a file
+  or a link to one, so notes-jrnl becomes notes-journal-2. A folder may have one.
+- Whatever it holds, and even if you skip it, it mentions the entry beside it that has the rest of
+  its name. So save.db stays and gets a link, "mentioned in save.db-wal". An undo counts one that's
+  new, changed or skipped.
+- It also asks for that name in its folder. Beside config.db-wal, cfg.db becomes config_2.db.
+
+This goes by the side files that are there when a run or an undo starts, so close your databases
+first. One that's open may make a side file under its old name. Other endings, such as DuckDB's
+.wal, aren't known, and nor is a side file that's a link, or that's in another folder. Use
+`--ignore` for those.
+
 ## Tools' caches
 A folder is left alone, as a hash is, if its name is all hexadecimal digits, it isn't empty, and it
 holds only hashes, UUIDs or other such folders. So the db of cache/db/0123456789abcdef0123 stays,
@@ -183,8 +198,7 @@ usable name is always found, so that a run ends.
    once take turns, and that the same command finishes the job after a kill, a power cut or a
    failing disk, unless it has renamed a PATH.
 
-   **It isn't proved that other programs still find their data.** SQLite loses its latest rows if
-   app.db-wal is renamed, so use `--ignore` for a folder that has a database.
+   **It isn't proved that other programs still find their data,** apart from what rule 12 says.
 6. **A dry run** or a dry undo renames, links and removes nothing, and doesn't save the record. A
    run that exits with 0 has printed its plan and nothing else, and a real one has made every change
    in it. If a run can't print a change that it has made, it sends that to standard error. Only
@@ -206,6 +220,7 @@ usable name is always found, so that a run ends.
 11. **Your part.** With `--only`, a run renames or links only the entries that your paths lead to,
     and what's inside them. Without it, every entry is chosen. Finding where a path leads, refusing
     a bad one, and that each chosen entry gets its change are only tested.
+12. **Side files.** It's only tested that a database keeps them.
 
 A run keeps the rules for new names by checking each as it's chosen, and trying the next number if
 it fails. What's proved is that those checks are right, and that no name gets past them.

@@ -2195,3 +2195,30 @@ test "an undo leaves each database with its side files" (first: Store, later: St
     }
   })
 }
+
+test "a side file mentions and asks for a name only in its own folder" with scenarios {
+  check_project(
+    empty_files("cfg.db a/cfg.db-wal a/config.db-wal"),
+    usage: "",
+    report: "rename cfg.db to config.db (abbreviated)\n",
+  )
+}
+
+test "a folder or a link to one may have a side file's name, and doesn't count as one"
+    with scenarios {
+  with_tree(empty_files("a/trip-jrnl/notes b/cfg b/cfg-wal/notes"), () => {
+    write_file("short", "cfg config\njrnl journal")
+    main_host().run_function(() => {
+      file_details.make_symlink("../..", "top/a/up-jrnl")
+      file_details.make_symlink("../../sounds", "top/a/out-jrnl")
+    })
+
+    expect run_command(command).stdout.lines().sorted() == [
+      "rename a/out-jrnl to out-journal-2 (abbreviated)",
+      "rename a/trip-jrnl to trip-journal (abbreviated)",
+      "rename a/up-jrnl to up-journal (abbreviated)",
+      "rename b/cfg to config (abbreviated)",
+      "rename b/cfg-wal to config-wal (abbreviated)",
+    ]
+  })
+}

@@ -3,6 +3,7 @@ import system { FileTime }
 import ./go
 import ./naming
 import ./python
+import ./side_files
 import ./sounds
 import ./vocabulary { Vocabulary }
 import ./wildcards
@@ -17,8 +18,10 @@ pub type Standing =
 pub data Entry {
   name: Text,
   standing: Standing = :free,
-  alias_of: Text? = none,  // the entry of the same folder that this is a link to
-  holds_go: Bool = false,  // whether it's a folder with a Go file somewhere inside
+  alias_of: Text? = none,            // the entry of the same folder that this is a link to
+  database: Text? = none,            // the name that it goes with, if it's a side file
+  could_be_side_file: Bool = false,  // whether it has to be kept from a side file's name
+  holds_go: Bool = false,            // whether it's a folder with a Go file somewhere inside
   is_python_package: Bool = false,
   is_in_wildcard: Bool = false,  // whether a script has *.c or the like for its extension
   uses: Int = 0,
@@ -40,8 +43,8 @@ type Names {
   vocabulary: read Vocabulary,
   reserved: read Set<Text>,
   beside_go: Bool,
-  // Every name that the folder has had or will have. An old name is never given to another entry,
-  // since she would then open the wrong file out of habit.
+  // Every name that the folder has had or will have, or that a side file there asks for. An old
+  // name is never given to another entry, since she would then open the wrong file out of habit.
   spellings: Set<Text>,
   settled: sounds.Index,  // the names that the finished folder is known to have
   // Names that sound the same carry on from each other's numbers, and don't try them all again.
@@ -72,7 +75,9 @@ fn Names.new(entries: [Entry], vocabulary: Vocabulary, reserved: Set<Text>) -> N
     vocabulary,
     reserved,
     beside_go,
-    spellings: Set.of(entries.map(entry => entry.name)),
+    spellings: Set.of(
+      entries.map(entry => entry.name) + entries.filter_map(entry => entry.database)
+    ),
     settled,
   }
 }
@@ -156,6 +161,7 @@ fn Names.try_new(edit self, entry: Entry, name: Str) -> Bool {
   if entry.forms_of(name).any(form => @is_spoken_for(form)) { return false }
   if not entry.suits_go(name, @beside_go) { return false }
   if python.hides_module(name, entry.is_python_package) { return false }
+  if entry.could_be_side_file and side_files.has_ending(name) { return false }
   if @problem(name) is not none or @vocabulary.sounds_like_record(name) { return false }
   @settle(name)
   true

@@ -5,6 +5,7 @@
 import bytes { Bytes }
 import system { FileKind }
 import ./report
+import ./side_files
 import ./survey { FolderPlan }
 import ./tree { Listing }
 import ./versions { Skip, Version }
@@ -14,6 +15,9 @@ pub type Id = Size  // a position in a Record's entries
 // What tells an entry from any other, even after she has saved it anew or copied the tree. `folder`
 // is none at the top, and `target` is what a link holds.
 pub data Identity { folder: Id?, name: Text, kind: FileKind, target: Text? }
+
+// Returns the name that goes with this entry, if it's a side file.
+pub fn Identity.database(self) -> Text? { side_files.database_of(@name, @kind) }
 
 pub data Entry {
   identity: Identity,
@@ -138,9 +142,16 @@ fn Record.note_missing(edit self, present: Set<Id>, take unlisted: Set<Id?>) {
     }
   }
 
+  changed_folders = Set.of(@changes.map(change => @identity(change).folder))
   for id in present {
     edit entry = @entries[id]
     if not entry.versions.is_empty() { continue }
+
+    // A side file mentions by where it is, so one that has moved beside a change is new.
+    if entry.identity.database() is not none and changed_folders.has(entry.identity.folder) {
+      continue
+    }
+
     entry.versions = left_behind.swap_remove((entry.inode, entry.identity.target)) else continue
   }
 }

@@ -9,6 +9,7 @@ import ./mentions { Mentions }
 import ./naming
 import ./plan { Change, Entry, Standing }
 import ./python
+import ./side_files
 import ./tree { Listing, Node }
 import ./usage { Usage }
 import ./vocabulary { Vocabulary }
@@ -27,13 +28,13 @@ spec fn may_rename(node: Node, wishes: Wishes, found: Mentions) -> Bool {
     and every path: Text { path == node.path or not found.has(node.name, path) }
 }
 
-fn Findings.standing(self, node: Node, wishes: Wishes) -> Standing {
+fn Findings.standing(self, node: Node, wishes: Wishes, side_file: Text?) -> Standing {
   claim if result is :free { may_rename(node, wishes, @mentions) }
   claim result is :off_limits or @chosen.covers(node.path)
 
   if node.is_skipped or @left_alone.has(node.path) { return :off_limits }
-  if not @chosen.has(node.path) { return :off_limits }
-  if @mentions.of(node) is some(other) { return :needed("mentioned in {other}") }
+  if not @chosen.has(node.path) or node.database() is not none { return :off_limits }
+  if (@mentions.of(node) else side_file) is some(other) { return :needed("mentioned in {other}") }
   if @list_paths.has(node.path) { return :needed("leads to one of the lists") }
   if wishes.exempt.kept.has(node.name) { return :needed("kept by --keep") }
   is_go_folder = @go_folders.has(node.path) and go.special_folders.has(node.name)
@@ -113,6 +114,34 @@ fn python_packages(listings: [Listing]) -> Set<Text> {
   folders.union(links)
 }
 
+// Returns the paths of the links to files that would expand to a side file's name. No other link is
+// followed.
+fn links_like_side_files(top: io.Folder, listings: [Listing], vocabulary: Vocabulary) -> Set<Text> {
+  var paths = Set<Text>()
+  for listing in listings {
+    for node in listing.nodes {
+      if node.stat.kind is not :link { continue }
+      expansion = naming.expand(node.name, vocabulary).plain() else continue
+      if side_files.has_ending(expansion) and tree.may_lead_to_file(top, node.path) {
+        paths.add(node.path)
+      }
+    }
+  }
+
+  paths
+}
+
+// Returns the path of a side file for each name that one in this folder goes with. It needn't be
+// read, so one that she skips counts too.
+fn side_files_in(listing: Listing) -> Map<Text, Text> {
+  var paths = Map<Text, Text>()
+  for node in reverse listing.nodes {
+    if node.database() is some(name) { paths[name] = node.path }
+  }
+
+  paths
+}
+
 const max_links_in_a_row = 40  // Linux's limit
 
 // Returns the name that each link outside her part comes to, by way of the other links beside it.
@@ -166,11 +195,13 @@ type Findings {
   left_alone: Set<Text>,
   go_folders: Set<Text>,
   python_packages: Set<Text>,
+  links_like_side_files: Set<Text>,
   folder_times: Map<Text, FileTime>,
   reserved: Set<Text>,  // names that no entry may be given
 }
 
 fn Findings.new(
+  top: io.Folder,
   listings: [Listing],
   wishes: Wishes,
   chosen: Choice,
@@ -194,20 +225,23 @@ fn Findings.new(
     left_alone,
     go_folders,
     python_packages: python_packages(listings),
+    links_like_side_files: links_like_side_files(top, listings, wishes.vocabulary),
     folder_times: newest_files(listings),
     reserved,
   }
 }
 
-fn Findings.entry(self, node: Node, wishes: Wishes) -> Entry {
+fn Findings.entry(self, node: Node, wishes: Wishes, side_file: Text?) -> Entry {
   claim result.name == node.name
   claim if result.standing is :free { may_rename(node, wishes, @mentions) }
   claim result.standing is :off_limits or @chosen.covers(node.path)
 
   Entry {
     name: node.name,
-    standing: @standing(node, wishes),
+    standing: @standing(node, wishes, side_file),
     alias_of: @chain_ends.get(node.path) else node.alias_of(),
+    database: node.database(),
+    could_be_side_file: node.stat.kind is :file or @links_like_side_files.has(node.path),
     holds_go: @go_folders.has(node.path),
     is_python_package: @python_packages.has(node.path),
     is_in_wildcard: @mentions.has_wildcard_for(node.name),
@@ -219,7 +253,8 @@ fn Findings.entry(self, node: Node, wishes: Wishes) -> Entry {
 fn Findings.plan_folder(self, listing: Listing, wishes: Wishes) -> FolderPlan {
   claim result.is_for(listing, wishes, @mentions) and result.stays_within(@chosen)
 
-  entries = listing.nodes.map(node => @entry(node, wishes))
+  side_paths = side_files_in(listing)
+  entries = listing.nodes.map(node => @entry(node, wishes, side_paths.get(node.name)))
   changes = plan.for_folder(entries, wishes.vocabulary, @reserved)
   prove every at, node in listing.nodes { entries[at].name == node.name }
   FolderPlan { path: listing.path, has_go: has_go(listing), changes }
@@ -382,7 +417,7 @@ pub fn plan_tree(top: io.Folder, wishes: Wishes, chosen: Choice) -> Survey {
   listings = tree.list(top, path => wishes.exempt.skips(path))
   expansions = expanded_names(listings, wishes.vocabulary)
   found = mentions.gather(top, listings, expansions, node => wishes.exempt.reads(node))
-  findings = Findings.new(listings, wishes, chosen, found, expansions)
+  findings = Findings.new(top, listings, wishes, chosen, found, expansions)
   spec noted = findings.mentions
   plans = findings.plan_unasked(top, listings, wishes, Set.of(expansions))
   prove every home in listings {

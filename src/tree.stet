@@ -3,6 +3,7 @@ import file_details
 import io
 import system { FsError }
 import ./record_file
+import ./side_files
 
 // `path` is relative to the top of the tree, and `target` is what a link holds.
 pub data Node { name: Text, path: Text, stat: io.Stat, target: Text?, is_skipped: Bool }
@@ -35,6 +36,9 @@ pub fn Node.alias_of(self) -> Text? {
   [name] = names_in(target) else return none
   if target.starts_with("/") { none } else { name }
 }
+
+// Returns the name that goes with this entry, if it's a side file.
+pub fn Node.database(self) -> Text? { side_files.database_of(@name, @stat.kind) }
 
 // Each folder comes after the ones inside it, so a path is still good when its turn comes to be
 // renamed. A path that `skips` is listed, but isn't entered. The record is left out, and so is
@@ -75,6 +79,13 @@ pub fn stat(top: io.Folder, path: Str) -> io.Stat? {
 // Returns none unless there's a link at `path`.
 pub fn link_target(top: io.Folder, path: Str) -> Text? {
   if stat(top, path)?.kind is some(:link) { read_link(top, path) } else { none }
+}
+
+// Whether the link at `path` leads to a regular file, in the tree or out of it. One that can't be
+// followed might.
+pub fn may_lead_to_file(top: io.Folder, path: Str) -> Bool {
+  target = io.stat(system.any_path(top.name_of(path))) catch _ { return true }
+  target?.kind is some(:file)
 }
 
 // Returns why she may not write to `path`, if that can be foreseen. `place` is where the top is.

@@ -26,8 +26,9 @@ pub type Sight {
   names: Set<(Id?, Text)> = Set(),  // each name that's in use by now, with its folder
   go_files: List<Id> = [],
   go_packages: Set<Id?> = Set(),  // the folders that have a Go file directly in them
+  side_files: Map<(Id?, Text), List<Id>> = Map(),  // by the folder and name that they go with
   digests: Map<Id, u64> = Map(),  // of each entry that's read
-  mentions: MentionIndex,         // by those that have changed since a run that's to be undone
+  mentions: MentionIndex,  // by those that have changed since a run that's to be undone
   // These go by the names that entries had when the undo began.
   ignored: Set<Id> = Set(),
   kept: Set<Id> = Set(),
@@ -52,6 +53,10 @@ pub fn Sight.new(top: io.Folder, edit record: Record, first_run: Int, exempt: Ex
       if go.is_source(node.name) {
         sight.go_files.push(id)
         sight.go_packages.add(folder)
+      }
+
+      if node.database() is some(name) {
+        sight.side_files.get_or_insert((folder, name), []).push(id)
       }
 
       if not exempt.reads(node) { continue }
@@ -110,6 +115,16 @@ fn Sight.matters_to_go(self, record: Record, change: Change, old_name: Str) -> B
   })
 }
 
+// Returns another entry that mentions the change's, and that's new or has changed since its run.
+fn Sight.new_mention(self, record: Record, change: Change) -> Id? {
+  identity = record.identity(change)
+  mention =
+    @mentions.find(identity.name, id => id != change.entry and @has_changed(record, id, change.run))
+  if mention is not none { return mention }
+  beside = try @side_files.get((identity.folder, identity.name))
+  beside.first_where(id => @has_changed(record, id, change.run))
+}
+
 pub fn Sight.verdict(self, record: Record, change: Change) -> Verdict {
   // No name that another entry has come to mention is taken away.
   claim every id: Id {
@@ -131,9 +146,7 @@ pub fn Sight.verdict(self, record: Record, change: Change) -> Verdict {
   if @kept.has(change.entry) { return :kept }
   if @list_paths.has(change.entry) { return :leads_to_list }
   if change.old_name is some(name) and @names.has((identity.folder, name)) { return :taken(name) }
-  mention =
-    @mentions.find(identity.name, id => id != change.entry and @has_changed(record, id, change.run))
-  if mention is some(file) { return :mentioned(file) }
+  if @new_mention(record, change) is some(file) { return :mentioned(file) }
   if change.old_name is some(name) and @matters_to_go(record, change, name) {
     return :matters_to_go
   }
