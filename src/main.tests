@@ -1,4 +1,5 @@
 // These tests run the real main on a simulated machine.
+import codec
 import file_details
 import shlex
 import server/scenarios { CommandResult, check_concurrent, main_host, run_command, write_file }
@@ -2220,5 +2221,54 @@ test "a folder or a link to one may have a side file's name, and doesn't count a
       "rename b/cfg to config (abbreviated)",
       "rename b/cfg-wal to config-wal (abbreviated)",
     ]
+  })
+}
+
+// An earlier version wrote this, when it renamed cfg.sqlite with its two side files, and app.db-wal
+// without its database.
+const older_record = """
+  c2F5YWJsZSdzIHJlY29yZCBvZiBpdHMgY2hhbmdlcwpCE5ks6FAPqoJj7KvtpAX8AVAdB2TMy676WDRyZW5hbWUgYXBwLmRi
+  LXdhbCB0byBhcHAuZGF0YWJhc2Utd2FsIChhYmJyZXZpYXRlZCkKAQEASmFwcC5kYi13YWxYMXJlbmFtZSBjZmcuc3FsaXRl
+  IHRvIGNvbmZpZy5zcWxpdGUgKGFiYnJldmlhdGVkKQoCAQBKY2ZnLnNxbGl0ZVg5cmVuYW1lIGNmZy5zcWxpdGUtc2htIHRv
+  IGNvbmZpZy5zcWxpdGUtc2htIChhYmJyZXZpYXRlZCkKAwEATmNmZy5zcWxpdGUtc2htWDlyZW5hbWUgY2ZnLnNxbGl0ZS13
+  YWwgdG8gY29uZmlnLnNxbGl0ZS13YWwgKGFiYnJldmlhdGVkKQoEAQBOY2ZnLnNxbGl0ZS13YWylBQUHkBqSZxqY3p0aDUOY
+  YAChAgdk+awBH1bRPe/RwyrThN8wUDuzbCi6RmFwcC5kYsCp/eDgGg5DmGAAoQIHZPmsAR9W0T3v0cMq04TfMFA7s2woulBh
+  cHAuZGF0YWJhc2Utd2FswKn94OAaCkOYYAChAgdk+awBH1bRPe/RwyrThN8wUDuzbCi6TWNvbmZpZy5zcWxpdGXAqf3g4BoM
+  Q5hgAKECB2T5rAEfVtE979HDKtOE3zBQO7NsKLpRY29uZmlnLnNxbGl0ZS1zaG3Aqf3g4BoLQ5hgAKECB2T5rAEfVtE979HD
+  KtOE3zBQO7NsKLpRY29uZmlnLnNxbGl0ZS13YWzAqf3g4A==
+  """
+
+fn with_older_record(scene: fn()) {
+  names = "app.db app.database-wal config.sqlite config.sqlite-shm config.sqlite-wal"
+  with_tree(names.words().map(name => (name, "rows")), () => {
+    write_file("top/.sayable", codec.from_base64(older_record) else panic("it's base64"))
+    scene()
+  })
+}
+
+test "an undo of an older record gives side files their names back" with scenarios {
+  with_older_record(() => {
+    expect check_undo("1").exit_code == 0
+    expect trees.look().map(entry => entry.name)
+      == ["app.db", "app.db-wal", "cfg.sqlite", "cfg.sqlite-shm", "cfg.sqlite-wal"]
+  })
+}
+
+test "a database and side files that were renamed together stay if any of them has to"
+    with scenarios {
+  ending = each("", "-shm", "-wal")
+  with_older_record(() => {
+    var options = ""
+    match each(0..4) {
+      0 => options = "{each("--keep", "--ignore", "--skip")} config.sqlite{ending}"
+      1 => write_file("top/notes", "config.sqlite{ending}")
+      2 => write_file("top/cfg.sqlite{ending}/notes", "")
+      else => write_file("top/config.sqlite{each("-wal", "-journal")}", "more rows")
+    }
+
+    undone = check_undo("1 {options}")
+    expect undone.exit_code == 1
+    expect undone.stdout.lines().filter(line => not line.starts_with("leave config.sqlite"))
+      == ["rename app.database-wal back to app.db-wal"]
   })
 }
