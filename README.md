@@ -145,6 +145,10 @@ first. One that's open may make a side file under its old name. Other endings, s
 .wal, aren't known, and nor is a side file that's a link, or that's in another folder. Use
 `--ignore` for those.
 
+An undo gives a side file back the name that an earlier version took from it. If that version renamed
+its database to match, they go back together, or else each is left as "mentioned in" one that has to
+stay. Should such an undo fail or be cut short, finish it before you open the database.
+
 ## Tools' caches
 A folder is left alone, as a hash is, if its name is all hexadecimal digits, it isn't empty, and it
 holds only hashes, UUIDs or other such folders. So the db of cache/db/0123456789abcdef0123 stays,
