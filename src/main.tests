@@ -2272,3 +2272,32 @@ test "a database and side files that were renamed together stay if any of them h
       == ["rename app.database-wal back to app.db-wal"]
   })
 }
+
+test "an extension may end in ++ or ~, or start with a lone digit" with scenarios {
+  check_project(
+    empty_files("right.c++ right.1 right.8.gz right-1.2 write.c++ write.1 write.8.gz write-1.2")
+      + empty_files("cfg.5 usr.txt~ a.cfg~")
+      + [("notes", "see cfg(5)\n")],
+    usage: """
+      10 right.c++
+      9 right.1
+      8 right.8.gz
+      7 right-1.2
+      6 write.c++
+      5 write.1
+      4 write.8.gz
+      3 write-1.2
+      2 cfg.5
+      1 usr.txt~
+      """,
+    report: """
+      rename write.c++ to write_2.c++ (sounds like right.c++)
+      rename write.1 to write_2.1 (sounds like right.1)
+      rename write.8.gz to write_2.8.gz (sounds like right.8.gz)
+      rename write-1.2 to write-1.2-2 (sounds like right-1.2)
+      link cfg.5 as config.5 (abbreviated; mentioned in notes)
+      rename usr.txt~ to user.txt~ (abbreviated)
+
+      """,
+  )
+}
