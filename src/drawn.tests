@@ -29,7 +29,10 @@ table Suffix | text: Str {
   python     | ".py"
   archive    | ".tar.gz"
   said       | "_txt"
-  version    | ".2"
+  section    | ".2"
+  version    | "-1.2"
+  plus_plus  | ".c++"
+  backup     | ".cfg~"
 }
 
 table Prefix | text: Str {

@@ -104,8 +104,11 @@ fn is_plain(part: Str) -> Bool {
 pub fn stem(name: Str) -> Str {
   is_marked = name.cut_last('.').1 is some("c_" | "cc_" | "cpp_" | "cxx_")
   for at in 1..name.size {
-    parts = name[at + 1..].trim_suffix(if is_marked { "_" } else { "" }).split('.').list()
-    if name[at] == '.' and parts.all(is_plain) and parts[0].to_u64() is none { return name[..at] }
+    rest = name[at + 1..].trim_suffix(if is_marked { "_" } else { "~" })
+    parts = rest.trim_suffix("++").split('.').list()
+    if name[at] != '.' or not parts.all(is_plain) { continue }
+    is_section = parts[0].size == 1 and not name[at - 1].is_digit()
+    if is_section or not parts[0].bytes.all(byte => byte.is_digit()) { return name[..at] }
   }
 
   name

@@ -243,6 +243,7 @@ test "names of every style end up distinct by sound, for good" (families: Famili
   names = finished.map(entry => entry.name)
   for change in changes {
     expect model.can_be_said(change.new_name, names)
+    expect change.new_name.ends_with(change.entry.name.trim_prefix(model.stem(change.entry.name)))
     if change.problem is :command(_) { expect model.is_command(change.entry.name) }
     if change.problem is :sounds_like(other) { expect model.sound_alike(change.entry.name, other) }
   }

@@ -1,3 +1,5 @@
+import ./model
+
 fn texts(name: Str) -> Text { split(name).map(word => word.text).join(" ") }
 
 test "punctuation, capitals and digits divide words" {
@@ -38,4 +40,23 @@ test "splitting loses nothing but the punctuation at the end" (name: Text) {
   joined = join(split(name))
   expect name.starts_with(joined)
   expect name[joined.size..].char_list().all(is_silent)
+}
+
+table Piece | text: Str {
+  letter    | "a"
+  digit     | "1"
+  dot       | "."
+  section   | ".1"
+  source    | ".c"
+  plus      | "+"
+  plus_plus | "++"
+  tilde     | "~"
+  mark      | "_"
+}
+
+type Pieces = List<Piece> where it.size <= 8
+
+test "every name has the extension that the model finds" (pieces: Pieces) {
+  name = pieces.map(piece => piece.text).join("")
+  expect cut_extension(name).0 == model.stem(name)
 }
