@@ -36,6 +36,8 @@ Sound
 New names
 - A new name keeps the old one's case, separators and extension. An extension is never expanded.
   A word stays in lower case if its capitals would spell another, as with the Turkish ı.
+- Where a number would make an abbreviation of an extension's end, a separator follows it. So with
+  `~ backup` in her list, save.1~ becomes `save_2_.1~`.
 - Abbreviations are also found in an unlisted word that's all made of them and of listed words of
   three letters or more, such as strutil. A listed word that starts or ends with an apostrophe
   doesn't count.

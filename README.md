@@ -130,6 +130,16 @@ Makefile, makefile, GNUmakefile or CMakeLists.txt. All of its text counts, comme
   renames, links that are already there, other wildcards such as `*.h` and `*.[ch]`, or a wildcard
   that's only typed, or in a file that isn't a script.
 
+## Extensions
+A name's extension stays as it is, and a number goes before it. It's the parts at the end that are
+each a dot and then ASCII letters and digits, up to 64 bytes in all, and it may end in `++`, `~` or
+`++~`. It starts at the first such part that has a letter, or that's a lone digit with no digit
+just before its dot. So you get write_2.c++, user.txt~ and write_2.8.gz, and `see cfg(5)` mentions
+cfg.5.
+
+A version isn't one, so write-1.2 becomes write-1.2-2, and write_2.1 is itself a version to a later
+run. Nor is .12, or a part with any other punctuation, such as .cfg-old or the .c++ of a.c++.gz.
+
 ## Databases
 A *side file* is a regular file whose name ends in -wal, -shm or -journal, as SQLite's do.
 

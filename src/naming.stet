@@ -17,6 +17,7 @@ pub type Expanded {
   tail: Text,
   suffix: Text,  // what comes after a number
   separator: Text,
+  after_number: Text,
   beside_go: Bool,
   needs_underscore: Bool,  // in front, so that Go passes over it
   needs_mark: Bool,        // at the end, so that no wildcard matches it
@@ -60,7 +61,7 @@ pub fn expand(
   needs_underscore: Bool = false,
   needs_mark: Bool = false,
 ) -> Expanded {
-  stem = words.cut_extension(name).0
+  (stem, extension) = words.cut_extension(name)
   separator = separator_in(stem) else "_"
   is_camel_case = separator_in(stem) is none
     and stem.char_list().any(unicode.is_lower)
@@ -89,6 +90,8 @@ pub fn expand(
     separate(edit long, separator, (_, _) => true)
   }
 
+  // Straight after a number, .1~ reads as a version. If ~ is an abbreviation, no number would do.
+  after_number: Text = if vocabulary.is_abbreviated("2{extension}") { separator } else { "" }
   tail = body[words.join(short).size..]
   expanded = Expanded {
     old_name: name,
@@ -96,6 +99,7 @@ pub fn expand(
     tail,
     suffix,
     separator,
+    after_number,
     beside_go,
     needs_underscore,
     needs_mark,
@@ -135,12 +139,12 @@ pub fn Expanded.plain(self) -> Text? {
 pub fn Expanded.numbered(self, number: Int) -> Text {
   for kept in reverse 1..@words.size + 1 {
     stem = words.join(@words[..kept]) + (if kept == @words.size { @tail } else { "" })
-    name = @spell("{stem}{@separator}{number}{@suffix}")
+    name = @spell("{stem}{@separator}{number}{@after_number}{@suffix}")
 
     // Losing a dot with those words could bring out a platform that Go hadn't read.
     keeps_ending = go.ends_alike(@old_name, "{stem}-{@suffix}", @beside_go)
     if fits(name) and keeps_ending { return name }
   }
 
-  @spell("{number}{go.short_suffix(@old_name, @beside_go)}")
+  @spell("{number}{@after_number}{go.short_suffix(@old_name, @beside_go)}")
 }

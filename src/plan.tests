@@ -428,6 +428,8 @@ table Odd    | text: Str {
   dot        | "."
   go         | "go"
   c          | ".c"
+  section    | ".1"
+  tilde      | "~"
   system     | "js"
   slash      | "/"
   null       | "\0"
@@ -475,4 +477,11 @@ test "an expansion with a slash doesn't move an entry to another folder" {
 test "expanding never makes an abbreviation that no number would get rid of" {
   expect new_name_by("kir country\nkr kır", "KR") == "kır"
   expect new_name_by("em email", "cfg'em", sounds: "'em AH0 M") is none
+}
+
+test "a number doesn't turn the end of an extension into an abbreviation" {
+  expect new_name_by("", "save.1~") == "save_2.1~"
+  expect new_name_by("~ backup", "save.1~") == "save_2_.1~"
+  expect new_name_by("+ plus", "save.1++") == "save_2_.1++"
+  expect new_name_by("+ plus", "save.c++") == "save_2.c++"
 }

@@ -14,28 +14,31 @@ pub fn key(word: Str) -> Text { unicode.name_key(word).replace("’", "'") }
 const max_extension_bytes = 64
 
 // Returns the stem and the extension, which has its dots, as in ("backup", ".tar.gz"). A link's
-// mark goes with the extension, as in ("config", ".c_").
+// mark goes with the extension, as in ("config", ".c_"), and so do the ends of .c++ and .txt~.
 pub fn cut_extension(name: Str) -> (Str, Str) {
   claim result.0.bytes + result.1.bytes == name.bytes
   claim result.1 == "" or (result.1[0] == '.' and result.0 != "")
-  claim every byte in result.1.trim_suffix("_").bytes {
+  claim every byte in result.1.trim_suffix("_").trim_suffix("~").trim_suffix("++").bytes {
     byte == '.' or byte.is_letter() or byte.is_digit()
   }
 
   unmarked = wildcards.unmarked(name)
-  var stem = name, rest = unmarked
+  bare = unmarked.trim_suffix("~").trim_suffix("++")
+  var stem = name, rest = bare
   while rest.cut_last('.') is (before, some(part)) and not before.is_empty() {
     invariant rest.size <= stem.size <= name.size
     invariant rest.bytes == name.bytes[..rest.size] and stem.bytes == name.bytes[..stem.size]
-    invariant every at in rest.size..unmarked.size {
+    invariant every at in rest.size..bare.size {
       name[at] == '.' or name[at].is_letter() or name[at].is_digit()
     }
 
     is_plain = not part.is_empty() and part.bytes.all(byte => byte.is_letter() or byte.is_digit())
     if not is_plain or unmarked.size - before.size > max_extension_bytes { break }
 
-    // Digits alone don't start an extension, so "notes 1.2.txt" keeps its version in its stem.
-    if part.bytes.any(byte => byte.is_letter()) { stem = before }
+    // Of numbers, only a manual's section starts an extension, as in ls.1. So "notes 1.2.txt" keeps
+    // its version in its stem.
+    is_section = part.size == 1 and not before[before.size - 1].is_digit()
+    if is_section or part.bytes.any(byte => byte.is_letter()) { stem = before }
     rest = before
   }
 

@@ -30,7 +30,10 @@ test "the extension is the plain parts at the end" {
   expect cut_extension("libm.so.6") == ("libm", ".so.6")
   expect cut_extension("notes 1.2.txt") == ("notes 1.2", ".txt")
   expect cut_extension("Dr. Who.txt") == ("Dr. Who", ".txt")
-  expect cut_extension("log.1") == ("log.1", "")
+  expect cut_extension("log.1") == ("log", ".1")
+  expect cut_extension("log.12") == ("log.12", "")
+  expect cut_extension("main.c++~") == ("main", ".c++~")
+  expect cut_extension("c++") == ("c++", "")
   expect cut_extension(".env") == (".env", "")
   expect cut_extension("a.") == ("a.", "")
   expect cut_extension("a." + "x".repeat(64)).1 == ""
