@@ -2301,3 +2301,24 @@ test "an extension may end in ++ or ~, or start with a lone digit" with scenario
       """,
   )
 }
+
+test "a new name isn't a mentioned entry's, but for the extension" with scenarios {
+  check_project(
+    empty_files("app/db/__init__.py app/cfg.c app/usr.md app/util.c app/util.h")
+      + empty_files("app/database.py app/config.cpp app/user.txt")
+      + [
+        ("app/Makefile", "all: config.o\n"),
+        ("main.py", "from app.db import X as a\nfrom app.database import X as b\n"),
+      ],
+    usage: "5 app/db/__init__.py\n4 app/cfg.c\n3 app/usr.md\n2 app/util.c\n1 app/util.h\n",
+    report: """
+      link app/db as database_2 (abbreviated; mentioned in main.py)
+      rename app/cfg.c to config_2.c (abbreviated)
+      rename app/usr.md to user.md (abbreviated)
+      rename app/util.c to utility.c (abbreviated)
+      rename app/util.h to utility.h (abbreviated)
+
+      """,
+    options: "--ignore config.cpp",
+  )
+}
