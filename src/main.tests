@@ -2322,3 +2322,57 @@ test "a new name isn't a mentioned entry's, but for the extension" with scenario
     options: "--ignore config.cpp",
   )
 }
+
+// Returns the entries beside this one that a tool could find by its name without the extension.
+fn namesakes(inode: Int, tree: [Seen]) -> Set<Int> {
+  entry = tree.first_where(entry => entry.inode == inode) else panic("no entry is lost")
+  beside = tree.filter(other => other.folder == entry.folder)
+  Set.of(
+    beside
+      .filter(other => model.stem(other.name) == model.stem(entry.name))
+      .map(other => other.inode)
+  )
+}
+
+table Holder | options: Str {
+  chosen     | ""
+  ignored    | "--ignore NAME"
+  skipped    | "--skip NAME"
+  outside    | "--only OTHER"
+}
+
+test "no new name can be found in place of a mentioned entry" (
+  tree: Tree,
+  choice: u8,
+  holder: Holder,
+  is_folder: Bool,
+) with scenarios {
+  // A first run shows a name that would be given out, and a namesake is put there on a fresh tree.
+  var given = List<Made>()
+  with_drawn_tree(tree, _ => {
+    before = trees.look()
+    expect run_command(command).exit_code == 0
+    given = differences(before, trees.look())
+  })
+
+  change = given.get(Int(choice) % max(given.size, 1)) else return
+  stem = model.stem(change.entry.name)
+  name: Text = if is_folder and stem != change.entry.name { stem } else { "{stem}.rs" }
+  folder = if change.old_path.cut_last('/') is (above, some(_)) { above } else { "" }
+  path = trees.joined(folder, name)
+  with_drawn_tree(tree, _ => {
+    if inode_at("", path, trees.look()) is none {
+      write_file(if is_folder { "top/{path}/mod" } else { "top/{path}" }, "")
+    }
+
+    write_file("top/.uses", "mod {stem}; {name}")
+    before = trees.look()
+    inode = inode_at("", path, before) else panic("it was planted")
+    options = holder.options
+      .replace("NAME", shlex.join([name]))
+      .replace("OTHER", shlex.join(["./{change.old_path}"]))
+    is_refused = holder is :outside and meaning_of(change.old_path).1 is none
+    expect run_command("{command} {options}").exit_code == if is_refused { 2 } else { 0 }
+    expect namesakes(inode, before).has_all(namesakes(inode, trees.look()))
+  })
+}
