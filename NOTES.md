@@ -107,7 +107,8 @@ What's left alone
   extension.
 - Names that tools look for, such as src, Makefile, makefile, GNUmakefile and `__init__.py`, are
   treated as mentioned. src/conventions.stet lists them. None on that list is given out, so idx.js
-  becomes index_2.js.
+  becomes index_2.js. Beside index.js, idx.tsx gets a number too, as it would beside any mentioned
+  entry. Keeping an entry doesn't make it a mentioned one.
 - A name that she ignores or skips is never given out, and its entry's sound is still taken.
 - The top of the tree keeps its name. No link in the tree is followed, except to see whether one that
   would get a side file's name leads to a file. If that can't be told, it gets a number.

@@ -116,6 +116,12 @@ A new name mustn't catch something that's meant for another.
 A *script* is a file that's read, and that starts with `#!`, ends in .sh or .mk, or is named
 Makefile, makefile, GNUmakefile or CMakeLists.txt. All of its text counts, comments too.
 
+- **A mentioned entry's name** isn't free in its folder with any other extension, or with none. So
+  beside a mentioned database.py, the folder db gets the link database_2. Case matters, and that
+  entry may be ignored, skipped or outside `--only`. Only what's there when the run starts counts,
+  so cfg.c and cfg.h become config.c and config.h together, though they may not if a run is cut
+  short between them. It doesn't cover an entry in another folder on a search path, or one that a
+  tool finds by a shorter name, such as libdatabase.a or database.cpython-311-x86_64-linux-gnu.so.
 - **A name with no extension** isn't free if a script has it standing apart (`echo x > config`), or
   if any file has just that name in single or double quotes (`rmtree("temporary")`). Outside a
   script it's still free if it's a bare word, as in prose, a Dockerfile or YAML, if it's one word of
@@ -200,8 +206,8 @@ usable name is always found, so that a run ends.
    what's ignored or is a tool's cache.
 
    **It isn't proved that a mentioned name keeps working.** A new name can catch what's meant for
-   another entry, as a link called database catches `from app.database import x`. The program avoids
-   just the cases under "Names that aren't given out" and in NOTES.md, and those are only tested.
+   another entry, such as a module in another folder on Python's path. The program avoids just the
+   cases under "Names that aren't given out" and in NOTES.md, and those are only tested.
 4. **A second run.** A folder whose changes have been made needs no more, if the next run sees its
    links and still finds the same names mentioned. That it does is only tested.
 5. **No loss.** The program never replaces an entry by a rename or a link, and a run makes only

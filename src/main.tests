@@ -2376,3 +2376,37 @@ test "no new name can be found in place of a mentioned entry" (
     expect namesakes(inode, before).has_all(namesakes(inode, trees.look()))
   })
 }
+
+test "a namesake takes a name only if it's mentioned, in that folder and in that case"
+    with scenarios {
+  (namesake, mention) = each(("config.py", ""), ("a/config.py", "config"), ("Config.py", "Config"))
+  check_project(
+    [("cfg.txt", ""), (namesake, ""), ("notes", mention)],
+    usage: "",
+    report: "rename cfg.txt to config.txt (abbreviated)\n",
+    options: "--keep config.py",
+  )
+}
+
+test "a numbered name isn't a mentioned entry's either, and a pair gets its names together"
+    with scenarios {
+  check_project(
+    empty_files("cfg.c cfg.h config.py config_2 config_2-wal db.c db.h")
+      + [("notes", "the config of the db, which is a database")],
+    usage: "4 cfg.c\n3 cfg.h\n2 db.c\n1 db.h\n",
+    report: """
+      rename cfg.c to config_3.c (abbreviated)
+      rename cfg.h to config_3.h (abbreviated)
+      link db.c as database.c (abbreviated; mentioned in notes)
+      link db.h as database.h (abbreviated; mentioned in notes)
+
+      """,
+  )
+}
+
+test "a name that tools look for has no namesake given out beside it" with scenarios {
+  with_tree(empty_files("idx.tsx index.js"), () => {
+    write_file("short", "idx index")
+    expect run_command(command).stdout == "rename idx.tsx to index_2.tsx (abbreviated)\n"
+  })
+}

@@ -7,6 +7,7 @@ import ./side_files
 import ./sounds
 import ./vocabulary { Vocabulary }
 import ./wildcards
+import ./words
 
 part plan_terms, proofs/plan
 
@@ -19,6 +20,7 @@ pub data Entry {
   name: Text,
   standing: Standing = :free,
   alias_of: Text? = none,            // the entry of the same folder that this is a link to
+  is_mentioned: Bool = false,        // whatever its standing
   database: Text? = none,            // the name that it goes with, if it's a side file
   could_be_side_file: Bool = false,  // whether it has to be kept from a side file's name
   holds_go: Bool = false,            // whether it's a folder with a Go file somewhere inside
@@ -46,6 +48,9 @@ type Names {
   // Every name that the folder has had or will have, or that a side file there asks for. An old
   // name is never given to another entry, since she would then open the wrong file out of habit.
   spellings: Set<Text>,
+  // Of the mentioned entries. A mention may leave off the extension, and would then find a new name
+  // with the same stem as well.
+  mentioned_stems: Set<Text>,
   settled: sounds.Index,  // the names that the finished folder is known to have
   // Names that sound the same carry on from each other's numbers, and don't try them all again.
   next_numbers: Map<sounds.Sound, Int> = Map(),
@@ -71,6 +76,7 @@ fn Names.new(entries: [Entry], vocabulary: Vocabulary, reserved: Set<Text>) -> N
   }
 
   beside_go = entries.any(entry => go.is_source(entry.name))
+  mentioned = entries.filter(entry => entry.is_mentioned)
   Names {
     vocabulary,
     reserved,
@@ -78,6 +84,7 @@ fn Names.new(entries: [Entry], vocabulary: Vocabulary, reserved: Set<Text>) -> N
     spellings: Set.of(
       entries.map(entry => entry.name) + entries.filter_map(entry => entry.database)
     ),
+    mentioned_stems: Set.of(mentioned.map(entry => Text(words.cut_extension(entry.name).0))),
     settled,
   }
 }
@@ -151,7 +158,9 @@ fn Entry.suits_go(self, new_name: Str, beside_go: Bool) -> Bool {
     and go.is_read(new_name, beside_go) == (is_renamed and go.is_read(@name, beside_go))
 }
 
-fn Names.is_spoken_for(self, name: Str) -> Bool { @spellings.has(name) or @reserved.has(name) }
+fn Names.is_spoken_for(self, name: Str) -> Bool {
+  @spellings.has(name) or @reserved.has(name) or @mentioned_stems.has(words.cut_extension(name).0)
+}
 
 // Settles on `name` for the entry, unless it's spoken for or would be a problem.
 fn Names.try_new(edit self, entry: Entry, name: Str) -> Bool {

@@ -37,9 +37,17 @@ fn Findings.standing(self, node: Node, wishes: Wishes, side_file: Text?) -> Stan
   if (@mentions.of(node) else side_file) is some(other) { return :needed("mentioned in {other}") }
   if @list_paths.has(node.path) { return :needed("leads to one of the lists") }
   if wishes.exempt.kept.has(node.name) { return :needed("kept by --keep") }
-  is_go_folder = @go_folders.has(node.path) and go.special_folders.has(node.name)
-  if conventions.is_looked_for(node.name) or is_go_folder { return :needed("tools look for it") }
+  if @is_looked_for(node) { return :needed("tools look for it") }
   :free
+}
+
+fn Findings.is_looked_for(self, node: Node) -> Bool {
+  is_go_folder = @go_folders.has(node.path) and go.special_folders.has(node.name)
+  conventions.is_looked_for(node.name) or is_go_folder
+}
+
+fn Findings.is_mentioned(self, node: Node, side_file: Text?) -> Bool {
+  (@mentions.of(node) else side_file) is not none or @is_looked_for(node)
 }
 
 // Returns the paths of the folders that a tool sorts its hashes into, such as cache/db and db/3a.
@@ -240,6 +248,7 @@ fn Findings.entry(self, node: Node, wishes: Wishes, side_file: Text?) -> Entry {
     name: node.name,
     standing: @standing(node, wishes, side_file),
     alias_of: @chain_ends.get(node.path) else node.alias_of(),
+    is_mentioned: @is_mentioned(node, side_file),
     database: node.database(),
     could_be_side_file: node.stat.kind is :file or @links_like_side_files.has(node.path),
     holds_go: @go_folders.has(node.path),
