@@ -2410,3 +2410,22 @@ test "a name that tools look for has no namesake given out beside it" with scena
     expect run_command(command).stdout == "rename idx.tsx to index_2.tsx (abbreviated)\n"
   })
 }
+
+// Returns the owner and the mode of the record, and of each unfinished save of it.
+fn record_access() -> List<(Int, Int)> {
+  main_host().run_function(() => {
+    top = io.Folder.open_to_read("top")
+    top.list_names()
+      .filter(name => name.contains(".sayable"))
+      .filter_map(name => file_details.metadata_in(top, name))
+      .map(file => (file.user, file.mode))
+  })
+}
+
+test "nobody else may read or write the record" with scenarios {
+  with_tree([("private/bank.txt", "PIN=4821"), ("cfg.txt", "")], () => {
+    main_host().run_function(() => file_details.chmod("top/private", 0o700))
+    expect run_command("{command} --ignore private").exit_code == 0
+    expect record_access() == [(0, 0o600)]
+  })
+}

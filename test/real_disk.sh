@@ -73,6 +73,17 @@ sayable tree --only db_pipe/ --only "./-$odd cfg" --only "$PWD/shortcut" > repor
 sayable tree --only db_elsewhere > report 2> errors && fail "a path out of the tree was taken"
 grep -q db_elsewhere errors || fail "the path wasn't named"
 
+# The record is hers alone, whatever the umask and whatever mode it had.
+for mask in 000 022 277; do
+  mkdir "mask$mask"
+  for name in cfg db; do
+    touch "mask$mask/$name"
+    (umask $mask; sayable "mask$mask") > report
+    [ "$(stat -c %a "mask$mask/.sayable")" = 600 ] || fail "the record isn't private"
+    chmod 666 "mask$mask/.sayable"
+  done
+done
+
 # A list may come down a pipe.
 mkdir pair
 touch pair/right pair/write
