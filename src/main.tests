@@ -2429,3 +2429,27 @@ test "nobody else may read or write the record" with scenarios {
     expect record_access() == [(0, 0o600)]
   })
 }
+
+test "whatever fails, all that's written of the record is for her alone" with scenarios {
+  set_time_limit(120s)
+  with_tree([("cfg", "")], () => {
+    main_host().edit_disk(disk => { disk.default_umask = 0 })
+    simulate(() => { _ = run_command(command) })
+    expect record_access().all(access => access == (0, 0o600))
+  })
+}
+
+test "any save makes the record hers alone, whatever the umask and whoever had it" with scenarios {
+  (umask, owner, mode) = (each(0, 0o022, 0o277, 0o777), each(0, 1000), each(0o644, 0o666))
+  with_older_record(() => {
+    write_file("top/db", "")
+    main_host().run_function(() => {
+      file_details.chown("top/.sayable", owner, owner)
+      file_details.chmod("top/.sayable", mode)
+    })
+
+    main_host().edit_disk(disk => { disk.default_umask = umask })
+    expect run_command(each(command, "top --undo 1 --keep config.sqlite")).stdout != ""
+    expect record_access() == [(0, 0o600)]
+  })
+}
