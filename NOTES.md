@@ -19,6 +19,7 @@ None.
 10. A new name that a file has come to mention keeps working after an undo.
 11. With `--only`, no entry outside what I chose is renamed or gets a link.
 12. Neither a run nor an undo parts a database from its side files.
+13. Nobody else learns from the record what they couldn't read in the tree.
 
 ## Other rules
 Sound

@@ -67,7 +67,7 @@ entry is renamed or gets a link, not even a folder above a chosen one.
 ## Taking a run back
 A run records its changes in the file `.sayable`, at the top of the tree. It moves with the tree,
 and is removed when nothing is left on it. It also has the name and a checksum of each file that
-was read, so you'll probably want to keep it out of version control.
+was read, so it's private (see below), and you should keep it out of version control.
 
     tmp/main tmp/demo --history
     tmp/main tmp/demo --undo 1
@@ -89,6 +89,17 @@ that fits:
 The options go by the names that entries have when the undo starts. A change that's left stays on
 record, with any earlier change to that entry, so you can deal with the cause and undo again. The
 exit code is 1 if any was left or failed. If an undo is cut short, give the same command again.
+
+### Who can read the record
+Each save gives it mode 600 and makes it yours, whatever the umask and whoever had it before. The
+same goes for an unfinished save.
+
+- An older record keeps its mode until it's next saved, and a run with nothing to change doesn't
+  save it. Use `chmod 600 .sayable` if that can't wait.
+- Anyone else's command on that tree stops with "access is denied", as yours does after a run by
+  root. So does their run on a folder above, unless they give `--skip .sayable`.
+- The mode doesn't protect a copy in an archive or a repository, a record on a disk that ignores
+  modes, or what a run prints. Others can still see the record's size and date.
 
 ### Where undo stops
 - It restores names, and never what's in a file. An old name comes back however it sounds, and
@@ -241,6 +252,7 @@ usable name is always found, so that a run ends.
     and what's inside them. Without it, every entry is chosen. Finding where a path leads, refusing
     a bad one, and that each chosen entry gets its change are only tested.
 12. **Side files.** It's only tested that a database keeps them.
+13. **Privacy.** It's only tested that the record is yours alone.
 
 A run keeps the rules for new names by checking each as it's chosen, and trying the next number if
 it fails. What's proved is that those checks are right, and that no name gets past them.

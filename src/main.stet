@@ -32,14 +32,12 @@ claim never uses files except [
   io.Folder.sync_tree,
   io.Folder.rename_new,
   file_details.make_symlink_below,
-  io.Folder.save,
-  io.Folder.save_new,
+  record_file.write,
   io.Folder.remove,
 ]
 
 // The claims on these functions say what they may write and remove.
-claim never uses io.Folder.save except [record_file.save]
-claim never uses io.Folder.save_new except [record_file.save]
+claim never uses record_file.write except [record_file.save]
 claim never uses io.Folder.remove except [record_file.save, undo.remove_link]
 claim never uses undo.remove_link except [undo.reverse_change]
 

@@ -1,14 +1,18 @@
 // Reads and writes .sayable, which has a header, a checksum and then the record. It's only ever
 // replaced whole, so a cut can't damage it, and any damage can be told.
 import bytes
+import file_changes { SaveOptions }
+import file_details
 import file_trees
 import io
+import system { OpenFile, Overwrite }
 import xxh
 import ./record { Record }
 import ./tree
 
 pub const name = ".sayable"
 const header = "sayable's record of its changes\n"
+const private_mode = 0o600
 
 // What has the record's name is damaged, or is something else.
 pub data NotARecord { path: Text }
@@ -64,11 +68,43 @@ pub fn check_access(top: io.Folder, place: Path) {
   fail top.error(name, reason)
 }
 
+// A umask may take away even her own access. A disk that has no modes may refuse to set one, so it
+// isn't asked to otherwise.
+fn restore_access(file: OpenFile) {
+  if (file_details.metadata_of(file).mode & private_mode) != private_mode {
+    file_details.set_metadata(file, mode: private_mode)
+  }
+}
+
+// The record has the names and checksums of files that only she may read. So it's private from its
+// first byte, and takes neither its mode nor its owner from the one that it replaces.
+fn write(top: io.Folder, record: Record, overwrite: Overwrite) {
+  proved require overwrite is :any_file | :nothing
+  claim before file_changes.with_uncommitted_file_in(_, path, options, _) {
+    path == ".sayable" and options.mode == 0o600 and options.overwrite == overwrite
+  }
+
+  claim before file_details.set_metadata(mode: mode) { mode == 0o600 }
+  claim never uses files except [
+    files.read,
+    file_changes.with_uncommitted_file_in,
+    file_details.set_metadata,
+    OpenFile.write_at,
+    file_changes.PendingFile.commit,
+  ]
+
+  options = SaveOptions { mode: private_mode, overwrite }
+  file_changes.with_uncommitted_file_in(top, name, options, draft => {
+    restore_access(draft.file)
+    draft.file.write_at(0, encode(record)) catch reason { fail top.error(name, reason) }
+    draft.commit()
+  })
+}
+
 // Removes the record if nothing is on it.
 pub fn save(top: io.Folder, record: Record) {
-  claim before io.Folder.save_new(_, path, _, _, _) { path == ".sayable" }
-  claim before io.Folder.save(_, path, _, _, _) {
-    path == ".sayable" and last is_record(_, path) returned true
+  claim before write(_, _, overwrite) {
+    overwrite is :nothing or last is_record(_, ".sayable") returned true
   }
 
   claim before io.Folder.remove(_, path, _) {
@@ -79,8 +115,8 @@ pub fn save(top: io.Folder, record: Record) {
   for draft in drafts(top) { top.remove(draft) }
   match (exists(top), record.changes.is_empty()) {
     (true, true) => top.remove(name)
-    (true, false) => top.save(name, encode(record))
+    (true, false) => write(top, record, :any_file)
     (false, true) => {}
-    (false, false) => top.save_new(name, encode(record))
+    (false, false) => write(top, record, :nothing)
   }
 }
