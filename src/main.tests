@@ -533,7 +533,7 @@ test "a new name doesn't capture a mention of something else" with scenarios {
   )
 }
 
-const more_abbreviations = "cc carbon copy\njrnl journal\nrand random\n"
+const more_abbreviations = "cc carbon copy\nerr error\njrnl journal\nmem memory\nrand random\n"
 
 // Expects a run on these files to print `report`, and a second to print nothing.
 fn check_project(files: [(Str, Str)], usage: Str, report: Str, options: Str = "") {
@@ -2452,4 +2452,19 @@ test "any save makes the record hers alone, whatever the umask and whoever had i
     expect run_command(each(command, "top --undo 1 --keep config.sqlite")).stdout != ""
     expect record_access() == [(0, 0o600)]
   })
+}
+
+test "a new name doesn't hide one of the system's C headers" with scenarios {
+  check_project(
+    empty_files("str.h mem.h Err.h err.c cfg.h time.h") + [("main.c", "#include \"mem.h\"\n")],
+    usage: "5 str.h\n4 mem.h\n3 Err.h\n2 err.c\n1 cfg.h\n",
+    report: """
+      rename str.h to string_2.h (abbreviated)
+      link mem.h as memory_2.h (abbreviated; mentioned in main.c)
+      rename Err.h to Error.h (abbreviated)
+      rename err.c to error.c (abbreviated)
+      rename cfg.h to config.h (abbreviated)
+
+      """,
+  )
 }
