@@ -141,6 +141,11 @@ Makefile, makefile, GNUmakefile or CMakeLists.txt. All of its text counts, comme
   that has `__init__.py` in it, or for a link beside such a folder. So rand.py becomes random_2.py.
   Case matters, and a name that's already there stays. The modules are those in Python 3.11's
   `sys.stdlib_module_names`, which leaves out `test`, later versions' and any that you've installed.
+- **The name of a system header** is never free, in any folder, so str.h becomes string_2.h. The
+  headers are C17's, and those that glibc 2.36 has directly in its include folder on x86-64, such as
+  memory.h, error.h and crypt.h. The list is the same on every machine. Case matters, and a name
+  that's already there stays. It leaves out those in a subfolder, such as sys/stat.h, C++'s own, such
+  as `<string>`, later versions' and any other library's.
 - **A link that `*.c` would match** ends in an underscore, which you don't say, if any script has
   `*.c` with no letter or digit after it. So cfg.c gets the link `config.c_`, or `_config.c_` beside
   Go files. The same goes for .cc, .cpp and .cxx, each by its own wildcard. It doesn't go for
@@ -262,7 +267,8 @@ lists. They judge the results by a separate model that lists every pronunciation
 the disk before and after. Scripts run the built program on a real tree of 20,000 files, which they
 also undo, kill partway and change a part of, and on names that real libraries have escaped. If
 they're installed, Go checks a random module for four platforms, Git checks repositories of each
-layout, and Python 3.11 checks each of its own modules.
+layout, Python 3.11 checks each of its own modules, and Debian's glibc 2.36 gives its list of
+headers. SQLite reads databases that a killed program left, after a run and after an undo.
 
 As the program runs, it checks that no new name is hidden or has a slash, and it's denied any change
 outside the tree.

@@ -1,6 +1,7 @@
 // Chooses the new names for one folder.
 import system { FileTime }
 import ./go
+import ./headers
 import ./naming
 import ./python
 import ./side_files
@@ -159,7 +160,10 @@ fn Entry.suits_go(self, new_name: Str, beside_go: Bool) -> Bool {
 }
 
 fn Names.is_spoken_for(self, name: Str) -> Bool {
-  @spellings.has(name) or @reserved.has(name) or @mentioned_stems.has(words.cut_extension(name).0)
+  @spellings.has(name)
+    or @reserved.has(name)
+    or headers.is_standard(name)
+    or @mentioned_stems.has(words.cut_extension(name).0)
 }
 
 // Settles on `name` for the entry, unless it's spoken for or would be a problem.

@@ -485,3 +485,7 @@ test "a number doesn't turn the end of an extension into an abbreviation" {
   expect new_name_by("+ plus", "save.1++") == "save_2_.1++"
   expect new_name_by("+ plus", "save.c++") == "save_2.c++"
 }
+
+test "a header's name isn't free with Go's underscore either" {
+  expect planned([needed("str.h"), named("main.go")]) == ["str.h + _string_2.h"]
+}
