@@ -3,6 +3,7 @@ import system { FileTime }
 import ./go
 import ./headers
 import ./naming
+import ./pronunciations { Spoken }
 import ./python
 import ./side_files
 import ./sounds
@@ -54,7 +55,7 @@ type Names {
   mentioned_stems: Set<Text>,
   settled: sounds.Index,  // the names that the finished folder is known to have
   // Names that sound the same carry on from each other's numbers, and don't try them all again.
-  next_numbers: Map<sounds.Sound, Int> = Map(),
+  next_numbers: Map<List<Spoken>, Int> = Map(),
 }
   claim every item in @settled.added { item.sound == @vocabulary.sound(item.name) }
 
@@ -184,7 +185,7 @@ fn Names.add_numbered(edit self, entry: Entry) -> Text {
   claim @follows(old self) and @gave(entry, result) and not (old @spellings).has(result)
 
   expanded = entry.expanded(@vocabulary, @beside_go)
-  family = @vocabulary.sound(expanded.numbered(first_number)).map(word => word.without_letters())
+  family = @vocabulary.family(expanded.numbered(first_number))
   var number = @next_numbers.get(family) else first_number
   loop {
     invariant @follows(old self)

@@ -3,9 +3,9 @@
 import ./abbreviations { Abbreviations, Found }
 import ./go
 import ./lists
-import ./pronunciations { Pronunciations }
+import ./pronunciations { Pronunciations, Spoken }
 import ./record_file
-import ./sounds { Sound }
+import ./sounds { Sound, Step }
 import ./words { Word }
 
 pub type Vocabulary {
@@ -82,13 +82,24 @@ pub fn Vocabulary.sounds_like_record(self, name: Str) -> Bool {
   @record_name.find(@sound(name)) is not none
 }
 
-// Punctuation is silent, apart from the dot that hides a name.
+// Returns a key that only names that sound alike share, such as right and write.
+pub fn Vocabulary.family(self, name: Str) -> List<Spoken> {
+  word_by_word(@pronunciations, name).map(word => word.without_letters())
+}
+
 fn sound_by(list: Pronunciations, name: Str) -> Sound {
+  var steps = List<Step>()
+  for at, word in word_by_word(list, name) { steps.push(Step.new([at], word)) }
+  steps
+}
+
+// Punctuation is silent, apart from the dot that hides a name.
+fn word_by_word(list: Pronunciations, name: Str) -> List<Spoken> {
   said = words.split(name).flat_map(word => say(list, word))
   if name.starts_with(".") { list.say("dot") + said } else { said }
 }
 
-fn say(list: Pronunciations, word: Word) -> Sound {
+fn say(list: Pronunciations, word: Word) -> List<Spoken> {
   key = words.key(word.text)
   if word.kind is :digits { return list.say_number(key) }
   if list.has(key) { return list.say_or_spell(key) }

@@ -2,22 +2,28 @@
 // and a search is in the states whose places can be said as what it has heard.
 part of sounds
 
-// Some whole words, and the start of a reading of the next.
-spec data Place { words: List<Spoken>, rest: List<Phoneme> }
+// Some whole steps, and the start of a reading that comes after them.
+spec data Place { steps: List<Step>, rest: List<Phoneme> }
 
 spec fn Place.then(self, phoneme: Phoneme) -> Place {
-  Place { words: @words, rest: @rest + [phoneme] }
+  Place { steps: @steps, rest: @rest + [phoneme] }
 }
 
-spec fn Place.is_said(self, said: [Phoneme]) -> Bool { can_say(@words, @rest, said) }
+// Where this way of the step after `steps` has been said.
+spec fn Way.place(self, steps: [Step]) -> Place {
+  Place { steps: steps.first_items(@from), rest: @reading }
+}
 
-spec fn first_way(words: [Spoken], rest: [Phoneme]) -> [Phoneme] {
-  decreases (words.size, rest.size)
-  claim can_say(words, rest, result)
+spec fn Place.is_said(self, said: [Phoneme]) -> Bool { can_say(@steps, @rest, said) }
 
-  if rest.last() is some(phoneme) { return first_way(words, rest[..rest.size - 1]) + [phoneme] }
-  word = words.last() else return []
-  first_way(words[..words.size - 1], word.readings[0])
+spec fn first_way(steps: [Step], rest: [Phoneme]) -> [Phoneme] {
+  decreases (steps.size, rest.size)
+  require every at, step in steps { step.ways[0].from <= at }
+  claim can_say(steps, rest, result)
+
+  if rest.last() is some(phoneme) { return first_way(steps, rest[..rest.size - 1]) + [phoneme] }
+  step = steps.last() else return []
+  first_way(steps[..step.ways[0].from], step.ways[0].reading)
 }
 
 spec fn meet(first: Place, second: Place) -> Bool {
@@ -26,8 +32,8 @@ spec fn meet(first: Place, second: Place) -> Bool {
   }
 }
 
-spec fn is_place(places: [Place], state: State, words: [Spoken], rest: [Phoneme]) -> Bool {
-  0 <= state < places.size and places[state].words == words and places[state].rest == rest
+spec fn is_place(places: [Place], state: State, steps: [Step], rest: [Phoneme]) -> Bool {
+  0 <= state < places.size and places[state].steps == steps and places[state].rest == rest
 }
 
 spec fn phonemes_are_right(after_phoneme: Map<(State, Phoneme), State>, places: [Place]) -> Bool {
@@ -38,28 +44,27 @@ spec fn phonemes_are_right(after_phoneme: Map<(State, Phoneme), State>, places: 
   }
 }
 
-spec fn words_are_right(after_word: Map<(State, Spoken), State>, places: [Place]) -> Bool {
-  every key, next in after_word {
-    0 <= key.0 < places.size and is_place(places, next, places[key.0].words + [key.1], [])
+spec fn steps_are_right(after_step: Map<(State, Step), State>, places: [Place]) -> Bool {
+  every key, next in after_step {
+    0 <= key.0 < places.size and is_place(places, next, places[key.0].steps + [key.1], [])
   }
 }
 
-spec fn ends_at(word_ends: Map<State, List<State>>, last: State, end: State) -> Bool {
-  word_ends.get(last) is some(ends) and ends.has(end)
+spec fn ends_at(step_ends: Map<State, List<State>>, last: State, end: State) -> Bool {
+  step_ends.get(last) is some(ends) and ends.has(end)
 }
 
-// Whether `end` is `last`, with its rest taken as a whole reading.
+// Whether `last` is one of the ways to `end`.
 spec fn completes(last: Place, end: Place) -> Bool {
   end.rest.is_empty()
-    and end.words.last() is some(word)
-    and end.words[..end.words.size - 1] == last.words
-    and any reading in word.readings { reading == last.rest }
+    and end.steps.last() is some(step)
+    and any way in step.ways { way.from < end.steps.size and way.place(end.steps) == last }
 }
 
-spec fn ends_are_right(word_ends: Map<State, List<State>>, places: [Place]) -> Bool {
+spec fn ends_are_right(step_ends: Map<State, List<State>>, places: [Place]) -> Bool {
   every last: State {
     every end: State {
-      if ends_at(word_ends, last, end) {
+      if ends_at(step_ends, last, end) {
         0 <= last < places.size and 0 <= end < places.size and completes(places[last], places[end])
       }
     }
@@ -85,7 +90,7 @@ spec fn names_are_right(names: Map<State, List<Text>>, added: [Named], places: [
 spec fn is_led_to(
   state: State,
   after_phoneme: Map<(State, Phoneme), State>,
-  word_ends: Map<State, List<State>>,
+  step_ends: Map<State, List<State>>,
   places: [Place],
 ) -> Bool {
   place = places.get(state) else return false
@@ -93,18 +98,19 @@ spec fn is_led_to(
     return any from: State { after_phoneme.get((from, phoneme)) == state }
   }
 
-  word = place.words.last() else return state == start
-  every reading in word.readings {
+  step = place.steps.last() else return state == start
+  every way in step.ways {
     any last: State {
-      ends_at(word_ends, last, state)
-        and is_place(places, last, place.words[..place.words.size - 1], reading)
+      ends_at(step_ends, last, state)
+        and 0 <= last < places.size
+        and places[last] == way.place(place.steps)
     }
   }
 }
 
 spec fn Index.leads(self, from: State, phoneme: Phoneme, to: State) -> Bool {
   @after_phoneme.get((from, phoneme)) is some(next)
-    and (to == next or ends_at(@word_ends, next, to))
+    and (to == next or ends_at(@step_ends, next, to))
 }
 
 spec fn Index.is_reached(self, state: State, heard: Place) -> Bool {
@@ -117,7 +123,7 @@ spec fn Index.has_heard(self, states: Set<State>, heard: Place) -> Bool {
 
 proof fn starts_in_silence(index: Index, states: Set<State>) {
   require every state: State { states.has(state) == (state == start) }
-  claim index.has_heard(states, Place { words: [], rest: [] })
+  claim index.has_heard(states, Place { steps: [], rest: [] })
 }
 
 proof fn steps_forward(index: Index, from: State, phoneme: Phoneme, to: State, said: [Phoneme]) {
