@@ -2468,3 +2468,45 @@ test "a new name doesn't hide one of the system's C headers" with scenarios {
       """,
   )
 }
+
+test "a listed word that has a digit is heard" with scenarios {
+  with_tree(empty_files("cfg_2nd.txt cfg_second.txt tmp"), () => {
+    write_file("sounds", "2nd S EH1 K AH0 N D\nsecond S EH1 K AH0 N D\n")
+    write_file("short", "cfg config\ntmp 2nd\n")
+    write_file("commands", "second\n")
+    write_file("usage", "3 cfg_2nd.txt\n2 cfg_second.txt\n1 tmp\n")
+    expect run_command("{command} --usage usage").stdout == """
+      rename cfg_second.txt to config_second_2.txt (abbreviated)
+      rename tmp to 2nd_2 (abbreviated)
+      rename cfg_2nd.txt to config_2nd.txt (abbreviated)
+
+      """
+    expect run_command(command) == CommandResult {}
+  })
+}
+
+test "a listed word is heard across a hyphen or a capital, and in a command" with scenarios {
+  with_tree(empty_files("Wi-Fi.txt McCain.md why_fie.txt McKane.md first.png"), () => {
+    write_file(
+      "sounds",
+      """
+        wi-fi W AY1 F AY2
+        why W AY1
+        fie F AY1
+        mccain M AH0 K EY1 N
+        mckane M AH0 K EY1 N
+        1st F ER1 S T
+        first F ER1 S T
+        """,
+    )
+    write_file("commands", "1st\n")
+    write_file("usage", "5 Wi-Fi.txt\n4 McCain.md\n3 why_fie.txt\n2 McKane.md\n1 first.png\n")
+    expect run_command("{command} --usage usage").stdout == """
+      rename why_fie.txt to why_fie_2.txt (sounds like Wi-Fi.txt)
+      rename McKane.md to McKane_2.md (sounds like McCain.md)
+      rename first.png to first_2.png (sounds like the command 1st)
+
+      """
+    expect run_command(command) == CommandResult {}
+  })
+}
