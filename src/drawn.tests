@@ -15,6 +15,7 @@ table Word  | spellings: Str {
   hidden    | "dot_red dot_read"
   twelve    | "12 twelve 1_2"
   symbol    | "& and + (2)"
+  divided   | "wi_fi why_fie 2nd second"
 }
 
 table Suffix | text: Str {

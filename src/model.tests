@@ -2,13 +2,29 @@
 // only ASCII. It must share no code with the program, since it's what judges the program.
 import ./samples
 
-// The lists in example/, with the words that a dot, a number and a command need.
+// The lists in example/, with the words that a dot, a number and a command need, and some that a
+// name would be divided in.
 pub const sound_list: Text = samples.sound_list + """
   config    K AA1 N F IH0 G
   dot       D AA1 T
   go        G OW1
   line      L AY1 N
   twelve    T W EH1 L V
+  wi-fi     W AY1 F AY2
+  why       W AY1
+  fie       F AY1
+  fi-2      F AY1 T
+  fight     F AY1 T
+  2nd       S EH1 K AH0 N D
+  second    S EH1 K AH0 N D
+  mccain    M AH0 K EY1 N
+  mckane    M AH0 K EY1 N
+  dr.       D AA1 K T ER0
+  doctor    D AA1 K T ER0
+  .net      N EH1 T
+  nett      N EH1 T
+  ,         K AA1 M AH0
+  comma     K AA1 M AH0
 
   """
 
@@ -81,9 +97,9 @@ fn spoken_words(word: Str) -> List<Text> {
   parts_of(letters) else letters.char_list().map(letter => "{letter}")
 }
 
-pub fn ways_to_say(name: Str) -> List<Text> {
-  var ways: List<Text> = [if name.starts_with(".") { "D AA T " } else { "" }]
-  for word in words_in(name).flat_map(word => spoken_words(word)) {
+fn ways_to_say_word(written: Str) -> List<Text> {
+  var ways: List<Text> = [""]
+  for word in spoken_words(written) {
     letters = word.char_list().map(letter => "<{letter}> ").join("")
     readings: List<Text> = (listed.get(word) else []) + [letters]
     ways = ways.flat_map(way => readings.map(reading => way + reading))
@@ -91,6 +107,33 @@ pub fn ways_to_say(name: Str) -> List<Text> {
 
   ways
 }
+
+// Returns the ways to say the name from `at` on, where these words of it are left.
+fn ways_from(name: Str, at: Size, words: [Text]) -> List<Text> {
+  if at == name.size { return [""] }
+  var ways = List<Text>(), end = at, left = words
+  while end < name.size {
+    word = left.first() else ""
+    is_word = word != "" and name[end..].starts_with(word)
+    var readings: List<Text> = if end > at {
+      []
+    } else if is_word {
+      ways_to_say_word(word)
+    } else {
+      [if at == 0 and name[0] == '.' { "D AA T " } else { "" }]
+    }
+
+    end += if is_word { word.size } else { 1 }
+    if is_word { left = left[1..] }
+    for reading in listed.get(name[at..end]) else [] { readings.push_unique(reading) }
+    if readings.is_empty() { continue }
+    for rest in ways_from(name, end, left) { ways.extend(readings.map(reading => reading + rest)) }
+  }
+
+  ways
+}
+
+pub fn ways_to_say(name: Str) -> List<Text> { ways_from(name.lower_ascii(), 0, words_in(name)) }
 
 pub fn sound_alike(first: Str, second: Str) -> Bool {
   Set.of(ways_to_say(first)).has_any(Set.of(ways_to_say(second)))

@@ -1,7 +1,8 @@
+import ./model
 import ./samples { her_vocabulary }
 
-fn sound_alike(first: Str, second: Str) -> Bool {
-  vocabulary = her_vocabulary()
+fn sound_alike(first: Str, second: Str, list: Str = samples.sound_list) -> Bool {
+  vocabulary = her_vocabulary(sounds: list)
   var index = sounds.Index.new()
   index.add(first, vocabulary.sound(first))
   index.find(vocabulary.sound(second)) is not none
@@ -54,6 +55,57 @@ test "case and punctuation make no difference, whichever words are listed" (part
   }
 
   expect sound_alike(names[0], names[1])
+}
+
+// Spellings that may sound alike, by way of a listed word that a name would be divided in.
+table Divided | spellings: Str {
+  hyphened    | "wi-fi Wi-Fi why_fie wi_fi"
+  overlapping | "wi-fi-2 why-fie-2 wi-fight why-fight"
+  ordinal     | "2nd 2ND second 2_nd"
+  humped      | "McCain mccain McKane Mc_Cain"
+  clipped     | "dr. doctor dr"
+  dotted      | ".net nett net"
+  punctuation | ", comma _"
+}
+
+type Phrases = List<(Divided, [u8; 2], Joint)> where it.size <= 3
+
+test "two names sound alike just when the model says so, wherever a listed word is in them" (
+  phrases: Phrases,
+) {
+  var names: List<Text> = ["", ""]
+  for (divided, choices, joint) in phrases {
+    spellings = divided.spellings.words().list()
+    for at, edit name in names {
+      name.add(spellings[choices[at] % spellings.size] + joint.text)
+    }
+  }
+
+  expect sound_alike(names[0], names[1], model.sound_list) == model.sound_alike(names[0], names[1])
+}
+
+table Character | text: Str {
+  lower         | "q"
+  capital       | "Q"
+  accented      | "É"
+  accent        | "\u{301}"
+  digit         | "7"
+  symbol        | "+"
+  apostrophe    | "’"
+  dash          | "-"
+  dot           | "."
+  bracket       | "("
+}
+
+type Spelling = List<Character> where 1 <= it.size <= 6
+
+test "any word that she lists is heard, in a name and in a command" (spelling: Spelling) {
+  word = spelling.map(character => character.text).join("")
+  list = "{word.lower_ascii()} Z IH1 P\nzip Z IH1 P"
+  (before, after) = each(("", ""), ("my ", " notes.txt"))
+  expect sound_alike("{before}{word}{after}", "{before}zip{after}", list)
+  vocabulary = Vocabulary.new(pronunciations.parse(list), abbreviations.parse(""), "go {word}")
+  expect vocabulary.command_like("go_zip.txt") is not none
 }
 
 test "an apostrophe makes no difference, unless her list has the word with it" {
