@@ -20,11 +20,13 @@ None.
 11. With `--only`, no entry outside what I chose is renamed or gets a link.
 12. Neither a run nor an undo parts a database from its side files.
 13. Nobody else learns from the record what they couldn't read in the tree.
+14. A word that I've listed is heard in a name, even where the program would divide it.
 
 ## Other rules
 Sound
 - Names sound alike if any way of saying one has the phonemes of any way of saying the other,
-  wherever the words divide. Stress, case and the punctuation `_-.,'()[]` make no difference.
+  wherever the words divide. Stress, case and the punctuation `_-.,'()[]` make no difference, except
+  that they decide where a listed word such as wi-fi or McCain is heard.
 - Any word may also be said as its letters. So names with the same letters always clash, as
   userconfig and UserConfig do, and so do nowhere and now_here, whatever her list says.
 - The extension is said, so main.c and main.h don't clash. A hidden name starts with "dot".

@@ -152,6 +152,16 @@ Makefile, makefile, GNUmakefile or CMakeLists.txt. All of its text counts, comme
   renames, links that are already there, other wildcards such as `*.h` and `*.[ch]`, or a wildcard
   that's only typed, or in a file that isn't a script.
 
+## Words that you've listed
+A name's words divide at punctuation, at a capital as in McCain, and between letters and digits. A
+listed word is one more way to say any stretch of a name or a command that's spelled the same, case
+aside, and that starts and ends where words divide. So 2nd, wi-fi and McCain are heard, even where
+two overlap, and the stretch may still be said a word at a time. It may start or end anywhere in the
+punctuation between two words, as a.m. and .net do.
+
+The punctuation has to be the same, so a listed wi-fi isn't heard in wi_fi or WiFi. Nor is it in
+mywi-fi, where it would start inside a word. Those need lines of their own.
+
 ## Extensions
 A name's extension stays as it is, and a number goes before it. It's the parts at the end that are
 each a dot and then ASCII letters and digits, up to 64 bytes in all, and it may end in `++`, `~` or
@@ -210,7 +220,6 @@ usable name is always found, so that a run ends.
 
 1. **Sound.** Once a folder's changes are made, no new name sounds like another name there, in any
    of the ways that the program knows to say them. Getting those ways from your list is only tested.
-   A listed word goes unused where the program divides it, as it does 2nd, wi-fi and McCain.
 2. **Commands.** No new name is spelled like one of your commands. None sounds like one, with its
    extension or without, in the sense of rule 1. Also, no word of a new name is one of your
    abbreviations, apart from its extension and a Go ending. Only tested are finding that ending, and
@@ -258,6 +267,7 @@ usable name is always found, so that a run ends.
     a bad one, and that each chosen entry gets its change are only tested.
 12. **Side files.** It's only tested that a database keeps them.
 13. **Privacy.** It's only tested that the record is yours alone.
+14. **Listed words.** It's only tested that each is found in a name. Rules 1 and 2 then cover it.
 
 A run keeps the rules for new names by checking each as it's chosen, and trying the next number if
 it fails. What's proved is that those checks are right, and that no name gets past them.

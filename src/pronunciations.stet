@@ -15,7 +15,13 @@ pub type Reading = List<Phoneme> where it.size > 0
 // The ways to say one word.
 pub data Spoken { readings: List<Reading> } where readings.size > 0
 
-pub type Pronunciations { by_word: Map<Text, Spoken> }
+pub type Pronunciations {
+  by_word: Map<Text, Spoken>,
+  tails: Set<Text>,  // each listed word from each mark in it on, such as the -fi of wi-fi
+}
+
+// Whether this is a digit or punctuation, which few words have.
+fn is_mark(byte: u8) -> Bool { byte < 0x80 and not byte.is_letter() }
 
 // Turns "read(2)" into "read".
 fn without_variant(head: Str) -> Str {
@@ -46,10 +52,23 @@ pub fn parse(list: Str) -> Pronunciations {
     spoken.readings.push_unique(phonemes)
   }
 
-  Pronunciations { by_word }
+  var tails = Set<Text>()
+  for key, _ in by_word {
+    for at, byte in key.bytes {
+      if is_mark(byte) { tails.add(key[at..]) }
+    }
+  }
+
+  Pronunciations { by_word, tails }
 }
 
 pub fn Pronunciations.has(self, key: Str) -> Bool { @by_word.has(key) }
+pub fn Pronunciations.get(self, key: Str) -> read Spoken? { @by_word.get(key) }
+
+// Returns false only if no listed word ends with this text, whose key this is.
+pub fn Pronunciations.may_end_with(self, text: Str, key: Str) -> Bool {
+  not is_mark(text[0]) or @tails.has(key)
+}
 
 fn letter(char: Char) -> Phoneme { -1 - Int(char) }
 

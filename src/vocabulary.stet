@@ -84,19 +84,79 @@ pub fn Vocabulary.sounds_like_record(self, name: Str) -> Bool {
 
 // Returns a key that only names that sound alike share, such as right and write.
 pub fn Vocabulary.family(self, name: Str) -> List<Spoken> {
-  word_by_word(@pronunciations, name).map(word => word.without_letters())
+  said = pieces_of(@pronunciations, name).flat_map(piece => piece.said)
+  said.map(word => word.without_letters())
 }
 
-fn sound_by(list: Pronunciations, name: Str) -> Sound {
-  var steps = List<Step>()
-  for at, word in word_by_word(list, name) { steps.push(Step.new([at], word)) }
-  steps
-}
+// A word of a name or one character of its punctuation, and how that's said by itself.
+data Piece { start: Size, end: Size, is_word: Bool, said: List<Spoken> }
 
 // Punctuation is silent, apart from the dot that hides a name.
-fn word_by_word(list: Pronunciations, name: Str) -> List<Spoken> {
-  said = words.split(name).flat_map(word => say(list, word))
-  if name.starts_with(".") { list.say("dot") + said } else { said }
+fn pieces_of(list: Pronunciations, name: Str) -> List<Piece> {
+  var pieces = List<Piece>()
+  for word in words.split(name) {
+    add_punctuation(edit pieces, word.gap)
+    start = pieces.last()?.end else 0
+    pieces.push(Piece { start, end: start + word.text.size, is_word: true, said: say(list, word) })
+  }
+
+  add_punctuation(edit pieces, name[(pieces.last()?.end else 0)..])
+  if name.starts_with(".") { pieces[0].said = list.say("dot") }
+  pieces
+}
+
+fn add_punctuation(edit pieces: List<Piece>, gap: Str) {
+  for char in gap.chars {
+    start = pieces.last()?.end else 0
+    pieces.push(Piece { start, end: start + char.utf8_size(), is_word: false, said: [] })
+  }
+}
+
+// Returns each listed word that's spelled as the last of these pieces are, with the piece that it
+// starts at. A single word is left out, since it's already said as it's listed.
+fn listed_at_end(list: Pronunciations, name: Str, pieces: [Piece]) -> List<(Size, Spoken)> {
+  var found = List<(Size, Spoken)>()
+  end = pieces[pieces.size - 1].end
+  for at, first in reverse pieces {
+    if first.is_word and first.end == end { continue }
+    stretch = name[first.start..end]
+    key = words.key(stretch)
+    if not list.may_end_with(stretch, key) { break }
+    if list.get(key) is some(spoken) { found.push((at, spoken)) }
+  }
+
+  found
+}
+
+// Every name ends with this step, where its ways meet whether or not its last piece was said.
+const full_stop = Spoken { readings: [[-1]] }
+
+// Each piece is said by itself, or as part of a listed word such as wi-fi, 2nd or a.m.
+fn sound_by(list: Pronunciations, name: Str) -> Sound {
+  pieces = pieces_of(list, name)
+  var steps = List<Step>()
+  var starts: List<List<Size>> = [[0]]  // for each piece, the numbers of steps that it may follow
+  for at, piece in pieces {
+    var ends = copy starts[at]
+    for word in piece.said {
+      steps.push(Step.new(ends, word))
+      ends = [steps.size]
+    }
+
+    listed = listed_at_end(list, name, pieces[..at + 1])
+    if not listed.is_empty() {
+      steps.push(Step {
+        ways: listed.flat_map(((first, word)) => Step.new(starts[first], word).ways),
+      })
+
+      ends.push(steps.size)
+    }
+
+    starts.push(ends)
+  }
+
+  steps.push(Step.new(starts[pieces.size], full_stop))
+  steps
 }
 
 fn say(list: Pronunciations, word: Word) -> List<Spoken> {
