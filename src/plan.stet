@@ -255,7 +255,10 @@ fn Names.try_plain(edit self, entries: [Entry]) -> (List<Change>, List<Loser>) {
       winners.is_empty() and losers.is_empty() and @can_keep(entries)
     }
 
-    problem = @try_own(entry) else continue
+    spec earlier = self
+    own_problem = @try_own(entry)
+    proof if earlier.can_keep(entries) { keeps_the_rest(earlier, self, entries, entry) }
+    problem = own_problem else continue
     if entry.expanded(@vocabulary, @beside_go).plain() is some(new_name)
         and @try_new(entry, new_name) {
       winners.push(Change { entry, new_name, problem })

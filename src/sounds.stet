@@ -11,9 +11,11 @@ pub data Step { ways: List<Way> } where ways.size > 0
 
 // A name is said by any of the ways to the end of its last step.
 pub type Sound = List<Step>
-  where every at, step in it {
-    every way in step.ways { way.from <= at }
-  }
+
+// This is required where it's needed. As a `where`, it would slow every proof that names a sound.
+pub fn only_goes_forward(sound: Sound) -> Bool {
+  every at, step in sound { step.ways.all(way => way.from <= at) }
+}
 
 // Returns the step that says this word after any of these numbers of steps.
 pub fn Step.new(starts: [Size], word: Spoken) -> Step {
@@ -44,6 +46,7 @@ pub spec fn are_alike(first: [Step], second: [Step]) -> Bool {
 
 // So a name that's spelled as a command is always taken for it, whatever her list has.
 pub proof fn is_like_itself(sound: Sound) {
+  require only_goes_forward(sound)
   claim are_alike(sound, sound)
 
   spec said = Said { phonemes: first_way(sound, []) }
@@ -81,6 +84,7 @@ pub fn Index.new() -> Index {
 }
 
 pub fn Index.add(edit self, name: Str, sound: Sound) {
+  require only_goes_forward(sound)
   claim @added == old @added + [Named { name, sound }]
 
   var states: List<State> = [start]
@@ -160,6 +164,7 @@ fn Index.add_phoneme(edit self, from: State, phoneme: Phoneme) -> State {
 
 // Returns a name that has this sound, other than `except`.
 pub fn Index.find(self, sound: Sound, except: Str? = none) -> Text? {
+  require only_goes_forward(sound)
   claim if result is none {
     every item in @added { item.name == except or not are_alike(sound, item.sound) }
   }

@@ -173,8 +173,9 @@ pub fn Vocabulary.command_like(self, name: Str) -> Text? {
   claim (result is not none) == @is_heard_as_command(name)
   claim if @has_command(name) { result is not none }
 
+  whole = @commands.find(@sound(name))
   proof sounds.is_like_itself(@sound(name))
-  @commands.find(@sound(name)) else @commands.find(@sound(words.cut_extension(name).0))
+  whole else @commands.find(@sound(words.cut_extension(name).0))
 }
 
 // Returns the abbreviation that `name` begins with. In a word that she hasn't listed, such as

@@ -62,6 +62,14 @@ spec fn Names.can_keep(self, entries: [Entry]) -> Bool {
   }
 }
 
+proof fn keeps_the_rest(earlier: Names, names: Names, entries: [Entry], kept: Entry) {
+  require earlier.can_keep(entries), entries.has(kept)
+  require names.follows(earlier), names.adds_only(kept.name, earlier)
+  claim names.can_keep(entries)
+
+  prove every item in names.settled.added { names.has(item.name) }
+}
+
 spec fn Names.has_useful_link(self, entry: Entry, entries: [Entry]) -> Bool {
   any link in entries {
     is_visible_link(link, entry)
