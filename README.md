@@ -232,7 +232,9 @@ usable name is always found, so that a run ends.
 
    **It isn't proved that a mentioned name keeps working.** A new name can catch what's meant for
    another entry, such as a module in another folder on Python's path. The program avoids just the
-   cases under "Names that aren't given out" and in NOTES.md, and those are only tested.
+   cases under "Names that aren't given out" and in NOTES.md. It's proved that no plan gives out a
+   name on its list of headers, or one that differs only in its extension from that of an entry which
+   it's told is mentioned. That list, telling the plan so, and the other cases are only tested.
 4. **A second run.** A folder whose changes have been made needs no more, if the next run sees its
    links and still finds the same names mentioned. That it does is only tested.
 5. **No loss.** The program never replaces an entry by a rename or a link, and a run makes only
@@ -265,8 +267,13 @@ usable name is always found, so that a run ends.
 11. **Your part.** With `--only`, a run renames or links only the entries that your paths lead to,
     and what's inside them. Without it, every entry is chosen. Finding where a path leads, refusing
     a bad one, and that each chosen entry gets its change are only tested.
-12. **Side files.** It's only tested that a database keeps them.
-13. **Privacy.** It's only tested that the record is yours alone.
+12. **Side files.** A run's plan never renames or links a side file, never renames the entry that one
+    goes with or gives out that name, and never gives a regular file a side file's name or a link of
+    such a name. Once an undo has found a new or changed side file, it decides to leave the entry that
+    it goes with. Only tested are the names given to links that are already there, and, in an undo,
+    finding the side files, telling what has changed, an older record, and acting on the decision.
+13. **Privacy.** Every save asks for a new file of mode 600 that takes nothing from the old one, and
+    no other mode is ever set. It's only tested that the file then has that mode and is yours.
 14. **Listed words.** It's only tested that each is found in a name. Rules 1 and 2 then cover it.
 
 A run keeps the rules for new names by checking each as it's chosen, and trying the next number if

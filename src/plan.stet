@@ -66,6 +66,13 @@ fn Names.new(entries: [Entry], vocabulary: Vocabulary, reserved: Set<Text>) -> N
     result.spellings.has(entry.name) and (entry.standing is :free or result.has(entry.name))
   }
 
+  claim every entry in entries {
+    (if entry.database is some(name) { result.spellings.has(name) })
+      and if entry.is_mentioned {
+        result.mentioned_stems.has(words.cut_extension(entry.name).0)
+      }
+  }
+
   claim every name: Text {
     if result.has(name) {
       any entry in entries { entry.name == name }
@@ -294,6 +301,25 @@ pub fn for_folder(entries: [Entry], vocabulary: Vocabulary, reserved: Set<Text>)
   claim result.all_distinct(change => change.new_name)
   claim every change in result {
     not reserved.has(change.new_name) and every entry in entries { change.new_name != entry.name }
+  }
+
+  // No new name is a side file's or a header's, or one that a side file asks for, or differs from a
+  // mentioned entry's only in its extension.
+  claim every change in result {
+    not (change.entry.could_be_side_file and side_files.has_ending(change.new_name))
+      and not headers.is_standard(change.new_name)
+  }
+
+  claim every change in result {
+    every entry in entries { entry.database != change.new_name }
+  }
+
+  claim every change in result {
+    every entry in entries {
+      if entry.is_mentioned {
+        words.cut_extension(change.new_name).0 != words.cut_extension(entry.name).0
+      }
+    }
   }
 
   // No new name sounds like another name of the finished folder.

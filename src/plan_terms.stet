@@ -24,6 +24,16 @@ spec fn leaves_go_as_it_is(entry: Entry, new_name: Str, beside_go: Bool) -> Bool
     and (not entry.holds_go or new_name.starts_with("_") == entry.name.starts_with("_"))
 }
 
+// Whether nothing would find an entry of this name in place of another: not SQLite, not a compiler,
+// and not a mention of one of these stems.
+spec fn catches_nothing(entry: Entry, new_name: Str, mentioned_stems: Set<Text>) -> Bool {
+  opaque
+
+  not (entry.could_be_side_file and side_files.has_ending(new_name))
+    and not headers.is_standard(new_name)
+    and not mentioned_stems.has(words.cut_extension(new_name).0)
+}
+
 spec fn is_changed(entry: Entry, changes: [Change]) -> Bool {
   any change in changes { change.entry == entry }
 }

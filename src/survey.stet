@@ -31,6 +31,8 @@ spec fn may_rename(node: Node, wishes: Wishes, found: Mentions) -> Bool {
 fn Findings.standing(self, node: Node, wishes: Wishes, side_file: Text?) -> Standing {
   claim if result is :free { may_rename(node, wishes, @mentions) }
   claim result is :off_limits or @chosen.covers(node.path)
+  claim result is :off_limits or node.database() is none
+  claim if result is :free { side_file is none }
 
   if node.is_skipped or @left_alone.has(node.path) { return :off_limits }
   if not @chosen.has(node.path) or node.database() is not none { return :off_limits }
@@ -142,9 +144,13 @@ fn links_like_side_files(top: io.Folder, listings: [Listing], vocabulary: Vocabu
 // Returns the path of a side file for each name that one in this folder goes with. It needn't be
 // read, so one that she skips counts too.
 fn side_files_in(listing: Listing) -> Map<Text, Text> {
+  claim every node in listing.nodes {
+    if node.database() is some(name) { result.has(name) }
+  }
+
   var paths = Map<Text, Text>()
-  for node in reverse listing.nodes {
-    if node.database() is some(name) { paths[name] = node.path }
+  for node in listing.nodes {
+    if node.database() is some(name) and not paths.has(name) { paths[name] = node.path }
   }
 
   paths
@@ -243,6 +249,10 @@ fn Findings.entry(self, node: Node, wishes: Wishes, side_file: Text?) -> Entry {
   claim result.name == node.name
   claim if result.standing is :free { may_rename(node, wishes, @mentions) }
   claim result.standing is :off_limits or @chosen.covers(node.path)
+  claim result.database == node.database()
+    and (node.stat.kind is not :file or result.could_be_side_file)
+  claim result.standing is :off_limits or result.database is none
+  claim if result.standing is :free { side_file is none }
 
   Entry {
     name: node.name,
@@ -337,12 +347,15 @@ fn Findings.plan_unasked(
 }
 
 spec fn FolderPlan.is_for(self, listing: Listing, wishes: Wishes, mentions: Mentions) -> Bool {
-  @path == listing.path and @tells_apart(listing, wishes.vocabulary) and every change in @changes {
-    any node in listing.nodes {
-      node.name == change.entry.name
-        and (change.entry.standing is not :free or may_rename(node, wishes, mentions))
+  @path == listing.path
+    and @tells_apart(listing, wishes.vocabulary)
+    and @keeps_databases(listing)
+    and every change in @changes {
+      any node in listing.nodes {
+        node.name == change.entry.name
+          and (change.entry.standing is not :free or may_rename(node, wishes, mentions))
+      }
     }
-  }
 }
 
 // Whether she has chosen each entry that's renamed or gets a link.
@@ -364,6 +377,24 @@ spec fn FolderPlan.tells_apart(self, listing: Listing, vocabulary: Vocabulary) -
     every node in listing.nodes {
       @renames(node.name) or not vocabulary.sounds_alike(change.new_name, node.name)
     }
+  }
+}
+
+// Whether each change is to an entry that isn't a side file and doesn't become one, and neither
+// takes away nor gives out a name that a side file goes with.
+spec fn FolderPlan.keeps_databases(self, listing: Listing) -> Bool {
+  opaque
+
+  every change in @changes {
+    (any node in listing.nodes {
+      node.name == change.entry.name
+        and node.database() is none
+        and not (node.stat.kind is :file and side_files.has_ending(change.new_name))
+    })
+      and every node in listing.nodes {
+        node.database() != change.new_name
+          and (change.entry.standing is not :free or node.database() != change.entry.name)
+      }
   }
 }
 
@@ -418,6 +449,16 @@ pub fn plan_tree(top: io.Folder, wishes: Wishes, chosen: Choice) -> Survey {
       every folder in result.plans {
         any listing in listings {
           listing.path == folder.path and folder.tells_apart(listing, wishes.vocabulary)
+        }
+      }
+    }
+  }
+
+  claim if succeeds {
+    any tree.list returned listings {
+      every folder in result.plans {
+        any listing in listings {
+          listing.path == folder.path and folder.keeps_databases(listing)
         }
       }
     }

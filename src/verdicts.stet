@@ -164,6 +164,16 @@ pub fn Sight.verdict(self, record: Record, change: Change) -> Verdict {
     }
   }
 
+  // Nor is one that a new or changed side file goes with.
+  claim if result is :free {
+    identity = record.identity(change)
+    if @side_files.get((identity.folder, identity.name)) is some(beside) {
+      every id in beside {
+        id >= record.entries.size or not @has_changed(record, id, change.run)
+      }
+    }
+  }
+
   // Go treats a file that's renamed back as it did.
   claim if result is :free and change.old_name is some(name) {
     identity = record.identity(change)

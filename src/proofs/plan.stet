@@ -19,6 +19,7 @@ spec fn Names.is_clear(self, name: Str) -> Bool {
 spec fn Names.follows(self, earlier: Names) -> Bool {
   identical(@vocabulary, earlier.vocabulary)
     and identical(@reserved, earlier.reserved)
+    and identical(@mentioned_stems, earlier.mentioned_stems)
     and @beside_go == earlier.beside_go
     and (every name in earlier.spellings { @spellings.has(name) })
     and (every name: Text {
@@ -34,6 +35,7 @@ spec fn Names.gave(self, entry: Entry, name: Str) -> Bool {
     and @spellings.has(name)
     and not @reserved.has(name)
     and leaves_go_as_it_is(entry, name, @beside_go)
+    and catches_nothing(entry, name, @mentioned_stems)
 }
 
 spec fn Names.gave_all(self, changes: [Change], earlier: Names) -> Bool {
