@@ -265,6 +265,7 @@ table GoWord | text: Str {
   amd64      | "amd64"
   x64        | "x64"  // expands to a processor
   i386       | "386"
+  section    | "1"  // which starts an extension after a dot
   tests      | "test"
   dbtest     | "dbtest"
   long       | "long"  // expands until the name has to be shortened
