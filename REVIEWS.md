@@ -1,4 +1,5 @@
 # Reviews
+Since fixed: bugs 1 to 4 of the first review, and bug 1 of the second.
 
 ## 2027-01-09, of e68ffff
 Six bugs, in a run's choice of names and in the handling of her lists. None is in `--only` itself.

@@ -254,6 +254,7 @@ fn Names.try_plain(edit self, entries: [Entry]) -> (List<Change>, List<Loser>) {
 
   var winners = List<Change>(), losers = List<Loser>()
   for at, entry in entries {
+    // Each of the claims above holds of the entries so far.
     invariant @follows(old self) and @gave_all(winners, old self)
     invariant every change in winners { entries.has(change.entry) }
     invariant every loser in losers { entries.has(loser.0) }

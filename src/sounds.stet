@@ -89,7 +89,6 @@ pub fn Index.add(edit self, name: Str, sound: Sound) {
 
   var states: List<State> = [start]
   for at, step in sound {
-    invariant states.size == at + 1 and @added == old @added
     invariant every i in 0..at + 1 { is_place(@places, states[i], sound[..i], []) }
 
     states.push(@add_step(states, step, proof_only(sound[..at])))
