@@ -17,11 +17,10 @@ pub data Spoken { readings: List<Reading> } where readings.size > 0
 
 pub type Pronunciations {
   by_word: Map<Text, Spoken>,
-  tails: Set<Text>,  // each listed word from each mark in it on, such as the -fi of wi-fi
+  tails: Set<Text>,  // the ends of words that start at a non-letter, as the -fi of wi-fi does
 }
 
-// Whether this is a digit or punctuation, which few words have.
-fn is_mark(byte: u8) -> Bool { byte < 0x80 and not byte.is_letter() }
+fn is_non_letter(byte: u8) -> Bool { byte < 0x80 and not byte.is_letter() }
 
 // Turns "read(2)" into "read".
 fn without_variant(head: Str) -> Str {
@@ -55,7 +54,7 @@ pub fn parse(list: Str) -> Pronunciations {
   var tails = Set<Text>()
   for key, _ in by_word {
     for at, byte in key.bytes {
-      if is_mark(byte) { tails.add(key[at..]) }
+      if is_non_letter(byte) { tails.add(key[at..]) }
     }
   }
 
@@ -65,9 +64,10 @@ pub fn parse(list: Str) -> Pronunciations {
 pub fn Pronunciations.has(self, key: Str) -> Bool { @by_word.has(key) }
 pub fn Pronunciations.get(self, key: Str) -> read Spoken? { @by_word.get(key) }
 
-// Returns false only if no listed word ends with this text, whose key this is.
-pub fn Pronunciations.may_end_with(self, text: Str, key: Str) -> Bool {
-  not is_mark(text[0]) or @tails.has(key)
+// Returns false only if no listed word ends with this. Few have a digit or punctuation in them, so
+// that soon ends a search through a long name.
+pub fn Pronunciations.may_end_with(self, key: Str) -> Bool {
+  if key.get(0) is some(first) and is_non_letter(first) { @tails.has(key) } else { true }
 }
 
 fn letter(char: Char) -> Phoneme { -1 - Int(char) }

@@ -121,7 +121,7 @@ fn listed_at_end(list: Pronunciations, name: Str, pieces: [Piece]) -> List<(Size
     if first.is_word and first.end == end { continue }
     stretch = name[first.start..end]
     key = words.key(stretch)
-    if not list.may_end_with(stretch, key) { break }
+    if stretch.starts_with(" ") or not list.may_end_with(key) { break }
     if list.get(key) is some(spoken) { found.push((at, spoken)) }
   }
 

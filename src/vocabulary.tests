@@ -108,6 +108,10 @@ test "any word that she lists is heard, in a name and in a command" (spelling: S
   expect vocabulary.command_like("go_zip.txt") is not none
 }
 
+test "a listed word is heard where a symbol and an accent make one character" {
+  expect sound_alike("a=\u{338}b", "zip", "a≠b Z IH1 P\nzip Z IH1 P")
+}
+
 test "an apostrophe makes no difference, unless her list has the word with it" {
   expect sound_alike("zork's", "zorks") and sound_alike("note’s", "notes")
   listed = her_vocabulary(sounds: "well W EH1 L\nwe'll W IY1 L")
