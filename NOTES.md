@@ -1,7 +1,9 @@
 # Notes
 
 ## Open questions
-None.
+- Does a name that tools look for count as a mentioned entry, whose name isn't free with another
+  extension? For now it does, since those are treated as mentioned everywhere else. So beside
+  index.js, idx.tsx becomes index_2.tsx, even if no file has the word index.
 
 ## Rules that must always hold
 1. When I say a new name, nothing else in its folder sounds the same.
@@ -59,6 +61,7 @@ New names
 - A name isn't free if a file already asks for it, as `import os, string`, `config_2.h` and
   `images/` do, or if a link's target has it. `'./config'` asks for config, and for config.js and
   the other files that JavaScript would try. A run that gives out a number reads the files again.
+- An entry that she keeps isn't thereby mentioned, so its name is free with another extension.
 - A link that a script's `*.c` would match gets the name that it would otherwise get, with an
   underscore at the end, which counts toward the 255 bytes. The name has to be free both with it and
   without. Any entry's `.c_`, `.cc_`, `.cpp_` or `.cxx_` is an extension, and keeps a Go ending.
@@ -110,11 +113,10 @@ What's left alone
   extension.
 - Names that tools look for, such as src, Makefile, makefile, GNUmakefile and `__init__.py`, are
   treated as mentioned. src/conventions.stet lists them. None on that list is given out, so idx.js
-  becomes index_2.js. Beside index.js, idx.tsx gets a number too, as it would beside any mentioned
-  entry. Keeping an entry doesn't make it a mentioned one.
+  becomes index_2.js.
 - A name that she ignores or skips is never given out, and its entry's sound is still taken.
-- The top of the tree keeps its name. No link in the tree is followed, except to see whether one that
-  would get a side file's name leads to a file. If that can't be told, it gets a number.
+- The top of the tree keeps its name. No link in the tree is followed, except to see whether one
+  that would get a side file's name leads to a file. If that can't be told, it gets a number.
 - If a change fails, the rest of that folder is left for the next run, and other folders are done.
 - If a change can't be printed, it's reported on standard error, and the run stops with 1.
 - A dry run reports a folder that she may not write in, and exits with 1, as a real run would. It

@@ -144,8 +144,8 @@ Makefile, makefile, GNUmakefile or CMakeLists.txt. All of its text counts, comme
 - **The name of a system header** is never free, in any folder, so str.h becomes string_2.h. The
   headers are C17's, and those that glibc 2.36 has directly in its include folder on x86-64, such as
   memory.h, error.h and crypt.h. The list is the same on every machine. Case matters, and a name
-  that's already there stays. It leaves out those in a subfolder, such as sys/stat.h, C++'s own, such
-  as `<string>`, later versions' and any other library's.
+  that's already there stays. It leaves out those in a subfolder, such as sys/stat.h, C++'s own,
+  such as `<string>`, later versions' and any other library's.
 - **A link that `*.c` would match** ends in an underscore, which you don't say, if any script has
   `*.c` with no letter or digit after it. So cfg.c gets the link `config.c_`, or `_config.c_` beside
   Go files. The same goes for .cc, .cpp and .cxx, each by its own wildcard. It doesn't go for
@@ -187,9 +187,9 @@ first. One that's open may make a side file under its old name. Other endings, s
 .wal, aren't known, and nor is a side file that's a link, or that's in another folder. Use
 `--ignore` for those.
 
-An undo gives a side file back the name that an earlier version took from it. If that version renamed
-its database to match, they go back together, or else each is left as "mentioned in" one that has to
-stay. Should such an undo fail or be cut short, finish it before you open the database.
+An undo gives a side file back the name that an earlier version took from it. If that version
+renamed its database to match, they go back together, or else each is left as "mentioned in" one
+that has to stay. Should such an undo fail or be cut short, finish it before you open the database.
 
 ## Tools' caches
 A folder is left alone, as a hash is, if its name is all hexadecimal digits, it isn't empty, and it
@@ -233,8 +233,9 @@ usable name is always found, so that a run ends.
    **It isn't proved that a mentioned name keeps working.** A new name can catch what's meant for
    another entry, such as a module in another folder on Python's path. The program avoids just the
    cases under "Names that aren't given out" and in NOTES.md. It's proved that no plan gives out a
-   name on its list of headers, or one that differs only in its extension from that of an entry which
-   it's told is mentioned. That list, telling the plan so, and the other cases are only tested.
+   name on its list of headers, or one that differs only in its extension from that of an entry
+   which it's told is mentioned. That list, telling the plan so, and the other cases are only
+   tested.
 4. **A second run.** A folder whose changes have been made needs no more, if the next run sees its
    links and still finds the same names mentioned. That it does is only tested.
 5. **No loss.** The program never replaces an entry by a rename or a link, and a run makes only
@@ -267,11 +268,12 @@ usable name is always found, so that a run ends.
 11. **Your part.** With `--only`, a run renames or links only the entries that your paths lead to,
     and what's inside them. Without it, every entry is chosen. Finding where a path leads, refusing
     a bad one, and that each chosen entry gets its change are only tested.
-12. **Side files.** A run's plan never renames or links a side file, never renames the entry that one
-    goes with or gives out that name, and never gives a regular file a side file's name or a link of
-    such a name. Once an undo has found a new or changed side file, it decides to leave the entry that
-    it goes with. Only tested are the names given to links that are already there, and, in an undo,
-    finding the side files, telling what has changed, an older record, and acting on the decision.
+12. **Side files.** A run's plan never renames or links a side file, never renames the entry that
+    one goes with or gives out that name, and never gives a regular file a side file's name or a
+    link of such a name. Once an undo has found a new or changed side file, it decides to leave the
+    entry that it goes with. Only tested are the names given to links that are already there, and,
+    in an undo, finding the side files, telling what has changed, an older record, and acting on the
+    decision.
 13. **Privacy.** Every save asks for a new file of mode 600 that takes nothing from the old one, and
     no other mode is ever set. It's only tested that the file then has that mode and is yours.
 14. **Listed words.** It's only tested that each is found in a name. Rules 1 and 2 then cover it.

@@ -1,5 +1,5 @@
 #!/usr/bin/env python3
-"""Leaves databases as a killed program does, and asks SQLite for their rows after a run or an undo."""
+"""Leaves databases as a killed program does, and reads their rows after a run or an undo."""
 import os
 import sqlite3
 import subprocess
