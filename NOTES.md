@@ -1,10 +1,5 @@
 # Notes
 
-## Open questions
-- Does a name that tools look for count as a mentioned entry, whose name isn't free with another
-  extension? For now it does, since those are treated as mentioned everywhere else. So beside
-  index.js, idx.tsx becomes index_2.tsx, even if no file has the word index.
-
 ## Rules that must always hold
 1. When I say a new name, nothing else in its folder sounds the same.
 2. When I say a new name, it's never one of my command words.
@@ -112,8 +107,8 @@ What's left alone
 - A hash has at least 16 hexadecimal digits, one of them a letter. It may have dashes and an
   extension.
 - Names that tools look for, such as src, Makefile, makefile, GNUmakefile and `__init__.py`, are
-  treated as mentioned. src/conventions.stet lists them. None on that list is given out, so idx.js
-  becomes index_2.js.
+  treated as mentioned, so beside index.js, idx.tsx becomes index_2.tsx. src/conventions.stet lists
+  them. None on that list is given out, so idx.js becomes index_2.js.
 - A name that she ignores or skips is never given out, and its entry's sound is still taken.
 - The top of the tree keeps its name. No link in the tree is followed, except to see whether one
   that would get a side file's name leads to a file. If that can't be told, it gets a number.
