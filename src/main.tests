@@ -21,6 +21,17 @@ fn with_tree(files: [(Str, Str)], scene: fn()) {
   })
 }
 
+fn link(at: Path, to: Path) {
+  main_host().run_function(() => file_details.make_symlink(to, at))
+}
+
+fn set_mode(path: Path, mode: Int) {
+  main_host().run_function(() => file_details.chmod(path, mode))
+}
+
+fn remove(path: Path) { main_host().run_function(() => io.remove(path)) }
+fn move(from: Path, to: Path) { main_host().run_function(() => io.rename(from, to)) }
+
 // The files are written in this order, so write.txt is the newest.
 const project: [(Str, Str)] = [
   ("img/save.png", "picture"),
@@ -105,7 +116,7 @@ test "a finished run survives a power cut" with scenarios {
 
 test "a folder that can't be changed is reported, and the others are done" with scenarios {
   with_tree([("a/db", ""), ("b/db", "")], () => {
-    main_host().run_function(() => file_details.chmod("top/a", 0o555))
+    set_mode("top/a", 0o555)
     expect run_command(command) == CommandResult {
       exit_code: 1,
       stdout: "rename b/db to database (abbreviated)\n",
@@ -117,7 +128,7 @@ test "a folder that can't be changed is reported, and the others are done" with 
 test "a dry run foresees a folder that can't be changed" with scenarios {
   with_tree([("a/db", ""), ("b/db", ""), ("tmp", ""), ("run", each("", "db tmp"))], () => {
     folder: Path = each("top", "top/a")
-    main_host().run_function(() => file_details.chmod(folder, 0o555))
+    set_mode(folder, 0o555)
     preview = run_command("{command} --dry-run")
     expect preview == run_command(command)
 
@@ -128,7 +139,7 @@ test "a dry run foresees a folder that can't be changed" with scenarios {
 
 test "nothing changes if a file can't be read" with scenarios {
   with_tree([("db", ""), ("secret", "db")], () => {
-    main_host().run_function(() => file_details.chmod("top/secret", 0))
+    set_mode("top/secret", 0)
     expect run_command(command)
       == CommandResult { exit_code: 2, stderr: "sayable: \"top/secret\": access is denied\n" }
     expect scenarios.read_file("top/db") == ""
@@ -161,11 +172,9 @@ test "a use counts once, by whichever path leads to the file" with scenarios {
     + each("a/right/notes", "to_a/right/notes", "to_a/../a/right/notes", "deep/../right/notes")
   other_uses = each(2, 4)
   with_tree([("a/right/notes", ""), ("a/write/notes", ""), ("a/b/notes", "")], () => {
-    main_host().run_function(() => {
-      file_details.make_symlink("top", "shortcut")
-      file_details.make_symlink("a", "top/to_a")
-      file_details.make_symlink("a/b", "top/deep")
-    })
+    link("shortcut", to: "top")
+    link("top/to_a", to: "a")
+    link("top/deep", to: "a/b")
 
     write_file("usage", "3 {path}\n{other_uses} a/write/notes\n9 gone/a\n9 a/b/notes/a")
     loser = if other_uses < 3 { "write" } else { "right" }
@@ -478,7 +487,7 @@ test "what she skips mentions nothing, even if she also ignores it" with scenari
 test "what can't be read stops the run if she ignores it, and not if she skips it" with scenarios {
   with_tree(native, () => {
     path: Path = each("top/native", "top/native/main.c")
-    main_host().run_function(() => file_details.chmod(path, 0))
+    set_mode(path, 0)
     expect run_command("{command} --ignore native")
       == CommandResult { exit_code: 2, stderr: "sayable: \"{path}\": access is denied\n" }
     expect run_command("{command} --skip native")
@@ -504,7 +513,7 @@ test "her lists may be in the tree, where they keep their names and mention noth
     with scenarios {
   with_tree([("cfg/db.txt", samples.abbreviation_list), ("img", "")], () => {
     scenarios.wait(1s)  // The link is the newest, and not tied with img.
-    main_host().run_function(() => file_details.make_symlink("../sounds", "top/tmp"))
+    link("top/tmp", to: "../sounds")
     inside = "top --sounds top/tmp --abbreviations top/cfg/db.txt"
     expect run_command(inside).stdout == """
       link cfg/db.txt as database.txt (abbreviated; leads to one of the lists)
@@ -630,7 +639,7 @@ test "a name hides one of Python's modules only in the same case" with scenarios
 
 test "a link beside a package isn't renamed to one of Python's modules" with scenarios {
   with_tree([("words/__init__.py", "")], () => {
-    main_host().run_function(() => file_details.make_symlink("words", "top/str"))
+    link("top/str", to: "words")
     expect run_command(command).stdout == "rename str to string_2 (abbreviated)\n"
   })
 }
@@ -701,10 +710,8 @@ test "no import comes to load an entry that it didn't" with scenarios {
 
 test "a broken link doesn't come to lead to another file, or to itself" with scenarios {
   with_tree([("cfg", "")], () => {
-    main_host().run_function(() => {
-      file_details.make_symlink("config", "top/output")
-      file_details.make_symlink("database", "top/db")
-    })
+    link("top/output", to: "config")
+    link("top/db", to: "database")
 
     expect run_command(command).stdout.lines().sorted()
       == ["rename cfg to config_2 (abbreviated)", "rename db to database_2 (abbreviated)"]
@@ -722,7 +729,7 @@ test "a numbered name doesn't capture a mention of something else" with scenario
     if each(true, false) {
       write_file("top/run", "echo log > save_2.txt")
     } else {
-      main_host().run_function(() => file_details.make_symlink("save_2.txt", "top/output"))
+      link("top/output", to: "save_2.txt")
     }
 
     expect run_command(command).stdout
@@ -988,7 +995,7 @@ test "each run that changes something goes on record under the next number" with
 
 test "a change that failed isn't on record, and there's no record of nothing" with scenarios {
   with_tree([("a/db", "")], () => {
-    main_host().run_function(() => file_details.chmod("top/a", 0o555))
+    set_mode("top/a", 0o555)
     expect run_command(command).exit_code == 1 and saved_record() is none
     write_file("top/b/db", "")
     expect run_command(command).exit_code == 1
@@ -1000,7 +1007,7 @@ test "nothing changes if the record is needed and can't be written" with scenari
   with_tree([("a/db", "")], () => {
     expect run_command(command).exit_code == 0
     path: Path = each("top", "top/.sayable")
-    main_host().run_function(() => file_details.chmod(path, 0o555))
+    set_mode(path, 0o555)
     expect run_command(command) == CommandResult {}
     write_file("top/a/cfg", "")
     before = contents()
@@ -1040,7 +1047,7 @@ test "nothing changes if something else has the record's name" with scenarios {
       0 => write_file("top/.sayable", each("my own notes\n", ""))
       1 => write_file("top/.sayable/notes", "")
       2 => main_host().run_function(() => io.make_folders("top/.sayable"))
-      else => main_host().run_function(() => file_details.make_symlink("gone", "top/.sayable"))
+      else => link("top/.sayable", to: "gone")
     }
 
     expect_not_a_record()
@@ -1094,8 +1101,6 @@ test "whatever fails, just the changes that were made are on record" with scenar
   })
 }
 
-fn remove(path: Path) { main_host().run_function(() => io.remove(path)) }
-
 // Runs the command, and kills it once it has printed this many lines.
 fn kill_after(lines: Int, arguments: Str) -> Text {
   killed =
@@ -1112,10 +1117,10 @@ test "what she does after a kill doesn't change what's on record" with scenarios
       1 => write_file("top/c/temporary", "a new name")
       2 => remove("top/a/config")
       3 => remove("top/c/tmp")
-      else => main_host().run_function(() => {
-        io.rename("top/d", "top/moved")
-        file_details.make_symlink("moved", "top/d")
-      })
+      else => {
+        move("top/d", "top/moved")
+        link("top/d", to: "moved")
+      }
     }
 
     expect history() == numbered(1, printed)
@@ -1177,8 +1182,6 @@ fn after_run(files: [(Str, Str)], scene: fn()) {
   })
 }
 
-fn move(from: Path, to: Path) { main_host().run_function(() => io.rename(from, to)) }
-
 test "an undo puts every name back, and removes the record" with scenarios {
   with_tree(project, () => {
     before = trees.look()
@@ -1208,8 +1211,7 @@ test "what's gone or replaced is forgotten, and what she saved anew isn't" with 
     if each(true, false) { write_file("top/right_2.txt/a", "") }
     match each(0..3) {
       0 => write_file("top/user_config.py", "her own")
-      1 => main_host()
-        .run_function(() => file_details.make_symlink("main.py", "top/user_config.py"))
+      1 => link("top/user_config.py", to: "main.py")
       else => {}
     }
 
@@ -1234,7 +1236,7 @@ test "a change that's left holds back its entry's earlier ones, and no others" w
   after_run([("img/db", "")], () => {
     write_file("short", "images pictures")
     expect run_command(command).stdout == "rename images to pictures (abbreviated)\n"
-    main_host().run_function(() => file_details.make_symlink("gone", "top/images"))
+    link("top/images", to: "gone")
     expect check_undo("1") == CommandResult {
       exit_code: 1,
       stdout: "leave pictures (images is taken)\nrename pictures/database back to db\n",
@@ -1267,21 +1269,21 @@ test "an entry that took the name of one that's gone isn't mistaken for it" with
 
 test "an undo reports a folder that can't be changed, and does the others" with scenarios {
   after_run([("a/db", ""), ("img/cfg", ""), ("img/db", "")], () => {
-    main_host().run_function(() => file_details.chmod("top/images", 0o555))
+    set_mode("top/images", 0o555)
     undone = check_undo("1")
     expect undone.exit_code == 1 and undone.stderr.lines().size == 1
     expect undone.stderr.ends_with(
       "access is denied, so the rest of that folder was left as it is\n"
     )
     expect undone.stdout == "rename images back to img\nrename a/database back to db\n"
-    main_host().run_function(() => file_details.chmod("top/img", 0o755))
+    set_mode("top/img", 0o755)
     expect check_undo("1").exit_code == 0 and contents() == ["a/db: ", "img/cfg: ", "img/db: "]
   })
 }
 
 test "an undo changes nothing if it needs the record and can't write it" with scenarios {
   after_run([("a/db", ""), ("a/cfg", "")], () => {
-    main_host().run_function(() => file_details.chmod("top", 0o555))
+    set_mode("top", 0o555)
     write_file("top/a/db", "")
     expect check_undo("1")
       == CommandResult { exit_code: 2, stderr: "sayable: \"top/.sayable\": access is denied\n" }
@@ -1450,7 +1452,7 @@ test "a later run's link counts until it's removed" with scenarios {
     write_file("commands", "database")
     expect run_command("{command} --keep database").stdout.starts_with("link database as ")
     expect run_command("top --undo 1 -n").stdout == "unlink database_2\n{database_back.stdout}"
-    main_host().run_function(() => file_details.make_symlink("database_2", "top/hers"))
+    link("top/hers", to: "database_2")
     expect check_undo("1").stdout
       == "leave database_2 (mentioned in hers)\nleave database (mentioned in database_2)\n"
   })
@@ -1465,7 +1467,7 @@ test "a list in the tree that hasn't changed doesn't hold up an undo" with scena
 
 test "an undo changes nothing if a file can't be read, unless she skips it" with scenarios {
   after_run([("db", ""), ("secret", "")], () => {
-    main_host().run_function(() => file_details.chmod("top/secret", 0))
+    set_mode("top/secret", 0)
     expect run_command("top --undo 1" + each("", " -n"))
       == CommandResult { exit_code: 2, stderr: "sayable: \"top/secret\": access is denied\n" }
     expect run_command("top --undo 1 --skip secret") == database_back
@@ -1797,16 +1799,14 @@ test "she chooses a folder by its link, and what she ignores or keeps there stil
 fn with_links(scene: fn()) {
   with_tree([("img/db", ""), ("img/inner/notes", ""), ("img/db2", ""), ("cfg", "")], () => {
     write_file("topmost/db", "")
-    main_host().run_function(() => {
-      file_details.make_symlink("top", "shortcut")
-      file_details.make_symlink("top/img/db", "db_file")
-      file_details.make_symlink("img", "top/tmp")
-      file_details.make_symlink("img/inner", "top/deep")
-      file_details.make_symlink("../db_file", "top/usr")
-      file_details.make_symlink("../topmost", "top/out")
-      file_details.make_symlink("gone", "top/broken")
-      file_details.make_symlink("loop", "top/loop")
-    })
+    link("shortcut", to: "top")
+    link("db_file", to: "top/img/db")
+    link("top/tmp", to: "img")
+    link("top/deep", to: "img/inner")
+    link("top/usr", to: "../db_file")
+    link("top/out", to: "../topmost")
+    link("top/broken", to: "gone")
+    link("top/loop", to: "loop")
 
     scene()
   })
@@ -1858,7 +1858,7 @@ test "nothing changes if a path is empty, leads nowhere or leads out of the tree
 
 test "each path that's refused is named, even one that she may not follow" with scenarios {
   with_tree([("secret/db", "")], () => {
-    main_host().run_function(() => file_details.chmod("top/secret", 0))
+    set_mode("top/secret", 0)
     expect run_command("{command} --skip secret --only gone --only secret/db") == CommandResult {
       exit_code: 2,
       stderr: """
@@ -1894,7 +1894,7 @@ test "what's outside her part still asks for names, and stops a run if it can't 
   with_tree([("mine/cfg.txt", ""), ("theirs/run", "cp a config.txt")], () => {
     expect run_command("{command} --only mine -n").stdout
       == "rename mine/cfg.txt to config_2.txt (abbreviated)\n"
-    main_host().run_function(() => file_details.chmod("top/theirs/run", 0))
+    set_mode("top/theirs/run", 0)
     expect run_command("{command} --only mine")
       == CommandResult { exit_code: 2, stderr: "sayable: \"top/theirs/run\": access is denied\n" }
   })
@@ -1911,10 +1911,8 @@ test "choosing an entry doesn't change it if a folder above it is left alone" wi
 
 test "a link is chosen only with its folder" with scenarios {
   with_tree([("a/cfg", ""), ("b/db", "")], () => {
-    main_host().run_function(() => {
-      file_details.make_symlink("cfg", "top/a/tmp")
-      file_details.make_symlink("../b", "top/a/usr")
-    })
+    link("top/a/tmp", to: "cfg")
+    link("top/a/usr", to: "../b")
 
     expect run_command("{command} -n --only a").stdout.lines().sorted()
       == ["rename a/tmp to temporary (abbreviated)", "rename a/usr to user (abbreviated)"]
@@ -2020,10 +2018,8 @@ test "a chosen folder of a drawn tree gets what a whole run gives it, and a seco
 // Runs `scene` once a run has finished a tree where temporary leads to cfg by way of tmp and db.
 fn with_chain_of_links(scene: fn()) {
   with_tree([("cfg", ""), ("run", "tmp")], () => {
-    main_host().run_function(() => {
-      file_details.make_symlink("cfg", "top/db")
-      file_details.make_symlink("db", "top/tmp")
-    })
+    link("top/db", to: "cfg")
+    link("top/tmp", to: "db")
 
     expect run_command(command).stdout == "link tmp as temporary (abbreviated; mentioned in run)\n"
     scene()
@@ -2209,10 +2205,8 @@ test "a folder or a link to one may have a side file's name, and doesn't count a
     with scenarios {
   with_tree(empty_files("a/trip-jrnl/notes b/cfg b/cfg-wal/notes"), () => {
     write_file("short", "cfg config\njrnl journal")
-    main_host().run_function(() => {
-      file_details.make_symlink("../..", "top/a/up-jrnl")
-      file_details.make_symlink("../../sounds", "top/a/out-jrnl")
-    })
+    link("top/a/up-jrnl", to: "../..")
+    link("top/a/out-jrnl", to: "../../sounds")
 
     expect run_command(command).stdout.lines().sorted() == [
       "rename a/out-jrnl to out-journal-2 (abbreviated)",
@@ -2424,7 +2418,7 @@ fn record_access() -> List<(Int, Int)> {
 
 test "nobody else may read or write the record" with scenarios {
   with_tree([("private/bank.txt", "PIN=4821"), ("cfg.txt", "")], () => {
-    main_host().run_function(() => file_details.chmod("top/private", 0o700))
+    set_mode("top/private", 0o700)
     expect run_command("{command} --ignore private").exit_code == 0
     expect record_access() == [(0, 0o600)]
   })
@@ -2443,11 +2437,8 @@ test "any save makes the record hers alone, whatever the umask and whoever had i
   (umask, owner, mode) = (each(0, 0o022, 0o277, 0o777), each(0, 1000), each(0o644, 0o666))
   with_older_record(() => {
     write_file("top/db", "")
-    main_host().run_function(() => {
-      file_details.chown("top/.sayable", owner, owner)
-      file_details.chmod("top/.sayable", mode)
-    })
-
+    main_host().run_function(() => file_details.chown("top/.sayable", owner, owner))
+    set_mode("top/.sayable", mode)
     main_host().edit_disk(disk => { disk.default_umask = umask })
     expect run_command(each(command, "top --undo 1 --keep config.sqlite")).stdout != ""
     expect record_access() == [(0, 0o600)]
