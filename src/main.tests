@@ -21,6 +21,40 @@ fn with_tree(files: [(Str, Str)], scene: fn()) {
   })
 }
 
+const more_abbreviations = """
+  cc carbon copy
+  err error
+  jrnl journal
+  js javascript
+  mem memory
+  rand random
+  win windows
+  """
+
+// The same, with only a few words in her sounds, more abbreviations, and these counts of her uses.
+fn with_project(files: [(Str, Str)], usage: Str, scene: fn()) {
+  with_tree(files, () => {
+    write_file("sounds", "right R AY1 T\nwrite R AY1 T\ntest T EH1 S T\ntwo T UW1\n")
+    write_file("short", samples.abbreviation_list + more_abbreviations)
+    write_file("usage", usage)
+    scene()
+  })
+}
+
+fn run_project(options: Str = "") -> CommandResult {
+  run_command("{command} --usage usage {options}")
+}
+
+// Expects a run on these files to print `report`, and a second to print nothing.
+fn check_project(files: [(Str, Str)], usage: Str = "", report: Str, options: Str = "") {
+  with_project(files, usage, () => {
+    expect run_project(options) == CommandResult { stdout: report }
+    expect run_project(options) == CommandResult {}
+  })
+}
+
+fn empty_files(paths: Str) -> List<(Str, Str)> { paths.words().map(path => (path, "")) }
+
 fn link(at: Path, to: Path) {
   main_host().run_function(() => file_details.make_symlink(to, at))
 }
@@ -304,30 +338,21 @@ test "a Go file's link doesn't capture a mention, with its underscore or without
   })
 }
 
-// Expects a run on a Go module with these files to print `report`, and a second to print nothing.
-fn check_go_module(files: [(Str, Str)], usage: Str, report: Str) {
-  with_tree([("go.mod", "module demo\n")] + files, () => {
-    write_file("sounds", "right R AY1 T\nwrite R AY1 T\ntest T EH1 S T\ntwo T UW1\n")
-    write_file("short", "cfg config\ndb database\njs javascript\nusr user\nwin windows\n")
-    write_file("usage", usage)
-    expect run_command("{command} --usage usage") == CommandResult { stdout: report }
-    expect run_command("{command} --usage usage") == CommandResult {}
-  })
+fn go_module(sources: Str) -> List<(Str, Str)> {
+  [("go.mod", "module demo\n")] + sources.words().map(name => (name, "package demo\n"))
 }
 
-fn go_files(names: Str) -> List<(Str, Str)> { names.words().map(name => (name, "package demo\n")) }
-
 test "a number goes before a Go file's ending" with scenarios {
-  check_go_module(
-    go_files("right_test.go write_test.go"),
+  check_project(
+    go_module("right_test.go write_test.go"),
     usage: "5 right_test.go\n",
     report: "rename write_test.go to write_2_test.go (sounds like right_test.go)\n",
   )
 }
 
 test "a Go file's ending isn't expanded" with scenarios {
-  check_go_module(
-    go_files("cfg_js.go js.go main_js.go usr_cfg.go"),
+  check_project(
+    go_module("cfg_js.go js.go main_js.go usr_cfg.go"),
     usage: "3 cfg_js.go\n2 js.go\n1 usr_cfg.go\n",
     report: """
       rename cfg_js.go to config_js.go (abbreviated)
@@ -339,8 +364,8 @@ test "a Go file's ending isn't expanded" with scenarios {
 }
 
 test "a Go file that would gain an ending gets a number" with scenarios {
-  check_go_module(
-    go_files("cfg_win.go dbtest.go"),
+  check_project(
+    go_module("cfg_win.go dbtest.go"),
     usage: "2 cfg_win.go\n1 dbtest.go\n",
     report: """
       rename cfg_win.go to config_windows_2.go (abbreviated)
@@ -351,8 +376,8 @@ test "a Go file that would gain an ending gets a number" with scenarios {
 }
 
 test "a link keeps a Go file's ending, as a rename does" with scenarios {
-  check_go_module(
-    go_files("cfg_linux_amd64_test.go config_linux_amd64_test.go cfg_windows.go config_windows.go")
+  check_project(
+    go_module("cfg_linux_amd64_test.go config_linux_amd64_test.go cfg_windows.go config_windows.go")
       + [("README.md", "See cfg_linux_amd64_test.go.\n")],
     usage: "1 cfg_windows.go\n",
     report: """
@@ -364,8 +389,9 @@ test "a link keeps a Go file's ending, as a rename does" with scenarios {
 }
 
 test "a name with another extension has no ending, and its link no underscore" with scenarios {
-  check_go_module(
+  check_project(
     [
+      ("go.mod", "module demo\n"),
       ("right_test.txt", ""),
       ("write_test.txt", ""),
       ("usr_js.py", ""),
@@ -406,7 +432,6 @@ test "a link to a Go package's header doesn't capture a mention" with scenarios 
   asked = each("", "_") + "config.h " + each("", "_") + "config_2.h"
   check_project(
     [("main.go", ""), ("cfg.h", ""), ("run", "cfg {asked}")],
-    usage: "",
     report: "link cfg.h as _config_3.h (abbreviated; mentioned in run)\n",
   )
 }
@@ -465,7 +490,6 @@ const native: [(Str, Str)] = [
 test "what an ignored file mentions keeps its name" with scenarios {
   check_project(
     native,
-    usage: "",
     report: "link cfg.h as config.h (abbreviated; mentioned in native/main.c)\n",
     options: "--ignore native",
   )
@@ -474,7 +498,6 @@ test "what an ignored file mentions keeps its name" with scenarios {
 test "what she skips mentions nothing, even if she also ignores it" with scenarios {
   check_project(
     native,
-    usage: "",
     report: "rename cfg.h to config.h (abbreviated)\n",
     options: each(
       "--skip native",
@@ -542,19 +565,6 @@ test "a new name doesn't capture a mention of something else" with scenarios {
   )
 }
 
-const more_abbreviations = "cc carbon copy\nerr error\njrnl journal\nmem memory\nrand random\n"
-
-// Expects a run on these files to print `report`, and a second to print nothing.
-fn check_project(files: [(Str, Str)], usage: Str, report: Str, options: Str = "") {
-  with_tree(files, () => {
-    write_file("sounds", "right R AY1 T\nwrite R AY1 T\ntwo T UW1\n")
-    write_file("short", samples.abbreviation_list + more_abbreviations)
-    write_file("usage", usage)
-    expect run_command("{command} --usage usage {options}") == CommandResult { stdout: report }
-    expect run_command("{command} --usage usage {options}") == CommandResult {}
-  })
-}
-
 test "a name with no extension isn't free if a script has it, or if a file has it in quotes"
     with scenarios {
   check_project(
@@ -583,13 +593,12 @@ test "a word in prose, in a longer string or in a longer word leaves a name free
     ("main.py", `"the config" 'config" "config.h"`),
     ("run.sh", "configure my_config Config"),
   )
-  check_project([("cfg", ""), file], usage: "", report: "rename cfg to config (abbreviated)\n")
+  check_project([("cfg", ""), file], report: "rename cfg to config (abbreviated)\n")
 }
 
 test "a link with no extension doesn't take a script's word either" with scenarios {
   check_project(
     [("cfg", ""), ("run.sh", "cp cfg config; cp cfg config_2")],
-    usage: "",
     report: "link cfg as config_3 (abbreviated; mentioned in run.sh)\n",
   )
 }
@@ -597,7 +606,6 @@ test "a link with no extension doesn't take a script's word either" with scenari
 test "a script's word leaves that name free with an extension" with scenarios {
   check_project(
     [("cfg.txt", ""), ("run.sh", "echo x > 'config'")],
-    usage: "",
     report: "rename cfg.txt to config.txt (abbreviated)\n",
   )
 }
@@ -634,7 +642,7 @@ test "a new name doesn't hide one of Python's own modules" with scenarios {
 }
 
 test "a name hides one of Python's modules only in the same case" with scenarios {
-  check_project([("Rand.py", "")], usage: "", report: "rename Rand.py to Random.py (abbreviated)\n")
+  check_project([("Rand.py", "")], report: "rename Rand.py to Random.py (abbreviated)\n")
 }
 
 test "a link beside a package isn't renamed to one of Python's modules" with scenarios {
@@ -673,7 +681,6 @@ test "a marked link's name has to be free with each underscore and without" with
   script = "cc *.c # cfg {front}config.c{back} {front}config_2.c{back}"
   check_project(
     [("main.go", ""), ("cfg.c", ""), ("run.sh", script)],
-    usage: "",
     report: "link cfg.c as _config_3.c_ (abbreviated; mentioned in run.sh)\n",
   )
 }
@@ -1143,7 +1150,6 @@ test "the record of a run on a folder inside mentions nothing, and isn't a new f
 test "below the top, a file of hers that has the record's name is read" with scenarios {
   check_project(
     [("a/.sayable", "db"), ("db", "")],
-    usage: "",
     report: "link db as database (abbreviated; mentioned in a/.sayable)\n",
   )
 }
@@ -1331,7 +1337,7 @@ test "an undo keeps the path to a list that it's given" with scenarios {
   })
 }
 
-test "the ticket's session: two runs, and undos that leave some of their changes" with scenarios {
+test "what an undo leaves stays on record, and a later undo takes back what it can" with scenarios {
   files = [
     ("img/usr.png", ""),
     ("cfg.py", ""),
@@ -1688,20 +1694,6 @@ test "a Go file that she has only moved keeps its new folder from becoming vendo
   })
 }
 
-// Runs `scene` on these files, with the lists that the cases for --only have.
-fn with_shared_tree(files: [(Str, Str)], usage: Str, scene: fn()) {
-  with_tree(files, () => {
-    write_file("sounds", "right R AY1 T\nwrite R AY1 T\ntwo T UW1\n")
-    write_file("short", "cfg config\ndb database\nimg images\nusr user\nutil utility\n")
-    write_file("usage", usage)
-    scene()
-  })
-}
-
-fn run_part(options: Str) -> CommandResult {
-  run_command("top --sounds sounds --abbreviations short --usage usage {options}")
-}
-
 test "she changes her own parts of a project, and takes them back from its top" with scenarios {
   files = [
     ("main.py", "import cfg\n"),
@@ -1721,8 +1713,8 @@ test "she changes her own parts of a project, and takes them back from its top" 
     2 apple/img/usr.png
     1 db.txt
     """
-  with_shared_tree(files, usage, () => {
-    expect run_part("--only app/") == CommandResult {
+  with_project(files, usage, () => {
+    expect run_project("--only app/") == CommandResult {
       stdout: """
         rename app/img/usr.png to user.png (abbreviated)
         link app/cfg.py as config.py (abbreviated; mentioned in main.py)
@@ -1732,7 +1724,7 @@ test "she changes her own parts of a project, and takes them back from its top" 
         """,
     }
 
-    expect run_part("--only db.txt --only ./apple/img/usr.png") == CommandResult {
+    expect run_project("--only db.txt --only ./apple/img/usr.png") == CommandResult {
       stdout: """
         rename apple/img/usr.png to user.png (abbreviated)
         rename db.txt to database.txt (abbreviated)
@@ -1740,11 +1732,11 @@ test "she changes her own parts of a project, and takes them back from its top" 
         """,
     }
 
-    expect run_part("--only apple --only app/img")
+    expect run_project("--only apple --only app/img")
       == CommandResult { exit_code: 2, stderr: "sayable: --only app/img: no such file or folder\n" }
     refusal = run_command("top --undo 1 --only app")
     expect refusal.exit_code == 2 and refusal.stdout == "" and refusal.stderr.contains("--only")
-    expect run_part("--only apple --only . -n") == CommandResult {
+    expect run_project("--only apple --only . -n") == CommandResult {
       stdout: """
         rename apple/db.txt to database.txt (abbreviated)
         rename apple/img to images (abbreviated)
@@ -1776,8 +1768,8 @@ test "she chooses a folder by its link, and what she ignores or keeps there stil
     ("util/img/usr.png", ""),
   ]
 
-  with_shared_tree(files, "3 util/write.txt\n2 util/right.txt\n1 util/img/usr.png\n", () => {
-    expect run_part("--only util --ignore img") == CommandResult {
+  with_project(files, "3 util/write.txt\n2 util/right.txt\n1 util/img/usr.png\n", () => {
+    expect run_project("--only util --ignore img") == CommandResult {
       stdout: """
         rename util/right.txt to right_2.txt (sounds like write.txt)
         link util as utility (abbreviated; mentioned in main.py)
@@ -1785,7 +1777,7 @@ test "she chooses a folder by its link, and what she ignores or keeps there stil
         """,
     }
 
-    expect run_part("--only utility --keep img") == CommandResult {
+    expect run_project("--only utility --keep img") == CommandResult {
       stdout: """
         rename util/img/usr.png to user.png (abbreviated)
         link util/img as images (abbreviated; kept by --keep)
@@ -1880,8 +1872,8 @@ test "--only doesn't go with --undo or --history" with scenarios {
 }
 
 test "a chosen entry gives way to one that isn't, however much it's used" with scenarios {
-  with_shared_tree([("right", ""), ("write", ""), ("cfg", ""), ("config", "")], "9 write", () => {
-    expect run_part("--only write --only cfg").stdout == """
+  with_project([("right", ""), ("write", ""), ("cfg", ""), ("config", "")], "9 write", () => {
+    expect run_project("--only write --only cfg").stdout == """
       rename write to write_2 (sounds like right)
       rename cfg to config_2 (abbreviated)
 
@@ -2053,8 +2045,6 @@ test "once a drawn tree is finished, a run on any part of it changes nothing" (
   })
 }
 
-fn empty_files(paths: Str) -> List<(Str, Str)> { paths.words().map(path => (path, "")) }
-
 test "a database and its side files keep their names, and nothing takes theirs" with scenarios {
   check_project(
     empty_files("save.db cfg.db notes-jrnl usr.sqlite db-wal.txt app.db app.db-wal app.db-shm")
@@ -2072,8 +2062,8 @@ test "a database and its side files keep their names, and nothing takes theirs" 
 }
 
 test "an undo leaves a database that has gained a side file" with scenarios {
-  with_shared_tree(empty_files("cfg.db usr.db"), "2 cfg.db\n1 usr.db\n", () => {
-    expect run_part("").stdout
+  with_project(empty_files("cfg.db usr.db"), "2 cfg.db\n1 usr.db\n", () => {
+    expect run_project().stdout
       == "rename cfg.db to config.db (abbreviated)\nrename usr.db to user.db (abbreviated)\n"
     write_file("top/config.db-wal", "")
     expect check_undo("1") == CommandResult {
@@ -2196,7 +2186,6 @@ test "an undo leaves each database with its side files" (first: Store, later: St
 test "a side file mentions and asks for a name only in its own folder" with scenarios {
   check_project(
     empty_files("cfg.db a/cfg.db-wal a/config.db-wal"),
-    usage: "",
     report: "rename cfg.db to config.db (abbreviated)\n",
   )
 }
@@ -2376,7 +2365,6 @@ test "a namesake takes a name only if it's mentioned, in that folder and in that
   (namesake, mention) = each(("config.py", ""), ("a/config.py", "config"), ("Config.py", "Config"))
   check_project(
     [("cfg.txt", ""), (namesake, ""), ("notes", mention)],
-    usage: "",
     report: "rename cfg.txt to config.txt (abbreviated)\n",
     options: "--keep config.py",
   )
