@@ -1,113 +1,19 @@
-// These tests run the real main on a simulated machine.
-import codec
-import file_details
+// A run as a whole, on a simulated machine. The tests of each other rule are in scenes/.
 import shlex
 import server/scenarios { CommandResult, check_concurrent, main_host, run_command, write_file }
 import ./conventions
 import ./model
 import ./samples
+import ./scenes/machine {
+  Wish, after_run, check_project, command, empty_files, finished_project, kill_after, link,
+  more_abbreviations, move, project, project_report, remove, run_project, run_twice, set_mode,
+  with_drawn_tree, with_older_record, with_project, with_tree,
+}
+import ./scenes/outcome {
+  Made, check_undo, contents, differences, expect_history_shows, hers, history, inode_at,
+  meaning_of, saved_record,
+}
 import ./trees { Seen, Tree }
-
-const command = "top --sounds sounds --abbreviations short --commands commands"
-
-// Runs `scene` on a machine that has her lists, and these files in the folder top.
-fn with_tree(files: [(Str, Str)], scene: fn()) {
-  scenarios.run(main, autostart: false, () => {
-    write_file("sounds", samples.sound_list)
-    write_file("short", samples.abbreviation_list)
-    write_file("commands", samples.command_list)
-    for (path, text) in files { write_file("top/{path}", text) }
-    scene()
-  })
-}
-
-const more_abbreviations = """
-  cc carbon copy
-  err error
-  jrnl journal
-  js javascript
-  mem memory
-  rand random
-  win windows
-  """
-
-// The same, with only a few words in her sounds, more abbreviations, and these counts of her uses.
-fn with_project(files: [(Str, Str)], usage: Str, scene: fn()) {
-  with_tree(files, () => {
-    write_file("sounds", "right R AY1 T\nwrite R AY1 T\ntest T EH1 S T\ntwo T UW1\n")
-    write_file("short", samples.abbreviation_list + more_abbreviations)
-    write_file("usage", usage)
-    scene()
-  })
-}
-
-fn run_project(options: Str = "") -> CommandResult {
-  run_command("{command} --usage usage {options}")
-}
-
-// Expects a run on these files to print `report`, and a second to print nothing.
-fn check_project(files: [(Str, Str)], usage: Str = "", report: Str, options: Str = "") {
-  with_project(files, usage, () => {
-    expect run_project(options) == CommandResult { stdout: report }
-    expect run_project(options) == CommandResult {}
-  })
-}
-
-fn empty_files(paths: Str) -> List<(Str, Str)> { paths.words().map(path => (path, "")) }
-
-fn link(at: Path, to: Path) {
-  main_host().run_function(() => file_details.make_symlink(to, at))
-}
-
-fn set_mode(path: Path, mode: Int) {
-  main_host().run_function(() => file_details.chmod(path, mode))
-}
-
-fn remove(path: Path) { main_host().run_function(() => io.remove(path)) }
-fn move(from: Path, to: Path) { main_host().run_function(() => io.rename(from, to)) }
-
-// The files are written in this order, so write.txt is the newest.
-const project: [(Str, Str)] = [
-  ("img/save.png", "picture"),
-  ("main.py", "import usr_cfg"),
-  ("right.txt", "first"),
-  ("usr_cfg.py", "settings"),
-  ("write.txt", "second"),
-]
-
-const project_report = """
-  rename img/save.png to save_2.png (sounds like the command save)
-  rename right.txt to right_2.txt (sounds like write.txt)
-  link usr_cfg.py as user_config.py (abbreviated; mentioned in main.py)
-  rename img to images (abbreviated)
-
-  """
-
-// Each file but the record with what it holds, and each link with its target.
-fn contents() -> List<Text> {
-  main_host().run_function(() => {
-    top = io.Folder.open_to_read("top")
-    nodes = top
-      .walk(enter: _ => true)
-      .filter(node => node.stat.kind is not :folder and node.name != ".sayable")
-    nodes.map(node => if node.stat.kind is :link {
-      "{node.name} -> {file_details.link_target_in(top, node.name).utf8_lossy()}"
-    } else {
-      "{node.name}: {top.read(node.name).utf8_lossy()}"
-    })
-  })
-}
-
-fn saved_record() -> List<u8>? { scenarios.read_file_bytes("top/.sayable") }
-
-const finished_project: List<Text> = [
-  "images/save_2.png: picture",
-  "main.py: import usr_cfg",
-  "right_2.txt: first",
-  "user_config.py -> usr_cfg.py",
-  "usr_cfg.py: settings",
-  "write.txt: second",
-]
 
 test "it renames what's safe and links the rest, and a second run changes nothing" with scenarios {
   with_tree(project, () => {
@@ -785,48 +691,6 @@ test "a mistake in the arguments or a list is reported" with scenarios {
   })
 }
 
-// An entry that a run renamed or made, what it's for, and how the line that reports it begins.
-data Made { entry: Seen, old_path: Text, line: Text }
-
-// Works out what a run did from the disk alone, and expects that it lost and edited nothing.
-fn differences(before: [Seen], after: [Seen]) -> List<Made> {
-  expect before.all(was => after.any(now => now.inode == was.inode and now.content == was.content))
-  var made = List<Made>()
-  for entry in after {
-    if before.first_where(was => was.inode == entry.inode) is some(was) {
-      if was.name == entry.name { continue }
-      old_path = was.path()
-      made.push(Made { entry, old_path, line: "rename {old_path} to {entry.name} (" })
-    } else {
-      expect entry.is_link
-      was = before.first_where(was => was.inode == inode_at(entry.folder, entry.content, after))
-      old_path = was?.path() else "nothing"
-      made.push(Made { entry, old_path, line: "link {old_path} as {entry.name} (" })
-    }
-  }
-
-  made
-}
-
-fn inode_at(folder: Str, name: Str, tree: [Seen]) -> Int? {
-  tree.first_where(entry => entry.path() == trees.joined(folder, name))?.inode
-}
-
-// Runs `scene` on a machine that has a drawn tree, and passes it what the tree's files depend on.
-fn with_drawn_tree(tree: Tree, scene: fn(trees.Needs)) {
-  with_tree([], () => {
-    write_file("sounds", model.sound_list)
-    scene(trees.plant(tree))
-  })
-}
-
-table Wish | options: Str {
-  nothing  | ""
-  keep     | "--keep cfg --keep right --keep save.txt"
-  ignore   | "--ignore config --ignore read --ignore right --ignore save_2"
-  skip     | "--skip config --skip read --skip right --skip save_2"
-}
-
 test "a dry run shows just what a real run does to a drawn tree" (tree: Tree, wish: Wish)
     with scenarios {
   with_drawn_tree(tree, _ => {
@@ -975,12 +839,6 @@ test "just the hashes, the stores of them and what's in those keep their names" 
   })
 }
 
-fn history() -> Text {
-  printed = run_command("top --history")
-  expect printed.exit_code == 0 and printed.stderr == ""
-  printed.stdout
-}
-
 fn numbered(run: Int, report: Str) -> Text {
   report.lines().map(line => "{run}: {line}\n").join("")
 }
@@ -1080,17 +938,6 @@ test "nothing changes if the record is damaged" (damage: Damage, place: u16) wit
   })
 }
 
-// Expects that run 1 is on record with just the changes that the disk shows.
-fn expect_history_shows(made: [Made]) {
-  lines = history().lines().map(line => Text(line))
-  expect lines.size == made.size
-  for change in made {
-    expect lines.any(line => line.starts_with("1: {change.line}"))
-  }
-}
-
-fn hers(tree: [Seen]) -> List<Seen> { tree.filter(entry => not entry.name.contains(".sayable")) }
-
 test "whatever fails, just the changes that were made are on record" with scenarios {
   set_time_limit(120s)
   with_tree(project, () => {
@@ -1106,14 +953,6 @@ test "whatever fails, just the changes that were made are on record" with scenar
     expect_history_shows(made)
     expect (saved_record() is none) == made.is_empty()
   })
-}
-
-// Runs the command, and kills it once it has printed this many lines.
-fn kill_after(lines: Int, arguments: Str) -> Text {
-  killed =
-    simulate(replay: "crash(FileControl.rename_new_in, {lines + 1})", () => run_command(arguments))
-  expect killed.exit_code == 137 and killed.stdout.lines().size == lines
-  killed.stdout
 }
 
 test "what she does after a kill doesn't change what's on record" with scenarios {
@@ -1170,23 +1009,6 @@ const project_undone = """
   rename img/save_2.png back to save.png
 
   """
-
-// Expects a dry run to change nothing and to show what the undo then does, and returns that.
-fn check_undo(options: Str) -> CommandResult {
-  before = (trees.look(), saved_record())
-  preview = run_command("top --undo {options} -n")
-  expect (trees.look(), saved_record()) == before
-  expect run_command("top --undo {options}") == preview
-  preview
-}
-
-// Runs `scene` once a run has been made on these files.
-fn after_run(files: [(Str, Str)], scene: fn()) {
-  with_tree(files, () => {
-    expect run_command(command).exit_code == 0
-    scene()
-  })
-}
 
 test "an undo puts every name back, and removes the record" with scenarios {
   with_tree(project, () => {
@@ -1615,18 +1437,6 @@ test "an undo and another command at once act as if one ran after the other" wit
   })
 }
 
-// These change many of the names that a first run gives out.
-const second_thoughts = "config settings\ndatabase store\nprogress motion\nread scan\nwrite pen\n"
-
-// Makes two runs, and returns the tree as it was between them.
-fn run_twice(first: Wish, second: Wish) -> List<Seen> {
-  expect run_command("{command} {first.options}").exit_code == 0
-  between = trees.look()
-  write_file("short", second_thoughts)
-  expect run_command("{command} {second.options}").exit_code == 0
-  between
-}
-
 test "an undo puts a drawn tree back as it was before that run" (
   tree: Tree,
   wishes: (Wish, Wish),
@@ -1643,15 +1453,6 @@ test "an undo puts a drawn tree back as it was before that run" (
     undone = check_undo("1")
     expect undone.exit_code == 0 and undone.stdout.lines().size == on_record
     expect trees.look() == before and saved_record() is none
-  })
-}
-
-// Returns what the entry at `path` is, and what it leads to.
-fn meaning_of(path: Str) -> (Int?, Int?) {
-  main_host().run_function(() => {
-    whole = system.any_path("top/{path}")
-    target: Int? = io.stat(whole)?.inode catch io.Error { reason: :invalid, .. } { none }
-    (io.stat_no_follow(whole)?.inode, target)
   })
 }
 
@@ -2204,28 +2005,6 @@ test "a folder or a link to one may have a side file's name, and doesn't count a
       "rename b/cfg to config (abbreviated)",
       "rename b/cfg-wal to config-wal (abbreviated)",
     ]
-  })
-}
-
-// An earlier version wrote this, when it renamed cfg.sqlite with its two side files, and app.db-wal
-// without its database.
-const older_record = """
-  c2F5YWJsZSdzIHJlY29yZCBvZiBpdHMgY2hhbmdlcwpCE5ks6FAPqoJj7KvtpAX8AVAdB2TMy676WDRyZW5hbWUgYXBwLmRi
-  LXdhbCB0byBhcHAuZGF0YWJhc2Utd2FsIChhYmJyZXZpYXRlZCkKAQEASmFwcC5kYi13YWxYMXJlbmFtZSBjZmcuc3FsaXRl
-  IHRvIGNvbmZpZy5zcWxpdGUgKGFiYnJldmlhdGVkKQoCAQBKY2ZnLnNxbGl0ZVg5cmVuYW1lIGNmZy5zcWxpdGUtc2htIHRv
-  IGNvbmZpZy5zcWxpdGUtc2htIChhYmJyZXZpYXRlZCkKAwEATmNmZy5zcWxpdGUtc2htWDlyZW5hbWUgY2ZnLnNxbGl0ZS13
-  YWwgdG8gY29uZmlnLnNxbGl0ZS13YWwgKGFiYnJldmlhdGVkKQoEAQBOY2ZnLnNxbGl0ZS13YWylBQUHkBqSZxqY3p0aDUOY
-  YAChAgdk+awBH1bRPe/RwyrThN8wUDuzbCi6RmFwcC5kYsCp/eDgGg5DmGAAoQIHZPmsAR9W0T3v0cMq04TfMFA7s2woulBh
-  cHAuZGF0YWJhc2Utd2FswKn94OAaCkOYYAChAgdk+awBH1bRPe/RwyrThN8wUDuzbCi6TWNvbmZpZy5zcWxpdGXAqf3g4BoM
-  Q5hgAKECB2T5rAEfVtE979HDKtOE3zBQO7NsKLpRY29uZmlnLnNxbGl0ZS1zaG3Aqf3g4BoLQ5hgAKECB2T5rAEfVtE979HD
-  KtOE3zBQO7NsKLpRY29uZmlnLnNxbGl0ZS13YWzAqf3g4A==
-  """
-
-fn with_older_record(scene: fn()) {
-  names = "app.db app.database-wal config.sqlite config.sqlite-shm config.sqlite-wal"
-  with_tree(names.words().map(name => (name, "rows")), () => {
-    write_file("top/.sayable", codec.from_base64(older_record) else panic("it's base64"))
-    scene()
   })
 }
 
