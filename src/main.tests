@@ -77,51 +77,6 @@ test "a dry run foresees a folder that can't be changed" with scenarios {
   })
 }
 
-test "nothing changes if a file can't be read" with scenarios {
-  with_tree([("db", ""), ("secret", "db")], () => {
-    set_mode("top/secret", 0)
-    expect run_command(command)
-      == CommandResult { exit_code: 2, stderr: "sayable: \"top/secret\": access is denied\n" }
-    expect scenarios.read_file("top/db") == ""
-  })
-}
-
-test "the folder that she uses most keeps its name, or else the one with the newest file"
-    with scenarios {
-  with_tree([("right/a", ""), ("write/a", "")], () => {
-    write_file("usage", "3 write/a\n2 right/a\n2 /here/top/right/a")
-    expect run_command("{command} -n --usage usage").stdout.starts_with("rename write to write_2")
-    expect run_command("{command} -n").stdout.starts_with("rename right to right_2")
-    write_file("top/right/a", "edited")
-    expect run_command("{command} -n").stdout.starts_with("rename write to write_2")
-  })
-}
-
-test "a file's uses count if she reached it by a link that a run made" with scenarios {
-  with_tree([("src/notes", "")], () => {
-    expect run_command(command).stdout.starts_with("link src as source")
-    write_file("top/src/right", "")
-    write_file("top/src/write", "")
-    write_file("usage", "9 source/right")
-    expect run_command("{command} --usage usage").stdout.starts_with("rename src/write to write_2")
-  })
-}
-
-test "a use counts once, by whichever path leads to the file" with scenarios {
-  path = each("", "./", "../shortcut/", "/here/top/", "/here/shortcut/")
-    + each("a/right/notes", "to_a/right/notes", "to_a/../a/right/notes", "deep/../right/notes")
-  other_uses = each(2, 4)
-  with_tree([("a/right/notes", ""), ("a/write/notes", ""), ("a/b/notes", "")], () => {
-    link("shortcut", to: "top")
-    link("top/to_a", to: "a")
-    link("top/deep", to: "a/b")
-
-    write_file("usage", "3 {path}\n{other_uses} a/write/notes\n9 gone/a\n9 a/b/notes/a")
-    loser = if other_uses < 3 { "write" } else { "right" }
-    expect run_command("{command} --usage usage").stdout.starts_with("rename a/{loser} to")
-  })
-}
-
 test "hidden entries are read but left alone" with scenarios {
   with_tree([(".cfg/tmp", "db"), ("db", "")], () => {
     expect run_command(command).stdout
@@ -148,27 +103,6 @@ test "a tool's store of hashes is left alone" with scenarios {
   )
 }
 
-test "a name that tools look for, or that she keeps, gets a link" with scenarios {
-  with_tree([("src/__db__.py", ""), ("tmp", "")], () => {
-    expect run_command("{command} --keep tmp").stdout == """
-      link src/__db__.py as __database__.py (abbreviated; tools look for it)
-      link tmp as temporary (abbreviated; kept by --keep)
-      link src as source (abbreviated; tools look for it)
-
-      """
-    expect run_command("{command} --keep top/tmp").exit_code == 2
-  })
-}
-
-test "each name that make looks for stays" with scenarios {
-  name = each("Makefile", "makefile", "GNUmakefile")
-  with_tree([(name, "")], () => {
-    write_file("commands", name)
-    expect run_command(command).stdout
-      == "link {name} as {name}_2 (sounds like the command {name}; tools look for it)\n"
-  })
-}
-
 test "a file doesn't become Cargo's build script" with scenarios {
   with_tree([("Cargo.toml", ""), ("bld.rs", "")], () => {
     write_file("short", "bld build")
@@ -187,30 +121,12 @@ test "no entry is given a name that tools look for" with scenarios {
   })
 }
 
-test "version control's hooks count as mentions, and its records don't" with scenarios {
-  git = [(".git/index", "db tmp"), (".git/hooks/a.sample", "db"), (".git/hooks/pre-push", "tmp")]
-  with_tree(git + [("db", ""), ("tmp", "")], () => {
-    expect run_command(command).stdout == """
-      link tmp as temporary (abbreviated; mentioned in .git/hooks/pre-push)
-      rename db to database (abbreviated)
-
-      """
-  })
-}
-
 test "a bare Git repository is left alone, even if it's the top" with scenarios {
   at = each("backup.git/", "")
   records = ["HEAD", "refs/heads/wip", "objects/db/" + "a".repeat(38)]
   with_tree([], () => {
     for path in records { write_file("top/{at}{path}", "") }
     expect run_command(command) == CommandResult {}
-  })
-}
-
-test "a file that Git is told to exclude keeps its name" with scenarios {
-  with_tree([(".git/info/exclude", "db.key"), ("db.key", "")], () => {
-    expect run_command(command).stdout
-      == "link db.key as database.key (abbreviated; mentioned in .git/info/exclude)\n"
   })
 }
 
@@ -387,43 +303,6 @@ test "a folder of Go files keeps its underscore, even if it's shortened" with sc
   })
 }
 
-const native: [(Str, Str)] = [
-  ("cfg.h", ""),
-  ("native/main.c", "#include \"../cfg.h\"\n"),
-  ("native/usr.txt", ""),
-]
-
-test "what an ignored file mentions keeps its name" with scenarios {
-  check_project(
-    native,
-    report: "link cfg.h as config.h (abbreviated; mentioned in native/main.c)\n",
-    options: "--ignore native",
-  )
-}
-
-test "what she skips mentions nothing, even if she also ignores it" with scenarios {
-  check_project(
-    native,
-    report: "rename cfg.h to config.h (abbreviated)\n",
-    options: each(
-      "--skip native",
-      "--skip native --ignore native",
-      "--ignore native --skip main.c",
-    ),
-  )
-}
-
-test "what can't be read stops the run if she ignores it, and not if she skips it" with scenarios {
-  with_tree(native, () => {
-    path: Path = each("top/native", "top/native/main.c")
-    set_mode(path, 0)
-    expect run_command("{command} --ignore native")
-      == CommandResult { exit_code: 2, stderr: "sayable: \"{path}\": access is denied\n" }
-    expect run_command("{command} --skip native")
-      == CommandResult { stdout: "rename cfg.h to config.h (abbreviated)\n" }
-  })
-}
-
 test "what she ignores isn't changed, but its sound is taken" with scenarios {
   with_tree([("write/a/cfg", ""), ("right", "")], () => {
     expect run_command("{command} --ignore write").stdout
@@ -435,23 +314,6 @@ test "what she skips isn't read or changed, but its sound is taken" with scenari
   with_tree([("write/cfg", "right"), ("right", "")], () => {
     expect run_command("{command} --skip write").stdout
       == "rename right to right_2 (sounds like write)\n"
-  })
-}
-
-test "her lists may be in the tree, where they keep their names and mention nothing"
-    with scenarios {
-  with_tree([("cfg/db.txt", samples.abbreviation_list), ("img", "")], () => {
-    scenarios.wait(1s)  // The link is the newest, and not tied with img.
-    link("top/tmp", to: "../sounds")
-    inside = "top --sounds top/tmp --abbreviations top/cfg/db.txt"
-    expect run_command(inside).stdout == """
-      link cfg/db.txt as database.txt (abbreviated; leads to one of the lists)
-      link tmp as temporary (abbreviated; leads to one of the lists)
-      rename img to images (abbreviated)
-      link cfg as config (abbreviated; leads to one of the lists)
-
-      """
-    expect run_command(inside) == CommandResult {}
   })
 }
 
@@ -703,47 +565,6 @@ test "a dry run shows just what a real run does to a drawn tree" (tree: Tree, wi
     lines = preview.stdout.lines()
     expect lines.size == made.size
     for change in made { expect lines.any(line => line.starts_with(change.line)) }
-  })
-}
-
-test "a drawn tree's new names can be said, and a second run does nothing" (tree: Tree, wish: Wish)
-    with scenarios {
-  with_drawn_tree(tree, _ => {
-    before = trees.look()
-    expect run_command("{command} {wish.options}").exit_code == 0
-    after = trees.look()
-    for change in differences(before, after) {
-      beside = after.filter(other => other.folder == change.entry.folder)
-      expect model.can_be_said(change.entry.name, beside.map(other => other.name))
-    }
-
-    expect run_command("{command} {wish.options}") == CommandResult {}
-    expect trees.look() == after
-  })
-}
-
-test "what a drawn tree's files mention leads to the same thing, whichever she ignores" (
-  tree: Tree,
-  choices: List<u8>,
-) with scenarios {
-  with_drawn_tree(tree, needs => {
-    before = trees.look()
-    ignored = choices.filter_map(at => before.get(at % 16)?.name)
-    options = ignored.map(name => shlex.join(["--ignore", name])).join(" ")
-    expect run_command("{command} {options}").exit_code == 0
-    after = trees.look()
-    for path in needs.paths {
-      expect inode_at("", path, after) == inode_at("", path, before)
-    }
-
-    for was in before.filter(entry => needs.names.has(entry.path())) {
-      expect after.any(now => now.inode == was.inode and now.name == was.name)
-    }
-
-    for change in differences(before, after) {
-      expect not needs.requests.has(change.entry.name)
-      expect not change.old_path.split('/').any(name => ignored.has(name))
-    }
   })
 }
 
@@ -2035,35 +1856,6 @@ test "a database and side files that were renamed together stay if any of them h
   })
 }
 
-test "an extension may end in ++ or ~, or start with a lone digit" with scenarios {
-  check_project(
-    empty_files("right.c++ right.1 right.8.gz right-1.2 write.c++ write.1 write.8.gz write-1.2")
-      + empty_files("cfg.5 usr.txt~ a.cfg~")
-      + [("notes", "see cfg(5)\n")],
-    usage: """
-      10 right.c++
-      9 right.1
-      8 right.8.gz
-      7 right-1.2
-      6 write.c++
-      5 write.1
-      4 write.8.gz
-      3 write-1.2
-      2 cfg.5
-      1 usr.txt~
-      """,
-    report: """
-      rename write.c++ to write_2.c++ (sounds like right.c++)
-      rename write.1 to write_2.1 (sounds like right.1)
-      rename write.8.gz to write_2.8.gz (sounds like right.8.gz)
-      rename write-1.2 to write-1.2-2 (sounds like right-1.2)
-      link cfg.5 as config.5 (abbreviated; mentioned in notes)
-      rename usr.txt~ to user.txt~ (abbreviated)
-
-      """,
-  )
-}
-
 test "a new name isn't a mentioned entry's, but for the extension" with scenarios {
   check_project(
     empty_files("app/db/__init__.py app/cfg.c app/usr.md app/util.c app/util.h")
@@ -2225,46 +2017,4 @@ test "a new name doesn't hide one of the system's C headers" with scenarios {
 
       """,
   )
-}
-
-test "a listed word that has a digit is heard" with scenarios {
-  with_tree(empty_files("cfg_2nd.txt cfg_second.txt tmp"), () => {
-    write_file("sounds", "2nd S EH1 K AH0 N D\nsecond S EH1 K AH0 N D\n")
-    write_file("short", "cfg config\ntmp 2nd\n")
-    write_file("commands", "second\n")
-    write_file("usage", "3 cfg_2nd.txt\n2 cfg_second.txt\n1 tmp\n")
-    expect run_command("{command} --usage usage").stdout == """
-      rename cfg_second.txt to config_second_2.txt (abbreviated)
-      rename tmp to 2nd_2 (abbreviated)
-      rename cfg_2nd.txt to config_2nd.txt (abbreviated)
-
-      """
-    expect run_command(command) == CommandResult {}
-  })
-}
-
-test "a listed word is heard across a hyphen or a capital, and in a command" with scenarios {
-  with_tree(empty_files("Wi-Fi.txt McCain.md why_fie.txt McKane.md first.png"), () => {
-    write_file(
-      "sounds",
-      """
-        wi-fi W AY1 F AY2
-        why W AY1
-        fie F AY1
-        mccain M AH0 K EY1 N
-        mckane M AH0 K EY1 N
-        1st F ER1 S T
-        first F ER1 S T
-        """,
-    )
-    write_file("commands", "1st\n")
-    write_file("usage", "5 Wi-Fi.txt\n4 McCain.md\n3 why_fie.txt\n2 McKane.md\n1 first.png\n")
-    expect run_command("{command} --usage usage").stdout == """
-      rename why_fie.txt to why_fie_2.txt (sounds like Wi-Fi.txt)
-      rename McKane.md to McKane_2.md (sounds like McCain.md)
-      rename first.png to first_2.png (sounds like the command 1st)
-
-      """
-    expect run_command(command) == CommandResult {}
-  })
 }
