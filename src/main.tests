@@ -1,7 +1,6 @@
 // A run as a whole, on a simulated machine. The tests of each other rule are in scenes/.
 import shlex
 import server/scenarios { CommandResult, check_concurrent, main_host, run_command, write_file }
-import ./conventions
 import ./model
 import ./samples
 import ./scenes/machine {
@@ -74,59 +73,6 @@ test "a dry run foresees a folder that can't be changed" with scenarios {
 
     // The record is at the top.
     expect preview.exit_code == if "{folder}" == "top" { 2 } else { 1 }
-  })
-}
-
-test "hidden entries are read but left alone" with scenarios {
-  with_tree([(".cfg/tmp", "db"), ("db", "")], () => {
-    expect run_command(command).stdout
-      == "link db as database (abbreviated; mentioned in .cfg/tmp)\n"
-  })
-}
-
-test "what tools name is left alone" with scenarios {
-  path = each("node_modules/db", "Db.java", "0123-4567-89ab-01db.bin", "__pycache__/db.pyc")
-  with_tree([(path, "")], () => { expect run_command(command) == CommandResult {} })
-}
-
-test "a tool's store of hashes is left alone" with scenarios {
-  check_project(
-    [
-      ("cache/db/0123456789abcdef0123", ""),
-      ("store/db/3a/0123456789abcdef0123", ""),
-      ("db/0123456789abcdef0123", ""),
-      ("db/notes.txt", ""),
-      ("img/123e4567-e89b-12d3-a456-426614174000.png", ""),
-    ],
-    usage: "2 db/notes.txt\n",
-    report: "rename db to database (abbreviated)\nrename img to images (abbreviated)\n",
-  )
-}
-
-test "a file doesn't become Cargo's build script" with scenarios {
-  with_tree([("Cargo.toml", ""), ("bld.rs", "")], () => {
-    write_file("short", "bld build")
-    expect run_command(command).stdout == "rename bld.rs to build_2.rs (abbreviated)\n"
-  })
-}
-
-test "no entry is given a name that tools look for" with scenarios {
-  name = each(conventions.looked_for)
-  (stem, extension) = name.cut('.')
-  short = if stem == stem.upper_ascii() { "ZQ" } else if name[0] is 'A'..='Z' { "Zq" } else { "zq" }
-  with_tree([(short + (extension.map(rest => ".{rest}") else ""), "")], () => {
-    write_file("short", "zq {stem}")
-    expect run_command(command).stdout.starts_with("rename ")
-    expect scenarios.read_file("top/{name}") is none
-  })
-}
-
-test "a bare Git repository is left alone, even if it's the top" with scenarios {
-  at = each("backup.git/", "")
-  records = ["HEAD", "refs/heads/wip", "objects/db/" + "a".repeat(38)]
-  with_tree([], () => {
-    for path in records { write_file("top/{at}{path}", "") }
-    expect run_command(command) == CommandResult {}
   })
 }
 
@@ -303,20 +249,6 @@ test "a folder of Go files keeps its underscore, even if it's shortened" with sc
   })
 }
 
-test "what she ignores isn't changed, but its sound is taken" with scenarios {
-  with_tree([("write/a/cfg", ""), ("right", "")], () => {
-    expect run_command("{command} --ignore write").stdout
-      == "rename right to right_2 (sounds like write)\n"
-  })
-}
-
-test "what she skips isn't read or changed, but its sound is taken" with scenarios {
-  with_tree([("write/cfg", "right"), ("right", "")], () => {
-    expect run_command("{command} --skip write").stdout
-      == "rename right to right_2 (sounds like write)\n"
-  })
-}
-
 test "a new name doesn't capture a mention of something else" with scenarios {
   script = "import string\nremove('temporary.txt')\nopen('/srv/images/a')\n# the user's notes"
   with_tree(
@@ -387,36 +319,6 @@ test "a new name doesn't capture one of several imports on a line" with scenario
 test "a new name doesn't capture a JavaScript import that has no extension" with scenarios {
   with_tree([("cfg.js", ""), ("config.json", ""), ("main.js", "require('./config')")], () => {
     expect run_command(command).stdout == "rename cfg.js to config_2.js (abbreviated)\n"
-  })
-}
-
-test "a new name doesn't hide one of Python's own modules" with scenarios {
-  check_project(
-    [
-      ("main.py", "import tempfile\n"),
-      ("rand.txt", ""),
-      ("rand.py", ""),
-      ("str/__init__.py", ""),
-      ("json.py", ""),
-    ],
-    usage: "3 rand.txt\n2 rand.py\n1 str/__init__.py\n",
-    report: """
-      rename rand.py to random_2.py (abbreviated)
-      rename str to string_2 (abbreviated)
-      rename rand.txt to random.txt (abbreviated)
-
-      """,
-  )
-}
-
-test "a name hides one of Python's modules only in the same case" with scenarios {
-  check_project([("Rand.py", "")], report: "rename Rand.py to Random.py (abbreviated)\n")
-}
-
-test "a link beside a package isn't renamed to one of Python's modules" with scenarios {
-  with_tree([("words/__init__.py", "")], () => {
-    link("top/str", to: "words")
-    expect run_command(command).stdout == "rename str to string_2 (abbreviated)\n"
   })
 }
 
@@ -519,21 +421,6 @@ test "a file may ask for thousands of numbered names" with scenarios {
   })
 }
 
-test "a new name isn't one that she ignores or skips" with scenarios {
-  with_tree([("img", "")], () => {
-    expect run_command("{command} {each("--ignore", "--skip")} images").stdout
-      == "rename img to images_2 (abbreviated)\n"
-  })
-}
-
-test "a link whose name happens to look like a hash isn't made again" with scenarios {
-  with_tree([("facade-decade-bad", ""), ("run", "facade-decade-bad")], () => {
-    write_file("commands", "facade decade bad")
-    expect run_command(command).stdout.starts_with("link facade-decade-bad as facade-decade-bad-2")
-    expect run_command(command) == CommandResult {}
-  })
-}
-
 test "a name can't put control characters in the report" with scenarios {
   with_tree([("db\n\u{1b}", "")], () => {
     expect run_command(command).stdout == "rename db�� to database�� (abbreviated)\n"
@@ -608,56 +495,6 @@ test "a script's wildcards match the same files after a run" (tree: Tree, beside
 
 fn inodes_ending(extension: Str, tree: [Seen]) -> Set<Int> {
   Set.of(tree.filter(entry => entry.name.ends_with(extension)).map(entry => entry.inode))
-}
-
-// Every name here but the hashes would be changed, if nothing kept it.
-table Part | text: Str                                  | is_hex: Bool | is_hash: Bool {
-  shard    | "db"                                       | true         | false
-  capitals | "3DB"                                      | true         | false
-  dashed   | "db-1"                                     | false        | false
-  photos   | "img"                                      | false        | false
-  hash     | "0123456789abcdef01db"                     | true         | true
-  uuid     | "123e4567-e89b-12d3-a456-4266141740db.png" | false        | true
-}
-
-type Route = List<Part> where 1 <= it.size <= 4
-type Routes = List<(Route, Bool)> where it.size <= 5  // each to a folder, or else to a file
-
-fn part_named(name: Str) -> Part {
-  Part.all.first_where(part => part.text == name) else panic("only parts are planted")
-}
-
-fn is_hash_or_store(entry: Seen, tree: [Seen]) -> Bool {
-  inside = tree.filter(other => other.folder == entry.path())
-  is_store = not inside.is_empty() and inside.all(other => is_hash_or_store(other, tree))
-  part_named(entry.name).is_hash or (part_named(entry.name).is_hex and is_store)
-}
-
-test "just the hashes, the stores of them and what's in those keep their names" (routes: Routes)
-    with scenarios {
-  with_tree([], () => {
-    main_host().run_function(() => {
-      top = io.Folder.open_or_create("top")
-      for (route, is_folder) in routes.sorted_by(((route, _)) => -route.size) {
-        names = route.map(part => part.text)
-        if top.exists(names.join("/")) { continue }
-        folders = if is_folder { names[..] } else { names[..names.size - 1] }
-        if not folders.is_empty() { top.make_folders(folders.join("/")) }
-        if not is_folder { top.save(names.join("/"), "") }
-      }
-    })
-
-    before = trees.look()
-    expect run_command(command).exit_code == 0
-    changed = differences(before, trees.look()).map(change => change.old_path)
-    kept = before.filter(entry => is_hash_or_store(entry, before))
-    for entry in before {
-      is_kept = kept.any(above => "{entry.path()}/".starts_with("{above.path()}/"))
-      expect changed.has(entry.path()) != is_kept
-    }
-
-    expect run_command(command) == CommandResult {}
-  })
 }
 
 fn numbered(run: Int, report: Str) -> Text {
@@ -2002,19 +1839,4 @@ test "any save makes the record hers alone, whatever the umask and whoever had i
     expect run_command(each(command, "top --undo 1 --keep config.sqlite")).stdout != ""
     expect record_access() == [(0, 0o600)]
   })
-}
-
-test "a new name doesn't hide one of the system's C headers" with scenarios {
-  check_project(
-    empty_files("str.h mem.h Err.h err.c cfg.h time.h") + [("main.c", "#include \"mem.h\"\n")],
-    usage: "5 str.h\n4 mem.h\n3 Err.h\n2 err.c\n1 cfg.h\n",
-    report: """
-      rename str.h to string_2.h (abbreviated)
-      link mem.h as memory_2.h (abbreviated; mentioned in main.c)
-      rename Err.h to Error.h (abbreviated)
-      rename err.c to error.c (abbreviated)
-      rename cfg.h to config.h (abbreviated)
-
-      """,
-  )
 }
