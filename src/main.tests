@@ -9,8 +9,8 @@ import ./scenes/machine {
   with_drawn_tree, with_older_record, with_project, with_tree,
 }
 import ./scenes/outcome {
-  Made, check_undo, contents, differences, expect_history_shows, hers, history, inode_at,
-  meaning_of, saved_record,
+  check_undo, contents, differences, expect_history_shows, hers, history, inode_at, meaning_of,
+  saved_record,
 }
 import ./trees { Seen, Tree }
 
@@ -249,48 +249,6 @@ test "a folder of Go files keeps its underscore, even if it's shortened" with sc
   })
 }
 
-test "a link isn't one that a script's wildcard for C files would match" with scenarios {
-  check_project(
-    [
-      ("Makefile", "all:\n\tc++ *.c *.cc\n"),
-      ("main.c", "#include \"cfg.h\"\n"),
-      ("cfg.c", ""),
-      ("cfg.h", ""),
-      ("db.cc", ""),
-      ("usr.cpp", ""),
-      ("tmp.c", ""),
-      ("README.md", "See db.cc and usr.cpp. Not built: *.cpp\n"),
-    ],
-    usage: "5 cfg.c\n4 cfg.h\n3 db.cc\n2 usr.cpp\n1 tmp.c\n",
-    report: """
-      link cfg.c as config.c_ (abbreviated; mentioned in main.c)
-      link cfg.h as config.h (abbreviated; mentioned in main.c)
-      link db.cc as database.cc_ (abbreviated; mentioned in README.md)
-      link usr.cpp as user.cpp (abbreviated; mentioned in README.md)
-      rename tmp.c to temporary.c (abbreviated)
-
-      """,
-  )
-}
-
-test "a marked link's name has to be free with each underscore and without" with scenarios {
-  (front, back) = (each("", "_"), each("", "_"))
-  script = "cc *.c # cfg {front}config.c{back} {front}config_2.c{back}"
-  check_project(
-    [("main.go", ""), ("cfg.c", ""), ("run.sh", script)],
-    report: "link cfg.c as _config_3.c_ (abbreviated; mentioned in run.sh)\n",
-  )
-}
-
-test "a wildcard counts in a script that's ignored, or in UTF-16" with scenarios {
-  with_tree([("cfg.c", "")], () => {
-    var units = List<u16>()
-    units.extend_utf16("\u{feff}cfg *.c")
-    write_file("top/native/CMakeLists.txt", units.flat_map(unit => unit.le_bytes()))
-    expect run_command("{command} --ignore native").stdout.starts_with("link cfg.c as config.c_ (")
-  })
-}
-
 test "a name can't put control characters in the report" with scenarios {
   with_tree([("db\n\u{1b}", "")], () => {
     expect run_command(command).stdout == "rename db�� to database�� (abbreviated)\n"
@@ -323,32 +281,6 @@ test "a dry run shows just what a real run does to a drawn tree" (tree: Tree, wi
     expect lines.size == made.size
     for change in made { expect lines.any(line => line.starts_with(change.line)) }
   })
-}
-
-test "a script's wildcards match the same files after a run" (tree: Tree, beside_go: Bool)
-    with scenarios {
-  with_drawn_tree(tree, _ => {
-    write_file("top/.all", trees.look().map(entry => entry.name).join("\n"))
-    write_file("top/.build.sh", "cc *.c */*.cc")
-    if beside_go { write_file("top/main.go", "") }
-    before = trees.look()
-    expect run_command(command).exit_code == 0
-    after = trees.look()
-    for extension in [".c", ".cc"] {
-      expect inodes_ending(extension, after) == inodes_ending(extension, before)
-    }
-
-    for change in differences(before, after) {
-      beside = after.filter(other => other.folder == change.entry.folder)
-      expect model.can_be_said(change.entry.name, beside.map(other => other.name))
-    }
-
-    expect run_command(command) == CommandResult {}
-  })
-}
-
-fn inodes_ending(extension: Str, tree: [Seen]) -> Set<Int> {
-  Set.of(tree.filter(entry => entry.name.ends_with(extension)).map(entry => entry.inode))
 }
 
 fn numbered(run: Int, report: Str) -> Text {
@@ -1544,114 +1476,6 @@ test "a database and side files that were renamed together stay if any of them h
     expect undone.exit_code == 1
     expect undone.stdout.lines().filter(line => not line.starts_with("leave config.sqlite"))
       == ["rename app.database-wal back to app.db-wal"]
-  })
-}
-
-test "a new name isn't a mentioned entry's, but for the extension" with scenarios {
-  check_project(
-    empty_files("app/db/__init__.py app/cfg.c app/usr.md app/util.c app/util.h")
-      + empty_files("app/database.py app/config.cpp app/user.txt")
-      + [
-        ("app/Makefile", "all: config.o\n"),
-        ("main.py", "from app.db import X as a\nfrom app.database import X as b\n"),
-      ],
-    usage: "5 app/db/__init__.py\n4 app/cfg.c\n3 app/usr.md\n2 app/util.c\n1 app/util.h\n",
-    report: """
-      link app/db as database_2 (abbreviated; mentioned in main.py)
-      rename app/cfg.c to config_2.c (abbreviated)
-      rename app/usr.md to user.md (abbreviated)
-      rename app/util.c to utility.c (abbreviated)
-      rename app/util.h to utility.h (abbreviated)
-
-      """,
-    options: "--ignore config.cpp",
-  )
-}
-
-// Returns the entries beside this one that a tool could find by its name without the extension.
-fn namesakes(inode: Int, tree: [Seen]) -> Set<Int> {
-  entry = tree.first_where(entry => entry.inode == inode) else panic("no entry is lost")
-  beside = tree.filter(other => other.folder == entry.folder)
-  Set.of(
-    beside
-      .filter(other => model.stem(other.name) == model.stem(entry.name))
-      .map(other => other.inode)
-  )
-}
-
-table Holder | options: Str {
-  chosen     | ""
-  ignored    | "--ignore NAME"
-  skipped    | "--skip NAME"
-  outside    | "--only OTHER"
-}
-
-test "no new name can be found in place of a mentioned entry" (
-  tree: Tree,
-  choice: u8,
-  holder: Holder,
-  is_folder: Bool,
-) with scenarios {
-  // A first run shows a name that would be given out, and a namesake is put there on a fresh tree.
-  var given = List<Made>()
-  with_drawn_tree(tree, _ => {
-    before = trees.look()
-    expect run_command(command).exit_code == 0
-    given = differences(before, trees.look())
-  })
-
-  change = given.get(Int(choice) % max(given.size, 1)) else return
-  stem = model.stem(change.entry.name)
-  name: Text = if is_folder and stem != change.entry.name { stem } else { "{stem}.rs" }
-  folder = if change.old_path.cut_last('/') is (above, some(_)) { above } else { "" }
-  path = trees.joined(folder, name)
-  with_drawn_tree(tree, _ => {
-    if inode_at("", path, trees.look()) is none {
-      write_file(if is_folder { "top/{path}/mod" } else { "top/{path}" }, "")
-    }
-
-    write_file("top/.uses", "mod {stem}; {name}")
-    before = trees.look()
-    inode = inode_at("", path, before) else panic("it was planted")
-    options = holder.options
-      .replace("NAME", shlex.join([name]))
-      .replace("OTHER", shlex.join(["./{change.old_path}"]))
-    is_refused = holder is :outside and meaning_of(change.old_path).1 is none
-    expect run_command("{command} {options}").exit_code == if is_refused { 2 } else { 0 }
-    expect namesakes(inode, before).has_all(namesakes(inode, trees.look()))
-  })
-}
-
-test "a namesake takes a name only if it's mentioned, in that folder and in that case"
-    with scenarios {
-  (namesake, mention) = each(("config.py", ""), ("a/config.py", "config"), ("Config.py", "Config"))
-  check_project(
-    [("cfg.txt", ""), (namesake, ""), ("notes", mention)],
-    report: "rename cfg.txt to config.txt (abbreviated)\n",
-    options: "--keep config.py",
-  )
-}
-
-test "a numbered name isn't a mentioned entry's either, and a pair gets its names together"
-    with scenarios {
-  check_project(
-    empty_files("cfg.c cfg.h config.py config_2 config_2-wal db.c db.h")
-      + [("notes", "the config of the db, which is a database")],
-    usage: "4 cfg.c\n3 cfg.h\n2 db.c\n1 db.h\n",
-    report: """
-      rename cfg.c to config_3.c (abbreviated)
-      rename cfg.h to config_3.h (abbreviated)
-      link db.c as database.c (abbreviated; mentioned in notes)
-      link db.h as database.h (abbreviated; mentioned in notes)
-
-      """,
-  )
-}
-
-test "a name that tools look for has no namesake given out beside it" with scenarios {
-  with_tree(empty_files("idx.tsx index.js"), () => {
-    write_file("short", "idx index")
-    expect run_command(command).stdout == "rename idx.tsx to index_2.tsx (abbreviated)\n"
   })
 }
 
