@@ -130,7 +130,7 @@ pub const finished_project: List<Text> = [
 
 // An earlier version wrote this, when it renamed cfg.sqlite with its two side files, and app.db-wal
 // without its database.
-pub const older_record = """
+const older_record = """
   c2F5YWJsZSdzIHJlY29yZCBvZiBpdHMgY2hhbmdlcwpCE5ks6FAPqoJj7KvtpAX8AVAdB2TMy676WDRyZW5hbWUgYXBwLmRi
   LXdhbCB0byBhcHAuZGF0YWJhc2Utd2FsIChhYmJyZXZpYXRlZCkKAQEASmFwcC5kYi13YWxYMXJlbmFtZSBjZmcuc3FsaXRl
   IHRvIGNvbmZpZy5zcWxpdGUgKGFiYnJldmlhdGVkKQoCAQBKY2ZnLnNxbGl0ZVg5cmVuYW1lIGNmZy5zcWxpdGUtc2htIHRv

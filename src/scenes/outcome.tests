@@ -68,6 +68,10 @@ pub fn history() -> Text {
   printed.stdout
 }
 
+pub fn numbered(run: Int, report: Str) -> Text {
+  report.lines().map(line => "{run}: {line}\n").join("")
+}
+
 // Expects that run 1 is on record with just the changes that the disk shows.
 pub fn expect_history_shows(made: [Made]) {
   lines = history().lines().map(line => Text(line))
