@@ -69,6 +69,15 @@ test "a mistake in the arguments or a list is reported" with scenarios {
   })
 }
 
+test "nothing changes if an abbreviation has two meanings" with scenarios {
+  with_tree([("cfg.txt", "")], () => {
+    write_file("short", "cfg config\ndb database\ncfg configuration\n")
+    refusal = run_command(command)
+    expect refusal.exit_code == 2 and refusal.stdout == "" and refusal.stderr.contains("short:3")
+    expect contents() == ["cfg.txt: "]
+  })
+}
+
 test "a folder that can't be changed is reported, and the others are done" with scenarios {
   with_tree([("a/db", ""), ("b/db", "")], () => {
     set_mode("top/a", 0o555)

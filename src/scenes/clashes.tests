@@ -1,9 +1,39 @@
-// Names that sound alike: which are heard to, which keeps its name, and where a number goes.
+// Which names clash, which of them goes without a number, and how a new name is written.
 import server/scenarios { CommandResult, run_command, write_file }
 import ../model
+import ../samples
 import ../trees { Tree }
-import ./machine { Wish, check_project, command, empty_files, link, with_drawn_tree, with_tree }
+import ./machine {
+  Wish, check_project, command, empty_files, link, run_project, with_drawn_tree, with_project,
+  with_tree,
+}
 import ./outcome { differences }
+
+test "names clash by any of their readings, wherever their words divide" with scenarios {
+  usage = """
+    8 right.txt
+    7 write.txt
+    6 right_too.txt
+    5 read.md
+    4 red.md
+    3 reed.md
+    2 ice_cream
+    1 i_scream
+    """
+  files = empty_files("right.txt write.txt right_too.txt read.md red.md reed.md ice_cream i_scream")
+  with_project(files, usage, () => {
+    write_file("sounds", samples.sound_list)
+    expect run_project() == CommandResult {
+      stdout: """
+        rename write.txt to write_3.txt (sounds like right.txt)
+        rename red.md to red_2.md (sounds like read.md)
+        rename reed.md to reed_2.md (sounds like read.md)
+        rename i_scream to i_scream_2 (sounds like ice_cream)
+
+        """,
+    }
+  })
+}
 
 test "a drawn tree's new names can be said, and a second run does nothing" (tree: Tree, wish: Wish)
     with scenarios {
@@ -97,6 +127,20 @@ test "a use counts once, by whichever path leads to the file" with scenarios {
     loser = if other_uses < 3 { "write" } else { "right" }
     expect run_command("{command} --usage usage").stdout.starts_with("rename a/{loser} to")
   })
+}
+
+test "a new name keeps the old one's case, separators and extension" with scenarios {
+  check_project(
+    empty_files("usrCfg.json USR_WIP.md strutil-i18n.c PDFs a.cfg") + [("my cfg (old).txt", "")],
+    usage: "6 usrCfg.json\n5 USR_WIP.md\n4 my cfg (old).txt\n3 strutil-i18n.c\n2 PDFs\n1 a.cfg\n",
+    report: """
+      rename usrCfg.json to userConfig.json (abbreviated)
+      rename USR_WIP.md to USER_WORK_IN_PROGRESS.md (abbreviated)
+      rename my cfg (old).txt to my config (old).txt (abbreviated)
+      rename strutil-i18n.c to string-utility-internationalization.c (abbreviated)
+
+      """,
+  )
 }
 
 test "an extension may end in ++ or ~, or start with a lone digit" with scenarios {

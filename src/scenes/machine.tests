@@ -60,6 +60,8 @@ pub fn run_twice(first: Wish, second: Wish) -> List<Seen> {
 pub const more_abbreviations = """
   cc carbon copy
   err error
+  fs file system
+  idx index
   jrnl journal
   js javascript
   mem memory

@@ -3,8 +3,31 @@ import shlex
 import server/scenarios { CommandResult, run_command, write_file }
 import ../samples
 import ../trees { Tree }
-import ./machine { check_project, command, link, set_mode, with_drawn_tree, with_tree }
+import ./machine { check_project, command, empty_files, link, set_mode, with_drawn_tree, with_tree }
 import ./outcome { differences, inode_at }
+
+test "an import, a URL or a hook keeps a name, even if two such names clash" with scenarios {
+  check_project(
+    empty_files("right.py write.py _usr.scss cfg db.txt node_modules/idx.js") + [
+      ("my img.png", ""),
+      ("main.py", "import right, write\n"),
+      ("page.html", "<a href=\"my%20img.png\">\n"),
+      ("main.scss", "@use 'usr';\n"),
+      (".git/hooks/pre-push", "#!/bin/sh\ncat cfg\n"),
+      (".git/index", "db.txt\n"),
+    ],
+    usage: "6 right.py\n5 write.py\n4 my img.png\n3 _usr.scss\n2 cfg\n1 db.txt\n",
+    report: """
+      link right.py as right_2.py (sounds like write.py; mentioned in main.py)
+      link write.py as write_3.py (sounds like right.py; mentioned in main.py)
+      link my img.png as my images.png (abbreviated; mentioned in page.html)
+      link _usr.scss as _user.scss (abbreviated; mentioned in main.scss)
+      link cfg as config (abbreviated; mentioned in .git/hooks/pre-push)
+      rename db.txt to database.txt (abbreviated)
+
+      """,
+  )
+}
 
 test "what a drawn tree's files mention leads to the same thing, whichever she ignores" (
   tree: Tree,

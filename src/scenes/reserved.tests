@@ -73,3 +73,20 @@ test "a new name isn't one that she ignores or skips" with scenarios {
       == "rename img to images_2 (abbreviated)\n"
   })
 }
+
+test "each entry gets the first name that's free, whatever has taken the others" with scenarios {
+  check_project(
+    empty_files("usr.db idx.tsx cfg.js save.txt img/a.png index.js usr.db-wal")
+      + [("main.js", "require('./config')\n"), ("notes", "The log goes to save_2.txt.\n")],
+    usage: "5 usr.db\n4 idx.tsx\n3 cfg.js\n2 save.txt\n1 img/a.png\n",
+    report: """
+      rename idx.tsx to index_2.tsx (abbreviated)
+      rename cfg.js to config_2.js (abbreviated)
+      rename save.txt to save_3.txt (sounds like the command save)
+      rename img to images_2 (abbreviated)
+      link usr.db as user.db (abbreviated; mentioned in usr.db-wal)
+
+      """,
+    options: "--skip usr.db-wal --ignore images",
+  )
+}

@@ -2,8 +2,8 @@
 import server/scenarios { CommandResult, check_concurrent, run_command, write_file }
 import ../trees { Seen, Tree }
 import ./machine {
-  Wish, after_run, command, finished_project, kill_after, link, move, project, project_report,
-  remove, run_twice, set_mode, with_drawn_tree, with_tree,
+  Wish, after_run, command, empty_files, finished_project, kill_after, link, move, project,
+  project_report, remove, run_twice, set_mode, with_drawn_tree, with_project, with_tree,
 }
 import ./outcome { check_undo, contents, differences, history, numbered, saved_record }
 
@@ -161,6 +161,49 @@ test "an undo keeps the path to a list that it's given" with scenarios {
       "leave config (leads to one of the lists)",
       "rename cfg/images back to img",
     ]
+  })
+}
+
+test "an undo remembers neither her lists nor her options, but Go still counts" with scenarios {
+  files = empty_files("img/db.txt save_arm64.s usr.txt")
+    + [("cfg/words", "cfg config\ndb database\nidx index\nimg images\nusr user\n")]
+  with_project(files, "3 img/db.txt\n2 save_arm64.s\n1 usr.txt\n", () => {
+    write_file("commands", "save arm64\n")
+    expect run_command("{command} --usage usage".replace("short", "top/cfg/words"))
+      == CommandResult {
+        stdout: """
+          rename img/db.txt to database.txt (abbreviated)
+          rename save_arm64.s to save_arm64_2.s (sounds like the command save arm64)
+          rename img to images (abbreviated)
+          rename usr.txt to user.txt (abbreviated)
+          link cfg as config (abbreviated; leads to one of the lists)
+
+          """,
+      }
+
+    write_file("top/main.go", "package demo\n")
+    expect check_undo("1 --ignore images --abbreviations top/config/words") == CommandResult {
+      exit_code: 1,
+      stdout: """
+        leave config (leads to one of the lists)
+        rename user.txt back to usr.txt
+        leave images (ignored)
+        leave save_arm64_2.s (Go would build other files)
+        leave images/database.txt (ignored)
+
+        """,
+    }
+
+    expect check_undo("1 --skip main.go") == CommandResult {
+      exit_code: 1,
+      stdout: """
+        unlink config
+        rename images back to img
+        leave save_arm64_2.s (Go would build other files)
+        rename img/database.txt back to db.txt
+
+        """,
+    }
   })
 }
 
