@@ -7,6 +7,8 @@ import re
 import subprocess
 import sys
 
+import support
+
 FILES = int(sys.argv[1]) if len(sys.argv) > 1 else 20_000
 LISTED_WORDS = 135_000  # as many as the CMU Pronouncing Dictionary has
 rng = random.Random(1)
@@ -81,8 +83,7 @@ def inodes():
 
 
 def command(*options):
-    lists = ["--sounds", "sounds", "--abbreviations", "short", "--commands", "commands"]
-    return [os.environ["PROGRAM"], "tree", *lists, *options]
+    return support.command("tree", "--commands", "commands", *options)
 
 
 def sayable(*options):

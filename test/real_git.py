@@ -3,19 +3,13 @@
 import os
 import shutil
 import subprocess
-import sys
+
+from support import sayable, skip, write
 
 if not shutil.which("git"):
-    with open(os.environ["SKIP_FILE"], "w") as out:
-        out.write("Git isn't installed")
-    sys.exit()
+    skip("Git isn't installed")
 
 os.environ.update(GIT_CONFIG_GLOBAL=os.path.abspath("settings"), GIT_CONFIG_NOSYSTEM="1")
-
-
-def write(path, text):
-    with open(path, "w") as out:
-        out.write(text)
 
 
 def git(folder, command):
@@ -47,9 +41,9 @@ def state():
 
 # Every name is a command, so a run renames whatever it takes to be safe.
 write("sounds", "")
+write("short", "")
 write("commands", "\n".join(name for _, a, b in os.walk("tree") for name in a + b))
 before = state()
-lists = ["--sounds", "sounds", "--commands", "commands", "--keep", "backup"]
 for top in ["tree/backup", "tree/.git", "tree"]:
-    subprocess.check_output([os.environ["PROGRAM"], top, *lists])
+    sayable(top, "--commands", "commands", "--keep", "backup")
     assert state() == before, f"Git sees something else after a run on {top}"

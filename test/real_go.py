@@ -6,21 +6,14 @@ import random
 import re
 import shutil
 import subprocess
-import sys
+
+from support import sayable, skip, write
 
 if not shutil.which("go"):
-    with open(os.environ["SKIP_FILE"], "w") as out:
-        out.write("Go isn't installed")
-    sys.exit()
+    skip("Go isn't installed")
 
 os.environ.update(GOCACHE=os.path.abspath("cache"), GOTOOLCHAIN="local", GOWORK="off")
 rng = random.Random(1)
-
-
-def write(path, text):
-    os.makedirs(os.path.dirname(path) or ".", exist_ok=True)
-    with open(path, "w") as out:
-        out.write(text)
 
 
 def known(file, declaration):
@@ -79,20 +72,15 @@ def built_files(system, processor):
     ]
 
 
-def sayable(tree="tree", *options):
-    lists = ["--sounds", "sounds", "--abbreviations", "short"]
-    return subprocess.check_output([os.environ["PROGRAM"], tree, *lists, *options])
-
-
 platforms = [("linux", "amd64"), ("linux", "386"), ("windows", "amd64"), ("js", "wasm")]
 before = {platform: built_files(*platform) for platform in platforms}
-report = sayable()
+report = sayable("tree")
 assert report.count(b"rename ") > 1000 and report.count(b"link ") > 100
 for platform, files in before.items():
     assert all(files), f"Go found nothing to build or to test on {platform}"
     assert built_files(*platform) == files, f"Go builds other files on {platform}"
 
-assert sayable() == b"", "the second run found more to do"
+assert sayable("tree") == b"", "the second run found more to do"
 assert sayable("tree", "--undo", "1").count(b"\n") == report.count(b"\n")
 assert all(os.path.isfile(f"tree/{path}") for path in paths), "a name didn't come back"
 

@@ -5,6 +5,8 @@ import sqlite3
 import subprocess
 import sys
 
+from support import command, write
+
 WRITER = """
 import os, sqlite3, sys
 database = sqlite3.connect(sys.argv[1])
@@ -33,14 +35,13 @@ def expect_row(tree, inode):
     assert sqlite3.connect(path).execute("select x from n").fetchall() == [(1,)], path
 
 
-def sayable(tree, *options):
-    lists = ["--sounds", "sounds", "--abbreviations", "short", "--commands", "commands"]
-    return subprocess.run([os.environ["PROGRAM"], tree, *lists, *options]).returncode
+def exit_code(tree, *options):
+    return subprocess.call(command(tree, "--commands", "commands", *options))
 
 
-for name, text in [("sounds", ""), ("short", "cfg config\ndb database\n"), ("commands", "save\n")]:
-    with open(name, "w") as out:
-        out.write(text)
+write("sounds", "")
+write("short", "cfg config\ndb database\n")
+write("commands", "save\n")
 
 for number, script in enumerate(UNFINISHED):
     for name in ["app.db", "save.db", "cfg.sqlite", "db"]:
@@ -48,14 +49,13 @@ for number, script in enumerate(UNFINISHED):
         os.mkdir(tree)
         write_and_die(f"{tree}/{name}", script)
         inode = os.stat(f"{tree}/{name}").st_ino
-        assert sayable(tree) == 0
+        assert exit_code(tree) == 0
         expect_row(tree, inode)
 
     tree = f"undo{number}"
-    os.mkdir(tree)
-    open(f"{tree}/cfg.db", "w").close()
-    assert sayable(tree) == 0
+    write(f"{tree}/cfg.db", "")
+    assert exit_code(tree) == 0
     write_and_die(f"{tree}/config.db", script)
     inode = os.stat(f"{tree}/config.db").st_ino
-    assert sayable(tree, "--undo", "1") == 1
+    assert exit_code(tree, "--undo", "1") == 1
     expect_row(tree, inode)
