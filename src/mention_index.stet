@@ -22,7 +22,7 @@ pub spec fn MentionIndex.has(self, name: Str, id: Id) -> Bool {
 
 pub fn MentionIndex.new(names: [Text]) -> MentionIndex {
   var search = Search.new()
-  for name in names { mentions.add_all(edit search, mentions.spellings(name)) }
+  for name in names { search.add_all(mentions.spellings(name)) }
   MentionIndex { search }
 }
 

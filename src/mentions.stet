@@ -7,6 +7,7 @@ import ./escapes
 import ./imports
 import ./search { Phrase, Scan, Search, stands_in }
 import ./tree { Listing, Node }
+import ./utf16
 import ./wildcards
 import ./words
 
@@ -113,7 +114,7 @@ fn search_for(listings: [Listing], new_names: [Text]) -> Search {
   }
 
   var search = Search.new()
-  for name in new_names { add_all(edit search, requests(name) + escapes.of(name)) }
+  for name in new_names { search.add_all(requests(name) + escapes.of(name)) }
   for at, listing in listings {
     for index, node in listing.nodes {
       invariant every done in listings[..at] {
@@ -122,18 +123,11 @@ fn search_for(listings: [Listing], new_names: [Text]) -> Search {
 
       invariant every other in listing.nodes[..index] { is_sought(other.name, search) }
 
-      add_all(edit search, spellings(node.name))
+      search.add_all(spellings(node.name))
     }
   }
 
   search
-}
-
-pub fn add_all(edit search: Search, phrases: [Phrase]) {
-  claim every phrase in phrases { search.phrases.has(phrase) }
-  claim every earlier in old search.phrases { search.phrases.has(earlier) }
-
-  for phrase in phrases { search.add(phrase) }
 }
 
 // Whether the mentions that this file or link makes have been noted, of each name that's `sought`.
@@ -244,32 +238,8 @@ pub fn phrases_in(file: io.File, search: Search) -> List<Phrase> {
 
 fn phrases_in_utf16(file: io.File, search: Search) -> List<Phrase> {
   var scan = Scan.new(search)
-  read_utf16(file, piece => scan.add(piece))
+  utf16.decode(file, piece => scan.add(piece))
   scan.finish().keys()
-}
-
-fn wildcards_in(file: io.File) -> Set<Text> {
-  var scan = wildcards.Scan.new()
-  file.read_with(piece => scan.add(piece))
-  read_utf16(file, piece => scan.add(piece))
-  scan.finish()
-}
-
-// Passes on nothing unless the file starts with a byte-order mark, as Windows writes it.
-fn read_utf16(file: io.File, add: fn(Str)) {
-  mark = file.read_exact(0, 2)?.be16(0) else return
-  if mark is not 0xfeff | 0xfffe { return }
-  var input = file.reader()
-  while input.fill(4) >= 2 {
-    var units = input.buffered()
-      .chunks(2)
-      .filter_map(pair => if mark == 0xfeff { pair.be16(0) } else { pair.le16(0) })
-
-    // The first half of a character waits for its second.
-    if units.size > 1 and units.last() is some(0xd800..=0xdbff) { _ = units.pop() }
-    add(Text.from_utf16(units))
-    input.skip(2 * units.size)
-  }
 }
 
 fn Mentions.add(edit self, top: io.Folder, node: Node, search: Search) {
@@ -288,7 +258,7 @@ fn Mentions.add(edit self, top: io.Folder, node: Node, search: Search) {
     note(edit @files_by_phrase, phrases, node.path)
     if conventions.is_script(node.name, file.read_exact(0, 2) else []) {
       @script_phrases.extend(phrases)
-      @wildcard_extensions.add_all(wildcards_in(file))
+      @wildcard_extensions.add_all(wildcards.extensions_in(file))
     }
 
     if node.name.ends_with(".py") {

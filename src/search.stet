@@ -71,6 +71,13 @@ pub fn Search.add(edit self, phrase: [u8]) {
   @longest = max(@longest, phrase.size)
 }
 
+pub fn Search.add_all(edit self, phrases: [Phrase]) {
+  claim every phrase in phrases { @phrases.has(phrase) }
+  claim every earlier in old @phrases { @phrases.has(earlier) }
+
+  for phrase in phrases { @add(phrase) }
+}
+
 fn Search.find_at(self, text: [u8], start: Size, edit found: Set<Phrase>) {
   claim every earlier in old found { found.has(earlier) }
 

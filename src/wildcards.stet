@@ -1,5 +1,7 @@
 // A script's `cc *.c` would compile a link as well as its file. So such a link is marked by an
 // underscore at its end, which she doesn't say and the wildcard doesn't match.
+import io
+import ./utf16
 
 const extensions: List<Text> = [".c", ".cc", ".cpp", ".cxx"]
 const longest_bytes = "*.cpp".size
@@ -18,12 +20,20 @@ pub fn unmarked(name: Str) -> Str {
   if name.strip_suffix("_") is some(bare) and extension_of(bare) is not none { bare } else { name }
 }
 
+// Returns the extensions that a script has a wildcard for.
+pub fn extensions_in(script: io.File) -> Set<Text> {
+  var scan = Scan.new()
+  script.read_with(piece => scan.add(piece))
+  utf16.decode(script, piece => scan.add(piece))
+  scan.finish()
+}
+
 // A search of one script, which comes in pieces.
-pub type Scan { held: List<u8> = [], found: Set<Text> = Set() }
+type Scan { held: List<u8> = [], found: Set<Text> = Set() }
 
-pub fn Scan.new() -> Scan { Scan {} }
+fn Scan.new() -> Scan { Scan {} }
 
-pub fn Scan.add(edit self, piece: [u8]) {
+fn Scan.add(edit self, piece: [u8]) {
   text = @held + piece
   var rest = text[..]
   while rest.cut('*') is (_, some(after)) {
@@ -39,7 +49,7 @@ pub fn Scan.add(edit self, piece: [u8]) {
 }
 
 // Returns each extension that came after a star, with no letter or digit after it.
-pub fn Scan.finish(take self) -> Set<Text> {
+fn Scan.finish(take self) -> Set<Text> {
   @add("\n")
   @found
 }
