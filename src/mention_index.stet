@@ -1,6 +1,7 @@
 // Every file and link that mentions one of some names, by the usual rules. A run only needs to know
 // that there is one, but which of them count for an undo depends on the change.
 import io
+import ./contents
 import ./mentions
 import ./record { Id }
 import ./search { Phrase, Search }
@@ -27,15 +28,9 @@ pub fn MentionIndex.new(names: [Text]) -> MentionIndex {
 }
 
 pub fn MentionIndex.add(edit self, top: io.Folder, node: Node, id: Id) {
-  if node.target is some(target) {
-    for name in tree.names_in(target) { @links_by_name.get_or_insert(name, []).push(id) }
-  }
-
-  if node.stat.kind is :file {
-    for phrase in mentions.phrases_in(top.open(node.path), @search) {
-      @files_by_phrase.get_or_insert(phrase, []).push(id)
-    }
-  }
+  found = contents.of(top, node, @search)
+  for name in found.link_names { @links_by_name.get_or_insert(name, []).push(id) }
+  for phrase in found.phrases { @files_by_phrase.get_or_insert(phrase, []).push(id) }
 }
 
 // Returns a file that `counts` and mentions the name, or else such a link.

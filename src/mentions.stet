@@ -2,12 +2,12 @@
 // wherever it is, since a build or a script may search any folder for it.
 import io
 import system
+import ./contents
 import ./conventions
 import ./escapes
 import ./imports
-import ./search { Phrase, Scan, Search, stands_in }
+import ./search { Phrase, Search, stands_in }
 import ./tree { Listing, Node }
-import ./utf16
 import ./wildcards
 import ./words
 
@@ -210,38 +210,6 @@ pub fn asked_for(
   new_names.filter(name => mentions.asks_for(name))
 }
 
-pub fn phrases_in(file: io.File, search: Search) -> List<Phrase> {
-  claim every text: List<u8> {
-    if succeeds and io.holds(file.name, text) {
-      every phrase in search.phrases {
-        if stands_in(text, phrase) { result.has(phrase) }
-      }
-    }
-  }
-
-  var input = file.reader(), scan = Scan.new(search)
-  while input.fill(1) > 0 {
-    invariant input.name == file.name and input.end == system.no_limit
-    invariant identical(scan.search, search)
-    invariant every text: List<u8> {
-      if io.holds(file.name, text) {
-        input.position() <= text.size and scan.text == text[..input.position()]
-      }
-    }
-
-    scan.add(input.buffered())
-    input.skip(input.buffered().size)
-  }
-
-  scan.finish().keys() + phrases_in_utf16(file, search)
-}
-
-fn phrases_in_utf16(file: io.File, search: Search) -> List<Phrase> {
-  var scan = Scan.new(search)
-  utf16.decode(file, piece => scan.add(piece))
-  scan.finish().keys()
-}
-
 fn Mentions.add(edit self, top: io.Folder, node: Node, search: Search) {
   claim every name: Text {
     every path: Text {
@@ -251,19 +219,17 @@ fn Mentions.add(edit self, top: io.Folder, node: Node, search: Search) {
 
   claim if succeeds { @has_read(top, node, search) }
 
-  if node.target is some(target) { note(edit @links_by_name, tree.names_in(target), node.path) }
-  if node.stat.kind is :file {
-    file = top.open(node.path)
-    phrases = phrases_in(file, search)
-    note(edit @files_by_phrase, phrases, node.path)
-    if conventions.is_script(node.name, file.read_exact(0, 2) else []) {
-      @script_phrases.extend(phrases)
-      @wildcard_extensions.add_all(wildcards.extensions_in(file))
-    }
+  found = contents.of(top, node, search)
+  note(edit @links_by_name, found.link_names, node.path)
+  note(edit @files_by_phrase, found.phrases, node.path)
+  if node.stat.kind is not :file { return }
+  if conventions.is_script(node.name, found.start) {
+    @script_phrases.extend(found.phrases)
+    @wildcard_extensions.add_all(wildcards.extensions_in(top.open(node.path), found.start))
+  }
 
-    if node.name.ends_with(".py") {
-      @python_modules.extend(imports.python_modules(top.read(node.path).utf8_lossy()))
-    }
+  if node.name.ends_with(".py") {
+    @python_modules.extend(imports.python_modules(top.read(node.path).utf8_lossy()))
   }
 }
 

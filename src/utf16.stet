@@ -1,9 +1,9 @@
 // Reads a file as UTF-16, if it starts with a byte-order mark, as Windows writes it.
 import io
 
-// Passes on the file's text in pieces, or nothing if it has no such mark.
-pub fn decode(file: io.File, add: fn(Str)) {
-  mark = file.read_exact(0, 2)?.be16(0) else return
+// Passes on the file's text in pieces, or nothing unless its first bytes, `start`, are such a mark.
+pub fn decode(file: io.File, start: [u8], add: fn(Str)) {
+  mark = start.be16(0) else return
   if mark is not 0xfeff | 0xfffe { return }
   var input = file.reader()
   while input.fill(4) >= 2 {

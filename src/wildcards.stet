@@ -20,11 +20,11 @@ pub fn unmarked(name: Str) -> Str {
   if name.strip_suffix("_") is some(bare) and extension_of(bare) is not none { bare } else { name }
 }
 
-// Returns the extensions that a script has a wildcard for.
-pub fn extensions_in(script: io.File) -> Set<Text> {
+// Returns the extensions that a script has a wildcard for. `start` is its first bytes.
+pub fn extensions_in(script: io.File, start: [u8]) -> Set<Text> {
   var scan = Scan.new()
   script.read_with(piece => scan.add(piece))
-  utf16.decode(script, piece => scan.add(piece))
+  utf16.decode(script, start, piece => scan.add(piece))
   scan.finish()
 }
 
