@@ -1,5 +1,7 @@
 import file_details
+import io
 import system { FakeDisk }
+import ./references
 
 with Fs, Disk, FileInfo, FileControl = FakeDisk.new()
 
@@ -12,7 +14,7 @@ fn link(path: Str, target: Str) {
 fn mentioned() -> List<Text> {
   top = io.Folder.open_to_read("top")
   listings = tree.list(top, _ => false)
-  mentions = gather(top, listings, [], _ => true)
+  mentions = references.gather(top, listings, [], _ => true).mentions
   nodes = listings.flat_map(listing => listing.nodes)
   nodes.filter_map(node => mentions.of(node).map(other => "{node.path} in {other}"))
 }

@@ -9,6 +9,8 @@ import ./mentions { Mentions }
 import ./naming
 import ./plan { Change, Entry, Standing }
 import ./python
+import ./references { References }
+import ./requests { Requests }
 import ./side_files
 import ./tree { Listing, Node }
 import ./usage { Usage }
@@ -204,6 +206,7 @@ fn expanded_names(listings: [Listing], vocabulary: Vocabulary) -> List<Text> {
 type Findings {
   chosen: Choice,
   mentions: Mentions,
+  requests: Requests,
   list_paths: Set<Text>,
   chain_ends: Map<Text, Text>,
   left_alone: Set<Text>,
@@ -219,21 +222,22 @@ fn Findings.new(
   listings: [Listing],
   wishes: Wishes,
   chosen: Choice,
-  take mentions: Mentions,
+  take found: References,
   expansions: [Text],
 ) -> Findings {
-  claim identical(result.mentions, mentions) and identical(result.chosen, chosen)
+  claim identical(result.mentions, found.mentions) and identical(result.chosen, chosen)
 
   // An entry that took an ignored or a skipped name would be left out of every later run.
   var reserved = wishes.exempt.ignored.union(wishes.exempt.skipped)
-  reserved.extend(expansions.filter(name => mentions.asks_for(name)))
+  reserved.extend(expansions.filter(name => found.requests.has(name)))
   reserved.extend(conventions.looked_for)
   go_folders = folders_with_go(listings)
   if not go_folders.is_empty() { reserved.extend(go.special_folders) }
   left_alone = paths_left_alone(listings, wishes.exempt.ignored)
   Findings {
     chosen,
-    mentions,
+    mentions: take found.mentions,
+    requests: take found.requests,
     list_paths: wishes.exempt.list_files.paths_in(listings),
     chain_ends: chain_ends(listings, chosen, left_alone),
     left_alone,
@@ -263,7 +267,7 @@ fn Findings.entry(self, node: Node, wishes: Wishes, side_file: Text?) -> Entry {
     could_be_side_file: node.stat.kind is :file or @links_like_side_files.has(node.path),
     holds_go: @go_folders.has(node.path),
     is_python_package: @python_packages.has(node.path),
-    is_in_wildcard: @mentions.has_wildcard_for(node.name),
+    is_in_wildcard: @requests.has_wildcard_for(node.name),
     uses: wishes.usage.of(node.path),
     modified: @folder_times.get(node.path) else node.stat.modified,
   }
@@ -338,7 +342,7 @@ fn Findings.plan_unasked(
     plans = @plan_folders(listings, wishes)
     names = names_to_check(plans, checked, wishes.vocabulary, numbers_end)
     if names.is_empty() { return plans }
-    refused = mentions.asked_for(top, listings, names, node => wishes.exempt.reads(node))
+    refused = references.asked_for(top, listings, names, node => wishes.exempt.reads(node))
     if refused.is_empty() { return plans }
     @reserved.extend(refused)
     checked.extend(names)
@@ -466,7 +470,7 @@ pub fn plan_tree(top: io.Folder, wishes: Wishes, chosen: Choice) -> Survey {
 
   listings = tree.list(top, path => wishes.exempt.skips(path))
   expansions = expanded_names(listings, wishes.vocabulary)
-  found = mentions.gather(top, listings, expansions, node => wishes.exempt.reads(node))
+  found = references.gather(top, listings, expansions, node => wishes.exempt.reads(node))
   findings = Findings.new(top, listings, wishes, chosen, found, expansions)
   spec noted = findings.mentions
   plans = findings.plan_unasked(top, listings, wishes, Set.of(expansions))
