@@ -133,8 +133,8 @@ fn Entry.needs_mark(self) -> Bool { @is_in_wildcard and @standing is not :free }
 fn Entry.expanded(self, vocabulary: Vocabulary, beside_go: Bool) -> naming.Expanded {
   is_go_link = go.applies_to(@name, beside_go) and @standing is not :free
   is_passed_over = (go.applies_to(@name, beside_go) or @holds_go) and @name.starts_with("_")
-  needs_underscore = is_go_link or is_passed_over
-  naming.expand(@name, vocabulary, beside_go, needs_underscore, needs_mark: @needs_mark())
+  underscores = naming.Underscores { in_front: is_go_link or is_passed_over, at_end: @needs_mark() }
+  naming.expand(@name, vocabulary, beside_go).with_underscores(underscores)
 }
 
 // Returns the names that the entry could be given with a number below `end`.
