@@ -192,15 +192,15 @@ fn Names.add_numbered(edit self, entry: Entry) -> Text {
   claim @follows(old self) and @gave(entry, result) and not (old @spellings).has(result)
 
   expanded = entry.expanded(@vocabulary, @beside_go)
-  family = @vocabulary.family(expanded.numbered(first_number))
-  var number = @next_numbers.get(family) else first_number
+  key = @vocabulary.sound_key(expanded.numbered(first_number))
+  var number = @next_numbers.get(key) else first_number
   loop {
     invariant @follows(old self)
 
     name = expanded.numbered(number)
     number += 1
     if @try_new(entry, name) {
-      @next_numbers[family] = number
+      @next_numbers[key] = number
       return name
     }
   }

@@ -72,14 +72,17 @@ pub fn Pronunciations.may_end_with(self, key: Str) -> Bool {
 
 fn letter(char: Char) -> Phoneme { -1 - Int(char) }
 
+// No name has this sound, since it's the bare character NUL, which Linux doesn't allow in one.
+pub const unspoken: Phoneme = letter('\0')
+
 // Says a word as her list does, or else spells it out.
 pub fn Pronunciations.say(self, key: Str) -> List<Spoken> {
   if @by_word.get(key) is some(spoken) { return [spoken] }
   key.char_list().map(char => @by_word.get("{char}") else Spoken { readings: [[letter(char)]] })
 }
 
-// Like `say`, but the word's bare letters are one more reading. So two names with the same letters
-// sound alike, however each was divided into words.
+// Like `say`, but the word's bare letters are one more reading, the last. So two names with the
+// same letters sound alike, however each was divided into words.
 pub fn Pronunciations.say_or_spell(self, key: Str) -> List<Spoken> {
   letters = key.char_list().map(letter)
   var said = @say(key)
@@ -90,8 +93,14 @@ pub fn Pronunciations.say_or_spell(self, key: Str) -> List<Spoken> {
   said
 }
 
-// Leaves out the reading that `say_or_spell` added, so that "right" and "write" are equal again.
-pub fn Spoken.without_letters(self) -> Spoken {
+// Returns what two words that sound the same have in common, such as "right" and "write". That's
+// all but the last reading, which is where `say_or_spell` puts the letters.
+//
+// A number that she lists isn't spelled, so it loses a real reading if it has several. No harm
+// comes of that, since words with the same key still share their first.
+pub fn Spoken.key(self) -> Spoken {
+  claim result.readings[0] == @readings[0]
+
   Spoken { readings: copy @readings[..max(@readings.size - 1, 1)] }
 }
 

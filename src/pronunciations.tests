@@ -10,6 +10,14 @@ test "a word that isn't listed is spelled out" {
   expect list.say("x") != list.say("y")
 }
 
+test "a word's key leaves out its letters, and keeps its first reading if it has no letters" {
+  list = parse("read R IY D\nread(2) R EH D\nc S IY\n100 H AH N\n100(2) W AH N\n200 T UW")
+  word = each("read", "cx")
+  expect list.say_or_spell(word).map(spoken => spoken.key()) == list.say(word)
+  expect list.say_number("100")[0].key().readings == list.say("100")[0].readings[..1]
+  expect list.say_number("200")[0].key() == list.say("200")[0]
+}
+
 test "numbers are said in words" {
   list = parse("two T UW\nto T UW\n100 H AH N")
   expect list.say_number("2") == list.say_or_spell("two")

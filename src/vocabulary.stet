@@ -83,9 +83,9 @@ pub fn Vocabulary.sounds_like_record(self, name: Str) -> Bool {
 }
 
 // Returns a key that only names that sound alike share, such as right and write.
-pub fn Vocabulary.family(self, name: Str) -> List<Spoken> {
+pub fn Vocabulary.sound_key(self, name: Str) -> List<Spoken> {
   said = pieces_of(@pronunciations, name).flat_map(piece => piece.said)
-  said.map(word => word.without_letters())
+  said.map(word => word.key())
 }
 
 // A word of a name or one character of its punctuation, and how that's said by itself.
@@ -129,7 +129,7 @@ fn listed_at_end(list: Pronunciations, name: Str, pieces: [Piece]) -> List<(Size
 }
 
 // Every name ends with this step, where its ways meet whether or not its last piece was said.
-const full_stop = Spoken { readings: [[-1]] }
+const full_stop = Spoken { readings: [[pronunciations.unspoken]] }
 
 // Each piece is said by itself, or as part of a listed word such as wi-fi, 2nd or a.m.
 fn sound_by(list: Pronunciations, name: Str) -> Sound {
