@@ -21,11 +21,13 @@ pub type Standing =
 pub data Entry {
   name: Text,
   standing: Standing = :free,
-  alias_of: Text? = none,            // the entry of the same folder that this is a link to
+  // For a link, the entry beside it that needs no other link if she can say this one. That's its
+  // target, or for a link outside her part, the last entry in its chain of links.
+  leads_to: Text? = none,
   is_mentioned: Bool = false,        // whatever its standing
-  database: Text? = none,            // the name that it goes with, if it's a side file
+  side_file_of: Text? = none,        // its database's name, if it's a side file
   could_be_side_file: Bool = false,  // whether it has to be kept from a side file's name
-  holds_go: Bool = false,            // whether it's a folder with a Go file somewhere inside
+  has_go_below: Bool = false,        // whether it's a folder with a Go file somewhere inside
   is_python_package: Bool = false,
   is_in_wildcard: Bool = false,  // whether a script has *.c or the like for its extension
   uses: Int = 0,
@@ -61,13 +63,13 @@ type Names {
 
 fn Names.new(entries: [Entry], vocabulary: Vocabulary, reserved: Set<Text>) -> Names {
   claim identical(result.vocabulary, vocabulary) and identical(result.reserved, reserved)
-  claim result.beside_go == has_go(entries)
+  claim result.beside_go == are_beside_go(entries)
   claim every entry in entries {
     result.spellings.has(entry.name) and (entry.standing is :free or result.has(entry.name))
   }
 
   claim every entry in entries {
-    (if entry.database is some(name) { result.spellings.has(name) })
+    (if entry.side_file_of is some(name) { result.spellings.has(name) })
       and if entry.is_mentioned {
         result.mentioned_stems.has(words.cut_extension(entry.name).0)
       }
@@ -91,7 +93,7 @@ fn Names.new(entries: [Entry], vocabulary: Vocabulary, reserved: Set<Text>) -> N
     reserved,
     beside_go,
     spellings: Set.of(
-      entries.map(entry => entry.name) + entries.filter_map(entry => entry.database)
+      entries.map(entry => entry.name) + entries.filter_map(entry => entry.side_file_of)
     ),
     mentioned_stems: Set.of(mentioned.map(entry => Text(words.cut_extension(entry.name).0))),
     settled,
@@ -132,7 +134,7 @@ fn Entry.needs_mark(self) -> Bool { @is_in_wildcard and @standing is not :free }
 
 fn Entry.expanded(self, vocabulary: Vocabulary, beside_go: Bool) -> naming.Expanded {
   is_go_link = go.applies_to(@name, beside_go) and @standing is not :free
-  is_passed_over = (go.applies_to(@name, beside_go) or @holds_go) and @name.starts_with("_")
+  is_passed_over = (go.applies_to(@name, beside_go) or @has_go_below) and @name.starts_with("_")
   underscores = naming.Underscores { in_front: is_go_link or is_passed_over, at_end: @needs_mark() }
   naming.expand(@name, vocabulary, beside_go).with_underscores(underscores)
 }
@@ -159,7 +161,7 @@ fn Entry.suits_go(self, new_name: Str, beside_go: Bool) -> Bool {
   claim if result { leaves_go_as_it_is(self, new_name, beside_go) }
 
   is_renamed = @standing is :free
-  if is_renamed and @holds_go and new_name.starts_with("_") != @name.starts_with("_") {
+  if is_renamed and @has_go_below and new_name.starts_with("_") != @name.starts_with("_") {
     return false
   }
 
@@ -209,7 +211,7 @@ fn Names.add_numbered(edit self, entry: Entry) -> Text {
 // Whether this is a link that she can say, or that will be given a name that she can. What it leads
 // to then needs no other.
 fn Names.is_useful_link(self, entry: Entry) -> Bool {
-  if entry.alias_of is none or entry.name.starts_with(".") { return false }
+  if entry.leads_to is none or entry.name.starts_with(".") { return false }
   entry.standing is not :off_limits or @problem(entry.name) is none
 }
 
@@ -218,7 +220,7 @@ fn Names.candidates(self, entries: [Entry]) -> List<Entry> {
   claim @has_candidates(entries, result)
 
   links = entries.filter(entry => @is_useful_link(entry))
-  linked = Set.of(links.filter_map(link => link.alias_of))
+  linked = Set.of(links.filter_map(link => link.leads_to))
   entries.filter(
     entry => entry.standing is :free
       or (entry.standing is :needed(_) and not linked.has(entry.name))
@@ -312,7 +314,7 @@ pub fn for_folder(entries: [Entry], vocabulary: Vocabulary, reserved: Set<Text>)
   }
 
   claim every change in result {
-    every entry in entries { entry.database != change.new_name }
+    every entry in entries { entry.side_file_of != change.new_name }
   }
 
   claim every change in result {
@@ -332,9 +334,12 @@ pub fn for_folder(entries: [Entry], vocabulary: Vocabulary, reserved: Set<Text>)
     }
   }
 
-  claim every change in result { is_sayable(change.new_name, vocabulary, has_go(entries)) }
   claim every change in result {
-    leaves_go_as_it_is(change.entry, change.new_name, has_go(entries))
+    is_sayable(change.new_name, vocabulary, are_beside_go(entries))
+  }
+
+  claim every change in result {
+    leaves_go_as_it_is(change.entry, change.new_name, are_beside_go(entries))
   }
 
   // The changes finish the folder, and a finished folder gets none. So a second run does nothing.

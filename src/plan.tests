@@ -62,9 +62,9 @@ test "a command gets a number" {
 
 test "a name that's needed gets a link, unless it has one" {
   expect planned([needed("cfg.h")]) == ["cfg.h + config.h"]
-  expect planned([needed("cfg.h"), Entry { name: "settings.h", alias_of: "cfg.h" }]).is_empty()
-  expect planned([needed("cfg"), Entry { name: "tmp", alias_of: "cfg" }]) == ["tmp > temporary"]
-  expect planned([needed("cfg"), Entry { name: ".hidden", alias_of: "cfg", standing: :off_limits }])
+  expect planned([needed("cfg.h"), Entry { name: "settings.h", leads_to: "cfg.h" }]).is_empty()
+  expect planned([needed("cfg"), Entry { name: "tmp", leads_to: "cfg" }]) == ["tmp > temporary"]
+  expect planned([needed("cfg"), Entry { name: ".hidden", leads_to: "cfg", standing: :off_limits }])
     == ["cfg + config"]
 }
 
@@ -95,8 +95,8 @@ test "a link's underscore counts toward the limit on a name" {
 }
 
 test "a link that's already beside a Go file gets no underscore" {
-  expect planned([needed("cfg.go"), Entry { name: "config.go", alias_of: "cfg.go" }]).is_empty()
-  expect planned([needed("cfg.go"), Entry { name: "tmp.go", alias_of: "cfg.go" }])
+  expect planned([needed("cfg.go"), Entry { name: "config.go", leads_to: "cfg.go" }]).is_empty()
+  expect planned([needed("cfg.go"), Entry { name: "tmp.go", leads_to: "cfg.go" }])
     == ["tmp.go > temporary.go"]
 }
 
@@ -116,9 +116,9 @@ test "a link's mark counts toward the limit on a name" {
 }
 
 test "a link that's already there gets no mark, and keeps one that it has" {
-  link = Entry { name: "tmp.c", alias_of: "cfg.c", is_in_wildcard: true }
+  link = Entry { name: "tmp.c", leads_to: "cfg.c", is_in_wildcard: true }
   expect planned([in_wildcard("cfg.c"), link]) == ["tmp.c > temporary.c"]
-  expect planned([needed("cfg.c"), Entry { name: "save.c_", alias_of: "cfg.c" }])
+  expect planned([needed("cfg.c"), Entry { name: "save.c_", leads_to: "cfg.c" }])
     == ["save.c_ > save_2.c_"]
 }
 
@@ -154,7 +154,7 @@ fn can_be_said(name: Str, folder: [Entry]) -> Bool {
 
 fn can_be_reached(name: Str, folder: [Entry]) -> Bool {
   can_be_said(name, folder)
-    or folder.any(link => link.alias_of == name and can_be_reached(link.name, folder))
+    or folder.any(link => link.leads_to == name and can_be_reached(link.name, folder))
 }
 
 data Drawn { first: Piece, second: Piece?, uses: u8, is_needed: Bool, links_to_previous: Bool }
@@ -169,7 +169,7 @@ fn folder_of(drawn: DrawnFolder) -> List<Entry> {
     if item.is_needed { entry.standing = :needed("mentioned") }
     if item.links_to_previous and not folder.is_empty() {
       folder[folder.size - 1].standing = :needed("linked")
-      entry.alias_of = folder[folder.size - 1].name
+      entry.leads_to = folder[folder.size - 1].name
     }
 
     folder.push(entry)
@@ -184,9 +184,9 @@ fn after(folder: [Entry], changes: [Change]) -> List<Entry> {
     expect not entries.any(entry => entry.name == change.new_name)
     if change.entry.standing is :free {
       entries.retain(entry => entry.name != change.entry.name)
-      entries.push(Entry { name: change.new_name, alias_of: change.entry.alias_of })
+      entries.push(Entry { name: change.new_name, leads_to: change.entry.leads_to })
     } else {
-      entries.push(Entry { name: change.new_name, alias_of: change.entry.name })
+      entries.push(Entry { name: change.new_name, leads_to: change.entry.name })
     }
   }
 
@@ -222,7 +222,7 @@ fn varied_folder(families: Families) -> List<Entry> {
     }
 
     var entry = if details.is_needed { needed(name) } else { named(name, details.uses) }
-    if details.links_to_previous { entry.alias_of = folder.last()?.name }
+    if details.links_to_previous { entry.leads_to = folder.last()?.name }
     if name.starts_with(".") { entry.standing = :off_limits }
     folder.push(entry)
   }
@@ -232,7 +232,7 @@ fn varied_folder(families: Families) -> List<Entry> {
 
 fn has_a_sayable_name(name: Str, folder: [Entry]) -> Bool {
   model.can_be_said(name, folder.map(entry => entry.name))
-    or folder.any(link => link.alias_of == name and has_a_sayable_name(link.name, folder))
+    or folder.any(link => link.leads_to == name and has_a_sayable_name(link.name, folder))
 }
 
 test "names of every style end up distinct by sound, for good" (families: Families) {

@@ -1,7 +1,7 @@
 // The terms that the claims on `for_folder` are written in.
 part of plan
 
-spec fn has_go(entries: [Entry]) -> Bool {
+spec fn are_beside_go(entries: [Entry]) -> Bool {
   any entry in entries { entry.name.ends_with(".go") }
 }
 
@@ -21,7 +21,7 @@ spec fn leaves_go_as_it_is(entry: Entry, new_name: Str, beside_go: Bool) -> Bool
   if new_name.ends_with(".go") != entry.name.ends_with(".go") { return false }
   if entry.standing is not :free { return not go.is_in_package(new_name, beside_go) }
   go.are_built_alike(entry.name, new_name, beside_go)
-    and (not entry.holds_go or new_name.starts_with("_") == entry.name.starts_with("_"))
+    and (not entry.has_go_below or new_name.starts_with("_") == entry.name.starts_with("_"))
 }
 
 // Whether nothing would find an entry of this name in place of another: not SQLite, not a compiler,
@@ -67,15 +67,15 @@ spec fn is_outcome(later: [Entry], entries: [Entry], changes: [Change]) -> Bool 
 spec fn is_made_by(now: Entry, change: Change) -> Bool {
   now.name == change.new_name
     and if change.entry.standing is :free {
-      now.alias_of == change.entry.alias_of
+      now.leads_to == change.entry.leads_to
     } else {
-      now.alias_of == change.entry.name
+      now.leads_to == change.entry.name
     }
 }
 
 spec fn is_still(now: Entry, was: Entry) -> Bool {
   now.name == was.name
-    and now.alias_of == was.alias_of
+    and now.leads_to == was.leads_to
     and (now.standing is :off_limits) == (was.standing is :off_limits)
     and (now.standing is not :free or was.standing is :free)
 }
@@ -97,11 +97,11 @@ spec fn is_done(entry: Entry, entries: [Entry], vocabulary: Vocabulary) -> Bool 
 }
 
 spec fn is_visible_link(link: Entry, target: Entry) -> Bool {
-  link.alias_of == target.name and not link.name.starts_with(".")
+  link.leads_to == target.name and not link.name.starts_with(".")
 }
 
 spec fn is_good(name: Str, entries: [Entry], vocabulary: Vocabulary) -> Bool {
-  is_sayable(name, vocabulary, has_go(entries)) and every other in entries {
+  is_sayable(name, vocabulary, are_beside_go(entries)) and every other in entries {
     other.name == name or not vocabulary.sounds_alike(name, other.name)
   }
 }

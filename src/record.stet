@@ -16,8 +16,8 @@ pub type Id = Size  // a position in a Record's entries
 // is none at the top, and `target` is what a link holds.
 pub data Identity { folder: Id?, name: Text, kind: FileKind, target: Text? }
 
-// Returns the name that goes with this entry, if it's a side file.
-pub fn Identity.database(self) -> Text? { side_files.database_of(@name, @kind) }
+// Returns its database's name, if this entry is a side file.
+pub fn Identity.side_file_of(self) -> Text? { side_files.database_of(@name, @kind) }
 
 pub data Entry {
   identity: Identity,
@@ -148,7 +148,7 @@ fn Record.note_missing(edit self, present: Set<Id>, take unlisted: Set<Id?>) {
     if not entry.versions.is_empty() { continue }
 
     // A side file mentions by where it is, so one that has moved beside a change is new.
-    if entry.identity.database() is not none and changed_folders.has(entry.identity.folder) {
+    if entry.identity.side_file_of() is not none and changed_folders.has(entry.identity.folder) {
       continue
     }
 

@@ -20,7 +20,7 @@ import ./wildcards
 // What she has told the program.
 pub data Wishes { vocabulary: Vocabulary, usage: Usage, exempt: Exemptions }
 
-pub data FolderPlan { path: Text, has_go: Bool, changes: List<Change> }
+pub data FolderPlan { path: Text, beside_go: Bool, changes: List<Change> }
 
 // The tree as it was listed, and the folders that need changes, each after the ones inside it.
 pub data Survey { listings: List<Listing>, plans: List<FolderPlan> }
@@ -33,11 +33,11 @@ spec fn may_rename(node: Node, wishes: Wishes, found: Mentions) -> Bool {
 fn Findings.standing(self, node: Node, wishes: Wishes, side_file: Text?) -> Standing {
   claim if result is :free { may_rename(node, wishes, @mentions) }
   claim result is :off_limits or @chosen.covers(node.path)
-  claim result is :off_limits or node.database() is none
+  claim result is :off_limits or node.side_file_of() is none
   claim if result is :free { side_file is none }
 
   if node.is_skipped or @left_alone.has(node.path) { return :off_limits }
-  if not @chosen.has(node.path) or node.database() is not none { return :off_limits }
+  if not @chosen.has(node.path) or node.side_file_of() is not none { return :off_limits }
   if (@mentions.of(node) else side_file) is some(other) { return :needed("mentioned in {other}") }
   if @list_paths.has(node.path) { return :needed("leads to one of the lists") }
   if wishes.exempt.kept.has(node.name) { return :needed("kept by --keep") }
@@ -46,7 +46,7 @@ fn Findings.standing(self, node: Node, wishes: Wishes, side_file: Text?) -> Stan
 }
 
 fn Findings.is_looked_for(self, node: Node) -> Bool {
-  is_go_folder = @go_folders.has(node.path) and go.special_folders.has(node.name)
+  is_go_folder = @folders_with_go_below.has(node.path) and go.special_folders.has(node.name)
   conventions.is_looked_for(node.name) or is_go_folder
 }
 
@@ -98,13 +98,13 @@ fn newest_files(listings: [Listing]) -> Map<Text, FileTime> {
   times
 }
 
-fn has_go(listing: Listing) -> Bool { listing.nodes.any(node => go.is_source(node.name)) }
+fn are_beside_go(nodes: [Node]) -> Bool { nodes.any(node => go.is_source(node.name)) }
 
 // Returns the paths of the folders that have a Go file somewhere inside.
-fn folders_with_go(listings: [Listing]) -> Set<Text> {
+fn folders_with_go_below(listings: [Listing]) -> Set<Text> {
   var paths = Set<Text>()
   for listing in listings {
-    if has_go(listing) or listing.nodes.any(node => paths.has(node.path)) {
+    if are_beside_go(listing.nodes) or listing.nodes.any(node => paths.has(node.path)) {
       paths.add(listing.path)
     }
   }
@@ -147,12 +147,12 @@ fn links_like_side_files(top: io.Folder, listings: [Listing], vocabulary: Vocabu
 // read, so one that she skips counts too.
 fn side_files_in(listing: Listing) -> Map<Text, Text> {
   claim every node in listing.nodes {
-    if node.database() is some(name) { result.has(name) }
+    if node.side_file_of() is some(name) { result.has(name) }
   }
 
   var paths = Map<Text, Text>()
   for node in listing.nodes {
-    if node.database() is some(name) and not paths.has(name) { paths[name] = node.path }
+    if node.side_file_of() is some(name) and not paths.has(name) { paths[name] = node.path }
   }
 
   paths
@@ -186,7 +186,7 @@ fn chain_ends(listings: [Listing], chosen: Choice, left_alone: Set<Text>) -> Map
 fn expanded_names(listings: [Listing], vocabulary: Vocabulary) -> List<Text> {
   var names = Set<(Text, Bool)>()
   for listing in listings {
-    beside_go = has_go(listing)
+    beside_go = are_beside_go(listing.nodes)
     for node in listing.nodes { names.add((node.name, go.applies_to(node.name, beside_go))) }
   }
 
@@ -210,7 +210,7 @@ type Findings {
   list_paths: Set<Text>,
   chain_ends: Map<Text, Text>,
   left_alone: Set<Text>,
-  go_folders: Set<Text>,
+  folders_with_go_below: Set<Text>,
   python_packages: Set<Text>,
   links_like_side_files: Set<Text>,
   folder_times: Map<Text, FileTime>,
@@ -231,8 +231,8 @@ fn Findings.new(
   var reserved = wishes.exempt.ignored.union(wishes.exempt.skipped)
   reserved.extend(expansions.filter(name => found.requests.has(name)))
   reserved.extend(conventions.looked_for)
-  go_folders = folders_with_go(listings)
-  if not go_folders.is_empty() { reserved.extend(go.special_folders) }
+  with_go_below = folders_with_go_below(listings)
+  if not with_go_below.is_empty() { reserved.extend(go.special_folders) }
   left_alone = paths_left_alone(listings, wishes.exempt.ignored)
   Findings {
     chosen,
@@ -241,7 +241,7 @@ fn Findings.new(
     list_paths: wishes.exempt.list_files.paths_in(listings),
     chain_ends: chain_ends(listings, chosen, left_alone),
     left_alone,
-    go_folders,
+    folders_with_go_below: with_go_below,
     python_packages: python_packages(listings),
     links_like_side_files: links_like_side_files(top, listings, wishes.vocabulary),
     folder_times: newest_files(listings),
@@ -253,19 +253,19 @@ fn Findings.entry(self, node: Node, wishes: Wishes, side_file: Text?) -> Entry {
   claim result.name == node.name
   claim if result.standing is :free { may_rename(node, wishes, @mentions) }
   claim result.standing is :off_limits or @chosen.covers(node.path)
-  claim result.database == node.database()
+  claim result.side_file_of == node.side_file_of()
     and (node.stat.kind is not :file or result.could_be_side_file)
-  claim result.standing is :off_limits or result.database is none
+  claim result.standing is :off_limits or result.side_file_of is none
   claim if result.standing is :free { side_file is none }
 
   Entry {
     name: node.name,
     standing: @standing(node, wishes, side_file),
-    alias_of: @chain_ends.get(node.path) else node.alias_of(),
+    leads_to: @chain_ends.get(node.path) else node.alias_of(),
     is_mentioned: @is_mentioned(node, side_file),
-    database: node.database(),
+    side_file_of: node.side_file_of(),
     could_be_side_file: node.stat.kind is :file or @links_like_side_files.has(node.path),
-    holds_go: @go_folders.has(node.path),
+    has_go_below: @folders_with_go_below.has(node.path),
     is_python_package: @python_packages.has(node.path),
     is_in_wildcard: @requests.has_wildcard_for(node.name),
     uses: wishes.usage.of(node.path),
@@ -280,7 +280,7 @@ fn Findings.plan_folder(self, listing: Listing, wishes: Wishes) -> FolderPlan {
   entries = listing.nodes.map(node => @entry(node, wishes, side_paths.get(node.name)))
   changes = plan.for_folder(entries, wishes.vocabulary, @reserved)
   prove every at, node in listing.nodes { entries[at].name == node.name }
-  FolderPlan { path: listing.path, has_go: has_go(listing), changes }
+  FolderPlan { path: listing.path, beside_go: are_beside_go(listing.nodes), changes }
 }
 
 fn Findings.plan_folders(self, listings: [Listing], wishes: Wishes) -> List<FolderPlan> {
@@ -310,7 +310,7 @@ fn names_to_check(
   for folder in plans {
     for change in folder.changes {
       if change.entry.forms_of(change.new_name).all(form => checked.has(form)) { continue }
-      numbered = change.entry.numbered_names(vocabulary, folder.has_go, numbers_end)
+      numbered = change.entry.numbered_names(vocabulary, folder.beside_go, numbers_end)
       for name in [Text(change.new_name)] + numbered { names.extend(change.entry.forms_of(name)) }
     }
   }
@@ -392,12 +392,12 @@ spec fn FolderPlan.keeps_databases(self, listing: Listing) -> Bool {
   every change in @changes {
     (any node in listing.nodes {
       node.name == change.entry.name
-        and node.database() is none
+        and node.side_file_of() is none
         and not (node.stat.kind is :file and side_files.has_ending(change.new_name))
     })
       and every node in listing.nodes {
-        node.database() != change.new_name
-          and (change.entry.standing is not :free or node.database() != change.entry.name)
+        node.side_file_of() != change.new_name
+          and (change.entry.standing is not :free or node.side_file_of() != change.entry.name)
       }
   }
 }

@@ -37,8 +37,8 @@ pub fn Node.alias_of(self) -> Text? {
   if target.starts_with("/") { none } else { name }
 }
 
-// Returns the name that goes with this entry, if it's a side file.
-pub fn Node.database(self) -> Text? { side_files.database_of(@name, @stat.kind) }
+// Returns its database's name, if this entry is a side file.
+pub fn Node.side_file_of(self) -> Text? { side_files.database_of(@name, @stat.kind) }
 
 // Each folder comes after the ones inside it, so a path is still good when its turn comes to be
 // renamed. A path that `skips` is listed, but isn't entered. The record is left out, and so is

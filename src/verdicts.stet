@@ -72,7 +72,7 @@ pub fn Sight.new(top: io.Folder, edit record: Record, first_run: Int, exempt: Ex
         sight.go_packages.add(folder)
       }
 
-      if node.database() is some(name) {
+      if node.side_file_of() is some(name) {
         sight.side_files.get_or_insert((folder, name), []).push(id)
       }
 
@@ -145,11 +145,11 @@ fn Sight.new_mention(self, record: Record, change: Change) -> Id? {
 // An earlier version renamed side files along with their database, and those only go back together.
 // Returns one of them that has to stay.
 fn Sight.staying_partner(self, record: Record, change: Change) -> Id? {
-  database = record.identity(change).database() else record.identity(change).name
+  database = record.identity(change).side_file_of() else record.identity(change).name
   for other in try @renames.get(try family_of(record, change)) {
     identity = record.identity(other)
     is_partner =
-      other.entry != change.entry and (identity.database() else identity.name) == database
+      other.entry != change.entry and (identity.side_file_of() else identity.name) == database
     if is_partner and @verdict_alone(record, other).leaves() { return other.entry }
   }
 

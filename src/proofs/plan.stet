@@ -90,7 +90,7 @@ spec fn Names.has_candidates(self, entries: [Entry], candidates: [Entry]) -> Boo
 
 proof fn keeps_a_finished_folder(names: Names, entries: [Entry], candidates: [Entry]) {
   require is_finished(entries, names.vocabulary), names.has_candidates(entries, candidates)
-  require names.beside_go == has_go(entries)
+  require names.beside_go == are_beside_go(entries)
   require every name: Text {
     if names.has(name) {
       any entry in entries { entry.name == name }
@@ -124,7 +124,7 @@ proof fn settles_the_folder(
 ) {
   require names.follows(at_first), at_first.has_candidates(entries, candidates)
   require every entry in entries { entry.standing is :free or at_first.has(entry.name) }
-  require names.beside_go == has_go(entries)
+  require names.beside_go == are_beside_go(entries)
   require every change in changes {
     entries.has(change.entry) and names.gave(change.entry, change.new_name)
   }
@@ -147,7 +147,7 @@ proof fn settles_the_folder(
 
 proof fn finishes_the_folder(names: Names, entries: [Entry], changes: [Change], later: [Entry]) {
   require is_outcome(later, entries, changes)
-  require names.beside_go == has_go(entries)
+  require names.beside_go == are_beside_go(entries)
   require every change in changes {
     entries.has(change.entry) and names.gave(change.entry, change.new_name)
   }
@@ -160,7 +160,7 @@ proof fn finishes_the_folder(names: Names, entries: [Entry], changes: [Change], 
   claim is_finished(later, names.vocabulary)
 
   spec vocabulary = names.vocabulary
-  prove has_go(later) == has_go(entries)
+  prove are_beside_go(later) == are_beside_go(entries)
   prove every now in later { is_there_after(now.name, entries, changes) }
   prove every now in later {
     if names.is_clear(now.name) { is_good(now.name, later, vocabulary) }
