@@ -1,5 +1,5 @@
 import system { FakeDisk }
-import ./plan { Entry, Standing }
+import ./entries { Entry, Standing }
 
 with Fs, Disk, FileInfo, FileControl = FakeDisk.new()
 

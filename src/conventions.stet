@@ -3,14 +3,14 @@ import ./go
 import ./tree
 import ./words
 
-pub const looked_for: List<Text> = [
+pub const looked_for = Set<Text>.of([
   "src", "lib", "bin", "README", "README.md",
   "Makefile", "makefile", "GNUmakefile", "Dockerfile", "CMakeLists.txt",
   "Cargo.toml", "Cargo.lock", "build.rs", "lib.rs", "main.rs", "mod.rs",
   "go.mod", "go.sum", "go.work", "go.work.sum", "modules.txt",
   "package.json", "tsconfig.json", "index.html", "index.js", "index.ts", "pom.xml",
   "pyproject.toml", "setup.py", "setup.cfg", "conf.py", "conftest.py",
-]
+])
 
 // Whether tools look for this very name, as Python does for __init__.py.
 pub fn is_looked_for(name: Str) -> Bool {

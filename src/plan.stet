@@ -1,38 +1,15 @@
 // Chooses the new names for one folder.
-import system { FileTime }
+import ./availability { Availability }
+import ./entries { Entry }
 import ./go
 import ./headers
-import ./naming
 import ./pronunciations { Spoken }
-import ./python
 import ./side_files
 import ./sounds
 import ./vocabulary { Vocabulary }
-import ./wildcards
 import ./words
 
 part plan_terms, proofs/plan
-
-pub type Standing =
-  | free               // It may be renamed.
-  | needed(why: Text)  // It has to keep its name, but may get a link.
-  | off_limits         // It gets neither.
-
-pub data Entry {
-  name: Text,
-  standing: Standing = :free,
-  // For a link, the entry beside it that needs no other link if she can say this one. That's its
-  // target, or for a link outside her part, the last entry in its chain of links.
-  leads_to: Text? = none,
-  is_mentioned: Bool = false,        // whatever its standing
-  side_file_of: Text? = none,        // its database's name, if it's a side file
-  could_be_side_file: Bool = false,  // whether it has to be kept from a side file's name
-  has_go_below: Bool = false,        // whether it's a folder with a Go file somewhere inside
-  is_python_package: Bool = false,
-  is_in_wildcard: Bool = false,  // whether a script has *.c or the like for its extension
-  uses: Int = 0,
-  modified: FileTime = FileTime.from_seconds(0),
-}
 
 // What's wrong with a name.
 pub type Problem = abbreviated | command(Text) | sounds_like(Text)
@@ -45,16 +22,21 @@ pub data Change { entry: Entry, new_name: NewName, problem: Problem }
 
 const first_number = 2
 
+// Returns the names that the entry could be given with a number below `end`.
+pub fn numbered_names(
+  entry: Entry,
+  vocabulary: Vocabulary,
+  beside_go: Bool,
+  end: Int,
+) -> List<Text> {
+  expanded = entry.expanded(vocabulary, beside_go)
+  List.filled_by(max(end - first_number, 0), at => expanded.numbered(first_number + at))
+}
+
 type Names {
   vocabulary: read Vocabulary,
-  reserved: read Set<Text>,
   beside_go: Bool,
-  // Every name that the folder has had or will have, or that a side file there asks for. An old
-  // name is never given to another entry, since she would then open the wrong file out of habit.
-  spellings: Set<Text>,
-  // Of the mentioned entries. A mention may leave off the extension, and would then find a new name
-  // with the same stem as well.
-  mentioned_stems: Set<Text>,
+  availability: Availability,
   settled: sounds.Index,  // the names that the finished folder is known to have
   // Names that sound the same carry on from each other's numbers, and don't try them all again.
   next_numbers: Map<List<Spoken>, Int> = Map(),
@@ -62,19 +44,10 @@ type Names {
   claim every item in @settled.added { item.sound == @vocabulary.sound(item.name) }
 
 fn Names.new(entries: [Entry], vocabulary: Vocabulary, reserved: Set<Text>) -> Names {
-  claim identical(result.vocabulary, vocabulary) and identical(result.reserved, reserved)
+  claim identical(result.vocabulary, vocabulary)
+    and identical(result.availability, Availability.new(entries, reserved))
   claim result.beside_go == are_beside_go(entries)
-  claim every entry in entries {
-    result.spellings.has(entry.name) and (entry.standing is :free or result.has(entry.name))
-  }
-
-  claim every entry in entries {
-    (if entry.side_file_of is some(name) { result.spellings.has(name) })
-      and if entry.is_mentioned {
-        result.mentioned_stems.has(words.cut_extension(entry.name).0)
-      }
-  }
-
+  claim every entry in entries { entry.standing is :free or result.has(entry.name) }
   claim every name: Text {
     if result.has(name) {
       any entry in entries { entry.name == name }
@@ -87,17 +60,7 @@ fn Names.new(entries: [Entry], vocabulary: Vocabulary, reserved: Set<Text>) -> N
   }
 
   beside_go = entries.any(entry => go.is_source(entry.name))
-  mentioned = entries.filter(entry => entry.is_mentioned)
-  Names {
-    vocabulary,
-    reserved,
-    beside_go,
-    spellings: Set.of(
-      entries.map(entry => entry.name) + entries.filter_map(entry => entry.side_file_of)
-    ),
-    mentioned_stems: Set.of(mentioned.map(entry => Text(words.cut_extension(entry.name).0))),
-    settled,
-  }
+  Names { vocabulary, beside_go, availability: Availability.new(entries, reserved), settled }
 }
 
 fn Names.problem(self, name: Str) -> Problem? {
@@ -110,10 +73,10 @@ fn Names.problem(self, name: Str) -> Problem? {
 
 fn Names.settle(edit self, name: Str) {
   proved require is_sayable(name, @vocabulary, @beside_go) and @is_apart(name)
-  claim @follows(old self) and @is_clear(name) and @spellings.has(name)
+  claim @follows(old self) and @is_clear(name) and @availability.used.has(name)
   claim @adds_only(name, old self)
 
-  @spellings.add(name)
+  @availability.note_used(name)
   @settled.add(name, @vocabulary.sound(name))
 }
 
@@ -130,68 +93,21 @@ fn Names.try_own(edit self, entry: Entry) -> Problem? {
   none
 }
 
-fn Entry.needs_mark(self) -> Bool { @is_in_wildcard and @standing is not :free }
-
-fn Entry.expanded(self, vocabulary: Vocabulary, beside_go: Bool) -> naming.Expanded {
-  is_go_link = go.applies_to(@name, beside_go) and @standing is not :free
-  is_passed_over = (go.applies_to(@name, beside_go) or @has_go_below) and @name.starts_with("_")
-  underscores = naming.Underscores { in_front: is_go_link or is_passed_over, at_end: @needs_mark() }
-  naming.expand(@name, vocabulary, beside_go).with_underscores(underscores)
-}
-
-// Returns the names that the entry could be given with a number below `end`.
-pub fn Entry.numbered_names(self, vocabulary: Vocabulary, beside_go: Bool, end: Int) -> List<Text> {
-  expanded = @expanded(vocabulary, beside_go)
-  List.filled_by(max(end - first_number, 0), at => expanded.numbered(first_number + at))
-}
-
-// Returns the names that all have to be free for the entry to get this one. She doesn't say an
-// underscore that was added at either end, so it can't make a name available.
-pub fn Entry.forms_of(self, new_name: Str) -> List<Text> {
-  claim result.has(new_name)
-
-  var forms: List<Text> = [new_name]
-  if not @name.starts_with("_") { forms.push_unique(new_name.trim_prefix("_")) }
-  if @needs_mark() { forms + forms.map(form => Text(wildcards.unmarked(form))) } else { forms }
-}
-
-// Whether Go builds the same files once the entry has this name, or a link of this name. A link
-// that Go read would declare everything twice.
-fn Entry.suits_go(self, new_name: Str, beside_go: Bool) -> Bool {
-  claim if result { leaves_go_as_it_is(self, new_name, beside_go) }
-
-  is_renamed = @standing is :free
-  if is_renamed and @has_go_below and new_name.starts_with("_") != @name.starts_with("_") {
-    return false
-  }
-
-  go.ends_alike(@name, new_name, beside_go)
-    and go.is_read(new_name, beside_go) == (is_renamed and go.is_read(@name, beside_go))
-}
-
-fn Names.is_spoken_for(self, name: Str) -> Bool {
-  @spellings.has(name)
-    or @reserved.has(name)
-    or headers.is_standard(name)
-    or @mentioned_stems.has(words.cut_extension(name).0)
-}
-
-// Settles on `name` for the entry, unless it's spoken for or would be a problem.
+// Settles on `name` for the entry, unless it isn't free or would be a problem.
 fn Names.try_new(edit self, entry: Entry, name: Str) -> Bool {
   claim @follows(old self)
-  claim if result { @gave(entry, name) and not (old @spellings).has(name) }
+  claim if result {
+    @gave(entry, name) and not (old @availability.used).has(name)
+  }
 
-  if entry.forms_of(name).any(form => @is_spoken_for(form)) { return false }
-  if not entry.suits_go(name, @beside_go) { return false }
-  if python.hides_module(name, entry.is_python_package) { return false }
-  if entry.could_be_side_file and side_files.has_ending(name) { return false }
+  if not @availability.allows(entry, name, @beside_go) { return false }
   if @problem(name) is not none or @vocabulary.sounds_like_record(name) { return false }
   @settle(name)
   true
 }
 
 fn Names.add_numbered(edit self, entry: Entry) -> Text {
-  claim @follows(old self) and @gave(entry, result) and not (old @spellings).has(result)
+  claim @follows(old self) and @gave(entry, result) and not (old @availability.used).has(result)
 
   expanded = entry.expanded(@vocabulary, @beside_go)
   key = @vocabulary.sound_key(expanded.numbered(first_number))

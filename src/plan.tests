@@ -1,3 +1,4 @@
+import system { FileTime }
 import ./drawn as drawing { Family }
 import ./model
 import ./samples { her_vocabulary }

@@ -15,7 +15,7 @@ spec fn is_sayable(name: Str, vocabulary: Vocabulary, beside_go: Bool) -> Bool {
 
 // No link adds a file to a Go package, and no rename changes whether Go builds a file, or when.
 // Go also passes over a folder that starts with an underscore, or that has no .go file.
-spec fn leaves_go_as_it_is(entry: Entry, new_name: Str, beside_go: Bool) -> Bool {
+pub spec fn leaves_go_as_it_is(entry: Entry, new_name: Str, beside_go: Bool) -> Bool {
   opaque
 
   if new_name.ends_with(".go") != entry.name.ends_with(".go") { return false }
@@ -32,6 +32,13 @@ spec fn catches_nothing(entry: Entry, new_name: Str, mentioned_stems: Set<Text>)
   not (entry.could_be_side_file and side_files.has_ending(new_name))
     and not headers.is_standard(new_name)
     and not mentioned_stems.has(words.cut_extension(new_name).0)
+}
+
+pub spec fn is_free(entry: Entry, new_name: Str, taken: Availability, beside_go: Bool) -> Bool {
+  not taken.reserved.has(new_name)
+    and not taken.databases.has(new_name)
+    and leaves_go_as_it_is(entry, new_name, beside_go)
+    and catches_nothing(entry, new_name, taken.mentioned_stems)
 }
 
 spec fn is_changed(entry: Entry, changes: [Change]) -> Bool {

@@ -1,13 +1,15 @@
 // Looks at the whole tree, and plans each folder's changes. Nothing here changes anything.
 import io
 import system { FileTime }
+import ./availability
 import ./choice { Choice }
 import ./conventions
+import ./entries { Entry, Standing }
 import ./exemptions { Exemptions }
 import ./go
 import ./mentions { Mentions }
 import ./naming
-import ./plan { Change, Entry, Standing }
+import ./plan { Change }
 import ./python
 import ./references { References }
 import ./requests { Requests }
@@ -227,12 +229,9 @@ fn Findings.new(
 ) -> Findings {
   claim identical(result.mentions, found.mentions) and identical(result.chosen, chosen)
 
-  // An entry that took an ignored or a skipped name would be left out of every later run.
-  var reserved = wishes.exempt.ignored.union(wishes.exempt.skipped)
-  reserved.extend(expansions.filter(name => found.requests.has(name)))
-  reserved.extend(conventions.looked_for)
   with_go_below = folders_with_go_below(listings)
-  if not with_go_below.is_empty() { reserved.extend(go.special_folders) }
+  asked_for = expansions.filter(name => found.requests.has(name))
+  reserved = availability.reserved(wishes.exempt, not with_go_below.is_empty(), asked_for)
   left_alone = paths_left_alone(listings, wishes.exempt.ignored)
   Findings {
     chosen,
@@ -310,7 +309,7 @@ fn names_to_check(
   for folder in plans {
     for change in folder.changes {
       if change.entry.forms_of(change.new_name).all(form => checked.has(form)) { continue }
-      numbered = change.entry.numbered_names(vocabulary, folder.beside_go, numbers_end)
+      numbered = plan.numbered_names(change.entry, vocabulary, folder.beside_go, numbers_end)
       for name in [Text(change.new_name)] + numbered { names.extend(change.entry.forms_of(name)) }
     }
   }

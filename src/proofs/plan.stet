@@ -18,10 +18,11 @@ spec fn Names.is_clear(self, name: Str) -> Bool {
 
 spec fn Names.follows(self, earlier: Names) -> Bool {
   identical(@vocabulary, earlier.vocabulary)
-    and identical(@reserved, earlier.reserved)
-    and identical(@mentioned_stems, earlier.mentioned_stems)
+    and identical(@availability.reserved, earlier.availability.reserved)
+    and identical(@availability.databases, earlier.availability.databases)
+    and identical(@availability.mentioned_stems, earlier.availability.mentioned_stems)
     and @beside_go == earlier.beside_go
-    and (every name in earlier.spellings { @spellings.has(name) })
+    and (every name in earlier.availability.used { @availability.used.has(name) })
     and (every name: Text {
       if earlier.has(name) { @has(name) }
     })
@@ -32,15 +33,13 @@ spec fn Names.follows(self, earlier: Names) -> Bool {
 
 spec fn Names.gave(self, entry: Entry, name: Str) -> Bool {
   @is_clear(name)
-    and @spellings.has(name)
-    and not @reserved.has(name)
-    and leaves_go_as_it_is(entry, name, @beside_go)
-    and catches_nothing(entry, name, @mentioned_stems)
+    and @availability.used.has(name)
+    and is_free(entry, name, @availability, @beside_go)
 }
 
 spec fn Names.gave_all(self, changes: [Change], earlier: Names) -> Bool {
   changes.all_distinct(change => change.new_name) and every change in changes {
-    @gave(change.entry, change.new_name) and not earlier.spellings.has(change.new_name)
+    @gave(change.entry, change.new_name) and not earlier.availability.used.has(change.new_name)
   }
 }
 

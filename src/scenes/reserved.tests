@@ -12,7 +12,7 @@ test "a file doesn't become Cargo's build script" with scenarios {
 }
 
 test "no entry is given a name that tools look for" with scenarios {
-  name = each(conventions.looked_for)
+  name = each(conventions.looked_for.keys())
   (stem, extension) = name.cut('.')
   short = if stem == stem.upper_ascii() { "ZQ" } else if name[0] is 'A'..='Z' { "Zq" } else { "zq" }
   with_tree([(short + (extension.map(rest => ".{rest}") else ""), "")], () => {
