@@ -19,6 +19,8 @@ import ./usage { Usage }
 import ./vocabulary { Vocabulary }
 import ./wildcards
 
+part survey_terms
+
 // What she has told the program.
 pub data Wishes { vocabulary: Vocabulary, usage: Usage, exempt: Exemptions }
 
@@ -26,11 +28,6 @@ pub data FolderPlan { path: Text, beside_go: Bool, changes: List<Change> }
 
 // The tree as it was listed, and the folders that need changes, each after the ones inside it.
 pub data Survey { listings: List<Listing>, plans: List<FolderPlan> }
-
-spec fn may_rename(node: Node, wishes: Wishes, found: Mentions) -> Bool {
-  not wishes.exempt.kept.has(node.name)
-    and every path: Text { path == node.path or not found.has(node.name, path) }
-}
 
 fn Findings.standing(self, node: Node, wishes: Wishes, side_file: Text?) -> Standing {
   claim if result is :free { may_rename(node, wishes, @mentions) }
@@ -349,89 +346,6 @@ fn Findings.plan_unasked(
   }
 }
 
-spec fn FolderPlan.is_for(self, listing: Listing, wishes: Wishes, mentions: Mentions) -> Bool {
-  @path == listing.path
-    and @tells_apart(listing, wishes.vocabulary)
-    and @keeps_databases(listing)
-    and every change in @changes {
-      any node in listing.nodes {
-        node.name == change.entry.name
-          and (change.entry.standing is not :free or may_rename(node, wishes, mentions))
-      }
-    }
-}
-
-// Whether she has chosen each entry that's renamed or gets a link.
-pub spec fn FolderPlan.stays_within(self, chosen: Choice) -> Bool {
-  opaque
-
-  every change in @changes { chosen.covers(tree.join(@path, change.entry.name)) }
-}
-
-spec fn FolderPlan.renames(self, name: Str) -> Bool {
-  any change in @changes { change.entry.name == name and change.entry.standing is :free }
-}
-
-// Whether no new name sounds like one that stays in the folder.
-spec fn FolderPlan.tells_apart(self, listing: Listing, vocabulary: Vocabulary) -> Bool {
-  opaque
-
-  every change in @changes {
-    every node in listing.nodes {
-      @renames(node.name) or not vocabulary.sounds_alike(change.new_name, node.name)
-    }
-  }
-}
-
-// Whether each change is to an entry that isn't a side file and doesn't become one, and neither
-// takes away nor gives out a name that a side file goes with.
-spec fn FolderPlan.keeps_databases(self, listing: Listing) -> Bool {
-  opaque
-
-  every change in @changes {
-    (any node in listing.nodes {
-      node.name == change.entry.name
-        and node.side_file_of() is none
-        and not (node.stat.kind is :file and side_files.has_ending(change.new_name))
-    })
-      and every node in listing.nodes {
-        node.side_file_of() != change.new_name
-          and (change.entry.standing is not :free or node.side_file_of() != change.entry.name)
-      }
-  }
-}
-
-// Whether a file or a link is free of the name. That supposes that a file stayed the same while it
-// was read.
-spec fn lacks(top: io.Folder, node: Node, name: Str) -> Bool {
-  (if node.target is some(target) { not tree.names_in(target).has(name) })
-    and every text: List<u8> {
-      if node.stat.kind is :file and io.holds(top.name_of(node.path), text) {
-        not mentions.is_mentioned_in(text, name)
-      }
-    }
-}
-
-spec fn FolderPlan.keeps_what_is_mentioned(
-  self,
-  top: io.Folder,
-  listings: [Listing],
-  wishes: Wishes,
-) -> Bool {
-  every change in @changes {
-    if change.entry.standing is :free {
-      name = change.entry.name
-      not wishes.exempt.kept.has(name) and every listing in listings {
-        every other in listing.nodes {
-          if wishes.exempt.reads(other) and other.path != tree.join(@path, name) {
-            lacks(top, other, name)
-          }
-        }
-      }
-    }
-  }
-}
-
 pub fn plan_tree(top: io.Folder, wishes: Wishes, chosen: Choice) -> Survey {
   claim never uses files except [files.read]
 
@@ -446,24 +360,10 @@ pub fn plan_tree(top: io.Folder, wishes: Wishes, chosen: Choice) -> Survey {
     every folder in result.plans { folder.stays_within(chosen) }
   }
 
-  // Each folder's plan has taken all of its entries into account.
+  // No new name sounds like one that stays, and no database is parted from its side files.
   claim if succeeds {
     any tree.list returned listings {
-      every folder in result.plans {
-        any listing in listings {
-          listing.path == folder.path and folder.tells_apart(listing, wishes.vocabulary)
-        }
-      }
-    }
-  }
-
-  claim if succeeds {
-    any tree.list returned listings {
-      every folder in result.plans {
-        any listing in listings {
-          listing.path == folder.path and folder.keeps_databases(listing)
-        }
-      }
+      every folder in result.plans { folder.suits_its_folder(listings, wishes.vocabulary) }
     }
   }
 
