@@ -13,11 +13,11 @@ import ./plan { Change }
 import ./python
 import ./references { References }
 import ./requests { Requests }
+import ./rereading { Rereading }
 import ./side_files
 import ./tree { Listing, Node }
 import ./usage { Usage }
 import ./vocabulary { Vocabulary }
-import ./wildcards
 
 part survey_terms
 
@@ -97,7 +97,7 @@ fn newest_files(listings: [Listing]) -> Map<Text, FileTime> {
   times
 }
 
-fn are_beside_go(nodes: [Node]) -> Bool { nodes.any(node => go.is_source(node.name)) }
+pub fn are_beside_go(nodes: [Node]) -> Bool { nodes.any(node => go.is_source(node.name)) }
 
 // Returns the paths of the folders that have a Go file somewhere inside.
 fn folders_with_go_below(listings: [Listing]) -> Set<Text> {
@@ -182,25 +182,6 @@ fn chain_ends(listings: [Listing], chosen: Choice, left_alone: Set<Text>) -> Map
   ends
 }
 
-fn expanded_names(listings: [Listing], vocabulary: Vocabulary) -> List<Text> {
-  var names = Set<(Text, Bool)>()
-  for listing in listings {
-    beside_go = are_beside_go(listing.nodes)
-    for node in listing.nodes { names.add((node.name, go.applies_to(node.name, beside_go))) }
-  }
-
-  var expansions = List<Text>()
-  for (name, is_go_name) in names {
-    if not vocabulary.is_abbreviated(name, is_go_name) { continue }
-    expansion = naming.expand(name, vocabulary, is_go_name).plain() else continue
-    expansions.push(expansion)
-    if is_go_name { expansions.push(go.with_underscore(expansion)) }
-  }
-
-  sources = expansions.filter(name => wildcards.extension_of(name) is not none)
-  expansions + sources.map(name => wildcards.marked(name))
-}
-
 // What's known of the whole tree, which a folder's plan depends on.
 type Findings {
   chosen: Choice,
@@ -213,7 +194,6 @@ type Findings {
   python_packages: Set<Text>,
   links_like_side_files: Set<Text>,
   folder_times: Map<Text, FileTime>,
-  reserved: Set<Text>,  // names that no entry may be given
 }
 
 fn Findings.new(
@@ -222,13 +202,9 @@ fn Findings.new(
   wishes: Wishes,
   chosen: Choice,
   take found: References,
-  expansions: [Text],
 ) -> Findings {
   claim identical(result.mentions, found.mentions) and identical(result.chosen, chosen)
 
-  with_go_below = folders_with_go_below(listings)
-  asked_for = expansions.filter(name => found.requests.has(name))
-  reserved = availability.reserved(wishes.exempt, not with_go_below.is_empty(), asked_for)
   left_alone = paths_left_alone(listings, wishes.exempt.ignored)
   Findings {
     chosen,
@@ -237,11 +213,10 @@ fn Findings.new(
     list_paths: wishes.exempt.list_files.paths_in(listings),
     chain_ends: chain_ends(listings, chosen, left_alone),
     left_alone,
-    folders_with_go_below: with_go_below,
+    folders_with_go_below: folders_with_go_below(listings),
     python_packages: python_packages(listings),
     links_like_side_files: links_like_side_files(top, listings, wishes.vocabulary),
     folder_times: newest_files(listings),
-    reserved,
   }
 }
 
@@ -269,17 +244,22 @@ fn Findings.entry(self, node: Node, wishes: Wishes, side_file: Text?) -> Entry {
   }
 }
 
-fn Findings.plan_folder(self, listing: Listing, wishes: Wishes) -> FolderPlan {
+fn Findings.plan_folder(self, listing: Listing, wishes: Wishes, reserved: Set<Text>) -> FolderPlan {
   claim result.is_for(listing, wishes, @mentions) and result.stays_within(@chosen)
 
   side_paths = side_files_in(listing)
   entries = listing.nodes.map(node => @entry(node, wishes, side_paths.get(node.name)))
-  changes = plan.for_folder(entries, wishes.vocabulary, @reserved)
+  changes = plan.for_folder(entries, wishes.vocabulary, reserved)
   prove every at, node in listing.nodes { entries[at].name == node.name }
   FolderPlan { path: listing.path, beside_go: are_beside_go(listing.nodes), changes }
 }
 
-fn Findings.plan_folders(self, listings: [Listing], wishes: Wishes) -> List<FolderPlan> {
+fn Findings.plan_folders(
+  self,
+  listings: [Listing],
+  wishes: Wishes,
+  reserved: Set<Text>,
+) -> List<FolderPlan> {
   claim every folder in result {
     any listing in listings { folder.is_for(listing, wishes, @mentions) }
   }
@@ -288,61 +268,39 @@ fn Findings.plan_folders(self, listings: [Listing], wishes: Wishes) -> List<Fold
 
   var plans = List<FolderPlan>()
   for listing in listings {
-    folder = @plan_folder(listing, wishes)
+    folder = @plan_folder(listing, wishes, reserved)
     if not folder.changes.is_empty() { plans.push(folder) }
   }
 
   plans
 }
 
-// Returns each planned name that hasn't been checked, with those that its entry could get instead.
-fn names_to_check(
-  plans: [FolderPlan],
-  checked: Set<Text>,
-  vocabulary: Vocabulary,
-  numbers_end: Int,
-) -> List<Text> {
-  var names = Set<Text>()
-  for folder in plans {
-    for change in folder.changes {
-      if change.entry.forms_of(change.new_name).all(form => checked.has(form)) { continue }
-      numbered = plan.numbered_names(change.entry, vocabulary, folder.beside_go, numbers_end)
-      for name in [Text(change.new_name)] + numbered { names.extend(change.entry.forms_of(name)) }
-    }
-  }
-
-  names.keys()
-}
-
-// Plans the folders with names that no file asks for. A numbered name isn't known until it's
-// planned, so the files are read again for each name that isn't `checked` yet.
+// Plans the folders with names that no file asks for. The files have been read for `likely`.
 fn Findings.plan_unasked(
-  take self,
+  self,
   top: io.Folder,
   listings: [Listing],
   wishes: Wishes,
-  take checked: Set<Text>,
+  likely: [Text],
 ) -> List<FolderPlan> {
   claim if succeeds {
     every folder in result {
-      any listing in listings { folder.is_for(listing, wishes, old @mentions) }
+      any listing in listings { folder.is_for(listing, wishes, @mentions) }
     }
   }
 
   claim if succeeds {
-    every folder in result { folder.stays_within(old @chosen) }
+    every folder in result { folder.stays_within(@chosen) }
   }
 
-  var numbers_end = 1
+  has_go_below = not @folders_with_go_below.is_empty()
+  var asked_for = likely.filter(name => @requests.has(name)), reads = Rereading.new(likely)
   loop {
-    plans = @plan_folders(listings, wishes)
-    names = names_to_check(plans, checked, wishes.vocabulary, numbers_end)
-    if names.is_empty() { return plans }
-    refused = references.asked_for(top, listings, names, node => wishes.exempt.reads(node))
-    if refused.is_empty() { return plans }
-    @reserved.extend(refused)
-    checked.extend(names)
-    numbers_end *= 8  // A file may ask for thousands of numbers, so each read checks more.
+    plans =
+      @plan_folders(listings, wishes, availability.reserved(wishes.exempt, has_go_below, asked_for))
+    more = reads.find_asked_for(top, listings, wishes, plans)
+    if more.is_empty() { return plans }
+    asked_for.extend(more)
   }
 }
 
@@ -368,11 +326,11 @@ pub fn plan_tree(top: io.Folder, wishes: Wishes, chosen: Choice) -> Survey {
   }
 
   listings = tree.list(top, path => wishes.exempt.skips(path))
-  expansions = expanded_names(listings, wishes.vocabulary)
-  found = references.gather(top, listings, expansions, node => wishes.exempt.reads(node))
-  findings = Findings.new(top, listings, wishes, chosen, found, expansions)
+  likely = rereading.likely_names(listings, wishes.vocabulary)
+  found = references.gather(top, listings, likely, node => wishes.exempt.reads(node))
+  findings = Findings.new(top, listings, wishes, chosen, found)
   spec noted = findings.mentions
-  plans = findings.plan_unasked(top, listings, wishes, Set.of(expansions))
+  plans = findings.plan_unasked(top, listings, wishes, likely)
   prove every home in listings {
     every node in home.nodes {
       every listing in listings {
