@@ -15,11 +15,12 @@ import ./lists
 import ./pronunciations
 import ./record_file
 import ./report
-import ./survey { Wishes }
+import ./survey
 import ./tree
 import ./undo { Undo }
 import ./usage
 import ./vocabulary { Vocabulary }
+import ./wishes { Wishes }
 
 // Nothing but the record is replaced or written to, and only that and a run's links are removed.
 // The renames and links here refuse a name that's taken.

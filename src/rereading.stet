@@ -3,19 +3,21 @@
 // those.
 import io
 import ./entries { Entry }
+import ./findings
 import ./go
 import ./plan
 import ./references
-import ./survey { FolderPlan, Wishes }
+import ./survey { FolderPlan }
 import ./tree { Listing }
 import ./vocabulary { Vocabulary }
 import ./wildcards
+import ./wishes { Wishes }
 
 // Returns the names that would have to be free for the abbreviated entries to go without a number.
 pub fn likely_names(listings: [Listing], vocabulary: Vocabulary) -> List<Text> {
   var names = Set<(Text, Bool)>()
   for listing in listings {
-    beside_go = survey.are_beside_go(listing.nodes)
+    beside_go = findings.are_beside_go(listing.nodes)
     for node in listing.nodes { names.add((node.name, go.applies_to(node.name, beside_go))) }
   }
 

@@ -1,9 +1,23 @@
 // The terms that the claims on `plan_tree` are written in.
 part of survey
 
-spec fn may_rename(node: Node, wishes: Wishes, found: Mentions) -> Bool {
+pub spec fn may_rename(node: Node, wishes: Wishes, found: Mentions) -> Bool {
   not wishes.exempt.kept.has(node.name)
     and every path: Text { path == node.path or not found.has(node.name, path) }
+}
+
+pub spec fn has_side_file(name: Str, listing: Listing) -> Bool {
+  any node in listing.nodes { node.side_file_of() == name }
+}
+
+// Whether the plan is told what the node is, and may change it only if it's chosen and isn't a side
+// file.
+pub spec fn describes(entry: Entry, node: Node, chosen: Choice) -> Bool {
+  entry.name == node.name
+    and entry.side_file_of == node.side_file_of()
+    and (node.stat.kind is not :file or entry.could_be_side_file)
+    and (entry.standing is :off_limits
+      or (chosen.covers(node.path) and node.side_file_of() is none))
 }
 
 spec fn FolderPlan.is_for(self, listing: Listing, wishes: Wishes, mentions: Mentions) -> Bool {
