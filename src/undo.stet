@@ -5,6 +5,7 @@ import system { FsError }
 import ./changes
 import ./exemptions { Exemptions }
 import ./journal { Journal }
+import ./older_records { JointRenames }
 import ./record { Change, Id, Record }
 import ./tree
 import ./verdicts { Sight, Verdict }
@@ -14,6 +15,7 @@ pub data Request { first_run: Int, exempt: Exemptions, is_dry_run: Bool }
 pub type Undo {
   journal: Journal,
   sight: Sight,
+  joint_renames: JointRenames,
   first_run: Int,
   is_dry_run: Bool,
   refusals: Map<Id?, FsError> = Map(),  // in a dry run, the folders that she may not write in
@@ -33,18 +35,22 @@ pub fn Undo.begin(top: io.Folder, place: Path, request: Request) -> Undo? {
   }
 
   sight = Sight.new(top, edit journal.record, first_run, request.exempt)
-  var undo = Undo { journal, sight, first_run, is_dry_run }
+  joint_renames = JointRenames.new(journal.record, first_run)
+  var undo = Undo { journal, sight, joint_renames, first_run, is_dry_run }
   has_changes = undo.takes_any_off()
   undo.journal.check_access(top, place, has_changes)
   if is_dry_run { undo.foresee_refusals(place) } else { undo.journal.begin_undo(top, has_changes) }
   undo
 }
 
+fn Undo.verdict(self, change: Change) -> Verdict {
+  @joint_renames.verdict(@sight, @journal.record, change)
+}
+
 // Whether a change will come off the record. The first to do so is its entry's newest.
 fn Undo.takes_any_off(self) -> Bool {
-  record = @journal.record
-  newest = Map.of(record.changes_from(@first_run), change => (change.entry, change))
-  newest.any((_, change) => not @sight.verdict(record, change).leaves())
+  newest = Map.of(@journal.record.changes_from(@first_run), change => (change.entry, change))
+  newest.any((_, change) => not @verdict(change).leaves())
 }
 
 fn Undo.foresee_refusals(edit self, place: Path) {
@@ -69,7 +75,7 @@ fn Undo.undo_run(edit self, top: io.Folder, run: Size) {
   var steps = List<(Size, Verdict)>()
   for at in reverse @journal.record.position_of(run)..@journal.record.position_of(run + 1) {
     change = @journal.record.changes[at]
-    if not @left.has(change.entry) { steps.push((at, @sight.verdict(@journal.record, change))) }
+    if not @left.has(change.entry) { steps.push((at, @verdict(change))) }
   }
 
   if not @is_dry_run {

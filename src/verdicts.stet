@@ -5,7 +5,6 @@ import ./exemptions { Exemptions }
 import ./go
 import ./mention_index { MentionIndex }
 import ./record { Change, Id, Record }
-import ./side_files
 import ./tree
 import ./versions
 
@@ -22,24 +21,14 @@ pub type Verdict =
 
 pub fn Verdict.leaves(self) -> Bool { self is not :gone | :free }
 
-// A database and its side files as a run found them: the run, their folder and the database's name.
-type Family = (Size, Id?, Text)
-
-// Returns none unless the change is a rename.
-fn family_of(record: Record, change: Change) -> Family? {
-  (identity, old_name) = (record.identity(change), try change.old_name)
-  (change.run, identity.folder, side_files.database_of(old_name, identity.kind) else old_name)
-}
-
 // What an undo knows of the tree, beside what the record does.
 pub type Sight {
   names: Set<(Id?, Text)> = Set(),  // each name that's in use by now, with its folder
   go_files: List<Id> = [],
   go_packages: Set<Id?> = Set(),  // the folders that have a Go file directly in them
   side_files: Map<(Id?, Text), List<Id>> = Map(),  // by the folder and name that they go with
-  renames: Map<Family, List<Change>> = Map(),
   digests: Map<Id, u64> = Map(),  // of each entry that's read
-  mentions: MentionIndex,         // by those that have changed since a run that's to be undone
+  mentions: MentionIndex,  // by those that have changed since a run that's to be undone
   // These go by the names that entries had when the undo began.
   ignored: Set<Id> = Set(),
   kept: Set<Id> = Set(),
@@ -55,11 +44,6 @@ pub fn Sight.new(top: io.Folder, edit record: Record, first_run: Int, exempt: Ex
   var sight = Sight { mentions: MentionIndex.new(names_at_stake(record, first_run)) }
   sight.note_exempt(record, exempt)
   sight.list_paths.extend(exempt.list_files.paths_in(listings).filter_map(path => ids.find(path)))
-  for change in record.changes_from(first_run) {
-    if family_of(record, change) is some(family) {
-      sight.renames.get_or_insert(family, []).push(change)
-    }
-  }
 
   runs = record.runs_from(first_run)
   for listing in listings {
@@ -142,20 +126,6 @@ fn Sight.new_mention(self, record: Record, change: Change) -> Id? {
   beside.first_where(id => @has_changed(record, id, change.run))
 }
 
-// An earlier version renamed side files along with their database, and those only go back together.
-// Returns one of them that has to stay.
-fn Sight.staying_partner(self, record: Record, change: Change) -> Id? {
-  database = record.identity(change).side_file_of() else record.identity(change).name
-  for other in try @renames.get(try family_of(record, change)) {
-    identity = record.identity(other)
-    is_partner =
-      other.entry != change.entry and (identity.side_file_of() else identity.name) == database
-    if is_partner and @verdict_alone(record, other).leaves() { return other.entry }
-  }
-
-  none
-}
-
 pub fn Sight.verdict(self, record: Record, change: Change) -> Verdict {
   // No name that another entry has come to mention is taken away.
   claim every id: Id {
@@ -181,15 +151,6 @@ pub fn Sight.verdict(self, record: Record, change: Change) -> Verdict {
       or go.are_built_alike(identity.name, name, @go_packages.has(identity.folder))
   }
 
-  verdict = @verdict_alone(record, change)
-  if verdict is :free and @staying_partner(record, change) is some(other) {
-    return :mentioned(other)
-  }
-
-  verdict
-}
-
-fn Sight.verdict_alone(self, record: Record, change: Change) -> Verdict {
   identity = record.identity(change)
   if @ignored.has(change.entry) { return :ignored }
   if record.entries[change.entry].is_missing { return :gone }
