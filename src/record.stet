@@ -122,14 +122,15 @@ pub fn Record.take_in(edit self, listings: [Listing]) -> Ids {
     }
   }
 
-  @note_missing(Set.of(ids.values()), unlisted)
+  present = ids.values()
+  missing = @note_missing(Set.of(present), unlisted)
+  @move_versions(missing, @may_have_moved(present))
   Ids { by_path: ids }
 }
 
-// Nothing is learned of what's inside an `unlisted` folder. An entry that has moved takes its
-// versions along, since a run on a folder above or below this tree may have renamed it.
-fn Record.note_missing(edit self, present: Set<Id>, take unlisted: Set<Id?>) {
-  var left_behind = Map<(Int?, Text?), List<Version>>()
+// Returns the entries that are missing. Nothing is learned of what's inside an `unlisted` folder.
+fn Record.note_missing(edit self, present: Set<Id>, take unlisted: Set<Id?>) -> List<Id> {
+  var missing = List<Id>()
   for id, edit entry in @entries {
     if unlisted.has(entry.identity.folder) {
       unlisted.add(id)
@@ -137,21 +138,35 @@ fn Record.note_missing(edit self, present: Set<Id>, take unlisted: Set<Id?>) {
     }
 
     entry.is_missing = not present.has(id)
-    if entry.is_missing and not entry.versions.is_empty() {
-      left_behind[(entry.inode, entry.identity.target)] = replace(edit entry.versions, [])
-    }
+    if entry.is_missing { missing.push(id) }
   }
 
+  missing
+}
+
+// Returns those of the entries that could be a missing one in a new place. A side file mentions by
+// where it is, so one that has moved beside a change counts as new.
+fn Record.may_have_moved(self, present: [Id]) -> List<Id> {
   changed_folders = Set.of(@changes.map(change => @identity(change).folder))
-  for id in present {
+  present.filter(id => {
+    entry = @entries[id]
+    entry.versions.is_empty()
+      and (entry.identity.side_file_of() is none or not changed_folders.has(entry.identity.folder))
+  })
+}
+
+// An entry that has moved takes its versions along, since a run on a folder above or below this
+// tree may have renamed it.
+fn Record.move_versions(edit self, missing: [Id], arrivals: [Id]) {
+  var left_behind = Map<(Int?, Text?), List<Version>>()
+  for id in missing {
     edit entry = @entries[id]
-    if not entry.versions.is_empty() { continue }
+    if entry.versions.is_empty() { continue }
+    left_behind[(entry.inode, entry.identity.target)] = replace(edit entry.versions, [])
+  }
 
-    // A side file mentions by where it is, so one that has moved beside a change is new.
-    if entry.identity.side_file_of() is not none and changed_folders.has(entry.identity.folder) {
-      continue
-    }
-
+  for id in arrivals {
+    edit entry = @entries[id]
     entry.versions = left_behind.swap_remove((entry.inode, entry.identity.target)) else continue
   }
 }
