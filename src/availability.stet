@@ -40,14 +40,7 @@ pub type Availability {
 }
 
 pub fn Availability.new(entries: [Entry], reserved: Set<Text>) -> Availability {
-  claim identical(result.reserved, reserved)
-  claim every entry in entries { result.used.has(entry.name) }
-  claim every entry in entries {
-    (if entry.side_file_of is some(name) { result.databases.has(name) })
-      and if entry.is_mentioned {
-        result.mentioned_stems.has(words.cut_extension(entry.name).0)
-      }
-  }
+  claim plan.knows_folder(result, entries, reserved)
 
   mentioned = entries.filter(entry => entry.is_mentioned)
   Availability {

@@ -45,7 +45,7 @@ type Names {
 
 fn Names.new(entries: [Entry], vocabulary: Vocabulary, reserved: Set<Text>) -> Names {
   claim identical(result.vocabulary, vocabulary)
-    and identical(result.availability, Availability.new(entries, reserved))
+  claim knows_folder(result.availability, entries, reserved)
   claim result.beside_go == are_beside_go(entries)
   claim every entry in entries { entry.standing is :free or result.has(entry.name) }
   claim every name: Text {
@@ -272,9 +272,13 @@ pub fn for_folder(entries: [Entry], vocabulary: Vocabulary, reserved: Set<Text>)
 
   // Every entry tries for its plain name before any gets a number.
   (winners, losers) = names.try_plain(candidates)
-  changes = names.give_numbers(losers) + winners
+  spec halfway = names
+  numbered = names.give_numbers(losers)
+  proof gives_both(halfway, names, numbered, winners)
+  changes = numbered + winners
   prove every change in changes { candidates.has(change.entry) }
   prove every change in changes { names.gave(change.entry, change.new_name) }
+  proof gives_no_namesake(at_first, names, entries, reserved, changes)
   prove every entry in candidates { names.is_clear(entry.name) or is_changed(entry, changes) }
   proof settles_the_folder(at_first, names, entries, candidates, changes)
   changes

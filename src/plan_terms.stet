@@ -34,6 +34,15 @@ spec fn catches_nothing(entry: Entry, new_name: Str, mentioned_stems: Set<Text>)
     and not mentioned_stems.has(words.cut_extension(new_name).0)
 }
 
+// Whether each name that's reserved, or that one of these entries has a hold on, has been noted.
+pub spec fn knows_folder(taken: Availability, entries: [Entry], reserved: Set<Text>) -> Bool {
+  identical(taken.reserved, reserved) and every entry in entries {
+    taken.used.has(entry.name)
+      and (if entry.side_file_of is some(name) { taken.databases.has(name) })
+      and if entry.is_mentioned { taken.mentioned_stems.has(words.cut_extension(entry.name).0) }
+  }
+}
+
 pub spec fn is_free(entry: Entry, new_name: Str, taken: Availability, beside_go: Bool) -> Bool {
   not taken.reserved.has(new_name)
     and not taken.databases.has(new_name)

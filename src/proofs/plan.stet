@@ -43,6 +43,33 @@ spec fn Names.gave_all(self, changes: [Change], earlier: Names) -> Bool {
   }
 }
 
+proof fn gives_both(earlier: Names, names: Names, later: [Change], first: [Change]) {
+  require names.follows(earlier)
+  require every change in first { earlier.gave(change.entry, change.new_name) }
+  require every change in later { names.gave(change.entry, change.new_name) }
+  claim every change in later + first { names.gave(change.entry, change.new_name) }
+}
+
+proof fn gives_no_namesake(
+  at_first: Names,
+  names: Names,
+  entries: [Entry],
+  reserved: Set<Text>,
+  changes: [Change],
+) {
+  require knows_folder(at_first.availability, entries, reserved), names.follows(at_first)
+  require every change in changes { names.gave(change.entry, change.new_name) }
+  claim every change in changes {
+    every entry in entries {
+      if entry.is_mentioned {
+        words.cut_extension(change.new_name).0 != words.cut_extension(entry.name).0
+      }
+    }
+  } by {
+    prove catches_nothing(change.entry, change.new_name, at_first.availability.mentioned_stems)
+  }
+}
+
 spec fn Names.has_dealt_with(self, entry: Entry, winners: [Change], losers: [Loser]) -> Bool {
   @is_clear(entry.name) or is_changed(entry, winners) or any loser in losers { loser.0 == entry }
 }
