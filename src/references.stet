@@ -99,12 +99,6 @@ fn read_all(
 
   var found = References { mentions: Mentions.new(), requests: Requests.new() }
   for at, listing in listings {
-    invariant every done in listings[..at] {
-      every node in done.nodes {
-        if counts(node) { has_read(found.mentions, top, node, search) }
-      }
-    }
-
     for index, node in listing.nodes {
       invariant every done in listings[..at] {
         every other in done.nodes {

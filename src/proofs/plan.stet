@@ -65,8 +65,6 @@ proof fn gives_no_namesake(
         words.cut_extension(change.new_name).0 != words.cut_extension(entry.name).0
       }
     }
-  } by {
-    prove catches_nothing(change.entry, change.new_name, at_first.availability.mentioned_stems)
   }
 }
 
