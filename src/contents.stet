@@ -8,7 +8,8 @@ import ./utf16
 pub data Contents {
   link_names: List<Text> = [],  // the names that a link's target goes through
   phrases: List<Phrase> = [],   // those of a search that a file has
-  start: List<u8> = [],         // a file's first two bytes, which say how it's to be read
+  file: io.File? = none,        // which is still open
+  start: List<u8> = [],         // its first two bytes, which say how it's to be read
 }
 
 // Any other kind of entry has nothing in it.
@@ -29,7 +30,7 @@ pub fn of(top: io.Folder, node: Node, search: Search) -> Contents {
   file = top.open(node.path)
   start = file.read_exact(0, 2) else []
   phrases = phrases_in(file, search) + phrases_in_utf16(file, start, search)
-  Contents { link_names, phrases, start }
+  Contents { link_names, phrases, file, start }
 }
 
 fn phrases_in(file: io.File, search: Search) -> List<Phrase> {

@@ -54,10 +54,10 @@ pub fn phrases_for(new_name: Str) -> List<Phrase> { ways_to_ask(new_name) + esca
 pub fn Requests.add(edit self, top: io.Folder, node: Node, found: Contents) {
   @link_names.extend(found.link_names)
   @file_phrases.extend(found.phrases)
-  if node.stat.kind is not :file { return }
+  file = found.file else return
   if conventions.is_script(node.name, found.start) {
     @script_phrases.extend(found.phrases)
-    @wildcard_extensions.add_all(wildcards.extensions_in(top.open(node.path), found.start))
+    @wildcard_extensions.add_all(wildcards.extensions_in(file, found.start))
   }
 
   if node.name.ends_with(".py") {
